@@ -1,0 +1,19 @@
+import ./helpers { book_of }
+
+fn text_of(texts: [Str]) -> Text { join(book_of(texts)).reading }
+
+test "a paragraph runs on to the next page, unless that starts with an indent" {
+  expect text_of(["Der Wald\nliegt\n\n", "\nam Lech.\n\nEr ist alt.", "  Anno 1739"])
+    == "[p. 1] Der Wald liegt [p. 2] am Lech.\n\nEr ist alt.\n\n[p. 3] Anno 1739\n"
+}
+
+test "a blank page still has its marker" {
+  expect text_of(["", "Der Wald", "", "am Lech", ""])
+    == "[p. 1] [p. 2] Der Wald [p. 3] [p. 4] am Lech [p. 5]\n"
+  expect text_of([""]) == "[p. 1]\n"
+}
+
+test "lines are filled to 72 columns" {
+  long = "ä".repeat(63)
+  expect text_of(["{long} a b {long}{long} c"]) == "[p. 1] {long} a\nb\n{long}{long}\nc\n"
+}

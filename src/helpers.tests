@@ -1,0 +1,11 @@
+import ./pages { Page }
+
+// Parses a book whose pages are 1.txt, 2.txt and so on.
+pub fn book_of(texts: [Str]) -> List<Page> {
+  var book = List<Page>()
+  for at, text in texts {
+    book.push(pages.parse(at, "{at + 1}.txt", pages.lines_of(text)))
+  }
+
+  book
+}

@@ -1,0 +1,79 @@
+// One page as a volunteer typed it: its lines, and what each of them is.
+import unicode
+
+// `page` is a position in the book, from 0. `line` is a line of that page's file, from 1.
+pub data Place { page: Size, line: Int }
+
+pub Place is Ordered
+
+// What was typed between two spaces, with its punctuation.
+pub type Typed = Text where it.size > 0
+
+// A line that isn't blank.
+pub data Line { place: Place, words: List<Typed>, starts_paragraph: Bool }
+
+pub data Page { file: Text, lines: List<Line> }
+
+pub table Problem | message: Str {
+  not_text        | "this isn't plain text in UTF-8"
+}
+
+// Something that has to be put right in a file before the pages can be joined.
+pub data Mistake { line: Int, problem: Problem }
+
+const extension = ".txt"
+
+pub fn is_page_file(name: Str) -> Bool {
+  name.lower_ascii().ends_with(extension) and not name.starts_with(".")
+}
+
+// The page's name in the reading text, such as "12r" for 12r.txt.
+pub fn Page.name(self) -> Str { @file.cut_last('.').0 }
+
+// Sorts file names as a person would, so that 9 comes before 10, 12 before 12a, and 12r before 12v.
+pub fn order_key(file: Str) -> List<(Int, Text)> {
+  file.cut_last('.').0.lower_ascii().char_list().chunks_by(c => c.is_digit()).map(run => {
+    text = Text.from_chars(run)
+    digits = text.trim_start_chars("0")
+    if run[0].is_digit() { (digits.size, copy digits) } else { (Int.max_value(), text) }
+  })
+}
+
+// Splits a file into lines, whichever system's line ends it has.
+pub fn lines_of(bytes: [u8]) -> List<Text> {
+  var lines = List<Text>()
+  for raw in bytes.replace("\r\n", "\n").replace("\r", "\n").split('\n') {
+    mistake = Mistake { line: lines.size + 1, problem: :not_text }
+    text = raw.utf8() else fail mistake
+
+    // UTF-16 can pass for UTF-8, but is full of zero bytes.
+    if text.has_controls() and unicode.words(text).any(word => word.has_controls()) { fail mistake }
+    lines.push(text.trim_prefix("\u{feff}"))
+  }
+
+  lines
+}
+
+// Reads the page that's at `position` in the book.
+pub fn parse(position: Size, file: Str, source: [Text]) -> Page {
+  var lines = List<Line>(), has_body = false, follows_blank = false
+  for index, text in source {
+    words: List<Typed> = unicode.words(text).map(word => copy word)
+    if words.is_empty() {
+      // Blank lines at the top of a page say nothing about the paragraph.
+      follows_blank = has_body
+      continue
+    }
+
+    place = Place { page: position, line: index + 1 }
+    lines.push(Line { place, words, starts_paragraph: follows_blank or is_indented(text) })
+    has_body = true
+    follows_blank = false
+  }
+
+  Page { file, lines }
+}
+
+fn is_indented(text: Str) -> Bool {
+  not unicode.split_prefix_where(text, c => c.is_space()).0.is_empty()
+}

@@ -1,0 +1,28 @@
+fn parsed(text: Str) -> List<Line> { parse(0, "1.txt", lines_of(text)).lines }
+
+test "pages are sorted by their numbers" {
+  files = ["9.txt", "010.txt", "12.txt", "12a.txt", "12r.txt", "12V.TXT", "100.txt", "Anhang.txt"]
+  expect files.reversed().sorted_by(file => order_key(file)) == files
+  expect order_key("b2-s99999999999999999999.txt") < order_key("b10-s1.txt")
+}
+
+test "only .txt files that aren't hidden are pages" {
+  expect is_page_file(each("1.txt", "1.TXT"))
+  expect not is_page_file(each("1.jpg", "._1.txt", "1.txt~"))
+}
+
+test "a line keeps its number, whatever ends it" {
+  lines = parsed("\u{feff}Der  Wald\n\nam\u{a0}Lech".replace("\n", each("\n", "\r\n", "\r")))
+  expect lines.map(line => (line.place.line, line.words.join("|")))
+    == [(1, "Der|Wald"), (3, "am|Lech")]
+}
+
+test "an indent or a blank line starts a paragraph, but not a blank line at the top" {
+  expect parsed("\na\n  b\nc\n \nd\n\te").map(line => line.starts_paragraph)
+    == [false, true, false, true, true]
+}
+
+test "Latin-1 and UTF-16 are refused" {
+  expect lines_of(['a', '\n', 0xe4]) fails Mistake { line: 2, problem: :not_text }
+  expect lines_of(['a', 0, 'b', 0]) fails Mistake { line: 1, problem: :not_text }
+}
