@@ -1,0 +1,93 @@
+// What counts as a word, when two words are spelled alike, and which spellings are known.
+import unicode
+
+// Transcribers write a hyphen in many ways, such as = or ⸗ for the double stroke of German script.
+pub fn is_hyphen(c: Char) -> Bool {
+  c is '-' | '=' | '¬' | '⸗' | '\u{ad}' | '\u{2010}' | '\u{2011}'
+}
+
+// Letters and digits, with their accents. Fonts for old scripts keep letters in the private area.
+fn is_alphanumeric(c: Char) -> Bool {
+  unicode.is_letter(c)
+    or unicode.is_digit(c)
+    or unicode.category(c) is :nonspacing_mark | :spacing_mark | :private_use
+}
+
+fn is_in_word(c: Char) -> Bool { is_alphanumeric(c) or is_hyphen(c) }
+
+pub fn has_letter(text: Str) -> Bool { text.char_list().any(c => unicode.is_letter(c)) }
+
+// The words in a text, without their punctuation.
+pub fn words_in(text: Str) -> List<Str> {
+  unicode.split_where(text, c => not is_in_word(c)).filter(word => not word.is_empty())
+}
+
+// The word that a text starts with, which is empty if it starts with punctuation.
+pub fn leading_word(text: Str) -> Str { unicode.split_prefix_where(text, c => is_in_word(c)).0 }
+
+pub fn trailing_word(text: Str) -> Str { unicode.split_suffix_where(text, c => is_in_word(c)).1 }
+
+// Returns what's before a final hyphen, or none if the text doesn't end in one.
+pub fn before_hyphen(text: Str) -> Str? {
+  var rest = text
+  last = try rest.next_back()
+  if is_hyphen(last) { rest } else { none }
+}
+
+// Whether a word would be divided, if this were at the end of a line. A dash isn't a hyphen, and
+// nor is the stroke in a sum such as "30.-".
+pub fn looks_divided(text: Str) -> Bool {
+  stem = before_hyphen(text) else return false
+  last = stem.char_list().last() else return false
+  is_alphanumeric(last) or (has_letter(stem) and not is_hyphen(last))
+}
+
+// Two words have the same key if they differ only in case, long s, the kind of hyphen or the way
+// that an accent is encoded. A capital after a small letter does count, or "Oberbayern" would be a
+// reason to write "OberBayern".
+pub fn key(word: Str) -> Text {
+  var folded = "", follows_small = false
+  composed = unicode.nfc(word)
+  for c in composed.chars {
+    if is_hyphen(c) {
+      folded.push('-')
+    } else {
+      folded.push_char(if follows_small and unicode.is_upper(c) { c } else { unicode.fold_char(c) })
+    }
+
+    follows_small = unicode.is_lower(c)
+  }
+
+  folded
+}
+
+// A word's letters and digits alone, in one case.
+pub fn letters(word: Str) -> Text { unicode.fold_simple(key(word)).replace("-", "") }
+
+pub type Lexicon {
+  in_book: Map<Text, Int> = Map(),           // How often each key is found.
+  hyphenated: Map<Text, Set<Text>> = Map(),  // The keys that have a hyphen, by their letters.
+}
+
+// Learns the words in something that was typed in the book. Numbers are passed over, since the
+// year 1214 says nothing about "12-14".
+pub fn Lexicon.add_from_book(edit self, typed: Str) {
+  for word in words_in(typed) {
+    if not has_letter(word) { continue }
+    spelling = key(word)
+    @in_book.increment(spelling)
+    if spelling.has('-') {
+      @hyphenated.get_or_insert(letters(word), Set()).add(spelling)
+    }
+  }
+}
+
+pub fn Lexicon.count(self, word: Str) -> Int { @in_book.get(key(word)) else 0 }
+
+pub fn Lexicon.has(self, word: Str) -> Bool { @in_book.has(key(word)) }
+
+// The keys of the known words that have the same letters as this one, and a hyphen somewhere.
+pub fn Lexicon.hyphenated_forms(self, word: Str) -> List<Text> {
+  forms = @hyphenated.get(letters(word)) else return []
+  forms.keys()
+}
