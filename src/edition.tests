@@ -1,6 +1,4 @@
-import ./helpers { book_of }
-
-fn text_of(texts: [Str]) -> Text { join(book_of(texts)).reading }
+import ./helpers { text_of }
 
 test "a paragraph runs on to the next page, unless that starts with an indent" {
   expect text_of(["Der Wald\nliegt\n\n", "\nam Lech.\n\nEr ist alt.", "  Anno 1739"])

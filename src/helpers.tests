@@ -1,3 +1,4 @@
+import ./edition
 import ./pages { Page }
 
 // Parses a book whose pages are 1.txt, 2.txt and so on.
@@ -8,4 +9,10 @@ pub fn book_of(texts: [Str]) -> List<Page> {
   }
 
   book
+}
+
+pub fn text_of(texts: [Str]) -> Text { edition.join(book_of(texts)).reading }
+
+pub fn doubts_of(texts: [Str]) -> List<Text> {
+  edition.join(book_of(texts)).doubts.map(line => copy line.trim_end())
 }

@@ -7,7 +7,7 @@ import system
 import ./edition { Edition }
 import ./pages { Mistake, Page }
 
-// Joins page-by-page transcriptions into a reading text.
+// Joins page-by-page transcriptions into a reading text, with a list of doubts.
 data Options {
   pages: cli.File,  // a folder with a .txt file for each page
   out: cli.File,    // the folder to write to
@@ -17,8 +17,6 @@ Options is cli.Cli { pages as "PAGES", out as "OUT" }
 
 // The ways that a run can fail, with the messages for the user.
 type Failure = mistakes(List<Text>) | refused(Text) | not_saved(Text)
-
-const reading_file = "reading.txt"
 
 fn say(message: Str) { Log.line("pagejoin: {system.unquoted_line(message)}") }
 
@@ -54,7 +52,8 @@ fn read_book(folder: Path) -> List<Page> {
 
 fn save(out: Path, joined: Edition) {
   io.make_folders(out)
-  io.save("{out}/{reading_file}", joined.reading)
+  io.save("{out}/doubts.txt", joined.doubts.join(""))
+  io.save("{out}/reading.txt", joined.reading)
 }
 
 fn run(options: Options) {
@@ -62,8 +61,10 @@ fn run(options: Options) {
   out = options.out.path()
   if io.is_within(out, folder) { fail Failure.refused("OUT can't be PAGES, or be inside it") }
   book = read_book(folder)
-  save(out, edition.join(book)) catch e { fail Failure.not_saved(e.unquoted()) }
-  say("joined {book.size.with_noun("page", "pages")}")
+  joined = edition.join(book)
+  save(out, joined) catch e { fail Failure.not_saved(e.unquoted()) }
+  doubts = joined.doubts.size.with_noun("doubt", "doubts")
+  say("joined {book.size.with_noun("page", "pages")}, with {doubts}")
 }
 
 fn main() -> u8 {

@@ -15,8 +15,20 @@ fn failed(exit_code: Int, messages: [Str]) -> CommandResult {
 
 test "the pages are joined in the order of their numbers" with scenarios {
   with_book(() => {
-    expect run_command("book out") == CommandResult { stderr: "pagejoin: joined 2 pages\n" }
+    expect run_command("book out")
+      == CommandResult { stderr: "pagejoin: joined 2 pages, with 0 doubts\n" }
     expect read_file("out/reading.txt") == "[p. 9] Der Wald [p. 10] am Lech.\n"
+  })
+}
+
+test "doubts are listed, and go once they're settled" with scenarios {
+  with_book(() => {
+    write_file("book/11.txt", "Forst-\nmeister")
+    expect run_command("book out").stderr == "pagejoin: joined 3 pages, with 1 doubt\n"
+    expect (read_file("out/doubts.txt") else "").starts_with("11.txt:1: unsettled hyphen")
+    write_file("book/12.txt", "der Forstmeister")
+    expect run_command("book out").exit_code == 0
+    expect read_file("out/doubts.txt") == ""
   })
 }
 

@@ -1,21 +1,25 @@
 // Reconnects the lines of a paragraph, from one page to the next.
-import ./pages { Line }
+import ./pages { Line, Place, Typed }
+import ./runs
+import ./spelling
 
-pub data Passage { lines: List<Line> } where lines.size > 0
+// Something typed, and where. One that `is_divided` ends its line with a hyphen.
+pub data Token { text: Typed, place: Place, is_divided: Bool }
+
+pub type Passage = List<Token>
 
 pub fn paragraphs(lines: [Line]) -> List<Passage> {
-  gather(lines, (_, line) => not line.starts_paragraph)
+  runs.gather(lines, (_, line) => not line.starts_paragraph).map(run => tokens_of(run))
 }
 
-// Groups the lines. `continues` is given each line after the first, and the one before it.
-fn gather(lines: [Line], continues: fn(Line, Line) -> Bool) -> List<Passage> {
-  var passages = List<Passage>(), start = 0
-  for at, line in lines {
-    if at + 1 == lines.size or not continues(line, lines[at + 1]) {
-      passages.push(Passage { lines: copy lines[start..at + 1] })
-      start = at + 1
+fn tokens_of(lines: [Line]) -> List<Token> {
+  var tokens = List<Token>()
+  for line in lines {
+    for at, text in line.words {
+      is_divided = at + 1 == line.words.size and spelling.looks_divided(text)
+      tokens.push(Token { text, place: line.place, is_divided })
     }
   }
 
-  passages
+  tokens
 }

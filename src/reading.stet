@@ -1,7 +1,7 @@
 // Lays out the reading text, with a marker where each page began.
 import unicode
+import ./hyphens { Word }
 import ./pages { Page }
-import ./passages { Passage }
 
 const width = 72
 
@@ -33,17 +33,18 @@ fn Sheet.start_block(edit self) {
 
 fn marker(page: Page) -> Text { "[p. {page.name()}]" }
 
-pub fn lay_out(book: [Page], paragraphs: [Passage]) -> Text {
+pub fn lay_out(book: [Page], paragraphs: [List<Word>]) -> Text {
   var sheet = Sheet {}, pages_begun = 0
   for paragraph in paragraphs {
     sheet.start_block()
-    for line in paragraph.lines {
-      while pages_begun <= line.place.page {
+    for word in paragraph {
+      // A word that's divided between two pages stays whole, before the second page's marker.
+      while pages_begun <= word.tokens[0].place.page {
         sheet.put(marker(book[pages_begun]))
         pages_begun += 1
       }
 
-      for word in line.words { sheet.put(word) }
+      sheet.put(word.text)
     }
   }
 

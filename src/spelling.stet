@@ -69,6 +69,8 @@ pub type Lexicon {
   hyphenated: Map<Text, Set<Text>> = Map(),  // The keys that have a hyphen, by their letters.
 }
 
+pub fn Lexicon.new() -> Lexicon { Lexicon {} }
+
 // Learns the words in something that was typed in the book. Numbers are passed over, since the
 // year 1214 says nothing about "12-14".
 pub fn Lexicon.add_from_book(edit self, typed: Str) {

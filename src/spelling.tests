@@ -22,7 +22,7 @@ test "a hyphen divides a word, and a dash doesn't" {
 }
 
 test "the lexicon counts words, but not numbers" {
-  var lexicon = Lexicon {}
+  var lexicon = Lexicon()
   for typed in ["Wald,", "(wald)", "1214", "Stadt=Wald"] { lexicon.add_from_book(typed) }
   expect lexicon.count("WALD") == 2
   expect not lexicon.has(each("1214", "Stadt", "Stadtwald"))

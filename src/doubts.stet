@@ -1,0 +1,31 @@
+// What a person should check, and how it's put to them.
+import ./pages { Page, Place }
+
+pub data Doubt { place: Place, question: Question }
+
+// A spelling, and how often the book has it.
+pub data Tally { word: Text, count: Int }
+
+pub type Question =
+  | unsettled_hyphen(word: Text)
+  | disputed_hyphen(chosen: Text, found: List<Tally>)
+  | unfinished_word(typed: Text)
+
+fn message(question: Question) -> Text {
+  match question {
+    :unsettled_hyphen(word) =>
+      "unsettled hyphen: kept \"{word}\", as no word in the book or the word list settles it"
+    :disputed_hyphen(chosen, found) => {
+      counts = found.map(tally => "\"{tally.word}\" {tally.count.with_noun("time", "times")}")
+      "disputed hyphen: chose \"{chosen}\"; the book has {counts.join(" and ")}"
+    }
+    :unfinished_word(typed) => "unfinished word: nothing continues \"{typed}\""
+  }
+}
+
+// One line for each doubt, in the book's order.
+pub fn report(book: [Page], doubts: [Doubt]) -> List<Text> {
+  doubts.sorted_by(doubt => (doubt.place.page, doubt.place.line)).map(doubt => {
+    "{book[doubt.place.page].file}:{doubt.place.line}: {message(doubt.question)}\n"
+  })
+}

@@ -1,0 +1,71 @@
+import ./helpers { doubts_of, text_of }
+
+// Mends a page of a book whose next page is `elsewhere`. Returns its text, and the kinds of doubt.
+fn mended(page: Str, elsewhere: Str) -> (Text, Text) {
+  book = [page, "  {elsewhere}"[..]]
+  text = text_of(book)
+  kinds = doubts_of(book).map(doubt => copy doubt.split_text(": ")[1])
+  (copy text.cut_text("[p. 2]").0.trim_prefix("[p. 1]").trim(), kinds.join(", "))
+}
+
+test "a hyphen goes if the book has the joined spelling" {
+  hyphen = each("-", "=", "¬", "⸗")
+  expect mended("(Forſt{hyphen} \nmeister),", "FORSTMEISTER.") == ("(Forſtmeister),", "")
+  expect mended("Holz/Streu-\nrecht/Weide", "Streurecht") == ("Holz/Streurecht/Weide", "")
+}
+
+test "a hyphen stays if the book has it" {
+  expect mended("Nieder=\nBayern", "Nieder-Bayern") == ("Nieder=Bayern", "")
+}
+
+test "with no evidence a hyphen stays, as a doubt" {
+  elsewhere = each("", "Forst meister", "Forstmeisters", "Oberforstmeister", "Forstm-eister")
+  expect mended("Forst-\nmeister", elsewhere) == ("Forst-meister", "unsettled hyphen")
+  expect doubts_of(["a\nForst-\nmeister"]) == [
+    `1.txt:2: unsettled hyphen: kept "Forst-meister", as no word in the book or the word list `
+      + "settles it",
+  ]
+}
+
+test "divided words and their parts are no evidence" {
+  expect mended("Forst-\nmeister", "Forst-\nmeister").0 == "Forst-meister"
+  expect mended("mei-\nster", "Forst-\nmeister").0 == "mei-ster"
+  expect mended("Wald-\nweg", "Waldweg-\nbau").0 == "Wald-weg"
+}
+
+test "what only looks like the joined spelling is no evidence" {
+  expect mended("Ober-\nBayern", "Oberbayern") == ("Ober-Bayern", "unsettled hyphen")
+  expect mended("12-\n14", "1214") == ("12-14", "unsettled hyphen")
+  expect mended("St.-\nVeit", "Veit") == ("St.-Veit", "unsettled hyphen")
+  expect mended("Wald-\n„weg“", "Wald") == ("Wald-„weg“", "unsettled hyphen")
+}
+
+test "where the book has both, the commoner wins and a tie keeps the hyphen" {
+  expect mended("Wald-\nweg", "Waldweg Wald-Weg Waldweg") == ("Waldweg", "disputed hyphen")
+  expect mended("Wald-\nweg", "Waldweg Wald-Weg") == ("Wald-weg", "disputed hyphen")
+  expect doubts_of(["Wald-\nweg Wald-weg Waldweg Wald-weg"]) == [
+    `1.txt:1: disputed hyphen: chose "Wald-weg"; the book has "Waldweg" 1 time and "Wald-weg" 2 times`,
+  ]
+}
+
+test "a word may be divided more than once, or have a hyphen of its own" {
+  expect mended("Ober-\nforst-\namt", "Oberforstamt") == ("Oberforstamt", "")
+  expect mended("Ober-\nför-\nster", "Ober-Förster") == ("Ober-förster", "")
+  expect mended("Ober-\nforst-\namt", "Oberforst Forstamt")
+    == ("Ober-forst-amt", "unsettled hyphen")
+  expect mended("Stadt-Forst-\namt", "Stadt-Forstamt") == ("Stadt-Forstamt", "")
+}
+
+test "a dash, or a hyphen inside a line, is left alone" {
+  expect mended("Wald -\nweg 30.-\nfl. Wald- weg", "Waldweg")
+    == ("Wald - weg 30.- fl. Wald- weg", "")
+}
+
+test "a word that's divided at the end of a paragraph is a doubt" {
+  expect mended("Wald-\n\nweg", "Waldweg") == ("Wald-\n\nweg", "unfinished word")
+}
+
+test "a word is mended across pages" {
+  expect text_of(["der Forst-", "meister, ein Forstmeister"])
+    == "[p. 1] der Forstmeister, [p. 2] ein Forstmeister\n"
+}
