@@ -8,9 +8,9 @@ import ./spelling { Lexicon }
 
 pub data Edition { reading: Text, doubts: List<Text> }
 
-pub fn join(book: [Page]) -> Edition {
+pub fn join(book: [Page], word_list: [Text] = []) -> Edition {
   paragraphs = passages.paragraphs(book.flat_map(page => page.lines))
-  var lexicon = Lexicon()
+  var lexicon = Lexicon(word_list)
   for paragraph in paragraphs { hyphens.learn(edit lexicon, paragraph) }
   mended = paragraphs.map(paragraph => hyphens.mend(paragraph, lexicon))
   found = mended.flat_map(words => words.filter_map(word => word.doubt()))

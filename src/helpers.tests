@@ -11,8 +11,10 @@ pub fn book_of(texts: [Str]) -> List<Page> {
   book
 }
 
-pub fn text_of(texts: [Str]) -> Text { edition.join(book_of(texts)).reading }
+pub fn text_of(texts: [Str], words: [Text] = []) -> Text {
+  edition.join(book_of(texts), words).reading
+}
 
-pub fn doubts_of(texts: [Str]) -> List<Text> {
-  edition.join(book_of(texts)).doubts.map(line => copy line.trim_end())
+pub fn doubts_of(texts: [Str], words: [Text] = []) -> List<Text> {
+  edition.join(book_of(texts), words).doubts.map(line => copy line.trim_end())
 }

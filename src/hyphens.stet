@@ -37,12 +37,13 @@ fn mend_word(tokens: [Token], lexicon: Lexicon) -> Word {
   }
 
   if tokens.size == 1 { return Word { text: as_typed, tokens } }
-  choices = known_choices(without_punctuation(typed), lexicon)
+  parts = without_punctuation(typed)
+  choices = known_choices(parts, lexicon)
 
   // The commonest spelling wins, and a tie keeps the hyphen.
   best = choices.max_by(choice => {
     (lexicon.count(choice.word), choice.joints.count(joint => joint is :kept))
-  }) else return Word { text: as_typed, tokens, question: :unsettled_hyphen(as_typed) }
+  }) else return Word { text: as_typed, tokens, question: :unsettled_hyphen(parts.join("")) }
 
   Word { text: spell(typed, best.joints), tokens, question: dispute(best, choices, lexicon) }
 }
@@ -54,18 +55,21 @@ fn dispute(best: Choice, choices: [Choice], lexicon: Lexicon) -> Question? {
 }
 
 // Leaves out whatever is before the divided word in its first part, and after it in its last.
+// Punctuation beside the hyphen stays, or "Veit" would be evidence about "St.-" and "Veit".
 fn without_punctuation(typed: [Str]) -> List<Str> {
   from typed
 
   var parts = copy typed
-  parts[0] = spelling.trailing_word(typed[0])
-  parts[typed.size - 1] = spelling.leading_word(typed[typed.size - 1])
+  first = spelling.trailing_word(typed[0])
+  last = spelling.leading_word(typed[typed.size - 1])
+  if not spelling.letters(first).is_empty() { parts[0] = first }
+  if not spelling.letters(last).is_empty() { parts[typed.size - 1] = last }
   parts
 }
 
-// The ways to join the parts that give a known spelling.
+// The ways to join the parts that give a known spelling. The word list overrules the book.
 fn known_choices(parts: [Str], lexicon: Lexicon) -> List<Choice> {
-  // With punctuation beside the hyphen, as in "St.-" and "Veit", one part could pass for the whole.
+  // A dash isn't the rest of a word.
   if parts.any(part => spelling.letters(part).is_empty()) { return [] }
   var ways: List<List<Joint>> = [List.filled(parts.size - 1, Joint.removed)]
   for form in lexicon.hyphenated_forms(parts.join("")) {
@@ -73,7 +77,8 @@ fn known_choices(parts: [Str], lexicon: Lexicon) -> List<Choice> {
   }
 
   choices = ways.map(joints => Choice { joints, word: spell(parts, joints) })
-  choices.filter(choice => lexicon.has(choice.word))
+  listed = choices.filter(choice => lexicon.is_listed(choice.word))
+  if listed.is_empty() { choices.filter(choice => lexicon.has(choice.word)) } else { listed }
 }
 
 // Keeps the hyphens that `form`, a key with the same letters as the parts, has too.

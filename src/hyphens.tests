@@ -1,10 +1,10 @@
 import ./helpers { doubts_of, text_of }
 
 // Mends a page of a book whose next page is `elsewhere`. Returns its text, and the kinds of doubt.
-fn mended(page: Str, elsewhere: Str) -> (Text, Text) {
+fn mended(page: Str, elsewhere: Str, words: [Text] = []) -> (Text, Text) {
   book = [page, "  {elsewhere}"[..]]
-  text = text_of(book)
-  kinds = doubts_of(book).map(doubt => copy doubt.split_text(": ")[1])
+  text = text_of(book, words)
+  kinds = doubts_of(book, words).map(doubt => copy doubt.split_text(": ")[1])
   (copy text.cut_text("[p. 2]").0.trim_prefix("[p. 1]").trim(), kinds.join(", "))
 }
 
@@ -68,4 +68,19 @@ test "a word that's divided at the end of a paragraph is a doubt" {
 test "a word is mended across pages" {
   expect text_of(["der Forst-", "meister, ein Forstmeister"])
     == "[p. 1] der Forstmeister, [p. 2] ein Forstmeister\n"
+}
+
+test "the word list settles a hyphen, whatever the book has" {
+  elsewhere = each("", "Waldweg", "Wald-Weg", "Waldweg Wald-Weg")
+  expect mended("Wald-\nweg", elsewhere, ["Waldweg"]) == ("Waldweg", "")
+  expect mended("Wald-\nweg", elsewhere, ["Wald-Weg"]) == ("Wald-weg", "")
+  expect mended("St.-\nVeit, 12-\n14", "", ["St.-Veit", "12-14"]) == ("St.-Veit, 12-14", "")
+}
+
+test "a word list with both spellings leaves the doubt" {
+  expect mended("Wald-\nweg", "", ["Waldweg", "Wald-Weg"]) == ("Wald-weg", "disputed hyphen")
+}
+
+test "a doubt names the word to put in the list" {
+  expect doubts_of(["Holz/Streu-\nrecht,"])[0].contains(`kept "Streu-recht"`)
 }

@@ -1,4 +1,4 @@
-// pagejoin PAGES OUT
+// pagejoin PAGES OUT [--words FILE]
 //
 // Reads the pages, has the edition module join them, and saves what it makes.
 import cli
@@ -9,14 +9,18 @@ import ./pages { Mistake, Page }
 
 // Joins page-by-page transcriptions into a reading text, with a list of doubts.
 data Options {
-  pages: cli.File,  // a folder with a .txt file for each page
-  out: cli.File,    // the folder to write to
+  pages: cli.File,   // a folder with a .txt file for each page
+  out: cli.File,     // the folder to write to
+  words: cli.File?,  // a list of spellings that settle hyphens, one on each line
 }
 
-Options is cli.Cli { pages as "PAGES", out as "OUT" }
+Options is cli.Cli { pages as "PAGES", out as "OUT", words as "-w --words FILE" }
 
 // The ways that a run can fail, with the messages for the user.
 type Failure = mistakes(List<Text>) | refused(Text) | not_saved(Text)
+
+const doubts_file = "doubts.txt"
+const reading_file = "reading.txt"
 
 fn say(message: Str) { Log.line("pagejoin: {system.unquoted_line(message)}") }
 
@@ -24,9 +28,21 @@ fn describe(file: Str, mistake: Mistake) -> Text {
   "{file}:{mistake.line}: {mistake.problem.message}"
 }
 
-// Returns the names of the pages' files, in the book's order.
-fn list_pages(folder: Path) -> List<Text> {
-  names = io.list_names(folder).filter(name => not name.starts_with("."))
+fn is_word_list(file: Path, word_list: Path?) -> Bool {
+  word_list is some(path) and io.is_same_file(file, path)
+}
+
+fn read_word_list(path: Path) -> List<Text> {
+  bytes = io.reader(path).read_all()
+  pages.lines_of(bytes) catch mistake { fail Failure.mistakes([describe("word list", mistake)]) }
+}
+
+// Returns the names of the pages' files, in the book's order. The word list may be kept among them.
+fn list_pages(folder: Path, word_list: Path?) -> List<Text> {
+  names = io.list_names(folder).filter(name => {
+    not name.starts_with(".") and not is_word_list("{folder}/{name}", word_list)
+  })
+
   others = names.filter(name => not pages.is_page_file(name))
   if others.first() is some(first) {
     say("skipped what doesn't end in .txt, such as {first} ({others.size} in all)")
@@ -35,8 +51,8 @@ fn list_pages(folder: Path) -> List<Text> {
   names.filter(name => pages.is_page_file(name)).sorted_by(name => pages.order_key(name))
 }
 
-fn read_book(folder: Path) -> List<Page> {
-  files = list_pages(folder)
+fn read_book(folder: Path, word_list: Path?) -> List<Page> {
+  files = list_pages(folder, word_list)
   if files.is_empty() { fail Failure.refused("PAGES has no .txt files") }
   var book = List<Page>(), mistakes = List<Text>()
   for position, file in files {
@@ -52,16 +68,24 @@ fn read_book(folder: Path) -> List<Page> {
 
 fn save(out: Path, joined: Edition) {
   io.make_folders(out)
-  io.save("{out}/doubts.txt", joined.doubts.join(""))
-  io.save("{out}/reading.txt", joined.reading)
+  io.save("{out}/{doubts_file}", joined.doubts.join(""))
+  io.save("{out}/{reading_file}", joined.reading)
 }
 
 fn run(options: Options) {
   folder = options.pages.path()
   out = options.out.path()
   if io.is_within(out, folder) { fail Failure.refused("OUT can't be PAGES, or be inside it") }
-  book = read_book(folder)
-  joined = edition.join(book)
+  word_list = options.words?.path()
+  for name in [doubts_file, reading_file] {
+    if is_word_list("{out}/{name}", word_list) {
+      fail Failure.refused("the word list would be overwritten by {name}")
+    }
+  }
+
+  words: List<Text> = if word_list is some(path) { read_word_list(path) } else { [] }
+  book = read_book(folder, word_list)
+  joined = edition.join(book, words)
   save(out, joined) catch e { fail Failure.not_saved(e.unquoted()) }
   doubts = joined.doubts.size.with_noun("doubt", "doubts")
   say("joined {book.size.with_noun("page", "pages")}, with {doubts}")

@@ -70,3 +70,26 @@ test "a full disk is reported" with scenarios {
     expect run_command("book out").exit_code == 3
   })
 }
+
+test "a word list is used, and isn't taken for a page" with scenarios {
+  with_book(() => {
+    list = each("words.txt", "book/words.txt", "out/words.txt")
+    write_file("book/11.txt", "Forst-\nmeister")
+    write_file(list, "\u{feff}Forstmeister\r\n")
+    expect run_command("book out --words {list}").exit_code == 0
+    expect read_file("out/reading.txt") == "[p. 9] Der Wald [p. 10] am Lech. [p. 11] Forstmeister\n"
+  })
+}
+
+test "a word list that won't do is refused, and left as it is" with scenarios {
+  with_book(() => {
+    expect run_command("book out -w none") == failed(2, ["none: no such file or folder"])
+    write_file("latin", [0xe4])
+    expect run_command("book out -w latin")
+      == failed(1, ["word list:1: this isn't plain text in UTF-8"])
+    write_file("out/doubts.txt", "Lechfeld")
+    expect run_command("book out -w out/doubts.txt")
+      == failed(2, ["the word list would be overwritten by doubts.txt"])
+    expect read_file("out/doubts.txt") == "Lechfeld"
+  })
+}

@@ -65,28 +65,45 @@ pub fn key(word: Str) -> Text {
 pub fn letters(word: Str) -> Text { unicode.fold_simple(key(word)).replace("-", "") }
 
 pub type Lexicon {
-  in_book: Map<Text, Int> = Map(),           // How often each key is found.
+  listed: Set<Text> = Set(),                 // The keys of the user's word list.
+  in_book: Map<Text, Int> = Map(),           // How often the book has each key.
   hyphenated: Map<Text, Set<Text>> = Map(),  // The keys that have a hyphen, by their letters.
 }
 
-pub fn Lexicon.new() -> Lexicon { Lexicon {} }
+// Starts from the lines of the user's word list, in which # begins a comment.
+pub fn Lexicon.new(word_list: [Text]) -> Lexicon {
+  var lexicon = Lexicon {}
+  for line in word_list {
+    for word in unicode.words(line.cut('#').0) {
+      lexicon.listed.add(key(word))
+      lexicon.index_hyphens(word)
+    }
+  }
+
+  lexicon
+}
 
 // Learns the words in something that was typed in the book. Numbers are passed over, since the
 // year 1214 says nothing about "12-14".
 pub fn Lexicon.add_from_book(edit self, typed: Str) {
   for word in words_in(typed) {
     if not has_letter(word) { continue }
-    spelling = key(word)
-    @in_book.increment(spelling)
-    if spelling.has('-') {
-      @hyphenated.get_or_insert(letters(word), Set()).add(spelling)
-    }
+    @in_book.increment(key(word))
+    @index_hyphens(word)
   }
 }
 
+fn Lexicon.index_hyphens(edit self, word: Str) {
+  if word.char_list().any(c => is_hyphen(c)) {
+    @hyphenated.get_or_insert(letters(word), Set()).add(key(word))
+  }
+}
+
+pub fn Lexicon.is_listed(self, word: Str) -> Bool { @listed.has(key(word)) }
+
 pub fn Lexicon.count(self, word: Str) -> Int { @in_book.get(key(word)) else 0 }
 
-pub fn Lexicon.has(self, word: Str) -> Bool { @in_book.has(key(word)) }
+pub fn Lexicon.has(self, word: Str) -> Bool { @is_listed(word) or @in_book.has(key(word)) }
 
 // The keys of the known words that have the same letters as this one, and a hyphen somewhere.
 pub fn Lexicon.hyphenated_forms(self, word: Str) -> List<Text> {

@@ -22,9 +22,15 @@ test "a hyphen divides a word, and a dash doesn't" {
 }
 
 test "the lexicon counts words, but not numbers" {
-  var lexicon = Lexicon()
+  var lexicon = Lexicon([])
   for typed in ["Wald,", "(wald)", "1214", "Stadt=Wald"] { lexicon.add_from_book(typed) }
   expect lexicon.count("WALD") == 2
   expect not lexicon.has(each("1214", "Stadt", "Stadtwald"))
   expect lexicon.hyphenated_forms("Stadtwald") == ["stadt-wald"]
+}
+
+test "a word list may have comments and blank lines" {
+  lexicon = Lexicon(["# Orte", "", " Lechfeld  # not Lech-Feld", "St.-Veit"])
+  expect lexicon.is_listed(each("lechfeld", "St.-Veit"))
+  expect not lexicon.has(each("Orte", "Lech-Feld", "Veit"))
 }
