@@ -9,6 +9,7 @@ pub data Tally { word: Text, count: Int }
 pub type Question =
   | unsettled_hyphen(word: Text)
   | disputed_hyphen(chosen: Text, found: List<Tally>)
+  | restored_ck(typed: Text, chosen: Text)
   | unfinished_word(typed: Text)
 
 fn message(question: Question) -> Text {
@@ -19,6 +20,7 @@ fn message(question: Question) -> Text {
       counts = found.map(tally => "\"{tally.word}\" {tally.count.with_noun("time", "times")}")
       "disputed hyphen: chose \"{chosen}\"; the book has {counts.join(" and ")}"
     }
+    :restored_ck(typed, chosen) => "changed letter: read \"{typed}\" as the book's \"{chosen}\""
     :unfinished_word(typed) => "unfinished word: nothing continues \"{typed}\""
   }
 }

@@ -7,8 +7,15 @@ import ./spelling { Lexicon }
 // A word of the reading text, with its punctuation, and what it was made from.
 pub data Word { text: Text, tokens: List<Token>, question: Question? = none }
 
-// What becomes of the hyphen between two parts of a word.
-type Joint = removed | kept
+// What becomes of the hyphen between two parts of a word. German used to divide ck as k-k, so
+// `as_ck` removes the hyphen and turns the k before it back into a c.
+type Joint = removed | kept | as_ck
+
+// The words that follow a hyphen which stands for a shared ending, as in "Forst- und Jagdrecht".
+const conjunctions: List<Text> = [
+  "und", "undt", "unnd", "unndt", "vnd", "vndt", "vnnd", "vnndt", "u.", "&",
+  "oder", "od.", "sowie", "bzw.",
+]
 
 // A way to join a word's parts, and the spelling that comes of it.
 data Choice { joints: List<Joint>, word: Text }
@@ -23,7 +30,28 @@ pub fn learn(edit lexicon: Lexicon, passage: Passage) {
 }
 
 pub fn mend(passage: Passage, lexicon: Lexicon) -> List<Word> {
-  runs.gather(passage, (token, _) => token.is_divided).map(tokens => mend_word(tokens, lexicon))
+  words = runs.gather(passage, (token, next) => {
+    token.is_divided and not is_suspended(token, next, lexicon)
+  })
+
+  var mended = List<Word>()
+  for at, tokens in words {
+    is_unfinished = at + 1 == words.size and tokens[tokens.size - 1].is_divided
+    mended.push(if is_unfinished { unfinished(tokens) } else { mend_word(tokens, lexicon) })
+  }
+
+  mended
+}
+
+// Whether the hyphen ends its word, which it doesn't in a known word such as "Geb-" and "und".
+fn is_suspended(token: Token, next: Token, lexicon: Lexicon) -> Bool {
+  conjunctions.has(spelling.key(next.text))
+    and not lexicon.has(spell(without_punctuation([token.text, next.text]), [:removed]))
+}
+
+fn unfinished(tokens: [Token]) -> Word {
+  text = tokens.map(token => token.text[..]).join("")
+  Word { text, tokens, question: :unfinished_word(text) }
 }
 
 pub fn Word.doubt(self) -> Doubt? { Doubt { place: @tokens[0].place, question: try @question } }
@@ -32,10 +60,6 @@ pub fn Word.doubt(self) -> Doubt? { Doubt { place: @tokens[0].place, question: t
 fn mend_word(tokens: [Token], lexicon: Lexicon) -> Word {
   typed = tokens.map(token => token.text[..])
   as_typed = typed.join("")
-  if tokens[tokens.size - 1].is_divided {
-    return Word { text: as_typed, tokens, question: :unfinished_word(as_typed) }
-  }
-
   if tokens.size == 1 { return Word { text: as_typed, tokens } }
   parts = without_punctuation(typed)
   choices = known_choices(parts, lexicon)
@@ -45,11 +69,16 @@ fn mend_word(tokens: [Token], lexicon: Lexicon) -> Word {
     (lexicon.count(choice.word), choice.joints.count(joint => joint is :kept))
   }) else return Word { text: as_typed, tokens, question: :unsettled_hyphen(parts.join("")) }
 
-  Word { text: spell(typed, best.joints), tokens, question: dispute(best, choices, lexicon) }
+  question = question_about(parts, best, choices, lexicon)
+  Word { text: spell(typed, best.joints), tokens, question }
 }
 
-fn dispute(best: Choice, choices: [Choice], lexicon: Lexicon) -> Question? {
-  if choices.size == 1 { return none }
+fn question_about(parts: [Str], best: Choice, choices: [Choice], lexicon: Lexicon) -> Question? {
+  if choices.size == 1 {
+    changes_letter = best.joints.has(:as_ck) and not lexicon.is_listed(best.word)
+    return if changes_letter { :restored_ck(parts.join(""), best.word) } else { none }
+  }
+
   found = choices.map(choice => Tally { word: choice.word, count: lexicon.count(choice.word) })
   :disputed_hyphen(best.word, found)
 }
@@ -72,6 +101,10 @@ fn known_choices(parts: [Str], lexicon: Lexicon) -> List<Choice> {
   // A dash isn't the rest of a word.
   if parts.any(part => spelling.letters(part).is_empty()) { return [] }
   var ways: List<List<Joint>> = [List.filled(parts.size - 1, Joint.removed)]
+  ways.push_unique(List.filled_by(parts.size - 1, at => {
+    if divides_ck(parts[at], parts[at + 1]) { Joint.as_ck } else { Joint.removed }
+  }))
+
   for form in lexicon.hyphenated_forms(parts.join("")) {
     ways.push_unique(joints_like(form, parts))
   }
@@ -80,6 +113,8 @@ fn known_choices(parts: [Str], lexicon: Lexicon) -> List<Choice> {
   listed = choices.filter(choice => lexicon.is_listed(choice.word))
   if listed.is_empty() { choices.filter(choice => lexicon.has(choice.word)) } else { listed }
 }
+
+fn divides_ck(part: Str, next: Str) -> Bool { stem(part).ends_with("k") and next.starts_with("k") }
 
 // Keeps the hyphens that `form`, a key with the same letters as the parts, has too.
 fn joints_like(form: Str, parts: [Str]) -> List<Joint> {
@@ -101,11 +136,16 @@ fn ends_of(parts: [Str]) -> List<Int> {
 fn spell(parts: [Str], joints: [Joint]) -> Text {
   var word = ""
   for at, joint in joints {
-    word.add(match joint {
-      :kept => parts[at]
-      :removed => spelling.before_hyphen(parts[at]) else panic("a divided part ends in a hyphen")
-    })
+    match joint {
+      :kept => word.add(parts[at])
+      :removed => word.add(stem(parts[at]))
+      :as_ck => word.add("{stem(parts[at]).trim_suffix("k")}c")
+    }
   }
 
   word + parts[joints.size]
+}
+
+fn stem(part: Str) -> Str {
+  spelling.before_hyphen(part) else panic("a divided part has a hyphen")
 }

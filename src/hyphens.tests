@@ -84,3 +84,18 @@ test "a word list with both spellings leaves the doubt" {
 test "a doubt names the word to put in the list" {
   expect doubts_of(["Holz/Streu-\nrecht,"])[0].contains(`kept "Streu-recht"`)
 }
+
+test "a hyphen before und or oder stands for a shared ending" {
+  expect mended("Forst-\nund Jagdrecht", "") == ("Forst- und Jagdrecht", "")
+  expect mended("Holz=\nvnnd Streu=\nu. Weide", "") == ("Holz= vnnd Streu= u. Weide", "")
+  expect mended("Bau-\nholz-\noder Streu", "Bauholz- und") == ("Bauholz- oder Streu", "")
+  expect mended("ein Geb-\nund Reisig", "Gebund") == ("ein Gebund Reisig", "")
+}
+
+test "k-k is read as ck only if that spelling is known" {
+  expect mended("Ak-\nker", "Acker") == ("Acker", "changed letter")
+  expect mended("Ak-\nker", "", ["Acker"]) == ("Acker", "")
+  expect mended("Ak-\nker", "") == ("Ak-ker", "unsettled hyphen")
+  expect mended("Rück-\nkauf", "Rückkauf") == ("Rückkauf", "")
+  expect mended("Ak-\nker", "Acker Akker Acker") == ("Acker", "disputed hyphen")
+}
