@@ -15,3 +15,8 @@ test "lines are filled to 72 columns" {
   long = "ä".repeat(63)
   expect text_of(["{long} a b {long}{long} c"]) == "[p. 1] {long} a\nb\n{long}{long}\nc\n"
 }
+
+test "a word is mended past the foot and the running heading, which is evidence for it" {
+  expect text_of(["der Stadt-\n\n[foot] A 2", "[head] Vom Stadtwald\n\nwald am Lech"])
+    == "[p. 1] der Stadtwald [p. 2] am Lech\n"
+}

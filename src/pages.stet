@@ -9,13 +9,21 @@ pub Place is Ordered
 // What was typed between two spaces, with its punctuation.
 pub type Typed = Text where it.size > 0
 
-// A line that isn't blank.
-pub data Line { place: Place, words: List<Typed>, starts_paragraph: Bool }
+// A line is part of the body unless it starts with one of the other marks.
+pub table Role | mark: Str {
+  body         | ""
+  heading      | "[head]"
+  foot         | "[foot]"
+}
+
+// A line that isn't blank, without its mark.
+pub data Line { place: Place, role: Role, words: List<Typed>, starts_paragraph: Bool }
 
 pub data Page { file: Text, lines: List<Line> }
 
 pub table Problem | message: Str {
   not_text        | "this isn't plain text in UTF-8"
+  empty_mark      | "a mark needs its text on the same line"
 }
 
 // Something that has to be put right in a file before the pages can be joined.
@@ -29,6 +37,8 @@ pub fn is_page_file(name: Str) -> Bool {
 
 // The page's name in the reading text, such as "12r" for 12r.txt.
 pub fn Page.name(self) -> Str { @file.cut_last('.').0 }
+
+pub fn Page.lines_as(self, role: Role) -> List<Line> { @lines.filter(line => line.role == role) }
 
 // Sorts file names as a person would, so that 9 comes before 10, 12 before 12a, and 12r before 12v.
 pub fn order_key(file: Str) -> List<(Int, Text)> {
@@ -58,20 +68,36 @@ pub fn lines_of(bytes: [u8]) -> List<Text> {
 pub fn parse(position: Size, file: Str, source: [Text]) -> Page {
   var lines = List<Line>(), has_body = false, follows_blank = false
   for index, text in source {
-    words: List<Typed> = unicode.words(text).map(word => copy word)
-    if words.is_empty() {
+    if unicode.trim(text).is_empty() {
       // Blank lines at the top of a page say nothing about the paragraph.
       follows_blank = has_body
       continue
     }
 
     place = Place { page: position, line: index + 1 }
-    lines.push(Line { place, words, starts_paragraph: follows_blank or is_indented(text) })
-    has_body = true
-    follows_blank = false
+    (role, rest) = split_mark(unicode.trim(text))
+    words: List<Typed> = unicode.words(rest).map(word => copy word)
+    if words.is_empty() { fail Mistake { line: place.line, problem: :empty_mark } }
+    starts_paragraph = role is :body and (follows_blank or is_indented(text))
+    lines.push(Line { place, role, words, starts_paragraph })
+    if role is :body {
+      has_body = true
+      follows_blank = false
+    }
   }
 
   Page { file, lines }
+}
+
+fn split_mark(text: Str) -> (Role, Str) {
+  for role in Role.all {
+    start = text.first_bytes(role.mark.size)
+    if role is not :body and start.equals_no_case_ascii(role.mark) {
+      return (role, text[start.size..])
+    }
+  }
+
+  (:body, text)
 }
 
 fn is_indented(text: Str) -> Bool {

@@ -26,3 +26,13 @@ test "Latin-1 and UTF-16 are refused" {
   expect lines_of(['a', '\n', 0xe4]) fails Mistake { line: 2, problem: :not_text }
   expect lines_of(['a', 0, 'b', 0]) fails Mistake { line: 1, problem: :not_text }
 }
+
+test "a mark at the start of a line gives it a role, and other brackets are text" {
+  lines = parsed(" [HEAD]Chronik 17\n[Der] Wald [head]\n[foot] A 2")
+  expect lines.map(line => (line.role, line.words.join("|")))
+    == [(:heading, "Chronik|17"), (:body, "[Der]|Wald|[head]"), (:foot, "A|2")]
+}
+
+test "a mark alone on its line is refused, since its text would pass for the body" {
+  expect parsed("\n[head] \nChronik") fails Mistake { line: 2, problem: :empty_mark }
+}

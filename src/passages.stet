@@ -12,7 +12,7 @@ pub fn paragraphs(lines: [Line]) -> List<Passage> {
   runs.gather(lines, (_, line) => not line.starts_paragraph).map(run => tokens_of(run))
 }
 
-fn tokens_of(lines: [Line]) -> List<Token> {
+pub fn tokens_of(lines: [Line]) -> List<Token> {
   var tokens = List<Token>()
   for line in lines {
     for at, text in line.words {
