@@ -7,6 +7,7 @@ pub data Doubt { place: Place, question: Question }
 pub data Tally { word: Text, count: Int }
 
 pub type Question =
+  | missing_page(catchword: Text, found: Text?)
   | unsettled_hyphen(word: Text)
   | disputed_hyphen(chosen: Text, found: List<Tally>)
   | restored_ck(typed: Text, chosen: Text)
@@ -14,6 +15,10 @@ pub type Question =
 
 fn message(question: Question) -> Text {
   match question {
+    :missing_page(catchword, found) => {
+      instead = found.map(start => "the next page starts \"{start}\"") else "no text follows"
+      "possible missing page: the catchword is \"{catchword}\", but {instead}"
+    }
     :unsettled_hyphen(word) =>
       "unsettled hyphen: kept \"{word}\", as no word in the book or the word list settles it"
     :disputed_hyphen(chosen, found) => {
@@ -25,9 +30,13 @@ fn message(question: Question) -> Text {
   }
 }
 
-// One line for each doubt, in the book's order.
+// One line for each doubt, in the book's order, except that missing pages come first.
 pub fn report(book: [Page], doubts: [Doubt]) -> List<Text> {
-  doubts.sorted_by(doubt => (doubt.place.page, doubt.place.line)).map(doubt => {
+  sorted = doubts.sorted_by(doubt => {
+    (doubt.question is not :missing_page(_, _), doubt.place.page, doubt.place.line)
+  })
+
+  sorted.map(doubt => {
     "{book[doubt.place.page].file}:{doubt.place.line}: {message(doubt.question)}\n"
   })
 }

@@ -14,16 +14,20 @@ pub table Role | mark: Str {
   body         | ""
   heading      | "[head]"
   foot         | "[foot]"
+  catchword    | "[catch]"
 }
 
 // A line that isn't blank, without its mark.
 pub data Line { place: Place, role: Role, words: List<Typed>, starts_paragraph: Bool }
+
+pub fn Line.text(self) -> Text { @words.join(" ") }
 
 pub data Page { file: Text, lines: List<Line> }
 
 pub table Problem | message: Str {
   not_text        | "this isn't plain text in UTF-8"
   empty_mark      | "a mark needs its text on the same line"
+  after_catchword | "the body or another catchword can't come after the page's catchword"
 }
 
 // Something that has to be put right in a file before the pages can be joined.
@@ -39,6 +43,10 @@ pub fn is_page_file(name: Str) -> Bool {
 pub fn Page.name(self) -> Str { @file.cut_last('.').0 }
 
 pub fn Page.lines_as(self, role: Role) -> List<Line> { @lines.filter(line => line.role == role) }
+
+pub fn Page.has_body(self) -> Bool { @lines.any(line => line.role is :body) }
+
+pub fn Page.catchword(self) -> read Line? { @lines.first_where(line => line.role is :catchword) }
 
 // Sorts file names as a person would, so that 9 comes before 10, 12 before 12a, and 12r before 12v.
 pub fn order_key(file: Str) -> List<(Int, Text)> {
@@ -66,7 +74,7 @@ pub fn lines_of(bytes: [u8]) -> List<Text> {
 
 // Reads the page that's at `position` in the book.
 pub fn parse(position: Size, file: Str, source: [Text]) -> Page {
-  var lines = List<Line>(), has_body = false, follows_blank = false
+  var lines = List<Line>(), has_body = false, has_catchword = false, follows_blank = false
   for index, text in source {
     if unicode.trim(text).is_empty() {
       // Blank lines at the top of a page say nothing about the paragraph.
@@ -78,8 +86,13 @@ pub fn parse(position: Size, file: Str, source: [Text]) -> Page {
     (role, rest) = split_mark(unicode.trim(text))
     words: List<Typed> = unicode.words(rest).map(word => copy word)
     if words.is_empty() { fail Mistake { line: place.line, problem: :empty_mark } }
+    if has_catchword and role is :body | :catchword {
+      fail Mistake { line: place.line, problem: :after_catchword }
+    }
+
     starts_paragraph = role is :body and (follows_blank or is_indented(text))
     lines.push(Line { place, role, words, starts_paragraph })
+    if role is :catchword { has_catchword = true }
     if role is :body {
       has_body = true
       follows_blank = false

@@ -36,3 +36,11 @@ test "a mark at the start of a line gives it a role, and other brackets are text
 test "a mark alone on its line is refused, since its text would pass for the body" {
   expect parsed("\n[head] \nChronik") fails Mistake { line: 2, problem: :empty_mark }
 }
+
+test "the catchword ends the body" {
+  expect parsed("a\n[catch] b\n[foot] 17").size == 3
+  expect parsed("a\n[catch] b\n" + each("c", "[catch] c")) fails Mistake {
+    line: 3,
+    problem: :after_catchword,
+  }
+}

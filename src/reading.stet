@@ -1,12 +1,13 @@
 // Lays out the reading text, with a marker where each page began.
 import unicode
+import ./catchwords { Gap }
 import ./hyphens { Word }
 import ./pages { Page }
 
 const width = 72
 
 // Fills lines of up to `width` columns.
-type Sheet { text: Text = "", column: Int = 0 }
+type Sheet { text: Text = "", column: Int = 0, pages_begun: Size = 0 }
 
 fn Sheet.put(edit self, word: Str) {
   size = unicode.display_width(word)
@@ -31,24 +32,35 @@ fn Sheet.start_block(edit self) {
   if not @text.is_empty() { @end_line() }
 }
 
-fn marker(page: Page) -> Text { "[p. {page.name()}]" }
+// Puts a marker for each of these pages that doesn't have one yet.
+fn Sheet.begin_pages(edit self, pages: [Page]) {
+  for page in pages[@pages_begun..] { @put("[p. {page.name()}]") }
+  @pages_begun = pages.size
+}
 
-pub fn lay_out(book: [Page], paragraphs: [List<Word>]) -> Text {
-  var sheet = Sheet {}, pages_begun = 0
-  for paragraph in paragraphs {
-    sheet.start_block()
-    for word in paragraph {
-      // A word that's divided between two pages stays whole, before the second page's marker.
-      while pages_begun <= word.tokens[0].place.page {
-        sheet.put(marker(book[pages_begun]))
-        pages_begun += 1
+// A stretch of pages once its words are mended. `end` is the position of the page after it.
+pub data Section { end: Size, paragraphs: List<List<Word>>, gap: Gap? }
+
+pub fn lay_out(book: [Page], sections: [Section]) -> Text {
+  var sheet = Sheet {}
+  for section in sections {
+    if section.paragraphs.is_empty() { sheet.start_block() }
+    for paragraph in section.paragraphs {
+      sheet.start_block()
+      for word in paragraph {
+        // A word that's divided between two pages stays whole, before the second page's marker.
+        sheet.begin_pages(book[..word.tokens[0].place.page + 1])
+        sheet.put(word.text)
       }
+    }
 
-      sheet.put(word.text)
+    sheet.begin_pages(book[..section.end])
+    if section.gap is some(gap) {
+      sheet.start_block()
+      sheet.put("[possible missing page; catchword: {gap.catchword.text()}]")
     }
   }
 
-  for page in book[pages_begun..] { sheet.put(marker(page)) }
   if sheet.column > 0 { sheet.end_line() }
   sheet.text
 }
