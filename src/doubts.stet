@@ -12,6 +12,8 @@ pub type Question =
   | disputed_hyphen(chosen: Text, found: List<Tally>)
   | restored_ck(typed: Text, chosen: Text)
   | unfinished_word(typed: Text)
+  | note_without_start
+  | note_may_continue
 
 fn message(question: Question) -> Text {
   match question {
@@ -27,6 +29,8 @@ fn message(question: Question) -> Text {
     }
     :restored_ck(typed, chosen) => "changed letter: read \"{typed}\" as the book's \"{chosen}\""
     :unfinished_word(typed) => "unfinished word: nothing continues \"{typed}\""
+    :note_without_start => "note without a start: there's no note for [more] to continue"
+    :note_may_continue => "note kept apart: if it continues the previous page's, mark it [more]"
   }
 }
 

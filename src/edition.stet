@@ -2,33 +2,53 @@
 import ./catchwords
 import ./doubts { Doubt }
 import ./hyphens
-import ./pages { Page, Role }
+import ./pages { Line, Page, Role }
 import ./passages
 import ./reading { Section }
 import ./spelling { Lexicon }
 
 pub data Edition { reading: Text, doubts: List<Text> }
 
+const margin: [Role] = [:note, :more]
+
 pub fn join(book: [Page], word_list: [Text] = []) -> Edition {
   lexicon = lexicon_of(book, word_list)
   var sections = List<Section>(), found = List<Doubt>()
   for stretch in catchwords.stretches(book) {
-    body = book[stretch.start..stretch.end].flat_map(page => page.lines_as(:body))
-    paragraphs = passages.paragraphs(body).map(passage => hyphens.mend(passage, lexicon))
-    for words in paragraphs { found.append(words.filter_map(word => word.doubt())) }
-    if stretch.gap is some(gap) { found.push(gap.doubt()) }
-    sections.push(Section { end: stretch.end, paragraphs, gap: stretch.gap })
+    body = lines_as(book[stretch.start..stretch.end], [:body])
+    in_margin = lines_as(book[stretch.start..stretch.end], margin)
+    section = Section {
+      end: stretch.end,
+      paragraphs: passages.paragraphs(body).map(passage => hyphens.mend(passage, lexicon)),
+      notes: passages.notes(book, in_margin).map(passage => hyphens.mend(passage, lexicon)),
+      gap: stretch.gap,
+    }
+
+    found.append(doubts_in(section))
+    found.append(passages.note_doubts(book, in_margin))
+    sections.push(section)
   }
 
   Edition { reading: reading.lay_out(book, sections), doubts: doubts.report(book, found) }
 }
 
+fn lines_as(book: [Page], roles: [Role]) -> List<Line> {
+  book.flat_map(page => page.lines.filter(line => roles.has(line.role)))
+}
+
 // Catchwords and lines at the foot are no evidence, since they're often just part of a word.
 fn lexicon_of(book: [Page], word_list: [Text]) -> Lexicon {
   var lexicon = Lexicon(word_list)
-  for role in [Role.body, Role.heading] {
-    hyphens.learn(edit lexicon, passages.tokens_of(book.flat_map(page => page.lines_as(role))))
-  }
-
+  hyphens.learn(edit lexicon, passages.tokens_of(lines_as(book, [:body])))
+  hyphens.learn(edit lexicon, passages.tokens_of(lines_as(book, margin)))
+  hyphens.learn(edit lexicon, passages.tokens_of(lines_as(book, [:heading])))
   lexicon
+}
+
+fn doubts_in(section: Section) -> List<Doubt> {
+  var found = List<Doubt>()
+  if section.gap is some(gap) { found.push(gap.doubt()) }
+  for words in section.paragraphs { found.append(words.filter_map(word => word.doubt())) }
+  for words in section.notes { found.append(words.filter_map(word => word.doubt())) }
+  found
 }

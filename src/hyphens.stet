@@ -1,5 +1,6 @@
 // Mends divided words, and decides whether each hyphen at the end of a line belongs.
 import ./doubts { Doubt, Question, Tally }
+import ./pages { Place }
 import ./passages { Passage, Token }
 import ./runs
 import ./spelling { Lexicon }
@@ -54,7 +55,10 @@ fn unfinished(tokens: [Token]) -> Word {
   Word { text, tokens, question: :unfinished_word(text) }
 }
 
-pub fn Word.doubt(self) -> Doubt? { Doubt { place: @tokens[0].place, question: try @question } }
+// Where the word starts.
+pub fn Word.place(self) -> Place { @tokens[0].place }
+
+pub fn Word.doubt(self) -> Doubt? { Doubt { place: @place(), question: try @question } }
 
 // In a narrow margin, a word can be divided more than once.
 fn mend_word(tokens: [Token], lexicon: Lexicon) -> Word {

@@ -12,6 +12,8 @@ pub type Typed = Text where it.size > 0
 // A line is part of the body unless it starts with one of the other marks.
 pub table Role | mark: Str {
   body         | ""
+  note         | "[note]"
+  more         | "[more]"
   heading      | "[head]"
   foot         | "[foot]"
   catchword    | "[catch]"
@@ -21,6 +23,8 @@ pub table Role | mark: Str {
 pub data Line { place: Place, role: Role, words: List<Typed>, starts_paragraph: Bool }
 
 pub fn Line.text(self) -> Text { @words.join(" ") }
+
+pub fn Line.last_word(self) -> Str { @words[@words.size - 1] }
 
 pub data Page { file: Text, lines: List<Line> }
 

@@ -1,5 +1,6 @@
-// Reconnects the lines of a paragraph, from one page to the next.
-import ./pages { Line, Place, Typed }
+// Reconnects the lines of a paragraph or a note, from one page to the next.
+import ./doubts { Doubt }
+import ./pages { Line, Page, Place, Typed }
 import ./runs
 import ./spelling
 
@@ -10,6 +11,47 @@ pub type Passage = List<Token>
 
 pub fn paragraphs(lines: [Line]) -> List<Passage> {
   runs.gather(lines, (_, line) => not line.starts_paragraph).map(run => tokens_of(run))
+}
+
+// Gathers the lines in the margin into notes.
+pub fn notes(book: [Page], lines: [Line]) -> List<Passage> {
+  runs
+    .gather(lines, (before, line) => continues_note(book, before, line))
+    .map(run => tokens_of(run))
+}
+
+// Someone who types one page may not know that its note goes on from the last, so the rest of a
+// divided word continues a note even without the mark.
+fn continues_note(book: [Page], before: Line, line: Line) -> Bool {
+  ends_word = spelling.looks_divided(before.last_word()) and spelling.starts_small(line.words[0])
+  (line.role is :more or ends_word) and are_near(book, before, line)
+}
+
+// Whether no page of text lies between two lines.
+fn are_near(book: [Page], before: Line, line: Line) -> Bool {
+  line.place.page == before.place.page
+    or not book[before.place.page + 1..line.place.page].any(page => page.has_body())
+}
+
+pub fn note_doubts(book: [Page], lines: [Line]) -> List<Doubt> {
+  var found = List<Doubt>()
+  for at, line in lines {
+    if at > 0 and continues_note(book, lines[at - 1], line) { continue }
+    if line.role is :more {
+      found.push(Doubt { place: line.place, question: :note_without_start })
+    } else if at > 0 and may_continue_note(book, lines[at - 1], line) {
+      found.push(Doubt { place: line.place, question: :note_may_continue })
+    }
+  }
+
+  found
+}
+
+fn may_continue_note(book: [Page], before: Line, line: Line) -> Bool {
+  before.place.page < line.place.page
+    and are_near(book, before, line)
+    and not spelling.ends_sentence(before.last_word())
+    and spelling.starts_small(line.words[0])
 }
 
 pub fn tokens_of(lines: [Line]) -> List<Token> {

@@ -1,66 +1,92 @@
-// Lays out the reading text, with a marker where each page began.
-import unicode
+// Lays out the reading text, with a marker where each page began and where each note stood.
 import ./catchwords { Gap }
 import ./hyphens { Word }
-import ./pages { Page }
-
-const width = 72
-
-// Fills lines of up to `width` columns.
-type Sheet { text: Text = "", column: Int = 0, pages_begun: Size = 0 }
-
-fn Sheet.put(edit self, word: Str) {
-  size = unicode.display_width(word)
-  if @column > 0 and @column + 1 + size > width { @end_line() }
-  if @column > 0 {
-    @text.push(' ')
-    @column += 1
-  }
-
-  @text.add(word)
-  @column += max(size, 1)
-}
-
-fn Sheet.end_line(edit self) {
-  @text.push('\n')
-  @column = 0
-}
-
-// Leaves a blank line after whatever has been put so far.
-fn Sheet.start_block(edit self) {
-  if @column > 0 { @end_line() }
-  if not @text.is_empty() { @end_line() }
-}
-
-// Puts a marker for each of these pages that doesn't have one yet.
-fn Sheet.begin_pages(edit self, pages: [Page]) {
-  for page in pages[@pages_begun..] { @put("[p. {page.name()}]") }
-  @pages_begun = pages.size
-}
+import ./pages { Page, Place }
+import ./sheet { Sheet }
 
 // A stretch of pages once its words are mended. `end` is the position of the page after it.
-pub data Section { end: Size, paragraphs: List<List<Word>>, gap: Gap? }
+pub data Section { end: Size, paragraphs: List<List<Word>>, notes: List<List<Word>>, gap: Gap? }
+
+const note_indent = 4
+
+// The notes of the whole book are numbered in one series, from 1.
+type Layout {
+  book: [Page],
+  notes: List<[Word]>,
+  sheet: Sheet = Sheet(),
+  pages_marked: Size = 0,
+  notes_marked: Size = 0,
+}
 
 pub fn lay_out(book: [Page], sections: [Section]) -> Text {
-  var sheet = Sheet {}
+  var layout = Layout { book, notes: [] }
   for section in sections {
-    if section.paragraphs.is_empty() { sheet.start_block() }
-    for paragraph in section.paragraphs {
-      sheet.start_block()
-      for word in paragraph {
-        // A word that's divided between two pages stays whole, before the second page's marker.
-        sheet.begin_pages(book[..word.tokens[0].place.page + 1])
-        sheet.put(word.text)
-      }
+    for note in section.notes { layout.notes.push(note) }
+    if section.paragraphs.is_empty() { layout.put_paragraph([], section.end) }
+    for at, paragraph in section.paragraphs {
+      next_page = section.paragraphs.get(at + 1).map(next => next[0].place().page) else section.end
+      layout.put_paragraph(paragraph, next_page)
     }
 
-    sheet.begin_pages(book[..section.end])
-    if section.gap is some(gap) {
-      sheet.start_block()
-      sheet.put("[possible missing page; catchword: {gap.catchword.text()}]")
-    }
+    if section.gap is some(gap) { layout.put_gap(gap) }
   }
 
-  if sheet.column > 0 { sheet.end_line() }
-  sheet.text
+  layout.sheet.finish()
 }
+
+// Puts a paragraph and then its notes. They include all those before `next_page`, where the next
+// paragraph starts, so that a note at the foot of a page stays with that page.
+fn Layout.put_paragraph(edit self, words: [Word], next_page: Size) {
+  first_note = @notes_marked
+  @sheet.start_block()
+  for word in words {
+    // A divided word stays whole, before the marker of anything that came between its parts.
+    @put_markers_before(word.place())
+    @sheet.put(word.text)
+  }
+
+  @put_markers_before(top_of(next_page))
+  for index in first_note..@notes_marked { @put_note(index) }
+}
+
+fn top_of(page: Size) -> Place { Place { page, line: 0 } }
+
+fn Layout.put_markers_before(edit self, place: Place) {
+  loop {
+    next_page = top_of(@pages_marked)
+    if @notes.get(@notes_marked) is some(note) and note[0].place() < min(place, next_page) {
+      @sheet.put(note_marker(@notes_marked))
+      @notes_marked += 1
+    } else if next_page < place {
+      @sheet.put(page_marker(@book[@pages_marked]))
+      @pages_marked += 1
+    } else {
+      return
+    }
+  }
+}
+
+// A note that runs on to another page has that page's marker too.
+fn Layout.put_note(edit self, index: Size) {
+  @sheet.start_block(note_indent)
+  @sheet.put(note_marker(index))
+  words = @notes[index]
+  var page = words[0].place().page
+  for word in words {
+    if word.place().page != page {
+      page = word.place().page
+      @sheet.put(page_marker(@book[page]))
+    }
+
+    @sheet.put(word.text)
+  }
+}
+
+fn Layout.put_gap(edit self, gap: Gap) {
+  @sheet.start_block()
+  @sheet.put("[possible missing page; catchword: {gap.catchword.text()}]")
+}
+
+fn page_marker(page: Page) -> Text { "[p. {page.name()}]" }
+
+fn note_marker(index: Size) -> Text { "[note {index + 1}]" }

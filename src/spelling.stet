@@ -17,6 +17,17 @@ fn is_in_word(c: Char) -> Bool { is_alphanumeric(c) or is_hyphen(c) }
 
 pub fn has_letter(text: Str) -> Bool { text.char_list().any(c => unicode.is_letter(c)) }
 
+pub fn starts_small(text: Str) -> Bool {
+  text.char_list().first() is some(c) and unicode.is_lower(c)
+}
+
+// Whether a text ends in a full stop or the like, perhaps inside brackets or quotes.
+pub fn ends_sentence(text: Str) -> Bool {
+  unicode.split_suffix_where(text, c => not is_in_word(c)).1.find_in(sentence_ends) is not none
+}
+
+const sentence_ends = ascii_set(".!?")
+
 // The words in a text, without their punctuation.
 pub fn words_in(text: Str) -> List<Str> {
   unicode.split_where(text, c => not is_in_word(c)).filter(word => not word.is_empty())
