@@ -6,8 +6,9 @@ import ./pages { Line, Page, Role }
 import ./passages
 import ./reading { Section }
 import ./spelling { Lexicon }
+import ./trace_table
 
-pub data Edition { reading: Text, doubts: List<Text> }
+pub data Edition { reading: Text, doubts: List<Text>, trace: Text }
 
 const margin: [Role] = [:note, :more]
 
@@ -29,7 +30,12 @@ pub fn join(book: [Page], word_list: [Text] = []) -> Edition {
     sections.push(section)
   }
 
-  Edition { reading: reading.lay_out(book, sections), doubts: doubts.report(book, found) }
+  laid_out = reading.lay_out(book, sections)
+  Edition {
+    reading: laid_out.text,
+    doubts: doubts.report(book, found),
+    trace: trace_table.write(book, laid_out.words),
+  }
 }
 
 fn lines_as(book: [Page], roles: [Role]) -> List<Line> {

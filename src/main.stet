@@ -20,6 +20,7 @@ Options is cli.Cli { pages as "PAGES", out as "OUT", words as "-w --words FILE" 
 type Failure = mistakes(List<Text>) | refused(Text) | not_saved(Text)
 
 const doubts_file = "doubts.txt"
+const trace_file = "trace.csv"
 const reading_file = "reading.txt"
 
 fn say(message: Str) { Log.line("pagejoin: {system.unquoted_line(message)}") }
@@ -69,6 +70,7 @@ fn read_book(folder: Path, word_list: Path?) -> List<Page> {
 fn save(out: Path, joined: Edition) {
   io.make_folders(out)
   io.save("{out}/{doubts_file}", joined.doubts.join(""))
+  io.save("{out}/{trace_file}", joined.trace)
   io.save("{out}/{reading_file}", joined.reading)
 }
 
@@ -77,7 +79,7 @@ fn run(options: Options) {
   out = options.out.path()
   if io.is_within(out, folder) { fail Failure.refused("OUT can't be PAGES, or be inside it") }
   word_list = options.words?.path()
-  for name in [doubts_file, reading_file] {
+  for name in [doubts_file, trace_file, reading_file] {
     if is_word_list("{out}/{name}", word_list) {
       fail Failure.refused("the word list would be overwritten by {name}")
     }

@@ -18,6 +18,7 @@ test "the pages are joined in the order of their numbers" with scenarios {
     expect run_command("book out")
       == CommandResult { stderr: "pagejoin: joined 2 pages, with 0 doubts\n" }
     expect read_file("out/reading.txt") == "[p. 9] Der Wald [p. 10] am Lech.\n"
+    expect (read_file("out/trace.csv") else "").ends_with("10.txt,1,Lech.,body,Lech.,1,28\n")
   })
 }
 

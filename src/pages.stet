@@ -10,13 +10,13 @@ pub Place is Ordered
 pub type Typed = Text where it.size > 0
 
 // A line is part of the body unless it starts with one of the other marks.
-pub table Role | mark: Str {
-  body         | ""
-  note         | "[note]"
-  more         | "[more]"
-  heading      | "[head]"
-  foot         | "[foot]"
-  catchword    | "[catch]"
+pub table Role | mark: Str | is_left_out: Bool {
+  body         | ""        | false
+  note         | "[note]"  | false
+  more         | "[more]"  | false
+  heading      | "[head]"  | true
+  foot         | "[foot]"  | true
+  catchword    | "[catch]" | true
 }
 
 // A line that isn't blank, without its mark.

@@ -1,11 +1,16 @@
 // Lays out the reading text, with a marker where each page began and where each note stood.
 import ./catchwords { Gap }
 import ./hyphens { Word }
-import ./pages { Page, Place }
-import ./sheet { Sheet }
+import ./pages { Page, Place, Role }
+import ./sheet { Position, Sheet }
 
 // A stretch of pages once its words are mended. `end` is the position of the page after it.
 pub data Section { end: Size, paragraphs: List<List<Word>>, notes: List<List<Word>>, gap: Gap? }
+
+// A word, and where it is in the reading text.
+pub data Placed { word: Word, role: Role, position: Position }
+
+pub data Reading { text: Text, words: List<Placed> }
 
 const note_indent = 4
 
@@ -14,11 +19,12 @@ type Layout {
   book: [Page],
   notes: List<[Word]>,
   sheet: Sheet = Sheet(),
+  placed: List<Placed> = [],
   pages_marked: Size = 0,
   notes_marked: Size = 0,
 }
 
-pub fn lay_out(book: [Page], sections: [Section]) -> Text {
+pub fn lay_out(book: [Page], sections: [Section]) -> Reading {
   var layout = Layout { book, notes: [] }
   for section in sections {
     for note in section.notes { layout.notes.push(note) }
@@ -31,7 +37,7 @@ pub fn lay_out(book: [Page], sections: [Section]) -> Text {
     if section.gap is some(gap) { layout.put_gap(gap) }
   }
 
-  layout.sheet.finish()
+  Reading { text: layout.sheet.finish(), words: layout.placed }
 }
 
 // Puts a paragraph and then its notes. They include all those before `next_page`, where the next
@@ -42,11 +48,16 @@ fn Layout.put_paragraph(edit self, words: [Word], next_page: Size) {
   for word in words {
     // A divided word stays whole, before the marker of anything that came between its parts.
     @put_markers_before(word.place())
-    @sheet.put(word.text)
+    @put_word(word, :body)
   }
 
   @put_markers_before(top_of(next_page))
   for index in first_note..@notes_marked { @put_note(index) }
+}
+
+fn Layout.put_word(edit self, word: Word, role: Role) {
+  position = @sheet.put(word.text)
+  @placed.push(Placed { word, role, position })
 }
 
 fn top_of(page: Size) -> Place { Place { page, line: 0 } }
@@ -55,10 +66,10 @@ fn Layout.put_markers_before(edit self, place: Place) {
   loop {
     next_page = top_of(@pages_marked)
     if @notes.get(@notes_marked) is some(note) and note[0].place() < min(place, next_page) {
-      @sheet.put(note_marker(@notes_marked))
+      _ = @sheet.put(note_marker(@notes_marked))
       @notes_marked += 1
     } else if next_page < place {
-      @sheet.put(page_marker(@book[@pages_marked]))
+      _ = @sheet.put(page_marker(@book[@pages_marked]))
       @pages_marked += 1
     } else {
       return
@@ -69,22 +80,22 @@ fn Layout.put_markers_before(edit self, place: Place) {
 // A note that runs on to another page has that page's marker too.
 fn Layout.put_note(edit self, index: Size) {
   @sheet.start_block(note_indent)
-  @sheet.put(note_marker(index))
+  _ = @sheet.put(note_marker(index))
   words = @notes[index]
   var page = words[0].place().page
   for word in words {
     if word.place().page != page {
       page = word.place().page
-      @sheet.put(page_marker(@book[page]))
+      _ = @sheet.put(page_marker(@book[page]))
     }
 
-    @sheet.put(word.text)
+    @put_word(word, :note)
   }
 }
 
 fn Layout.put_gap(edit self, gap: Gap) {
   @sheet.start_block()
-  @sheet.put("[possible missing page; catchword: {gap.catchword.text()}]")
+  _ = @sheet.put("[possible missing page; catchword: {gap.catchword.text()}]")
 }
 
 fn page_marker(page: Page) -> Text { "[p. {page.name()}]" }

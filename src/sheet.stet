@@ -1,9 +1,12 @@
 // Fills lines with words.
-import unicode
 
 const width = 72
 
-pub type Sheet { text: Text = "", column: Int = 0, indent: Size = 0 }
+// Both count from 1, and a column is a character.
+pub data Position { line: Int, column: Int }
+
+// `column` is how many characters the last line has.
+pub type Sheet { text: Text = "", line: Int = 1, column: Int = 0, indent: Size = 0 }
 
 pub fn Sheet.new() -> Sheet { Sheet {} }
 
@@ -17,17 +20,20 @@ pub fn Sheet.start_block(edit self, indent: Size = 0) {
   @indent = indent
 }
 
-pub fn Sheet.put(edit self, word: Str) {
-  size = max(unicode.display_width(word), 1)
+// Returns where the word starts.
+pub fn Sheet.put(edit self, word: Str) -> Position {
+  size = word.char_count()
   if @column > 0 and @column + 1 + size > width { @end_line() }
   spaces = if @column == 0 { @indent } else { 1 }
   @text.add(" ".repeat(spaces))
   @text.add(word)
   @column += spaces + size
+  Position { line: @line, column: @column - size + 1 }
 }
 
 fn Sheet.end_line(edit self) {
   @text.push('\n')
+  @line += 1
   @column = 0
 }
 
