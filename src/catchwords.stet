@@ -36,10 +36,57 @@ fn gap_after(book: [Page], at: Size) -> Gap? {
   Gap { catchword, found: if next.is_empty() { none } else { next.join(" ") } }
 }
 
-// The first words of the first page that has a body. A blank page or a plate may come before it.
-fn opening(later_pages: [Page], count: Size) -> List<Typed> {
+// Gives their role to the catchwords that were typed without a mark. Each is a guess, and a doubt.
+pub fn find_unmarked(edit book: [Page]) -> List<Doubt> {
+  var found = List<Doubt>()
+  for at in 0..book.size {
+    index = lone_last_word(book[at]) else continue
+    line = book[at].lines[index]
+    word = line.words[0]
+    next = opening(book[at + 1..], 1)
+    is_repeated = matches(line.words, next) and not must_end_word(book[at], book[at + 1..])
+    if line.is_indented or is_repeated {
+      found.push(Doubt { place: line.place, question: :unmarked_catchword(word) })
+      book[at].lines[index].role = :catchword
+    } else if not next.is_empty() and not explains_last_word(book[at].lines_as(:body)) {
+      found.push(Doubt { place: line.place, question: :lone_word(word, next[0]) })
+    }
+  }
+
+  found
+}
+
+// Finds the last line of the body, if it's a single word that could be a catchword.
+fn lone_last_word(page: Page) -> Int? {
+  if page.has_catch_mark { return none }
+  last = try page.lines.find_last_where(line => line.role is :body)
+  words = page.lines[last].words
+  is_below_text = page.lines[..last].any(line => line.role is :body)
+  if is_below_text and words.size == 1 and spelling.has_letter(words[0]) { last } else { none }
+}
+
+// Whether a page's last line is needed to end a divided word, as the next page starts afresh.
+fn must_end_word(page: Page, later_pages: [Page]) -> Bool {
+  body = page.lines_as(:body)
+  spelling.looks_divided(body[body.size - 2].last_word())
+    and next_body(later_pages).first() is some(line)
+    and line.starts_paragraph
+}
+
+// Whether the last word has a reason to be alone, as the end of a sentence or part of a word.
+fn explains_last_word(body: [Line]) -> Bool {
+  spelling.ends_sentence(body[body.size - 1].last_word())
+    or body.last_items(2).any(line => spelling.looks_divided(line.last_word()))
+}
+
+// The body of the first page that has one. A blank page or a plate may come before it.
+fn next_body(later_pages: [Page]) -> List<Line> {
   page = later_pages.first_where(page => page.has_body()) else return []
-  copy page.lines_as(:body).flat_map(line => line.words).first_items(count)
+  page.lines_as(:body)
+}
+
+fn opening(later_pages: [Page], count: Size) -> List<Typed> {
+  copy next_body(later_pages).flat_map(line => line.words).first_items(count)
 }
 
 // Case and punctuation may differ. A catchword that ends in a hyphen need only start the word.

@@ -47,3 +47,37 @@ test "a catchword on the last page is reported" {
   expect doubts_of(["am Lech\n[catch] und", ""])
     == [`1.txt:2: possible missing page: the catchword is "und", but no text follows`]
 }
+
+test "a lone last word that the next page repeats is a catchword, and a doubt" {
+  book: List<Str> = ["am Lech\nund\n[foot] 2", "und Isar"]
+  expect text_of(book) == "[p. 1] am Lech [p. 2] und Isar\n"
+  expect doubts_of(book) == [`1.txt:2: unmarked catchword: took "und" for one`]
+}
+
+test "a lone last word that's set to the right is a catchword, even if it doesn't match" {
+  book: List<Str> = ["am Lech\n        und", "die Isar"]
+  expect text_of(book).contains("am Lech\n\n[possible missing page; catchword: und]\n")
+  expect doubts_of(book)[0].starts_with("1.txt:2: possible missing page")
+}
+
+test "any other lone last word is kept, and doubted if it's in mid-sentence" {
+  book: List<Str> = ["am Lech\nund", "die Isar"]
+  expect text_of(book) == "[p. 1] am Lech und [p. 2] die Isar\n"
+  expect doubts_of(book)
+    == [`1.txt:2: lone word: kept "und"; if it's a catchword, a page may be missing before "die"`]
+  expect doubts_of(["am\nLech.", "  Die Isar"]) == []
+  expect doubts_of(["am Lech-\nfeld", "und Isar"], ["Lechfeld"]) == []
+}
+
+test "a repeated word isn't a catchword if it shares its line, or the page says it has none" {
+  page = each("Bäume, die", "Bäume,\ndie\n[catch]")
+  expect text_of([page, "die Stadt"]) == "[p. 1] Bäume, die [p. 2] die Stadt\n"
+  expect doubts_of([page, "die Stadt"]) == []
+}
+
+test "the end of a divided word is a catchword only if the next page can end that word" {
+  expect text_of(["der Forst-\nmeister", "meister kam"], ["Forstmeister"])
+    == "[p. 1] der Forstmeister [p. 2] kam\n"
+  expect text_of(["der Forst-\nmeister", "  Meister Huber"], ["Forstmeister"])
+    == "[p. 1] der Forstmeister\n\n[p. 2] Meister Huber\n"
+}

@@ -12,9 +12,10 @@ pub data Edition { reading: Text, doubts: List<Text>, trace: Text }
 
 const margin: [Role] = [:note, :more]
 
-pub fn join(book: [Page], word_list: [Text] = []) -> Edition {
+pub fn join(take book: List<Page>, word_list: [Text] = []) -> Edition {
+  var found = catchwords.find_unmarked(edit book)
   lexicon = lexicon_of(book, word_list)
-  var sections = List<Section>(), found = List<Doubt>()
+  var sections = List<Section>()
   for stretch in catchwords.stretches(book) {
     body = lines_as(book[stretch.start..stretch.end], [:body])
     in_margin = lines_as(book[stretch.start..stretch.end], margin)

@@ -20,13 +20,20 @@ pub table Role | mark: Str | is_left_out: Bool {
 }
 
 // A line that isn't blank, without its mark.
-pub data Line { place: Place, role: Role, words: List<Typed>, starts_paragraph: Bool }
+pub data Line {
+  place: Place,
+  role: Role,
+  words: List<Typed>,
+  starts_paragraph: Bool,
+  is_indented: Bool,
+}
 
 pub fn Line.text(self) -> Text { @words.join(" ") }
 
 pub fn Line.last_word(self) -> Str { @words[@words.size - 1] }
 
-pub data Page { file: Text, lines: List<Line> }
+// `has_catch_mark` is also true after a [catch] with no word, which says that the page has none.
+pub data Page { file: Text, lines: List<Line>, has_catch_mark: Bool }
 
 pub table Problem | message: Str {
   not_text        | "this isn't plain text in UTF-8"
@@ -78,7 +85,7 @@ pub fn lines_of(bytes: [u8]) -> List<Text> {
 
 // Reads the page that's at `position` in the book.
 pub fn parse(position: Size, file: Str, source: [Text]) -> Page {
-  var lines = List<Line>(), has_body = false, has_catchword = false, follows_blank = false
+  var lines = List<Line>(), has_body = false, has_catch_mark = false, follows_blank = false
   for index, text in source {
     if unicode.trim(text).is_empty() {
       // Blank lines at the top of a page say nothing about the paragraph.
@@ -89,21 +96,28 @@ pub fn parse(position: Size, file: Str, source: [Text]) -> Page {
     place = Place { page: position, line: index + 1 }
     (role, rest) = split_mark(unicode.trim(text))
     words: List<Typed> = unicode.words(rest).map(word => copy word)
-    if words.is_empty() { fail Mistake { line: place.line, problem: :empty_mark } }
-    if has_catchword and role is :body | :catchword {
+    if words.is_empty() and role is not :catchword {
+      fail Mistake { line: place.line, problem: :empty_mark }
+    }
+
+    if has_catch_mark and role is :body | :catchword {
       fail Mistake { line: place.line, problem: :after_catchword }
     }
 
-    starts_paragraph = role is :body and (follows_blank or is_indented(text))
-    lines.push(Line { place, role, words, starts_paragraph })
-    if role is :catchword { has_catchword = true }
+    is_indented = starts_with_space(text)
+    starts_paragraph = role is :body and (follows_blank or is_indented)
+    if not words.is_empty() {
+      lines.push(Line { place, role, words, starts_paragraph, is_indented })
+    }
+
+    if role is :catchword { has_catch_mark = true }
     if role is :body {
       has_body = true
       follows_blank = false
     }
   }
 
-  Page { file, lines }
+  Page { file, lines, has_catch_mark }
 }
 
 fn split_mark(text: Str) -> (Role, Str) {
@@ -117,6 +131,6 @@ fn split_mark(text: Str) -> (Role, Str) {
   (:body, text)
 }
 
-fn is_indented(text: Str) -> Bool {
+fn starts_with_space(text: Str) -> Bool {
   not unicode.split_prefix_where(text, c => c.is_space()).0.is_empty()
 }
