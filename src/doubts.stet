@@ -16,6 +16,9 @@ pub type Question =
   | unfinished_word(typed: Text)
   | note_without_start
   | note_may_continue
+  | paragraph_may_end
+  | unmarked_heading(text: Text, page_count: Int)
+  | stray_mark(typed: Text)
 
 fn message(question: Question) -> Text {
   match question {
@@ -36,6 +39,10 @@ fn message(question: Question) -> Text {
     :unfinished_word(typed) => "unfinished word: nothing continues \"{typed}\""
     :note_without_start => "note without a start: there's no note for [more] to continue"
     :note_may_continue => "note kept apart: if it continues the previous page's, mark it [more]"
+    :paragraph_may_end => "paragraph run on: if a new one starts here, indent this line"
+    :unmarked_heading(text, page_count) =>
+      "unmarked heading: kept \"{text}\", though {page_count} pages start like this"
+    :stray_mark(typed) => "stray mark: took \"{typed}\" for text"
   }
 }
 

@@ -1,6 +1,7 @@
 // Makes all that the command writes from the parsed pages. Nothing here touches a file.
 import ./catchwords
 import ./doubts { Doubt }
+import ./hints
 import ./hyphens
 import ./pages { Line, Page, Role }
 import ./passages
@@ -14,6 +15,8 @@ const margin: [Role] = [:note, :more]
 
 pub fn join(take book: List<Page>, word_list: [Text] = []) -> Edition {
   var found = catchwords.find_unmarked(edit book)
+  found.append(hints.unmarked_headings(book))
+  found.append(hints.stray_marks(book))
   lexicon = lexicon_of(book, word_list)
   var sections = List<Section>()
   for stretch in catchwords.stretches(book) {
@@ -28,6 +31,7 @@ pub fn join(take book: List<Page>, word_list: [Text] = []) -> Edition {
 
     found.append(doubts_in(section))
     found.append(passages.note_doubts(book, in_margin))
+    found.append(hints.paragraph_ends(body))
     sections.push(section)
   }
 

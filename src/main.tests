@@ -24,7 +24,7 @@ test "the pages are joined in the order of their numbers" with scenarios {
 
 test "doubts are listed, and go once they're settled" with scenarios {
   with_book(() => {
-    write_file("book/11.txt", "Forst-\nmeister")
+    write_file("book/11.txt", "  Forst-\nmeister")
     expect run_command("book out").stderr == "pagejoin: joined 3 pages, with 1 doubt\n"
     expect (read_file("out/doubts.txt") else "").starts_with("11.txt:1: unsettled hyphen")
     write_file("book/12.txt", "der Forstmeister")

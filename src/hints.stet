@@ -1,0 +1,63 @@
+// Doubts about how the pages were typed. They leave the reading text as it is.
+import ./doubts { Doubt }
+import ./pages { Line, Page, Role }
+import ./spelling
+
+// A first line has to be on this many pages to look like a running heading.
+const heading_repeats = 3
+
+// Finds where a sentence ends with its page. Without an indent, nothing says whether the paragraph
+// ends too.
+pub fn paragraph_ends(body: [Line]) -> List<Doubt> {
+  var found = List<Doubt>()
+  for at in 1..body.size {
+    before = body[at - 1]
+    line = body[at]
+    if before.place.page == line.place.page or line.starts_paragraph { continue }
+    if spelling.ends_sentence(before.last_word()) and not spelling.starts_small(line.words[0]) {
+      found.push(Doubt { place: line.place, question: :paragraph_may_end })
+    }
+  }
+
+  found
+}
+
+// Finds pages that start with the same line, apart from its numbers. Such a line is never left out,
+// since in a chronicle it may well be "Anno 1739".
+pub fn unmarked_headings(book: [Page]) -> List<Doubt> {
+  var alike = Map<Text, List<Line>>()
+  for page in book {
+    if page.lines.any(line => line.role is :heading) { continue }
+    first = page.lines.first_where(line => line.role is :body) else continue
+    text = first.text()
+    words = spelling.words_in(text).filter(word => spelling.has_letter(word))
+    if not words.is_empty() {
+      alike.get_or_insert(spelling.key(words.join(" ")), []).push(first)
+    }
+  }
+
+  alike.filter_map((_, lines) => {
+    if lines.size < heading_repeats { return none }
+    Doubt { place: lines[0].place, question: :unmarked_heading(lines[0].text(), lines.size) }
+  })
+}
+
+// Finds what was probably meant as a mark, but is in the middle of a line or is written "[note:".
+pub fn stray_marks(book: [Page]) -> List<Doubt> {
+  var found = List<Doubt>()
+  for page in book {
+    for line in page.lines {
+      if line.words.first_where(word => resembles_mark(word)) is some(word) {
+        found.push(Doubt { place: line.place, question: :stray_mark(word) })
+      }
+    }
+  }
+
+  found
+}
+
+fn resembles_mark(word: Str) -> Bool {
+  word.has('[') and Role.all.any(role => {
+    role is not :body and word.lower_ascii().contains(role.mark.trim_suffix("]"))
+  })
+}

@@ -1,0 +1,25 @@
+import ./helpers { doubts_of, text_of }
+
+test "a page that ends with a sentence may end its paragraph" {
+  book: List<Str> = ["am Lech.“", "[head] Chronik\nDie Isar"]
+  expect text_of(book) == "[p. 1] am Lech.“ [p. 2] Die Isar\n"
+  expect doubts_of(book)
+    == ["2.txt:2: paragraph run on: if a new one starts here, indent this line"]
+  expect doubts_of(["am Lech.", each("  Die Isar", "die Isar")]) == []
+  expect doubts_of(["am Lech,", "Die Isar"]) == []
+}
+
+test "a first line that's on three pages may be a running heading, but is kept" {
+  book: List<Str> = ["1 Vom Wald\na b", "Vom Wald 2\nc d", "3 VOM WALD.\ne f"]
+  expect text_of(book) == "[p. 1] 1 Vom Wald a b [p. 2] Vom Wald 2 c d [p. 3] 3 VOM WALD. e f\n"
+  expect doubts_of(book)
+    == [`1.txt:1: unmarked heading: kept "1 Vom Wald", though 3 pages start like this`]
+  expect doubts_of(book[..2]) == []
+}
+
+test "a mark in the wrong place or form is text, and a doubt" {
+  expect doubts_of(["Wald [note] Holz [unleserlich]\n[Heading] Chronik\n[?] Lech"]) == [
+    `1.txt:1: stray mark: took "[note]" for text`,
+    `1.txt:2: stray mark: took "[Heading]" for text`,
+  ]
+}
