@@ -67,8 +67,12 @@ fn read_book(folder: Path, word_list: Path?) -> List<Page> {
   book
 }
 
+// The reading text goes first and comes back last, so that whenever it's there, the other two files
+// belong to it.
 fn save(out: Path, joined: Edition) {
   io.make_folders(out)
+  _lock = io.lock("{out}/")
+  io.remove("{out}/{reading_file}")
   io.save("{out}/{doubts_file}", joined.doubts.join(""))
   io.save("{out}/{trace_file}", joined.trace)
   io.save("{out}/{reading_file}", joined.reading)

@@ -1,5 +1,7 @@
 // These tests run the real main on a simulated machine.
-import server/scenarios { CommandResult, read_file, run_command, set_disk_fault, write_file }
+import server/scenarios {
+  CommandResult, check_concurrent, read_file, run_command, set_disk_fault, write_file,
+}
 
 fn with_book(scene: fn()) {
   scenarios.run(main, autostart: false, scene: () => {
@@ -92,5 +94,36 @@ test "a word list that won't do is refused, and left as it is" with scenarios {
     expect run_command("book out -w out/doubts.txt")
       == failed(2, ["the word list would be overwritten by doubts.txt"])
     expect read_file("out/doubts.txt") == "Lechfeld"
+  })
+}
+
+test "two runs into one folder don't mix their files" with scenarios {
+  with_book(() => {
+    write_file("other/1.txt", "Forst-\nmeister")
+    check_concurrent("book out", "other out")
+  })
+}
+
+fn outputs() -> List<Text?> {
+  [reading_file, doubts_file, trace_file].map(name => read_file("out/{name}"))
+}
+
+test "whatever fails, a reading text has its own doubts and trace, and the pages are safe"
+    with scenarios {
+  with_book(() => {
+    write_file("other/1.txt", "Forst-\nmeister")
+    expect run_command("book out").exit_code == 0
+    new_files = outputs()
+    expect run_command("other out").exit_code == 0
+    old_files = outputs()
+
+    result = simulate(() => run_command("book out"))
+    files = outputs()
+    expect files[0] is none or files == old_files or files == new_files
+    if result.exit_code == 0 { expect files == new_files }
+    expect read_file("book/9.txt") == "Der Wald\n"
+
+    expect run_command("book out").exit_code == 0
+    expect outputs() == new_files
   })
 }
