@@ -1,0 +1,33 @@
+#!/bin/sh
+# Joins a book that's longer than any chronicle, and then pages of extreme shapes.
+set -eu
+
+mkdir book
+awk 'BEGIN {
+  for (page = 1; page <= 2000; page++) {
+    file = "book/" page ".txt"
+    print "[head] Stadtwald " page "\n[note] Anno " page > file
+    for (line = 1; line <= 40; line++) print "wald und Holz" line " am Lech, dazu der Stadt-" > file
+    print (page == 1000 ? "[catch] Isar" : "[catch] wald") > file
+    close(file)
+  }
+}'
+"$PROGRAM" book out
+
+# Each line ends in a divided word. Only those before the gap and at the end can't be mended.
+test "$(grep -o Stadtwald out/reading.txt | wc -l)" -eq 79998
+test "$(wc -l < out/trace.csv)" -eq $((1 + 2000 * (40 * 8 + 5)))
+test "$(cut -d: -f1,3 out/doubts.txt)" = "1000.txt: possible missing page
+2000.txt: possible missing page
+1000.txt: unfinished word
+2000.txt: unfinished word"
+
+# One line of 200,000 words, 20,000 notes, and a word in 500 parts.
+mkdir odd
+awk 'BEGIN { for (i = 0; i < 200000; i++) printf "Wald "; print "" }' > odd/1.txt
+awk 'BEGIN { for (i = 0; i < 20000; i++) print "[note] Holz" }' > odd/2.txt
+awk 'BEGIN { for (i = 1; i < 500; i++) print "ab-"; print "ab" }' > odd/3.txt
+awk 'BEGIN { for (i = 0; i < 500; i++) printf "ab"; print "" }' > words
+"$PROGRAM" odd out --words words
+test ! -s out/doubts.txt
+grep -qxFf words out/reading.txt
