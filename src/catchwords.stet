@@ -17,8 +17,25 @@ pub data Stretch { start: Size, end: Size, gap: Gap? }
 
 // Cuts the book after each page whose catchword doesn't match.
 pub fn stretches(book: [Page]) -> List<Stretch> {
+  // The stretches cover the book, one after another.
+  claim result.is_empty() == book.is_empty()
+  claim every at, stretch in result {
+    stretch.start == (if at == 0 { 0 } else { result[at - 1].end })
+      and stretch.start < stretch.end <= book.size
+  }
+
+  claim if result.last() is some(last) { last.end == book.size }
+
+  // A gap is never inside a stretch, and one at its end is never forgotten.
+  claim every stretch in result { has_its_gap(book, stretch) }
+
   var all = List<Stretch>(), start = 0
   for at, _ in book {
+    invariant start <= at and start == (all.last()?.end else 0)
+    invariant at < book.size or start == at
+    invariant every earlier in start..at { gap_after(book, earlier) is none }
+    invariant every stretch in all { stretch.end <= start and has_its_gap(book, stretch) }
+
     gap = gap_after(book, at)
     if gap is not none or at + 1 == book.size {
       all.push(Stretch { start, end: at + 1, gap })
@@ -27,6 +44,12 @@ pub fn stretches(book: [Page]) -> List<Stretch> {
   }
 
   all
+}
+
+spec fn has_its_gap(book: [Page], stretch: Stretch) -> Bool {
+  stretch.start < stretch.end <= book.size
+    and gap_after(book, stretch.end - 1) == stretch.gap
+    and every at in stretch.start..stretch.end - 1 { gap_after(book, at) is none }
 }
 
 fn gap_after(book: [Page], at: Size) -> Gap? {

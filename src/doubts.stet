@@ -48,6 +48,8 @@ fn message(question: Question) -> Text {
 
 // One line for each doubt, in the book's order, except that missing pages come first.
 pub fn report(book: [Page], doubts: [Doubt]) -> List<Text> {
+  claim result.size == doubts.size
+
   sorted = doubts.sorted_by(doubt => {
     (doubt.question is not :missing_page(_, _), doubt.place.page, doubt.place.line)
   })

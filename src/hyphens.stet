@@ -30,7 +30,26 @@ pub fn learn(edit lexicon: Lexicon, passage: Passage) {
   }
 }
 
+// The word is its parts, joined in a way that gives a spelling from the book or the word list.
+spec fn is_known(word: Word, lexicon: Lexicon) -> Bool {
+  any joints: List<Joint> {
+    joints.size + 1 == word.tokens.size
+      and word.text == spell(texts_of(word.tokens), joints)
+      and lexicon.has(spell(without_punctuation(texts_of(word.tokens)), joints))
+  }
+}
+
+// The word has all its hyphens, and raises a doubt if it was divided.
+spec fn is_as_typed(word: Word) -> Bool {
+  word.text == texts_of(word.tokens).join("")
+    and (word.tokens.size == 1 or word.question is not none)
+}
+
 pub fn mend(passage: Passage, lexicon: Lexicon) -> List<Word> {
+  // Each typed piece goes into just one word, in order, and keeps its place.
+  claim result.flat_map(word => word.tokens) == passage
+  claim every word in result { is_known(word, lexicon) or is_as_typed(word) }
+
   words = runs.gather(passage, (token, next) => {
     token.is_divided and not is_suspended(token, next, lexicon)
   })
@@ -51,9 +70,11 @@ fn is_suspended(token: Token, next: Token, lexicon: Lexicon) -> Bool {
 }
 
 fn unfinished(tokens: [Token]) -> Word {
-  text = tokens.map(token => token.text[..]).join("")
+  text = texts_of(tokens).join("")
   Word { text, tokens, question: :unfinished_word(text) }
 }
+
+fn texts_of(tokens: [Token]) -> List<Str> { tokens.map(token => token.text[..]) }
 
 // Where the word starts.
 pub fn Word.place(self) -> Place { @tokens[0].place }
@@ -62,7 +83,10 @@ pub fn Word.doubt(self) -> Doubt? { Doubt { place: @place(), question: try @ques
 
 // In a narrow margin, a word can be divided more than once.
 fn mend_word(tokens: [Token], lexicon: Lexicon) -> Word {
-  typed = tokens.map(token => token.text[..])
+  claim result.tokens == tokens
+  claim is_known(result, lexicon) or is_as_typed(result)
+
+  typed = texts_of(tokens)
   as_typed = typed.join("")
   if tokens.size == 1 { return Word { text: as_typed, tokens } }
   parts = without_punctuation(typed)
@@ -102,6 +126,12 @@ fn without_punctuation(typed: [Str]) -> List<Str> {
 
 // The ways to join the parts that give a known spelling. The word list overrules the book.
 fn known_choices(parts: [Str], lexicon: Lexicon) -> List<Choice> {
+  claim every choice in result {
+    choice.joints.size + 1 == parts.size
+      and choice.word == spell(parts, choice.joints)
+      and lexicon.has(choice.word)
+  }
+
   // A dash isn't the rest of a word.
   if parts.any(part => spelling.letters(part).is_empty()) { return [] }
   var ways: List<List<Joint>> = [List.filled(parts.size - 1, Joint.removed)]
@@ -110,9 +140,12 @@ fn known_choices(parts: [Str], lexicon: Lexicon) -> List<Choice> {
   }))
 
   for form in lexicon.hyphenated_forms(parts.join("")) {
+    invariant every joints in ways { joints.size + 1 == parts.size }
+
     ways.push_unique(joints_like(form, parts))
   }
 
+  prove every joints in ways { joints.size + 1 == parts.size }
   choices = ways.map(joints => Choice { joints, word: spell(parts, joints) })
   listed = choices.filter(choice => lexicon.is_listed(choice.word))
   if listed.is_empty() { choices.filter(choice => lexicon.has(choice.word)) } else { listed }
@@ -122,12 +155,16 @@ fn divides_ck(part: Str, next: Str) -> Bool { stem(part).ends_with("k") and next
 
 // Keeps the hyphens that `form`, a key with the same letters as the parts, has too.
 fn joints_like(form: Str, parts: [Str]) -> List<Joint> {
+  claim result.size + 1 == parts.size
+
   hyphens = Set.of(ends_of(form.split('-').list()))
   ends_of(parts[..parts.size - 1]).map(end => if hyphens.has(end) { :kept } else { :removed })
 }
 
 // Where each part ends, among the letters of them all.
 fn ends_of(parts: [Str]) -> List<Int> {
+  claim result.size == parts.size
+
   var ends = List<Int>()
   for part in parts {
     ends.push((ends.last() else 0) + spelling.letters(part).size)
