@@ -85,8 +85,26 @@ pub fn lines_of(bytes: [u8]) -> List<Text> {
 
 // Reads the page that's at `position` in the book.
 pub fn parse(position: Size, file: Str, source: [Text]) -> Page {
+  // Each line has the words of the line that its place names, and they're in the order typed.
+  claim if succeeds {
+    every line in result.lines { line.place.page == position and is_from(line, source) }
+      and every at in 1..result.lines.size {
+        result.lines[at - 1].place.line < result.lines[at].place.line
+      }
+  }
+
+  // No line with a word on it is passed over.
+  claim if succeeds {
+    every at in 0..source.size { is_accounted_for(at, source, result.lines) }
+  }
+
   var lines = List<Line>(), has_body = false, has_catch_mark = false, follows_blank = false
   for index, text in source {
+    invariant every at in 0..index { is_accounted_for(at, source, lines) }
+    invariant every line in lines {
+      line.place.page == position and line.place.line <= index and is_from(line, source)
+    }
+
     if unicode.trim(text).is_empty() {
       // Blank lines at the top of a page say nothing about the paragraph.
       follows_blank = has_body
@@ -94,8 +112,8 @@ pub fn parse(position: Size, file: Str, source: [Text]) -> Page {
     }
 
     place = Place { page: position, line: index + 1 }
-    (role, rest) = split_mark(unicode.trim(text))
-    words: List<Typed> = unicode.words(rest).map(word => copy word)
+    role = split_mark(unicode.trim(text)).0
+    words = words_of(text)
     if words.is_empty() and role is not :catchword {
       fail Mistake { line: place.line, problem: :empty_mark }
     }
@@ -118,6 +136,21 @@ pub fn parse(position: Size, file: Str, source: [Text]) -> Page {
   }
 
   Page { file, lines, has_catch_mark }
+}
+
+spec fn is_from(line: Line, source: [Text]) -> Bool {
+  1 <= line.place.line <= source.size and line.words == words_of(source[line.place.line - 1])
+}
+
+spec fn is_accounted_for(index: Int, source: [Text], lines: [Line]) -> Bool {
+  0 <= index < source.size
+    and (unicode.trim(source[index]).is_empty()
+      or words_of(source[index]).is_empty()
+      or lines.any(line => line.place.line == index + 1))
+}
+
+fn words_of(text: Str) -> List<Typed> {
+  unicode.words(split_mark(unicode.trim(text)).1).map(word => copy word)
 }
 
 fn split_mark(text: Str) -> (Role, Str) {

@@ -55,12 +55,29 @@ fn may_continue_note(book: [Page], before: Line, line: Line) -> Bool {
 }
 
 pub fn tokens_of(lines: [Line]) -> List<Token> {
+  // Each word is there once, in order, with the place of its line.
+  claim result.map(token => token.text) == lines.flat_map(line => line.words)
+  claim result.map(token => token.place) == lines.flat_map(line => line.words.map(_ => line.place))
+
   var tokens = List<Token>()
-  for line in lines {
-    for at, text in line.words {
-      is_divided = at + 1 == line.words.size and spelling.looks_divided(text)
-      tokens.push(Token { text, place: line.place, is_divided })
-    }
+  for index, line in lines {
+    invariant tokens.map(token => token.text) == lines[..index].flat_map(done => done.words)
+    invariant tokens.map(token => token.place)
+      == lines[..index].flat_map(done => done.words.map(_ => done.place))
+
+    tokens.append(tokens_in(line))
+  }
+
+  tokens
+}
+
+fn tokens_in(line: Line) -> List<Token> {
+  claim result.map(token => token.text) == line.words
+  claim result.map(token => token.place) == line.words.map(_ => line.place)
+
+  var tokens = line.words.map(text => Token { text, place: line.place, is_divided: false })
+  if not tokens.is_empty() {
+    tokens[tokens.size - 1].is_divided = spelling.looks_divided(line.last_word())
   }
 
   tokens
