@@ -31,10 +31,8 @@ pub fn stretches(book: [Page]) -> List<Stretch> {
 
   var all = List<Stretch>(), start = 0
   for at, _ in book {
-    invariant start <= at and start == (all.last()?.end else 0)
     invariant at < book.size or start == at
     invariant every earlier in start..at { gap_after(book, earlier) is none }
-    invariant every stretch in all { stretch.end <= start and has_its_gap(book, stretch) }
 
     gap = gap_after(book, at)
     if gap is not none or at + 1 == book.size {

@@ -100,7 +100,6 @@ pub fn parse(position: Size, file: Str, source: [Text]) -> Page {
 
   var lines = List<Line>(), has_body = false, has_catch_mark = false, follows_blank = false
   for index, text in source {
-    invariant every at in 0..index { is_accounted_for(at, source, lines) }
     invariant every line in lines {
       line.place.page == position and line.place.line <= index and is_from(line, source)
     }

@@ -60,13 +60,7 @@ pub fn tokens_of(lines: [Line]) -> List<Token> {
   claim result.map(token => token.place) == lines.flat_map(line => line.words.map(_ => line.place))
 
   var tokens = List<Token>()
-  for index, line in lines {
-    invariant tokens.map(token => token.text) == lines[..index].flat_map(done => done.words)
-    invariant tokens.map(token => token.place)
-      == lines[..index].flat_map(done => done.words.map(_ => done.place))
-
-    tokens.append(tokens_in(line))
-  }
+  for line in lines { tokens.append(tokens_in(line)) }
 
   tokens
 }

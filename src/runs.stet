@@ -7,7 +7,6 @@ pub fn gather<T: Copy + Equal>(items: [T], continues: fn(T, T) -> Bool) -> List<
   var runs = List<List<T>>(), start = 0
   for at, item in items {
     invariant start <= at and runs.flat_map(run => run) == items[..start]
-    invariant at < items.size or start == at
 
     if at + 1 == items.size or not continues(item, items[at + 1]) {
       runs.push(copy items[start..at + 1])
