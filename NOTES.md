@@ -1,11 +1,60 @@
 # Notes
 
+## Open questions
+- The spec doesn't say how the volunteers typed headings, notes and catchwords. We assume a file for
+  each page, and the marks in README.md. Pages that were typed another way have to be converted.
+- A mismatch may only be another spelling, such as Holtz and Holz. We still treat it as a gap, since
+  mending across a missing page would be worse.
+- Should a jump in the files' numbers count as a missing page? It doesn't, since they may be scans'
+  numbers. So a page that's missing after one without a catchword goes unnoticed.
+
 ## Rules that must always hold
-1. A hyphen is removed only when the book or my word list has the joined spelling. Any hyphen that
-   they don't settle is in the list of doubts.
+1. A hyphen is removed only when the book or my word list has the joined spelling. Any divided word
+   that they don't settle is in the list of doubts.
 2. Nothing that the volunteers typed is lost, doubled or reordered. Only running headings, lines at
    the foot and catchwords are left out.
 3. I can trace every word to its page and line, and see where every page began.
 4. A catchword that doesn't match is reported as a possible missing page, and nothing is joined
    across that gap.
 5. My transcriptions and my word list are never changed.
+
+## Other rules
+Spellings:
+- Case, long s, the kind of hyphen and the encoding of an accent don't make another spelling. ß and
+  ss do, and so does a capital after a small letter: "Oberbayern" doesn't mend "Ober-" and "Bayern".
+- Only whole words in the body, notes and headings are evidence. Numbers, catchwords, lines at the
+  foot and what's on either side of a line-end hyphen aren't.
+- If the word list has both spellings, the book decides between them, with a doubt.
+- A hyphen that stays is written as it was typed. A dash, or the stroke in "30.-", divides nothing.
+- A hyphen stands for a shared ending before und (also vnd, undt and the like), u., &, oder, od.,
+  sowie and bzw., unless the joined word is known, as "Gebund" may be.
+- A divided word at the end of a paragraph or a note stays as typed, with a doubt.
+
+Catchwords:
+- They're compared without case or punctuation, with the body of the next page that has one. One may
+  be several words, or end in a hyphen and be just the start of a word.
+- One on the last page is a possible missing page.
+- On a page with no `[catch]`, a last line of one word is taken for the catchword, with a doubt, if
+  it's indented or the next page starts with it. The end of a divided word isn't, if the next page
+  starts a paragraph. Any other such word is kept, with a doubt unless it ends a sentence or is part
+  of a divided word.
+
+Paragraphs, notes and headings:
+- A paragraph runs on to the next page unless that starts with an indent. That's a doubt if the page
+  ends a sentence and the next doesn't start with a small letter.
+- A blank line in the body ends the paragraph, even if it's beside a note.
+- A `[note]` that starts with a small letter continues a note that ends in a divided word. After any
+  other unfinished note on the page before, it stays apart, with a doubt.
+- A `[more]` with no note to continue, on its page or the last with a body, starts one, with a doubt.
+- An unmarked heading is never left out. A first line that's on three pages is a doubt.
+- Marks may be in capitals. One in the middle of a line, or written as `[note:`, is text, with a doubt.
+
+Files:
+- A word that's divided between pages comes whole before the second page's marker. Lines are filled
+  to 72 characters, and notes are numbered through the whole book.
+- Hidden files, and the word list, aren't pages. Other names that don't end in .txt are skipped with
+  a message. A page that's a link out of its folder can't be read.
+- Nothing is written if a page isn't plain UTF-8, has a mark other than `[catch]` with no text, or
+  has more body or another catchword after its catchword. Each such page is named.
+- In trace.csv, a cell that a spreadsheet would run or change starts with an extra '.
+- A run that fails while saving may leave no reading.txt. Running it again mends that.
