@@ -23,6 +23,22 @@ test "any other difference is reported" {
   expect not is_accepted(each("[?]", "-", "§"), each("Holz", "*"))
 }
 
+test "a catchword that ends in a hyphen has to be the start of the word" {
+  expect not is_accepted(each("mei-", "meister-", "Forstmeisters-"), "Forstmeister Huber")
+  expect not is_accepted(each("Forst--", "Forst—"), "Forstmeister Huber")
+}
+
+test "only the last word of a catchword may be just a start" {
+  expect is_accepted("Das Hol-", "Das Holz")
+  expect not is_accepted(each("Da Holz", "Da- Holz", "Da Hol-", "Da- Hol-", "Das Hol"), "Das Holz")
+}
+
+test "only the body of the next page can match" {
+  mark = each("[head]", "[foot]", "[note]", "[more]")
+  expect not is_accepted("Holz", "{mark} Holz\nLaub und Streu")
+  expect is_accepted("Laub", "{mark} Holz\nLaub und Streu")
+}
+
 test "blank pages are passed over" {
   expect doubts_of(["am Lech\n[catch] und", "", "[head] Tafel I", "und Isar"]) == []
 }

@@ -8,14 +8,16 @@ fn mended(page: Str, elsewhere: Str, words: [Text] = []) -> (Text, Text) {
   (copy text.cut_text("[p. 2]").0.trim_prefix("[p. 1]").trim(), kinds.join(", "))
 }
 
+const hyphens: List<Text> = ["-", "=", "¬", "⸗", "\u{ad}", "\u{2010}", "\u{2011}"]
+
 test "a hyphen goes if the book has the joined spelling" {
-  hyphen = each("-", "=", "¬", "⸗")
+  hyphen = each(hyphens)
   expect mended("(Forſt{hyphen} \nmeister),", "FORSTMEISTER.") == ("(Forſtmeister),", "")
   expect mended("Holz/Streu-\nrecht/Weide", "Streurecht") == ("Holz/Streurecht/Weide", "")
 }
 
 test "a hyphen stays if the book has it" {
-  expect mended("Nieder=\nBayern", "Nieder-Bayern") == ("Nieder=Bayern", "")
+  expect mended("Nieder=\nBayern", "Nieder{each(hyphens)}Bayern") == ("Nieder=Bayern", "")
 }
 
 test "with no evidence a hyphen stays, as a doubt" {
@@ -27,10 +29,19 @@ test "with no evidence a hyphen stays, as a doubt" {
   ]
 }
 
+test "notes and headings are evidence, and catchwords and lines at the foot aren't" {
+  expect mended("Wald-\nweg", each("[note] Waldweg", "[note] Am\n[more] Waldweg", "[head] Waldweg"))
+    == ("Waldweg", "")
+  expect mended("Wald-\nweg", "[foot] Waldweg") == ("Wald-weg", "unsettled hyphen")
+  expect mended("Wald-\nweg", each("[catch] Waldweg", "am Lech\n      Waldweg")).0 == "Wald-weg"
+}
+
 test "divided words and their parts are no evidence" {
   expect mended("Forst-\nmeister", "Forst-\nmeister").0 == "Forst-meister"
   expect mended("mei-\nster", "Forst-\nmeister").0 == "mei-ster"
   expect mended("Wald-\nweg", "Waldweg-\nbau").0 == "Wald-weg"
+  expect mended("mei-\nster", "Forst-\n[note] Holz\nmeister").0 == "mei-ster"
+  expect mended("mei-\nster", "[note] Forst-\nHolz\n[more] meister").0 == "mei-ster"
 }
 
 test "what only looks like the joined spelling is no evidence" {
