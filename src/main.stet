@@ -55,6 +55,12 @@ fn list_pages(folder: Path, word_list: Path?) -> List<Text> {
 fn read_book(folder: Path, word_list: Path?) -> List<Page> {
   files = list_pages(folder, word_list)
   if files.is_empty() { fail Failure.refused("PAGES has no .txt files") }
+
+  // A page's name goes into its marker, where a line break would move every word after it.
+  if files.first_where(file => file.has('\n') or file.has('\r')) is some(file) {
+    fail Failure.refused("a page's name can't have a line break: {file}")
+  }
+
   var book = List<Page>(), mistakes = List<Text>()
   for position, file in files {
     bytes = io.read("{folder}/{file}")

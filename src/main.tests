@@ -67,6 +67,15 @@ test "folders that won't do are refused" with scenarios {
   })
 }
 
+test "a name with a line break is refused, since the trace would be a line out" with scenarios {
+  with_book(() => {
+    (name, shown) = each(("1\na.txt", `1\x0aa.txt`), ("1\ra.txt", `1\x0da.txt`))
+    write_file("book/{name}", "Holz")
+    expect run_command("book out") == failed(2, ["a page's name can't have a line break: {shown}"])
+    expect read_file("out/reading.txt") is none
+  })
+}
+
 test "a full disk is reported" with scenarios {
   with_book(() => {
     set_disk_fault(:full)
