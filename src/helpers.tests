@@ -1,6 +1,8 @@
 import ./edition
 import ./pages { Page }
 
+pub const hyphens: List<Text> = ["-", "=", "¬", "⸗", "\u{ad}", "\u{2010}", "\u{2011}"]
+
 // Parses a book whose pages are 1.txt, 2.txt and so on.
 pub fn book_of(texts: [Str]) -> List<Page> {
   var book = List<Page>()

@@ -1,4 +1,4 @@
-import ./helpers { doubts_of, text_of }
+import ./helpers { doubts_of, hyphens, text_of }
 
 // Mends a page of a book whose next page is `elsewhere`. Returns its text, and the kinds of doubt.
 fn mended(page: Str, elsewhere: Str, words: [Text] = []) -> (Text, Text) {
@@ -7,8 +7,6 @@ fn mended(page: Str, elsewhere: Str, words: [Text] = []) -> (Text, Text) {
   kinds = doubts_of(book, words).map(doubt => copy doubt.split_text(": ")[1])
   (copy text.cut_text("[p. 2]").0.trim_prefix("[p. 1]").trim(), kinds.join(", "))
 }
-
-const hyphens: List<Text> = ["-", "=", "¬", "⸗", "\u{ad}", "\u{2010}", "\u{2011}"]
 
 test "a hyphen goes if the book has the joined spelling" {
   hyphen = each(hyphens)

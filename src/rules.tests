@@ -1,68 +1,35 @@
 // Checks the rules of NOTES.md on random books. It looks only at what was typed and at the three
 // outputs, and shares no code with the program.
-import csv
-import random
-import ./edition { Edition }
-import ./helpers { book_of }
+import ./helpers { hyphens }
+import ./random_books { Row, Run, number, random_runs }
 
-// With so few words, parts often join into a word that's elsewhere, and catchwords often match.
-const vocabulary: List<Text> = [
-  "wald", "weg", "bau", "waldweg", "wald-weg", "wegbau", "waldwegbau", "wald-wegbau", "und",
-  "ende.",
-]
+// Undoes the differences that aren't spelling, apart from case.
+fn plain(text: Str) -> Text {
+  var result = text.replace("ſ", "s").replace("a\u{308}", "ä")
+  for hyphen in hyphens { result = result.replace(hyphen, "-") }
+  result
+}
 
-const line_ends: List<Text> = ["wald-", "wald-", "weg-"]
+fn is_small(c: Char) -> Bool { c is 'a'..='z' | 'ä' }
 
-const line_starts: List<Text> = [
-  "", "", "", "", "", "", "  ", "\n", "[note] ", "[more] ", "[head] ",
-]
-
-fn pick(edit rng: random.Rng, choices: [Text]) -> Text { choices[rng.below(choices.size)] }
-
-fn random_page(edit rng: random.Rng) -> Text {
-  var page = ""
-  for _ in 0..rng.below(7) {
-    var words = List<Text>()
-    for _ in 0..rng.below(3) {
-      words.push(pick(edit rng, vocabulary[..pick_size(edit rng)]))
-    }
-
-    if words.is_empty() or rng.below(2) == 0 { words.push(pick(edit rng, line_ends)) }
-    page.add("{pick(edit rng, line_starts)}{words.join(" ")}\n")
+// The only capitals that are left are those after a small letter.
+fn spelling(word: Str) -> Text {
+  var result = "", before = Char(' ')
+  for c in plain(word).char_list() {
+    result.push_char(if is_small(before) { c } else if c == 'Ä' { 'ä' } else { c.lower_ascii() })
+    before = c
   }
 
-  if rng.below(2) == 0 { page.add("[catch] {pick(edit rng, vocabulary[..3])}\n") }
-  page
+  result
 }
 
-// Favors the first three words, which are the parts of the others.
-fn pick_size(edit rng: random.Rng) -> Int {
-  if rng.below(2) == 0 { 3 } else { vocabulary.size }
+fn unpunctuated(text: Str) -> Str { text.trim_prefix("„").trim_end_chars(ascii_set(",.")) }
+
+fn letters(text: Str) -> Text {
+  plain(unpunctuated(text)).replace("-", "").replace("Ä", "ä").lower_ascii()
 }
 
-// A row of the trace. `position` is (0, 0) for what was left out.
-data Row { page: Int, line: Int, typed: Text, role: Text, word: Text, position: (Int, Int) }
-
-data Run { pages: List<Text>, word_list: List<Text>, output: Edition, rows: List<Row> }
-
-fn number(text: Str) -> Int { text.to_int() else panic("not a number") }
-
-fn random_run(seed: u32) -> Run {
-  var rng = random.new(seed), pages = List<Text>(), word_list = List<Text>()
-  for _ in 0..1 + rng.below(5) { pages.push(random_page(edit rng)) }
-  for _ in 0..rng.below(2) { word_list.push(pick(edit rng, vocabulary)) }
-  output = edition.join(book_of(pages.map(page => page[..])), word_list)
-  rows = csv.rows(output.trace, ',')[1..].map(cells => Row {
-    page: number(cells[0].trim_suffix(".txt")),
-    line: number(cells[1]),
-    typed: cells[2],
-    role: cells[3],
-    word: cells[4],
-    position: if cells[5].is_empty() { (0, 0) } else { (number(cells[5]), number(cells[6])) },
-  })
-
-  Run { pages, word_list, output, rows }
-}
+fn ends_in_hyphen(text: Str) -> Bool { plain(text).ends_with("-") }
 
 // The rows that make up each word of the reading text, in that text's order.
 fn Run.words(self) -> List<List<Row>> {
@@ -70,107 +37,171 @@ fn Run.words(self) -> List<List<Row>> {
   kept.chunks_by(row => row.position).map(rows => copy rows)
 }
 
+fn Run.rows_as(self, role: Str) -> List<Row> { @rows.filter(row => row.role == role) }
+
+fn Run.source_of(self, row: Row) -> Str { @pages[row.page - 1].lines()[row.line - 1] }
+
 fn Run.has_doubt(self, row: Row, kind: Str) -> Bool {
   @output.doubts.any(doubt => doubt.starts_with("{row.page}.txt:{row.line}: {kind}"))
 }
 
-// Whether the word list has a word, or the book has it where it can't be part of a divided one.
-fn Run.knows(self, word: Str) -> Bool {
-  for role in ["body", "note", "heading"] {
-    typed = @rows.filter(row => row.role == role).map(row => row.typed)
-    for at, text in typed {
-      is_part = text.ends_with("-") or (at > 0 and typed[at - 1].ends_with("-"))
-      if text == word and not is_part { return true }
-    }
-  }
+fn share_a_line(a: Row, b: Row) -> Bool { a.page == b.page and a.line == b.line }
 
-  @word_list.has(word)
+// Whether one of the rows of a role ends its line with a hyphen.
+fn is_divided(rows: [Row], at: Int) -> Bool {
+  ends_in_hyphen(rows[at].typed)
+    and (at + 1 == rows.size or not share_a_line(rows[at], rows[at + 1]))
 }
 
-test "the trace has all that was typed, and only headings and catchwords are left out" (seed: u32) {
-  run = random_run(seed)
-  var typed = List<(Int, Int, Text)>()
-  for page, text in run.pages {
-    for line, content in text.lines() {
-      for word in content.words() {
-        if not word.starts_with("[") { typed.push((page + 1, line + 1, copy word)) }
+// How often the book has a word where it can't be part of a divided one.
+fn Run.count(self, word: Str) -> Int {
+  var count = 0
+  for role in ["body", "note", "heading"] {
+    rows = @rows_as(role)
+    for at, row in rows {
+      is_part = is_divided(rows, at) or (at > 0 and is_divided(rows, at - 1))
+      if not is_part and spelling(unpunctuated(row.typed)) == spelling(unpunctuated(word)) {
+        count += 1
       }
     }
   }
 
-  expect run.rows.map(row => (row.page, row.line, row.typed)) == typed
-  for row in run.rows {
-    line = run.pages[row.page - 1].lines()[row.line - 1]
-    is_marked = line.starts_with("[head]") or line.starts_with("[catch]")
-    expect (row.position == (0, 0)) == (is_marked or run.has_doubt(row, "unmarked catchword"))
-    expect (row.role == "note") == (line.starts_with("[note]") or line.starts_with("[more]"))
+  count
+}
+
+fn Run.lists(self, word: Str) -> Bool {
+  @word_list.any(listed => spelling(listed) == spelling(unpunctuated(word)))
+}
+
+fn Run.knows(self, word: Str) -> Bool { @lists(word) or @count(word) > 0 }
+
+// Every way to write the parts as one word, with those that keep a hyphen before those that don't.
+fn ways_to_join(rows: [Row]) -> List<Text> {
+  first = rows[0].typed
+  if rows.size == 1 { return [first] }
+  letters_before = first.char_list()
+  stem = Text.from_chars(letters_before[..letters_before.size - 1])
+  var starts: List<Text> = [first, stem]
+  if stem.ends_with("k") and rows[1].typed.starts_with("k") {
+    starts.push("{stem.trim_suffix("k")}c")
+  }
+
+  ends = ways_to_join(rows[1..])
+  starts.flat_map(start => ends.map(end => start + end))
+}
+
+fn Run.catchword_of(self, page: Int) -> List<Row> {
+  @rows_as("catchword").filter(row => row.page == page)
+}
+
+// Whether a page has a catchword that the next page of text doesn't start with.
+fn Run.has_gap_after(self, page: Int) -> Bool {
+  catchword = @catchword_of(page)
+  later = @rows_as("body").filter(row => row.page > page)
+  next = later.filter(row => row.page == later[0].page)
+  if next.size < catchword.size { return true }
+  for at, row in catchword {
+    (expected, found) = (letters(row.typed), letters(next[at].typed))
+    may_be_start = at + 1 == catchword.size and ends_in_hyphen(row.typed)
+    if not (found == expected or (may_be_start and found.starts_with(expected))) { return true }
+  }
+
+  false
+}
+
+test "the trace has all that was typed, and only what's around the text is left out" (seed: u32) {
+  for run in random_runs(seed) {
+    var typed = List<(Int, Int, Text)>()
+    for page, text in run.pages {
+      for line, content in text.lines() {
+        for word in content.words() {
+          if not word.starts_with("[") { typed.push((page + 1, line + 1, copy word)) }
+        }
+      }
+    }
+
+    expect run.rows.map(row => (row.page, row.line, row.typed)) == typed
+    for row in run.rows {
+      role = match run.source_of(row).cut(' ').0 {
+        "[head]" => "heading"
+        "[foot]" => "foot"
+        "[catch]" => "catchword"
+        "[note]" | "[more]" => "note"
+        else => if run.has_doubt(row, "unmarked catchword") { "catchword" } else { "body" }
+      }
+
+      expect row.role == role
+      expect (row.position != (0, 0)) == (role == "body" or role == "note")
+    }
   }
 }
 
 test "the reading text has those words in order, each after its page's marker" (seed: u32) {
-  run = random_run(seed)
-  lines = run.output.reading.lines()
-  words = run.words()
-  for rows in words {
-    (line, column) = rows[0].position
-    expect lines[line - 1][column - 1..].words().first() == rows[0].word
-    expect rows[0].word.replace("-", "") == rows.map(row => row.typed).join("").replace("-", "")
-    if rows[0].role == "body" {
-      before = lines[..line - 1].filter(text => not text.starts_with(" ")).join(" ")
-      expect (before + lines[line - 1][..column - 1]).count("[p. ") == rows[0].page
+  for run in random_runs(seed) {
+    lines = run.output.reading.lines()
+    words = run.words()
+    for rows in words {
+      (line, column) = rows[0].position
+      chars = lines[line - 1].char_list()
+      expect Text.from_chars(chars[column - 1..]).words().first() == rows[0].word
+      expect ways_to_join(rows).has(rows[0].word)
+      if rows[0].role == "body" {
+        before = lines[..line - 1].filter(text => not text.starts_with(" ")).join(" ")
+        expect (before + Text.from_chars(chars[..column - 1])).count("[p. ") == rows[0].page
+      }
     }
-  }
 
-  unmarked = run.output.reading.split('[').map(part => part.cut_last(']').1 else part).join(" ")
-  expect unmarked.words().map(word => copy word) == words.map(rows => rows[0].word)
-  for role in ["body", "note"] {
-    expect run.rows.filter(row => row.role == role).map(row => row.position).is_sorted()
-  }
+    unmarked = run.output.reading.split('[').map(part => part.cut_last(']').1 else part).join(" ")
+    expect unmarked.words().map(word => copy word) == words.map(rows => rows[0].word)
+    for role in ["body", "note"] {
+      expect run.rows_as(role).map(row => row.position).is_sorted()
+    }
 
-  body = lines.filter(text => not text.starts_with(" ")).join(" ")
-  expect body.split_text("[p. ")[1..].map(rest => number(rest.cut(']').0))
-    == List.filled_by(run.pages.size, at => at + 1)
+    body = lines.filter(text => not text.starts_with(" ")).join(" ")
+    expect body.split_text("[p. ")[1..].map(rest => number(rest.cut(']').0))
+      == List.filled_by(run.pages.size, at => at + 1)
+  }
 }
 
 test "a hyphen goes only for a known spelling, and one that isn't settled is a doubt" (seed: u32) {
-  run = random_run(seed)
-  for rows in run.words().filter(rows => rows.size > 1) {
-    word = rows[0].word
-    as_typed = rows.map(row => row.typed).join("")
-    if word != as_typed { expect run.knows(word) }
-    if not run.knows(word) { expect run.has_doubt(rows[0], "un") }
+  for run in random_runs(seed) {
+    for rows in run.words().filter(rows => rows.size > 1) {
+      word = rows[0].word
+      as_typed = rows.map(row => row.typed).join("")
+      if word != as_typed { expect run.knows(word) }
+      if not run.knows(word) { expect run.has_doubt(rows[0], "un") }
+    }
   }
 }
 
-test "a word in two parts takes the one spelling that's listed or in the book" (seed: u32) {
-  run = random_run(seed)
-  for rows in run.words() {
-    [first, second] = rows else continue
-    if second.typed.ends_with("-") { continue }
-    spellings: List<Text> = [
-      first.typed + second.typed,
-      first.typed.trim_suffix("-") + second.typed,
-    ]
-    listed = spellings.filter(word => run.word_list.has(word))
-    known = spellings.filter(word => run.knows(word))
-    if listed is [only] { expect first.word == only }
-    if known is [only] { expect first.word == only }
+test "a divided word takes the spelling that's listed, or else the book's commonest" (seed: u32) {
+  for run in random_runs(seed) {
+    for rows in run.words() {
+      if rows.size == 1 or run.has_doubt(rows[0], "unfinished word") { continue }
+      ways = ways_to_join(rows)
+      listed = ways.filter(way => run.lists(way))
+      known = if listed.is_empty() { ways.filter(way => run.knows(way)) } else { listed }
+      best = known.sorted_by(way => -run.count(way)).first() else ways[0]
+      expect rows[0].word == best
+      expect run.has_doubt(rows[0], "unsettled hyphen") == known.is_empty()
+      expect run.has_doubt(rows[0], "disputed hyphen") == (known.size > 1)
+      expect run.has_doubt(rows[0], "changed letter")
+        == (known.size == 1 and listed.is_empty() and best.contains("acker"))
+    }
   }
 }
 
 test "a catchword is reported just when it doesn't match, and no word crosses that gap" (
   seed: u32,
 ) {
-  run = random_run(seed)
-  for catchword in run.rows.filter(row => row.role == "catchword") {
-    next = run.rows.first_where(row => row.page > catchword.page and row.role == "body")
-    found = (next?.typed else "").replace("-", "").replace(".", "")
-    expected = catchword.typed.replace("-", "").replace(".", "")
-    is_match = found == expected or (catchword.typed.ends_with("-") and found.starts_with(expected))
-    expect run.has_doubt(catchword, "possible missing page") == not is_match
-    if is_match { continue }
-    for rows in run.words() {
-      expect not (rows[0].page <= catchword.page < rows[rows.size - 1].page)
+  for run in random_runs(seed) {
+    for catchword in run.rows_as("catchword") {
+      is_gap = run.has_gap_after(catchword.page)
+      expect run.has_doubt(catchword, "possible missing page") == is_gap
+      if not is_gap { continue }
+      for rows in run.words() {
+        expect not (rows[0].page <= catchword.page < rows[rows.size - 1].page)
+      }
     }
   }
 }
