@@ -205,3 +205,107 @@ test "a catchword is reported just when it doesn't match, and no word crosses th
     }
   }
 }
+
+fn Run.has_gap_between(self, first: Row, last: Row) -> Bool {
+  any page in first.page..last.page { @has_gap_after(page) }
+}
+
+// Which paragraph or note of the reading text a row is in, counting the blank lines above it.
+fn Run.block_of(self, row: Row) -> Int {
+  @output.reading.lines()[..row.position.0].count(line => line.is_empty())
+}
+
+fn Run.continues_paragraph(self, before: Row, row: Row) -> Bool {
+  follows_blank = before.page == row.page
+    and @pages[row.page - 1].lines()[before.line..row.line].any(line => line.is_empty())
+  not follows_blank and not @source_of(row).starts_with(" ")
+}
+
+fn Run.continues_note(self, before: Row, row: Row) -> Bool {
+  ends_word = ends_in_hyphen(before.typed) and is_small(plain(row.typed).char_list()[0])
+  (@source_of(row).starts_with("[more]") or ends_word)
+    and not @rows_as("body").any(other => before.page < other.page < row.page)
+}
+
+test "a paragraph or a note goes on just where it should, and never across a gap" (seed: u32) {
+  for run in random_runs(seed) {
+    for role in ["body", "note"] {
+      rows = run.rows_as(role)
+      for at in 1..rows.size {
+        (before, row) = (rows[at - 1], rows[at])
+        continues = share_a_line(before, row)
+          or if role == "body" {
+            run.continues_paragraph(before, row)
+          } else {
+            run.continues_note(before, row)
+          }
+
+        expect (run.block_of(before) == run.block_of(row))
+          == (continues and not run.has_gap_between(before, row))
+      }
+    }
+  }
+}
+
+test "a divided word goes on, unless it shares an ending or is doubted as unfinished" (seed: u32) {
+  for run in random_runs(seed) {
+    for role in ["body", "note"] {
+      rows = run.rows_as(role)
+      for at, row in rows {
+        next = rows.get(at + 1)
+        is_last = next is not some(other) or run.block_of(other) != run.block_of(row)
+        shares_ending = spelling(next?.typed else "") == "und"
+        expect (next?.position == row.position)
+          == (is_divided(rows, at) and not is_last and not shares_ending)
+        if is_last and is_divided(rows, at) {
+          start = rows.first_where(part => part.position == row.position) else row
+          expect run.has_doubt(start, "unfinished word")
+        }
+      }
+    }
+  }
+}
+
+test "a gap is shown with its catchword, between the pages' words and notes" (seed: u32) {
+  for run in random_runs(seed) {
+    lines = run.output.reading.lines()
+    gaps = List.filled_by(run.pages.size, at => at + 1).filter(page => run.has_gap_after(page))
+    expect run.output.reading.count("[possible") == gaps.size
+    var line = 0
+    for page in gaps {
+      line += 1
+        + (lines[line..].find_where(text => text.starts_with("[possible")) else panic("gone"))
+      catchword = run.catchword_of(page).map(row => row.typed).join(" ")
+      expect lines[line - 1] == "[possible missing page; catchword: {catchword}]"
+      for rows in run.words() { expect (rows[0].position.0 < line) == (rows[0].page <= page) }
+    }
+  }
+}
+
+fn last_marker(text: Str, start: Str) -> Int? {
+  parts = text.split_text(start)
+  if parts.size == 1 { none } else { number(parts[parts.size - 1].cut(']').0) }
+}
+
+test "a reader can tell the page of each word in a note from the markers" (seed: u32) {
+  for run in random_runs(seed) {
+    lines = run.output.reading.lines()
+    body = lines.filter(text => not text.starts_with(" ")).join(" ")
+    notes = run.words().filter(rows => rows[0].role == "note").map(rows => rows[0])
+    note_count = notes.chunks_by(row => run.block_of(row)).size
+    for text in [body, lines.filter(text => text.starts_with(" ")).join(" ")] {
+      expect text.split_text("[note ")[1..].map(rest => number(rest.cut(']').0))
+        == List.filled_by(note_count, at => at + 1)
+    }
+
+    for row in notes {
+      (line, column) = row.position
+      before =
+        lines[..line - 1].join(" ") + Text.from_chars(lines[line - 1].char_list()[..column - 1])
+      note = last_marker(before, "[note ") else panic("a note has no number")
+      in_note = last_marker(before.split_text("[note ").last() else "", "[p. ")
+      in_body = last_marker(body.cut_text("[note {note}]").0, "[p. ")
+      expect (in_note else in_body) == row.page
+    }
+  }
+}
