@@ -32,7 +32,7 @@ pub fn stretches(book: [Page]) -> List<Stretch> {
   var all = List<Stretch>(), start = 0
   for at, _ in book {
     invariant at < book.size or start == at
-    invariant every earlier in start..at { gap_after(book, earlier) is none }
+    invariant every earlier in start..at { unmatched_catchword(book, earlier) is none }
 
     gap = gap_after(book, at)
     if gap is not none or at + 1 == book.size {
@@ -44,13 +44,39 @@ pub fn stretches(book: [Page]) -> List<Stretch> {
   all
 }
 
-spec fn has_its_gap(book: [Page], stretch: Stretch) -> Bool {
+pub spec fn has_its_gap(book: [Page], stretch: Stretch) -> Bool {
   stretch.start < stretch.end <= book.size
-    and gap_after(book, stretch.end - 1) == stretch.gap
-    and every at in stretch.start..stretch.end - 1 { gap_after(book, at) is none }
+    and stretch.gap?.catchword == unmatched_catchword(book, stretch.end - 1)
+    and every at in stretch.start..stretch.end - 1 { unmatched_catchword(book, at) is none }
+}
+
+// A page's catchword, unless the body of the next page that has one starts with it.
+pub spec fn unmatched_catchword(book: [Page], at: Int) -> Line? {
+  opaque
+
+  page = try book.get(at)
+  catchword = try page.lines.first_where(line => line.role is :catchword)
+  if is_start_of(catchword.words, next_words(book[at + 1..])) { none } else { catchword }
+}
+
+spec fn next_words(later_pages: [Page]) -> [Typed] {
+  page = later_pages.first_where(page => page.lines.any(line => line.role is :body)) else return []
+  page.lines.filter(line => line.role == :body).flat_map(line => line.words)
+}
+
+// Each word has the same letters, except that the last may be cut short with a hyphen.
+spec fn is_start_of(catchword: [Typed], words: [Typed]) -> Bool {
+  catchword.size <= words.size and every at, word in catchword {
+    bare(word) == bare(words[at])
+      or (at == catchword.size - 1
+        and spelling.looks_divided(word)
+        and bare(word).is_prefix_of(bare(words[at])))
+  }
 }
 
 fn gap_after(book: [Page], at: Size) -> Gap? {
+  claim result?.catchword == unmatched_catchword(book, at)
+
   catchword = try book[at].catchword()
   next = opening(book[at + 1..], catchword.words.size)
   if matches(catchword.words, next) { return none }
@@ -107,11 +133,15 @@ fn next_body(later_pages: [Page]) -> List<Line> {
 }
 
 fn opening(later_pages: [Page], count: Size) -> List<Typed> {
+  claim result == next_words(later_pages)[..min(count, next_words(later_pages).size)]
+
   copy next_body(later_pages).flat_map(line => line.words).first_items(count)
 }
 
 // Case and punctuation may differ. A catchword that ends in a hyphen need only start the word.
 fn matches(catchword: [Typed], next: [Typed]) -> Bool {
+  claim result == (catchword.size == next.size and is_start_of(catchword, next))
+
   if catchword.size != next.size { return false }
   for at, word in catchword {
     expected = bare(word)
