@@ -43,12 +43,40 @@ pub fn join(take book: List<Page>, word_list: [Text] = []) -> Edition {
   }
 }
 
+spec fn body_of(book: [Page]) -> [Line] {
+  book.flat_map(page => page.lines.filter(line => line.role is :body))
+}
+
+spec fn margin_of(book: [Page]) -> [Line] {
+  book.flat_map(page => page.lines.filter(line => line.role is :note | :more))
+}
+
+spec fn headings_of(book: [Page]) -> [Line] {
+  book.flat_map(page => page.lines.filter(line => line.role is :heading))
+}
+
+// A spelling is in the word list, or is a whole word of the body, a note or a heading.
+spec fn has_evidence(spelled: Str, book: [Page], word_list: [Text]) -> Bool {
+  spelling.is_in_list(spelled, word_list)
+    or hyphens.is_whole_in(spelled, passages.typed_tokens(body_of(book)))
+    or hyphens.is_whole_in(spelled, passages.typed_tokens(margin_of(book)))
+    or hyphens.is_whole_in(spelled, passages.typed_tokens(headings_of(book)))
+}
+
 fn lines_as(book: [Page], roles: [Role]) -> List<Line> {
+  claim if roles == [:body] { result == body_of(book) }
+  claim if roles == [:note, :more] { result == margin_of(book) }
+  claim if roles == [:heading] { result == headings_of(book) }
+
   book.flat_map(page => page.lines.filter(line => roles.has(line.role)))
 }
 
 // Catchwords and lines at the foot are no evidence, since they're often just part of a word.
 fn lexicon_of(book: [Page], word_list: [Text]) -> Lexicon {
+  claim every spelled: Text {
+    result.has_key(spelled) == has_evidence(spelled, book, word_list)
+  }
+
   var lexicon = Lexicon(word_list)
   hyphens.learn(edit lexicon, passages.tokens_of(lines_as(book, [:body])))
   hyphens.learn(edit lexicon, passages.tokens_of(lines_as(book, margin)))

@@ -23,11 +23,34 @@ data Choice { joints: List<Joint>, word: Text }
 
 // Learns the spellings of a passage. The parts of a divided word are no evidence of anything.
 pub fn learn(edit lexicon: Lexicon, passage: Passage) {
+  claim every spelled: Text {
+    lexicon.has_key(spelled) == ((old lexicon).has_key(spelled) or is_whole_in(spelled, passage))
+  }
+
   var follows_hyphen = false
-  for token in passage {
+  for at, token in passage {
+    invariant follows_hyphen == (at > 0 and passage[at - 1].is_divided)
+    invariant every spelled: Text {
+      lexicon.has_key(spelled)
+        == ((old lexicon).has_key(spelled)
+          or any done in 0..at { is_whole_at(spelled, passage, done) })
+    }
+
     if not follows_hyphen and not token.is_divided { lexicon.add_from_book(token.text) }
     follows_hyphen = token.is_divided
   }
+}
+
+// Whether a passage has a word that's on neither side of a hyphen at the end of a line.
+pub spec fn is_whole_in(spelled: Str, passage: [Token]) -> Bool {
+  any at in 0..passage.size { is_whole_at(spelled, passage, at) }
+}
+
+spec fn is_whole_at(spelled: Str, passage: [Token], at: Int) -> Bool {
+  0 <= at < passage.size
+    and not passage[at].is_divided
+    and (at == 0 or not passage[at - 1].is_divided)
+    and spelling.is_word_of(spelled, passage[at].text)
 }
 
 // The word is its parts, joined in a way that gives a spelling from the book or the word list.

@@ -54,7 +54,20 @@ fn may_continue_note(book: [Page], before: Line, line: Line) -> Bool {
     and spelling.starts_small(line.words[0])
 }
 
+// Only the last word of a line can be divided.
+pub spec fn typed_tokens(lines: [Line]) -> [Token] { lines.flat_map(line => line_tokens(line)) }
+
+pub spec fn line_tokens(line: Line) -> [Token] {
+  range_list(0, line.words.size).map(at => Token {
+    text: line.words[at],
+    place: line.place,
+    is_divided: at == line.words.size - 1 and spelling.looks_divided(line.words[at]),
+  })
+}
+
 pub fn tokens_of(lines: [Line]) -> List<Token> {
+  claim result == typed_tokens(lines)
+
   // Each word is there once, in order, with the place of its line.
   claim result.map(token => token.text) == lines.flat_map(line => line.words)
   claim result.map(token => token.place) == lines.flat_map(line => line.words.map(_ => line.place))
@@ -66,6 +79,7 @@ pub fn tokens_of(lines: [Line]) -> List<Token> {
 }
 
 fn tokens_in(line: Line) -> List<Token> {
+  claim result == line_tokens(line)
   claim result.map(token => token.text) == line.words
   claim result.map(token => token.place) == line.words.map(_ => line.place)
 

@@ -81,22 +81,57 @@ pub type Lexicon {
   hyphenated: Map<Text, Set<Text>> = Map(),  // The keys that have a hyphen, by their letters.
 }
 
+pub spec fn Lexicon.has_key(self, spelled: Str) -> Bool {
+  @listed.has(spelled) or @in_book.has(spelled)
+}
+
+// Here and below, `spelled` is a word's key.
+pub spec fn is_in_list(spelled: Str, word_list: [Text]) -> Bool {
+  any line in word_list { is_on_line(spelled, line) }
+}
+
+spec fn is_on_line(spelled: Str, line: Str) -> Bool {
+  any word in unicode.words(line.cut('#').0) { key(word) == spelled }
+}
+
+pub spec fn is_word_of(spelled: Str, typed: Str) -> Bool {
+  any word in words_in(typed) { has_letter(word) and key(word) == spelled }
+}
+
 // Starts from the lines of the user's word list, in which # begins a comment.
 pub fn Lexicon.new(word_list: [Text]) -> Lexicon {
+  claim every spelled: Text { result.has_key(spelled) == is_in_list(spelled, word_list) }
+
   var lexicon = Lexicon {}
-  for line in word_list {
-    for word in unicode.words(line.cut('#').0) {
-      lexicon.listed.add(key(word))
-      lexicon.index_hyphens(word)
+  for at, line in word_list {
+    invariant every spelled: Text {
+      lexicon.has_key(spelled) == any done in 0..at { is_on_line(spelled, word_list[done]) }
     }
+
+    lexicon.add_from_list(unicode.words(line.cut('#').0))
   }
 
   lexicon
 }
 
+fn Lexicon.add_from_list(edit self, words: [Str]) {
+  claim every spelled: Text {
+    @has_key(spelled) == ((old self).has_key(spelled) or any word in words { key(word) == spelled })
+  }
+
+  for word in words {
+    @listed.add(key(word))
+    @index_hyphens(word)
+  }
+}
+
 // Learns the words in something that was typed in the book. Numbers are passed over, since the
 // year 1214 says nothing about "12-14".
 pub fn Lexicon.add_from_book(edit self, typed: Str) {
+  claim every spelled: Text {
+    @has_key(spelled) == ((old self).has_key(spelled) or is_word_of(spelled, typed))
+  }
+
   for word in words_in(typed) {
     if not has_letter(word) { continue }
     @in_book.increment(key(word))
@@ -105,6 +140,8 @@ pub fn Lexicon.add_from_book(edit self, typed: Str) {
 }
 
 fn Lexicon.index_hyphens(edit self, word: Str) {
+  claim identical(self, Lexicon { ..old self, hyphenated: @hyphenated })
+
   if word.char_list().any(c => is_hyphen(c)) {
     @hyphenated.get_or_insert(letters(word), Set()).add(key(word))
   }
@@ -114,7 +151,11 @@ pub fn Lexicon.is_listed(self, word: Str) -> Bool { @listed.has(key(word)) }
 
 pub fn Lexicon.count(self, word: Str) -> Int { @in_book.get(key(word)) else 0 }
 
-pub fn Lexicon.has(self, word: Str) -> Bool { @is_listed(word) or @in_book.has(key(word)) }
+pub fn Lexicon.has(self, word: Str) -> Bool {
+  claim result == @has_key(key(word))
+
+  @is_listed(word) or @in_book.has(key(word))
+}
 
 // The keys of the known words that have the same letters as this one, and a hyphen somewhere.
 pub fn Lexicon.hyphenated_forms(self, word: Str) -> List<Text> {
