@@ -54,17 +54,42 @@ spec fn is_whole_at(spelled: Str, passage: [Token], at: Int) -> Bool {
 }
 
 // The word is its parts, joined in a way that gives a spelling from the book or the word list.
-spec fn is_known(word: Word, lexicon: Lexicon) -> Bool {
-  any joints: List<Joint> {
-    joints.size + 1 == word.tokens.size
-      and word.text == spell(texts_of(word.tokens), joints)
-      and lexicon.has(spell(without_punctuation(texts_of(word.tokens)), joints))
+pub spec fn is_known(word: Word, lexicon: Lexicon) -> Bool {
+  any spelled: Text { is_joined_as(word, spelled) and lexicon.has_key(spelled) }
+}
+
+// The word is its parts, joined in some way, and without its punctuation it has the key `spelled`.
+pub spec fn is_joined_as(word: Word, spelled: Str) -> Bool {
+  opaque
+
+  typed = texts_of(word.tokens)
+  any parts: List<Str> {
+    any choice: Choice {
+      is_inner(parts, typed)
+        and is_way_to_join(choice, parts)
+        and word.text == joined(typed, choice.joints)
+        and spelling.key(choice.word) == spelled
+    }
+  }
+}
+
+// Every part has letters, and a k only turns into a c before another k.
+spec fn is_way_to_join(choice: Choice, parts: [Str]) -> Bool {
+  fits(choice.joints, parts)
+    and choice.word == joined(parts, choice.joints)
+    and every part in parts { not spelling.letters(part).is_empty() }
+}
+
+spec fn fits(joints: [Joint], parts: [Str]) -> Bool {
+  joints.size + 1 == parts.size and every at, joint in joints {
+    joint is not :as_ck
+      or (written(parts[at], :removed).ends_with("k") and parts[at + 1].starts_with("k"))
   }
 }
 
 // The word has all its hyphens, and raises a doubt if it was divided.
-spec fn is_as_typed(word: Word) -> Bool {
-  word.text == texts_of(word.tokens).join("")
+pub spec fn is_as_typed(word: Word) -> Bool {
+  word.text == word.tokens.map(token => token.text[..]).join("")
     and (word.tokens.size == 1 or word.question is not none)
 }
 
@@ -97,7 +122,11 @@ fn unfinished(tokens: [Token]) -> Word {
   Word { text, tokens, question: :unfinished_word(text) }
 }
 
-fn texts_of(tokens: [Token]) -> List<Str> { tokens.map(token => token.text[..]) }
+fn texts_of(tokens: [Token]) -> List<Str> {
+  claim result == tokens.map(token => token.text)
+
+  tokens.map(token => token.text[..])
+}
 
 // Where the word starts.
 pub fn Word.place(self) -> Place { @tokens[0].place }
@@ -134,10 +163,21 @@ fn question_about(parts: [Str], best: Choice, choices: [Choice], lexicon: Lexico
   :disputed_hyphen(best.word, found)
 }
 
+// The parts are what was typed, less anything that punctuation sets apart at either end.
+spec fn is_inner(parts: [Str], typed: [Str]) -> Bool {
+  last = typed.size - 1
+  parts.size == typed.size
+    and (last < 1
+      or (spelling.is_cut_before_word(parts[0], typed[0])
+        and spelling.is_cut_after_word(parts[last], typed[last])
+        and every at in 1..last { parts[at] == typed[at] }))
+}
+
 // Leaves out whatever is before the divided word in its first part, and after it in its last.
 // Punctuation beside the hyphen stays, or "Veit" would be evidence about "St.-" and "Veit".
 fn without_punctuation(typed: [Str]) -> List<Str> {
   from typed
+  claim is_inner(result, typed)
 
   var parts = copy typed
   first = spelling.trailing_word(typed[0])
@@ -149,11 +189,7 @@ fn without_punctuation(typed: [Str]) -> List<Str> {
 
 // The ways to join the parts that give a known spelling. The word list overrules the book.
 fn known_choices(parts: [Str], lexicon: Lexicon) -> List<Choice> {
-  claim every choice in result {
-    choice.joints.size + 1 == parts.size
-      and choice.word == spell(parts, choice.joints)
-      and lexicon.has(choice.word)
-  }
+  claim every choice in result { is_way_to_join(choice, parts) and lexicon.has(choice.word) }
 
   // A dash isn't the rest of a word.
   if parts.any(part => spelling.letters(part).is_empty()) { return [] }
@@ -163,12 +199,12 @@ fn known_choices(parts: [Str], lexicon: Lexicon) -> List<Choice> {
   }))
 
   for form in lexicon.hyphenated_forms(parts.join("")) {
-    invariant every joints in ways { joints.size + 1 == parts.size }
+    invariant every joints in ways { fits(joints, parts) }
 
     ways.push_unique(joints_like(form, parts))
   }
 
-  prove every joints in ways { joints.size + 1 == parts.size }
+  prove every joints in ways { fits(joints, parts) }
   choices = ways.map(joints => Choice { joints, word: spell(parts, joints) })
   listed = choices.filter(choice => lexicon.is_listed(choice.word))
   if listed.is_empty() { choices.filter(choice => lexicon.has(choice.word)) } else { listed }
@@ -178,7 +214,7 @@ fn divides_ck(part: Str, next: Str) -> Bool { stem(part).ends_with("k") and next
 
 // Keeps the hyphens that `form`, a key with the same letters as the parts, has too.
 fn joints_like(form: Str, parts: [Str]) -> List<Joint> {
-  claim result.size + 1 == parts.size
+  claim result.size + 1 == parts.size and not result.has(:as_ck)
 
   hyphens = Set.of(ends_of(form.split('-').list()))
   ends_of(parts[..parts.size - 1]).map(end => if hyphens.has(end) { :kept } else { :removed })
@@ -196,10 +232,29 @@ fn ends_of(parts: [Str]) -> List<Int> {
   ends
 }
 
+spec fn joined(parts: [Str], joints: [Joint]) -> [u8] {
+  if parts.size <= joints.size { return [] }
+  range_list(0, joints.size).flat_map(at => written(parts[at], joints[at])) + parts[joints.size]
+}
+
+// Nothing is left out of a part but its final hyphen, and nothing is changed but the k before that.
+spec fn written(part: [u8], joint: Joint) -> [u8] {
+  letters = part[..part.size - spelling.hyphen_size(part)]
+  match joint {
+    :kept => part
+    :removed => letters
+    :as_ck => (if letters.ends_with("k") { letters[..letters.size - 1] } else { letters }) + "c"
+  }
+}
+
 // Writes the parts as one word. There's a joint after each but the last.
 fn spell(parts: [Str], joints: [Joint]) -> Text {
+  claim result == joined(parts, joints)
+
   var word = ""
   for at, joint in joints {
+    invariant word == range_list(0, at).flat_map(done => written(parts[done], joints[done]))
+
     match joint {
       :kept => word.add(parts[at])
       :removed => word.add(stem(parts[at]))

@@ -34,12 +34,54 @@ pub fn words_in(text: Str) -> List<Str> {
 }
 
 // The word that a text starts with, which is empty if it starts with punctuation.
-pub fn leading_word(text: Str) -> Str { unicode.split_prefix_where(text, c => is_in_word(c)).0 }
+pub fn leading_word(text: Str) -> Str {
+  claim is_cut_after_word(result, text)
 
-pub fn trailing_word(text: Str) -> Str { unicode.split_suffix_where(text, c => is_in_word(c)).1 }
+  unicode.split_prefix_where(text, c => is_in_word(c)).0
+}
+
+pub fn trailing_word(text: Str) -> Str {
+  claim is_cut_before_word(result, text)
+
+  unicode.split_suffix_where(text, c => is_in_word(c)).1
+}
+
+// `part` is all of `text`, or a start of it that's followed by punctuation.
+pub spec fn is_cut_after_word(part: Str, text: Str) -> Bool {
+  text.starts_with(part) and (part.size == text.size or is_punctuation_at(text, part.size))
+}
+
+// `part` is all of `text`, or an end of it that follows punctuation.
+pub spec fn is_cut_before_word(part: Str, text: Str) -> Bool {
+  start = text.size - part.size
+  text.ends_with(part)
+    and (start == 0 or any at in 0..start {
+      at + utf8_width(text[at]) == start and is_punctuation_at(text, at)
+    })
+}
+
+spec fn is_punctuation_at(text: Str, at: Int) -> Bool {
+  0 <= at < text.size
+    and utf8_whole(text, at)
+    and any c: Char { Int(c) == utf8_point(text, at) and not is_in_word(c) }
+}
+
+// How many bytes a text's final hyphen takes, which is 0 if it has none.
+pub spec fn hyphen_size(text: [u8]) -> Int {
+  if text.ends_with("-") or text.ends_with("=") { return 1 }
+  if text.ends_with("¬") or text.ends_with("\u{ad}") { return 2 }
+  if text.ends_with("⸗") or text.ends_with("\u{2010}") or text.ends_with("\u{2011}") {
+    3
+  } else {
+    0
+  }
+}
 
 // Returns what's before a final hyphen, or none if the text doesn't end in one.
 pub fn before_hyphen(text: Str) -> Str? {
+  claim (result is not none) == (hyphen_size(text) > 0)
+  claim if result is some(stem) { stem.bytes == text.bytes[..text.size - hyphen_size(text)] }
+
   var rest = text
   last = try rest.next_back()
   if is_hyphen(last) { rest } else { none }
@@ -48,6 +90,8 @@ pub fn before_hyphen(text: Str) -> Str? {
 // Whether a word would be divided, if this were at the end of a line. A dash isn't a hyphen, and
 // nor is the stroke in a sum such as "30.-".
 pub fn looks_divided(text: Str) -> Bool {
+  claim if result { hyphen_size(text) > 0 }
+
   stem = before_hyphen(text) else return false
   last = stem.char_list().last() else return false
   is_alphanumeric(last) or (has_letter(stem) and not is_hyphen(last))
