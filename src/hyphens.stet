@@ -93,17 +93,64 @@ pub spec fn is_as_typed(word: Word) -> Bool {
     and (word.tokens.size == 1 or word.question is not none)
 }
 
+// Pieces are joined only at a hyphen that ends a line. They're joined at every such hyphen, unless
+// it's before a conjunction, or the word is doubted as unfinished.
+pub spec fn has_whole_words(words: [Word]) -> Bool {
+  every at, word in words {
+    last = word.tokens.size - 1
+    last >= 0
+      and (every part in 0..last { word.tokens[part].is_divided })
+      and (not word.tokens[last].is_divided
+        or if words.get(at + 1) is some(next) {
+          next.tokens.first() is some(token) and conjunctions.has(spelling.key(token.text))
+        } else {
+          word.question is some(:unfinished_word(_))
+        })
+  }
+}
+
+spec fn is_known_as_one(tokens: [Token], lexicon: Lexicon) -> Bool {
+  tokens.size > 1 and is_word_in(without_punctuation(texts_of(tokens)), lexicon)
+}
+
+spec fn is_word_in(parts: [Str], lexicon: Lexicon) -> Bool {
+  parts.size > 0
+    and (every part in parts { not spelling.letters(part).is_empty() })
+    and lexicon.has(spell(parts, List.filled(parts.size - 1, Joint.removed)))
+}
+
 pub fn mend(passage: Passage, lexicon: Lexicon) -> List<Word> {
   // Each typed piece goes into just one word, in order, and keeps its place.
   claim result.flat_map(word => word.tokens) == passage
   claim every word in result { is_known(word, lexicon) or is_as_typed(word) }
+  claim has_whole_words(result)
+
+  // A word that's known without its hyphens is always settled, if it's finished.
+  claim every word in result {
+    if word.tokens.last() is some(last)
+        and not last.is_divided
+        and is_known_as_one(word.tokens, lexicon) {
+      is_known(word, lexicon)
+    }
+  }
 
   words = runs.gather(passage, (token, next) => {
     token.is_divided and not is_suspended(token, next, lexicon)
   })
 
+  prove every at in 1..words.size {
+    if words[at - 1][words[at - 1].size - 1].is_divided {
+      conjunctions.has(spelling.key(words[at][0].text))
+    }
+  }
+
   var mended = List<Word>()
   for at, tokens in words {
+    invariant mended.size == at and every done in 0..at { mended[done].tokens == words[done] }
+    invariant if 0 < at == words.size and words[at - 1][words[at - 1].size - 1].is_divided {
+      mended[at - 1].question is some(:unfinished_word(_))
+    }
+
     is_unfinished = at + 1 == words.size and tokens[tokens.size - 1].is_divided
     mended.push(if is_unfinished { unfinished(tokens) } else { mend_word(tokens, lexicon) })
   }
@@ -113,6 +160,8 @@ pub fn mend(passage: Passage, lexicon: Lexicon) -> List<Word> {
 
 // Whether the hyphen ends its word, which it doesn't in a known word such as "Geb-" and "und".
 fn is_suspended(token: Token, next: Token, lexicon: Lexicon) -> Bool {
+  claim if result { conjunctions.has(spelling.key(next.text)) }
+
   conjunctions.has(spelling.key(next.text))
     and not lexicon.has(spell(without_punctuation([token.text, next.text]), [:removed]))
 }
@@ -137,6 +186,7 @@ pub fn Word.doubt(self) -> Doubt? { Doubt { place: @place(), question: try @ques
 fn mend_word(tokens: [Token], lexicon: Lexicon) -> Word {
   claim result.tokens == tokens
   claim is_known(result, lexicon) or is_as_typed(result)
+  claim if is_known_as_one(tokens, lexicon) { is_known(result, lexicon) }
 
   typed = texts_of(tokens)
   as_typed = typed.join("")
@@ -150,7 +200,11 @@ fn mend_word(tokens: [Token], lexicon: Lexicon) -> Word {
   }) else return Word { text: as_typed, tokens, question: :unsettled_hyphen(parts.join("")) }
 
   question = question_about(parts, best, choices, lexicon)
-  Word { text: spell(typed, best.joints), tokens, question }
+  word = Word { text: spell(typed, best.joints), tokens, question }
+  prove is_way_to_join(best, parts) and lexicon.has(best.word)
+  prove is_joined_as(word, spelling.key(best.word))
+  prove is_known(word, lexicon)
+  word
 }
 
 fn question_about(parts: [Str], best: Choice, choices: [Choice], lexicon: Lexicon) -> Question? {
@@ -190,6 +244,7 @@ fn without_punctuation(typed: [Str]) -> List<Str> {
 // The ways to join the parts that give a known spelling. The word list overrules the book.
 fn known_choices(parts: [Str], lexicon: Lexicon) -> List<Choice> {
   claim every choice in result { is_way_to_join(choice, parts) and lexicon.has(choice.word) }
+  claim if result.is_empty() { not is_word_in(parts, lexicon) }
 
   // A dash isn't the rest of a word.
   if parts.any(part => spelling.letters(part).is_empty()) { return [] }
