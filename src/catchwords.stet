@@ -85,8 +85,12 @@ fn gap_after(book: [Page], at: Size) -> Gap? {
 
 // Gives their role to the catchwords that were typed without a mark. Each is a guess, and a doubt.
 pub fn find_unmarked(edit book: [Page]) -> List<Doubt> {
+  claim differs_in_catchwords(book, old book, result)
+
   var found = List<Doubt>()
   for at in 0..book.size {
+    invariant differs_in_catchwords(book, old book, found)
+
     index = lone_last_word(book[at]) else continue
     line = book[at].lines[index]
     word = line.words[0]
@@ -101,6 +105,25 @@ pub fn find_unmarked(edit book: [Page]) -> List<Doubt> {
   }
 
   found
+}
+
+// The book is as it was typed, except that some lone words of the body have become catchwords, each
+// with a doubt.
+pub spec fn differs_in_catchwords(book: [Page], typed: [Page], doubts: [Doubt]) -> Bool {
+  book.size == typed.size and every at, page in book {
+    page.file == typed[at].file
+      and page.lines.size == typed[at].lines.size
+      and every index, line in page.lines {
+        line == typed[at].lines[index] or is_guessed(line, typed[at].lines[index], doubts)
+      }
+  }
+}
+
+spec fn is_guessed(line: Line, typed: Line, doubts: [Doubt]) -> Bool {
+  typed.role is :body
+    and line == Line { ..typed, role: :catchword }
+    and line.words.size == 1
+    and doubts.has(Doubt { place: line.place, question: :unmarked_catchword(line.words[0]) })
 }
 
 // Finds the last line of the body, if it's a single word that could be a catchword.

@@ -1,5 +1,5 @@
 // Makes all that the command writes from the parsed pages. Nothing here touches a file.
-import ./catchwords
+import ./catchwords { Stretch }
 import ./doubts { Doubt }
 import ./hints
 import ./hyphens
@@ -14,25 +14,17 @@ pub data Edition { reading: Text, doubts: List<Text>, trace: Text }
 const margin: [Role] = [:note, :more]
 
 pub fn join(take book: List<Page>, word_list: [Text] = []) -> Edition {
+  proved require pages.is_book(book)
+
   var found = catchwords.find_unmarked(edit book)
   found.append(hints.unmarked_headings(book))
   found.append(hints.stray_marks(book))
   lexicon = lexicon_of(book, word_list)
   var sections = List<Section>()
   for stretch in catchwords.stretches(book) {
-    body = lines_as(book[stretch.start..stretch.end], [:body])
-    in_margin = lines_as(book[stretch.start..stretch.end], margin)
-    section = Section {
-      end: stretch.end,
-      paragraphs: passages.paragraphs(body).map(passage => hyphens.mend(passage, lexicon)),
-      notes: passages.notes(book, in_margin).map(passage => hyphens.mend(passage, lexicon)),
-      gap: stretch.gap,
-    }
+    invariant every section in sections { reading.has_notes_inside(section) }
 
-    found.append(doubts_in(section))
-    found.append(passages.note_doubts(book, in_margin))
-    found.append(hints.paragraph_ends(body))
-    sections.push(section)
+    sections.push(section_of(book, stretch, lexicon, edit found))
   }
 
   laid_out = reading.lay_out(book, sections)
@@ -41,6 +33,44 @@ pub fn join(take book: List<Page>, word_list: [Text] = []) -> Edition {
     doubts: doubts.report(book, found),
     trace: trace_table.write(book, laid_out.words),
   }
+}
+
+// Joins the pages of a stretch, and adds its doubts to `found`.
+fn section_of(
+  book: [Page],
+  stretch: Stretch,
+  lexicon: Lexicon,
+  edit found: List<Doubt>,
+) -> Section {
+  proved require pages.is_book(book)
+  claim is_made_from(result, stretch, book) and reading.has_notes_inside(result)
+
+  body = lines_as(book[stretch.start..stretch.end], [:body])
+  in_margin = lines_as(book[stretch.start..stretch.end], margin)
+  section = Section {
+    end: stretch.end,
+    paragraphs: hyphens.mend_all(passages.paragraphs(body), lexicon),
+    notes: hyphens.mend_all(passages.notes(book, in_margin), lexicon),
+    gap: stretch.gap,
+  }
+
+  prove every line in in_margin { line.place.page < stretch.end }
+  prove every token in hyphens.tokens_in(section.notes) { token.place.page < stretch.end }
+  found.append(doubts_in(section))
+  found.append(passages.note_doubts(book, in_margin))
+  found.append(hints.paragraph_ends(body))
+  section
+}
+
+// A section's paragraphs and notes have all that was typed in its stretch, and nothing else.
+spec fn is_made_from(section: Section, stretch: Stretch, book: [Page]) -> Bool {
+  stretch.start <= stretch.end <= book.size
+    and section.end == stretch.end
+    and section.gap == stretch.gap
+    and hyphens.tokens_in(section.paragraphs)
+      == passages.typed_tokens(body_of(book[stretch.start..stretch.end]))
+    and hyphens.tokens_in(section.notes)
+      == passages.typed_tokens(margin_of(book[stretch.start..stretch.end]))
 }
 
 spec fn body_of(book: [Page]) -> [Line] {

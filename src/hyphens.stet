@@ -119,7 +119,17 @@ spec fn is_word_in(parts: [Str], lexicon: Lexicon) -> Bool {
     and lexicon.has(spell(parts, List.filled(parts.size - 1, Joint.removed)))
 }
 
-pub fn mend(passage: Passage, lexicon: Lexicon) -> List<Word> {
+pub spec fn tokens_in(mended: [List<Word>]) -> [Token] {
+  mended.flat_map(words => words).flat_map(word => word.tokens)
+}
+
+pub fn mend_all(all: [Passage], lexicon: Lexicon) -> List<List<Word>> {
+  claim tokens_in(result) == all.flat_map(passage => passage)
+
+  all.map(passage => mend(passage, lexicon))
+}
+
+fn mend(passage: Passage, lexicon: Lexicon) -> List<Word> {
   // Each typed piece goes into just one word, in order, and keeps its place.
   claim result.flat_map(word => word.tokens) == passage
   claim every word in result { is_known(word, lexicon) or is_as_typed(word) }

@@ -53,6 +53,8 @@ fn list_pages(folder: Path, word_list: Path?) -> List<Text> {
 }
 
 fn read_book(folder: Path, word_list: Path?) -> List<Page> {
+  claim if succeeds { pages.is_book(result) }
+
   files = list_pages(folder, word_list)
   if files.is_empty() { fail Failure.refused("PAGES has no .txt files") }
 
@@ -63,6 +65,8 @@ fn read_book(folder: Path, word_list: Path?) -> List<Page> {
 
   var book = List<Page>(), mistakes = List<Text>()
   for position, file in files {
+    invariant if mistakes.is_empty() { book.size == position and pages.is_book(book) }
+
     bytes = io.read("{folder}/{file}")
     book.push(pages.parse(position, file, pages.lines_of(bytes))) catch mistake {
       mistakes.push(describe(file, mistake))

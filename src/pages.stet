@@ -35,6 +35,13 @@ pub fn Line.last_word(self) -> Str { @words[@words.size - 1] }
 // `has_catch_mark` is also true after a [catch] with no word, which says that the page has none.
 pub data Page { file: Text, lines: List<Line>, has_catch_mark: Bool }
 
+// Every line knows which page it's on.
+pub spec fn is_book(book: [Page]) -> Bool {
+  every at, page in book {
+    every line in page.lines { line.place.page == at and line.place.line >= 1 }
+  }
+}
+
 pub table Problem | message: Str {
   not_text        | "this isn't plain text in UTF-8"
   empty_mark      | "a mark needs its text on the same line"

@@ -10,14 +10,22 @@ pub data Token { text: Typed, place: Place, is_divided: Bool }
 pub type Passage = List<Token>
 
 pub fn paragraphs(lines: [Line]) -> List<Passage> {
-  runs.gather(lines, (_, line) => not line.starts_paragraph).map(run => tokens_of(run))
+  claim result.flat_map(passage => passage) == typed_tokens(lines)
+
+  passages_of(runs.gather(lines, (_, line) => not line.starts_paragraph))
 }
 
 // Gathers the lines in the margin into notes.
 pub fn notes(book: [Page], lines: [Line]) -> List<Passage> {
-  runs
-    .gather(lines, (before, line) => continues_note(book, before, line))
-    .map(run => tokens_of(run))
+  claim result.flat_map(passage => passage) == typed_tokens(lines)
+
+  passages_of(runs.gather(lines, (before, line) => continues_note(book, before, line)))
+}
+
+fn passages_of(gathered: [List<Line>]) -> List<Passage> {
+  claim result.flat_map(passage => passage) == typed_tokens(gathered.flat_map(run => run))
+
+  gathered.map(run => tokens_of(run))
 }
 
 // Someone who types one page may not know that its note goes on from the last, so the rest of a
