@@ -2,9 +2,9 @@
 import ./catchwords { Stretch }
 import ./doubts { Doubt }
 import ./hints
-import ./hyphens
-import ./pages { Line, Page, Role }
-import ./passages
+import ./hyphens { Word }
+import ./pages { Line, Page, Place, Role }
+import ./passages { Token }
 import ./reading { Section }
 import ./spelling { Lexicon }
 import ./trace_table
@@ -21,8 +21,13 @@ pub fn join(take book: List<Page>, word_list: [Text] = []) -> Edition {
   found.append(hints.stray_marks(book))
   lexicon = lexicon_of(book, word_list)
   var sections = List<Section>()
-  for stretch in catchwords.stretches(book) {
+  stretches = catchwords.stretches(book)
+  for done, stretch in stretches {
     invariant every section in sections { reading.has_notes_inside(section) }
+    invariant sections.size == done and every at, section in sections {
+      is_made_from(section, stretches[at], book)
+        and reading.has_body_inside(section, stretches[at].start)
+    }
 
     sections.push(section_of(book, stretch, lexicon, edit found))
   }
@@ -44,6 +49,7 @@ fn section_of(
 ) -> Section {
   proved require pages.is_book(book)
   claim is_made_from(result, stretch, book) and reading.has_notes_inside(result)
+  claim reading.has_body_inside(result, stretch.start)
 
   body = lines_as(book[stretch.start..stretch.end], [:body])
   in_margin = lines_as(book[stretch.start..stretch.end], margin)
@@ -56,6 +62,8 @@ fn section_of(
 
   prove every line in in_margin { line.place.page < stretch.end }
   prove every token in hyphens.tokens_in(section.notes) { token.place.page < stretch.end }
+  proof body_is_in_order(book, stretch.start, stretch.end)
+  proof words_are_in_order(section.paragraphs.flat_map(words => words), stretch.start, stretch.end)
   found.append(doubts_in(section))
   found.append(passages.note_doubts(book, in_margin))
   found.append(hints.paragraph_ends(body))
@@ -120,4 +128,50 @@ fn doubts_in(section: Section) -> List<Doubt> {
   for words in section.paragraphs { found.append(words.filter_map(word => word.doubt())) }
   for words in section.notes { found.append(words.filter_map(word => word.doubt())) }
   found
+}
+
+spec fn places_of(tokens: [Token]) -> [Place] { tokens.map(token => token.place) }
+
+proof fn body_is_in_order(book: [Page], start: Int, end: Int) {
+  require pages.is_book(book), 0 <= start <= end <= book.size
+  claim pages.are_in_order(places_of(passages.typed_tokens(body_of(book[start..end]))), start, end)
+  decreases end
+
+  if start < end {
+    body_is_in_order(book, start, end - 1)
+    spec before = passages.typed_tokens(body_of(book[start..end - 1]))
+    spec last = passages.typed_tokens(body_of([book[end - 1]]))
+    prove book[start..end] == book[start..end - 1] + [book[end - 1]]
+    prove passages.typed_tokens(body_of(book[start..end])) == before + last
+    prove every line in body_of([book[end - 1]]) {
+      line.place.page == end - 1 and line.place.line >= 1
+    }
+
+    tokens_are_on_page(body_of([book[end - 1]]), end - 1)
+    prove every token in last { token.place.page == end - 1 and token.place.line >= 1 }
+  }
+}
+
+proof fn words_are_in_order(words: [Word], start: Int, end: Int) {
+  require every word in words { word.tokens.size > 0 }
+  require pages.are_in_order(places_of(words.flat_map(word => word.tokens)), start, end)
+  claim pages.are_in_order(reading.starts_of(words), start, end)
+  decreases words.size
+
+  if words.last() is some(last) {
+    spec earlier = words[..words.size - 1]
+    spec before = earlier.flat_map(word => word.tokens)
+    spec all = places_of(words.flat_map(word => word.tokens))
+    prove words.flat_map(word => word.tokens) == before + last.tokens
+    prove all[before.size] == reading.start_of(last)
+    prove every at in 0..before.size { places_of(before)[at] == all[at] }
+    words_are_in_order(earlier, start, reading.start_of(last).page + 1)
+  }
+}
+
+proof fn tokens_are_on_page(lines: [Line], page: Int) {
+  require every line in lines { line.place.page == page and line.place.line >= 1 }
+  claim every token in passages.typed_tokens(lines) {
+    token.place.page == page and token.place.line >= 1
+  }
 }

@@ -125,6 +125,7 @@ pub spec fn tokens_in(mended: [List<Word>]) -> [Token] {
 
 pub fn mend_all(all: [Passage], lexicon: Lexicon) -> List<List<Word>> {
   claim tokens_in(result) == all.flat_map(passage => passage)
+  claim every words in result { has_whole_words(words) }
 
   all.map(passage => mend(passage, lexicon))
 }

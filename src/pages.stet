@@ -42,6 +42,14 @@ pub spec fn is_book(book: [Page]) -> Bool {
   }
 }
 
+// The places are on the pages from `start` up to `end`, and never go back to an earlier page.
+pub spec fn are_in_order(places: [Place], start: Int, end: Int) -> Bool {
+  (every place in places { start <= place.page < end and place.line >= 1 })
+    and every later in 0..places.size {
+      every earlier in 0..later { places[earlier].page <= places[later].page }
+    }
+}
+
 pub table Problem | message: Str {
   not_text        | "this isn't plain text in UTF-8"
   empty_mark      | "a mark needs its text on the same line"

@@ -56,6 +56,39 @@ pub spec fn all_notes(sections: [Section]) -> [List<Word>] {
   sections.flat_map(section => section.notes)
 }
 
+// The body has each page's marker once, in order, and each word follows the marker of the page
+// where it starts.
+pub spec fn marks_pages(items: [Item], page_count: Int) -> Bool {
+  pages_begun(items) == page_count
+    and every at, item in items { fits_after(item, pages_begun(items[..at])) }
+}
+
+spec fn pages_begun(items: [Item]) -> Int { items.count(item => item.meaning is :page(_)) }
+
+spec fn fits_after(item: Item, page_count: Int) -> Bool {
+  match item.meaning {
+    :page(at) => at == page_count
+    :word(word, :body) => start_of(word).page == page_count - 1
+    else => true
+  }
+}
+
+pub spec fn start_of(word: Word) -> Place { word.tokens.first()?.place else top_of(0) }
+
+pub spec fn starts_of(words: [Word]) -> [Place] { words.map(word => start_of(word)) }
+
+pub spec fn end_of(sections: [Section]) -> Int { sections.last()?.end else 0 }
+
+// The section's body is in order, on the pages from `start` to its end.
+pub spec fn has_body_inside(section: Section, start: Int) -> Bool {
+  start <= section.end
+    and pages.are_in_order(
+      starts_of(section.paragraphs.flat_map(words => words)),
+      start,
+      section.end,
+    )
+}
+
 // Every note starts on a page before its section's end.
 pub spec fn has_notes_inside(section: Section) -> Bool {
   every note in section.notes {
@@ -81,10 +114,12 @@ type Layout {
   claim @placed == words_among(@items)
   claim every item in @items { is_written_right(item, @book) }
   claim @notes_marked <= @notes.size
+  claim marks_pages(@items, @pages_marked)
 
 pub fn lay_out(book: [Page], sections: [Section]) -> Reading {
   proved require every section in sections { has_notes_inside(section) }
-  claim has_just(result, book)
+  proved require every at, section in sections { has_body_inside(section, end_of(sections[..at])) }
+  claim has_just(result, book) and marks_pages(result.items, end_of(sections))
 
   // Those words are the paragraphs' and the notes', once each and in order.
   claim words_as(result.words, :body) == body_words(sections)
@@ -92,7 +127,7 @@ pub fn lay_out(book: [Page], sections: [Section]) -> Reading {
 
   var layout = Layout { book, notes: [] }
   for done, section in sections {
-    invariant layout.book == book
+    invariant layout.book == book and layout.pages_marked == end_of(sections[..done])
     invariant layout.notes == all_notes(sections[..done])
       and layout.notes_marked == layout.notes.size
     invariant layout.has_put_notes()
@@ -107,6 +142,13 @@ pub fn lay_out(book: [Page], sections: [Section]) -> Reading {
 
     if section.paragraphs.is_empty() { layout.put_paragraph([], section.end) }
     for at, paragraph in section.paragraphs {
+      invariant layout.pages_marked <= section.end
+        and (at < section.paragraphs.size or layout.pages_marked == section.end)
+      invariant pages.are_in_order(
+        starts_of(section.paragraphs[at..].flat_map(words => words)),
+        layout.pages_marked - 1,
+        section.end,
+      )
       invariant layout.book == book and layout.notes == all_notes(sections[..done + 1])
       invariant layout.has_put_notes() and layout.notes_marked >= all_notes(sections[..done]).size
       invariant at < section.paragraphs.size or layout.notes_marked == layout.notes.size
@@ -114,6 +156,10 @@ pub fn lay_out(book: [Page], sections: [Section]) -> Reading {
         == body_words(sections[..done]) + section.paragraphs[..at].flat_map(words => words)
 
       next_page = section.paragraphs.get(at + 1).map(next => next[0].place().page) else section.end
+      spec later = section.paragraphs[at + 1..].flat_map(words => words)
+      prove section.paragraphs[at..].flat_map(words => words) == paragraph + later
+      prove next_page == if later.first() is some(word) { start_of(word).page } else { section.end }
+      proof order_of_parts(paragraph, later, layout.pages_marked - 1, section.end)
       layout.put_paragraph(paragraph, next_page)
     }
 
@@ -142,6 +188,11 @@ spec fn Layout.has_marked_notes_before(self, page: Int) -> Bool {
 // paragraph starts, so that a note at the foot of a page stays with that page.
 fn Layout.put_paragraph(edit self, words: [Word], next_page: Size) {
   proved require @has_put_notes()
+  proved require pages.are_in_order(starts_of(words), @pages_marked - 1, next_page + 1)
+  claim @pages_marked == max(
+    next_page,
+    if words.last() is some(last) { start_of(last).page + 1 } else { old @pages_marked },
+  )
   claim @book == old @book and @notes == old @notes and @notes_marked >= old @notes_marked
   claim @has_put_notes() and @has_marked_notes_before(next_page)
   claim words_as(@placed, :body) == words_as(old @placed, :body) + words
@@ -150,6 +201,8 @@ fn Layout.put_paragraph(edit self, words: [Word], next_page: Size) {
   @sheet.start_block()
   for at, word in words {
     invariant @book == old @book and @notes == old @notes and @notes_marked >= first_note
+    invariant @pages_marked
+      == if at > 0 { start_of(words[at - 1]).page + 1 } else { old @pages_marked }
     invariant words_as(@placed, :body) == words_as(old @placed, :body) + words[..at]
     invariant words_as(@placed, :note) == words_as(old @placed, :note)
 
@@ -162,6 +215,7 @@ fn Layout.put_paragraph(edit self, words: [Word], next_page: Size) {
   spec marked = self
   for index in first_note..@notes_marked {
     invariant @book == old @book and @notes == old @notes and @notes_marked == marked.notes_marked
+    invariant @pages_marked == marked.pages_marked
     invariant words_as(@placed, :body) == words_as(marked.placed, :body)
     invariant words_as(@placed, :note) == @notes[..index].flat_map(note => note)
 
@@ -170,7 +224,7 @@ fn Layout.put_paragraph(edit self, words: [Word], next_page: Size) {
 }
 
 fn Layout.put_word(edit self, word: Word, role: Role) {
-  proved require role is :body | :note
+  proved require role is :note or (role is :body and start_of(word).page == @pages_marked - 1)
   claim identical(self, Layout { ..old self, sheet: @sheet, placed: @placed, items: @items })
   claim every each: Role {
     words_as(@placed, each) == words_as(old @placed, each) + if each == role { [word] } else { [] }
@@ -184,7 +238,7 @@ fn Layout.put_word(edit self, word: Word, role: Role) {
 }
 
 fn Layout.put_marker(edit self, text: Str, meaning: ProofOnly<Meaning>) {
-  proved require meaning is not :word(_, _)
+  proved require meaning is not :word(_, _) | :page(_)
   proved require every position: Position {
     is_written_right(Item { piece: Piece { text, position }, meaning }, @book)
   }
@@ -195,23 +249,41 @@ fn Layout.put_marker(edit self, text: Str, meaning: ProofOnly<Meaning>) {
   @items = proof_only(@items + [Item { piece: Piece { text, position }, meaning }])
 }
 
+fn Layout.put_page_marker(edit self) {
+  claim identical(self, Layout {
+    ..old self,
+    sheet: @sheet,
+    items: @items,
+    pages_marked: old @pages_marked + 1,
+  })
+
+  text = page_marker(@book[@pages_marked])
+  position = @sheet.put(text)
+  @items =
+    proof_only(@items + [Item { piece: Piece { text, position }, meaning: :page(@pages_marked) }])
+  @pages_marked += 1
+}
+
 fn top_of(page: Size) -> Place { Place { page, line: 0 } }
 
 fn Layout.put_markers_before(edit self, place: Place) {
   claim @book == old @book and @notes == old @notes and @placed == old @placed
   claim @notes_marked >= old @notes_marked and @has_marked_notes_before(place.page)
+  claim @pages_marked == max(old @pages_marked, place.page + Int(place.line > 0))
 
   loop {
     invariant @book == old @book and @notes == old @notes and @placed == old @placed
     invariant @notes_marked >= old @notes_marked
+    invariant old @pages_marked
+      <= @pages_marked
+      <= max(old @pages_marked, place.page + Int(place.line > 0))
 
     next_page = top_of(@pages_marked)
     if @notes.get(@notes_marked) is some(note) and note[0].place() < min(place, next_page) {
       @put_marker(note_marker(@notes_marked), proof_only(:note(@notes_marked)))
       @notes_marked += 1
     } else if next_page < place {
-      @put_marker(page_marker(@book[@pages_marked]), proof_only(:page(@pages_marked)))
-      @pages_marked += 1
+      @put_page_marker()
     } else {
       return
     }
@@ -255,3 +327,17 @@ fn page_marker(page: Page) -> Text { "[p. {page.name()}]" }
 fn note_marker(index: Size) -> Text { "[note {index + 1}]" }
 
 fn gap_marker(gap: Gap) -> Text { "[possible missing page; catchword: {gap.catchword.text()}]" }
+
+proof fn order_of_parts(first: [Word], later: [Word], start: Int, end: Int) {
+  require pages.are_in_order(starts_of(first + later), start, end)
+  claim pages.are_in_order(starts_of(first), start, end)
+  claim if later.first() is some(next) {
+    pages.are_in_order(starts_of(first), start, start_of(next).page + 1)
+      and pages.are_in_order(starts_of(later), start_of(next).page, end)
+      and start <= start_of(next).page < end
+  }
+
+  spec all = starts_of(first + later)
+  prove every at in 0..first.size { starts_of(first)[at] == all[at] }
+  prove every at in 0..later.size { starts_of(later)[at] == all[first.size + at] }
+}
