@@ -5,39 +5,71 @@ import ./hints
 import ./hyphens { Word }
 import ./pages { Line, Page, Place, Role }
 import ./passages { Token }
-import ./reading { Section }
+import ./reading { Placed, Reading, Section }
 import ./spelling { Lexicon }
 import ./trace_table
 
-pub data Edition { reading: Text, doubts: List<Text>, trace: Text }
+pub data Edition { reading: Text, doubts: List<Text>, trace: Text, draft: ProofOnly<Draft> }
+
+// What the three texts were written from, for the claims on `join`. In this `book`, the unmarked
+// catchwords have their role.
+pub data Draft { book: List<Page>, sections: List<Section>, laid_out: Reading, found: List<Doubt> }
 
 const margin: [Role] = [:note, :more]
 
 pub fn join(take book: List<Page>, word_list: [Text] = []) -> Edition {
   proved require pages.is_book(book)
+  spec draft = result.draft
+
+  // The reading text has the words of the body and of the notes, and otherwise only markers.
+  claim catchwords.differs_in_catchwords(draft.book, old book, draft.found)
+  claim result.reading == draft.laid_out.text and reading.has_just(draft.laid_out, draft.book)
+  claim tokens_as(draft.laid_out.words, :body) == passages.typed_tokens(body_of(draft.book))
+  claim tokens_as(draft.laid_out.words, :note) == passages.typed_tokens(margin_of(draft.book))
+
+  // It shows where every page began, and every word can be traced to its page and line.
+  claim reading.marks_pages(draft.laid_out.items, draft.book.size)
+  claim trace_table.is_trace(result.trace, draft.book, draft.laid_out.words)
 
   var found = catchwords.find_unmarked(edit book)
   found.append(hints.unmarked_headings(book))
   found.append(hints.stray_marks(book))
   lexicon = lexicon_of(book, word_list)
   var sections = List<Section>()
+  spec guessed = found
   stretches = catchwords.stretches(book)
   for done, stretch in stretches {
+    invariant guessed.is_prefix_of(found)
+    invariant 0 <= reading.end_of(sections) <= book.size
+      and has_all_typed(sections, book[..reading.end_of(sections)])
     invariant every section in sections { reading.has_notes_inside(section) }
     invariant sections.size == done and every at, section in sections {
       is_made_from(section, stretches[at], book)
         and reading.has_body_inside(section, stretches[at].start)
     }
 
-    sections.push(section_of(book, stretch, lexicon, edit found))
+    section = section_of(book, stretch, lexicon, edit found)
+    proof one_more_section(sections, section, stretch, book)
+    sections.push(section)
   }
 
   laid_out = reading.lay_out(book, sections)
+  prove book[..reading.end_of(sections)] == book
   Edition {
     reading: laid_out.text,
     doubts: doubts.report(book, found),
     trace: trace_table.write(book, laid_out.words),
+    draft: proof_only(Draft { book, sections, laid_out, found }),
   }
+}
+
+spec fn tokens_as(words: [Placed], role: Role) -> [Token] {
+  reading.words_as(words, role).flat_map(word => word.tokens)
+}
+
+spec fn has_all_typed(sections: [Section], book: [Page]) -> Bool {
+  reading.body_words(sections).flat_map(word => word.tokens) == passages.typed_tokens(body_of(book))
+    and hyphens.tokens_in(reading.all_notes(sections)) == passages.typed_tokens(margin_of(book))
 }
 
 // Joins the pages of a stretch, and adds its doubts to `found`.
@@ -50,6 +82,7 @@ fn section_of(
   proved require pages.is_book(book)
   claim is_made_from(result, stretch, book) and reading.has_notes_inside(result)
   claim reading.has_body_inside(result, stretch.start)
+  claim (old found).is_prefix_of(found)
 
   body = lines_as(book[stretch.start..stretch.end], [:body])
   in_margin = lines_as(book[stretch.start..stretch.end], margin)
@@ -174,4 +207,11 @@ proof fn tokens_are_on_page(lines: [Line], page: Int) {
   claim every token in passages.typed_tokens(lines) {
     token.place.page == page and token.place.line >= 1
   }
+}
+
+proof fn one_more_section(sections: [Section], section: Section, stretch: Stretch, book: [Page]) {
+  require is_made_from(section, stretch, book), has_all_typed(sections, book[..stretch.start])
+  claim has_all_typed(sections + [section], book[..stretch.end])
+
+  prove book[..stretch.end] == book[..stretch.start] + book[stretch.start..stretch.end]
 }
