@@ -46,15 +46,31 @@ fn message(question: Question) -> Text {
   }
 }
 
+// One of the lines has the doubt's file, line and message.
+pub spec fn is_listed(doubt: Doubt, lines: [Text], book: [Page]) -> Bool {
+  any line in lines { is_line_for(line, doubt, book) }
+}
+
+spec fn is_line_for(line: [u8], doubt: Doubt, book: [Page]) -> Bool {
+  book.get(doubt.place.page) is some(page)
+    and line
+      == page.file + ":" + signed_decimal(doubt.place.line) + ": " + message(doubt.question) + "\n"
+}
+
 // One line for each doubt, in the book's order, except that missing pages come first.
 pub fn report(book: [Page], doubts: [Doubt]) -> List<Text> {
   claim result.size == doubts.size
+  claim every doubt in doubts { is_listed(doubt, result, book) }
 
   sorted = doubts.sorted_by(doubt => {
     (doubt.question is not :missing_page(_, _), doubt.place.page, doubt.place.line)
   })
 
-  sorted.map(doubt => {
-    "{book[doubt.place.page].file}:{doubt.place.line}: {message(doubt.question)}\n"
-  })
+  sorted.map(doubt => line_for(book, doubt))
+}
+
+fn line_for(book: [Page], doubt: Doubt) -> Text {
+  claim is_line_for(result, doubt, book)
+
+  "{book[doubt.place.page].file}:{doubt.place.line}: {message(doubt.question)}\n"
 }

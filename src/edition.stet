@@ -31,6 +31,16 @@ pub fn join(take book: List<Page>, word_list: [Text] = []) -> Edition {
   claim reading.marks_pages(draft.laid_out.items, draft.book.size)
   claim trace_table.is_trace(result.trace, draft.book, draft.laid_out.words)
 
+  // A hyphen is removed only on evidence, and a divided word that has none is in the doubts.
+  claim reading.words_as(draft.laid_out.words, :body) == reading.body_words(draft.sections)
+  claim reading.words_as(draft.laid_out.words, :note)
+    == reading.all_notes(draft.sections).flat_map(words => words)
+  claim every section in draft.sections {
+    is_mended(section, draft.book, word_list) and has_its_doubts(section, draft.found)
+  }
+
+  claim every doubt in draft.found { doubts.is_listed(doubt, result.doubts, draft.book) }
+
   var found = catchwords.find_unmarked(edit book)
   found.append(hints.unmarked_headings(book))
   found.append(hints.stray_marks(book))
@@ -40,6 +50,10 @@ pub fn join(take book: List<Page>, word_list: [Text] = []) -> Edition {
   stretches = catchwords.stretches(book)
   for done, stretch in stretches {
     invariant guessed.is_prefix_of(found)
+    invariant every section in sections {
+      is_mended(section, book, word_list) and has_its_doubts(section, found)
+    }
+
     invariant 0 <= reading.end_of(sections) <= book.size
       and has_all_typed(sections, book[..reading.end_of(sections)])
     invariant every section in sections { reading.has_notes_inside(section) }
@@ -67,6 +81,26 @@ spec fn tokens_as(words: [Placed], role: Role) -> [Token] {
   reading.words_as(words, role).flat_map(word => word.tokens)
 }
 
+spec fn is_mended(section: Section, book: [Page], word_list: [Text]) -> Bool {
+  every words in section.paragraphs + section.notes {
+    hyphens.has_whole_words(words) and every word in words {
+      hyphens.is_as_typed(word) or any spelled: Text {
+        hyphens.is_joined_as(word, spelled) and has_evidence(spelled, book, word_list)
+      }
+    }
+  }
+}
+
+spec fn has_its_doubts(section: Section, found: [Doubt]) -> Bool {
+  every words in section.paragraphs + section.notes {
+    every word in words {
+      if word.question is some(question) {
+        found.has(Doubt { place: reading.start_of(word), question })
+      }
+    }
+  }
+}
+
 spec fn has_all_typed(sections: [Section], book: [Page]) -> Bool {
   reading.body_words(sections).flat_map(word => word.tokens) == passages.typed_tokens(body_of(book))
     and hyphens.tokens_in(reading.all_notes(sections)) == passages.typed_tokens(margin_of(book))
@@ -82,7 +116,11 @@ fn section_of(
   proved require pages.is_book(book)
   claim is_made_from(result, stretch, book) and reading.has_notes_inside(result)
   claim reading.has_body_inside(result, stretch.start)
-  claim (old found).is_prefix_of(found)
+  claim (old found).is_prefix_of(found) and has_its_doubts(result, found)
+  claim every words in result.paragraphs + result.notes {
+    hyphens.has_whole_words(words)
+      and every word in words { hyphens.is_known(word, lexicon) or hyphens.is_as_typed(word) }
+  }
 
   body = lines_as(book[stretch.start..stretch.end], [:body])
   in_margin = lines_as(book[stretch.start..stretch.end], margin)
@@ -156,6 +194,8 @@ fn lexicon_of(book: [Page], word_list: [Text]) -> Lexicon {
 }
 
 fn doubts_in(section: Section) -> List<Doubt> {
+  claim has_its_doubts(section, result)
+
   var found = List<Doubt>()
   if section.gap is some(gap) { found.push(gap.doubt()) }
   for words in section.paragraphs { found.append(words.filter_map(word => word.doubt())) }

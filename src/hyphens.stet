@@ -126,6 +126,9 @@ pub spec fn tokens_in(mended: [List<Word>]) -> [Token] {
 pub fn mend_all(all: [Passage], lexicon: Lexicon) -> List<List<Word>> {
   claim tokens_in(result) == all.flat_map(passage => passage)
   claim every words in result { has_whole_words(words) }
+  claim every words in result {
+    every word in words { is_known(word, lexicon) or is_as_typed(word) }
+  }
 
   all.map(passage => mend(passage, lexicon))
 }
