@@ -29,6 +29,9 @@ pub fn stretches(book: [Page]) -> List<Stretch> {
   // A gap is never inside a stretch, and one at its end is never forgotten.
   claim every stretch in result { has_its_gap(book, stretch) }
 
+  // The book is cut nowhere else.
+  claim every stretch in result { stretch.gap is not none or stretch.end == book.size }
+
   var all = List<Stretch>(), start = 0
   for at, _ in book {
     invariant at < book.size or start == at

@@ -41,6 +41,10 @@ pub fn join(take book: List<Page>, word_list: [Text] = []) -> Edition {
 
   claim every doubt in draft.found { doubts.is_listed(doubt, result.doubts, draft.book) }
 
+  // A catchword that doesn't match is reported, and no word, paragraph or note crosses that gap.
+  claim every at in 0..draft.book.size { is_reported(at, draft.book, draft.found) }
+  claim every section in draft.sections { crosses_no_gap(section, draft.book) }
+
   var found = catchwords.find_unmarked(edit book)
   found.append(hints.unmarked_headings(book))
   found.append(hints.stray_marks(book))
@@ -50,6 +54,8 @@ pub fn join(take book: List<Page>, word_list: [Text] = []) -> Edition {
   stretches = catchwords.stretches(book)
   for done, stretch in stretches {
     invariant guessed.is_prefix_of(found)
+    invariant every at in 0..reading.end_of(sections) { is_reported(at, book, found) }
+    invariant every section in sections { crosses_no_gap(section, book) }
     invariant every section in sections {
       is_mended(section, book, word_list) and has_its_doubts(section, found)
     }
@@ -92,13 +98,39 @@ spec fn is_mended(section: Section, book: [Page], word_list: [Text]) -> Bool {
 }
 
 spec fn has_its_doubts(section: Section, found: [Doubt]) -> Bool {
-  every words in section.paragraphs + section.notes {
-    every word in words {
-      if word.question is some(question) {
-        found.has(Doubt { place: reading.start_of(word), question })
+  (section.gap is not some(gap) or reports(gap.catchword, found))
+    and every words in section.paragraphs + section.notes {
+      every word in words {
+        if word.question is some(question) {
+          found.has(Doubt { place: reading.start_of(word), question })
+        }
+      }
+    }
+}
+
+spec fn is_reported(at: Int, book: [Page], found: [Doubt]) -> Bool {
+  catchword = catchwords.unmatched_catchword(book, at) else return true
+  reports(catchword, found)
+}
+
+spec fn reports(catchword: Line, found: [Doubt]) -> Bool {
+  any doubt in found {
+    doubt.place == catchword.place and doubt.question is :missing_page(_, _)
+  }
+}
+
+spec fn crosses_no_gap(section: Section, book: [Page]) -> Bool {
+  every first in all_tokens(section) {
+    every last in all_tokens(section) {
+      every at in first.place.page..last.place.page {
+        catchwords.unmatched_catchword(book, at) is none
       }
     }
   }
+}
+
+spec fn all_tokens(section: Section) -> [Token] {
+  hyphens.tokens_in(section.paragraphs) + hyphens.tokens_in(section.notes)
 }
 
 spec fn has_all_typed(sections: [Section], book: [Page]) -> Bool {
@@ -116,6 +148,7 @@ fn section_of(
   proved require pages.is_book(book)
   claim is_made_from(result, stretch, book) and reading.has_notes_inside(result)
   claim reading.has_body_inside(result, stretch.start)
+  claim every token in all_tokens(result) { stretch.start <= token.place.page < stretch.end }
   claim (old found).is_prefix_of(found) and has_its_doubts(result, found)
   claim every words in result.paragraphs + result.notes {
     hyphens.has_whole_words(words)
@@ -131,8 +164,11 @@ fn section_of(
     gap: stretch.gap,
   }
 
-  prove every line in in_margin { line.place.page < stretch.end }
-  prove every token in hyphens.tokens_in(section.notes) { token.place.page < stretch.end }
+  prove every line in in_margin { stretch.start <= line.place.page < stretch.end }
+  prove every token in hyphens.tokens_in(section.notes) {
+    stretch.start <= token.place.page < stretch.end
+  }
+
   proof body_is_in_order(book, stretch.start, stretch.end)
   proof words_are_in_order(section.paragraphs.flat_map(words => words), stretch.start, stretch.end)
   found.append(doubts_in(section))
