@@ -100,7 +100,8 @@ pub fn lines_of(bytes: [u8]) -> List<Text> {
 
 // Reads the page that's at `position` in the book.
 pub fn parse(position: Size, file: Str, source: [Text]) -> Page {
-  // Each line has the words of the line that its place names, and they're in the order typed.
+  // Each line has the words and the mark of the line that its place names, and they're in the order
+  // typed.
   claim if succeeds {
     every line in result.lines { line.place.page == position and is_from(line, source) }
       and every at in 1..result.lines.size {
@@ -113,10 +114,22 @@ pub fn parse(position: Size, file: Str, source: [Text]) -> Page {
     every at in 0..source.size { is_accounted_for(at, source, result.lines) }
   }
 
+  // A page is refused only for a mark with no text, or for what follows a catchword.
+  claim if fails {
+    any text in source {
+      has_role(unicode.trim(text), :catchword)
+        or (words_of(text).is_empty() and not unicode.trim(text).is_empty())
+    }
+  }
+
   var lines = List<Line>(), has_body = false, has_catch_mark = false, follows_blank = false
   for index, text in source {
     invariant every line in lines {
       line.place.page == position and line.place.line <= index and is_from(line, source)
+    }
+
+    invariant if has_catch_mark {
+      any earlier in source { has_role(unicode.trim(earlier), :catchword) }
     }
 
     if unicode.trim(text).is_empty() {
@@ -153,7 +166,20 @@ pub fn parse(position: Size, file: Str, source: [Text]) -> Page {
 }
 
 spec fn is_from(line: Line, source: [Text]) -> Bool {
-  1 <= line.place.line <= source.size and line.words == words_of(source[line.place.line - 1])
+  1 <= line.place.line <= source.size
+    and line.words == words_of(source[line.place.line - 1])
+    and has_role(unicode.trim(source[line.place.line - 1]), line.role)
+}
+
+// A line is the body's unless it starts with a mark, in capitals or not.
+spec fn has_role(text: Str, role: Role) -> Bool {
+  if role is not :body { return is_marked(text, role) }
+  every other: Role { other is :body or not is_marked(text, other) }
+}
+
+spec fn is_marked(text: [u8], role: Role) -> Bool {
+  role.mark.size <= text.size
+    and every at, byte in role.mark.bytes { text[at].lower_ascii() == byte }
 }
 
 spec fn is_accounted_for(index: Int, source: [Text], lines: [Line]) -> Bool {
@@ -168,6 +194,8 @@ fn words_of(text: Str) -> List<Typed> {
 }
 
 fn split_mark(text: Str) -> (Role, Str) {
+  claim has_role(text, result.0) and result.1.bytes == text.bytes[result.0.mark.size..]
+
   for role in Role.all {
     start = text.first_bytes(role.mark.size)
     if role is not :body and start.equals_no_case_ascii(role.mark) {
