@@ -23,6 +23,13 @@ test "any other difference is reported" {
   expect not is_accepted(each("[?]", "-", "§"), each("Holz", "*"))
 }
 
+test "every letter and digit of a catchword counts, on either side of punctuation" {
+  expect is_accepted("1739/Holz", "1739/Holz")
+  expect not is_accepted("1739/Holz", each("1740/Holz", "1739/Laub", "Holz", "1739"))
+  expect not is_accepted("Wälder", "Walder")
+  expect not is_accepted("Maße", "Masse")
+}
+
 test "a catchword that ends in a hyphen has to be the start of the word" {
   expect not is_accepted(each("mei-", "meister-", "Forstmeisters-"), "Forstmeister Huber")
   expect not is_accepted(each("Forst--", "Forst—"), "Forstmeister Huber")
@@ -96,4 +103,13 @@ test "the end of a divided word is a catchword only if the next page can end tha
     == "[p. 1] der Forstmeister [p. 2] kam\n"
   expect text_of(["der Forst-\nmeister", "  Meister Huber"], ["Forstmeister"])
     == "[p. 1] der Forstmeister\n\n[p. 2] Meister Huber\n"
+}
+
+test "a repeated word is a catchword before a new paragraph, if it ends no divided word" {
+  expect text_of(["am Lech.\nAnno", "  Anno 1739"]) == "[p. 1] am Lech.\n\n[p. 2] Anno 1739\n"
+}
+
+test "a lone number, or a page's only line, is never taken for a catchword" {
+  expect text_of(["im Jahr\n      1739", "1739 kam"]) == "[p. 1] im Jahr\n\n1739 [p. 2] 1739 kam\n"
+  expect text_of(["  Holz", "Holz kam"]) == "[p. 1] Holz [p. 2] Holz kam\n"
 }

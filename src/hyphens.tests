@@ -101,6 +101,34 @@ test "a hyphen before und or oder stands for a shared ending" {
   expect mended("ein Geb-\nund Reisig", "Gebund") == ("ein Gebund Reisig", "")
 }
 
+test "only a conjunction keeps a divided word from being joined or doubted" {
+  conjunction = each(
+    "und",
+    "undt",
+    "unnd",
+    "unndt",
+    "vnd",
+    "vndt",
+    "vnnd",
+    "vnndt",
+    "u.",
+    "&",
+    "oder",
+    "od.",
+    "sowie",
+    "bzw.",
+    "UND",
+    "ſowie",
+  )
+
+  expect mended("Forst-\n{conjunction} Jagd", "") == ("Forst- {conjunction} Jagd", "")
+}
+
+test "what only looks like a conjunction is the rest of the word" {
+  rest = each("der", "den", "u", "od", "so", "wie", "bis", "undicht", "und,", "Hund")
+  expect mended("Forst-\n{rest} Jagd", "") == ("Forst-{rest} Jagd", "unsettled hyphen")
+}
+
 test "k-k is read as ck only if that spelling is known" {
   expect mended("Ak-\nker", "Acker") == ("Acker", "changed letter")
   expect mended("Ak-\nker", "", ["Acker"]) == ("Acker", "")

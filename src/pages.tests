@@ -6,6 +6,10 @@ test "pages are sorted by their numbers" {
   expect order_key("b2-s99999999999999999999.txt") < order_key("b10-s1.txt")
 }
 
+test "a page's name is all of its file's but the extension" {
+  expect parse(0, "Band 1.12r.TXT", []).name() == "Band 1.12r"
+}
+
 test "only .txt files that aren't hidden are pages" {
   expect is_page_file(each("1.txt", "1.TXT"))
   expect not is_page_file(each("1.jpg", "._1.txt", "1.txt~"))
@@ -17,6 +21,21 @@ test "a line keeps its number, whatever ends it" {
     == [(1, "Der|Wald"), (3, "am|Lech")]
 }
 
+test "reading loses nothing but spaces, and a byte order mark that starts a line" (
+  lines: List<List<Char>>,
+) {
+  typed =
+    lines.map(line => line.filter(c => c.is_space() or not Text.from_chars([c]).has_controls()))
+  text = typed.map(line => "a" + Text.from_chars(line)).join("\n")
+  unmarked = text.replace("\n\u{feff}", "\n").replace("\r\u{feff}", "\r")
+  expect parsed(text).flat_map(line => line.words).join("")
+    == Text.from_chars(unmarked.char_list().filter(c => not c.is_space()))
+}
+
+test "any kind of space is an indent" {
+  expect parsed("{each(" ", "\t", "\u{a0}", "\u{2003}")}Wald")[0].starts_paragraph
+}
+
 test "an indent or a blank line starts a paragraph, but not a blank line at the top" {
   expect parsed("\na\n  b\nc\n \nd\n\te").map(line => line.starts_paragraph)
     == [false, true, false, true, true]
@@ -25,6 +44,7 @@ test "an indent or a blank line starts a paragraph, but not a blank line at the 
 test "Latin-1 and UTF-16 are refused" {
   expect lines_of(['a', '\n', 0xe4]) fails Mistake { line: 2, problem: :not_text }
   expect lines_of(['a', 0, 'b', 0]) fails Mistake { line: 1, problem: :not_text }
+  expect lines_of("a\u{1b}b") fails Mistake { line: 1, problem: :not_text }
 }
 
 test "a mark at the start of a line gives it a role, and other brackets are text" {

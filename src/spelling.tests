@@ -9,6 +9,24 @@ test "other differences do" {
   expect letters("OberBayern") == letters("Ober=Bayern")
 }
 
+test "no two small letters or digits make the same spelling" {
+  alphabet = "abcdefghijklmnopqrstuvwxyzäöüßéÿ0123456789²\u{f4f9}".char_list()
+  words = alphabet.map(c => "W{c}ld")
+  expect Set.of(words.map(word => key(word))).size == alphabet.size
+  expect Set.of(words.map(word => letters(word))).size == alphabet.size
+}
+
+test "an accent or an old font's letter doesn't end a word" {
+  word = "Hol{each("\u{304}", "\u{903}", "\u{f4f9}")}"
+  expect words_in("{word}z,") == ["{word}z"]
+  expect leading_word("{word}z,") == "{word}z" and trailing_word("({word}z") == "{word}z"
+}
+
+test "a sentence ends in a stop, perhaps before a bracket or a quote" {
+  expect ends_sentence("Lech{each(".", "!", "?")}{each("", ")", "“")}")
+  expect not ends_sentence(each("Lech", "Lech,", "Lech:", "St.-", "z.B"))
+}
+
 test "words are found among punctuation" {
   expect words_in("„Holtz/Stadt=Wald,ſchu\u{364}tzen“")
     == ["Holtz", "Stadt=Wald", "ſchu\u{364}tzen"]
@@ -18,7 +36,7 @@ test "words are found among punctuation" {
 
 test "a hyphen divides a word, and a dash doesn't" {
   expect looks_divided(each("Forst-", "Forst=", "Forst¬", "Forst⸗", "1739-", "St.-", "Fo[rst]-"))
-  expect not looks_divided(each("Forst", "-", "=", "Forst--", "Forst—", "30.-", ""))
+  expect not looks_divided(each("Forst", "-", "=", "Forst--", "Forst—", "Forst–", "30.-", ""))
 }
 
 test "the lexicon counts words, but not numbers" {

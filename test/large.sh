@@ -30,4 +30,6 @@ awk 'BEGIN { for (i = 1; i < 500; i++) print "ab-"; print "ab" }' > odd/3.txt
 awk 'BEGIN { for (i = 0; i < 500; i++) printf "ab"; print "" }' > words
 "$PROGRAM" odd out --words words
 test ! -s out/doubts.txt
+test "$(grep -o Wald out/reading.txt | wc -l)" -eq 200000
+test "$(grep -o Holz out/reading.txt | wc -l)" -eq 20000
 grep -qxFf words out/reading.txt
