@@ -23,3 +23,12 @@ test "a mark in the wrong place or form is text, and a doubt" {
     `1.txt:2: stray mark: took "[Heading]" for text`,
   ]
 }
+
+test "a first line isn't doubted if the pages have marked headings" {
+  page = "[head] Chronik\nAnno 1739\nam Lech"
+  expect doubts_of([page, page, page]) == []
+}
+
+test "a sentence that ends a line inside a page is no doubt" {
+  expect doubts_of(["am Lech.\nDie Isar"]) == []
+}

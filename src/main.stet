@@ -80,6 +80,12 @@ fn read_book(folder: Path, word_list: Path?) -> List<Page> {
 // The reading text goes first and comes back last, so that whenever it's there, the other two files
 // belong to it.
 fn save(out: Path, joined: Edition) {
+  claim if succeeds {
+    every text in [joined.reading, joined.trace, joined.doubts.join("")] {
+      any io.save(_, saved, _) returned _ { saved == text }
+    }
+  }
+
   io.make_folders(out)
   _lock = io.lock("{out}/")
   io.remove("{out}/{reading_file}")
@@ -105,6 +111,14 @@ fn run(options: Options) {
   save(out, joined) catch e { fail Failure.not_saved(e.unquoted()) }
   doubts = joined.doubts.size.with_noun("doubt", "doubts")
   say("joined {book.size.with_noun("page", "pages")}, with {doubts}")
+}
+
+// Files are changed only by `save`, which gets just what `join` made, and only once its folder is
+// known to be outside the pages'.
+claim never uses files except [files.read, save]
+
+claim before save(out, joined) {
+  io.is_within(out, _) returned false and any edition.join(_, _) returned made { made == joined }
 }
 
 fn main() -> u8 {

@@ -99,10 +99,11 @@ test "a word list that won't do is refused, and left as it is" with scenarios {
     write_file("latin", [0xe4])
     expect run_command("book out -w latin")
       == failed(1, ["word list:1: this isn't plain text in UTF-8"])
-    write_file("out/doubts.txt", "Lechfeld")
-    expect run_command("book out -w out/doubts.txt")
-      == failed(2, ["the word list would be overwritten by doubts.txt"])
-    expect read_file("out/doubts.txt") == "Lechfeld"
+    name = each("doubts.txt", "trace.csv", "reading.txt")
+    write_file("out/{name}", "Lechfeld")
+    expect run_command("book out -w out/{name}")
+      == failed(2, ["the word list would be overwritten by {name}"])
+    expect read_file("out/{name}") == "Lechfeld"
   })
 }
 

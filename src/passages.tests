@@ -46,6 +46,8 @@ test "a note that only looks continued stays apart, as a doubt" {
   expect doubts_of(book)
     == ["2.txt:1: note kept apart: if it continues the previous page's, mark it [more]"]
   expect doubts_of(["[note] Von der Streu.", "[note] und Weide"]) == []
+  expect doubts_of(["[note] Von der Streu\n[note] und Weide"]) == []
+  expect doubts_of(["[note] Von der Streu", "am Lech", "[note] und Weide"]) == []
 }
 
 test "a note isn't continued across a gap or a page of text" {

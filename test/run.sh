@@ -20,3 +20,25 @@ ln -s ../book/1.txt linked/trace.csv
 ln book/2.txt linked/doubts.txt
 "$PROGRAM" book linked || true
 diff -r "$example/pages" book
+
+# Nor is it when the pages are inside the output folder, where the tool may write.
+for name in doubts.txt trace.csv reading.txt; do
+  mkdir "with-$name"
+  cp -R book "with-$name/pages"
+  ln -s pages/1.txt "with-$name/$name"
+  code=0
+  "$PROGRAM" "with-$name/pages" "with-$name" || code=$?
+
+  # The old reading text is removed before the new one is saved. The other two links are refused.
+  if [ "$name" = reading.txt ]; then test "$code" = 0; else test "$code" = 3; fi
+  diff -r "$example/pages" "with-$name/pages"
+done
+
+# Another name for the word list is still the word list.
+mkdir listed
+cp "$example/words.txt" listed/trace.csv
+ln -s listed/trace.csv words
+code=0
+"$PROGRAM" book listed --words words || code=$?
+test "$code" = 2
+diff "$example/words.txt" listed/trace.csv
