@@ -92,8 +92,6 @@ pub fn find_unmarked(edit book: [Page]) -> List<Doubt> {
 
   var found = List<Doubt>()
   for at in 0..book.size {
-    invariant differs_in_catchwords(book, old book, found)
-
     index = lone_last_word(book[at]) else continue
     line = book[at].lines[index]
     word = line.words[0]

@@ -30,11 +30,6 @@ pub fn learn(edit lexicon: Lexicon, passage: Passage) {
   var follows_hyphen = false
   for at, token in passage {
     invariant follows_hyphen == (at > 0 and passage[at - 1].is_divided)
-    invariant every spelled: Text {
-      lexicon.has_key(spelled)
-        == ((old lexicon).has_key(spelled)
-          or any done in 0..at { is_whole_at(spelled, passage, done) })
-    }
 
     if not follows_hyphen and not token.is_divided { lexicon.add_from_book(token.text) }
     follows_hyphen = token.is_divided
@@ -215,7 +210,6 @@ fn mend_word(tokens: [Token], lexicon: Lexicon) -> Word {
 
   question = question_about(parts, best, choices, lexicon)
   word = Word { text: spell(typed, best.joints), tokens, question }
-  prove is_way_to_join(best, parts) and lexicon.has(best.word)
   prove is_joined_as(word, spelling.key(best.word))
   prove is_known(word, lexicon)
   word

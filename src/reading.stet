@@ -212,11 +212,7 @@ fn Layout.put_paragraph(edit self, words: [Word], next_page: Size) {
   }
 
   @put_markers_before(top_of(next_page))
-  spec marked = self
   for index in first_note..@notes_marked {
-    invariant @book == old @book and @notes == old @notes and @notes_marked == marked.notes_marked
-    invariant @pages_marked == marked.pages_marked
-    invariant words_as(@placed, :body) == words_as(marked.placed, :body)
     invariant words_as(@placed, :note) == @notes[..index].flat_map(note => note)
 
     @put_note(index)
@@ -272,8 +268,6 @@ fn Layout.put_markers_before(edit self, place: Place) {
   claim @pages_marked == max(old @pages_marked, place.page + Int(place.line > 0))
 
   loop {
-    invariant @book == old @book and @notes == old @notes and @placed == old @placed
-    invariant @notes_marked >= old @notes_marked
     invariant old @pages_marked
       <= @pages_marked
       <= max(old @pages_marked, place.page + Int(place.line > 0))
@@ -339,5 +333,4 @@ proof fn order_of_parts(first: [Word], later: [Word], start: Int, end: Int) {
 
   spec all = starts_of(first + later)
   prove every at in 0..first.size { starts_of(first)[at] == all[at] }
-  prove every at in 0..later.size { starts_of(later)[at] == all[first.size + at] }
 }

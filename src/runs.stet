@@ -16,7 +16,6 @@ pub fn gather<T: Copy + Equal>(items: [T], continues: fn(T, T) -> Bool) -> List<
   var runs = List<List<T>>(), start = 0
   for at, item in items {
     invariant start <= at and runs.flat_map(run => run) == items[..start]
-    invariant every run in runs { run.size > 0 }
     invariant every next in start + 1..=at {
       next < items.size and continues(items[next - 1], items[next])
     }

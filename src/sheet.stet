@@ -93,7 +93,6 @@ pub fn Sheet.put(edit self, word: Str) -> Position {
 fn Sheet.end_line(edit self) {
   claim @pieces == old @pieces and @column == 0
 
-  proof blanks_show_nothing(@text, "\n", @pieces)
   @text.push('\n')
   @line += 1
   @column = 0
@@ -102,24 +101,12 @@ fn Sheet.end_line(edit self) {
 pub fn Sheet.finish(take self) -> Text {
   claim shows(result, old @pieces)
 
-  proof blanks_show_nothing(@text, "\n", @pieces)
   if @column > 0 { @text + "\n" } else { @text }
 }
 
 proof fn blanks_show_nothing(text: [u8], blanks: [u8], pieces: [Piece]) {
   require shows(text, pieces), is_blank(blanks)
   claim shows(text + blanks, pieces)
-
-  if pieces.last() is some(last) {
-    prove every start in 0..=text.size {
-      if shows(text[..start], pieces[..pieces.size - 1]) and is_last_piece(text, last, start) {
-        shows(text + blanks, pieces)
-      }
-    } by {
-      prove (text + blanks)[..start] == text[..start]
-      prove is_last_piece(text + blanks, last, start)
-    }
-  }
 }
 
 proof fn shows_one_more(text: [u8], pieces: [Piece], piece: Piece) {
@@ -128,7 +115,6 @@ proof fn shows_one_more(text: [u8], pieces: [Piece], piece: Piece) {
   require piece.position.column == last_line_width(text) + 1
   claim shows(text + piece.text, pieces + [piece])
 
-  prove (text + piece.text)[..text.size] == text
   prove is_last_piece(text + piece.text, piece, text.size)
 }
 

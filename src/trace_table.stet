@@ -96,7 +96,6 @@ pub fn write(book: [Page], words: [Placed]) -> Text {
     spec before = writer.pending_text()
     line = cells(book, row)
     writer.write_row(line)
-    prove writer.pending_text()[..before.size] == before
     prove adds_line(writer.pending_text(), before, line)
   }
 
@@ -124,10 +123,7 @@ fn rows(book: [Page], words: [Placed]) -> List<Row> {
   for done, placed in words {
     invariant all == words[..done].flat_map(each => word_rows(each))
 
-    spec before = all
-    for at, token in placed.word.tokens {
-      invariant all == before + word_rows(placed)[..at]
-
+    for token in placed.word.tokens {
       all.push(Row {
         place: token.place,
         typed: token.text,
