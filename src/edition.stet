@@ -9,6 +9,8 @@ import ./reading { Placed, Reading, Section }
 import ./spelling { Lexicon }
 import ./trace_table
 
+part proofs/edition
+
 pub data Edition { reading: Text, doubts: List<Text>, trace: Text, draft: ProofOnly<Draft> }
 
 // What the three texts were written from, for the claims on `join`. In this `book`, the unmarked
@@ -31,10 +33,12 @@ pub fn join(take book: List<Page>, word_list: [Text] = []) -> Edition {
   claim reading.marks_pages(draft.laid_out.items, draft.book.size)
   claim trace_table.is_trace(result.trace, draft.book, draft.laid_out.words)
 
-  // A hyphen is removed only on evidence, and a divided word that has none is in the doubts.
+  // Those words are the sections' paragraphs and notes.
   claim reading.words_as(draft.laid_out.words, :body) == reading.body_words(draft.sections)
   claim reading.words_as(draft.laid_out.words, :note)
     == reading.all_notes(draft.sections).flat_map(words => words)
+
+  // A hyphen is removed only on evidence, and a divided word that has none is in the doubts.
   claim every section in draft.sections {
     is_mended(section, draft.book, word_list) and has_its_doubts(section, draft.found)
   }
@@ -83,61 +87,6 @@ pub fn join(take book: List<Page>, word_list: [Text] = []) -> Edition {
   }
 }
 
-spec fn tokens_as(words: [Placed], role: Role) -> [Token] {
-  reading.words_as(words, role).flat_map(word => word.tokens)
-}
-
-spec fn is_mended(section: Section, book: [Page], word_list: [Text]) -> Bool {
-  every words in section.paragraphs + section.notes {
-    hyphens.has_whole_words(words) and every word in words {
-      hyphens.is_as_typed(word) or any spelled: Text {
-        hyphens.is_joined_as(word, spelled) and has_evidence(spelled, book, word_list)
-      }
-    }
-  }
-}
-
-spec fn has_its_doubts(section: Section, found: [Doubt]) -> Bool {
-  (section.gap is not some(gap) or reports(gap.catchword, found))
-    and every words in section.paragraphs + section.notes {
-      every word in words {
-        if word.question is some(question) {
-          found.has(Doubt { place: reading.start_of(word), question })
-        }
-      }
-    }
-}
-
-spec fn is_reported(at: Int, book: [Page], found: [Doubt]) -> Bool {
-  catchword = catchwords.unmatched_catchword(book, at) else return true
-  reports(catchword, found)
-}
-
-spec fn reports(catchword: Line, found: [Doubt]) -> Bool {
-  any doubt in found {
-    doubt.place == catchword.place and doubt.question is :missing_page(_, _)
-  }
-}
-
-spec fn crosses_no_gap(section: Section, book: [Page]) -> Bool {
-  every first in all_tokens(section) {
-    every last in all_tokens(section) {
-      every at in first.place.page..last.place.page {
-        catchwords.unmatched_catchword(book, at) is none
-      }
-    }
-  }
-}
-
-spec fn all_tokens(section: Section) -> [Token] {
-  hyphens.tokens_in(section.paragraphs) + hyphens.tokens_in(section.notes)
-}
-
-spec fn has_all_typed(sections: [Section], book: [Page]) -> Bool {
-  reading.body_words(sections).flat_map(word => word.tokens) == passages.typed_tokens(body_of(book))
-    and hyphens.tokens_in(reading.all_notes(sections)) == passages.typed_tokens(margin_of(book))
-}
-
 // Joins the pages of a stretch, and adds its doubts to `found`.
 fn section_of(
   book: [Page],
@@ -177,37 +126,6 @@ fn section_of(
   section
 }
 
-// A section's paragraphs and notes have all that was typed in its stretch, and nothing else.
-spec fn is_made_from(section: Section, stretch: Stretch, book: [Page]) -> Bool {
-  stretch.start <= stretch.end <= book.size
-    and section.end == stretch.end
-    and section.gap == stretch.gap
-    and hyphens.tokens_in(section.paragraphs)
-      == passages.typed_tokens(body_of(book[stretch.start..stretch.end]))
-    and hyphens.tokens_in(section.notes)
-      == passages.typed_tokens(margin_of(book[stretch.start..stretch.end]))
-}
-
-spec fn body_of(book: [Page]) -> [Line] {
-  book.flat_map(page => page.lines.filter(line => line.role is :body))
-}
-
-spec fn margin_of(book: [Page]) -> [Line] {
-  book.flat_map(page => page.lines.filter(line => line.role is :note | :more))
-}
-
-spec fn headings_of(book: [Page]) -> [Line] {
-  book.flat_map(page => page.lines.filter(line => line.role is :heading))
-}
-
-// A spelling is in the word list, or is a whole word of the body, a note or a heading.
-spec fn has_evidence(spelled: Str, book: [Page], word_list: [Text]) -> Bool {
-  spelling.is_in_list(spelled, word_list)
-    or hyphens.is_whole_in(spelled, passages.typed_tokens(body_of(book)))
-    or hyphens.is_whole_in(spelled, passages.typed_tokens(margin_of(book)))
-    or hyphens.is_whole_in(spelled, passages.typed_tokens(headings_of(book)))
-}
-
 fn lines_as(book: [Page], roles: [Role]) -> List<Line> {
   claim if roles == [:body] { result == body_of(book) }
   claim if roles == [:note, :more] { result == margin_of(book) }
@@ -239,46 +157,95 @@ fn doubts_in(section: Section) -> List<Doubt> {
   found
 }
 
+// The rest of this file defines the terms that the claims use.
+
+spec fn tokens_as(words: [Placed], role: Role) -> [Token] {
+  reading.words_as(words, role).flat_map(word => word.tokens)
+}
+
+// Each word is as it was typed, or is joined to a spelling for which there's evidence.
+spec fn is_mended(section: Section, book: [Page], word_list: [Text]) -> Bool {
+  every words in section.paragraphs + section.notes {
+    hyphens.has_whole_words(words) and every word in words {
+      hyphens.is_as_typed(word) or any spelled: Text {
+        hyphens.is_joined_as(word, spelled) and has_evidence(spelled, book, word_list)
+      }
+    }
+  }
+}
+
+spec fn has_its_doubts(section: Section, found: [Doubt]) -> Bool {
+  (section.gap is not some(gap) or reports(gap.catchword, found))
+    and every words in section.paragraphs + section.notes {
+      every word in words {
+        if word.question is some(question) {
+          found.has(Doubt { place: reading.start_of(word), question })
+        }
+      }
+    }
+}
+
+// If the catchword of the page at `at` doesn't match, there's a doubt about a missing page.
+spec fn is_reported(at: Int, book: [Page], found: [Doubt]) -> Bool {
+  catchword = catchwords.unmatched_catchword(book, at) else return true
+  reports(catchword, found)
+}
+
+spec fn reports(catchword: Line, found: [Doubt]) -> Bool {
+  any doubt in found {
+    doubt.place == catchword.place and doubt.question is :missing_page(_, _)
+  }
+}
+
+// No catchword that doesn't match lies between two things that were typed in the section.
+spec fn crosses_no_gap(section: Section, book: [Page]) -> Bool {
+  every first in all_tokens(section) {
+    every last in all_tokens(section) {
+      every at in first.place.page..last.place.page {
+        catchwords.unmatched_catchword(book, at) is none
+      }
+    }
+  }
+}
+
+spec fn all_tokens(section: Section) -> [Token] {
+  hyphens.tokens_in(section.paragraphs) + hyphens.tokens_in(section.notes)
+}
+
+spec fn has_all_typed(sections: [Section], book: [Page]) -> Bool {
+  reading.body_words(sections).flat_map(word => word.tokens) == passages.typed_tokens(body_of(book))
+    and hyphens.tokens_in(reading.all_notes(sections)) == passages.typed_tokens(margin_of(book))
+}
+
+// A section's paragraphs and notes have all that was typed in its stretch, and nothing else.
+spec fn is_made_from(section: Section, stretch: Stretch, book: [Page]) -> Bool {
+  stretch.start <= stretch.end <= book.size
+    and section.end == stretch.end
+    and section.gap == stretch.gap
+    and hyphens.tokens_in(section.paragraphs)
+      == passages.typed_tokens(body_of(book[stretch.start..stretch.end]))
+    and hyphens.tokens_in(section.notes)
+      == passages.typed_tokens(margin_of(book[stretch.start..stretch.end]))
+}
+
+spec fn body_of(book: [Page]) -> [Line] {
+  book.flat_map(page => page.lines.filter(line => line.role is :body))
+}
+
+spec fn margin_of(book: [Page]) -> [Line] {
+  book.flat_map(page => page.lines.filter(line => line.role is :note | :more))
+}
+
+spec fn headings_of(book: [Page]) -> [Line] {
+  book.flat_map(page => page.lines.filter(line => line.role is :heading))
+}
+
+// A spelling is in the word list, or is a whole word of the body, a note or a heading.
+spec fn has_evidence(spelled: Str, book: [Page], word_list: [Text]) -> Bool {
+  spelling.is_in_list(spelled, word_list)
+    or hyphens.is_whole_in(spelled, passages.typed_tokens(body_of(book)))
+    or hyphens.is_whole_in(spelled, passages.typed_tokens(margin_of(book)))
+    or hyphens.is_whole_in(spelled, passages.typed_tokens(headings_of(book)))
+}
+
 spec fn places_of(tokens: [Token]) -> [Place] { tokens.map(token => token.place) }
-
-proof fn body_is_in_order(book: [Page], start: Int, end: Int) {
-  require pages.is_book(book), 0 <= start <= end <= book.size
-  claim pages.are_in_order(places_of(passages.typed_tokens(body_of(book[start..end]))), start, end)
-  decreases end
-
-  if start < end {
-    body_is_in_order(book, start, end - 1)
-    spec last = passages.typed_tokens(body_of([book[end - 1]]))
-
-    tokens_are_on_page(body_of([book[end - 1]]), end - 1)
-    prove every token in last { token.place.page == end - 1 and token.place.line >= 1 }
-  }
-}
-
-proof fn words_are_in_order(words: [Word], start: Int, end: Int) {
-  require every word in words { word.tokens.size > 0 }
-  require pages.are_in_order(places_of(words.flat_map(word => word.tokens)), start, end)
-  claim pages.are_in_order(reading.starts_of(words), start, end)
-  decreases words.size
-
-  if words.last() is some(last) {
-    spec earlier = words[..words.size - 1]
-    spec before = earlier.flat_map(word => word.tokens)
-    prove words.flat_map(word => word.tokens) == before + last.tokens
-    words_are_in_order(earlier, start, reading.start_of(last).page + 1)
-  }
-}
-
-proof fn tokens_are_on_page(lines: [Line], page: Int) {
-  require every line in lines { line.place.page == page and line.place.line >= 1 }
-  claim every token in passages.typed_tokens(lines) {
-    token.place.page == page and token.place.line >= 1
-  }
-}
-
-proof fn one_more_section(sections: [Section], section: Section, stretch: Stretch, book: [Page]) {
-  require is_made_from(section, stretch, book), has_all_typed(sections, book[..stretch.start])
-  claim has_all_typed(sections + [section], book[..stretch.end])
-
-  prove book[..stretch.end] == book[..stretch.start] + book[stretch.start..stretch.end]
-}

@@ -4,6 +4,8 @@ import ./hyphens { Word }
 import ./pages { Page, Place, Role }
 import ./sheet { Piece, Position, Sheet }
 
+part proofs/reading
+
 // A stretch of pages once its words are mended. `end` is the position of the page after it.
 pub data Section { end: Size, paragraphs: List<List<Word>>, notes: List<List<Word>>, gap: Gap? }
 
@@ -17,86 +19,6 @@ pub data Item { piece: Piece, meaning: Meaning }
 
 // `page` marks where a page began in the body, and `page_in_note` where a note runs on to it.
 pub type Meaning = word(Word, Role) | page(Size) | page_in_note(Size) | note(Size) | gap(Gap)
-
-// The text has these words, each at its position, and otherwise only markers and blanks.
-pub spec fn has_just(reading: Reading, book: [Page]) -> Bool {
-  sheet.shows(reading.text, reading.items.map(item => item.piece))
-    and reading.words == words_among(reading.items)
-    and every item in reading.items { is_written_right(item, book) }
-}
-
-spec fn words_among(items: [Item]) -> [Placed] {
-  items.flat_map(item => {
-    if item.meaning is :word(word, role) {
-      [Placed { word, role, position: item.piece.position }]
-    } else {
-      []
-    }
-  })
-}
-
-spec fn is_written_right(item: Item, book: [Page]) -> Bool {
-  match item.meaning {
-    :word(word, role) => item.piece.text == word.text and role is :body | :note
-    :page(at) | :page_in_note(at) => at < book.size and item.piece.text == page_marker(book[at])
-    :note(index) => item.piece.text == note_marker(index)
-    :gap(gap) => item.piece.text == gap_marker(gap)
-  }
-}
-
-pub spec fn words_as(placed: [Placed], role: Role) -> [Word] {
-  placed.filter(each => each.role == role).map(each => each.word)
-}
-
-pub spec fn body_words(sections: [Section]) -> [Word] {
-  sections.flat_map(section => section.paragraphs.flat_map(words => words))
-}
-
-pub spec fn all_notes(sections: [Section]) -> [List<Word>] {
-  sections.flat_map(section => section.notes)
-}
-
-// The body has each page's marker once, in order, and each word follows the marker of the page
-// where it starts.
-pub spec fn marks_pages(items: [Item], page_count: Int) -> Bool {
-  pages_begun(items) == page_count
-    and every at, item in items { fits_after(item, pages_begun(items[..at])) }
-}
-
-spec fn pages_begun(items: [Item]) -> Int { items.count(item => item.meaning is :page(_)) }
-
-spec fn fits_after(item: Item, page_count: Int) -> Bool {
-  match item.meaning {
-    :page(at) => at == page_count
-    :word(word, :body) => start_of(word).page == page_count - 1
-    else => true
-  }
-}
-
-pub spec fn start_of(word: Word) -> Place { word.tokens.first()?.place else top_of(0) }
-
-pub spec fn starts_of(words: [Word]) -> [Place] { words.map(word => start_of(word)) }
-
-pub spec fn end_of(sections: [Section]) -> Int { sections.last()?.end else 0 }
-
-// The section's body is in order, on the pages from `start` to its end.
-pub spec fn has_body_inside(section: Section, start: Int) -> Bool {
-  start <= section.end
-    and pages.are_in_order(
-      starts_of(section.paragraphs.flat_map(words => words)),
-      start,
-      section.end,
-    )
-}
-
-// Every note starts on a page before its section's end.
-pub spec fn has_notes_inside(section: Section) -> Bool {
-  every note in section.notes {
-    if note.first() is some(word) and word.tokens.first() is some(token) {
-      token.place.page < section.end
-    }
-  }
-}
 
 const note_indent = 4
 
@@ -167,21 +89,6 @@ pub fn lay_out(book: [Page], sections: [Section]) -> Reading {
   }
 
   Reading { text: layout.sheet.finish(), words: layout.placed, items: layout.items }
-}
-
-// Each note whose marker is in the body has been put after a paragraph.
-spec fn Layout.has_put_notes(self) -> Bool {
-  @notes_marked <= @notes.size
-    and words_as(@placed, :note) == @notes[..@notes_marked].flat_map(words => words)
-}
-
-// Whether the first note that's still to be marked starts on this page or later.
-spec fn Layout.has_marked_notes_before(self, page: Int) -> Bool {
-  if @notes.get(@notes_marked) is some(note) {
-    note.first() is some(word) and word.tokens.first() is some(token) and token.place.page >= page
-  } else {
-    true
-  }
 }
 
 // Puts a paragraph and then its notes. They include all those before `next_page`, where the next
@@ -322,15 +229,99 @@ fn note_marker(index: Size) -> Text { "[note {index + 1}]" }
 
 fn gap_marker(gap: Gap) -> Text { "[possible missing page; catchword: {gap.catchword.text()}]" }
 
-proof fn order_of_parts(first: [Word], later: [Word], start: Int, end: Int) {
-  require pages.are_in_order(starts_of(first + later), start, end)
-  claim pages.are_in_order(starts_of(first), start, end)
-  claim if later.first() is some(next) {
-    pages.are_in_order(starts_of(first), start, start_of(next).page + 1)
-      and pages.are_in_order(starts_of(later), start_of(next).page, end)
-      and start <= start_of(next).page < end
-  }
+// The rest of this file defines the terms that the claims use.
 
-  spec all = starts_of(first + later)
-  prove every at in 0..first.size { starts_of(first)[at] == all[at] }
+// The text has these words, each at its position, and otherwise only markers and blanks.
+pub spec fn has_just(reading: Reading, book: [Page]) -> Bool {
+  sheet.shows(reading.text, reading.items.map(item => item.piece))
+    and reading.words == words_among(reading.items)
+    and every item in reading.items { is_written_right(item, book) }
+}
+
+spec fn words_among(items: [Item]) -> [Placed] {
+  items.flat_map(item => {
+    if item.meaning is :word(word, role) {
+      [Placed { word, role, position: item.piece.position }]
+    } else {
+      []
+    }
+  })
+}
+
+spec fn is_written_right(item: Item, book: [Page]) -> Bool {
+  match item.meaning {
+    :word(word, role) => item.piece.text == word.text and role is :body | :note
+    :page(at) | :page_in_note(at) => at < book.size and item.piece.text == page_marker(book[at])
+    :note(index) => item.piece.text == note_marker(index)
+    :gap(gap) => item.piece.text == gap_marker(gap)
+  }
+}
+
+pub spec fn words_as(placed: [Placed], role: Role) -> [Word] {
+  placed.filter(each => each.role == role).map(each => each.word)
+}
+
+pub spec fn body_words(sections: [Section]) -> [Word] {
+  sections.flat_map(section => section.paragraphs.flat_map(words => words))
+}
+
+pub spec fn all_notes(sections: [Section]) -> [List<Word>] {
+  sections.flat_map(section => section.notes)
+}
+
+// The body has each page's marker once, in order, and each word follows the marker of the page
+// where it starts.
+pub spec fn marks_pages(items: [Item], page_count: Int) -> Bool {
+  pages_begun(items) == page_count
+    and every at, item in items { fits_after(item, pages_begun(items[..at])) }
+}
+
+spec fn pages_begun(items: [Item]) -> Int { items.count(item => item.meaning is :page(_)) }
+
+spec fn fits_after(item: Item, page_count: Int) -> Bool {
+  match item.meaning {
+    :page(at) => at == page_count
+    :word(word, :body) => start_of(word).page == page_count - 1
+    else => true
+  }
+}
+
+pub spec fn start_of(word: Word) -> Place { word.tokens.first()?.place else top_of(0) }
+
+pub spec fn starts_of(words: [Word]) -> [Place] { words.map(word => start_of(word)) }
+
+pub spec fn end_of(sections: [Section]) -> Int { sections.last()?.end else 0 }
+
+// The section's body is in order, on the pages from `start` to its end.
+pub spec fn has_body_inside(section: Section, start: Int) -> Bool {
+  start <= section.end
+    and pages.are_in_order(
+      starts_of(section.paragraphs.flat_map(words => words)),
+      start,
+      section.end,
+    )
+}
+
+// Every note starts on a page before its section's end.
+pub spec fn has_notes_inside(section: Section) -> Bool {
+  every note in section.notes {
+    if note.first() is some(word) and word.tokens.first() is some(token) {
+      token.place.page < section.end
+    }
+  }
+}
+
+// Each note whose marker is in the body has been put after a paragraph.
+spec fn Layout.has_put_notes(self) -> Bool {
+  @notes_marked <= @notes.size
+    and words_as(@placed, :note) == @notes[..@notes_marked].flat_map(words => words)
+}
+
+// Whether the first note that's still to be marked starts on this page or later.
+spec fn Layout.has_marked_notes_before(self, page: Int) -> Bool {
+  if @notes.get(@notes_marked) is some(note) {
+    note.first() is some(word) and word.tokens.first() is some(token) and token.place.page >= page
+  } else {
+    true
+  }
 }

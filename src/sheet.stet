@@ -1,5 +1,7 @@
 // Fills lines with words.
 
+part proofs/sheet
+
 const width = 72
 
 // Both count from 1, and a column is a character.
@@ -7,35 +9,6 @@ pub data Position { line: Int, column: Int }
 
 // A word or a marker, and where it starts.
 pub data Piece { text: Text, position: Position }
-
-// The text is just these pieces, in order and each at its position, with blanks between them.
-pub spec fn shows(text: [u8], pieces: [Piece]) -> Bool {
-  decreases pieces.size
-
-  last = pieces.last() else return is_blank(text)
-  any start in 0..=text.size {
-    shows(text[..start], pieces[..pieces.size - 1]) and is_last_piece(text, last, start)
-  }
-}
-
-spec fn is_last_piece(text: [u8], piece: Piece, start: Int) -> Bool {
-  appears_at(text, piece.text, start)
-    and (start == 0 or text[start - 1] is ' ' | '\n')
-    and is_blank(text[start + piece.text.size..])
-    and piece.position.line == text[..start].count_of('\n') + 1
-    and piece.position.column == last_line_width(text[..start]) + 1
-}
-
-spec fn is_blank(text: [u8]) -> Bool {
-  every byte in text { byte is ' ' | '\n' }
-}
-
-spec fn last_line_width(text: [u8]) -> Int {
-  last = text.last() else return 0
-  if last == '\n' { return 0 }
-  continues_char = (last & 0xc0) == 0x80
-  last_line_width(text[..text.size - 1]) + Int(not continues_char)
-}
 
 // `column` is how many characters the last line has.
 pub type Sheet {
@@ -67,7 +40,7 @@ pub fn Sheet.start_block(edit self, indent: Size = 0) {
   @indent = indent
 }
 
-// Returns where the word starts.
+// Returns where the word starts. A line break inside it would put every later position out.
 pub fn Sheet.put(edit self, word: Str) -> Position {
   require not word.has('\n')
   claim @pieces == old @pieces + [Piece { text: word, position: result }]
@@ -104,26 +77,33 @@ pub fn Sheet.finish(take self) -> Text {
   if @column > 0 { @text + "\n" } else { @text }
 }
 
-proof fn blanks_show_nothing(text: [u8], blanks: [u8], pieces: [Piece]) {
-  require shows(text, pieces), is_blank(blanks)
-  claim shows(text + blanks, pieces)
+// The rest of this file defines the terms that the claims use.
+
+// The text is just these pieces, in order and each at its position, with blanks between them.
+pub spec fn shows(text: [u8], pieces: [Piece]) -> Bool {
+  decreases pieces.size
+
+  last = pieces.last() else return is_blank(text)
+  any start in 0..=text.size {
+    shows(text[..start], pieces[..pieces.size - 1]) and is_last_piece(text, last, start)
+  }
 }
 
-proof fn shows_one_more(text: [u8], pieces: [Piece], piece: Piece) {
-  require shows(text, pieces), text.is_empty() or text[text.size - 1] is ' ' | '\n'
-  require piece.position.line == text.count_of('\n') + 1
-  require piece.position.column == last_line_width(text) + 1
-  claim shows(text + piece.text, pieces + [piece])
-
-  prove is_last_piece(text + piece.text, piece, text.size)
+spec fn is_last_piece(text: [u8], piece: Piece, start: Int) -> Bool {
+  appears_at(text, piece.text, start)
+    and (start == 0 or text[start - 1] is ' ' | '\n')
+    and is_blank(text[start + piece.text.size..])
+    and piece.position.line == text[..start].count_of('\n') + 1
+    and piece.position.column == last_line_width(text[..start]) + 1
 }
 
-proof fn word_widens(text: [u8], word: [u8]) {
-  require not word.has('\n')
-  claim last_line_width(text + word) == last_line_width(text) + word.char_count()
+spec fn is_blank(text: [u8]) -> Bool {
+  every byte in text { byte is ' ' | '\n' }
 }
 
-proof fn spaces_widen(text: [u8], count: Int) {
-  require count >= 0
-  claim last_line_width(text + repeated_byte(' ', count)) == last_line_width(text) + count
+spec fn last_line_width(text: [u8]) -> Int {
+  last = text.last() else return 0
+  if last == '\n' { return 0 }
+  continues_char = (last & 0xc0) == 0x80
+  last_line_width(text[..text.size - 1]) + Int(not continues_char)
 }
