@@ -15,7 +15,13 @@ pub data Edition { reading: Text, doubts: List<Text>, trace: Text, draft: ProofO
 
 // What the three texts were written from, for the claims on `join`. In this `book`, the unmarked
 // catchwords have their role.
-pub data Draft { book: List<Page>, sections: List<Section>, laid_out: Reading, found: List<Doubt> }
+pub data Draft {
+  book: List<Page>,
+  lexicon: Lexicon,
+  sections: List<Section>,
+  laid_out: Reading,
+  found: List<Doubt>,
+}
 
 const margin: [Role] = [:note, :more]
 
@@ -45,9 +51,22 @@ pub fn join(take book: List<Page>, word_list: [Text] = []) -> Edition {
 
   claim every doubt in draft.found { doubts.is_listed(doubt, result.doubts, draft.book) }
 
+  // And no evidence is passed over.
+  claim every spelled: Text {
+    draft.lexicon.has_key(spelled) == has_evidence(spelled, draft.book, word_list)
+  }
+
+  claim every section in draft.sections { uses_lexicon(section, draft.lexicon) }
+
   // A catchword that doesn't match is reported, and no word, paragraph or note crosses that gap.
   claim every at in 0..draft.book.size { is_reported(at, draft.book, draft.found) }
   claim every section in draft.sections { crosses_no_gap(section, draft.book) }
+
+  // The book is cut nowhere else.
+  claim every section in draft.sections {
+    section.end == draft.book.size
+      or catchwords.unmatched_catchword(draft.book, section.end - 1) is not none
+  }
 
   var found = catchwords.find_unmarked(edit book)
   found.append(hints.unmarked_headings(book))
@@ -59,7 +78,10 @@ pub fn join(take book: List<Page>, word_list: [Text] = []) -> Edition {
   for done, stretch in stretches {
     invariant guessed.is_prefix_of(found)
     invariant every at in 0..reading.end_of(sections) { is_reported(at, book, found) }
-    invariant every section in sections { crosses_no_gap(section, book) }
+    invariant every section in sections {
+      crosses_no_gap(section, book) and uses_lexicon(section, lexicon)
+    }
+
     invariant every section in sections {
       is_mended(section, book, word_list) and has_its_doubts(section, found)
     }
@@ -83,7 +105,7 @@ pub fn join(take book: List<Page>, word_list: [Text] = []) -> Edition {
     reading: laid_out.text,
     doubts: doubts.report(book, found),
     trace: trace_table.write(book, laid_out.words),
-    draft: proof_only(Draft { book, sections, laid_out, found }),
+    draft: proof_only(Draft { book, lexicon, sections, laid_out, found }),
   }
 }
 
@@ -99,6 +121,7 @@ fn section_of(
   claim reading.has_body_inside(result, stretch.start)
   claim every token in all_tokens(result) { stretch.start <= token.place.page < stretch.end }
   claim (old found).is_prefix_of(found) and has_its_doubts(result, found)
+  claim uses_lexicon(result, lexicon)
   claim every words in result.paragraphs + result.notes {
     hyphens.has_whole_words(words)
       and every word in words { hyphens.is_known(word, lexicon) or hyphens.is_as_typed(word) }
@@ -172,6 +195,10 @@ spec fn is_mended(section: Section, book: [Page], word_list: [Text]) -> Bool {
       }
     }
   }
+}
+
+spec fn uses_lexicon(section: Section, lexicon: Lexicon) -> Bool {
+  every words in section.paragraphs + section.notes { hyphens.are_settled(words, lexicon) }
 }
 
 spec fn has_its_doubts(section: Section, found: [Doubt]) -> Bool {

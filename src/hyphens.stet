@@ -104,6 +104,17 @@ pub spec fn has_whole_words(words: [Word]) -> Bool {
   }
 }
 
+// A word that's known without its hyphens is always settled, if it's finished.
+pub spec fn are_settled(words: [Word], lexicon: Lexicon) -> Bool {
+  every word in words {
+    if word.tokens.last() is some(last)
+        and not last.is_divided
+        and is_known_as_one(word.tokens, lexicon) {
+      is_known(word, lexicon)
+    }
+  }
+}
+
 spec fn is_known_as_one(tokens: [Token], lexicon: Lexicon) -> Bool {
   tokens.size > 1 and is_word_in(without_punctuation(texts_of(tokens)), lexicon)
 }
@@ -120,7 +131,7 @@ pub spec fn tokens_in(mended: [List<Word>]) -> [Token] {
 
 pub fn mend_all(all: [Passage], lexicon: Lexicon) -> List<List<Word>> {
   claim tokens_in(result) == all.flat_map(passage => passage)
-  claim every words in result { has_whole_words(words) }
+  claim every words in result { has_whole_words(words) and are_settled(words, lexicon) }
   claim every words in result {
     every word in words { is_known(word, lexicon) or is_as_typed(word) }
   }
@@ -133,15 +144,7 @@ fn mend(passage: Passage, lexicon: Lexicon) -> List<Word> {
   claim result.flat_map(word => word.tokens) == passage
   claim every word in result { is_known(word, lexicon) or is_as_typed(word) }
   claim has_whole_words(result)
-
-  // A word that's known without its hyphens is always settled, if it's finished.
-  claim every word in result {
-    if word.tokens.last() is some(last)
-        and not last.is_divided
-        and is_known_as_one(word.tokens, lexicon) {
-      is_known(word, lexicon)
-    }
-  }
+  claim are_settled(result, lexicon)
 
   words = runs.gather(passage, (token, next) => {
     token.is_divided and not is_suspended(token, next, lexicon)

@@ -118,7 +118,8 @@ fn run(options: Options) {
 claim never uses files except [files.read, save]
 
 claim before save(out, joined) {
-  io.is_within(out, _) returned false and any edition.join(_, _) returned made { made == joined }
+  (any read_book(folder, _) returned _ { io.is_within(out, folder) returned false })
+    and any edition.join(_, _) returned made { made == joined }
 }
 
 fn main() -> u8 {

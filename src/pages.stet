@@ -109,6 +109,8 @@ pub fn parse(position: Size, file: Str, source: [Text]) -> Page {
       }
   }
 
+  claim if succeeds { result.file == file }
+
   // No line with a word on it is passed over.
   claim if succeeds {
     every at in 0..source.size { is_accounted_for(at, source, result.lines) }
