@@ -24,10 +24,8 @@ pub fn write(book: [Page], words: [Placed]) -> Text {
   for at, row in all {
     invariant writer.separator_byte() == ',' and is_table(writer.pending_text(), all[..at], book)
 
-    spec before = writer.pending_text()
     line = cells(book, row)
     writer.write_row(line)
-    prove adds_line(writer.pending_text(), before, line)
   }
 
   byte_order_mark + writer.take_text()

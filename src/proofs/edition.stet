@@ -8,10 +8,8 @@ proof fn body_is_in_order(book: [Page], start: Int, end: Int) {
 
   if start < end {
     body_is_in_order(book, start, end - 1)
-    spec last = passages.typed_tokens(body_of([book[end - 1]]))
 
     tokens_are_on_page(body_of([book[end - 1]]), end - 1)
-    prove every token in last { token.place.page == end - 1 and token.place.line >= 1 }
   }
 }
 
@@ -23,8 +21,6 @@ proof fn words_are_in_order(words: [Word], start: Int, end: Int) {
 
   if words.last() is some(last) {
     spec earlier = words[..words.size - 1]
-    spec before = earlier.flat_map(word => word.tokens)
-    prove words.flat_map(word => word.tokens) == before + last.tokens
     words_are_in_order(earlier, start, reading.start_of(last).page + 1)
   }
 }

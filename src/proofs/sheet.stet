@@ -11,8 +11,6 @@ proof fn shows_one_more(text: [u8], pieces: [Piece], piece: Piece) {
   require piece.position.line == text.count_of('\n') + 1
   require piece.position.column == last_line_width(text) + 1
   claim shows(text + piece.text, pieces + [piece])
-
-  prove is_last_piece(text + piece.text, piece, text.size)
 }
 
 proof fn word_widens(text: [u8], word: [u8]) {
