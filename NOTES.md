@@ -7,6 +7,9 @@
   mending across a missing page would be worse.
 - Should a jump in the files' numbers count as a missing page? It doesn't, since they may be scans'
   numbers. So a page that's missing after one without a catchword goes unnoticed.
+- If a page with no body, such as a plate, follows a catchword that doesn't match, which side of it
+  is the gap on? We put it straight after the catchword, so a note on the plate may still be
+  continued on the page after it.
 
 ## Rules that must always hold
 1. A hyphen is removed only when the book or my word list has the joined spelling. Any divided word

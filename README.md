@@ -57,20 +57,52 @@ page and shown in the text at the gap, and nothing is joined across it. If you'v
 page is missing, change its mark to `[foot]`.
 
 ## What's proved, and what's tested
-Proved, for all input:
-- When a word is mended, it either keeps all its hyphens and is flagged as a doubt, or is joined to
-  a spelling that's known. Collecting the known spellings, comparing two of them and writing the
-  parts as one word are only tested.
-- Reading a page passes over no line that has words, and each line and word gets the right page and
-  line number. Splitting a file into lines and a line into words is only tested.
-- Mending a paragraph or a note puts each typed piece into exactly one word, in order, with its place.
-- The book is cut after each page that fails the catchword check, and nowhere else. That check
-  itself, and its report, are only tested.
+### Proved, for any book and word list
+Most of these are claims on `join` in src/edition.stet, which makes the three texts from the pages.
+They're about a run that finishes.
 
-Tested, by examples and on random books: that the three files have every word, once and in order,
-with the right places and markers; which spelling wins; paragraphs and notes; and that no word is
-mended across a gap. Simulated crashes and disk failures test that a reading.txt always has its own
-doubts and trace beside it. A book of 5,000 pages took 3 seconds and 800 MB.
+- **Reading.** No line with words is passed over, and each gets its page, its line number and the
+  role of its mark. A last word that's then taken for an unmarked catchword is always a doubt.
+- **Nothing is lost.** The reading text has every word of the body once and in order, and likewise
+  every word of the notes. Besides those it has only markers, spaces and line ends.
+- **Hyphens.** Pieces are joined only at a hyphen that ends a line, and at every such hyphen unless
+  it's before a conjunction or is doubted as unfinished. The word then either stays as typed and is
+  in the doubts, or has a spelling that's in the word list or is a whole word of the body, a note or
+  a heading. Mending drops nothing but those hyphens, and changes nothing but the first k of k-k. A
+  finished word that's known without its hyphens always gets a known spelling.
+- **Pages.** The body has each page's marker once, in order, and each of its words follows the
+  marker of the page where it starts.
+- **The trace.** It has one row for each typed word, sorted by page and line, with the right file
+  and line. A word that's kept is in the reading text at the line and column that its row gives.
+- **Catchwords.** One matches if the next page with a body starts with its words, of which only the
+  last may be cut short, with a hyphen. Any other is in the doubts as a possible missing page. The
+  book is cut there and nowhere else, and no word, paragraph or note has text from both sides.
+- **Saving.** Only one function changes files. It's given just what `join` made, and only after OUT
+  was found to be outside PAGES. If it succeeds, it has saved all three texts.
 
-Checked at run time: it writes only inside the output folder, and refuses one that's the pages'
-folder or inside it, or where it would overwrite the word list.
+### Where the proofs stop
+The claims take these as given, so a slip in one would leave them true. They're only tested:
+- reading each page's file, and splitting it into lines and a line into words
+- which characters belong to a word, and when two words have the same spelling or the same letters
+- that all the punctuation around a divided word is ignored when it's looked up
+- which of the hyphens at the end of a line are dashes, and which words are conjunctions
+- the wording of the markers and the doubts
+
+The proofs also assume the claims of Stet's own libraries.
+
+### Only tested
+- By examples, and on random books against rules that share no code with the program: which
+  spelling wins and when that's a doubt; where paragraphs and notes end, and the blank lines between
+  them; that a catchword that matches isn't reported; the markers of notes and gaps; and the order
+  of the trace within a line.
+- By examples: which last words are taken for catchwords, the other doubts, the order of the doubts,
+  which files are pages and in what order, which text goes to which file, and the exit codes.
+- By simulated crashes, disk failures and two runs at once: that a reading.txt always has its own
+  doubts and trace beside it.
+- With the built program: links to the pages or the word list, and very large books. One of 5,000
+  pages took 3 seconds and 800 MB.
+
+### Checked at run time
+It writes only inside the output folder, and refuses one that's the pages' folder or inside it, or
+where it would overwrite the word list. It refuses a page whose name has a line break, and checks
+that no word or marker has one, which the trace's lines and columns rely on.
