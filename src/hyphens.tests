@@ -49,6 +49,10 @@ test "what only looks like the joined spelling is no evidence" {
   expect mended("Wald-\n„weg“", "Wald") == ("Wald-„weg“", "unsettled hyphen")
 }
 
+test "a capital after a small letter with an accent makes another spelling" {
+  expect mended("Stam\u{304}-\nHolz", "Stam\u{304}holz") == ("Stam\u{304}-Holz", "unsettled hyphen")
+}
+
 test "where the book has both, the commoner wins and a tie keeps the hyphen" {
   expect mended("Wald-\nweg", "Waldweg Wald-Weg Waldweg") == ("Waldweg", "disputed hyphen")
   expect mended("Wald-\nweg", "Waldweg Wald-Weg") == ("Wald-weg", "disputed hyphen")
