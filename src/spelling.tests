@@ -9,6 +9,14 @@ test "other differences do" {
   expect letters("OberBayern") == letters("Ober=Bayern")
 }
 
+test "a letter keeps its case under any accents" (accents: List<u8>) {
+  // The combining accents start at U+0300.
+  marks = Text.from_chars(accents.map(n => Char.of(0x300 + u32(n) % 0x45) else panic("an accent")))
+  letter = each("m", "u", "ſ")
+  expect key("{letter}{marks}H") != key("{letter}{marks}h")
+  expect key("N{marks}H") == key("N{marks}h")
+}
+
 test "no two small letters or digits make the same spelling" {
   alphabet = "abcdefghijklmnopqrstuvwxyzäöüßéÿ0123456789²\u{f4f9}".char_list()
   words = alphabet.map(c => "W{c}ld")
