@@ -6,11 +6,14 @@ pub fn is_hyphen(c: Char) -> Bool {
   c is '-' | '=' | '¬' | '⸗' | '\u{ad}' | '\u{2010}' | '\u{2011}'
 }
 
-// Letters and digits, with their accents. Fonts for old scripts keep letters in the private area.
 fn is_alphanumeric(c: Char) -> Bool {
-  unicode.is_letter(c)
-    or unicode.is_digit(c)
-    or unicode.category(c) is :nonspacing_mark | :spacing_mark | :private_use
+  unicode.is_letter(c) or unicode.is_digit(c) or has_unknown_case(c)
+}
+
+// An accent, or a letter of a font for old scripts, which keeps those in the private area. It's
+// taken to have the case of the letter before it.
+fn has_unknown_case(c: Char) -> Bool {
+  unicode.category(c) is :nonspacing_mark | :spacing_mark | :private_use
 }
 
 fn is_in_word(c: Char) -> Bool { is_alphanumeric(c) or is_hyphen(c) }
@@ -110,7 +113,7 @@ pub fn key(word: Str) -> Text {
       folded.push_char(if follows_small and unicode.is_upper(c) { c } else { unicode.fold_char(c) })
     }
 
-    follows_small = unicode.is_lower(c)
+    if not has_unknown_case(c) { follows_small = unicode.is_lower(c) }
   }
 
   folded

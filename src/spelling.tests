@@ -12,7 +12,7 @@ test "other differences do" {
 test "a letter keeps its case under any accents" (accents: List<u8>) {
   // The combining accents start at U+0300.
   marks = Text.from_chars(accents.map(n => Char.of(0x300 + u32(n) % 0x45) else panic("an accent")))
-  letter = each("m", "u", "ſ")
+  letter = each("m", "u", "ſ", "l\u{f4f9}")
   expect key("{letter}{marks}H") != key("{letter}{marks}h")
   expect key("N{marks}H") == key("N{marks}h")
 }
