@@ -49,6 +49,19 @@ test "what only looks like the joined spelling is no evidence" {
   expect mended("Wald-\n„weg“", "Wald") == ("Wald-„weg“", "unsettled hyphen")
 }
 
+test "a piece of a word, as far as a bracket or the like, is no evidence" {
+  piece = each("Waldweg[e]bau", "(Ober)waldweg", "Waldweg'n", "Ober\u{200c}waldweg")
+  expect mended("Wald-\nweg", piece) == ("Wald-weg", "unsettled hyphen")
+}
+
+test "all of a divided word is looked up, whatever brackets it has" {
+  expect mended("Bau-\ner[n]hof", "Bauer") == ("Bau-er[n]hof", "unsettled hyphen")
+  expect mended("[Forst]mei-\nster", "Meister") == ("[Forst]mei-ster", "unsettled hyphen")
+  expect mended("Bau-\ner[…]hof", "Bauer Bauerhof") == ("Bau-er[…]hof", "unsettled hyphen")
+  expect mended("Forst-\nmei[s]ter", "Forstmeister") == ("Forstmei[s]ter", "")
+  expect doubts_of(["(Forst-\nmei[s]te[r])"])[0].contains(`kept "Forst-meister"`)
+}
+
 test "a capital after a small letter with an accent makes another spelling" {
   expect mended("Stam\u{304}-\nHolz", "Stam\u{304}holz") == ("Stam\u{304}-Holz", "unsettled hyphen")
 }
