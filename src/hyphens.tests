@@ -62,6 +62,27 @@ test "all of a divided word is looked up, whatever brackets it has" {
   expect doubts_of(["(Forst-\nmei[s]te[r])"])[0].contains(`kept "Forst-meister"`)
 }
 
+const separators = "/,;:–—"
+
+// Any character may be typed inside a word. Of these, most are ASCII or general punctuation.
+fn drawn_char(code: u16) -> Char? {
+  point = u32(code / 3)
+  Char.of(
+    if code % 3 == 0 { point % 0x80 } else if code % 3 == 1 { 0x2000 + point % 0x70 } else { point }
+  )
+}
+
+test "only a space or a separator ends a word, in the evidence or in what's divided" (code: u16) {
+  c = drawn_char(code) else return
+  sign = Text.from_chars([c])
+  if c.is_space() or sign.has_controls() { return }
+  is_apart = separators.contains(sign)
+  expect (mended("Wald-\nweg", "Waldweg{sign}bau").0 == "Waldweg") == is_apart
+  expect (mended("Wald-\nweg", "Ober{sign}waldweg").0 == "Waldweg") == is_apart
+  expect (mended("Wald-\nweg{sign}bau", "Waldweg").1 == "") == is_apart
+  expect (mended("Ober{sign}wald-\nweg", "Waldweg").1 == "") == is_apart
+}
+
 test "a capital after a small letter with an accent makes another spelling" {
   expect mended("Stam\u{304}-\nHolz", "Stam\u{304}holz") == ("Stam\u{304}-Holz", "unsettled hyphen")
 }

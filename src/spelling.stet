@@ -18,6 +18,10 @@ fn has_unknown_case(c: Char) -> Bool {
 
 fn is_in_word(c: Char) -> Bool { is_alphanumeric(c) or is_hyphen(c) }
 
+// These part two words even without a space. Other punctuation may be inside one, as in "St.-Veit"
+// or "Bauer[n]hof".
+fn is_separator(c: Char) -> Bool { c.is_space() or c is '/' | ',' | ';' | ':' | '–' | '—' }
+
 pub fn has_letter(text: Str) -> Bool { text.char_list().any(c => unicode.is_letter(c)) }
 
 pub fn starts_small(text: Str) -> Bool {
@@ -49,24 +53,36 @@ pub fn trailing_word(text: Str) -> Str {
   unicode.split_suffix_where(text, c => is_in_word(c)).1
 }
 
-// `part` is all of `text`, or a start of it that's followed by punctuation.
+// `part` is a start of `text`, and only punctuation lies between it and a separator or the end.
 pub spec fn is_cut_after_word(part: Str, text: Str) -> Bool {
-  text.starts_with(part) and (part.size == text.size or is_punctuation_at(text, part.size))
+  text.starts_with(part) and any end in part.size..=text.size {
+    (end == text.size or is_separator_at(text, end)) and is_punctuation(text, part.size, end)
+  }
 }
 
-// `part` is all of `text`, or an end of it that follows punctuation.
+// `part` is an end of `text`, and only punctuation lies between it and a separator or the start.
 pub spec fn is_cut_before_word(part: Str, text: Str) -> Bool {
-  start = text.size - part.size
-  text.ends_with(part)
-    and (start == 0 or any at in 0..start {
-      at + utf8_width(text[at]) == start and is_punctuation_at(text, at)
-    })
+  end = text.size - part.size
+  text.ends_with(part) and any start in 0..=end {
+    is_punctuation(text, start, end)
+      and (start == 0 or any at in 0..start {
+        at + utf8_width(text[at]) == start and is_separator_at(text, at)
+      })
+  }
 }
 
-spec fn is_punctuation_at(text: Str, at: Int) -> Bool {
-  0 <= at < text.size
-    and utf8_whole(text, at)
-    and any c: Char { Int(c) == utf8_point(text, at) and not is_in_word(c) }
+spec fn is_separator_at(text: Str, at: Int) -> Bool {
+  any c: Char { is_char_at(c, text, at) and is_separator(c) }
+}
+
+spec fn is_punctuation(text: Str, start: Int, end: Int) -> Bool {
+  every at in start..end {
+    every c: Char { not (is_char_at(c, text, at) and is_in_word(c)) }
+  }
+}
+
+spec fn is_char_at(c: Char, text: Str, at: Int) -> Bool {
+  0 <= at < text.size and utf8_whole(text, at) and Int(c) == utf8_point(text, at)
 }
 
 // How many bytes a text's final hyphen takes, which is 0 if it has none.
