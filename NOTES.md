@@ -25,6 +25,8 @@
 Spellings:
 - Case, long s, the kind of hyphen and the encoding of an accent don't make another spelling. ß and
   ss do, and so does a capital after a small letter: "Oberbayern" doesn't mend "Ober-" and "Bayern".
+- Only a space or one of `/ , ; : – —` parts two words. Brackets and invisible signs aren't spelling,
+  so "Bauer[n]hof" is "Bauernhof". Other punctuation inside a word is, as in "St.-Veit".
 - Only whole words in the body, notes and headings are evidence. Numbers, catchwords, lines at the
   foot and what's on either side of a line-end hyphen aren't.
 - If the word list has both spellings, the book decides between them, with a doubt.

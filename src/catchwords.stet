@@ -180,6 +180,6 @@ fn matches(catchword: [Typed], next: [Typed]) -> Bool {
 
 // A sign such as § has no letters, and is compared as it's typed.
 fn bare(typed: Str) -> Text {
-  letters = spelling.letters(spelling.words_in(typed).join(""))
+  letters = spelling.letters(typed)
   if letters.is_empty() { typed } else { letters }
 }

@@ -1,5 +1,6 @@
 // What a person should check, and how it's put to them.
 import ./pages { Page, Place }
+import ./spelling
 
 pub data Doubt { place: Place, question: Question }
 
@@ -30,12 +31,13 @@ fn message(question: Question) -> Text {
     :lone_word(word, next) =>
       "lone word: kept \"{word}\"; if it's a catchword, a page may be missing before \"{next}\""
     :unsettled_hyphen(word) =>
-      "unsettled hyphen: kept \"{word}\", as no word in the book or the word list settles it"
+      "unsettled hyphen: kept {quoted(word)}, as no word in the book or the word list settles it"
     :disputed_hyphen(chosen, found) => {
-      counts = found.map(tally => "\"{tally.word}\" {tally.count.with_noun("time", "times")}")
-      "disputed hyphen: chose \"{chosen}\"; the book has {counts.join(" and ")}"
+      counts = found.map(tally => "{quoted(tally.word)} {tally.count.with_noun("time", "times")}")
+      "disputed hyphen: chose {quoted(chosen)}; the book has {counts.join(" and ")}"
     }
-    :restored_ck(typed, chosen) => "changed letter: read \"{typed}\" as the book's \"{chosen}\""
+    :restored_ck(typed, chosen) =>
+      "changed letter: read {quoted(typed)} as the book's {quoted(chosen)}"
     :unfinished_word(typed) => "unfinished word: nothing continues \"{typed}\""
     :note_without_start => "note without a start: there's no note for [more] to continue"
     :note_may_continue => "note kept apart: if it continues the previous page's, mark it [more]"
@@ -45,6 +47,9 @@ fn message(question: Question) -> Text {
     :stray_mark(typed) => "stray mark: took \"{typed}\" for text"
   }
 }
+
+// A word as it would go in the word list.
+fn quoted(word: Str) -> Text { "\"{spelling.without_silent(word)}\"" }
 
 // One of the lines has the doubt's file, line and message.
 pub spec fn is_listed(doubt: Doubt, lines: [Text], book: [Page]) -> Bool {

@@ -15,6 +15,7 @@ test "a hyphen goes if the book has the joined spelling" {
 }
 
 test "a hyphen stays if the book has it" {
+  expect mended("St.-\nVeit", "St.-Veit") == ("St.-Veit", "")
   expect mended("Nieder=\nBayern", "Nieder{each(hyphens)}Bayern") == ("Nieder=Bayern", "")
 }
 

@@ -35,22 +35,32 @@ pub fn ends_sentence(text: Str) -> Bool {
 
 const sentence_ends = ascii_set(".!?")
 
-// The words in a text, without their punctuation.
+// The words in a text, without the punctuation around them.
 pub fn words_in(text: Str) -> List<Str> {
-  unicode.split_where(text, c => not is_in_word(c)).filter(word => not word.is_empty())
+  unicode
+    .split_where(text, c => is_separator(c))
+    .map(word => unicode.trim_where(word, c => not is_in_word(c)))
+    .filter(word => not word.is_empty())
 }
 
-// The word that a text starts with, which is empty if it starts with punctuation.
+// A text as far as the end of its first word. It's empty if a separator comes before that word.
 pub fn leading_word(text: Str) -> Str {
   claim is_cut_after_word(result, text)
 
-  unicode.split_prefix_where(text, c => is_in_word(c)).0
+  first = unicode.split_prefix_where(text, c => not is_separator(c)).0
+  word = unicode.split_suffix_where(first, c => not is_in_word(c)).0
+  prove text.starts_with(first) and first.starts_with(word)
+  prove first.size == text.size or is_separator_at(text, first.size)
+  prove is_punctuation(first, word.size, first.size)
+  prove is_punctuation(text, word.size, first.size)
+  word
 }
 
 pub fn trailing_word(text: Str) -> Str {
   claim is_cut_before_word(result, text)
 
-  unicode.split_suffix_where(text, c => is_in_word(c)).1
+  last = unicode.split_suffix_where(text, c => not is_separator(c)).1
+  unicode.split_prefix_where(last, c => not is_in_word(c)).1
 }
 
 // `part` is a start of `text`, and only punctuation lies between it and a separator or the end.
@@ -116,13 +126,25 @@ pub fn looks_divided(text: Str) -> Bool {
   is_alphanumeric(last) or (has_letter(stem) and not is_hyphen(last))
 }
 
-// Two words have the same key if they differ only in case, long s, the kind of hyphen or the way
-// that an accent is encoded. A capital after a small letter does count, or "Oberbayern" would be a
-// reason to write "OberBayern".
+// An editor's brackets and invisible signs, such as the one that breaks a ligature, aren't
+// spelling.
+fn is_silent(c: Char) -> Bool {
+  c is '[' | ']' | '(' | ')' | '<' | '>' | '⟨' | '⟩'
+    or (unicode.category(c) is :format and not is_hyphen(c))
+}
+
+pub fn without_silent(word: Str) -> Text {
+  Text.from_chars(word.char_list().filter(c => not is_silent(c)))
+}
+
+// Two words have the same key if they differ only in case, long s, silent signs, the kind of hyphen
+// or the way that an accent is encoded. A capital after a small letter does count, or "Oberbayern"
+// would be a reason to write "OberBayern".
 pub fn key(word: Str) -> Text {
   var folded = "", follows_small = false
   composed = unicode.nfc(word)
   for c in composed.chars {
+    if is_silent(c) { continue }
     if is_hyphen(c) {
       folded.push('-')
     } else {
@@ -136,7 +158,9 @@ pub fn key(word: Str) -> Text {
 }
 
 // A word's letters and digits alone, in one case.
-pub fn letters(word: Str) -> Text { unicode.fold_simple(key(word)).replace("-", "") }
+pub fn letters(word: Str) -> Text {
+  unicode.fold_simple(Text.from_chars(key(word).char_list().filter(c => is_alphanumeric(c))))
+}
 
 pub type Lexicon {
   listed: Set<Text> = Set(),                 // The keys of the user's word list.
