@@ -32,3 +32,19 @@ test "a first line isn't doubted if the pages have marked headings" {
 test "a sentence that ends a line inside a page is no doubt" {
   expect doubts_of(["am Lech.\nDie Isar"]) == []
 }
+
+test "a line that may end in a hyphen, but isn't mended, is a doubt" {
+  end = each("Forst-\u{200b}", "Forst[-]", "[Forst-]", "Forst-[?]", "Forst⹀", "Forst–")
+  expect doubts_of(["der {end}\nmeister, ein Forstmeister"]) == [
+    `1.txt:1: possible hyphen: took "`
+      + end
+      + `" for a whole word; if it's divided, end the line `
+      + "with -",
+  ]
+}
+
+test "a dash that stands apart, a sum and a shared ending in a list are no such doubt" {
+  end = each("Forst –", "Forst.—", "30.-", "1739–", "Forst-,", "Forst– und")
+  expect doubts_of(["der {end}\nam Lech"]) == []
+  expect doubts_of(["{each("[head]", "[foot]")} Chronik–\nam Lech"]) == []
+}
