@@ -1,4 +1,5 @@
-import ./helpers { doubts_of, text_of }
+import unicode
+import ./helpers { doubts_of, hyphens, text_of }
 
 test "a page that ends with a sentence may end its paragraph" {
   book: List<Str> = ["am Lech.“", "[head] Chronik\nDie Isar"]
@@ -47,4 +48,27 @@ test "a dash that stands apart, a sum and a shared ending in a list are no such 
   end = each("Forst –", "Forst.—", "30.-", "1739–", "Forst-,", "Forst– und")
   expect doubts_of(["der {end}\nam Lech"]) == []
   expect doubts_of(["{each("[head]", "[foot]")} Chronik–\nam Lech"]) == []
+}
+
+fn all_dashes() -> List<Text> {
+  var dashes = List<Text>()
+  for point in 0..0x11000 {
+    c = Char.of(u32(point)) else continue
+    if unicode.category(c) is :dash_punctuation { dashes.push(Text.from_chars([c])) }
+  }
+
+  dashes
+}
+
+const strokes = hyphens + all_dashes() + ["−"]
+const wrappings: List<Text> = ["", "", "[", "]", "(", ")", "\u{200b}", "\u{200e}", "\u{feff}"]
+
+test "a word that ends its line in any stroke is mended or doubted" (picks: [u8; 4]) {
+  stroke = strokes[Int(picks[0]) % strokes.size]
+  before = wrappings[Int(picks[1]) % wrappings.size]
+  after = wrappings[Int(picks[2]) % wrappings.size]
+  (first, second) = if picks[3] % 2 == 0 { ("", "") } else { ("[note] ", "[more] ") }
+  book: List<Str> = ["{first}der Forst{before}{stroke}{after}\n{second}meister kam"]
+  is_mended = text_of(book, ["Forstmeister"]).contains("Forst{before}meister")
+  expect doubts_of(book, ["Forstmeister"]).size == if is_mended { 0 } else { 1 }
 }
