@@ -31,6 +31,8 @@ Spellings:
   foot and what's on either side of a line-end hyphen aren't.
 - If the word list has both spellings, the book decides between them, with a doubt.
 - A hyphen that stays is written as it was typed. A dash, or the stroke in "30.-", divides nothing.
+- A line of the body or a note that ends in a word with a dash on it, or in "Forst[-]" or the like,
+  is a doubt. A space before the dash settles that.
 - A hyphen stands for a shared ending before und (also vnd, undt and the like), u., &, oder, od.,
   sowie and bzw., unless the joined word is known, as "Gebund" may be.
 - A divided word at the end of a paragraph or a note stays as typed, with a doubt.

@@ -15,6 +15,7 @@ pub type Question =
   | disputed_hyphen(chosen: Text, found: List<Tally>)
   | restored_ck(typed: Text, chosen: Text)
   | unfinished_word(typed: Text)
+  | possible_hyphen(typed: Text)
   | note_without_start
   | note_may_continue
   | paragraph_may_end
@@ -39,6 +40,8 @@ fn message(question: Question) -> Text {
     :restored_ck(typed, chosen) =>
       "changed letter: read {quoted(typed)} as the book's {quoted(chosen)}"
     :unfinished_word(typed) => "unfinished word: nothing continues \"{typed}\""
+    :possible_hyphen(typed) =>
+      "possible hyphen: took \"{typed}\" for a whole word; if it's divided, end the line with -"
     :note_without_start => "note without a start: there's no note for [more] to continue"
     :note_may_continue => "note kept apart: if it continues the previous page's, mark it [more]"
     :paragraph_may_end => "paragraph run on: if a new one starts here, indent this line"

@@ -70,6 +70,7 @@ pub fn join(take book: List<Page>, word_list: [Text] = []) -> Edition {
 
   var found = catchwords.find_unmarked(edit book)
   found.append(hints.unmarked_headings(book))
+  found.append(hints.possible_hyphens(book))
   found.append(hints.stray_marks(book))
   lexicon = lexicon_of(book, word_list)
   var sections = List<Section>()

@@ -42,6 +42,20 @@ pub fn unmarked_headings(book: [Page]) -> List<Doubt> {
   })
 }
 
+// Finds lines of the text that end in something like a hyphen, such as a dash or "[-]".
+pub fn possible_hyphens(book: [Page]) -> List<Doubt> {
+  var found = List<Doubt>()
+  for page in book {
+    for line in page.lines {
+      if not line.role.is_left_out and spelling.may_be_divided(line.last_word()) {
+        found.push(Doubt { place: line.place, question: :possible_hyphen(line.last_word()) })
+      }
+    }
+  }
+
+  found
+}
+
 // Finds what was probably meant as a mark, but is in the middle of a line or is written "[note:".
 pub fn stray_marks(book: [Page]) -> List<Doubt> {
   var found = List<Doubt>()

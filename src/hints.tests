@@ -36,12 +36,9 @@ test "a sentence that ends a line inside a page is no doubt" {
 
 test "a line that may end in a hyphen, but isn't mended, is a doubt" {
   end = each("Forst-\u{200b}", "Forst[-]", "[Forst-]", "Forst-[?]", "Forst⹀", "Forst–")
-  expect doubts_of(["der {end}\nmeister, ein Forstmeister"]) == [
-    `1.txt:1: possible hyphen: took "`
-      + end
-      + `" for a whole word; if it's divided, end the line `
-      + "with -",
-  ]
+  advice = "if it's divided, end the line with -"
+  expect doubts_of(["der {end}\nmeister, ein Forstmeister"])
+    == ["1.txt:1: possible hyphen: took \"{end}\" for a whole word; {advice}"]
 }
 
 test "a dash that stands apart, a sum and a shared ending in a list are no such doubt" {

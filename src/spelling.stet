@@ -126,6 +126,21 @@ pub fn looks_divided(text: Str) -> Bool {
   is_alphanumeric(last) or (has_letter(stem) and not is_hyphen(last))
 }
 
+// Whether a word ends in a stroke that divides nothing, but may have been meant to. A comma shows
+// that it wasn't, as in "Forst-, Jagd- und Weiderecht".
+pub fn may_be_divided(text: Str) -> Bool {
+  (word, rest) = unicode.split_suffix_where(text, c => not is_alphanumeric(c))
+  has_letter(word)
+    and not looks_divided(text)
+    and not rest.has(',')
+    and without_silent(rest).char_list().first() is some(c)
+    and is_stroke(c)
+}
+
+fn is_stroke(c: Char) -> Bool {
+  is_hyphen(c) or c == '−' or unicode.category(c) is :dash_punctuation
+}
+
 // An editor's brackets and invisible signs, such as the one that breaks a ligature, aren't
 // spelling.
 fn is_silent(c: Char) -> Bool {
