@@ -16,6 +16,17 @@ test "a catchword may differ in case and punctuation, be a syllable, or be sever
   expect is_accepted("§ 3. Von", "§ 3.\nVon der Streu")
 }
 
+test "punctuation doesn't count, even if it's typed apart from its word" {
+  expect is_accepted("Holz /", "Holz/ und")
+  expect is_accepted("Holz", "„ Holz und")
+  expect is_accepted("§. 3.", "§ 3. Von")
+  expect is_accepted("—", "— Holz")
+}
+
+test "a sign for what couldn't be read counts as a word" {
+  expect not is_accepted("Holz", "{each("[?]", "?", "[...]", "...", "…")} Holz")
+}
+
 test "any other difference is reported" {
   expect not is_accepted("Holz", each("Holtz", "Holzrecht", "Hol z", "das Holz", "[head] Holz"))
   expect not is_accepted("Holzrecht", "Holz und")
@@ -112,4 +123,9 @@ test "a repeated word is a catchword before a new paragraph, if it ends no divid
 test "a lone number, or a page's only line, is never taken for a catchword" {
   expect text_of(["im Jahr\n      1739", "1739 kam"]) == "[p. 1] im Jahr\n\n1739 [p. 2] 1739 kam\n"
   expect text_of(["  Holz", "Holz kam"]) == "[p. 1] Holz [p. 2] Holz kam\n"
+}
+
+test "a last word is alone even if its punctuation is typed apart" {
+  expect text_of(["am Lech\n      Holz /", "Holz / und"]) == "[p. 1] am Lech [p. 2] Holz / und\n"
+  expect doubts_of(["am Lech\n      Holz /", "Laub und"])[0].contains("possible missing page")
 }

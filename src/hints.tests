@@ -8,6 +8,8 @@ test "a page that ends with a sentence may end its paragraph" {
     == ["2.txt:2: paragraph run on: if a new one starts here, indent this line"]
   expect doubts_of(["am Lech.", each("  Die Isar", "die Isar")]) == []
   expect doubts_of(["am Lech,", "Die Isar"]) == []
+  expect doubts_of(["am Lech. {each("—", "-", "“")}", "Die Isar"])
+    == doubts_of(["am Lech.", "Die Isar"])
 }
 
 test "a first line that's on three pages may be a running heading, but is kept" {
