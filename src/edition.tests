@@ -1,4 +1,4 @@
-import ./helpers { book_of, text_of }
+import ./helpers { book_of, doubts_of, text_of }
 
 test "a paragraph runs on to the next page, unless that starts with an indent" {
   expect text_of(["Der Wald\nliegt\n\n", "\nam Lech.\n\nEr ist alt.", "  Anno 1739"])
@@ -52,4 +52,43 @@ test "any pages are refused or joined, without a panic" (picks: List<List<u8>>, 
   texts = picks.map(page => page.map(pick => scraps[Int(pick) % scraps.size][..]).join(""))
   book = book_of(texts.map(text => text[..])) catch _ { return }
   expect join(book, words + texts).reading.count("[p. ") >= book.size
+}
+
+const page_ends: List<Text> = [
+  "am Lech_",
+  "am Lech._",
+  "am Lech\nHolz_",
+  "am Lech\nHolz._",
+  "am Lech\n      Holz_",
+  "am Lech\n[catch] Holz_",
+  "am Lech\n[catch] _Holz",
+  "am Lech\n[catch] Holz_ und",
+  "am Lech\n[note] Streu._",
+]
+
+const page_starts: List<Text> = [
+  "Holz_ und Laub",
+  "_Holz und Laub",
+  "Laub_ und Holz",
+  "[note] und Weide\nHolz und Laub",
+]
+
+const punctuation: List<Text> = ["", "/", ".", ",", ";", ":", "!", "„", "“", "»", "\"", ")", "—"]
+
+// Each _ stands for some punctuation, with `space` between it and its word.
+fn kinds_of_doubt(picks: [u8; 4], space: Str) -> List<Text> {
+  texts = [page_ends[Int(picks[0]) % page_ends.size], page_starts[Int(picks[1]) % page_starts.size]]
+  book = List.filled_by(2, at => {
+    sign = punctuation[Int(picks[2 + at]) % punctuation.size]
+    if sign.is_empty() { return texts[at].replace("_", "") }
+    texts[at].replace("_H", "{sign}{space}H").replace("_", "{space}{sign}")
+  })
+
+  // A space does say that a dash is no hyphen.
+  kinds = doubts_of(book.map(text => text[..])).map(doubt => copy doubt.split_text(": ")[1])
+  kinds.filter(kind => kind != "possible hyphen")
+}
+
+test "a space between a word and its punctuation changes no doubt" (picks: [u8; 4]) {
+  expect kinds_of_doubt(picks, " ") == kinds_of_doubt(picks, "")
 }
