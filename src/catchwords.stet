@@ -59,12 +59,21 @@ pub spec fn unmatched_catchword(book: [Page], at: Int) -> Line? {
 
   page = try book.get(at)
   catchword = try page.lines.first_where(line => line.role is :catchword)
-  if is_start_of(catchword.words, next_words(book[at + 1..])) { none } else { catchword }
+  if is_match(catchword.words, next_lines(book[at + 1..])) { none } else { catchword }
 }
 
-spec fn next_words(later_pages: [Page]) -> [Typed] {
+spec fn next_lines(later_pages: [Page]) -> [Line] {
   page = later_pages.first_where(page => page.lines.any(line => line.role is :body)) else return []
-  page.lines.filter(line => line.role == :body).flat_map(line => line.words)
+  page.lines.filter(line => line.role == :body)
+}
+
+// The body starts with the catchword as they're typed, or with its real words, if it has any.
+spec fn is_match(catchword: [Typed], body: [Line]) -> Bool {
+  typed = body.flat_map(line => line.words)
+  words = real_words(catchword)
+  is_start_of(catchword, typed)
+    or (not words.is_empty()
+      and is_start_of(words, typed.filter(word => not spelling.is_lone_stop(word))))
 }
 
 // Each word has the same letters, except that the last may be cut short with a hyphen.
@@ -81,9 +90,9 @@ fn gap_after(book: [Page], at: Size) -> Gap? {
   claim result?.catchword == unmatched_catchword(book, at)
 
   catchword = try book[at].catchword()
-  next = opening(book[at + 1..], catchword.words.size)
+  next = next_body(book[at + 1..])
   if matches(catchword.words, next) { return none }
-  Gap { catchword, found: if next.is_empty() { none } else { next.join(" ") } }
+  Gap { catchword, found: opening(next, catchword.words.size) }
 }
 
 // Gives their role to the catchwords that were typed without a mark. Each is a guess, and a doubt.
@@ -94,14 +103,14 @@ pub fn find_unmarked(edit book: [Page]) -> List<Doubt> {
   for at in 0..book.size {
     index = lone_last_word(book[at]) else continue
     line = book[at].lines[index]
-    word = line.words[0]
-    next = opening(book[at + 1..], 1)
-    is_repeated = matches(line.words, next) and not must_end_word(book[at], book[at + 1..])
+    word = line.text()
+    next = next_body(book[at + 1..])
+    is_repeated = matches(line.words, next) and not must_end_word(book[at], next)
     if line.is_indented or is_repeated {
       found.push(Doubt { place: line.place, question: :unmarked_catchword(word) })
       book[at].lines[index].role = :catchword
-    } else if not next.is_empty() and not explains_last_word(book[at].lines_as(:body)) {
-      found.push(Doubt { place: line.place, question: :lone_word(word, next[0]) })
+    } else if opening(next, 1) is some(start) and not explains_last_word(book[at].lines_as(:body)) {
+      found.push(Doubt { place: line.place, question: :lone_word(word, start) })
     }
   }
 
@@ -123,50 +132,64 @@ pub spec fn differs_in_catchwords(book: [Page], typed: [Page], doubts: [Doubt]) 
 spec fn is_guessed(line: Line, typed: Line, doubts: [Doubt]) -> Bool {
   typed.role is :body
     and line == Line { ..typed, role: :catchword }
-    and line.words.size == 1
-    and doubts.has(Doubt { place: line.place, question: :unmarked_catchword(line.words[0]) })
+    and real_words(line.words).size == 1
+    and doubts.has(Doubt { place: line.place, question: :unmarked_catchword(line.text()) })
 }
 
 // Finds the last line of the body, if it's a single word that could be a catchword.
 fn lone_last_word(page: Page) -> Int? {
   if page.has_catch_mark { return none }
   last = try page.lines.find_last_where(line => line.role is :body)
-  words = page.lines[last].words
+  words = real_words(page.lines[last].words)
   is_below_text = page.lines[..last].any(line => line.role is :body)
   if is_below_text and words.size == 1 and spelling.has_letter(words[0]) { last } else { none }
 }
 
 // Whether a page's last line is needed to end a divided word, as the next page starts afresh.
-fn must_end_word(page: Page, later_pages: [Page]) -> Bool {
+fn must_end_word(page: Page, next: [Line]) -> Bool {
   body = page.lines_as(:body)
   spelling.looks_divided(body[body.size - 2].last_word())
-    and next_body(later_pages).first() is some(line)
+    and next.first() is some(line)
     and line.starts_paragraph
 }
 
 // Whether the last word has a reason to be alone, as the end of a sentence or part of a word.
 fn explains_last_word(body: [Line]) -> Bool {
-  spelling.ends_sentence(body[body.size - 1].last_word())
+  body[body.size - 1].ends_sentence()
     or body.last_items(2).any(line => spelling.looks_divided(line.last_word()))
 }
 
 // The body of the first page that has one. A blank page or a plate may come before it.
 fn next_body(later_pages: [Page]) -> List<Line> {
+  claim result == next_lines(later_pages)
+
   page = later_pages.first_where(page => page.has_body()) else return []
   page.lines_as(:body)
 }
 
-fn opening(later_pages: [Page], count: Size) -> List<Typed> {
-  claim result == next_words(later_pages)[..min(count, next_words(later_pages).size)]
+fn opening(body: [Line], count: Size) -> Text? {
+  if body.is_empty() { return none }
+  body.flat_map(line => line.words).first_items(count).join(" ")
+}
 
-  copy next_body(later_pages).flat_map(line => line.words).first_items(count)
+fn matches(catchword: [Typed], body: [Line]) -> Bool {
+  claim result == is_match(catchword, body)
+
+  typed = body.flat_map(line => line.words)
+  if starts(catchword, typed) { return true }
+  words = real_words(catchword)
+  not words.is_empty() and starts(words, real_words(typed))
+}
+
+fn real_words(typed: [Typed]) -> List<Typed> {
+  typed.filter(word => not spelling.is_lone_stop(word))
 }
 
 // Case and punctuation may differ. A catchword that ends in a hyphen need only start the word.
-fn matches(catchword: [Typed], next: [Typed]) -> Bool {
-  claim result == (catchword.size == next.size and is_start_of(catchword, next))
+fn starts(catchword: [Typed], next: [Typed]) -> Bool {
+  claim result == is_start_of(catchword, next)
 
-  if catchword.size != next.size { return false }
+  if catchword.size > next.size { return false }
   for at, word in catchword {
     expected = bare(word)
     is_start = at + 1 == catchword.size and spelling.looks_divided(word)
@@ -181,5 +204,7 @@ fn matches(catchword: [Typed], next: [Typed]) -> Bool {
 // A sign such as § has no letters, and is compared as it's typed.
 fn bare(typed: Str) -> Text {
   letters = spelling.letters(typed)
-  if letters.is_empty() { typed } else { letters }
+  if not letters.is_empty() { return letters }
+  sign = spelling.without_stops(typed)
+  if sign.is_empty() { typed } else { sign }
 }

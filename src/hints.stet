@@ -14,7 +14,7 @@ pub fn paragraph_ends(body: [Line]) -> List<Doubt> {
     before = body[at - 1]
     line = body[at]
     if before.place.page == line.place.page or line.starts_paragraph { continue }
-    if spelling.ends_sentence(before.last_word()) and not spelling.starts_small(line.words[0]) {
+    if before.ends_sentence() and not spelling.starts_small(line.words[0]) {
       found.push(Doubt { place: line.place, question: :paragraph_may_end })
     }
   }

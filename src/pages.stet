@@ -1,5 +1,6 @@
 // One page as a volunteer typed it: its lines, and what each of them is.
 import unicode
+import ./spelling
 
 // `page` is a position in the book, from 0. `line` is a line of that page's file, from 1.
 pub data Place { page: Size, line: Int }
@@ -31,6 +32,12 @@ pub data Line {
 pub fn Line.text(self) -> Text { @words.join(" ") }
 
 pub fn Line.last_word(self) -> Str { @words[@words.size - 1] }
+
+// The full stop may be typed apart, or be followed by a dash or the like.
+pub fn Line.ends_sentence(self) -> Bool {
+  last = @words.find_last_where(word => not spelling.is_lone_stop(word)) else 0
+  @words[last..].any(word => spelling.ends_sentence(word))
+}
 
 // `has_catch_mark` is also true after a [catch] with no word, which says that the page has none.
 pub data Page { file: Text, lines: List<Line>, has_catch_mark: Bool }

@@ -58,7 +58,7 @@ pub fn note_doubts(book: [Page], lines: [Line]) -> List<Doubt> {
 fn may_continue_note(book: [Page], before: Line, line: Line) -> Bool {
   before.place.page < line.place.page
     and are_near(book, before, line)
-    and not spelling.ends_sentence(before.last_word())
+    and not before.ends_sentence()
     and spelling.starts_small(line.words[0])
 }
 

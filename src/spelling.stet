@@ -35,6 +35,19 @@ pub fn ends_sentence(text: Str) -> Bool {
 
 const sentence_ends = ascii_set(".!?")
 
+// Ordinary punctuation, unlike § or the signs for what couldn't be read, such as [?] and "...".
+fn is_stop(c: Char) -> Bool {
+  c is '.' | ',' | ';' | ':' | '!' | '/' | '(' | ')' | '"' | '\'' | '„' | '‚'
+    or unicode.category(c) is :dash_punctuation | :initial_punctuation | :final_punctuation
+}
+
+pub fn without_stops(typed: Str) -> Str { unicode.trim_where(typed, c => is_stop(c)) }
+
+// Whether something is just punctuation that was typed apart from its word, as in "Holz /".
+pub fn is_lone_stop(typed: Str) -> Bool {
+  without_stops(typed).is_empty() and not typed.contains("..")
+}
+
 // The words in a text, without the punctuation around them.
 pub fn words_in(text: Str) -> List<Str> {
   unicode
