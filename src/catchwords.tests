@@ -23,6 +23,15 @@ test "punctuation doesn't count, even if it's typed apart from its word" {
   expect is_accepted("—", "— Holz")
 }
 
+test "a catchword matches a first word that's divided on its own page" {
+  expect is_accepted(each("Forstmeister", "Forstmei-", "Forst-"), "Forst-\nmeister Huber")
+  expect is_accepted("Vom Stadtwald", "Vom Stadt-\nwald")
+  expect not is_accepted(
+    "Forstmeister",
+    each("Forst-\nhaus am", "Forst- meister", "Forst\nmeister"),
+  )
+}
+
 test "a sign for what couldn't be read counts as a word" {
   expect not is_accepted("Holz", "{each("[?]", "?", "[...]", "...", "…")} Holz")
 }
