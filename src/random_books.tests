@@ -70,6 +70,12 @@ fn random_catchword(edit rng: Rng, next_body: [Text]) -> List<Text> {
   words
 }
 
+// The words of some lines, with those that are divided put together again.
+fn undivided(lines: [Line]) -> List<Text> {
+  text = lines.map(line => line.words.join(" ") + "\n").join("").replace("-\n", "")
+  text.words().map(word => copy word)
+}
+
 // The pages are made from the last to the first, since a catchword depends on the next page.
 fn random_pages(edit rng: Rng) -> List<Text> {
   var pages = List<Text>(), next_body = List<Text>()
@@ -79,12 +85,19 @@ fn random_pages(edit rng: Rng) -> List<Text> {
       lines.push(random_line(edit rng, lines.last()?.words.last() else ""))
     }
 
-    body = lines.filter(line => not line.start.has('[')).flat_map(line => line.words)
+    body = lines.filter(line => not line.start.has('['))
     if rng.below(2) == 0 {
       lines.push(Line { start: "[catch] ", words: random_catchword(edit rng, next_body) })
     }
 
-    if not body.is_empty() { next_body = body }
+    if not body.is_empty() {
+      next_body = if rng.below(2) == 0 {
+        undivided(body)
+      } else {
+        body.flat_map(line => line.words)
+      }
+    }
+
     var page = ""
     for line in lines {
       page.add("{line.start}{line.words.map(word => as_typed(edit rng, word)).join(" ")}\n")

@@ -99,14 +99,25 @@ fn Run.has_gap_after(self, page: Int) -> Bool {
   catchword = @catchword_of(page)
   later = @rows_as("body").filter(row => row.page > page)
   next = later.filter(row => row.page == later[0].page)
-  if next.size < catchword.size { return true }
-  for at, row in catchword {
-    (expected, found) = (letters(row.typed), letters(next[at].typed))
-    may_be_start = at + 1 == catchword.size and ends_in_hyphen(row.typed)
-    if not (found == expected or (may_be_start and found.starts_with(expected))) { return true }
+  var whole = List<Text>()
+  for at, row in next {
+    if at == 0 or not is_divided(next, at - 1) { whole.push("") }
+    whole[whole.size - 1] += letters(row.typed)
   }
 
-  false
+  not repeats(catchword, next.map(row => letters(row.typed))) and not repeats(catchword, whole)
+}
+
+// `words` are just letters.
+fn repeats(catchword: [Row], words: [Text]) -> Bool {
+  if words.size < catchword.size { return false }
+  for at, row in catchword {
+    (expected, found) = (letters(row.typed), words[at])
+    may_be_start = at + 1 == catchword.size and ends_in_hyphen(row.typed)
+    if not (found == expected or (may_be_start and found.starts_with(expected))) { return false }
+  }
+
+  true
 }
 
 test "the trace has all that was typed, and only what's around the text is left out" (seed: u32) {
