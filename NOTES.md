@@ -39,7 +39,8 @@ Spellings:
 
 Catchwords:
 - They're compared without case or punctuation, with the body of the next page that has one. One may
-  be several words, or end in a hyphen and be just the start of a word.
+  be several words, or end in a hyphen and be just the start of a word. A word that's divided on that
+  page matches either whole or by its first part.
 - Punctuation that's typed apart, as in "Holz /", isn't a word. §, ?, [?] and "..." are.
 - One on the last page is a possible missing page.
 - On a page with no `[catch]`, a last line of one word is taken for the catchword, with a doubt, if

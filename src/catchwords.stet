@@ -1,6 +1,8 @@
 // Checks each catchword against the next page, to find where a page may be missing.
 import ./doubts { Doubt }
 import ./pages { Line, Page, Typed }
+import ./passages
+import ./runs
 import ./spelling
 
 // A catchword that the next page doesn't start with. `found` is what it does start with, or none
@@ -69,11 +71,9 @@ spec fn next_lines(later_pages: [Page]) -> [Line] {
 
 // The body starts with the catchword as they're typed, or with its real words, if it has any.
 spec fn is_match(catchword: [Typed], body: [Line]) -> Bool {
-  typed = body.flat_map(line => line.words)
   words = real_words(catchword)
-  is_start_of(catchword, typed)
-    or (not words.is_empty()
-      and is_start_of(words, typed.filter(word => not spelling.is_lone_stop(word))))
+  is_start_of(catchword, body.flat_map(line => line.words))
+    or (not words.is_empty() and is_start_of(words, whole_words(body)))
 }
 
 // Each word has the same letters, except that the last may be cut short with a hyphen.
@@ -175,14 +175,19 @@ fn opening(body: [Line], count: Size) -> Text? {
 fn matches(catchword: [Typed], body: [Line]) -> Bool {
   claim result == is_match(catchword, body)
 
-  typed = body.flat_map(line => line.words)
-  if starts(catchword, typed) { return true }
+  if starts(catchword, body.flat_map(line => line.words)) { return true }
   words = real_words(catchword)
-  not words.is_empty() and starts(words, real_words(typed))
+  not words.is_empty() and starts(words, whole_words(body))
 }
 
 fn real_words(typed: [Typed]) -> List<Typed> {
   typed.filter(word => not spelling.is_lone_stop(word))
+}
+
+// The real words of some lines, with the parts of each divided one put together.
+fn whole_words(lines: [Line]) -> List<Typed> {
+  words = runs.gather(passages.tokens_of(lines), (token, _) => token.is_divided)
+  real_words(words.map(parts => parts.map(part => part.text[..]).join("")))
 }
 
 // Case and punctuation may differ. A catchword that ends in a hyphen need only start the word.
