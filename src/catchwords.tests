@@ -112,6 +112,12 @@ test "any other lone last word is kept, and doubted if it's in mid-sentence" {
   expect doubts_of(["am Lech-\nfeld", "und Isar"], ["Lechfeld"]) == []
 }
 
+test "a lone last word in mid-sentence is doubted at the end of the book too" {
+  expect doubts_of(["am Lech\nund"])
+    == [`1.txt:2: lone word: kept "und"; if it's a catchword, a page may be missing after it`]
+  expect doubts_of(["am\nLech."]) == []
+}
+
 test "a repeated word isn't a catchword if it shares its line, or the page says it has none" {
   page = each("Bäume, die", "Bäume,\ndie\n[catch]")
   expect text_of([page, "die Stadt"]) == "[p. 1] Bäume, die [p. 2] die Stadt\n"
