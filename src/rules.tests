@@ -217,6 +217,22 @@ test "a catchword is reported just when it doesn't match, and no word crosses th
   }
 }
 
+test "a last word that's alone in mid-sentence never passes without a doubt" (seed: u32) {
+  for run in random_runs(seed) {
+    rows = run.rows.filter(row => not run.source_of(row).starts_with("["))
+    for page in rows.chunks_by(row => row.page) {
+      [.., before, last] = page else continue
+      is_explained = share_a_line(before, last)
+        or run.pages[last.page - 1].contains("[catch]")
+        or [before, last].any(row => ends_in_hyphen(row.typed))
+        or last.typed.ends_with(".")
+        or last.typed == "§"
+      if run.has_doubt(last, "unmarked catchword") { continue }
+      expect run.has_doubt(last, "lone word") == not is_explained
+    }
+  }
+}
+
 fn Run.has_gap_between(self, first: Row, last: Row) -> Bool {
   any page in first.page..last.page { @has_gap_after(page) }
 }
