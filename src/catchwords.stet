@@ -109,8 +109,8 @@ pub fn find_unmarked(edit book: [Page]) -> List<Doubt> {
     if line.is_indented or is_repeated {
       found.push(Doubt { place: line.place, question: :unmarked_catchword(word) })
       book[at].lines[index].role = :catchword
-    } else if opening(next, 1) is some(start) and not explains_last_word(book[at].lines_as(:body)) {
-      found.push(Doubt { place: line.place, question: :lone_word(word, start) })
+    } else if not explains_last_word(book[at].lines_as(:body)) {
+      found.push(Doubt { place: line.place, question: :lone_word(word, opening(next, 1)) })
     }
   }
 

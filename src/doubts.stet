@@ -10,7 +10,7 @@ pub data Tally { word: Text, count: Int }
 pub type Question =
   | missing_page(catchword: Text, found: Text?)
   | unmarked_catchword(word: Text)
-  | lone_word(word: Text, next: Text)
+  | lone_word(word: Text, next: Text?)
   | unsettled_hyphen(word: Text)
   | disputed_hyphen(chosen: Text, found: List<Tally>)
   | restored_ck(typed: Text, chosen: Text)
@@ -29,8 +29,10 @@ fn message(question: Question) -> Text {
       "possible missing page: the catchword is \"{catchword}\", but {instead}"
     }
     :unmarked_catchword(word) => "unmarked catchword: took \"{word}\" for one"
-    :lone_word(word, next) =>
-      "lone word: kept \"{word}\"; if it's a catchword, a page may be missing before \"{next}\""
+    :lone_word(word, next) => {
+      gap = next.map(start => "before \"{start}\"") else "after it"
+      "lone word: kept \"{word}\"; if it's a catchword, a page may be missing {gap}"
+    }
     :unsettled_hyphen(word) =>
       "unsettled hyphen: kept {quoted(word)}, as no word in the book or the word list settles it"
     :disputed_hyphen(chosen, found) => {
