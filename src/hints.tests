@@ -27,6 +27,11 @@ test "a mark in the wrong place or form is text, and a doubt" {
   ]
 }
 
+test "what would pass for a page's marker is a doubt" {
+  expect doubts_of(["am Lech [p. 3] und Isar"]) == [`1.txt:1: stray mark: took "[p." for text`]
+  expect doubts_of(["am Lech [p]ost [pag.] und Isar"]) == []
+}
+
 test "a first line isn't doubted if the pages have marked headings" {
   page = "[head] Chronik\nAnno 1739\nam Lech"
   expect doubts_of([page, page, page]) == []
