@@ -1,6 +1,6 @@
 // Checks the rules of NOTES.md on random books. It looks only at what was typed and at the three
 // outputs, and shares no code with the program.
-import ./helpers { hyphens }
+import ./helpers { doubts_of, hyphens }
 import ./random_books { Row, Run, number, random_runs }
 
 // Undoes the differences that aren't spelling, apart from case.
@@ -305,6 +305,15 @@ test "a gap is shown with its catchword, between the pages' words and notes" (se
       catchword = run.catchword_of(page).map(row => row.typed).join(" ")
       expect lines[line - 1] == "[possible missing page; catchword: {catchword}]"
       for rows in run.words() { expect (rows[0].position.0 < line) == (rows[0].page <= page) }
+    }
+  }
+}
+
+test "each marker of the reading text would be a doubt if a volunteer had typed it" (seed: u32) {
+  for run in random_runs(seed) {
+    for rest in run.output.reading.split('[').list()[1..] {
+      marker = "[{rest.cut(']').0}]"
+      expect doubts_of(["am {marker} Lech"]).any(doubt => doubt.contains("stray mark"))
     }
   }
 }
