@@ -57,6 +57,7 @@ Paragraphs, notes and headings:
 - A `[more]` with no note to continue, on its page or the last with a body, starts one, with a doubt.
 - An unmarked heading is never left out. A first line that's on three pages is a doubt.
 - Marks may be in capitals. One in the middle of a line, or written as `[note:`, is text, with a doubt.
+  So is anything that looks like a marker of the reading text, such as `[p. 3]`.
 
 Files:
 - A word that's divided between pages comes whole before the second page's marker. Lines are filled

@@ -56,7 +56,8 @@ pub fn possible_hyphens(book: [Page]) -> List<Doubt> {
   found
 }
 
-// Finds what was probably meant as a mark, but is in the middle of a line or is written "[note:".
+// Finds what was probably meant as a mark, but is in the middle of a line or is written "[note:",
+// and what a reader would take for one of the reading text's own markers.
 pub fn stray_marks(book: [Page]) -> List<Doubt> {
   var found = List<Doubt>()
   for page in book {
@@ -70,8 +71,11 @@ pub fn stray_marks(book: [Page]) -> List<Doubt> {
   found
 }
 
+const marker_starts: List<Text> = ["[p.", "[note", "[possible"]
+
 fn resembles_mark(word: Str) -> Bool {
-  word.has('[') and Role.all.any(role => {
-    role is not :body and word.lower_ascii().contains(role.mark.trim_suffix("]"))
-  })
+  if not word.has('[') { return false }
+  lower = word.lower_ascii()
+  marker_starts.any(start => lower.contains(start))
+    or Role.all.any(role => role is not :body and lower.contains(role.mark.trim_suffix("]")))
 }
