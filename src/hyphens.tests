@@ -125,6 +125,13 @@ test "the word list settles a hyphen, whatever the book has" {
   expect mended("St.-\nVeit, 12-\n14", "", ["St.-Veit", "12-14"]) == ("St.-Veit, 12-14", "")
 }
 
+test "the word list settles a word with ck or a last part like a conjunction" {
+  expect mended("Ak-\nker-\nBau", "", ["Acker-Bau"]) == ("Acker-Bau", "")
+  expect mended("Rück-\nkauf-\nak-\nker", "", ["Rückkaufacker"]) == ("Rückkaufacker", "")
+  expect mended("AK-\nKER", "", ["Acker"]) == ("ACKER", "")
+  expect mended("Reisig-\ngeb-\nund", "", ["Reisiggebund"]) == ("Reisiggebund", "")
+}
+
 test "a word list with both spellings leaves the doubt" {
   expect mended("Wald-\nweg", "", ["Waldweg", "Wald-Weg"]) == ("Wald-weg", "disputed hyphen")
 }
