@@ -1,3 +1,4 @@
+import unicode
 import ./helpers { doubts_of, hyphens, text_of }
 
 // Mends a page of a book whose next page is `elsewhere`. Returns its text, and the kinds of doubt.
@@ -130,6 +131,38 @@ test "the word list settles a word with ck or a last part like a conjunction" {
   expect mended("Rück-\nkauf-\nak-\nker", "", ["Rückkaufacker"]) == ("Rückkaufacker", "")
   expect mended("AK-\nKER", "", ["Acker"]) == ("ACKER", "")
   expect mended("Reisig-\ngeb-\nund", "", ["Reisiggebund"]) == ("Reisiggebund", "")
+}
+
+// Each has a place to divide it at its |, where ck may be written k-k.
+const stems: List<Text> = ["wald", "ac|ker", "rück|kauf", "mok|ka", "geb|und", "forst|amt", "stück"]
+
+// Each pick is a stem, and says how it's joined to the one before and whether it's divided.
+test "any word that's divided in any way gets the spelling that's listed" (
+  picks: List<(u8, Bool, Bool, Bool)>,
+  in_capitals: Bool,
+) {
+  var word = "", typed = ""
+  for at, (pick, has_hyphen, starts_line, is_divided) in picks.first_items(5) {
+    stem = stems[Int(pick) % stems.size]
+    if at > 0 {
+      word.add(if has_hyphen { "-" } else { "" })
+      typed.add(if starts_line { "-\n" } else if has_hyphen { "-" } else { "" })
+    }
+
+    word.add(stem.replace("|", ""))
+    typed.add(
+      if is_divided { stem.replace("c|", "k|").replace("|", "-\n") } else { stem.replace("|", "") }
+    )
+  }
+
+  if word.is_empty() { return }
+  (page, expected) = if in_capitals {
+    (unicode.upper(typed), unicode.upper(word))
+  } else {
+    (typed, word)
+  }
+
+  expect mended("{page} kam", "", [word]) == ("{expected} kam", "")
 }
 
 test "a word list with both spellings leaves the doubt" {
