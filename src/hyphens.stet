@@ -79,6 +79,7 @@ spec fn fits(joints: [Joint], parts: [Str]) -> Bool {
   joints.size + 1 == parts.size and every at, joint in joints {
     joint is not :as_ck
       or (written(parts[at], :removed).ends_with("k") and parts[at + 1].starts_with("k"))
+      or (written(parts[at], :removed).ends_with("K") and parts[at + 1].starts_with("K"))
   }
 }
 
@@ -147,7 +148,7 @@ fn mend(passage: Passage, lexicon: Lexicon) -> List<Word> {
   claim are_settled(result, lexicon)
 
   words = runs.gather(passage, (token, next) => {
-    token.is_divided and not is_suspended(token, next, lexicon)
+    token.is_divided and not is_suspended(passage, next, lexicon)
   })
 
   prove every at in 1..words.size {
@@ -170,12 +171,18 @@ fn mend(passage: Passage, lexicon: Lexicon) -> List<Word> {
   mended
 }
 
-// Whether the hyphen ends its word, which it doesn't in a known word such as "Geb-" and "und".
-fn is_suspended(token: Token, next: Token, lexicon: Lexicon) -> Bool {
+// Whether the hyphen before `next` ends its word, which it doesn't in a known word such as "Geb-"
+// and "und".
+fn is_suspended(passage: Passage, next: Token, lexicon: Lexicon) -> Bool {
   claim if result { conjunctions.has(spelling.key(next.text)) }
 
-  conjunctions.has(spelling.key(next.text))
-    and not lexicon.has(spell(without_punctuation([token.text, next.text]), [:removed]))
+  if not conjunctions.has(spelling.key(next.text)) { return false }
+
+  // `next` is the first token of its line.
+  at = passage.partition_point(token => token.place < next.place)
+  start = (passage[..at].find_last_where(token => not token.is_divided) else -1) + 1
+  choices = known_choices(without_punctuation(texts_of(passage[start..at + 1])), lexicon)
+  not choices.any(choice => choice.joints.last() is some(:removed))
 }
 
 fn unfinished(tokens: [Token]) -> Word {
@@ -260,11 +267,7 @@ fn known_choices(parts: [Str], lexicon: Lexicon) -> List<Choice> {
   // A dash isn't the rest of a word.
   if parts.any(part => spelling.letters(part).is_empty()) { return [] }
   var ways: List<List<Joint>> = [List.filled(parts.size - 1, Joint.removed)]
-  ways.push_unique(List.filled_by(parts.size - 1, at => {
-    if divides_ck(parts[at], parts[at + 1]) { Joint.as_ck } else { Joint.removed }
-  }))
-
-  for form in lexicon.hyphenated_forms(parts.join("")) {
+  for form in lexicon.forms_of(parts.join("")) {
     invariant every joints in ways { fits(joints, parts) }
 
     ways.push_unique(joints_like(form, parts))
@@ -276,14 +279,27 @@ fn known_choices(parts: [Str], lexicon: Lexicon) -> List<Choice> {
   if listed.is_empty() { choices.filter(choice => lexicon.has(choice.word)) } else { listed }
 }
 
-fn divides_ck(part: Str, next: Str) -> Bool { stem(part).ends_with("k") and next.starts_with("k") }
+fn divides_ck(part: Str, next: Str) -> Bool {
+  (stem(part).ends_with("k") and next.starts_with("k"))
+    or (stem(part).ends_with("K") and next.starts_with("K"))
+}
 
-// Keeps the hyphens that `form`, a key with the same letters as the parts, has too.
+// Joins the parts as `form` does, which is a key with the same outline.
 fn joints_like(form: Str, parts: [Str]) -> List<Joint> {
-  claim result.size + 1 == parts.size and not result.has(:as_ck)
+  claim fits(result, parts)
 
+  letters = spelling.letters(form)
   hyphens = Set.of(ends_of(form.split('-').list()))
-  ends_of(parts[..parts.size - 1]).map(end => if hyphens.has(end) { :kept } else { :removed })
+  ends = ends_of(parts)
+  List.filled_by(parts.size - 1, at => {
+    if hyphens.has(ends[at]) {
+      Joint.kept
+    } else if divides_ck(parts[at], parts[at + 1]) and letters[ends[at] - 1] == 'c' {
+      Joint.as_ck
+    } else {
+      Joint.removed
+    }
+  })
 }
 
 // Where each part ends, among the letters of them all.
@@ -309,7 +325,9 @@ spec fn written(part: [u8], joint: Joint) -> [u8] {
   match joint {
     :kept => part
     :removed => letters
-    :as_ck => (if letters.ends_with("k") { letters[..letters.size - 1] } else { letters }) + "c"
+    :as_ck if letters.ends_with("k") => letters[..letters.size - 1] + "c"
+    :as_ck if letters.ends_with("K") => letters[..letters.size - 1] + "C"
+    :as_ck => letters
   }
 }
 
@@ -324,11 +342,16 @@ fn spell(parts: [Str], joints: [Joint]) -> Text {
     match joint {
       :kept => word.add(parts[at])
       :removed => word.add(stem(parts[at]))
-      :as_ck => word.add("{stem(parts[at]).trim_suffix("k")}c")
+      :as_ck => word.add(with_final_c(stem(parts[at])))
     }
   }
 
   word + parts[joints.size]
+}
+
+fn with_final_c(letters: Str) -> Text {
+  if letters.strip_suffix("k") is some(start) { return start + "c" }
+  if letters.strip_suffix("K") is some(start) { start + "C" } else { letters }
 }
 
 fn stem(part: Str) -> Str {

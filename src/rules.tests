@@ -82,8 +82,8 @@ fn ways_to_join(rows: [Row]) -> List<Text> {
   letters_before = first.char_list()
   stem = Text.from_chars(letters_before[..letters_before.size - 1])
   var starts: List<Text> = [first, stem]
-  if stem.ends_with("k") and rows[1].typed.starts_with("k") {
-    starts.push("{stem.trim_suffix("k")}c")
+  for (k, c) in [("k", "c"), ("K", "C")] {
+    if stem.ends_with(k) and rows[1].typed.starts_with(k) { starts.push(stem.trim_suffix(k) + c) }
   }
 
   ends = ways_to_join(rows[1..])
@@ -197,7 +197,7 @@ test "a divided word takes the spelling that's listed, or else the book's common
       expect run.has_doubt(rows[0], "unsettled hyphen") == known.is_empty()
       expect run.has_doubt(rows[0], "disputed hyphen") == (known.size > 1)
       expect run.has_doubt(rows[0], "changed letter")
-        == (known.size == 1 and listed.is_empty() and best.contains("acker"))
+        == (known.size == 1 and listed.is_empty() and best.lower_ascii().contains("acker"))
     }
   }
 }

@@ -190,10 +190,13 @@ pub fn letters(word: Str) -> Text {
   unicode.fold_simple(Text.from_chars(key(word).char_list().filter(c => is_alphanumeric(c))))
 }
 
+// What stays the same of a word however it's divided.
+fn outline(word: Str) -> Text { letters(word).replace("ck", "kk") }
+
 pub type Lexicon {
-  listed: Set<Text> = Set(),                 // The keys of the user's word list.
-  in_book: Map<Text, Int> = Map(),           // How often the book has each key.
-  hyphenated: Map<Text, Set<Text>> = Map(),  // The keys that have a hyphen, by their letters.
+  listed: Set<Text> = Set(),            // The keys of the user's word list.
+  in_book: Map<Text, Int> = Map(),      // How often the book has each key.
+  forms: Map<Text, Set<Text>> = Map(),  // The keys that have a hyphen or ck, by their outline.
 }
 
 pub spec fn Lexicon.has_key(self, spelled: Str) -> Bool {
@@ -236,7 +239,7 @@ fn Lexicon.add_from_list(edit self, words: [Str]) {
 
   for word in words {
     @listed.add(key(word))
-    @index_hyphens(word)
+    @index_form(word)
   }
 }
 
@@ -250,15 +253,16 @@ pub fn Lexicon.add_from_book(edit self, typed: Str) {
   for word in words_in(typed) {
     if not has_letter(word) { continue }
     @in_book.increment(key(word))
-    @index_hyphens(word)
+    @index_form(word)
   }
 }
 
-fn Lexicon.index_hyphens(edit self, word: Str) {
-  claim identical(self, Lexicon { ..old self, hyphenated: @hyphenated })
+fn Lexicon.index_form(edit self, word: Str) {
+  claim identical(self, Lexicon { ..old self, forms: @forms })
 
-  if word.char_list().any(c => is_hyphen(c)) {
-    @hyphenated.get_or_insert(letters(word), Set()).add(key(word))
+  spelled = key(word)
+  if spelled.has('-') or spelled.contains("ck") {
+    @forms.get_or_insert(outline(word), Set()).add(spelled)
   }
 }
 
@@ -272,8 +276,8 @@ pub fn Lexicon.has(self, word: Str) -> Bool {
   @is_listed(word) or @in_book.has(key(word))
 }
 
-// The keys of the known words that have the same letters as this one, and a hyphen somewhere.
-pub fn Lexicon.hyphenated_forms(self, word: Str) -> List<Text> {
-  forms = @hyphenated.get(letters(word)) else return []
+// The keys of the known words that have the same outline as this one, and a hyphen or ck somewhere.
+pub fn Lexicon.forms_of(self, word: Str) -> List<Text> {
+  forms = @forms.get(outline(word)) else return []
   forms.keys()
 }

@@ -52,7 +52,7 @@ test "the lexicon counts words, but not numbers" {
   for typed in ["Wald,", "(wald)", "1214", "Stadt=Wald"] { lexicon.add_from_book(typed) }
   expect lexicon.count("WALD") == 2
   expect not lexicon.has(each("1214", "Stadt", "Stadtwald"))
-  expect lexicon.hyphenated_forms("Stadtwald") == ["stadt-wald"]
+  expect lexicon.forms_of("Stadtwald") == ["stadt-wald"]
 }
 
 test "a word list may have comments and blank lines" {
