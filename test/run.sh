@@ -42,3 +42,9 @@ code=0
 "$PROGRAM" book listed --words words || code=$?
 test "$code" = 2
 diff "$example/words.txt" listed/trace.csv
+
+# A link to a page's scan is skipped like any other file that isn't a page.
+touch scan.jpg
+ln -s ../scan.jpg book/1.jpg
+"$PROGRAM" book with-scan --words "$example/words.txt"
+diff "$example/reading.txt" with-scan/reading.txt
