@@ -43,8 +43,15 @@ code=0
 test "$code" = 2
 diff "$example/words.txt" listed/trace.csv
 
-# A link to a page's scan is skipped like any other file that isn't a page.
+# Whatever isn't named like a page is skipped, even if it can't be looked at.
 touch scan.jpg
 ln -s ../scan.jpg book/1.jpg
-"$PROGRAM" book with-scan --words "$example/words.txt"
-diff "$example/reading.txt" with-scan/reading.txt
+ln -s missing book/2.jpg
+ln -s 3.jpg book/3.jpg
+ln -s 1.txt/below book/4.jpg
+ln -s .. book/scans
+ln -s ../scan.jpg book/.hidden.txt
+mkdir book/folder
+mkfifo book/pipe
+"$PROGRAM" book with-scans --words "$example/words.txt"
+diff "$example/reading.txt" with-scans/reading.txt
