@@ -62,8 +62,8 @@ Paragraphs, notes and headings:
 Files:
 - A word that's divided between pages comes whole before the second page's marker. Lines are filled
   to 72 characters, and notes are numbered through the whole book.
-- Hidden files, and the word list, aren't pages. Other names that don't end in .txt are skipped with
-  a message. A page that's a link out of its folder can't be read.
+- Hidden files, and the word list, aren't pages. Names that don't end in .txt are skipped with a
+  message. A page that's a link out of its folder can't be read.
 - A byte order mark at the start of any line is dropped, and isn't in the trace.
 - A page whose name has a line break is refused, as input that can't be read.
 - Nothing is written if a page isn't plain UTF-8, has a mark other than `[catch]` with no text, or

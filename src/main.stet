@@ -40,16 +40,15 @@ fn read_word_list(path: Path) -> List<Text> {
 
 // Returns the names of the pages' files, in the book's order. The word list may be kept among them.
 fn list_pages(folder: Path, word_list: Path?) -> List<Text> {
-  names = io.list_names(folder).filter(name => {
-    not name.starts_with(".") and not is_word_list("{folder}/{name}", word_list)
-  })
-
+  names = io.list_names(folder).filter(name => not name.starts_with("."))
   others = names.filter(name => not pages.is_page_file(name))
   if others.first() is some(first) {
     say("skipped what doesn't end in .txt, such as {first} ({others.size} in all)")
   }
 
-  names.filter(name => pages.is_page_file(name)).sorted_by(name => pages.order_key(name))
+  names
+    .filter(name => pages.is_page_file(name) and not is_word_list("{folder}/{name}", word_list))
+    .sorted_by(name => pages.order_key(name))
 }
 
 fn read_book(folder: Path, word_list: Path?) -> List<Page> {
