@@ -67,6 +67,15 @@ test "folders that won't do are refused" with scenarios {
   })
 }
 
+test "OUT may be written in any way" with scenarios {
+  with_book(() => {
+    write_file("out/.keep", "")
+    out = each("out/", "./out", "out/.", "out/./", "out//", "book/../out")
+    expect run_command("book {out}").exit_code == 0
+    expect read_file("out/reading.txt") == "[p. 9] Der Wald [p. 10] am Lech.\n"
+  })
+}
+
 test "a name with a line break is refused, since the trace would be a line out" with scenarios {
   with_book(() => {
     (name, shown) = each(("1\na.txt", `1\x0aa.txt`), ("1\ra.txt", `1\x0da.txt`))
