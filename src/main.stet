@@ -86,7 +86,7 @@ fn save(out: Path, joined: Edition) {
   }
 
   io.make_folders(out)
-  _lock = io.lock("{out}/")
+  _lock = io.lock(out)
   io.remove("{out}/{reading_file}")
   io.save("{out}/{doubts_file}", joined.doubts.join(""))
   io.save("{out}/{trace_file}", joined.trace)
