@@ -117,16 +117,25 @@ pub fn find_unmarked(edit book: [Page]) -> List<Doubt> {
   found
 }
 
-// The book is as it was typed, except that some lone words of the body have become catchwords, each
-// with a doubt.
+// The book is as it was typed, except that a lone word that ends a page's body may have become its
+// catchword, with a doubt.
 pub spec fn differs_in_catchwords(book: [Page], typed: [Page], doubts: [Doubt]) -> Bool {
   book.size == typed.size and every at, page in book {
     page.file == typed[at].file
       and page.lines.size == typed[at].lines.size
       and every index, line in page.lines {
-        line == typed[at].lines[index] or is_guessed(line, typed[at].lines[index], doubts)
+        line == typed[at].lines[index]
+          or (is_guessed(line, typed[at].lines[index], doubts)
+            and may_be_catchword(typed[at], index))
       }
   }
+}
+
+// The page has no [catch], and this is the last line of its body, but not the only one.
+spec fn may_be_catchword(page: Page, index: Int) -> Bool {
+  not page.has_catch_mark
+    and (any at, line in page.lines { at < index and line.role is :body })
+    and every at, line in page.lines { at <= index or line.role is not :body }
 }
 
 spec fn is_guessed(line: Line, typed: Line, doubts: [Doubt]) -> Bool {

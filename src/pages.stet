@@ -118,6 +118,11 @@ pub fn parse(position: Size, file: Str, source: [Text]) -> Page {
 
   claim if succeeds { result.file == file }
 
+  // A marked catchword is never overlooked in favor of a guess.
+  claim if succeeds {
+    every line in result.lines { line.role is not :catchword or result.has_catch_mark }
+  }
+
   // No line with a word on it is passed over.
   claim if succeeds {
     every at in 0..source.size { is_accounted_for(at, source, result.lines) }
