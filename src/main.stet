@@ -112,13 +112,26 @@ fn run(options: Options) {
   say("joined {book.size.with_noun("page", "pages")}, with {doubts}")
 }
 
-// Files are changed only by `save`, which gets just what `join` made, and only once its folder is
-// known to be outside the pages'.
+// Files are changed only by `save`, which gets just what `join` made of the pages that were read,
+// and only once its folder is known to be outside theirs.
 claim never uses files except [files.read, save]
 
 claim before save(out, joined) {
-  (any read_book(folder, _) returned _ { io.is_within(out, folder) returned false })
-    and any edition.join(_, _) returned made { made == joined }
+  any read_book(folder, _) returned book {
+    io.is_within(out, folder) returned false
+      and any edition.join(given, _) returned made { given == book and made == joined }
+  }
+}
+
+// The word list that settles the hyphens is the user's, if there is one.
+claim before edition.join(_, words) {
+  any read_book(_, word_list) returned _ {
+    if word_list is none {
+      words.is_empty()
+    } else {
+      any read_word_list(_) returned listed { listed == words }
+    }
+  }
 }
 
 fn main() -> u8 {
