@@ -101,8 +101,11 @@ fn Run.has_gap_after(self, page: Int) -> Bool {
   next = later.filter(row => row.page == later[0].page)
   var whole = List<Text>()
   for at, row in next {
-    if at == 0 or not is_divided(next, at - 1) { whole.push("") }
-    whole[whole.size - 1] += letters(row.typed)
+    if at == 0 or not is_divided(next, at - 1) {
+      whole.push(letters(row.typed))
+    } else if row.typed != "§" {  // On a word, it's punctuation.
+      whole[whole.size - 1] += letters(row.typed)
+    }
   }
 
   not repeats(catchword, next.map(row => letters(row.typed))) and not repeats(catchword, whole)
