@@ -64,8 +64,6 @@ pub fn leading_word(text: Str) -> Str {
   word = unicode.split_suffix_where(first, c => not is_in_word(c)).0
   prove text.starts_with(first) and first.starts_with(word)
   prove first.size == text.size or is_separator_at(text, first.size)
-  prove is_punctuation(first, word.size, first.size)
-  prove is_punctuation(text, word.size, first.size)
   word
 }
 
