@@ -133,6 +133,12 @@ test "the word list settles a word with ck or a last part like a conjunction" {
   expect mended("Reisig-\ngeb-\nund", "", ["Reisiggebund"]) == ("Reisiggebund", "")
 }
 
+test "k-k stays, as a doubt, if the letters before it can't be lined up with a known word's" {
+  // A j and this accent make one character, but a J and it don't.
+  start = "J\u{30c}".repeat(3)
+  expect mended("{start}k-\nk", "", ["{start}ck"]).1 == "unsettled hyphen"
+}
+
 // Each has a place to divide it at its |, where ck may be written k-k.
 const stems: List<Text> = ["wald", "ac|ker", "rück|kauf", "mok|ka", "geb|und", "forst|amt", "stück"]
 
