@@ -215,7 +215,7 @@ fn starts(catchword: [Typed], next: [Typed]) -> Bool {
   true
 }
 
-// A sign such as § has no letters, and is compared as it's typed.
+// A sign such as § has no letters, and is compared as it's typed, less any stops around it.
 fn bare(typed: Str) -> Text {
   letters = spelling.letters(typed)
   if not letters.is_empty() { return letters }

@@ -294,7 +294,7 @@ fn joints_like(form: Str, parts: [Str]) -> List<Joint> {
   List.filled_by(parts.size - 1, at => {
     if hyphens.has(ends[at]) {
       Joint.kept
-    } else if divides_ck(parts[at], parts[at + 1]) and letters[ends[at] - 1] == 'c' {
+    } else if divides_ck(parts[at], parts[at + 1]) and letters.get(ends[at] - 1) == 'c' {
       Joint.as_ck
     } else {
       Joint.removed
