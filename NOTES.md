@@ -9,7 +9,15 @@
   numbers. So a page that's missing after one without a catchword goes unnoticed.
 - If a page with no body, such as a plate, follows a catchword that doesn't match, which side of it
   is the gap on? We put it straight after the catchword, so a note on the plate may still be
-  continued on the page after it.
+  continued on the page after it. The alternative is to cut the book on both sides of the plate.
+- Should two files with one number, such as 1.txt and 01.txt, or Roman numbers, be a doubt? Both
+  files are pages, and ix comes before v. Only a catchword would show either mistake.
+- Should a soft hyphen inside a line be invisible? It's a hyphen like any other, so it's evidence
+  for keeping one. And one that stays at a line's end can't be seen in most editors.
+- Is what may be only part of a word evidence? It is beside a lost piece, as in "[…]meister", and at
+  the top of the page after a gap. Leaving those out would give more doubts.
+- Should "Forst =" with a space, a misspelled mark such as `[cath]`, or a line that ends in U+2028
+  be a doubt? The first two are plain text, and the last is a space.
 
 ## Rules that must always hold
 1. A hyphen is removed only when the book or my word list has the joined spelling. Any divided word
@@ -25,8 +33,8 @@
 Spellings:
 - Case, long s, the kind of hyphen and the encoding of an accent don't make another spelling. ß and
   ss do, and so does a capital after a small letter: "Oberbayern" doesn't mend "Ober-" and "Bayern".
-- Only a space or one of `/ , ; : – —` parts two words. Brackets and invisible signs aren't spelling,
-  so "Bauer[n]hof" is "Bauernhof". Other punctuation inside a word is, as in "St.-Veit".
+- Only a space or one of `/ , ; : – —` parts two words. Brackets and invisible signs aren't
+  spelling, so "Bauer[n]hof" is "Bauernhof". Other punctuation inside a word is, as in "St.-Veit".
 - Only whole words in the body, notes and headings are evidence. Numbers, catchwords, lines at the
   foot and what's on either side of a line-end hyphen aren't.
 - If the word list has both spellings, the book decides between them, with a doubt.
@@ -44,9 +52,9 @@ Catchwords:
 - Punctuation that's typed apart, as in "Holz /", isn't a word. §, ?, [?] and "..." are.
 - One on the last page is a possible missing page.
 - On a page with no `[catch]`, a last line of one word is taken for the catchword, with a doubt, if
-  it's indented or the next page starts with it. The end of a divided word isn't, if the next page
-  starts a paragraph. Any other such word is kept, with a doubt unless it ends a sentence or is part
-  of a divided word.
+  it's indented or the next page starts with it. One with no indent isn't, if it ends a divided word
+  and the next page starts a paragraph. Any other such word is kept, with a doubt unless it ends a
+  sentence or is part of a divided word.
 
 Paragraphs, notes and headings:
 - A paragraph runs on to the next page unless that starts with an indent. That's a doubt if the page
@@ -60,8 +68,9 @@ Paragraphs, notes and headings:
   So is anything that looks like a marker of the reading text, such as `[p. 3]`.
 
 Files:
-- A word that's divided between pages comes whole before the second page's marker. Lines are filled
-  to 72 characters, and notes are numbered through the whole book.
+- A word that's divided between pages comes whole before the second page's marker. If it ends a
+  note, that marker is only in the body.
+- Lines are filled to 72 characters, and notes are numbered through the whole book.
 - Hidden files, and the word list, aren't pages. Names that don't end in .txt are skipped with a
   message. A page that's a link out of its folder can't be read.
 - A byte order mark at the start of any line is dropped, and isn't in the trace.

@@ -62,28 +62,35 @@ Most of these are claims on `join` in src/edition.stet, which makes the three te
 They're about a run that finishes.
 
 - **Reading.** No line with words is passed over, and each gets its page, its line number and the
-  role of its mark. A last word that's then taken for an unmarked catchword is always a doubt.
+  role of its mark. Only a lone word that ends the body of a page with no `[catch]` can then be
+  taken for its catchword, and that's always a doubt.
 - **Nothing is lost.** The reading text has every word of the body once and in order, and likewise
   every word of the notes. Besides those it has only markers, spaces and line ends.
 - **Hyphens.** Pieces are joined only at a hyphen that ends a line, and at every such hyphen unless
   it's before a conjunction or is doubted as unfinished. The word then either stays as typed and is
   in the doubts, or has a spelling that's in the word list or is a whole word of the body, a note or
-  a heading. Mending drops nothing but those hyphens, and changes nothing but the first k of k-k. A
-  finished word that's known without its hyphens always gets a known spelling.
+  a heading. All of the divided word has to have that spelling, as far as a separator such as `/`.
+  Mending drops nothing but those hyphens, and changes nothing but the first k of k-k. Once its
+  pieces are joined, a finished word that's known without its hyphens gets a known spelling.
 - **Pages.** The body has each page's marker once, in order, and each of its words follows the
   marker of the page where it starts.
 - **The trace.** It has one row for each typed word, sorted by page and line, with the right file
   and line. A word that's kept is in the reading text at the line and column that its row gives.
 - **Catchwords.** One matches if the next page with a body starts with its words, of which only the
-  last may be cut short, with a hyphen. Any other is in the doubts as a possible missing page. The
-  book is cut there and nowhere else, and no word, paragraph or note has text from both sides.
-- **Saving.** Only one function changes files. It's given just what `join` made, and only after OUT
-  was found to be outside PAGES. If it succeeds, it has saved all three texts.
+  last may be cut short, with a hyphen. That page's words are tried as they're typed, and then whole
+  and without lone punctuation. Any other catchword is in the doubts as a possible missing page. The
+  book is cut after its page and nowhere else, and no word, paragraph or note has text from both
+  sides of a cut.
+- **Saving.** Only one function changes files. It's given just what `join` made of the pages and the
+  word list that were read, and only after OUT was found to be outside PAGES. If it succeeds, it has
+  saved all three texts.
 
 ### Where the proofs stop
 The claims take these as given, so a slip in one would leave them true. They're only tested:
 - reading each page's file, and splitting it into lines and a line into words
-- which characters belong to a word, and when two words have the same spelling or the same letters
+- which characters belong to a word or part two, and finding the whole words that are evidence
+- when two words have the same spelling or the same letters
+- which punctuation a catchword is compared without, and putting the next page's words together
 - that all the punctuation around a divided word is ignored when it's looked up
 - which of the hyphens at the end of a line are dashes, and which words are conjunctions
 - the wording of the markers and the doubts
@@ -93,14 +100,16 @@ The proofs also assume the claims of Stet's own libraries.
 ### Only tested
 - By examples, and on random books against rules that share no code with the program: which
   spelling wins and when that's a doubt; where paragraphs and notes end, and the blank lines between
-  them; that a catchword that matches isn't reported; the markers of notes and gaps; and the order
-  of the trace within a line.
+  them; that a catchword that matches isn't reported; when a lone last word is a doubt; the markers
+  of notes and gaps; and the order of the trace within a line.
+- By examples and on drawn words: that a known word is found if it keeps a hyphen, has k-k or ends
+  like a conjunction, and that a word which ends its line in any stroke is mended or doubted.
 - By examples: which last words are taken for catchwords, the other doubts, the order of the doubts,
   which files are pages and in what order, which text goes to which file, and the exit codes.
 - By simulated crashes, disk failures and two runs at once: that a reading.txt always has its own
   doubts and trace beside it.
 - With the built program: links to the pages or the word list, and very large books. One of 5,000
-  pages took 3 seconds and 800 MB.
+  pages took 4 seconds and 800 MB.
 
 ### Checked at run time
 It writes only inside the output folder, and refuses one that's the pages' folder or inside it, or
