@@ -26,7 +26,7 @@ test "punctuation doesn't count, even if it's typed apart from its word" {
 test "a catchword matches a first word that's divided on its own page" {
   expect is_accepted(each("Forstmeister", "Forstmei-", "Forst-"), "Forst-\nmeister Huber")
   expect is_accepted("Vom Stadtwald", "Vom Stadt-\nwald")
-  expect is_accepted("Waldweg Wald,", "Wald-\nweg Wald-\n§ 3")
+  expect is_accepted(each("Waldweg Wald,", "Waldweg WALD§ 3"), "Wald-\nweg Wald-\n§ 3")
   expect not is_accepted(
     "Forstmeister",
     each("Forst-\nhaus am", "Forst- meister", "Forst\nmeister"),

@@ -101,21 +101,23 @@ fn Run.has_gap_after(self, page: Int) -> Bool {
   next = later.filter(row => row.page == later[0].page)
   var whole = List<Text>()
   for at, row in next {
-    if at == 0 or not is_divided(next, at - 1) {
-      whole.push(letters(row.typed))
-    } else if row.typed != "§" {  // On a word, it's punctuation.
-      whole[whole.size - 1] += letters(row.typed)
-    }
+    if at == 0 or not is_divided(next, at - 1) { whole.push("") }
+    whole[whole.size - 1] += letters(row.typed)
   }
 
   not repeats(catchword, next.map(row => letters(row.typed))) and not repeats(catchword, whole)
 }
 
-// `words` are just letters.
+// A § counts only if it stands alone.
+fn without_sign(word: Str) -> Text {
+  if word == "§" { word } else { word.replace("§", "") }
+}
+
+// `words` have no hyphens or punctuation.
 fn repeats(catchword: [Row], words: [Text]) -> Bool {
   if words.size < catchword.size { return false }
   for at, row in catchword {
-    (expected, found) = (letters(row.typed), words[at])
+    (expected, found) = (without_sign(letters(row.typed)), without_sign(words[at]))
     may_be_start = at + 1 == catchword.size and ends_in_hyphen(row.typed)
     if not (found == expected or (may_be_start and found.starts_with(expected))) { return false }
   }
