@@ -1,4 +1,4 @@
-import ./helpers { doubts_of, text_of }
+import ./helpers { doubts_of, hyphens, text_of }
 
 fn is_accepted(catchword: Str, next_page: Str) -> Bool {
   not doubts_of(["am Lech\n[catch] {catchword}", next_page])
@@ -21,6 +21,7 @@ test "punctuation doesn't count, even if it's typed apart from its word" {
   expect is_accepted("Holz", "„ Holz und")
   expect is_accepted("§. 3.", "§ 3. Von")
   expect is_accepted("—", "— Holz")
+  expect is_accepted("§{each(hyphens)}", "§ 3")
 }
 
 test "a catchword matches a first word that's divided on its own page" {

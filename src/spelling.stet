@@ -38,6 +38,7 @@ const sentence_ends = ascii_set(".!?")
 // Ordinary punctuation, unlike § or the signs for what couldn't be read, such as [?] and "...".
 fn is_stop(c: Char) -> Bool {
   c is '.' | ',' | ';' | ':' | '!' | '/' | '(' | ')' | '"' | '\'' | '„' | '‚'
+    or is_hyphen(c)
     or unicode.category(c) is :dash_punctuation | :initial_punctuation | :final_punctuation
 }
 
