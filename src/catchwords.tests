@@ -120,6 +120,11 @@ test "a lone last word in mid-sentence is doubted at the end of the book too" {
   expect doubts_of(["am\nLech."]) == []
 }
 
+test "a stop with a comma after it ends no sentence" {
+  expect doubts_of(["am Lech\n{each("Hrn.,", "Hrn. ,", "Hrn.“;")}", "die Isar"]).size == 1
+  expect doubts_of(["am Lech usw.,", "Die Isar"]) == []
+}
+
 test "a repeated word isn't a catchword if it shares its line, or the page says it has none" {
   page = each("Bäume, die", "Bäume,\ndie\n[catch]")
   expect text_of([page, "die Stadt"]) == "[p. 1] Bäume, die [p. 2] die Stadt\n"
