@@ -36,7 +36,8 @@ pub fn Line.last_word(self) -> Str { @words[@words.size - 1] }
 // The full stop may be typed apart, or be followed by a dash or the like.
 pub fn Line.ends_sentence(self) -> Bool {
   last = @words.find_last_where(word => not spelling.is_lone_stop(word)) else 0
-  @words[last..].any(word => spelling.ends_sentence(word))
+  stops = @words[last + 1..].filter(stop => spelling.words_in(stop).is_empty())
+  spelling.ends_sentence(@words[last] + stops.join(""))
 }
 
 // `has_catch_mark` is also true after a [catch] with no word, which says that the page has none.

@@ -30,10 +30,10 @@ pub fn starts_small(text: Str) -> Bool {
 
 // Whether a text ends in a full stop or the like, perhaps inside brackets or quotes.
 pub fn ends_sentence(text: Str) -> Bool {
-  unicode.split_suffix_where(text, c => not is_in_word(c)).1.find_in(sentence_ends) is not none
+  ending = unicode.split_suffix_where(text, c => not is_in_word(c)).1
+  last = ending.char_list().last_where(c => c is '.' | '!' | '?' | ',' | ';' | ':')
+  last is some('.' | '!' | '?')
 }
-
-const sentence_ends = ascii_set(".!?")
 
 // Ordinary punctuation, unlike § or the signs for what couldn't be read, such as [?] and "...".
 fn is_stop(c: Char) -> Bool {
