@@ -88,6 +88,34 @@ test "nothing is joined across a gap, and the catchword is kept there" {
   ]
 }
 
+test "a plate's note isn't continued where the missing page may lie" {
+  book: List<Str> = [
+    "Der Waldweg ist\n[catch] lang\n",
+    "[note] Tafel Wald-\n",
+    "[more] weg im Holz.\nund so fort.\n",
+  ]
+
+  expect text_of(book) == """
+    [p. 1] Der Waldweg ist
+
+    [possible missing page; catchword: lang]
+
+    [p. 2] [note 1]
+
+        [note 1] Tafel Wald-
+
+    [p. 3] [note 2] und so fort.
+
+        [note 2] weg im Holz.
+
+    """
+  expect doubts_of(book) == [
+    `1.txt:2: possible missing page: the catchword is "lang", but the next page starts "und"`,
+    `2.txt:1: unfinished word: nothing continues "Wald-"`,
+    "3.txt:1: note without a start: there's no note for [more] to continue",
+  ]
+}
+
 test "a catchword on the last page is reported" {
   expect doubts_of(["am Lech\n[catch] und", ""])
     == [`1.txt:2: possible missing page: the catchword is "und", but no text follows`]
