@@ -55,6 +55,15 @@ pub spec fn has_its_gap(book: [Page], stretch: Stretch) -> Bool {
     and every at in stretch.start..stretch.end - 1 { unmatched_catchword(book, at) is none }
 }
 
+// The page that an unmatched catchword points to could lie straight after the page at `at`, since
+// no body has come in between.
+pub spec fn may_precede_gap(book: [Page], at: Int) -> Bool {
+  at < book.size and any earlier in 0..=at {
+    unmatched_catchword(book, earlier) is not none
+      and every later in earlier + 1..=at { not book[later].has_body() }
+  }
+}
+
 // A page's catchword, unless the body of the next page that has one starts with it.
 pub spec fn unmatched_catchword(book: [Page], at: Int) -> Line? {
   opaque

@@ -225,13 +225,11 @@ spec fn reports(catchword: Line, found: [Doubt]) -> Bool {
   }
 }
 
-// No catchword that doesn't match lies between two things that were typed in the section.
+// No missing page could lie between two things that were typed in the section.
 spec fn crosses_no_gap(section: Section, book: [Page]) -> Bool {
   every first in all_tokens(section) {
     every last in all_tokens(section) {
-      every at in first.place.page..last.place.page {
-        catchwords.unmatched_catchword(book, at) is none
-      }
+      every at in first.place.page..last.place.page { not catchwords.may_precede_gap(book, at) }
     }
   }
 }

@@ -214,10 +214,10 @@ test "a catchword is reported just when it doesn't match, and no word crosses th
     for catchword in run.rows_as("catchword") {
       is_gap = run.has_gap_after(catchword.page)
       expect run.has_doubt(catchword, "possible missing page") == is_gap
-      if not is_gap { continue }
-      for rows in run.words() {
-        expect not (rows[0].page <= catchword.page < rows[rows.size - 1].page)
-      }
+    }
+
+    for rows in run.words() {
+      expect not run.may_have_gap_between(rows[0], rows[rows.size - 1])
     }
   }
 }
@@ -238,8 +238,11 @@ test "a last word that's alone in mid-sentence never passes without a doubt" (se
   }
 }
 
-fn Run.has_gap_between(self, first: Row, last: Row) -> Bool {
-  any page in first.page..last.page { @has_gap_after(page) }
+// A missing page may lie anywhere from its catchword to the next page with a body.
+fn Run.may_have_gap_between(self, first: Row, last: Row) -> Bool {
+  first.page < last.page and any page in 1..last.page {
+    @has_gap_after(page) and not @rows_as("body").any(row => page < row.page <= first.page)
+  }
 }
 
 // Which paragraph or note of the reading text a row is in, counting the blank lines above it.
@@ -273,7 +276,7 @@ test "a paragraph or a note goes on just where it should, and never across a gap
           }
 
         expect (run.block_of(before) == run.block_of(row))
-          == (continues and not run.has_gap_between(before, row))
+          == (continues and not run.may_have_gap_between(before, row))
       }
     }
   }
