@@ -7,9 +7,6 @@
   mending across a missing page would be worse.
 - Should a jump in the files' numbers count as a missing page? It doesn't, since they may be scans'
   numbers. So a page that's missing after one without a catchword goes unnoticed.
-- If a page with no body, such as a plate, follows a catchword that doesn't match, which side of it
-  is the gap on? We put it straight after the catchword, so a note on the plate may still be
-  continued on the page after it. The alternative is to cut the book on both sides of the plate.
 - Should two files with one number, such as 1.txt and 01.txt, or Roman numbers, be a doubt? Both
   files are pages, and ix comes before v. Only a catchword would show either mistake.
 - Should a soft hyphen inside a line be invisible? It's a hyphen like any other, so it's evidence
@@ -26,7 +23,7 @@
    the foot and catchwords are left out.
 3. I can trace every word to its page and line, and see where every page began.
 4. A catchword that doesn't match is reported as a possible missing page, and nothing is joined
-   across that gap.
+   across any place where the page that it points to could lie.
 5. My transcriptions and my word list are never changed.
 
 ## Other rules
@@ -51,6 +48,8 @@ Catchwords:
   page matches either whole or by its first part.
 - Punctuation that's typed apart, as in "Holz /", isn't a word. §, ?, [?] and "..." are.
 - One on the last page is a possible missing page.
+- After one that doesn't match, each page with no body, such as a plate or a blank page, has its
+  marker in a paragraph of its own. A plate's own catchword doesn't change that, even if it matches.
 - On a page with no `[catch]`, a last line of one word is taken for the catchword, with a doubt, if
   it's indented or the next page starts with it. One with no indent isn't, if it ends a divided word
   and the next page starts a paragraph. Any other such word is kept, with a doubt unless it ends a

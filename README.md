@@ -53,8 +53,9 @@ that's known, with a doubt unless it's in the word list.
 
 ## Catchwords
 A catchword that the next page starts with is removed. Any other is reported as a possible missing
-page and shown in the text at the gap, and nothing is joined across it. If you've checked that no
-page is missing, change its mark to `[foot]`.
+page and shown in the text after its page. Nothing is joined across any page break from there to the
+next page with a body, since the missing page may lie on either side of a plate. If you've checked
+that no page is missing, change its mark to `[foot]`.
 
 ## What's proved, and what's tested
 ### Proved, for any book and word list
@@ -79,8 +80,8 @@ They're about a run that finishes.
 - **Catchwords.** One matches if the next page with a body starts with its words, of which only the
   last may be cut short, with a hyphen. That page's words are tried as they're typed, and then whole
   and without lone punctuation. Any other catchword is in the doubts as a possible missing page. The
-  book is cut after its page and nowhere else, and no word, paragraph or note has text from both
-  sides of a cut.
+  book is cut at every page break from there to the next page with a body, or to the end if there's
+  none, and nowhere else. No word, paragraph or note has text from both sides of a cut.
 - **Saving.** Only one function changes files. It's given just what `join` made of the pages and the
   word list that were read, and only after OUT was found to be outside PAGES. If it succeeds, it has
   saved all three texts.

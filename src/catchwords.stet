@@ -14,10 +14,11 @@ pub fn Gap.doubt(self) -> Doubt {
 }
 
 // The pages from `start` up to `end`, which follow on from one another. Nothing is joined from one
-// stretch to the next.
+// stretch to the next. It has a `gap` if its own last page has the catchword that doesn't match.
 pub data Stretch { start: Size, end: Size, gap: Gap? }
 
-// Cuts the book after each page whose catchword doesn't match.
+// Cuts the book at each page break from a catchword that doesn't match to the next page with a
+// body.
 pub fn stretches(book: [Page]) -> List<Stretch> {
   // The stretches cover the book, one after another.
   claim result.is_empty() == book.is_empty()
@@ -32,15 +33,19 @@ pub fn stretches(book: [Page]) -> List<Stretch> {
   claim every stretch in result { has_its_gap(book, stretch) }
 
   // The book is cut nowhere else.
-  claim every stretch in result { stretch.gap is not none or stretch.end == book.size }
+  claim every stretch in result {
+    may_precede_gap(book, stretch.end - 1) or stretch.end == book.size
+  }
 
-  var all = List<Stretch>(), start = 0
-  for at, _ in book {
+  var all = List<Stretch>(), start = 0, is_in_gap = false
+  for at, page in book {
     invariant at < book.size or start == at
-    invariant every earlier in start..at { unmatched_catchword(book, earlier) is none }
+    invariant every earlier in start..at { not may_precede_gap(book, earlier) }
+    invariant is_in_gap == may_precede_gap(book, at - 1)
 
     gap = gap_after(book, at)
-    if gap is not none or at + 1 == book.size {
+    is_in_gap = gap is not none or (is_in_gap and not page.has_body())
+    if is_in_gap or at + 1 == book.size {
       all.push(Stretch { start, end: at + 1, gap })
       start = at + 1
     }
@@ -52,7 +57,7 @@ pub fn stretches(book: [Page]) -> List<Stretch> {
 pub spec fn has_its_gap(book: [Page], stretch: Stretch) -> Bool {
   stretch.start < stretch.end <= book.size
     and stretch.gap?.catchword == unmatched_catchword(book, stretch.end - 1)
-    and every at in stretch.start..stretch.end - 1 { unmatched_catchword(book, at) is none }
+    and every at in stretch.start..stretch.end - 1 { not may_precede_gap(book, at) }
 }
 
 // The page that an unmatched catchword points to could lie straight after the page at `at`, since

@@ -116,6 +116,27 @@ test "a plate's note isn't continued where the missing page may lie" {
   ]
 }
 
+test "a gap reaches to the next page with a body, or else to the end of the book" {
+  (start, plate, is_joined) = each(
+    ("am Lech\n[catch] und", "", false),
+    ("am Lech\n[catch] und", "die Isar\n", true),
+    ("am Lech", "", true),
+  )
+
+  book: List<Str> = [start, "", "{plate}[note] Wald-", "", "[more] weg"]
+  expect text_of(book, ["Waldweg"]).contains("Waldweg") == is_joined
+}
+
+test "a plate's own catchword doesn't close a gap, even if it matches" {
+  (catchword, is_joined) = each(("die", true), ("und", false))
+  book: List<Str> = [
+    "am Lech\n[catch] {catchword}",
+    "[note] Wald-\n[catch] die",
+    "[more] weg\ndie Isar",
+  ]
+  expect text_of(book, ["Waldweg"]).contains("Waldweg") == is_joined
+}
+
 test "a catchword on the last page is reported" {
   expect doubts_of(["am Lech\n[catch] und", ""])
     == [`1.txt:2: possible missing page: the catchword is "und", but no text follows`]

@@ -64,8 +64,7 @@ pub fn join(take book: List<Page>, word_list: [Text] = []) -> Edition {
 
   // The book is cut nowhere else.
   claim every section in draft.sections {
-    section.end == draft.book.size
-      or catchwords.unmatched_catchword(draft.book, section.end - 1) is not none
+    section.end == draft.book.size or catchwords.may_precede_gap(draft.book, section.end - 1)
   }
 
   var found = catchwords.find_unmarked(edit book)
