@@ -1,4 +1,5 @@
 import unicode
+import ./edition
 import ./helpers { doubts_of, hyphens, text_of }
 
 test "a page that ends with a sentence may end its paragraph" {
@@ -75,4 +76,26 @@ test "a word that ends its line in any stroke is mended or doubted" (picks: [u8;
   book: List<Str> = ["{first}der Forst{before}{stroke}{after}\n{second}meister kam"]
   is_mended = text_of(book, ["Forstmeister"]).contains("Forst{before}meister")
   expect doubts_of(book, ["Forstmeister"]).size == if is_mended { 0 } else { 1 }
+}
+
+// Each page is its file's name and its text. They're given in the book's order.
+fn doubts_of_files(files: [(Text, Text)]) -> List<Text> {
+  var book = List<Page>()
+  for at, (file, text) in files { book.push(pages.parse(at, file, pages.lines_of(text))) }
+  edition.join(book).doubts.map(line => copy line.trim_end())
+}
+
+test "a name that repeats, jumps or has no number is a doubt" {
+  expect doubts_of_files([
+    ("01.txt", "Der Wald ist gar\n"),
+    ("1.txt", "Der Wald ist gar\n"),
+    ("3.txt", "alt und groß und\n[catch] reich\n"),
+    ("6.txt", "reich an Holz und\n"),
+    ("iv.txt", "an Wild dazu.\n"),
+  ])
+    == [
+      `1.txt:1: page order: its name differs from "01.txt" only in case or leading zeros`,
+      `3.txt:1: page order: its number jumps from "1.txt", so a page may be missing`,
+      "iv.txt:1: page order: its name has no digit, so it may be out of place",
+    ]
 }
