@@ -99,3 +99,63 @@ test "a name that repeats, jumps or has no number is a doubt" {
       "iv.txt:1: page order: its name has no digit, so it may be out of place",
     ]
 }
+
+// A page's name is made of these. Numbers start at 8, so that some gain a digit.
+data Name { series: u8, number: u8?, has_zeros: Bool, is_verso: Bool, in_capitals: Bool }
+
+const series: List<Text> = ["", "blätter ", "b2-s"]
+
+fn Name.start(self) -> Text { series[Int(@series) % series.size] }
+
+fn Name.value(self) -> Int? { @number.map(number => 8 + Int(number) % 4) }
+
+fn Name.file(self) -> Text {
+  digits = @value().map(value => value.zero_pad(if @has_zeros { 3 } else { 1 })) else "i"
+  file = "{@start()}{digits}{if @is_verso { "v" } else { "" }}.txt"
+  if @in_capitals { unicode.upper(file) } else { file }
+}
+
+test "any two names are doubted just when they repeat, jump or have no number" (
+  pairs: List<(Name, Name)>,
+) {
+  for (first, second) in pairs {
+    found = doubts_of_files([(first.file(), "am Lech"), (second.file(), "und Isar")])
+    is_one_series = first.start() == second.start()
+    repeats =
+      is_one_series and first.value() == second.value() and first.is_verso == second.is_verso
+    jumps = is_one_series and (first.value(), second.value()) is (some(a), some(b)) and b - a > 1
+    expect found.count(doubt => doubt.contains("leading zeros")) == Int(repeats)
+    expect found.count(doubt => doubt.contains("jumps")) == Int(jumps)
+    expect found.count(doubt => doubt.contains("no digit"))
+      == [first, second].count(name => name.number is none)
+  }
+}
+
+const page_kinds: List<Text> = [
+  "am Lech",
+  "am Lech\n[catch]",
+  "am Lech\n[catch] am",
+  "am Lech\n[catch] Holz",
+  "am Lech\n      am",
+  "[note] Tafel",
+  "[note] Tafel\n[catch] am",
+]
+
+test "a jump is doubted unless a catchword before it is compared with a body after it" (
+  books: List<([u8; 4], u8)>,
+) {
+  for (picks, place) in books {
+    texts = picks.map(pick => page_kinds[Int(pick) % page_kinds.size])
+    jump = 1 + Int(place) % 3
+    files = List.filled_by(4, at => ("{at + Int(at >= jump)}.txt", texts[at]))
+    is_compared = any at in 0..jump {
+      (texts[at].ends_with(" am") or texts[at].ends_with(" Holz"))
+        and texts[at + 1..].find_where(text => text.starts_with("am")) is some(skipped)
+        and at + 1 + skipped >= jump
+    }
+
+    doubted = doubts_of_files(files).filter(doubt => doubt.contains("page order"))
+    expect doubted.size == Int(not is_compared)
+    expect doubted.all(doubt => doubt.starts_with("{jump + 1}.txt:1: "))
+  }
+}
