@@ -5,10 +5,6 @@
   each page, and the marks in README.md. Pages that were typed another way have to be converted.
 - A mismatch may only be another spelling, such as Holtz and Holz. We still treat it as a gap, since
   mending across a missing page would be worse.
-- Should a jump in the files' numbers count as a missing page? It doesn't, since they may be scans'
-  numbers. So a page that's missing after one without a catchword goes unnoticed.
-- Should two files with one number, such as 1.txt and 01.txt, or Roman numbers, be a doubt? Both
-  files are pages, and ix comes before v. Only a catchword would show either mistake.
 - Should a soft hyphen inside a line be invisible? It's a hyphen like any other, so it's evidence
   for keeping one. And one that stays at a line's end can't be seen in most editors.
 - Is what may be only part of a word evidence? It is beside a lost piece, as in "[…]meister", and at
@@ -72,6 +68,9 @@ Files:
 - Lines are filled to 72 characters, and notes are numbered through the whole book.
 - Hidden files, and the word list, aren't pages. Names that don't end in .txt are skipped with a
   message. A page that's a link out of its folder can't be read.
+- A jump in the pages' numbers is no doubt if any catchword is compared across it: marked or not,
+  matching or not, and past any plates. One with no body after it is compared with nothing.
+- A page has at most one "page order" doubt, which gives every reason that applies.
 - A byte order mark at the start of any line is dropped, and isn't in the trace.
 - A page whose name has a line break is refused, as input that can't be read.
 - Nothing is written if a page isn't plain UTF-8, has a mark other than `[catch]` with no text, or

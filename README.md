@@ -36,6 +36,15 @@ of its line:
 | `[more]` | a further line of the latest note, which may have begun on the page before |
 | `[catch]` | the catchword. With nothing after it, it says that the page has none |
 
+## The pages' names
+A page has a "page order" doubt at its line 1, and keeps its place and its text, if:
+- the last number in its name is more than one above the previous page's, and the names are the same
+  before that number, apart from case. That's no doubt if a catchword is compared across the jump.
+- its name differs from the previous page's only in case or leading zeros, as 1.txt does from 01.txt.
+- its name has no digit, as in ix.txt, and the book has other pages.
+
+Names won't show every missing page, such as 12v between 12r and 13r.
+
 ## Hyphens
 A hyphen at the end of a line may be typed as `-`, `=`, `¬` or `⸗`. The word list has one spelling
 on each line, such as `Lechfeld` or `Nieder-Bayern`, and `#` starts a comment.

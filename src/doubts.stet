@@ -7,6 +7,9 @@ pub data Doubt { place: Place, question: Question }
 // A spelling, and how often the book has it.
 pub data Tally { word: Text, count: Int }
 
+// What's odd about a page's name. `previous` is the file before it.
+pub type NameFault = jumps(previous: Text) | repeats(previous: Text) | no_digit
+
 pub type Question =
   | missing_page(catchword: Text, found: Text?)
   | unmarked_catchword(word: Text)
@@ -21,6 +24,7 @@ pub type Question =
   | paragraph_may_end
   | unmarked_heading(text: Text, page_count: Int)
   | stray_mark(typed: Text)
+  | page_order(faults: List<NameFault>)
 
 fn message(question: Question) -> Text {
   match question {
@@ -50,6 +54,15 @@ fn message(question: Question) -> Text {
     :unmarked_heading(text, page_count) =>
       "unmarked heading: kept \"{text}\", though {page_count} pages start like this"
     :stray_mark(typed) => "stray mark: took \"{typed}\" for text"
+    :page_order(faults) => "page order: {faults.map(fault => describe(fault)).join("; ")}"
+  }
+}
+
+fn describe(fault: NameFault) -> Text {
+  match fault {
+    :jumps(previous) => "its number jumps from \"{previous}\", so a page may be missing"
+    :repeats(previous) => "its name differs from \"{previous}\" only in case or leading zeros"
+    :no_digit => "its name has no digit, so it may be out of place"
   }
 }
 

@@ -3,6 +3,7 @@ import ./catchwords { Stretch }
 import ./doubts { Doubt }
 import ./hints
 import ./hyphens { Word }
+import ./page_order
 import ./pages { Line, Page, Place, Role }
 import ./passages { Token }
 import ./reading { Placed, Reading, Section }
@@ -68,6 +69,7 @@ pub fn join(take book: List<Page>, word_list: [Text] = []) -> Edition {
   }
 
   var found = catchwords.find_unmarked(edit book)
+  found.append(page_order.name_doubts(book))
   found.append(hints.unmarked_headings(book))
   found.append(hints.possible_hyphens(book))
   found.append(hints.stray_marks(book))

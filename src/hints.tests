@@ -100,6 +100,28 @@ test "a name that repeats, jumps or has no number is a doubt" {
     ]
 }
 
+fn doubts_of_names(names: [Text]) -> List<Text> {
+  doubts_of_files(names.map(name => ("{name}.txt", "")))
+}
+
+test "a number may be of any length, and a lone page needs none" {
+  nines = "9".repeat(40)
+  expect doubts_of_names([nines, "1{"0".repeat(40)}"]) == []
+  expect doubts_of_names([nines, "1{"0".repeat(39)}1"]).size == 1
+  expect doubts_of_names(["Chronik"]) == []
+}
+
+test "names don't show a missing verso, or a page between two series" {
+  expect doubts_of_names(["12r", "13r", "13v", "b1-s20", "b3-s30"]) == []
+}
+
+test "a name with two faults has one doubt, which gives both" {
+  expect doubts_of_names(["IV", "iv"])[1..] == [
+    `iv.txt:1: page order: its name differs from "IV.txt" only in case or leading zeros; `
+      + "its name has no digit, so it may be out of place",
+  ]
+}
+
 // A page's name is made of these. Numbers start at 8, so that some gain a digit.
 data Name { series: u8, number: u8?, has_zeros: Bool, is_verso: Bool, in_capitals: Bool }
 
@@ -127,7 +149,7 @@ test "any two names are doubted just when they repeat, jump or have no number" (
     expect found.count(doubt => doubt.contains("leading zeros")) == Int(repeats)
     expect found.count(doubt => doubt.contains("jumps")) == Int(jumps)
     expect found.count(doubt => doubt.contains("no digit"))
-      == [first, second].count(name => name.number is none)
+      == [first, second].count(name => name.number is none and name.start() != "b2-s")
   }
 }
 
