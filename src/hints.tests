@@ -55,6 +55,29 @@ test "a dash that stands apart, a sum and a shared ending in a list are no such 
   expect doubts_of(["{each("[head]", "[foot]")} Chronik–\nam Lech"]) == []
 }
 
+test "a hyphen that's typed apart from its word is kept, and a doubt" {
+  page = """
+    Der Forstmeister und der Forst =
+    meister kamen spät -
+    [note] Vom Holz ⸗
+    [more] recht.
+    und zahlten 30 =
+    für das Holz.
+    """
+
+  expect text_of([page]) == """
+    [p. 1] Der Forstmeister und der Forst = meister kamen spät - [note 1]
+    und zahlten 30 = für das Holz.
+
+        [note 1] Vom Holz ⸗ recht.
+
+    """
+  expect doubts_of([page]) == [
+    `1.txt:1: possible hyphen: kept "Forst ="; if the word is divided, take out the space`,
+    `1.txt:3: possible hyphen: kept "Holz ⸗"; if the word is divided, take out the space`,
+  ]
+}
+
 fn all_dashes() -> List<Text> {
   var dashes = List<Text>()
   for point in 0..0x11000 {
