@@ -101,6 +101,32 @@ test "a word that ends its line in any stroke is mended or doubted" (picks: [u8;
   expect doubts_of(book, ["Forstmeister"]).size == if is_mended { 0 } else { 1 }
 }
 
+const words_with_letters: List<Text> = ["Forst", "St.", "Fo[rſt]", "3ten", "Holz /", "Ä"]
+const other_words: List<Text> = ["Holz 30", "Holz §", "Holz [?]", "/", ""]
+
+const line_marks: List<Text> = [
+  "",
+  "[note] ",
+  "[note] Vom\n[more] ",
+  "[head] ",
+  "[foot] ",
+  "[catch] ",
+]
+
+test "of all lone strokes, just =, ¬ and ⸗ are doubted, after a word of the text" (picks: [u8; 4]) {
+  words = words_with_letters + other_words
+  word = words[Int(picks[0]) % words.size]
+  mark = line_marks[Int(picks[1]) % line_marks.size]
+  space = [" ", "  ", "\t", "\u{a0}"][Int(picks[2]) % 4]
+  after = wrappings[Int(picks[3]) % wrappings.size]
+  may_divide = words_with_letters.has(word) and line_marks[..3].has(mark)
+  for stroke in strokes {
+    found = doubts_of(["{mark}{word}{space}{stroke}{after}{space}"])
+    expect found.count(doubt => doubt.contains("possible hyphen"))
+      == Int(may_divide and "=¬⸗".contains(stroke))
+  }
+}
+
 // Each page is its file's name and its text. They're given in the book's order.
 fn doubts_of_files(files: [(Text, Text)]) -> List<Text> {
   var book = List<Page>()
