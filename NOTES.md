@@ -9,8 +9,8 @@
   for keeping one. And one that stays at a line's end can't be seen in most editors.
 - Is what may be only part of a word evidence? It is beside a lost piece, as in "[…]meister", and at
   the top of the page after a gap. Leaving those out would give more doubts.
-- Should "Forst =" with a space, a misspelled mark such as `[cath]`, or a line that ends in U+2028
-  be a doubt? The first two are plain text, and the last is a space.
+- Should a misspelled mark such as `[cath]`, or a line that ends in U+2028 be a doubt? The first is
+  plain text, and the last is a space.
 
 ## Rules that must always hold
 1. A hyphen is removed only when the book or my word list has the joined spelling. Any divided word
@@ -34,6 +34,8 @@ Spellings:
 - A hyphen that stays is written as it was typed. A dash, or the stroke in "30.-", divides nothing.
 - A line of the body or a note that ends in a word with a dash on it, or in "Forst[-]" or the like,
   is a doubt. A space before the dash settles that.
+- So is one that ends in a lone `=`, `¬` or `⸗`, if the word before that on its line has a letter. The
+  text stays as typed. A lone `-` is a dash.
 - A hyphen stands for a shared ending before und (also vnd, undt and the like), u., &, oder, od.,
   sowie and bzw., unless the joined word is known, as "Gebund" may be.
 - A divided word at the end of a paragraph or a note stays as typed, with a doubt.

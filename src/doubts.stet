@@ -19,6 +19,7 @@ pub type Question =
   | restored_ck(typed: Text, chosen: Text)
   | unfinished_word(typed: Text)
   | possible_hyphen(typed: Text)
+  | lone_hyphen(typed: Text)
   | note_without_start
   | note_may_continue
   | paragraph_may_end
@@ -48,6 +49,8 @@ fn message(question: Question) -> Text {
     :unfinished_word(typed) => "unfinished word: nothing continues \"{typed}\""
     :possible_hyphen(typed) =>
       "possible hyphen: took \"{typed}\" for a whole word; if it's divided, end the line with -"
+    :lone_hyphen(typed) =>
+      "possible hyphen: kept \"{typed}\"; if the word is divided, take out the space"
     :note_without_start => "note without a start: there's no note for [more] to continue"
     :note_may_continue => "note kept apart: if it continues the previous page's, mark it [more]"
     :paragraph_may_end => "paragraph run on: if a new one starts here, indent this line"

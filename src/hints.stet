@@ -42,18 +42,30 @@ pub fn unmarked_headings(book: [Page]) -> List<Doubt> {
   })
 }
 
-// Finds lines of the text that end in something like a hyphen, such as a dash or "[-]".
+// Finds lines of the text that end in something like a hyphen, such as a dash, "[-]" or " =".
 pub fn possible_hyphens(book: [Page]) -> List<Doubt> {
   var found = List<Doubt>()
   for page in book {
     for line in page.lines {
-      if not line.role.is_left_out and spelling.may_be_divided(line.last_word()) {
+      if line.role.is_left_out { continue }
+      if spelling.may_be_divided(line.last_word()) {
         found.push(Doubt { place: line.place, question: :possible_hyphen(line.last_word()) })
+      } else if word_with_lone_hyphen(line) is some(typed) {
+        found.push(Doubt { place: line.place, question: :lone_hyphen(typed) })
       }
     }
   }
 
   found
+}
+
+// The end of a line, such as "Forst =", if it's a word with a hyphen that's typed apart.
+fn word_with_lone_hyphen(line: Line) -> Text? {
+  if not spelling.is_lone_hyphen(line.last_word()) { return none }
+  at = try line.words[..line.words.size - 1].find_last_where(
+    word => not spelling.is_lone_stop(word)
+  )
+  if spelling.has_letter(line.words[at]) { line.words[at..].join(" ") } else { none }
 }
 
 // Finds what was probably meant as a mark, but is in the middle of a line or is written "[note:",

@@ -149,6 +149,9 @@ pub fn may_be_divided(text: Str) -> Bool {
     and is_stroke(c)
 }
 
+// Whether something is just a hyphen, of a kind that isn't also used for a dash.
+pub fn is_lone_hyphen(typed: Str) -> Bool { without_silent(typed) is "=" | "¬" | "⸗" }
+
 fn is_stroke(c: Char) -> Bool {
   is_hyphen(c) or c == '−' or unicode.category(c) is :dash_punctuation
 }
