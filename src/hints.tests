@@ -28,6 +28,23 @@ test "a mark in the wrong place or form is text, and a doubt" {
   ]
 }
 
+test "a misspelled mark is text, and a doubt" {
+  book: List<Str> = [
+    "Der Forstmeister kam\n[und] mit ihm der\n[cath] Jäger\n",
+    "[NTOE] Vom Holz.\nHolz kam spät.\n",
+  ]
+
+  expect text_of(book) == """
+    [p. 1] Der Forstmeister kam [und] mit ihm der [cath] Jäger [p. 2] [NTOE]
+    Vom Holz. Holz kam spät.
+
+    """
+  expect doubts_of(book) == [
+    `1.txt:3: stray mark: took "[cath]" for text`,
+    `2.txt:1: stray mark: took "[NTOE]" for text`,
+  ]
+}
+
 test "what would pass for a page's marker is a doubt" {
   expect doubts_of(["am Lech [p. 3] und Isar"]) == [`1.txt:1: stray mark: took "[p." for text`]
   expect doubts_of(["am Lech [p]ost [pag.] und Isar"]) == []
