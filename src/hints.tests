@@ -45,6 +45,54 @@ test "a misspelled mark is text, and a doubt" {
   ]
 }
 
+const mark_names: List<Text> = ["head", "foot", "note", "more", "catch"]
+
+// Every word that one slip makes of this one.
+fn slips_of(word: Str) -> List<Text> {
+  letters = word.char_list().map(c => Text.from_chars([c]))
+  var slips = List<Text>()
+  for at in 0..=letters.size {
+    (start, rest) = (letters[..at].join(""), letters[at..])
+    for c in "acdefhmnortuxö".chars {
+      slips.push("{start}{c}{rest.join("")}")
+      if rest.size > 0 { slips.push("{start}{c}{rest[1..].join("")}") }
+    }
+
+    if rest.size > 0 { slips.push("{start}{rest[1..].join("")}") }
+    if rest.size > 1 { slips.push("{start}{rest[1]}{rest[0]}{rest[2..].join("")}") }
+  }
+
+  slips.filter(slip => not mark_names.has(slip))
+}
+
+const misspelled_marks = mark_names.flat_map(name => slips_of(name))
+
+fn count_stray_marks(line: Str) -> Int {
+  doubts_of(["am Lech\n{line}"]).count(doubt => doubt.starts_with("1.txt:2: stray mark"))
+}
+
+test "every slip in a mark is a doubt at the start of a line, in any case" {
+  // The last of these is also taken for an unmarked catchword.
+  line = each("[_] Jäger", "[_]", "      [_]Jäger")
+  for word in misspelled_marks {
+    for typed in [word, unicode.nfd(unicode.upper(word))] {
+      expect count_stray_marks(line.replace("_", typed)) == 1
+    }
+  }
+}
+
+test "two slips, or one further on in the line, are no doubt" (picks: List<(u16, u16)>) {
+  for (first, second) in picks {
+    further = slips_of(misspelled_marks[Int(first) % misspelled_marks.size])
+    word = further[Int(second) % further.size]
+    has_whole_mark = mark_names.any(name => word.starts_with(name))
+    expect count_stray_marks("[{word}] Jäger") == Int(has_whole_mark or misspelled_marks.has(word))
+    for start in ["der", "[note]", "[catch]"] {
+      expect count_stray_marks("{start} [{word}] Jäger") == Int(has_whole_mark)
+    }
+  }
+}
+
 test "what would pass for a page's marker is a doubt" {
   expect doubts_of(["am Lech [p. 3] und Isar"]) == [`1.txt:1: stray mark: took "[p." for text`]
   expect doubts_of(["am Lech [p]ost [pag.] und Isar"]) == []
