@@ -9,8 +9,7 @@
   for keeping one. And one that stays at a line's end can't be seen in most editors.
 - Is what may be only part of a word evidence? It is beside a lost piece, as in "[…]meister", and at
   the top of the page after a gap. Leaving those out would give more doubts.
-- Should a misspelled mark such as `[cath]`, or a line that ends in U+2028 be a doubt? The first is
-  plain text, and the last is a space.
+- Should a line that ends in U+2028 be a doubt? It's a space.
 
 ## Rules that must always hold
 1. A hyphen is removed only when the book or my word list has the joined spelling. Any divided word
@@ -63,6 +62,8 @@ Paragraphs, notes and headings:
 - An unmarked heading is never left out. A first line that's on three pages is a doubt.
 - Marks may be in capitals. One in the middle of a line, or written as `[note:`, is text, with a doubt.
   So is anything that looks like a marker of the reading text, such as `[p. 3]`.
+- So is a bracketed word that starts a line and is one slip from a mark, in any case: a letter added,
+  dropped or changed, or two neighbors swapped. A digit or a sign counts as a letter, as in `[n0te]`.
 
 Files:
 - A word that's divided between pages comes whole before the second page's marker. If it ends a

@@ -1,4 +1,5 @@
 // Doubts about how the pages were typed. They leave the reading text as it is.
+import unicode
 import ./doubts { Doubt }
 import ./pages { Line, Page, Role }
 import ./spelling
@@ -68,13 +69,15 @@ fn word_with_lone_hyphen(line: Line) -> Text? {
   if spelling.has_letter(line.words[at]) { line.words[at..].join(" ") } else { none }
 }
 
-// Finds what was probably meant as a mark, but is in the middle of a line or is written "[note:",
-// and what a reader would take for one of the reading text's own markers.
+// Finds what was probably meant as a mark, but is misspelled, in the middle of a line or written
+// "[note:", and what a reader would take for one of the reading text's own markers.
 pub fn stray_marks(book: [Page]) -> List<Doubt> {
   var found = List<Doubt>()
   for page in book {
     for line in page.lines {
-      if line.words.first_where(word => resembles_mark(word)) is some(word) {
+      if not page.has_mark_on(line) and starts_with_misspelled_mark(line.words[0]) {
+        found.push(Doubt { place: line.place, question: :stray_mark(line.words[0]) })
+      } else if line.words.first_where(word => resembles_mark(word)) is some(word) {
         found.push(Doubt { place: line.place, question: :stray_mark(word) })
       }
     }
@@ -90,4 +93,27 @@ fn resembles_mark(word: Str) -> Bool {
   lower = word.lower_ascii()
   marker_starts.any(start => lower.contains(start))
     or Role.all.any(role => role is not :body and lower.contains(role.mark.trim_suffix("]")))
+}
+
+fn starts_with_misspelled_mark(word: Str) -> Bool {
+  rest = word.strip_prefix("[") else return false
+  (name, some(_)) = rest.cut(']') else return false
+  typed = unicode.fold_simple(unicode.nfc("[{name}]")).char_list()
+  Role.all.any(role => role is not :body and is_within_one_slip(typed, role.mark.char_list()))
+}
+
+// A slip is a letter that's added, dropped or changed, or two neighbors that are swapped.
+fn is_within_one_slip(typed: [Char], meant: [Char]) -> Bool {
+  var wrong = typed, right = meant
+  while not wrong.is_empty() and wrong.first() == right.first() {
+    wrong = wrong[1..]
+    right = right[1..]
+  }
+
+  while not wrong.is_empty() and wrong.last() == right.last() {
+    wrong = wrong[..wrong.size - 1]
+    right = right[..right.size - 1]
+  }
+
+  max(wrong.size, right.size) <= 1 or (wrong.size == 2 and wrong.reversed() == right)
 }

@@ -82,6 +82,11 @@ pub fn Page.has_body(self) -> Bool { @lines.any(line => line.role is :body) }
 
 pub fn Page.catchword(self) -> read Line? { @lines.first_where(line => line.role is :catchword) }
 
+// Whether a line of this page was typed with a mark, which a guessed catchword wasn't.
+pub fn Page.has_mark_on(self, line: Line) -> Bool {
+  if line.role is :catchword { @has_catch_mark } else { line.role is not :body }
+}
+
 // Sorts file names as a person would, so that 9 comes before 10, 12 before 12a, and 12r before 12v.
 pub fn order_key(file: Str) -> List<(Int, Text)> {
   file.cut_last('.').0.lower_ascii().char_list().chunks_by(c => c.is_digit()).map(run => {
