@@ -221,3 +221,11 @@ test "k-k is read as ck only if that spelling is known" {
   expect mended("Rück-\nkauf", "Rückkauf") == ("Rückkauf", "")
   expect mended("Ak-\nker", "Acker Akker Acker") == ("Acker", "disputed hyphen")
 }
+
+test "a soft hyphen is no spelling inside a line, and can be seen if it stays at a line's end" {
+  page =
+    "In Ober-Bayern sind der Wald\u{ad}weg, der Waldweg und der Wald-\nweg in Ober\u{ad}\nBayern.\n"
+  expect text_of([page])
+    == "[p. 1] In Ober-Bayern sind der Wald\u{ad}weg, der Waldweg und der Waldweg in\nOber-Bayern.\n"
+  expect doubts_of([page]) == []
+}

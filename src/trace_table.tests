@@ -24,3 +24,10 @@ test "everything typed has a row, and a divided word has one for each part" {
 
     """
 }
+
+test "a soft hyphen that stays is as typed in its row, and a hyphen in the word" {
+  expect edition.join(book_of(["Ober\u{ad}\nBay\u{ad}ern"])).trace.lines()[1..] == [
+    "1.txt,1,Ober\u{ad},body,Ober-Bay\u{ad}ern,1,8",
+    "1.txt,2,Bay\u{ad}ern,body,Ober-Bay\u{ad}ern,1,8",
+  ]
+}
