@@ -109,8 +109,17 @@ fn random_pages(edit rng: Rng) -> List<Text> {
   pages
 }
 
-// A row of the trace. `position` is (0, 0) for what was left out.
-pub data Row { page: Int, line: Int, typed: Text, role: Text, word: Text, position: (Int, Int) }
+// A row of the trace. `position` is (0, 0) for what was left out. `shown` isn't from the trace:
+// it's `typed`, with a plain hyphen for a soft one that divides it at the end of its line.
+pub data Row {
+  page: Int,
+  line: Int,
+  typed: Text,
+  shown: Text,
+  role: Text,
+  word: Text,
+  position: (Int, Int),
+}
 
 pub data Run { pages: List<Text>, word_list: List<Text>, output: Edition, rows: List<Row> }
 
@@ -124,15 +133,27 @@ fn random_run(edit rng: Rng) -> Run {
     word_list.push(restyled(edit rng, word))
   }
 
+  run_of(pages, word_list)
+}
+
+pub fn run_of(pages: [Text], word_list: [Text]) -> Run {
   output = edition.join(book_of(pages.map(page => page[..])), word_list)
-  rows = csv.rows(output.trace, ',')[1..].map(cells => Row {
+  var rows = csv.rows(output.trace, ',')[1..].map(cells => Row {
     page: number(cells[0].trim_suffix(".txt")),
     line: number(cells[1]),
     typed: cells[2],
+    shown: cells[2],
     role: cells[3],
     word: cells[4],
     position: if cells[5].is_empty() { (0, 0) } else { (number(cells[5]), number(cells[6])) },
   })
+
+  for at in 0..rows.size {
+    ends_line =
+      rows.get(at + 1).map(next => (next.page, next.line)) != (rows[at].page, rows[at].line)
+    stem = rows[at].typed.strip_suffix("\u{ad}") else continue
+    if ends_line and stem.trim_prefix("„") != "§" { rows[at].shown = stem + "-" }
+  }
 
   Run { pages, word_list, output, rows }
 }

@@ -1,11 +1,12 @@
 // Checks the rules of NOTES.md on random books. It looks only at what was typed and at the three
 // outputs, and shares no code with the program.
+import random { Rng }
 import ./helpers { doubts_of, hyphens }
-import ./random_books { Row, Run, number, random_runs }
+import ./random_books { Row, Run, number, random_runs, run_of }
 
 // Undoes the differences that aren't spelling, apart from case.
 fn plain(text: Str) -> Text {
-  var result = text.replace("ſ", "s").replace("a\u{308}", "ä")
+  var result = text.replace("\u{ad}", "").replace("ſ", "s").replace("a\u{308}", "ä")
   for hyphen in hyphens { result = result.replace(hyphen, "-") }
   result
 }
@@ -49,7 +50,7 @@ fn share_a_line(a: Row, b: Row) -> Bool { a.page == b.page and a.line == b.line 
 
 // Whether one of the rows of a role ends its line with a hyphen.
 fn is_divided(rows: [Row], at: Int) -> Bool {
-  ends_in_hyphen(rows[at].typed)
+  ends_in_hyphen(rows[at].shown)
     and (at + 1 == rows.size or not share_a_line(rows[at], rows[at + 1]))
 }
 
@@ -60,7 +61,7 @@ fn Run.count(self, word: Str) -> Int {
     rows = @rows_as(role)
     for at, row in rows {
       is_part = is_divided(rows, at) or (at > 0 and is_divided(rows, at - 1))
-      if not is_part and spelling(unpunctuated(row.typed)) == spelling(unpunctuated(word)) {
+      if not is_part and spelling(unpunctuated(row.shown)) == spelling(unpunctuated(word)) {
         count += 1
       }
     }
@@ -77,13 +78,13 @@ fn Run.knows(self, word: Str) -> Bool { @lists(word) or @count(word) > 0 }
 
 // Every way to write the parts as one word, with those that keep a hyphen before those that don't.
 fn ways_to_join(rows: [Row]) -> List<Text> {
-  first = rows[0].typed
+  first = rows[0].shown
   if rows.size == 1 { return [first] }
   letters_before = first.char_list()
   stem = Text.from_chars(letters_before[..letters_before.size - 1])
   var starts: List<Text> = [first, stem]
   for (k, c) in [("k", "c"), ("K", "C")] {
-    if stem.ends_with(k) and rows[1].typed.starts_with(k) { starts.push(stem.trim_suffix(k) + c) }
+    if stem.ends_with(k) and rows[1].shown.starts_with(k) { starts.push(stem.trim_suffix(k) + c) }
   }
 
   ends = ways_to_join(rows[1..])
@@ -102,10 +103,10 @@ fn Run.has_gap_after(self, page: Int) -> Bool {
   var whole = List<Text>()
   for at, row in next {
     if at == 0 or not is_divided(next, at - 1) { whole.push("") }
-    whole[whole.size - 1] += letters(row.typed)
+    whole[whole.size - 1] += letters(row.shown)
   }
 
-  not repeats(catchword, next.map(row => letters(row.typed))) and not repeats(catchword, whole)
+  not repeats(catchword, next.map(row => letters(row.shown))) and not repeats(catchword, whole)
 }
 
 // A § counts only if it stands alone.
@@ -117,8 +118,8 @@ fn without_sign(word: Str) -> Text {
 fn repeats(catchword: [Row], words: [Text]) -> Bool {
   if words.size < catchword.size { return false }
   for at, row in catchword {
-    (expected, found) = (without_sign(letters(row.typed)), without_sign(words[at]))
-    may_be_start = at + 1 == catchword.size and ends_in_hyphen(row.typed)
+    (expected, found) = (without_sign(letters(row.shown)), without_sign(words[at]))
+    may_be_start = at + 1 == catchword.size and ends_in_hyphen(row.shown)
     if not (found == expected or (may_be_start and found.starts_with(expected))) { return false }
   }
 
@@ -183,7 +184,7 @@ test "a hyphen goes only for a known spelling, and one that isn't settled is a d
   for run in random_runs(seed) {
     for rows in run.words().filter(rows => rows.size > 1) {
       word = rows[0].word
-      as_typed = rows.map(row => row.typed).join("")
+      as_typed = rows.map(row => row.shown).join("")
       if word != as_typed { expect run.knows(word) }
       if not run.knows(word) { expect run.has_doubt(rows[0], "un") }
     }
@@ -203,6 +204,41 @@ test "a divided word takes the spelling that's listed, or else the book's common
       expect run.has_doubt(rows[0], "disputed hyphen") == (known.size > 1)
       expect run.has_doubt(rows[0], "changed letter")
         == (known.size == 1 and listed.is_empty() and best.lower_ascii().contains("acker"))
+    }
+  }
+}
+
+fn without_soft_hyphens(text: Str) -> Text { text.replace("\u{ad}", "") }
+
+// Puts soft hyphens in and beside some words, but not in a mark or at the end of a line.
+fn with_soft_hyphens(edit rng: Rng, text: Str) -> Text {
+  var result = "", before = Char('\n'), is_in_mark = false
+  for c in text.chars {
+    if c == '[' { is_in_mark = true }
+    is_by_word = c != '\n' and not (c.is_space() and before.is_space())
+    if is_by_word and not is_in_mark and rng.below(4) == 0 { result.add("\u{ad}") }
+    if c == ' ' { is_in_mark = false }
+    result.push_char(c)
+    before = c
+  }
+
+  result
+}
+
+test "soft hyphens inside lines or in the word list stay, and change no word or doubt" (seed: u32) {
+  var rng = random.new(seed)
+  for run in random_runs(seed) {
+    other = run_of(
+      run.pages.map(page => with_soft_hyphens(edit rng, page)),
+      run.word_list.map(word => with_soft_hyphens(edit rng, word)),
+    )
+
+    expect other.rows.map(row => without_soft_hyphens(row.word))
+      == run.rows.map(row => without_soft_hyphens(row.word))
+    expect without_soft_hyphens(other.output.doubts.join(""))
+      == without_soft_hyphens(run.output.doubts.join(""))
+    for rows in other.words() {
+      expect rows[0].word.count("\u{ad}") == rows.sum(row => row.shown.count("\u{ad}"))
     }
   }
 }
@@ -229,9 +265,9 @@ test "a last word that's alone in mid-sentence never passes without a doubt" (se
       [.., before, last] = page else continue
       is_explained = share_a_line(before, last)
         or run.pages[last.page - 1].contains("[catch]")
-        or [before, last].any(row => ends_in_hyphen(row.typed))
-        or last.typed.ends_with(".")
-        or last.typed == "§"
+        or [before, last].any(row => ends_in_hyphen(row.shown))
+        or last.shown.ends_with(".")
+        or last.shown == "§"
       if run.has_doubt(last, "unmarked catchword") { continue }
       expect run.has_doubt(last, "lone word") == not is_explained
     }
@@ -257,7 +293,7 @@ fn Run.continues_paragraph(self, before: Row, row: Row) -> Bool {
 }
 
 fn Run.continues_note(self, before: Row, row: Row) -> Bool {
-  ends_word = ends_in_hyphen(before.typed) and is_small(plain(row.typed).char_list()[0])
+  ends_word = ends_in_hyphen(before.shown) and is_small(plain(row.shown).char_list()[0])
   (@source_of(row).starts_with("[more]") or ends_word)
     and not @rows_as("body").any(other => before.page < other.page < row.page)
 }
@@ -289,7 +325,7 @@ test "a divided word goes on, unless it shares an ending or is doubted as unfini
       for at, row in rows {
         next = rows.get(at + 1)
         is_last = next is not some(other) or run.block_of(other) != run.block_of(row)
-        shares_ending = spelling(next?.typed else "") == "und"
+        shares_ending = spelling(next?.shown else "") == "und"
         expect (next?.position == row.position)
           == (is_divided(rows, at) and not is_last and not shares_ending)
         if is_last and is_divided(rows, at) {
@@ -310,7 +346,7 @@ test "a gap is shown with its catchword, between the pages' words and notes" (se
     for page in gaps {
       line += 1
         + (lines[line..].find_where(text => text.starts_with("[possible")) else panic("gone"))
-      catchword = run.catchword_of(page).map(row => row.typed).join(" ")
+      catchword = run.catchword_of(page).map(row => row.shown).join(" ")
       expect lines[line - 1] == "[possible missing page; catchword: {catchword}]"
       for rows in run.words() { expect (rows[0].position.0 < line) == (rows[0].page <= page) }
     }
