@@ -5,8 +5,6 @@
   each page, and the marks in README.md. Pages that were typed another way have to be converted.
 - A mismatch may only be another spelling, such as Holtz and Holz. We still treat it as a gap, since
   mending across a missing page would be worse.
-- Should a soft hyphen inside a line be invisible? It's a hyphen like any other, so it's evidence
-  for keeping one. And one that stays at a line's end can't be seen in most editors.
 - Is what may be only part of a word evidence? It is beside a lost piece, as in "[…]meister", and at
   the top of the page after a gap. Leaving those out would give more doubts.
 - Should a line that ends in U+2028 be a doubt? It's a space.
@@ -30,7 +28,9 @@ Spellings:
 - Only whole words in the body, notes and headings are evidence. Numbers, catchwords, lines at the
   foot and what's on either side of a line-end hyphen aren't.
 - If the word list has both spellings, the book decides between them, with a doubt.
-- A hyphen that stays is written as it was typed. A dash, or the stroke in "30.-", divides nothing.
+- A hyphen that stays is written as it was typed, except that a soft one that divides a word is "-",
+  in a doubt and in a gap's catchword too. A soft hyphen that divides nothing stays as typed.
+- A dash, or the stroke in "30.-", divides nothing.
 - A line of the body or a note that ends in a word with a dash on it, or in "Forst[-]" or the like,
   is a doubt. A space before the dash settles that.
 - So is one that ends in a lone `=`, `¬` or `⸗`, if the word before that on its line has a letter. The

@@ -60,6 +60,10 @@ on each line, such as `Lechfeld` or `Nieder-Bayern`, and `#` starts a comment.
 `Forst-` before `und` or `oder` keeps its hyphen and its space. `Ak-` and `ker` become `Acker` if
 that's known, with a doubt unless it's in the word list.
 
+A soft hyphen (U+00AD) divides a word at the end of a line too. If it stays, it's written as `-`, and
+only the trace's typed word keeps it. Inside a line, or in the word list, it's no part of a spelling,
+and the text has it as typed.
+
 ## Catchwords
 A catchword that the next page starts with is removed. Any other is reported as a possible missing
 page and shown in the text after its page. Nothing is joined across any page break from there to the

@@ -75,7 +75,7 @@ pub spec fn unmatched_catchword(book: [Page], at: Int) -> Line? {
 
   page = try book.get(at)
   catchword = try page.lines.first_where(line => line.role is :catchword)
-  if is_match(catchword.words, next_lines(book[at + 1..])) { none } else { catchword }
+  if is_match(catchword.shown_words(), next_lines(book[at + 1..])) { none } else { catchword }
 }
 
 spec fn next_lines(later_pages: [Page]) -> [Line] {
@@ -105,7 +105,7 @@ fn gap_after(book: [Page], at: Size) -> Gap? {
 
   catchword = try book[at].catchword()
   next = next_body(book[at + 1..])
-  if matches(catchword.words, next) { return none }
+  if matches(catchword.shown_words(), next) { return none }
   Gap { catchword, found: opening(next, catchword.words.size) }
 }
 
@@ -119,7 +119,7 @@ pub fn find_unmarked(edit book: [Page]) -> List<Doubt> {
     line = book[at].lines[index]
     word = line.text()
     next = next_body(book[at + 1..])
-    is_repeated = matches(line.words, next) and not must_end_word(book[at], next)
+    is_repeated = matches(line.shown_words(), next) and not must_end_word(book[at], next)
     if line.is_indented or is_repeated {
       found.push(Doubt { place: line.place, question: :unmarked_catchword(word) })
       book[at].lines[index].role = :catchword
@@ -192,7 +192,7 @@ fn next_body(later_pages: [Page]) -> List<Line> {
 
 fn opening(body: [Line], count: Size) -> Text? {
   if body.is_empty() { return none }
-  body.flat_map(line => line.words).first_items(count).join(" ")
+  body.flat_map(line => line.shown_words()).first_items(count).join(" ")
 }
 
 fn matches(catchword: [Typed], body: [Line]) -> Bool {

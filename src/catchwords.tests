@@ -54,7 +54,7 @@ test "every letter and digit of a catchword counts, on either side of punctuatio
 
 test "a catchword that ends in a hyphen has to be the start of the word" {
   expect not is_accepted(each("mei-", "meister-", "Forstmeisters-"), "Forstmeister Huber")
-  expect not is_accepted(each("Forst--", "Forst—"), "Forstmeister Huber")
+  expect not is_accepted(each("Forst--", "Forst—", "Forst\u{ad} /"), "Forstmeister Huber")
 }
 
 test "only the last word of a catchword may be just a start" {

@@ -9,6 +9,7 @@ test "a page that ends with a sentence may end its paragraph" {
     == ["2.txt:2: paragraph run on: if a new one starts here, indent this line"]
   expect doubts_of(["am Lech.", each("  Die Isar", "die Isar")]) == []
   expect doubts_of(["am Lech,", "Die Isar"]) == []
+  expect doubts_of(["in St.{each(hyphens)}", "Veit am Lech"], ["St.-Veit"]) == []
   expect doubts_of(["am Lech. {each("—", "-", "“")}", "Die Isar"])
     == doubts_of(["am Lech.", "Die Isar"])
 }

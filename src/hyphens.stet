@@ -58,7 +58,7 @@ pub spec fn is_joined_as(word: Word, spelled: Str) -> Bool {
   opaque
 
   typed = texts_of(word.tokens)
-  any parts: List<Str> {
+  any parts: List<Text> {
     any choice: Choice {
       is_inner(parts, typed)
         and is_way_to_join(choice, parts)
@@ -69,23 +69,30 @@ pub spec fn is_joined_as(word: Word, spelled: Str) -> Bool {
 }
 
 // Every part has letters, and a k only turns into a c before another k.
-spec fn is_way_to_join(choice: Choice, parts: [Str]) -> Bool {
+spec fn is_way_to_join(choice: Choice, parts: [Text]) -> Bool {
   fits(choice.joints, parts)
     and choice.word == joined(parts, choice.joints)
     and every part in parts { not spelling.letters(part).is_empty() }
 }
 
-spec fn fits(joints: [Joint], parts: [Str]) -> Bool {
+spec fn fits(joints: [Joint], parts: [Text]) -> Bool {
   joints.size + 1 == parts.size and every at, joint in joints {
     joint is not :as_ck
-      or (written(parts[at], :removed).ends_with("k") and parts[at + 1].starts_with("k"))
-      or (written(parts[at], :removed).ends_with("K") and parts[at + 1].starts_with("K"))
+      or meet_at("k", parts[at], parts[at + 1])
+      or meet_at("K", parts[at], parts[at + 1])
   }
+}
+
+// The letter is on both sides of the hyphen between two parts.
+spec fn meet_at(letter: Str, part: Str, next: Str) -> Bool {
+  spelling.before_hyphen(part) is some(letters)
+    and spelling.without_soft_hyphens(letters).ends_with(letter)
+    and spelling.without_soft_hyphens(next).starts_with(letter)
 }
 
 // The word has all its hyphens, and raises a doubt if it was divided.
 pub spec fn is_as_typed(word: Word) -> Bool {
-  word.text == word.tokens.map(token => token.text[..]).join("")
+  word.text == word.tokens.map(token => token.shown()).join("")
     and (word.tokens.size == 1 or word.question is not none)
 }
 
@@ -98,7 +105,7 @@ pub spec fn has_whole_words(words: [Word]) -> Bool {
       and (every part in 0..last { word.tokens[part].is_divided })
       and (not word.tokens[last].is_divided
         or if words.get(at + 1) is some(next) {
-          next.tokens.first() is some(token) and conjunctions.has(spelling.key(token.text))
+          next.tokens.first() is some(token) and conjunctions.has(spelling.key(token.shown()))
         } else {
           word.question is some(:unfinished_word(_))
         })
@@ -120,7 +127,7 @@ spec fn is_known_as_one(tokens: [Token], lexicon: Lexicon) -> Bool {
   tokens.size > 1 and is_word_in(without_punctuation(texts_of(tokens)), lexicon)
 }
 
-spec fn is_word_in(parts: [Str], lexicon: Lexicon) -> Bool {
+spec fn is_word_in(parts: [Text], lexicon: Lexicon) -> Bool {
   parts.size > 0
     and (every part in parts { not spelling.letters(part).is_empty() })
     and lexicon.has(spell(parts, List.filled(parts.size - 1, Joint.removed)))
@@ -153,7 +160,7 @@ fn mend(passage: Passage, lexicon: Lexicon) -> List<Word> {
 
   prove every at in 1..words.size {
     if words[at - 1][words[at - 1].size - 1].is_divided {
-      conjunctions.has(spelling.key(words[at][0].text))
+      conjunctions.has(spelling.key(words[at][0].shown()))
     }
   }
 
@@ -174,9 +181,9 @@ fn mend(passage: Passage, lexicon: Lexicon) -> List<Word> {
 // Whether the hyphen before `next` ends its word, which it doesn't in a known word such as "Geb-"
 // and "und".
 fn is_suspended(passage: Passage, next: Token, lexicon: Lexicon) -> Bool {
-  claim if result { conjunctions.has(spelling.key(next.text)) }
+  claim if result { conjunctions.has(spelling.key(next.shown())) }
 
-  if not conjunctions.has(spelling.key(next.text)) { return false }
+  if not conjunctions.has(spelling.key(next.shown())) { return false }
 
   // `next` is the first token of its line.
   at = passage.partition_point(token => token.place < next.place)
@@ -190,10 +197,10 @@ fn unfinished(tokens: [Token]) -> Word {
   Word { text, tokens, question: :unfinished_word(text) }
 }
 
-fn texts_of(tokens: [Token]) -> List<Str> {
-  claim result == tokens.map(token => token.text)
+fn texts_of(tokens: [Token]) -> List<Text> {
+  claim result == tokens.map(token => token.shown())
 
-  tokens.map(token => token.text[..])
+  tokens.map(token => token.shown())
 }
 
 // Where the word starts.
@@ -207,9 +214,9 @@ fn mend_word(tokens: [Token], lexicon: Lexicon) -> Word {
   claim is_known(result, lexicon) or is_as_typed(result)
   claim if is_known_as_one(tokens, lexicon) { is_known(result, lexicon) }
 
+  if tokens.size == 1 { return Word { text: tokens[0].shown(), tokens } }
   typed = texts_of(tokens)
   as_typed = typed.join("")
-  if tokens.size == 1 { return Word { text: as_typed, tokens } }
   parts = without_punctuation(typed)
   choices = known_choices(parts, lexicon)
 
@@ -225,7 +232,7 @@ fn mend_word(tokens: [Token], lexicon: Lexicon) -> Word {
   word
 }
 
-fn question_about(parts: [Str], best: Choice, choices: [Choice], lexicon: Lexicon) -> Question? {
+fn question_about(parts: [Text], best: Choice, choices: [Choice], lexicon: Lexicon) -> Question? {
   if choices.size == 1 {
     changes_letter = best.joints.has(:as_ck) and not lexicon.is_listed(best.word)
     return if changes_letter { :restored_ck(parts.join(""), best.word) } else { none }
@@ -236,7 +243,7 @@ fn question_about(parts: [Str], best: Choice, choices: [Choice], lexicon: Lexico
 }
 
 // The parts are what was typed, less anything that punctuation sets apart at either end.
-spec fn is_inner(parts: [Str], typed: [Str]) -> Bool {
+spec fn is_inner(parts: [Text], typed: [Text]) -> Bool {
   last = typed.size - 1
   parts.size == typed.size
     and (last < 1
@@ -247,8 +254,7 @@ spec fn is_inner(parts: [Str], typed: [Str]) -> Bool {
 
 // Leaves out whatever is before the divided word in its first part, and after it in its last.
 // Punctuation beside the hyphen stays, or "Veit" would be evidence about "St.-" and "Veit".
-fn without_punctuation(typed: [Str]) -> List<Str> {
-  from typed
+fn without_punctuation(typed: [Text]) -> List<Text> {
   claim is_inner(result, typed)
 
   var parts = copy typed
@@ -260,7 +266,7 @@ fn without_punctuation(typed: [Str]) -> List<Str> {
 }
 
 // The ways to join the parts that give a known spelling. The word list overrules the book.
-fn known_choices(parts: [Str], lexicon: Lexicon) -> List<Choice> {
+fn known_choices(parts: [Text], lexicon: Lexicon) -> List<Choice> {
   claim every choice in result { is_way_to_join(choice, parts) and lexicon.has(choice.word) }
   claim if result.is_empty() { not is_word_in(parts, lexicon) }
 
@@ -280,16 +286,18 @@ fn known_choices(parts: [Str], lexicon: Lexicon) -> List<Choice> {
 }
 
 fn divides_ck(part: Str, next: Str) -> Bool {
-  (stem(part).ends_with("k") and next.starts_with("k"))
-    or (stem(part).ends_with("K") and next.starts_with("K"))
+  before = spelling.without_soft_hyphens(stem(part))
+  after = spelling.without_soft_hyphens(next)
+  (before.ends_with("k") and after.starts_with("k"))
+    or (before.ends_with("K") and after.starts_with("K"))
 }
 
 // Joins the parts as `form` does, which is a key with the same outline.
-fn joints_like(form: Str, parts: [Str]) -> List<Joint> {
+fn joints_like(form: Str, parts: [Text]) -> List<Joint> {
   claim fits(result, parts)
 
   letters = spelling.letters(form)
-  hyphens = Set.of(ends_of(form.split('-').list()))
+  hyphens = Set.of(ends_of(form.split('-').map(part => copy part)))
   ends = ends_of(parts)
   List.filled_by(parts.size - 1, at => {
     if hyphens.has(ends[at]) {
@@ -303,7 +311,7 @@ fn joints_like(form: Str, parts: [Str]) -> List<Joint> {
 }
 
 // Where each part ends, among the letters of them all.
-fn ends_of(parts: [Str]) -> List<Int> {
+fn ends_of(parts: [Text]) -> List<Int> {
   claim result.size == parts.size
 
   var ends = List<Int>()
@@ -314,7 +322,7 @@ fn ends_of(parts: [Str]) -> List<Int> {
   ends
 }
 
-spec fn joined(parts: [Str], joints: [Joint]) -> [u8] {
+spec fn joined(parts: [Text], joints: [Joint]) -> [u8] {
   if parts.size <= joints.size { return [] }
   range_list(0, joints.size).flat_map(at => written(parts[at], joints[at])) + parts[joints.size]
 }
@@ -325,14 +333,15 @@ spec fn written(part: [u8], joint: Joint) -> [u8] {
   match joint {
     :kept => part
     :removed => letters
-    :as_ck if letters.ends_with("k") => letters[..letters.size - 1] + "c"
-    :as_ck if letters.ends_with("K") => letters[..letters.size - 1] + "C"
-    :as_ck => letters
+    :as_ck => {
+      at = letters.find_last_where(byte => byte is 'k' | 'K') else return letters
+      letters[..at] + (if letters[at] == 'k' { "c" } else { "C" }) + letters[at + 1..]
+    }
   }
 }
 
 // Writes the parts as one word. There's a joint after each but the last.
-fn spell(parts: [Str], joints: [Joint]) -> Text {
+fn spell(parts: [Text], joints: [Joint]) -> Text {
   claim result == joined(parts, joints)
 
   var word = ""
@@ -349,9 +358,10 @@ fn spell(parts: [Str], joints: [Joint]) -> Text {
   word + parts[joints.size]
 }
 
+// Soft hyphens may follow the k, and they stay.
 fn with_final_c(letters: Str) -> Text {
-  if letters.strip_suffix("k") is some(start) { return start + "c" }
-  if letters.strip_suffix("K") is some(start) { start + "C" } else { letters }
+  at = letters.bytes.find_last_where(byte => byte is 'k' | 'K') else return letters
+  letters[..at] + (if letters[at] == 'k' { "c" } else { "C" }) + letters[at + 1..]
 }
 
 fn stem(part: Str) -> Str {

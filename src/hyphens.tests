@@ -17,7 +17,9 @@ test "a hyphen goes if the book has the joined spelling" {
 
 test "a hyphen stays if the book has it" {
   expect mended("St.-\nVeit", "St.-Veit") == ("St.-Veit", "")
-  expect mended("Nieder=\nBayern", "Nieder{each(hyphens)}Bayern") == ("Nieder=Bayern", "")
+  hyphen = each(hyphens)
+  expected = if hyphen == "\u{ad}" { "NiederBayern" } else { "Nieder=Bayern" }
+  expect mended("Nieder=\nBayern", "Nieder{hyphen}Bayern") == (expected, "")
 }
 
 test "with no evidence a hyphen stays, as a doubt" {
@@ -228,4 +230,21 @@ test "a soft hyphen is no spelling inside a line, and can be seen if it stays at
   expect text_of([page])
     == "[p. 1] In Ober-Bayern sind der Wald\u{ad}weg, der Waldweg und der Waldweg in\nOber-Bayern.\n"
   expect doubts_of([page]) == []
+}
+
+test "a soft hyphen that divides a word is shown whatever keeps it" {
+  expect mended("Forst\u{ad}\nund Jagd", "") == ("Forst- und Jagd", "")
+  expect mended("Forst\u{ad}\nund\u{ad}\nicht", "") == ("Forst-und-icht", "unsettled hyphen")
+  expect mended("der Forst\u{ad}", "") == ("der Forst-", "unfinished word")
+  expect doubts_of(["Forst\u{ad}\namt"])[0].contains(`kept "Forst-amt"`)
+  expect text_of(["der\n[catch] Forst\u{ad}"]).ends_with("catchword: Forst-]\n")
+}
+
+test "a soft hyphen that divides nothing stays as typed" {
+  end = each("Wald \u{ad}", "30.\u{ad}", "Wald\u{ad}.", "Wald\u{ad} und")
+  expect mended("{end}\nweg kam", "Waldweg") == ("{end} weg kam", "")
+}
+
+test "a soft hyphen beside k-k doesn't hide it" {
+  expect mended("Ak\u{ad}-\n\u{ad}ker", "", ["Ac\u{ad}ker\u{ad}"]) == ("Ac\u{ad}\u{ad}ker", "")
 }

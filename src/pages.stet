@@ -29,15 +29,23 @@ pub data Line {
   is_indented: Bool,
 }
 
-pub fn Line.text(self) -> Text { @words.join(" ") }
+pub fn Line.text(self) -> Text { @shown_words().join(" ") }
 
-pub fn Line.last_word(self) -> Str { @words[@words.size - 1] }
+// The words, with a plain hyphen for a soft one that divides the last.
+pub fn Line.shown_words(self) -> List<Typed> {
+  var shown = @words
+  shown[shown.size - 1] = @last_word()
+  shown
+}
+
+pub fn Line.last_word(self) -> Text { spelling.at_line_end(@words[@words.size - 1]) }
 
 // The full stop may be typed apart, or be followed by a dash or the like.
 pub fn Line.ends_sentence(self) -> Bool {
-  last = @words.find_last_where(word => not spelling.is_lone_stop(word)) else 0
-  stops = @words[last + 1..].filter(stop => spelling.words_in(stop).is_empty())
-  spelling.ends_sentence(@words[last] + stops.join(""))
+  words = @shown_words()
+  last = words.find_last_where(word => not spelling.is_lone_stop(word)) else 0
+  stops = words[last + 1..].filter(stop => spelling.words_in(stop).is_empty())
+  spelling.ends_sentence(words[last] + stops.join(""))
 }
 
 // `has_catch_mark` is also true after a [catch] with no word, which says that the page has none.

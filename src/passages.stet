@@ -7,6 +7,11 @@ import ./spelling
 // Something typed, and where. One that `is_divided` ends its line with a hyphen.
 pub data Token { text: Typed, place: Place, is_divided: Bool }
 
+// The text, with a plain hyphen for a soft one that divides it.
+pub fn Token.shown(self) -> Text {
+  if @is_divided { spelling.at_line_end(@text) } else { @text }
+}
+
 pub type Passage = List<Token>
 
 pub fn paragraphs(lines: [Line]) -> List<Passage> {
@@ -69,7 +74,8 @@ pub spec fn line_tokens(line: Line) -> [Token] {
   range_list(0, line.words.size).map(at => Token {
     text: line.words[at],
     place: line.place,
-    is_divided: at == line.words.size - 1 and spelling.looks_divided(line.words[at]),
+    is_divided: at == line.words.size - 1
+      and spelling.looks_divided(spelling.at_line_end(line.words[at])),
   })
 }
 

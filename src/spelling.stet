@@ -2,9 +2,14 @@
 import unicode
 
 // Transcribers write a hyphen in many ways, such as = or ⸗ for the double stroke of German script.
-pub fn is_hyphen(c: Char) -> Bool {
-  c is '-' | '=' | '¬' | '⸗' | '\u{ad}' | '\u{2010}' | '\u{2011}'
-}
+pub fn is_hyphen(c: Char) -> Bool { c is '-' | '=' | '¬' | '⸗' | '\u{2010}' | '\u{2011}' }
+
+// This one can't be seen. It's a silent sign, unless `at_line_end` turns it into a plain hyphen.
+const soft_hyphen = "\u{ad}"
+
+fn is_soft_hyphen(c: Char) -> Bool { c == '\u{ad}' }
+
+pub fn without_soft_hyphens(text: Str) -> Text { text.replace(soft_hyphen, "") }
 
 fn is_alphanumeric(c: Char) -> Bool {
   unicode.is_letter(c) or unicode.is_digit(c) or has_unknown_case(c)
@@ -25,7 +30,7 @@ fn is_separator(c: Char) -> Bool { c.is_space() or c is '/' | ',' | ';' | ':' | 
 pub fn has_letter(text: Str) -> Bool { text.char_list().any(c => unicode.is_letter(c)) }
 
 pub fn starts_small(text: Str) -> Bool {
-  text.char_list().first() is some(c) and unicode.is_lower(c)
+  text.char_list().first_where(c => not is_soft_hyphen(c)) is some(c) and unicode.is_lower(c)
 }
 
 // Whether a text ends in a full stop or the like, perhaps inside brackets or quotes.
@@ -39,6 +44,7 @@ pub fn ends_sentence(text: Str) -> Bool {
 fn is_stop(c: Char) -> Bool {
   c is '.' | ',' | ';' | ':' | '!' | '/' | '(' | ')' | '"' | '\'' | '„' | '‚'
     or is_hyphen(c)
+    or is_soft_hyphen(c)
     or unicode.category(c) is :dash_punctuation | :initial_punctuation | :final_punctuation
 }
 
@@ -110,7 +116,7 @@ spec fn is_char_at(c: Char, text: Str, at: Int) -> Bool {
 // How many bytes a text's final hyphen takes, which is 0 if it has none.
 pub spec fn hyphen_size(text: [u8]) -> Int {
   if text.ends_with("-") or text.ends_with("=") { return 1 }
-  if text.ends_with("¬") or text.ends_with("\u{ad}") { return 2 }
+  if text.ends_with("¬") { return 2 }
   if text.ends_with("⸗") or text.ends_with("\u{2010}") or text.ends_with("\u{2011}") {
     3
   } else {
@@ -134,8 +140,19 @@ pub fn looks_divided(text: Str) -> Bool {
   claim if result { hyphen_size(text) > 0 }
 
   stem = before_hyphen(text) else return false
-  last = stem.char_list().last() else return false
+  last = stem.char_list().last_where(c => not is_soft_hyphen(c)) else return false
   is_alphanumeric(last) or (has_letter(stem) and not is_hyphen(last))
+}
+
+// How the last word of a line is read and shown: if a soft hyphen divides it, with a plain one.
+pub fn at_line_end(typed: Str) -> Text {
+  claim result == typed
+    or (typed.ends_with(soft_hyphen)
+      and result.bytes == typed.bytes[..typed.size - soft_hyphen.size] + "-")
+
+  stem = typed.strip_suffix(soft_hyphen) else return typed
+  shown = stem + "-"
+  if looks_divided(shown) { shown } else { typed }
 }
 
 // Whether a word ends in a stroke that divides nothing, but may have been meant to. A comma shows
@@ -145,8 +162,8 @@ pub fn may_be_divided(text: Str) -> Bool {
   has_letter(word)
     and not looks_divided(text)
     and not rest.has(',')
-    and without_silent(rest).char_list().first() is some(c)
-    and is_stroke(c)
+    and (without_silent(rest).char_list().first().map(c => is_stroke(c))
+      else rest.contains(soft_hyphen))
 }
 
 // Whether something is just a hyphen, of a kind that isn't also used for a dash.
@@ -159,8 +176,7 @@ fn is_stroke(c: Char) -> Bool {
 // An editor's brackets and invisible signs, such as the one that breaks a ligature, aren't
 // spelling.
 fn is_silent(c: Char) -> Bool {
-  c is '[' | ']' | '(' | ')' | '<' | '>' | '⟨' | '⟩'
-    or (unicode.category(c) is :format and not is_hyphen(c))
+  c is '[' | ']' | '(' | ')' | '<' | '>' | '⟨' | '⟩' or unicode.category(c) is :format
 }
 
 pub fn without_silent(word: Str) -> Text {
@@ -172,7 +188,14 @@ pub fn without_silent(word: Str) -> Text {
 // would be a reason to write "OberBayern".
 pub fn key(word: Str) -> Text {
   var folded = "", follows_small = false
-  composed = unicode.nfc(word)
+
+  // A soft hyphen would keep an accent from its letter. Most words have none, and need no copy.
+  composed = if word.contains(soft_hyphen) {
+    unicode.nfc(without_soft_hyphens(word))
+  } else {
+    unicode.nfc(word)
+  }
+
   for c in composed.chars {
     if is_silent(c) { continue }
     if is_hyphen(c) {
