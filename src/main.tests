@@ -56,6 +56,16 @@ test "every page with a mistake is named, and nothing is written" with scenarios
   })
 }
 
+test "a page whose lines end in U+2028 is refused, and nothing is written" with scenarios {
+  with_book(() => {
+    write_file("book/1.txt", "Es kam der Forstmeister\nund der Forst-\u{2028}meister zur Stadt.\n")
+    expect run_command("book out") == failed(1, [
+      "1.txt:2: use ordinary line ends, not U+2028, U+2029, U+0085 or a vertical tab",
+    ])
+    expect outputs() == [none, none, none]
+  })
+}
+
 test "folders that won't do are refused" with scenarios {
   with_book(() => {
     write_file("empty/.keep", "")
