@@ -21,12 +21,41 @@ test "a line keeps its number, whatever ends it" {
     == [(1, "Der|Wald"), (3, "am|Lech")]
 }
 
+const odd_line_ends: List<Text> = ["\u{2028}", "\u{2029}", "\u{85}", "\u{b}"]
+
+fn all_spaces() -> List<Text> {
+  var spaces = List<Text>()
+  for point in 0..0x10000 {
+    if Char.of(u32(point)) is some(c) and c.is_space() { spaces.push(Text.from_chars([c])) }
+  }
+
+  spaces
+}
+
+test "of all spaces, just the odd line ends are refused, wherever they are" {
+  for space in all_spaces() {
+    for line in ["_", "_Wald", "Wald_", "Wald-_weg", "[head] Vom_Wald", "[catch]_"] {
+      text = "am Lech\r\n\n{line.replace("_", space)}"
+      if odd_line_ends.has(space) {
+        expect parsed(text) fails Mistake { line: 3, .. }
+      } else {
+        expect parsed(text) succeeds
+      }
+    }
+  }
+}
+
 test "reading loses nothing but spaces, and a byte order mark that starts a line" (
   lines: List<List<Char>>,
 ) {
   typed =
     lines.map(line => line.filter(c => c.is_space() or not Text.from_chars([c]).has_controls()))
   text = typed.map(line => "a" + Text.from_chars(line)).join("\n")
+  if odd_line_ends.any(end => text.contains(end)) {
+    expect parsed(text) fails Mistake { .. }
+    return
+  }
+
   unmarked = text.replace("\n\u{feff}", "\n").replace("\r\u{feff}", "\r")
   expect parsed(text).flat_map(line => line.words).join("")
     == Text.from_chars(unmarked.char_list().filter(c => not c.is_space()))
