@@ -7,7 +7,8 @@
   mending across a missing page would be worse.
 - Is what may be only part of a word evidence? It is beside a lost piece, as in "[…]meister", and at
   the top of the page after a gap. Leaving those out would give more doubts.
-- Should a line that ends in U+2028 be a doubt? It's a space.
+- Should a word list with U+2028 or the like be refused, as a page is? There it's a space, so it
+  parts two spellings, but doesn't end a comment. A form feed is a space in a page too.
 
 ## Rules that must always hold
 1. A hyphen is removed only when the book or my word list has the joined spelling. Any divided word

@@ -37,6 +37,7 @@ const scraps: List<Text> = [
   "„",
   "\u{feff}",
   " ",
+  "\u{2003}",
   "\u{2028}",
   "\n",
   "-\n",

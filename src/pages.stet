@@ -68,6 +68,7 @@ pub spec fn are_in_order(places: [Place], start: Int, end: Int) -> Bool {
 
 pub table Problem | message: Str {
   not_text        | "this isn't plain text in UTF-8"
+  odd_line_end    | "use ordinary line ends, not U+2028, U+2029, U+0085 or a vertical tab"
   empty_mark      | "a mark needs its text on the same line"
   after_catchword | "the body or another catchword can't come after the page's catchword"
 }
@@ -142,10 +143,11 @@ pub fn parse(position: Size, file: Str, source: [Text]) -> Page {
     every at in 0..source.size { is_accounted_for(at, source, result.lines) }
   }
 
-  // A page is refused only for a mark with no text, or for what follows a catchword.
+  // A page is refused only for an odd line end, a mark with no text, or what follows a catchword.
   claim if fails {
     any text in source {
-      has_role(unicode.trim(text), :catchword)
+      has_odd_line_end(text)
+        or has_role(unicode.trim(text), :catchword)
         or (words_of(text).is_empty() and not unicode.trim(text).is_empty())
     }
   }
@@ -160,6 +162,7 @@ pub fn parse(position: Size, file: Str, source: [Text]) -> Page {
       any earlier in source { has_role(unicode.trim(earlier), :catchword) }
     }
 
+    if has_odd_line_end(text) { fail Mistake { line: index + 1, problem: :odd_line_end } }
     if unicode.trim(text).is_empty() {
       // Blank lines at the top of a page say nothing about the paragraph.
       follows_blank = has_body
@@ -232,6 +235,11 @@ fn split_mark(text: Str) -> (Role, Str) {
   }
 
   (:body, text)
+}
+
+// Some editors end a line at these and others don't, so no line number would be right in them all.
+fn has_odd_line_end(text: Str) -> Bool {
+  text.char_list().any(c => c is '\u{2028}' | '\u{2029}' | '\u{85}' | '\u{b}')
 }
 
 fn starts_with_space(text: Str) -> Bool {

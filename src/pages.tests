@@ -37,7 +37,7 @@ test "of all spaces, just the odd line ends are refused, wherever they are" {
     for line in ["_", "_Wald", "Wald_", "Wald-_weg", "[head] Vom_Wald", "[catch]_"] {
       text = "am Lech\r\n\n{line.replace("_", space)}"
       if odd_line_ends.has(space) {
-        expect parsed(text) fails Mistake { line: 3, .. }
+        expect parsed(text) fails Mistake { line: 3, problem: :odd_line_end }
       } else {
         expect parsed(text) succeeds
       }
@@ -52,7 +52,7 @@ test "reading loses nothing but spaces, and a byte order mark that starts a line
     lines.map(line => line.filter(c => c.is_space() or not Text.from_chars([c]).has_controls()))
   text = typed.map(line => "a" + Text.from_chars(line)).join("\n")
   if odd_line_ends.any(end => text.contains(end)) {
-    expect parsed(text) fails Mistake { .. }
+    expect parsed(text) fails Mistake { problem: :odd_line_end, .. }
     return
   }
 
