@@ -58,6 +58,11 @@ test "a piece of a word, as far as a bracket or the like, is no evidence" {
   expect mended("Wald-\nweg", piece) == ("Wald-weg", "unsettled hyphen")
 }
 
+test "a word that was only half read is no evidence" {
+  page = "Der Wald{each("[?]", "?", "(?)", "[…]", "[...]", "*")}weg und der Wald-\nweg sind lang."
+  expect mended(page, "") == (page.replace("\n", ""), "unsettled hyphen")
+}
+
 test "all of a divided word is looked up, whatever brackets it has" {
   expect mended("Bau-\ner[n]hof", "Bauer") == ("Bau-er[n]hof", "unsettled hyphen")
   expect mended("[Forst]mei-\nster", "Meister") == ("[Forst]mei-ster", "unsettled hyphen")

@@ -9,6 +9,14 @@ test "other differences do" {
   expect letters("OberBayern") == letters("Ober=Bayern")
 }
 
+test "any character in a word is spelling, except a bracket or an invisible sign" {
+  for point in 0..0x10000 {
+    c = Char.of(u32(point)) else continue
+    is_left_out = "[]()<>⟨⟩".char_list().has(c) or unicode.category(c) is :format
+    expect (key("d{c}w") == "dw") == is_left_out
+  }
+}
+
 test "a letter keeps its case under any accents" (accents: List<u8>) {
   // The combining accents start at U+0300.
   marks = Text.from_chars(accents.map(n => Char.of(0x300 + u32(n) % 0x45) else panic("an accent")))
