@@ -193,6 +193,26 @@ test "a hyphen before und or oder stands for a shared ending" {
   expect mended("ein Geb-\nund Reisig", "Gebund") == ("ein Gebund Reisig", "")
 }
 
+test "a shared ending keeps its space, even if it's typed without one elsewhere" {
+  expect mended("Das Forst-und Jagdrecht und das Forst-\nund Weiderecht bleiben.\n", "")
+    == ("Das Forst-und Jagdrecht und das Forst- und Weiderecht bleiben.", "")
+}
+
+test "a shared ending is closed up only by a known word with no hyphen there" {
+  (start, whole) = each(("Forst", "Forst"), ("Bau-\nholz", "Bauholz"), ("Bau-\nholz", "Bau-holz"))
+  conjunction = each("und", "oder", "sowie")
+  for joint in hyphens + [""] {
+    known = "{whole}{joint}{conjunction}"
+    page = "{start}-\n{conjunction} Jagd"
+    gap = if joint == "" or joint == "\u{ad}" { "" } else { "- " }
+    expected = "{whole}{gap}{conjunction} Jagd"
+
+    // The first half is looked up with its hyphen, if it's divided too.
+    expect mended(page, "{whole}- {known}") == (expected, "")
+    expect mended(page, "", ["{whole}-", known]) == (expected, "")
+  }
+}
+
 test "only a conjunction keeps a divided word from being joined or doubted" {
   conjunction = each(
     "und",
