@@ -33,3 +33,19 @@ test ! -s out/doubts.txt
 test "$(grep -o Wald out/reading.txt | wc -l)" -eq 200000
 test "$(grep -o Holz out/reading.txt | wc -l)" -eq 20000
 grep -qxFf words out/reading.txt
+
+# 5,000 plates with odd numbers, after a catchword that doesn't match. No note goes on, and the
+# catchword is compared across every jump.
+mkdir plates
+printf 'am Lech\n[catch] und\n' > plates/1.txt
+awk 'BEGIN {
+  for (page = 3; page <= 10001; page += 2) {
+    file = "plates/" page ".txt"
+    print "[more] Tafel" > file
+    close(file)
+  }
+}'
+echo "die Isar" > plates/10003.txt
+"$PROGRAM" plates out
+test "$(grep -c 'note without a start' out/doubts.txt)" -eq 5000
+test "$(wc -l < out/doubts.txt)" -eq 5001
