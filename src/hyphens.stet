@@ -114,6 +114,8 @@ pub spec fn has_whole_words(words: [Word]) -> Bool {
 
 // A word that's known without its hyphens is always settled, if it's finished.
 pub spec fn are_settled(words: [Word], lexicon: Lexicon) -> Bool {
+  opaque
+
   every word in words {
     if word.tokens.last() is some(last)
         and not last.is_divided
