@@ -1,14 +1,11 @@
 # Notes
 
 ## Open questions
-- The spec doesn't say how the volunteers typed headings, notes and catchwords. We assume a file for
-  each page, and the marks in README.md. Pages that were typed another way have to be converted.
-- A mismatch may only be another spelling, such as Holtz and Holz. We still treat it as a gap, since
-  mending across a missing page would be worse.
-- Is what may be only part of a word evidence? It is beside a lost piece, as in "[…]meister", and at
-  the top of the page after a gap. Leaving those out would give more doubts.
 - Should a word list with U+2028 or the like be refused, as a page is? There it's a space, so it
-  parts two spellings, but doesn't end a comment. A form feed is a space in a page too.
+  parts two spellings, but doesn't end a comment.
+- Should a page with a form feed be refused too? It's a space.
+- Real words such as `[Not]`, `[Bote]` or `[fort]` are one slip from a mark. At the start of a line
+  they're a doubt that can't be settled. Should the word list settle it?
 
 ## Rules that must always hold
 1. A hyphen is removed only when the book or my word list has the joined spelling. Any divided word
@@ -25,19 +22,22 @@ Spellings:
 - Case, long s, the kind of hyphen and the encoding of an accent don't make another spelling. ß and
   ss do, and so does a capital after a small letter: "Oberbayern" doesn't mend "Ober-" and "Bayern".
 - Only a space or one of `/ , ; : – —` parts two words. Brackets and invisible signs aren't
-  spelling, so "Bauer[n]hof" is "Bauernhof". Other punctuation inside a word is, as in "St.-Veit".
+  spelling, so "Bauer[n]hof" is "Bauernhof". Other punctuation inside a word is, as in "St.-Veit"
+  or "Wald[?]weg".
 - Only whole words in the body, notes and headings are evidence. Numbers, catchwords, lines at the
-  foot and what's on either side of a line-end hyphen aren't.
+  foot and what's on either side of a line-end hyphen aren't. A word beside a lost piece, as in
+  "[…]meister", is evidence, and so is the first word after a gap.
 - If the word list has both spellings, the book decides between them, with a doubt.
 - A hyphen that stays is written as it was typed, except that a soft one that divides a word is "-",
   in a doubt and in a gap's catchword too. A soft hyphen that divides nothing stays as typed.
 - A dash, or the stroke in "30.-", divides nothing.
 - A line of the body or a note that ends in a word with a dash on it, or in "Forst[-]" or the like,
   is a doubt. A space before the dash settles that.
-- So is one that ends in a lone `=`, `¬` or `⸗`, if the word before that on its line has a letter. The
-  text stays as typed. A lone `-` is a dash.
+- So is one that ends in a lone `=`, `¬` or `⸗`, if the word before that on its line has a letter.
+  The text stays as typed. A lone `-` is a dash.
 - A hyphen stands for a shared ending before und (also vnd, undt and the like), u., &, oder, od.,
-  sowie and bzw., unless the joined word is known, as "Gebund" may be.
+  sowie and bzw., unless the joined word is known, as "Gebund" may be. A "Forst-und" elsewhere
+  doesn't close up "Forst- und".
 - A divided word at the end of a paragraph or a note stays as typed, with a doubt.
 
 Catchwords:
@@ -45,6 +45,7 @@ Catchwords:
   be several words, or end in a hyphen and be just the start of a word. A word that's divided on that
   page matches either whole or by its first part.
 - Punctuation that's typed apart, as in "Holz /", isn't a word. §, ?, [?] and "..." are.
+- Another spelling, such as Holtz for Holz, doesn't match.
 - One on the last page is a possible missing page.
 - After one that doesn't match, each page with no body, such as a plate or a blank page, has its
   marker in a paragraph of its own. A plate's own catchword doesn't change that, even if it matches.

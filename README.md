@@ -26,7 +26,8 @@ the word list, 2 for a wrong command line or input that can't be read, and 3 if 
 Each page is a UTF-8 file that ends in .txt. Pages go in the order of their names, with numbers
 compared as numbers: 9, 10, 12r, 12v. Keep the line ends, and use ordinary ones: a page with U+2028,
 U+2029, U+0085 or a vertical tab is refused. Start a paragraph with an indent or after a blank line,
-and at the top of a page with an indent. Anything but the body gets a mark at the start of its line:
+and at the top of a page with an indent. Anything but the body gets a mark at the start of its
+line:
 
 | Mark | The rest of the line is |
 |-|-|
@@ -40,7 +41,7 @@ and at the top of a page with an indent. Anything but the body gets a mark at th
 A page has a "page order" doubt at its line 1, and keeps its place and its text, if:
 - the last number in its name is more than one above the previous page's, and the names are the same
   before that number, apart from case. That's no doubt if a catchword is compared across the jump.
-- its name differs from the previous page's only in case or leading zeros, as 1.txt does from 01.txt.
+- its name differs from the previous page's only in case or leading zeros, like 1.txt and 01.txt.
 - its name has no digit, as in ix.txt, and the book has other pages.
 
 Names won't show every missing page, such as 12v between 12r and 13r.
@@ -85,7 +86,8 @@ They're about a run that finishes.
   in the doubts, or has a spelling that's in the word list or is a whole word of the body, a note or
   a heading. All of the divided word has to have that spelling, as far as a separator such as `/`.
   Mending drops nothing but those hyphens, and changes nothing but the first k of k-k. Once its
-  pieces are joined, a finished word that's known without its hyphens gets a known spelling.
+  pieces are joined, a finished word that's known without its hyphens gets a known spelling. In all
+  of this, a soft hyphen that divides a word counts as if `-` had been typed.
 - **Pages.** The body has each page's marker once, in order, and each of its words follows the
   marker of the page where it starts.
 - **The trace.** It has one row for each typed word, sorted by page and line, with the right file
@@ -106,7 +108,8 @@ The claims take these as given, so a slip in one would leave them true. They're 
 - when two words have the same spelling or the same letters
 - which punctuation a catchword is compared without, and putting the next page's words together
 - that all the punctuation around a divided word is ignored when it's looked up
-- which of the hyphens at the end of a line are dashes, and which words are conjunctions
+- which of the hyphens at the end of a line divide nothing, and which words are conjunctions
+- passing over the soft hyphens inside a line
 - the wording of the markers and the doubts
 
 The proofs also assume the claims of Stet's own libraries.
@@ -115,9 +118,13 @@ The proofs also assume the claims of Stet's own libraries.
 - By examples, and on random books against rules that share no code with the program: which
   spelling wins and when that's a doubt; where paragraphs and notes end, and the blank lines between
   them; that a catchword that matches isn't reported; when a lone last word is a doubt; the markers
-  of notes and gaps; and the order of the trace within a line.
+  of notes and gaps; that a soft hyphen inside a line changes no word or doubt; and the order of the
+  trace within a line.
 - By examples and on drawn words: that a known word is found if it keeps a hyphen, has k-k or ends
   like a conjunction, and that a word which ends its line in any stroke is mended or doubted.
+- By examples and on drawn or listed cases: the doubts about page order, lone hyphens and misspelled
+  marks; which line ends are refused; which characters aren't spelling; and that a shared ending
+  keeps its space.
 - By examples: which last words are taken for catchwords, the other doubts, the order of the doubts,
   which files are pages and in what order, which text goes to which file, and the exit codes.
 - By simulated crashes, disk failures and two runs at once: that a reading.txt always has its own
