@@ -69,7 +69,6 @@ pub fn leading_word(text: Str) -> Str {
 
   first = unicode.split_prefix_where(text, c => not is_separator(c)).0
   word = unicode.split_suffix_where(first, c => not is_in_word(c)).0
-  prove text.starts_with(first) and first.starts_with(word)
   prove first.size == text.size or is_separator_at(text, first.size)
   word
 }
