@@ -1,21 +1,23 @@
 # Notes
 
 ## Open questions
-- Should a word list with U+2028 or the like be refused, as a page is? There it's a space, so it
-  parts two spellings, but doesn't end a comment.
-- Should a page with a form feed be refused too? It's a space.
-- Real words such as `[Not]`, `[Bote]` or `[fort]` are one slip from a mark. At the start of a line
-  they're a doubt that can't be settled. Should the word list settle it?
+- An unused answer is reported "at its own file and line". That's taken to mean the sheet's, as in
+  "a.csv:3", and the message names the page and line that the row gives. Is that right?
+- Should "ok ok" or "join ok" be an unused answer? `ok` stands alone, so they're refused as unknown.
+- Should a row with the wrong number of answers still block another row for the same word? It does,
+  so both are unused.
 
 ## Rules that must always hold
-1. A hyphen is removed only when the book or my word list has the joined spelling. Any divided word
-   that they don't settle is in the list of doubts.
+1. A hyphen is removed only when the book, my word list or my answer for that place supports the
+   joined spelling. Any divided word that they don't settle is in the list of doubts, until I accept
+   that doubt.
 2. Nothing that the volunteers typed is lost, doubled or reordered. Only running headings, lines at
    the foot and catchwords are left out.
 3. I can trace every word to its page and line, and see where every page began.
 4. A catchword that doesn't match is reported as a possible missing page, and nothing is joined
-   across any place where the page that it points to could lie.
-5. My transcriptions and my word list are never changed.
+   across any place where the page that it points to could lie. No answer changes that.
+5. My transcriptions, my word list and my answers are never changed or overwritten.
+6. An answer affects only the one place that it fits, and every unused answer is in the doubts.
 
 ## Other rules
 Spellings:
@@ -66,13 +68,28 @@ Paragraphs, notes and headings:
   So is anything that looks like a marker of the reading text, such as `[p. 3]`.
 - So is a bracketed word that starts a line and is one slip from a mark, in any case: a letter added,
   dropped or changed, or two neighbors swapped. A digit or a sign counts as a letter, as in `[n0te]`.
+  `ok` settles a real word such as `[Bote]`, and the word list doesn't.
+
+Answers:
+- The sheet's rows are in the order of doubts.txt. A doubt at a line with no words has an empty `text`.
+- A divided word is in the file and at the line where it starts.
+- A hyphen before und or the like takes no answer, unless the joined word is known. So "Bau-", "holz-"
+  and "und" is a word with one hyphen to answer.
+- `ok` on a divided word's doubt and `keep` on that word are different answers. "join" and "join join"
+  agree, if the word has two hyphens.
+- Rows that agree count as one answer used. Each unused row is a doubt, in the order given.
+- `file`, `text`, `doubt` and the columns' names have to match exactly, apart from the extra '.
+- A sheet is refused if it has one of the five columns twice, or a row with more or fewer cells than
+  its header. Each such sheet is named, with its first mistake.
+- Anything but spaces under `answer` counts as an answer in OUT's questions.csv, even an unknown one.
 
 Files:
 - A word that's divided between pages comes whole before the second page's marker. If it ends a
   note, that marker is only in the body.
 - Lines are filled to 72 characters, and notes are numbered through the whole book.
-- Hidden files, and the word list, aren't pages. Names that don't end in .txt are skipped with a
-  message. A page that's a link out of its folder can't be read.
+- Hidden files, the word list and the answers aren't pages. Names that don't end in .txt are skipped
+  with a message. A page that's a link out of its folder can't be read.
+- A word list with U+2028 or the like is refused, as a page is. A form feed is a space.
 - A jump in the pages' numbers is no doubt if any catchword is compared across it: marked or not,
   matching or not, and past any plates. One with no body after it is compared with nothing.
 - A page has at most one "page order" doubt, which gives every reason that applies.
@@ -80,5 +97,5 @@ Files:
 - A page whose name has a line break is refused, as input that can't be read.
 - Nothing is written if a page isn't plain UTF-8, has a mark other than `[catch]` with no text, or
   has more body or another catchword after its catchword. Each such page is named.
-- In trace.csv, a cell that a spreadsheet would run or change starts with an extra '.
+- In trace.csv and questions.csv, a cell that a spreadsheet would run or change has an extra '.
 - A run that fails while saving may leave no reading.txt. Running it again mends that.
