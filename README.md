@@ -48,7 +48,8 @@ Names won't show every missing page, such as 12v between 12r and 13r.
 
 ## Hyphens
 A hyphen at the end of a line may be typed as `-`, `=`, `¬` or `⸗`. The word list has one spelling
-on each line, such as `Lechfeld` or `Nieder-Bayern`, and `#` starts a comment.
+on each line, such as `Lechfeld` or `Nieder-Bayern`, and `#` starts a comment. Like a page, it's
+refused unless its line ends are ordinary ones.
 
 | For `Wald-` and `weg`, if | The text has | Doubt |
 |-|-|-|

@@ -35,7 +35,9 @@ fn is_word_list(file: Path, word_list: Path?) -> Bool {
 
 fn read_word_list(path: Path) -> List<Text> {
   bytes = io.reader(path).read_all()
-  pages.lines_of(bytes) catch mistake { fail Failure.mistakes([describe("word list", mistake)]) }
+  pages.word_list_of(bytes) catch mistake {
+    fail Failure.mistakes([describe("word list", mistake)])
+  }
 }
 
 // Returns the names of the pages' files, in the book's order. The word list may be kept among them.

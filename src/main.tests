@@ -118,6 +118,10 @@ test "a word list that won't do is refused, and left as it is" with scenarios {
     write_file("latin", [0xe4])
     expect run_command("book out -w latin")
       == failed(1, ["word list:1: this isn't plain text in UTF-8"])
+    write_file("odd", "Lechfeld\n# Wege\u{2028}Waldweg")
+    expect run_command("book out -w odd") == failed(1, [
+      "word list:2: use ordinary line ends, not U+2028, U+2029, U+0085 or a vertical tab",
+    ])
     name = each("doubts.txt", "trace.csv", "reading.txt")
     write_file("out/{name}", "Lechfeld")
     expect run_command("book out -w out/{name}")

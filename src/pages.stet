@@ -120,6 +120,16 @@ pub fn lines_of(bytes: [u8]) -> List<Text> {
   lines
 }
 
+// An odd line end wouldn't end a comment, and so could hide a spelling.
+pub fn word_list_of(bytes: [u8]) -> List<Text> {
+  lines = lines_of(bytes)
+  if lines.find_where(text => has_odd_line_end(text)) is some(index) {
+    fail Mistake { line: index + 1, problem: :odd_line_end }
+  }
+
+  lines
+}
+
 // Reads the page that's at `position` in the book.
 pub fn parse(position: Size, file: Str, source: [Text]) -> Page {
   // Each line has the words and the mark of the line that its place names, and they're in the order

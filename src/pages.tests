@@ -45,6 +45,19 @@ test "of all spaces, just the odd line ends are refused, wherever they are" {
   }
 }
 
+test "a word list is refused for the same spaces as a page, even in a comment" {
+  for space in all_spaces() {
+    for line in ["_", "Waldweg_Holzweg", "# Wege_Waldweg"] {
+      text = "Lechfeld\r\n\n{line.replace("_", space)}"
+      if odd_line_ends.has(space) {
+        expect word_list_of(text) fails Mistake { line: 3, problem: :odd_line_end }
+      } else {
+        expect word_list_of(text) succeeds
+      }
+    }
+  }
+}
+
 test "reading loses nothing but spaces, and a byte order mark that starts a line" (
   lines: List<List<Char>>,
 ) {
