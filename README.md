@@ -8,7 +8,7 @@ Build it with `stet build`, which writes tmp/main, or with `stet release -o out/
 
     tmp/main example/pages tmp/joined --words example/words.txt
 
-That reads the pages in example/pages, and writes three files to tmp/joined, replacing those of an
+That reads the pages in example/pages, and writes four files to tmp/joined, replacing those of an
 earlier run:
 
 | File | What it has |
@@ -16,6 +16,7 @@ earlier run:
 | reading.txt | The text, with `[p. 12]` where a page began and `[note 3]` where a note stood. Notes follow their paragraph. See [the example's](example/reading.txt). |
 | doubts.txt | A line for each doubt, as `FILE:LINE: what to check`. Possible missing pages come first. See [the example's](example/doubts.txt). |
 | trace.csv | A row for each typed word: its file and line, the word it became, and that word's line and column in reading.txt. A divided word has a row for each part. |
+| questions.csv | A row for each doubt but a possible missing page, with the text of its line and an empty `answer`. |
 
 To settle a doubt, correct the page or add the right spelling to the word list, and run it again.
 

@@ -2,7 +2,10 @@
 import ./pages { Page, Place }
 import ./spelling
 
-pub data Doubt { place: Place, question: Question }
+// If it's about a divided word, `later_parts` has the places of all its parts but the first.
+pub data Doubt { place: Place, question: Question, later_parts: List<Place> = [] }
+
+pub fn Doubt.can_be_answered(self) -> Bool { @question is not :missing_page(_, _) }
 
 // A spelling, and how often the book has it.
 pub data Tally { word: Text, count: Int }
@@ -27,7 +30,7 @@ pub type Question =
   | stray_mark(typed: Text)
   | page_order(faults: List<NameFault>)
 
-fn message(question: Question) -> Text {
+pub fn message(question: Question) -> Text {
   match question {
     :missing_page(catchword, found) => {
       instead = found.map(start => "the next page starts \"{start}\"") else "no text follows"
@@ -83,16 +86,19 @@ spec fn is_line_for(line: [u8], doubt: Doubt, book: [Page]) -> Bool {
       == page.file + ":" + signed_decimal(doubt.place.line) + ": " + message(doubt.question) + "\n"
 }
 
-// One line for each doubt, in the book's order, except that missing pages come first.
+// Sorts the doubts into the book's order, except that missing pages come first.
+pub fn in_order(doubts: [Doubt]) -> List<Doubt> {
+  doubts.sorted_by(doubt => {
+    (doubt.question is not :missing_page(_, _), doubt.place.page, doubt.place.line)
+  })
+}
+
+// One line for each doubt.
 pub fn report(book: [Page], doubts: [Doubt]) -> List<Text> {
   claim result.size == doubts.size
   claim every doubt in doubts { is_listed(doubt, result, book) }
 
-  sorted = doubts.sorted_by(doubt => {
-    (doubt.question is not :missing_page(_, _), doubt.place.page, doubt.place.line)
-  })
-
-  sorted.map(doubt => line_for(book, doubt))
+  in_order(doubts).map(doubt => line_for(book, doubt))
 }
 
 fn line_for(book: [Page], doubt: Doubt) -> Text {

@@ -6,15 +6,22 @@ import ./hyphens { Word }
 import ./page_order
 import ./pages { Line, Page, Place, Role }
 import ./passages { Token }
+import ./questions
 import ./reading { Placed, Reading, Section }
 import ./spelling { Lexicon }
 import ./trace_table
 
 part proofs/edition
 
-pub data Edition { reading: Text, doubts: List<Text>, trace: Text, draft: ProofOnly<Draft> }
+pub data Edition {
+  reading: Text,
+  doubts: List<Text>,
+  trace: Text,
+  questions: Text,
+  draft: ProofOnly<Draft>,
+}
 
-// What the three texts were written from, for the claims on `join`. In this `book`, the unmarked
+// What the texts were written from, for the claims on `join`. In this `book`, the unmarked
 // catchwords have their role.
 pub data Draft {
   book: List<Page>,
@@ -107,6 +114,7 @@ pub fn join(take book: List<Page>, word_list: [Text] = []) -> Edition {
     reading: laid_out.text,
     doubts: doubts.report(book, found),
     trace: trace_table.write(book, laid_out.words),
+    questions: questions.write(book, found),
     draft: proof_only(Draft { book, lexicon, sections, laid_out, found }),
   }
 }
@@ -208,7 +216,9 @@ spec fn has_its_doubts(section: Section, found: [Doubt]) -> Bool {
     and every words in section.paragraphs + section.notes {
       every word in words {
         if word.question is some(question) {
-          found.has(Doubt { place: reading.start_of(word), question })
+          any doubt in found {
+            doubt.place == reading.start_of(word) and doubt.question == question
+          }
         }
       }
     }

@@ -208,7 +208,11 @@ fn texts_of(tokens: [Token]) -> List<Text> {
 // Where the word starts.
 pub fn Word.place(self) -> Place { @tokens[0].place }
 
-pub fn Word.doubt(self) -> Doubt? { Doubt { place: @place(), question: try @question } }
+pub fn Word.later_parts(self) -> List<Place> { @tokens[1..].map(token => token.place) }
+
+pub fn Word.doubt(self) -> Doubt? {
+  Doubt { place: @place(), question: try @question, later_parts: @later_parts() }
+}
 
 // In a narrow margin, a word can be divided more than once.
 fn mend_word(tokens: [Token], lexicon: Lexicon) -> Word {

@@ -21,6 +21,7 @@ type Failure = mistakes(List<Text>) | refused(Text) | not_saved(Text)
 
 const doubts_file = "doubts.txt"
 const trace_file = "trace.csv"
+const questions_file = "questions.csv"
 const reading_file = "reading.txt"
 
 fn say(message: Str) { Log.line("pagejoin: {system.unquoted_line(message)}") }
@@ -78,11 +79,11 @@ fn read_book(folder: Path, word_list: Path?) -> List<Page> {
   book
 }
 
-// The reading text goes first and comes back last, so that whenever it's there, the other two files
+// The reading text goes first and comes back last, so that whenever it's there, the other files
 // belong to it.
 fn save(out: Path, joined: Edition) {
   claim if succeeds {
-    every text in [joined.reading, joined.trace, joined.doubts.join("")] {
+    every text in [joined.reading, joined.trace, joined.questions, joined.doubts.join("")] {
       any io.save(_, saved, _) returned _ { saved == text }
     }
   }
@@ -92,6 +93,7 @@ fn save(out: Path, joined: Edition) {
   io.remove("{out}/{reading_file}")
   io.save("{out}/{doubts_file}", joined.doubts.join(""))
   io.save("{out}/{trace_file}", joined.trace)
+  io.save("{out}/{questions_file}", joined.questions)
   io.save("{out}/{reading_file}", joined.reading)
 }
 
@@ -100,7 +102,7 @@ fn run(options: Options) {
   out = options.out.path()
   if io.is_within(out, folder) { fail Failure.refused("OUT can't be PAGES, or be inside it") }
   word_list = options.words?.path()
-  for name in [doubts_file, trace_file, reading_file] {
+  for name in [doubts_file, trace_file, questions_file, reading_file] {
     if is_word_list("{out}/{name}", word_list) {
       fail Failure.refused("the word list would be overwritten by {name}")
     }

@@ -29,9 +29,11 @@ test "doubts are listed, and go once they're settled" with scenarios {
     write_file("book/11.txt", "  Forst-\nmeister")
     expect run_command("book out").stderr == "pagejoin: joined 3 pages, with 1 doubt\n"
     expect (read_file("out/doubts.txt") else "").starts_with("11.txt:1: unsettled hyphen")
+    expect (read_file("out/questions.csv") else "").contains("\n,11.txt,1,Forst- | meister,")
     write_file("book/12.txt", "der Forstmeister")
     expect run_command("book out").exit_code == 0
     expect read_file("out/doubts.txt") == ""
+    expect read_file("out/questions.csv") == "\u{feff}answer,file,line,text,doubt\n"
   })
 }
 
@@ -62,7 +64,7 @@ test "a page whose lines end in U+2028 is refused, and nothing is written" with 
     expect run_command("book out") == failed(1, [
       "1.txt:2: use ordinary line ends, not U+2028, U+2029, U+0085 or a vertical tab",
     ])
-    expect outputs() == [none, none, none]
+    expect outputs() == [none, none, none, none]
   })
 }
 
@@ -122,7 +124,7 @@ test "a word list that won't do is refused, and left as it is" with scenarios {
     expect run_command("book out -w odd") == failed(1, [
       "word list:2: use ordinary line ends, not U+2028, U+2029, U+0085 or a vertical tab",
     ])
-    name = each("doubts.txt", "trace.csv", "reading.txt")
+    name = each("doubts.txt", "trace.csv", "questions.csv", "reading.txt")
     write_file("out/{name}", "Lechfeld")
     expect run_command("book out -w out/{name}")
       == failed(2, ["the word list would be overwritten by {name}"])
@@ -138,10 +140,10 @@ test "two runs into one folder don't mix their files" with scenarios {
 }
 
 fn outputs() -> List<Text?> {
-  [reading_file, doubts_file, trace_file].map(name => read_file("out/{name}"))
+  [reading_file, doubts_file, trace_file, questions_file].map(name => read_file("out/{name}"))
 }
 
-test "whatever fails, a reading text has its own doubts and trace, and the pages are safe"
+test "whatever fails, a reading text has its own three files beside it, and the pages are safe"
     with scenarios {
   with_book(() => {
     write_file("other/1.txt", "Forst-\nmeister")

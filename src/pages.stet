@@ -91,6 +91,12 @@ pub fn Page.has_body(self) -> Bool { @lines.any(line => line.role is :body) }
 
 pub fn Page.catchword(self) -> read Line? { @lines.first_where(line => line.role is :catchword) }
 
+// The words on a line of the page's file, with single spaces. It's empty if that line has none.
+pub fn Page.typed_on(self, number: Int) -> Text {
+  line = @lines.get(@lines.partition_point(line => line.place.line < number)) else return ""
+  if line.place.line == number { line.words.join(" ") } else { "" }
+}
+
 // Whether a line of this page was typed with a mark, which a guessed catchword wasn't.
 pub fn Page.has_mark_on(self, line: Line) -> Bool {
   if line.role is :catchword { @has_catch_mark } else { line.role is not :body }

@@ -12,7 +12,7 @@ const columns: List<Text> = [
 ]
 
 // Without this, Excel garbles umlauts.
-const byte_order_mark = "\u{feff}"
+pub const byte_order_mark = "\u{feff}"
 
 // Returns CSV with a row for everything that was typed, in the order that it was typed.
 pub fn write(book: [Page], words: [Placed]) -> Text {
