@@ -6,6 +6,7 @@ import io
 import system
 import ./edition { Edition }
 import ./pages { Mistake, Page }
+import ./questions
 
 // Joins page-by-page transcriptions into a reading text, with a list of doubts.
 data Options {
@@ -79,6 +80,18 @@ fn read_book(folder: Path, word_list: Path?) -> List<Page> {
   book
 }
 
+// Refuses to go on if the sheet that an earlier run left may have been filled in.
+fn check_unanswered(sheet: Path) {
+  if not io.exists(sheet) { return }
+  rows = questions.answered_rows(io.read(sheet)) catch _ {
+    fail Failure.refused("OUT's {questions_file} can't be read as a sheet; move it out of the way")
+  }
+
+  if not rows.is_empty() {
+    fail Failure.refused("OUT's {questions_file} has answers in it; move it out of the way")
+  }
+}
+
 // The reading text goes first and comes back last, so that whenever it's there, the other files
 // belong to it.
 fn save(out: Path, joined: Edition) {
@@ -90,6 +103,7 @@ fn save(out: Path, joined: Edition) {
 
   io.make_folders(out)
   _lock = io.lock(out)
+  check_unanswered("{out}/{questions_file}")
   io.remove("{out}/{reading_file}")
   io.save("{out}/{doubts_file}", joined.doubts.join(""))
   io.save("{out}/{trace_file}", joined.trace)
@@ -111,7 +125,7 @@ fn run(options: Options) {
   words: List<Text> = if word_list is some(path) { read_word_list(path) } else { [] }
   book = read_book(folder, word_list)
   joined = edition.join(book, words)
-  save(out, joined) catch e { fail Failure.not_saved(e.unquoted()) }
+  save(out, joined) catch io.Error(e) { fail Failure.not_saved(e.unquoted()) }
   doubts = joined.doubts.size.with_noun("doubt", "doubts")
   say("joined {book.size.with_noun("page", "pages")}, with {doubts}")
 }

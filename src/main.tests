@@ -132,6 +132,45 @@ test "a word list that won't do is refused, and left as it is" with scenarios {
   })
 }
 
+const header = "answer,file,line,text,doubt\n"
+
+test "a sheet in OUT that may have an answer in it is never overwritten" with scenarios {
+  with_book(() => {
+    expect run_command("book out").exit_code == 0
+    write_file("book/1.txt", "Der Wald-\nweg ist lang.\n")
+    (sheet, why) = each(
+      (header + "join,1.txt,1,Der Wald- | weg ist lang.,\n", "has answers in it"),
+      ("file;line;text;doubt;answer\r\n;;;;\r\n;;;;ask Anna\r\n", "has answers in it"),
+      (header + "join,1.txt,1,\"Der Wald-", "can't be read as a sheet"),
+      ("Antwort,file,line,text,doubt\njoin,1.txt,1,a,\n", "can't be read as a sheet"),
+      ("", "can't be read as a sheet"),
+    )
+
+    write_file("out/questions.csv", sheet)
+    before = outputs()
+    expect run_command("book out")
+      == failed(2, ["OUT's questions.csv {why}; move it out of the way"])
+    expect outputs() == before
+  })
+}
+
+test "a sheet in OUT with no answer is replaced, however it was saved" with scenarios {
+  with_book(() => {
+    write_file("out/questions.csv", "file;line;text;doubt;answer\r\n1.txt;1;a;b; \r\n")
+    expect run_command("book out").exit_code == 0
+    expect read_file("out/questions.csv") == "\u{feff}{header}"
+  })
+}
+
+test "whatever fails, answers that were left in OUT are kept" with scenarios {
+  with_book(() => {
+    write_file("out/questions.csv", header + "ok,9.txt,1,Der Wald,\n")
+    before = outputs()
+    expect simulate(() => run_command("book out")).exit_code != 0
+    expect outputs() == before
+  })
+}
+
 test "two runs into one folder don't mix their files" with scenarios {
   with_book(() => {
     write_file("other/1.txt", "Forst-\nmeister")
