@@ -1,4 +1,5 @@
 // Makes all that the command writes from the parsed pages. Nothing here touches a file.
+import ./answers { Answer, Subject }
 import ./catchwords { Stretch }
 import ./doubts { Doubt }
 import ./hints
@@ -18,6 +19,7 @@ pub data Edition {
   doubts: List<Text>,
   trace: Text,
   questions: Text,
+  answers_used: Size,
   draft: ProofOnly<Draft>,
 }
 
@@ -33,7 +35,7 @@ pub data Draft {
 
 const margin: [Role] = [:note, :more]
 
-pub fn join(take book: List<Page>, word_list: [Text] = []) -> Edition {
+pub fn join(take book: List<Page>, word_list: [Text] = [], given: [Answer] = []) -> Edition {
   proved require pages.is_book(book)
   spec draft = result.draft
 
@@ -108,15 +110,23 @@ pub fn join(take book: List<Page>, word_list: [Text] = []) -> Edition {
     sections.push(section)
   }
 
+  outcome = answers.settle(book, subjects_in(found), given)
+  open = found.filter(doubt => not outcome.settled.has(Subject.of_doubt(doubt)))
   laid_out = reading.lay_out(book, sections)
   prove book[..reading.end_of(sections)] == book
   Edition {
     reading: laid_out.text,
-    doubts: doubts.report(book, found),
+    doubts: doubts.report(book, open) + outcome.unused,
     trace: trace_table.write(book, laid_out.words),
-    questions: questions.write(book, found),
+    questions: questions.write(book, open),
+    answers_used: outcome.settled.size,
     draft: proof_only(Draft { book, lexicon, sections, laid_out, found }),
   }
+}
+
+// All that can be answered.
+fn subjects_in(found: [Doubt]) -> List<Subject> {
+  found.filter(doubt => doubt.can_be_answered()).map(doubt => Subject.of_doubt(doubt))
 }
 
 // Joins the pages of a stretch, and adds its doubts to `found`.

@@ -137,7 +137,7 @@ claim never uses files except [files.read, save]
 claim before save(out, joined) {
   any read_book(folder, _) returned book {
     io.is_within(out, folder) returned false
-      and any edition.join(given, _) returned made { given == book and made == joined }
+      and any edition.join(parsed, _) returned made { parsed == book and made == joined }
   }
 }
 

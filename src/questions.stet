@@ -32,7 +32,7 @@ pub fn write(book: [Page], found: [Doubt]) -> Text {
 }
 
 // What a row's `text` is, for a line or for the lines of a divided word.
-fn text_at(book: [Page], start: Place, later_parts: [Place]) -> Text {
+pub fn text_at(book: [Page], start: Place, later_parts: [Place]) -> Text {
   var text = book[start.page].typed_on(start.line)
   for place in later_parts { text.add(" | {book[place.page].typed_on(place.line)}") }
   text
