@@ -71,8 +71,127 @@ test "an unused answer is one line, whatever its cells have" {
 }
 
 test "an unknown answer, or a line that's no number, is a mistake" {
-  answer = each("jion", "okay", "ok ok", "-")
-  expect read("a.csv", "{header}ok,1.txt, 1 ,a,\n{answer},1.txt,1,a,") fails Mistake { line: 3, .. }
+  answer = each("jion", "okay", "ok ok", "join ok", "join,keep", "-")
+  expect read("a.csv", "{header}ok,1.txt, 1 ,a,\n\"{answer}\",1.txt,1,a,") fails Mistake {
+    line: 3,
+    ..,
+  }
+
   line = each("", "x", "1.5", "1 2")
   expect read("a.csv", "{header}ok,1.txt,{line},a,") fails Mistake { line: 2, .. }
+}
+
+test "join, keep and apart each settle one word, and are no evidence for another" {
+  book: List<Str> = [
+    "Der Wald-\nweg in Ober-\nBayern ist mehr Holz-\n[catch] als\n",
+    "als Fahrweg. Ein Wald-\nweg bleibt.\n",
+  ]
+
+  joined = answered(book, [
+    "join,1.txt,1,Der Wald- | weg in Ober-,",
+    "keep,1.txt,2,weg in Ober- | Bayern ist mehr Holz-,",
+    "apart,1.txt,3,Bayern ist mehr Holz- | als Fahrweg. Ein Wald-,",
+    ",2.txt,1,als Fahrweg. Ein Wald- | weg bleibt.,",
+  ])
+
+  expect joined.reading
+    == "[p. 1] Der Waldweg in Ober-Bayern ist mehr Holz- [p. 2] als Fahrweg. Ein\nWald-weg bleibt.\n"
+  expect kinds(joined) == ["2.txt:1 unsettled hyphen"] and joined.answers_used == 3
+  expect joined.trace.contains("\n1.txt,3,Holz-,body,Holz-,1,44\n")
+  expect joined.trace.contains("\n2.txt,1,als,body,als,1,57\n")
+}
+
+test "a part that's set apart is no evidence" {
+  expect kinds(answered(["Holz-\nWaldweg\nWald-\nweg"], ["apart,1.txt,1,Holz- | Waldweg,"]))
+    == ["1.txt:3 unsettled hyphen"]
+}
+
+// The text that comes of answering a page that's just one divided word.
+fn written(page: Str, answer: Str, words: [Text] = []) -> Text {
+  joined = answered([page], ["{answer},1.txt,1,{page.replace("\n", " | ")},any"], words)
+  expect joined.doubts == [] and joined.answers_used == 1
+  copy joined.reading.trim_prefix("[p. 1]").trim()
+}
+
+test "an answer outranks the word list, and changes no letter" {
+  listed: List<Text> = [each("Acker", "Ak-ker", "Akker", "Wald")]
+  expect written("Ak=\nker", "join", listed) == "Akker"
+  expect written("Ak=\nker", "keep", listed) == "Ak=ker"
+  expect written("Ak=\nker", "apart", listed) == "Ak= ker"
+}
+
+test "a soft hyphen that an answer keeps is written as a plain one" {
+  expect ["join", "keep", "apart"].map(answer => written("Ober\u{ad}\nBayern", answer))
+    == ["OberBayern", "Ober-Bayern", "Ober- Bayern"]
+}
+
+test "a word that's divided twice takes one answer, or one for each hyphen" {
+  (answer, expected) = each(
+    ("join", "NiederBayern"),
+    ("apart", "Nie- der- Bayern"),
+    ("JOIN  keep", "Nieder-Bayern"),
+    ("join apart", "Nieder- Bayern"),
+    ("apart keep", "Nie- der-Bayern"),
+  )
+
+  expect written("Nie-\nder-\nBayern", answer) == expected
+}
+
+test "a word with no doubt can be answered, in just one of two places that are alike" {
+  book: List<Str> = ["Der Wald-\nweg ist lang.\nDer Wald-\nweg ist lang.\n"]
+  rows: List<Str> = [
+    "keep,1.txt,3,Der Wald- | weg ist lang.,",
+    "keep,1.txt,2,Der Wald- | weg ist lang.,",
+  ]
+  joined = answered(book, rows, ["Waldweg"])
+  expect joined.reading == "[p. 1] Der Waldweg ist lang. Der Wald-weg ist lang.\n"
+  expect kinds(joined) == ["a.csv:3 unused answer"] and joined.answers_used == 1
+}
+
+test "no answer joins what's unfinished, or apart anyway" {
+  (book, text): (List<Str>, Str) = each(
+    (["Wald-\n[catch] rand", "weg"], "Wald- | weg"),
+    (["Wald-\n[catch] rand", "weg"], "Wald-"),
+    (["Wald-\n\nweg"], "Wald- | weg"),
+    (["Wald-\nweg-"], "Wald- | weg-"),
+    (["Wald-\nund"], "Wald- | und"),
+    (["Wald-\nund"], "Wald-"),
+    (["Wald -\nweg"], "Wald - | weg"),
+  )
+
+  plain = answered(book, [])
+  answer = each("join", "keep", "apart")
+  joined = answered(book, ["{answer},1.txt,1,{text},"])
+  why = "fits no divided word that's finished and joined"
+  expect joined.doubts
+    == plain.doubts + ["a.csv:2: unused answer: \"{answer}\" for 1.txt:1 {why}\n"]
+  expect joined.reading == plain.reading
+}
+
+test "before a conjunction, just the hyphens that would be joined are answered" {
+  expect written("Geb-\nund", "apart", ["Gebund"]) == "Geb- und"
+  joined = answered(["Bau-\nholz-\nund Streu"], ["join,1.txt,1,Bau- | holz-,"])
+  expect joined.reading == "[p. 1] Bauholz- und Streu\n" and joined.doubts == []
+}
+
+const nieder =
+  "1.txt,1,Nie- | der- | Bayern,\"unsettled hyphen: kept \"\"Nie-der-Bayern\"\", as no "
+    + "word in the book or the word list settles it\""
+
+test "rows that differ about a word are all unused, and those that agree count once" {
+  book: List<Str> = ["Nie-\nder-\nBayern"]
+  other = each("keep", "join keep", "ok", "join join join")
+  joined = answered(book, ["join,{nieder}", "join join,{nieder}", "{other},{nieder}"])
+  expect joined.reading == "[p. 1] Nie-der-Bayern\n" and joined.answers_used == 0
+  expect kinds(joined)[1..] == [2, 3, 4].map(line => "a.csv:{line} unused answer")
+  expect joined.doubts[1].ends_with("fits the same place as a row with another answer\n")
+
+  agreed = answered(book, ["join,{nieder}", "join join,{nieder}"])
+  expect agreed.reading == "[p. 1] NiederBayern\n" and agreed.answers_used == 1
+}
+
+test "the wrong number of answers settles nothing" {
+  joined = answered(["Nie-\nder-\nBayern"], ["join join keep,{nieder}"])
+  expect joined.reading == "[p. 1] Nie-der-Bayern\n" and joined.doubts.size == 2
+  expect joined.doubts[1].ends_with("has the wrong number of answers, as the word has 2 hyphens\n")
 }

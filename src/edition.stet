@@ -1,5 +1,5 @@
 // Makes all that the command writes from the parsed pages. Nothing here touches a file.
-import ./answers { Answer, Subject }
+import ./answers { Answer, Outcome, Subject }
 import ./catchwords { Stretch }
 import ./doubts { Doubt }
 import ./hints
@@ -110,8 +110,9 @@ pub fn join(take book: List<Page>, word_list: [Text] = [], given: [Answer] = [])
     sections.push(section)
   }
 
-  outcome = answers.settle(book, subjects_in(found), given)
-  open = found.filter(doubt => not outcome.settled.has(Subject.of_doubt(doubt)))
+  outcome = answers.settle(book, subjects_in(sections, found), given)
+  open = found.filter(doubt => outcome.is_open(doubt))
+  sections = sections.map(section => with_answers(section, outcome))
   laid_out = reading.lay_out(book, sections)
   prove book[..reading.end_of(sections)] == book
   Edition {
@@ -124,9 +125,31 @@ pub fn join(take book: List<Page>, word_list: [Text] = [], given: [Answer] = [])
   }
 }
 
-// All that can be answered.
-fn subjects_in(found: [Doubt]) -> List<Subject> {
-  found.filter(doubt => doubt.can_be_answered()).map(doubt => Subject.of_doubt(doubt))
+// All that can be answered, which includes the divided words that raise no doubt.
+fn subjects_in(sections: [Section], found: [Doubt]) -> List<Subject> {
+  var subjects =
+    found.filter(doubt => doubt.can_be_answered()).map(doubt => Subject.of_doubt(doubt))
+  for section in sections {
+    for words in section.paragraphs { subjects.append(undoubted(words)) }
+    for words in section.notes { subjects.append(undoubted(words)) }
+  }
+
+  subjects
+}
+
+fn undoubted(words: [Word]) -> List<Subject> {
+  words
+    .filter(word => word.tokens.size > 1 and word.question is none)
+    .map(word => Subject.of_word(word))
+}
+
+fn with_answers(section: Section, outcome: Outcome) -> Section {
+  Section {
+    end: section.end,
+    paragraphs: section.paragraphs.map(words => outcome.apply(words)),
+    notes: section.notes.map(words => outcome.apply(words)),
+    gap: section.gap,
+  }
 }
 
 // Joins the pages of a stretch, and adds its doubts to `found`.

@@ -12,6 +12,9 @@ pub data Word { text: Text, tokens: List<Token>, question: Question? = none }
 // `as_ck` removes the hyphen and turns the k before it back into a c.
 type Joint = removed | kept | as_ck
 
+// What the user says is to become of a hyphen at the end of a line.
+pub type Fate = join | keep | apart
+
 // The words that follow a hyphen which stands for a shared ending, as in "Forst- und Jagdrecht".
 const conjunctions: List<Text> = [
   "und", "undt", "unnd", "unndt", "vnd", "vndt", "vnnd", "vnndt", "u.", "&",
@@ -246,6 +249,23 @@ fn question_about(parts: [Text], best: Choice, choices: [Choice], lexicon: Lexic
 
   found = choices.map(choice => Tally { word: choice.word, count: lexicon.count(choice.word) })
   :disputed_hyphen(best.word, found)
+}
+
+// Writes a divided word as the user says, with a fate for each hyphen between its parts. That makes
+// several words if any is `apart`.
+pub fn as_answered(tokens: [Token], fates: [Fate]) -> List<Word> {
+  require tokens.size == fates.size + 1
+
+  var words = List<Word>(), start = 0
+  for last in 0..tokens.size {
+    if fates.get(last) is some(:join | :keep) { continue }
+    parts = tokens[start..last + 1]
+    joints = fates[start..last].map(fate => if fate is :join { Joint.removed } else { Joint.kept })
+    words.push(Word { text: spell(texts_of(parts), joints), tokens: parts })
+    start = last + 1
+  }
+
+  words
 }
 
 // The parts are what was typed, less anything that punctuation sets apart at either end.

@@ -1,21 +1,25 @@
-// pagejoin PAGES OUT [--words FILE]
+// pagejoin PAGES OUT [--words FILE] [--answers FILE]...
 //
 // Reads the pages, has the edition module join them, and saves what it makes.
 import cli
 import io
 import system
+import ./answers { Answer }
 import ./edition { Edition }
 import ./pages { Mistake, Page }
 import ./questions
 
 // Joins page-by-page transcriptions into a reading text, with a list of doubts.
 data Options {
-  pages: cli.File,   // a folder with a .txt file for each page
-  out: cli.File,     // the folder to write to
-  words: cli.File?,  // a list of spellings that settle hyphens, one on each line
+  pages: cli.File,          // a folder with a .txt file for each page
+  out: cli.File,            // the folder to write to
+  words: cli.File?,         // a list of spellings that settle hyphens, one on each line
+  answers: List<cli.File>,  // a copy of questions.csv that's filled in; may be repeated
 }
 
-Options is cli.Cli { pages as "PAGES", out as "OUT", words as "-w --words FILE" }
+Options is cli.Cli {
+  pages as "PAGES", out as "OUT", words as "-w --words FILE", answers as "--answers FILE"
+}
 
 // The ways that a run can fail, with the messages for the user.
 type Failure = mistakes(List<Text>) | refused(Text) | not_saved(Text)
@@ -31,8 +35,16 @@ fn describe(file: Str, mistake: Mistake) -> Text {
   "{file}:{mistake.line}: {mistake.problem.message}"
 }
 
-fn is_word_list(file: Path, word_list: Path?) -> Bool {
-  word_list is some(path) and io.is_same_file(file, path)
+fn is_among(file: Path, others: [Path]) -> Bool {
+  others.any(other => io.is_same_file(file, other))
+}
+
+fn check_not_output(input: Path, what: Str, out: Path) {
+  for name in [doubts_file, trace_file, questions_file, reading_file] {
+    if io.is_same_file("{out}/{name}", input) {
+      fail Failure.refused("{what} would be overwritten by {name}")
+    }
+  }
 }
 
 fn read_word_list(path: Path) -> List<Text> {
@@ -42,8 +54,22 @@ fn read_word_list(path: Path) -> List<Text> {
   }
 }
 
-// Returns the names of the pages' files, in the book's order. The word list may be kept among them.
-fn list_pages(folder: Path, word_list: Path?) -> List<Text> {
+fn read_answers(sheets: [cli.File]) -> List<Answer> {
+  var all = List<Answer>(), mistakes = List<Text>()
+  for sheet in sheets {
+    bytes = io.reader(sheet.path()).read_all()
+    all.append(answers.read(sheet.text(), bytes)) catch mistake {
+      mistakes.push("{sheet.text()}:{mistake.line}: {mistake.message}")
+    }
+  }
+
+  if not mistakes.is_empty() { fail Failure.mistakes(mistakes) }
+  all
+}
+
+// Returns the names of the pages' files, in the book's order. The word list and the answers may be
+// kept among them.
+fn list_pages(folder: Path, not_pages: [Path]) -> List<Text> {
   names = io.list_names(folder).filter(name => not name.starts_with("."))
   others = names.filter(name => not pages.is_page_file(name))
   if others.first() is some(first) {
@@ -51,14 +77,16 @@ fn list_pages(folder: Path, word_list: Path?) -> List<Text> {
   }
 
   names
-    .filter(name => pages.is_page_file(name) and not is_word_list("{folder}/{name}", word_list))
+    .filter(name => pages.is_page_file(name) and not is_among("{folder}/{name}", not_pages))
     .sorted_by(name => pages.order_key(name))
 }
 
-fn read_book(folder: Path, word_list: Path?) -> List<Page> {
+fn read_book(folder: Path, word_list: Path?, sheets: [cli.File]) -> List<Page> {
   claim if succeeds { pages.is_book(result) }
 
-  files = list_pages(folder, word_list)
+  var not_pages = sheets.map(sheet => sheet.path())
+  if word_list is some(path) { not_pages.push(path) }
+  files = list_pages(folder, not_pages)
   if files.is_empty() { fail Failure.refused("PAGES has no .txt files") }
 
   // A page's name goes into its marker, where a line break would move every word after it.
@@ -116,18 +144,22 @@ fn run(options: Options) {
   out = options.out.path()
   if io.is_within(out, folder) { fail Failure.refused("OUT can't be PAGES, or be inside it") }
   word_list = options.words?.path()
-  for name in [doubts_file, trace_file, questions_file, reading_file] {
-    if is_word_list("{out}/{name}", word_list) {
-      fail Failure.refused("the word list would be overwritten by {name}")
-    }
+  if word_list is some(path) { check_not_output(path, "the word list", out) }
+  for sheet in options.answers {
+    check_not_output(sheet.path(), "the answers in {sheet.text()}", out)
   }
 
   words: List<Text> = if word_list is some(path) { read_word_list(path) } else { [] }
-  book = read_book(folder, word_list)
-  joined = edition.join(book, words)
+  given = read_answers(options.answers)
+  book = read_book(folder, word_list, options.answers)
+  joined = edition.join(book, words, given)
   save(out, joined) catch io.Error(e) { fail Failure.not_saved(e.unquoted()) }
-  doubts = joined.doubts.size.with_noun("doubt", "doubts")
-  say("joined {book.size.with_noun("page", "pages")}, with {doubts}")
+  var counts = joined.doubts.size.with_noun("doubt", "doubts")
+  if not options.answers.is_empty() {
+    counts.add(" and {joined.answers_used.with_noun("answer", "answers")} used")
+  }
+
+  say("joined {book.size.with_noun("page", "pages")}, with {counts}")
 }
 
 // Files are changed only by `save`, which gets just what `join` made of the pages that were read,

@@ -134,6 +134,62 @@ test "a word list that won't do is refused, and left as it is" with scenarios {
 
 const header = "answer,file,line,text,doubt\n"
 
+test "a sheet that's moved and filled in settles its doubts, and isn't a page" with scenarios {
+  with_book(() => {
+    write_file("book/11.txt", "  [Bote] kam")
+    expect run_command("book out").stderr == "pagejoin: joined 3 pages, with 1 doubt\n"
+    path = each("a.csv", "out/a.csv", "book/answers.txt")
+    sheet = (read_file("out/questions.csv") else "").replace("\n\"\",", "\nok,")
+    write_file(path, sheet)
+    expect run_command("book out --answers {path}")
+      == CommandResult { stderr: "pagejoin: joined 3 pages, with 0 doubts and 1 answer used\n" }
+    expect read_file(path) == sheet
+  })
+}
+
+test "the unused answers of each sheet come last in the doubts" with scenarios {
+  with_book(() => {
+    write_file("book/11.txt", "  [Bote] kam")
+    write_file("a.csv", header + "ok,9.txt,1,Der Wald,\n")
+    write_file("b.csv", header + "\nok,1.txt,4,am Lech.,\n")
+    expect run_command("book out --answers b.csv --answers a.csv").stderr
+      == "pagejoin: joined 3 pages, with 3 doubts and 0 answers used\n"
+    expect read_file("out/doubts.txt") == """
+      11.txt:1: stray mark: took "[Bote]" for text
+      b.csv:3: unused answer: "ok" for 1.txt:4 fits no doubt that can be accepted
+      a.csv:2: unused answer: "ok" for 9.txt:1 fits no doubt that can be accepted
+
+      """
+  })
+}
+
+test "every sheet with a mistake is named, and nothing is written" with scenarios {
+  with_book(() => {
+    write_file("a.csv", header + "ok,9.txt,one,Der Wald,\n")
+    write_file("b.csv", "answer,file,line,text\n")
+    write_file("c.csv", concat([header, [0xe4]]))
+    expect run_command("book out --answers a.csv --answers b.csv --answers c.csv") == failed(1, [
+      `a.csv:2: the line "one" isn't a number`,
+      `b.csv:1: the "doubt" column is missing`,
+      "c.csv:2: this isn't CSV in UTF-8",
+    ])
+    expect run_command("book out --answers none") == failed(2, ["none: no such file or folder"])
+    expect outputs() == [none, none, none, none]
+  })
+}
+
+test "answers that are one of the outputs are refused, and left as they are" with scenarios {
+  with_book(() => {
+    name = each("doubts.txt", "trace.csv", "questions.csv", "reading.txt")
+    write_file("a.csv", header)
+    write_file("out/{name}", header + each("", "ok,9.txt,1,Der Wald,\n"))
+    before = outputs()
+    expect run_command("book out --answers a.csv --answers ./out/{name}")
+      == failed(2, ["the answers in ./out/{name} would be overwritten by {name}"])
+    expect outputs() == before
+  })
+}
+
 test "a sheet in OUT that may have an answer in it is never overwritten" with scenarios {
   with_book(() => {
     expect run_command("book out").exit_code == 0
