@@ -147,6 +147,73 @@ test "a sheet that's moved and filled in settles its doubts, and isn't a page" w
   })
 }
 
+test "two sheets that are saved in different ways agree about a note" with scenarios {
+  with_book(() => {
+    write_file(
+      "pages/1.txt",
+      "[note] Aus Nie-\n[more] der-\n[more] Bayern.\nEs kam ein\n[Bote] zur Stadt.\n",
+    )
+    write_file(
+      "a.csv",
+      "\u{feff}file;line;text;doubt;answer;by\r\n1.txt;1;Aus Nie- | der- | Bayern.;;JOIN keep;me\r\n",
+    )
+    write_file(
+      "b.csv",
+      """
+        {header}ok,1.txt,5,[Bote] zur Stadt.,"stray mark: took ""[Bote]"" for text"
+        join keep,1.txt,1,Aus Nie- | der- | Bayern.,
+        """,
+    )
+
+    expect run_command("pages out --answers a.csv --answers b.csv")
+      == CommandResult { stderr: "pagejoin: joined 1 page, with 0 doubts and 2 answers used\n" }
+    expect (read_file("out/reading.txt") else "").ends_with("[note 1] Aus Nieder-Bayern.\n")
+  })
+}
+
+const forest_path = "Der Wald-\nweg geht zum Forst-\nhaus am Lech.\n"
+
+fn answer_with(rows: [Str]) -> CommandResult {
+  write_file("a.csv", header + rows.join("\n"))
+  run_command("pages out --answers a.csv")
+}
+
+test "an answer outlasts a line that's added above it, but not a change to its own" with scenarios {
+  with_book(() => {
+    write_file("pages/1.txt", "[head] Chronik\n{forest_path}")
+    expect answer_with([
+      "join,1.txt,1,Der Wald- | weg geht zum Forst-,",
+      "join,1.txt,3,weg geht zum Forst- | amt am Lech.,",
+    ]) == CommandResult { stderr: "pagejoin: joined 1 page, with 2 doubts and 1 answer used\n" }
+    expect read_file("out/reading.txt") == "[p. 1] Der Waldweg geht zum Forst-haus am Lech.\n"
+  })
+}
+
+test "no answer closes a gap" with scenarios {
+  with_book(() => {
+    write_file("pages/1.txt", "Der Wald-\n[catch] rand\n")
+    write_file("pages/2.txt", "weg ist lang.\n")
+    expect answer_with([
+      "join,1.txt,1,Der Wald- | weg ist lang.,",
+      `ok,1.txt,2,rand,"possible missing page: the catchword is ""rand"", `
+        + `but the next page starts ""weg"""`,
+    ]) == CommandResult { stderr: "pagejoin: joined 2 pages, with 4 doubts and 0 answers used\n" }
+  })
+}
+
+test "answers that clash or are too many are unused, and an unknown one is refused" with scenarios {
+  with_book(() => {
+    write_file("pages/1.txt", forest_path)
+    first = "1.txt,1,Der Wald- | weg geht zum Forst-,"
+    second = "1.txt,2,weg geht zum Forst- | haus am Lech.,"
+    expect answer_with(["join,{first}", "jion,{second}"])
+      == failed(1, [`a.csv:3: unknown answer "jion"; write join, keep, apart or ok`])
+    expect outputs() == [none, none, none, none]
+    expect answer_with(["join,{first}", "keep,{first}", "join keep,{second}"])
+      == CommandResult { stderr: "pagejoin: joined 1 page, with 5 doubts and 0 answers used\n" }
+  })
+}
+
 test "the unused answers of each sheet come last in the doubts" with scenarios {
   with_book(() => {
     write_file("book/11.txt", "  [Bote] kam")

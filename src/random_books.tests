@@ -1,6 +1,7 @@
 // Makes random books, joins them, and reads back the trace.
 import csv
 import random { Rng }
+import ./answers { Answer }
 import ./edition { Edition }
 import ./helpers { book_of, hyphens }
 
@@ -136,8 +137,8 @@ fn random_run(edit rng: Rng) -> Run {
   run_of(pages, word_list)
 }
 
-pub fn run_of(pages: [Text], word_list: [Text]) -> Run {
-  output = edition.join(book_of(pages.map(page => page[..])), word_list)
+pub fn run_of(pages: [Text], word_list: [Text], given: [Answer] = []) -> Run {
+  output = edition.join(book_of(pages.map(page => page[..])), word_list, given)
   var rows = csv.rows(output.trace, ',')[1..].map(cells => Row {
     page: number(cells[0].trim_suffix(".txt")),
     line: number(cells[1]),

@@ -1,6 +1,8 @@
-// Checks the rules of NOTES.md on random books. It looks only at what was typed and at the three
+// Checks the rules of NOTES.md on random books. It looks only at what was typed and at the four
 // outputs, and shares no code with the program.
+import csv
 import random { Rng }
+import ./answers
 import ./helpers { doubts_of, hyphens }
 import ./random_books { Row, Run, number, random_runs, run_of }
 
@@ -387,5 +389,173 @@ test "a reader can tell the page of each word in a note from the markers" (seed:
       in_body = last_marker(body.cut_text("[note {note}]").0, "[p. ")
       expect (in_note else in_body) == row.page
     }
+  }
+}
+
+// Something that can be answered. `parts` are the rows of a finished divided word, if it is one,
+// and `doubt` is empty if it raises none.
+data Spot { page: Int, line: Int, text: Text, doubt: Text, parts: List<Row> }
+
+// A row of a sheet, which was copied from `spot` and then perhaps changed.
+data Reply { words: List<Text>, spot: Spot }
+
+const word_doubts: List<Text> = [
+  "unsettled hyphen", "disputed hyphen", "changed letter", "unfinished word",
+]
+
+fn Run.typed_on(self, page: Int, line: Int) -> Text {
+  @rows.filter(row => row.page == page and row.line == line).map(row => row.typed).join(" ")
+}
+
+fn Run.text_of(self, parts: [Row]) -> Text {
+  parts.map(row => @typed_on(row.page, row.line)).join(" | ")
+}
+
+fn Run.spots(self) -> List<Spot> {
+  divided = @words().filter(rows => rows.size > 1)
+  var spots = List<Spot>()
+  for listed in @output.doubts {
+    (place, some(doubt)) = listed.trim_end().cut_text(": ") else panic("a doubt has a place")
+    (page, line) = (number(place.cut('.').0), number(place.cut(':').1 else ""))
+    var spot = Spot { page, line, text: @typed_on(page, line), doubt, parts: [] }
+    if word_doubts.has(copy doubt.cut(':').0)
+        and divided.first_where(rows => rows[0].page == page and rows[0].line == line)
+          is some(rows) {
+      spot.text = @text_of(rows)
+      if not doubt.starts_with("unfinished") { spot.parts = rows }
+    }
+
+    spots.push(spot)
+  }
+
+  for parts in divided {
+    if word_doubts.any(kind => @has_doubt(parts[0], kind)) { continue }
+    spots.push(Spot {
+      page: parts[0].page,
+      line: parts[0].line,
+      text: @text_of(parts),
+      doubt: "",
+      parts,
+    })
+  }
+
+  spots
+}
+
+fn Spot.can_be_accepted(self) -> Bool {
+  not @doubt.is_empty() and not @doubt.starts_with("possible missing page")
+}
+
+fn random_reply(edit rng: Rng, spots: [Spot]) -> Reply {
+  fates: List<Text> = ["join", "keep", "apart"]
+  var spot = spots[rng.below(spots.size)]
+  if rng.below(4) == 0 { spot.line += 1 }
+  if rng.below(10) == 0 { spot.page += 1 }
+  if rng.below(3) == 0 { return Reply { words: ["ok"], spot } }
+  count = [1, max(spot.parts.size - 1, 1), 1 + rng.below(3)][rng.below(3)]
+  Reply { words: List.filled_by(count, _ => fates[rng.below(3)]), spot }
+}
+
+fn Reply.target(self, spots: [Spot]) -> Spot? {
+  alike = spots.filter(spot => {
+    spot.page == @spot.page
+      and spot.text == @spot.text
+      and if @words == ["ok"] {
+        spot.can_be_accepted() and spot.doubt == @spot.doubt
+      } else {
+        not spot.parts.is_empty()
+      }
+  })
+
+  [only] = alike.filter(spot => alike.size == 1 or spot.line == @spot.line) else return none
+  only
+}
+
+// One word for each hyphen, if the row has just one for them all.
+fn Reply.spelled_out(self, spot: Spot) -> List<Text> {
+  if @words.size > 1 or @words == ["ok"] { return @words }
+  List.filled(spot.parts.size - 1, @words[0])
+}
+
+fn Reply.is_used(self, all: [Reply], spots: [Spot]) -> Bool {
+  spot = @target(spots) else return false
+  (@words == ["ok"] or @spelled_out(spot).size == spot.parts.size - 1)
+    and all.all(
+      other => other.target(spots) != spot or other.spelled_out(spot) == @spelled_out(spot)
+    )
+}
+
+fn Run.with_replies(self, replies: [Reply]) -> Run {
+  var writer = csv.Writer.for_programs(';')
+  writer.write_row(["answer", "file", "line", "text", "doubt"])
+  for reply in replies {
+    spot = reply.spot
+    writer.write_row([
+      reply.words.join(" "),
+      "{spot.page}.txt",
+      "{spot.line}",
+      spot.text,
+      spot.doubt,
+    ])
+  }
+
+  run_of(@pages, @word_list, answers.read("a.csv", writer.take_text()))
+}
+
+fn answered_text(parts: [Row], fates: [Text]) -> Text {
+  var text = ""
+  for at, row in parts {
+    chars = row.shown.char_list()
+    text.add(Text.from_chars(if fates.get(at) == "join" { chars[..chars.size - 1] } else { chars }))
+    if fates.get(at) == "apart" { text.add(" ") }
+  }
+
+  text
+}
+
+test "the sheet has each doubt's text as it was typed" (seed: u32) {
+  for run in random_runs(seed) {
+    expect csv.rows(run.output.questions, ',')[1..].map(row => csv.unescape_formula(row[3]))
+      == run.spots().filter(spot => spot.can_be_accepted()).map(spot => spot.text)
+  }
+}
+
+test "an answer changes just the place that it fits, or else is in the doubts" (seed: u32) {
+  var rng = random.new(seed)
+  for single in random_runs(seed) {
+    // A page that's typed twice over has places that are alike.
+    pages = single.pages.map(page => page.repeat(if page.contains("[catch]") { 1 } else { 2 }))
+    run = if rng.below(2) == 0 { single } else { run_of(pages, single.word_list) }
+    spots = run.spots()
+    if spots.is_empty() { continue }
+    replies = List.filled_by(rng.below(2 * spots.size), _ => random_reply(edit rng, spots))
+    var used = Map<Spot, List<Text>>(), unused = List<Text>()
+    for at, reply in replies {
+      if reply.target(spots) is some(spot) and reply.is_used(replies, spots) {
+        used[spot] = reply.spelled_out(spot)
+      } else {
+        unused.push("a.csv:{at + 2}: unused answer")
+      }
+    }
+
+    other = run.with_replies(replies)
+    open = spots.filter(spot => not spot.doubt.is_empty() and not used.has(spot))
+    expect other.output.answers_used == used.size
+    expect other.output.doubts[..open.size]
+      == open.map(spot => "{spot.page}.txt:{spot.line}: {spot.doubt}\n")
+    expect other.output.doubts[open.size..].map(doubt => doubt.split_text(": ")[..2].join(": "))
+      == unused
+    expect other.output.questions.lines().size == 1 + open.count(spot => spot.can_be_accepted())
+
+    expected = run.words().flat_map(rows => {
+      answered = used.keys().first_where(spot => spot.parts == rows and used[spot] != ["ok"])
+      text = answered.map(spot => answered_text(rows, used[spot])) else rows[0].word
+      text.words().map(word => copy word)
+    })
+
+    expect other.words().map(rows => rows[0].word) == expected
+    expect other.words().all(rows => ways_to_join(rows).has(rows[0].word))
+    expect other.rows.map(row => (row.page, row.line, row.typed, row.role))
+      == run.rows.map(row => (row.page, row.line, row.typed, row.role))
   }
 }
