@@ -112,7 +112,7 @@ pub fn join(take book: List<Page>, word_list: [Text] = [], given: [Answer] = [])
 
   outcome = answers.settle(book, subjects_in(sections, found), given)
   open = found.filter(doubt => outcome.is_open(doubt))
-  sections = sections.map(section => with_answers(section, outcome))
+  sections = with_answers(sections, outcome)
   laid_out = reading.lay_out(book, sections)
   prove book[..reading.end_of(sections)] == book
   Edition {
@@ -138,18 +138,20 @@ fn subjects_in(sections: [Section], found: [Doubt]) -> List<Subject> {
 }
 
 fn undoubted(words: [Word]) -> List<Subject> {
-  words
-    .filter(word => word.tokens.size > 1 and word.question is none)
-    .map(word => Subject.of_word(word))
+  words.filter_map(word => {
+    if word.tokens.size > 1 and word.question is none { Subject.of_word(word) } else { none }
+  })
 }
 
-fn with_answers(section: Section, outcome: Outcome) -> Section {
-  Section {
+fn with_answers(take sections: List<Section>, outcome: Outcome) -> List<Section> {
+  // This saves copying every word of the book.
+  if outcome.settled.is_empty() { return sections }
+  sections.map(section => Section {
     end: section.end,
     paragraphs: section.paragraphs.map(words => outcome.apply(words)),
     notes: section.notes.map(words => outcome.apply(words)),
     gap: section.gap,
-  }
+  })
 }
 
 // Joins the pages of a stretch, and adds its doubts to `found`.

@@ -22,6 +22,19 @@ test "$(cut -d: -f1,3 out/doubts.txt)" = "1000.txt: possible missing page
 1000.txt: unfinished word
 2000.txt: unfinished word"
 
+# Every one of those words is answered, from the last to the first, and the two can't be.
+awk 'BEGIN {
+  print "answer,file,line,text,doubt"
+  for (page = 2000; page >= 1; page--) for (line = 40; line >= 1; line--) {
+    rest = " am Lech, dazu der Stadt-"
+    text = "wald und Holz" line rest " | wald und Holz" (line % 40 + 1) rest
+    print "keep," page ".txt," line + 2 ",\"" text "\","
+  }
+}' > answers.csv
+"$PROGRAM" book out --answers answers.csv
+test "$(grep -o Stadt-wald out/reading.txt | wc -l)" -eq 79998
+test "$(grep -c 'unused answer' out/doubts.txt)" -eq 2
+
 # One line of 200,000 words, 20,000 notes, and a word in 500 parts.
 mkdir odd
 awk 'BEGIN { for (i = 0; i < 200000; i++) printf "Wald "; print "" }' > odd/1.txt
@@ -49,3 +62,12 @@ echo "die Isar" > plates/10003.txt
 "$PROGRAM" plates out
 test "$(grep -c 'note without a start' out/doubts.txt)" -eq 5000
 test "$(wc -l < out/doubts.txt)" -eq 5001
+
+# One page with 20,000 doubts that are alike, each accepted in the sheet that was written.
+mkdir alike
+awk 'BEGIN { for (i = 0; i < 20000; i++) print "[Bote] kam" }' > alike/1.txt
+"$PROGRAM" alike out
+sed '2,$s/^[^,]*/ok/' out/questions.csv > answers.csv
+test "$(wc -l < answers.csv)" -eq 20001
+"$PROGRAM" alike out --answers answers.csv
+test ! -s out/doubts.txt

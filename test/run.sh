@@ -55,3 +55,28 @@ mkdir book/folder
 mkfifo book/pipe
 "$PROGRAM" book with-scans --words "$example/words.txt"
 diff "$example/reading.txt" with-scans/reading.txt
+
+# Another name for a sheet of answers is still that sheet, and so is a link in place of OUT's.
+mkdir answered
+cp "$example/answers.csv" sheet.csv
+ln sheet.csv answered/trace.csv
+code=0
+"$PROGRAM" book answered --answers sheet.csv || code=$?
+test "$code" = 2
+rm answered/trace.csv
+
+for make in "ln sheet.csv" "ln -s ../sheet.csv" "ln -s missing" mkdir mkfifo; do
+  $make answered/questions.csv
+  code=0
+  "$PROGRAM" book answered || code=$?
+  test "$code" = 2
+  test "$(ls -A answered)" = questions.csv
+  rm -r answered/questions.csv
+done
+cmp "$example/answers.csv" sheet.csv
+
+# The round of answering in README.md.
+diff "$example/questions.csv" out/questions.csv
+"$PROGRAM" book out --words "$example/words.txt" --answers sheet.csv
+sed s/Schwarz=graben/Schwarzgraben/ "$example/reading.txt" | diff - out/reading.txt
+head -n 1 "$example/doubts.txt" | diff - out/doubts.txt
