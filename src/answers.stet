@@ -6,6 +6,8 @@ import ./hyphens { Fate, Word }
 import ./pages { Page, Place }
 import ./questions { Mistake, Row }
 
+part proofs/answers
+
 pub type Reply = ok | hyphens(List<Fate>)
 
 // `row` is from the file named `sheet`. `reply` and `line` are what its cells mean.
@@ -56,23 +58,45 @@ fn reply_in(cell: Str) -> Reply? {
 }
 
 pub fn settle(book: [Page], subjects: [Subject], answers: [Answer]) -> Outcome {
+  claim is_outcome(result, answers, subjects, book)
+  claim every subject, _ in result.settled { subjects.has(subject) }
+
   var outcome = Outcome {}
   if answers.is_empty() { return outcome }
   labeled = by_label(book, subjects)
   replies = replies_by_subject(answers, labeled)
-  for answer in answers {
+  prove every answer in answers {
+    subject_for(answer, labeled) == target(answer, subjects, book)
+  }
+
+  for done, answer in answers {
+    invariant every subject, reply in outcome.settled {
+      is_agreed(subject, reply, answers, subjects, book)
+    }
+
+    invariant every earlier in answers[..done] {
+      if is_usable(earlier, answers, subjects, book) {
+        is_used(earlier, outcome.settled, subjects, book)
+      } else {
+        is_listed(earlier, outcome.unused)
+      }
+    }
+
     subject = subject_for(answer, labeled) else {
       reason: Reason = if labeled.has(answer.label()) { :no_line } else { :no_place }
-      outcome.unused.push(unused_line(answer, reason))
+      prove not is_usable(answer, answers, subjects, book)
+      outcome.add_unused(answer, reason)
       continue
     }
 
     reply = answer.reply_to(subject)
-    if reply is :hyphens(fates) and fates.size != subject.later_parts.size {
-      outcome.unused.push(unused_line(answer, :wrong_count(subject.later_parts.size)))
-    } else if replies[subject].any(other => other != reply) {
-      outcome.unused.push(unused_line(answer, :disputed))
+    proof agreement(answer, subject, replies, answers, subjects, book)
+    if objection(subject, reply, replies[subject]) is some(reason) {
+      prove not is_usable(answer, answers, subjects, book)
+      outcome.add_unused(answer, reason)
     } else {
+      prove is_agreed(subject, reply, answers, subjects, book)
+      prove is_usable(answer, answers, subjects, book)
       outcome.settled[subject] = reply
     }
   }
@@ -80,11 +104,38 @@ pub fn settle(book: [Page], subjects: [Subject], answers: [Answer]) -> Outcome {
   outcome
 }
 
+// Why a reply can't settle its subject, if that's been given all of `replies`.
+fn objection(subject: Subject, reply: Reply, replies: [Reply]) -> Reason? {
+  if reply is :hyphens(fates) and fates.size != subject.later_parts.size {
+    return :wrong_count(subject.later_parts.size)
+  }
+
+  if replies.any(other => other != reply) { :disputed } else { none }
+}
+
+fn Outcome.add_unused(edit self, answer: Answer, reason: Reason) {
+  claim identical(@settled, old @settled)
+  claim is_listed(answer, @unused)
+  claim every other: Answer {
+    if is_listed(other, old @unused) { is_listed(other, @unused) }
+  }
+
+  @unused.push(unused_line(answer, reason))
+}
+
 // The different replies that each subject is given.
 fn replies_by_subject(
   answers: [Answer],
   labeled: Map<Label, List<Subject>>,
 ) -> Map<Subject, List<Reply>> {
+  claim every subject: Subject {
+    every reply: Reply {
+      (result.get(subject) is some(given) and given.has(reply)) == any answer in answers {
+        subject_for(answer, labeled) == subject and answer.reply_to(subject) == reply
+      }
+    }
+  }
+
   var replies = Map<Subject, List<Reply>>()
   for answer in answers {
     subject = subject_for(answer, labeled) else continue
@@ -105,24 +156,31 @@ fn Answer.label(self) -> Label {
 }
 
 fn by_label(book: [Page], subjects: [Subject]) -> Map<Label, List<Subject>> {
+  claim every label: Label {
+    (result.get(label) else []) == subjects.filter(subject => has_label(subject, label, book))
+  }
+
   var labeled = Map<Label, List<Subject>>()
-  for subject in subjects {
-    for label in labels_of(book, subject) { labeled.get_or_insert(label, []).push(subject) }
+  for done, subject in subjects {
+    invariant every label: Label {
+      (labeled.get(label) else []) == subjects[..done].filter(each => has_label(each, label, book))
+    }
+
+    if subject.has_hyphens() {
+      labeled.get_or_insert(label_of(book, subject, none), []).push(subject)
+    }
+
+    if subject.question is some(question) {
+      labeled.get_or_insert(label_of(book, subject, doubts.message(question)), []).push(subject)
+    }
   }
 
   labeled
 }
 
-fn labels_of(book: [Page], subject: Subject) -> List<Label> {
-  file = book[subject.place.page].file
+fn label_of(book: [Page], subject: Subject, take doubt: Text?) -> Label {
   text = questions.text_at(book, subject.place, subject.later_parts)
-  var labels = List<Label>()
-  if subject.has_hyphens() { labels.push(Label { file, text, doubt: none }) }
-  if subject.question is some(question) {
-    labels.push(Label { file, text, doubt: doubts.message(question) })
-  }
-
-  labels
+  Label { file: book[subject.place.page].file, text, doubt }
 }
 
 // Pages get corrected, so the line only has to match where it tells two places apart.
@@ -151,6 +209,8 @@ pub fn Outcome.is_open(self, doubt: Doubt) -> Bool { not @settled.has(Subject.of
 
 // Rewrites those words of a paragraph or a note whose hyphens are answered.
 pub fn Outcome.apply(self, words: [Word]) -> List<Word> {
+  claim is_applied(result, words, @settled)
+
   words.flat_map(word => {
     if word.tokens.size > 1 and @settled.get(Subject.of_word(word)) is some(:hyphens(fates)) {
       hyphens.as_answered(word.tokens, fates)
@@ -158,4 +218,96 @@ pub fn Outcome.apply(self, words: [Word]) -> List<Word> {
       [word]
     }
   })
+}
+
+// The rest of this file defines the terms that the claims use.
+
+// Only what the answers agree on is settled. Each answer is used if it can be, and else is listed.
+pub spec fn is_outcome(
+  outcome: Outcome,
+  answers: [Answer],
+  subjects: [Subject],
+  book: [Page],
+) -> Bool {
+  (every subject, reply in outcome.settled { is_agreed(subject, reply, answers, subjects, book) })
+    and every answer in answers {
+      is_used(answer, outcome.settled, subjects, book)
+        or (is_listed(answer, outcome.unused) and not is_usable(answer, answers, subjects, book))
+    }
+}
+
+// The one place that an answer fits.
+spec fn target(answer: Answer, subjects: [Subject], book: [Page]) -> Subject? {
+  opaque
+
+  claim if result is some(subject) { subjects.has(subject) }
+
+  alike = subjects.filter(subject => has_label(subject, answer.label(), book))
+  if alike.size == 1 { return alike[0] }
+  alike.first_where(subject => subject.place.line == answer.line)
+}
+
+spec fn has_label(subject: Subject, label: Label, book: [Page]) -> Bool {
+  book.get(subject.place.page)?.file == label.file
+    and label.text == questions.text_at(book, subject.place, subject.later_parts)
+    and if label.doubt is some(doubt) {
+      subject.question is some(question) and doubts.message(question) == doubt
+    } else {
+      subject.later_parts.size > 0 and subject.question is not some(:unfinished_word(_))
+    }
+}
+
+// Some answer fits the subject, and all that do give it this reply, which suits its hyphens.
+spec fn is_agreed(
+  subject: Subject,
+  reply: Reply,
+  answers: [Answer],
+  subjects: [Subject],
+  book: [Page],
+) -> Bool {
+  opaque
+
+  (reply is not :hyphens(fates) or fates.size == subject.later_parts.size)
+    and (any answer in answers { target(answer, subjects, book) == subject })
+    and every answer in answers {
+      if target(answer, subjects, book) == subject { answer.reply_to(subject) == reply }
+    }
+}
+
+spec fn is_usable(answer: Answer, answers: [Answer], subjects: [Subject], book: [Page]) -> Bool {
+  target(answer, subjects, book) is some(subject)
+    and is_agreed(subject, answer.reply_to(subject), answers, subjects, book)
+}
+
+spec fn is_used(
+  answer: Answer,
+  settled: Map<Subject, Reply>,
+  subjects: [Subject],
+  book: [Page],
+) -> Bool {
+  target(answer, subjects, book) is some(subject) and settled.has(subject)
+}
+
+spec fn is_listed(answer: Answer, lines: [Text]) -> Bool {
+  opaque
+
+  any reason: Reason { lines.has(unused_line(answer, reason)) }
+}
+
+// The words have the same parts as before. Each is as it was, unless its own hyphens are answered.
+pub spec fn is_applied(words: [Word], before: [Word], settled: Map<Subject, Reply>) -> Bool {
+  opaque
+
+  words.flat_map(word => word.tokens) == before.flat_map(word => word.tokens)
+    and every word in words {
+      any source in before { comes_from(word, source, settled) }
+    }
+}
+
+spec fn comes_from(word: Word, source: Word, settled: Map<Subject, Reply>) -> Bool {
+  if source.tokens.size > 1 and settled.get(Subject.of_word(source)) is some(:hyphens(fates)) {
+    word.tokens.size > 0 and hyphens.is_as_answered(word, source.tokens, fates)
+  } else {
+    word == source
+  }
 }

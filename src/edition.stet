@@ -24,13 +24,16 @@ pub data Edition {
 }
 
 // What the texts were written from, for the claims on `join`. In this `book`, the unmarked
-// catchwords have their role.
+// catchwords have their role. `mended` is what `sections` were before the answers were applied.
 pub data Draft {
   book: List<Page>,
   lexicon: Lexicon,
+  mended: List<Section>,
+  found: List<Doubt>,
+  subjects: List<Subject>,
+  outcome: Outcome,
   sections: List<Section>,
   laid_out: Reading,
-  found: List<Doubt>,
 }
 
 const margin: [Role] = [:note, :more]
@@ -54,19 +57,29 @@ pub fn join(take book: List<Page>, word_list: [Text] = [], given: [Answer] = [])
   claim reading.words_as(draft.laid_out.words, :note)
     == reading.all_notes(draft.sections).flat_map(words => words)
 
-  // A hyphen is removed only on evidence, and a divided word that has none is in the doubts.
-  claim every section in draft.sections {
+  // Before the answers, a hyphen is removed only on evidence, and a word that has none is a doubt.
+  claim every section in draft.mended {
     is_mended(section, draft.book, word_list) and has_its_doubts(section, draft.found)
   }
-
-  claim every doubt in draft.found { doubts.is_listed(doubt, result.doubts, draft.book) }
 
   // And no evidence is passed over.
   claim every spelled: Text {
     draft.lexicon.has_key(spelled) == has_evidence(spelled, draft.book, word_list)
   }
 
-  claim every section in draft.sections { uses_lexicon(section, draft.lexicon) }
+  claim every section in draft.mended { uses_lexicon(section, draft.lexicon) }
+
+  // An answer settles just the place that it fits, or else is in the doubts.
+  claim answers.is_outcome(draft.outcome, given, draft.subjects, draft.book)
+  claim every line in draft.outcome.unused { result.doubts.has(line) }
+
+  // A word changes, or a doubt is left out, only if it's settled. A missing page never is.
+  claim are_answered(draft.sections, draft.mended, draft.outcome)
+  claim every doubt in draft.found {
+    doubts.is_listed(doubt, result.doubts, draft.book)
+      or (doubt.question is not :missing_page(_, _)
+        and draft.outcome.settled.has(Subject.of_doubt(doubt)))
+  }
 
   // A catchword that doesn't match is reported, and no word, paragraph or note crosses that gap.
   claim every at in 0..draft.book.size { is_reported(at, draft.book, draft.found) }
@@ -110,23 +123,30 @@ pub fn join(take book: List<Page>, word_list: [Text] = [], given: [Answer] = [])
     sections.push(section)
   }
 
-  outcome = answers.settle(book, subjects_in(sections, found), given)
-  open = found.filter(doubt => outcome.is_open(doubt))
+  subjects = subjects_in(sections, found)
+  outcome = answers.settle(book, subjects, given)
+  spec mended = sections
   sections = with_answers(sections, outcome)
+  proof answers_keep_the_order(sections, mended, outcome, stretches, book)
+  open = found.filter(doubt => outcome.is_open(doubt))
   laid_out = reading.lay_out(book, sections)
   prove book[..reading.end_of(sections)] == book
   Edition {
     reading: laid_out.text,
-    doubts: doubts.report(book, open) + outcome.unused,
+    doubts: doubts.report(book, open) + outcome.unused[..],
     trace: trace_table.write(book, laid_out.words),
     questions: questions.write(book, open),
     answers_used: outcome.settled.size,
-    draft: proof_only(Draft { book, lexicon, sections, laid_out, found }),
+    draft: proof_only(
+      Draft { book, lexicon, mended, found, subjects, outcome, sections, laid_out }
+    ),
   }
 }
 
 // All that can be answered, which includes the divided words that raise no doubt.
 fn subjects_in(sections: [Section], found: [Doubt]) -> List<Subject> {
+  claim every subject in result { subject.question is not some(:missing_page(_, _)) }
+
   var subjects =
     found.filter(doubt => doubt.can_be_answered()).map(doubt => Subject.of_doubt(doubt))
   for section in sections {
@@ -144,6 +164,8 @@ fn undoubted(words: [Word]) -> List<Subject> {
 }
 
 fn with_answers(take sections: List<Section>, outcome: Outcome) -> List<Section> {
+  claim are_answered(result, old sections, outcome)
+
   // This saves copying every word of the book.
   if outcome.settled.is_empty() { return sections }
   sections.map(section => Section {
@@ -242,6 +264,25 @@ spec fn is_mended(section: Section, book: [Page], word_list: [Text]) -> Bool {
   }
 }
 
+spec fn are_answered(sections: [Section], mended: [Section], outcome: Outcome) -> Bool {
+  sections.size == mended.size
+    and every at, section in sections { is_answered(section, mended[at], outcome) }
+}
+
+spec fn is_answered(section: Section, mended: Section, outcome: Outcome) -> Bool {
+  opaque
+
+  section.end == mended.end
+    and section.gap == mended.gap
+    and are_applied(section.paragraphs, mended.paragraphs, outcome)
+    and are_applied(section.notes, mended.notes, outcome)
+}
+
+spec fn are_applied(all: [List<Word>], before: [List<Word>], outcome: Outcome) -> Bool {
+  all.size == before.size
+    and every at, words in all { answers.is_applied(words, before[at], outcome.settled) }
+}
+
 spec fn uses_lexicon(section: Section, lexicon: Lexicon) -> Bool {
   every words in section.paragraphs + section.notes { hyphens.are_settled(words, lexicon) }
 }
@@ -252,7 +293,10 @@ spec fn has_its_doubts(section: Section, found: [Doubt]) -> Bool {
       every word in words {
         if word.question is some(question) {
           any doubt in found {
-            doubt.place == reading.start_of(word) and doubt.question == question
+            doubt.place == reading.start_of(word)
+              and doubt.question == question
+              and word.tokens.size > 0
+              and doubt.later_parts == places_of(word.tokens[1..])
           }
         }
       }

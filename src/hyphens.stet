@@ -255,17 +255,55 @@ fn question_about(parts: [Text], best: Choice, choices: [Choice], lexicon: Lexic
 // several words if any is `apart`.
 pub fn as_answered(tokens: [Token], fates: [Fate]) -> List<Word> {
   require tokens.size == fates.size + 1
+  claim result.flat_map(word => word.tokens) == tokens
+  claim every word in result { word.tokens.size > 0 and is_as_answered(word, tokens, fates) }
 
   var words = List<Word>(), start = 0
   for last in 0..tokens.size {
+    invariant 0 <= start <= last and (last < tokens.size or start == last)
+    invariant words.flat_map(word => word.tokens) == tokens[..start]
+    invariant start == 0 or start == tokens.size or fates[start - 1] is :apart
+    invariant every at in start..last { at < fates.size and fates[at] is not :apart }
+
     if fates.get(last) is some(:join | :keep) { continue }
     parts = tokens[start..last + 1]
     joints = fates[start..last].map(fate => if fate is :join { Joint.removed } else { Joint.kept })
-    words.push(Word { text: spell(texts_of(parts), joints), tokens: parts })
+    word = Word { text: spell(texts_of(parts), joints), tokens: parts }
+    prove is_written_with(word, fates[start..last])
+    prove is_stretch_of(word, tokens, fates, start)
+    words.push(word)
     start = last + 1
   }
 
   words
+}
+
+// The word is all the parts from one `apart` to the next, or to either end.
+pub spec fn is_as_answered(word: Word, tokens: [Token], fates: [Fate]) -> Bool {
+  opaque
+
+  any start in 0..tokens.size { is_stretch_of(word, tokens, fates, start) }
+}
+
+spec fn is_stretch_of(word: Word, tokens: [Token], fates: [Fate], start: Int) -> Bool {
+  last = start + word.tokens.size - 1
+  0 <= start <= last <= fates.size
+    and tokens.size == fates.size + 1
+    and word.tokens == tokens[start..last + 1]
+    and (start == 0 or fates[start - 1] is :apart)
+    and (last == fates.size or fates[last] is :apart)
+    and is_written_with(word, fates[start..last])
+}
+
+// Its parts have lost the hyphens that are answered with `join`, and are otherwise as typed.
+spec fn is_written_with(word: Word, fates: [Fate]) -> Bool {
+  any joints: List<Joint> {
+    word.text == joined(texts_of(word.tokens), joints)
+      and joints.size == fates.size
+      and every at, fate in fates {
+        (fate is :join and joints[at] is :removed) or (fate is :keep and joints[at] is :kept)
+      }
+  }
 }
 
 // The parts are what was typed, less anything that punctuation sets apart at either end.

@@ -110,6 +110,12 @@ fn read_book(folder: Path, word_list: Path?, sheets: [cli.File]) -> List<Page> {
 
 // Refuses to go on if the sheet that an earlier run left may have been filled in.
 fn check_unanswered(sheet: Path) {
+  claim if succeeds {
+    io.exists(sheet) returned false or any questions.answered_rows(bytes) returned rows {
+      rows.is_empty() and any io.read(file, _) returned read { file == sheet and read == bytes }
+    }
+  }
+
   if not io.exists(sheet) { return }
   rows = questions.answered_rows(io.read(sheet)) catch _ {
     fail Failure.refused("OUT's {questions_file} can't be read as a sheet; move it out of the way")
@@ -129,6 +135,10 @@ fn save(out: Path, joined: Edition) {
     }
   }
 
+  // Nothing is replaced until the old sheet is known to have no answers.
+  claim before io.remove(_, _) { check_unanswered returned _ }
+  claim before io.save(_, _, _) { check_unanswered returned _ }
+
   io.make_folders(out)
   _lock = io.lock(out)
   check_unanswered("{out}/{questions_file}")
@@ -145,7 +155,11 @@ fn run(options: Options) {
   if io.is_within(out, folder) { fail Failure.refused("OUT can't be PAGES, or be inside it") }
   word_list = options.words?.path()
   if word_list is some(path) { check_not_output(path, "the word list", out) }
-  for sheet in options.answers {
+  for done, sheet in options.answers {
+    invariant every earlier in options.answers[..done] {
+      check_not_output(input: earlier.path(), out: out) returned _
+    }
+
     check_not_output(sheet.path(), "the answers in {sheet.text()}", out)
   }
 
@@ -170,6 +184,17 @@ claim before save(out, joined) {
   any read_book(folder, _) returned book {
     io.is_within(out, folder) returned false
       and any edition.join(parsed, _) returned made { parsed == book and made == joined }
+  }
+}
+
+// The answers are the user's, and no sheet of them is one of the files that are saved.
+claim before edition.join(_, _, given) {
+  any read_answers(_) returned read { read == given }
+}
+
+claim before save(out, _) {
+  every read_answers(sheets) returned _ {
+    every sheet in sheets { check_not_output(input: sheet.path(), out: out) returned _ }
   }
 }
 
