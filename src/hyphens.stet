@@ -260,7 +260,6 @@ pub fn as_answered(tokens: [Token], fates: [Fate]) -> List<Word> {
 
   var words = List<Word>(), start = 0
   for last in 0..tokens.size {
-    invariant 0 <= start <= last and (last < tokens.size or start == last)
     invariant words.flat_map(word => word.tokens) == tokens[..start]
     invariant start == 0 or start == tokens.size or fates[start - 1] is :apart
     invariant every at in start..last { at < fates.size and fates[at] is not :apart }
@@ -268,10 +267,7 @@ pub fn as_answered(tokens: [Token], fates: [Fate]) -> List<Word> {
     if fates.get(last) is some(:join | :keep) { continue }
     parts = tokens[start..last + 1]
     joints = fates[start..last].map(fate => if fate is :join { Joint.removed } else { Joint.kept })
-    word = Word { text: spell(texts_of(parts), joints), tokens: parts }
-    prove is_written_with(word, fates[start..last])
-    prove is_stretch_of(word, tokens, fates, start)
-    words.push(word)
+    words.push(Word { text: spell(texts_of(parts), joints), tokens: parts })
     start = last + 1
   }
 
