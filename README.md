@@ -16,12 +16,56 @@ earlier run:
 | reading.txt | The text, with `[p. 12]` where a page began and `[note 3]` where a note stood. Notes follow their paragraph. See [the example's](example/reading.txt). |
 | doubts.txt | A line for each doubt, as `FILE:LINE: what to check`. Possible missing pages come first. See [the example's](example/doubts.txt). |
 | trace.csv | A row for each typed word: its file and line, the word it became, and that word's line and column in reading.txt. A divided word has a row for each part. |
-| questions.csv | A row for each doubt but a possible missing page, with the text of its line and an empty `answer`. |
+| questions.csv | A row for each doubt but a possible missing page or an unused answer, with the text of its line and an empty `answer`. See [the example's](example/questions.csv). |
 
-To settle a doubt, correct the page or add the right spelling to the word list, and run it again.
+To settle a doubt, correct the page, add the right spelling to the word list or answer it in the
+sheet, and run it again.
 
-It exits with 0 when the files are written, even if there are doubts, 1 for a mistake in a page or
-the word list, 2 for a wrong command line or input that can't be read, and 3 if it couldn't save.
+It exits with 0 when the files are written, even if there are doubts, 1 for a mistake in a page, the
+word list or a sheet of answers, 2 for a wrong command line, input that can't be read or input that
+it would overwrite, and 3 if it couldn't save.
+
+## Answering the doubts
+After the run above, move the sheet out of the way. No run overwrites a questions.csv that has an
+answer in it, or that it can't read: it stops, and tells you to move it.
+
+    mv tmp/joined/questions.csv tmp/round1.csv
+
+Open it in a spreadsheet, fill in the `answer` of the rows that you can, and save it as CSV in
+UTF-8, like [the example's](example/answers.csv):
+
+| answer | file | line | text | doubt |
+|-|-|-|-|-|
+| join | 2.txt | 6 | Bayern, um den Acker am Schwarz= \| graben zu pflügen, denn in Nieder=Bayern | unsettled hyphen: kept "Schwarz=graben", … |
+
+Then run it again:
+
+    tmp/main example/pages tmp/joined --words example/words.txt --answers tmp/round1.csv
+    pagejoin: joined 3 pages, with 1 doubt and 1 answer used
+
+The text now has "Schwarzgraben", and the new questions.csv has only what's still open. Answers
+aren't remembered, so pass every round's sheet each time, each with its own `--answers`. A sheet may
+have commas or semicolons, its columns in any order, and columns of your own.
+
+| Answer, in any case | For `Holz-` and `weg` |
+|-|-|
+| `join` | `Holzweg`. No letter changes, so `Ak-` and `ker` become `Akker` |
+| `keep` | `Holz-weg` |
+| `apart` | `Holz- weg`, which is two words in the trace too |
+| `ok` | The text stays as it is, and the doubt goes. This answers any row |
+
+A word that's divided several times takes one answer for all its hyphens, or one each, as in
+`join keep`. The first three answers outrank the book and the word list, for that place alone. You
+can add a row for a word that raised no doubt, and leave its `doubt` empty.
+
+`join`, `keep` and `apart` fit a divided word in that `file` with that `text`, if it's finished and
+its pieces would be joined anyway. `ok` fits a doubt with the same `file`, `text` and `doubt`, but
+never a possible missing page. The `line` only has to match if the file has several such places.
+
+A row that fits nothing, has the wrong number of answers, or fits the same doubt or word as a row
+with another answer changes nothing. It's listed at the end of doubts.txt, at its line of the sheet:
+
+    tmp/round1.csv:2: unused answer: "join" for 2.txt:6 fits no divided word that's finished and joined
 
 ## Typing the pages
 Each page is a UTF-8 file that ends in .txt. Pages go in the order of their names, with numbers
@@ -74,22 +118,28 @@ next page with a body, since the missing page may lie on either side of a plate.
 that no page is missing, change its mark to `[foot]`.
 
 ## What's proved, and what's tested
-### Proved, for any book and word list
-Most of these are claims on `join` in src/edition.stet, which makes the three texts from the pages.
+### Proved, for any book, word list and answers
+Most of these are claims on `join` in src/edition.stet, which makes the four texts from the pages.
 They're about a run that finishes.
 
 - **Reading.** No line with words is passed over, and each gets its page, its line number and the
   role of its mark. Only a lone word that ends the body of a page with no `[catch]` can then be
-  taken for its catchword, and that's always a doubt.
+  taken for its catchword, and that's a doubt until it's answered.
 - **Nothing is lost.** The reading text has every word of the body once and in order, and likewise
   every word of the notes. Besides those it has only markers, spaces and line ends.
-- **Hyphens.** Pieces are joined only at a hyphen that ends a line, and at every such hyphen unless
-  it's before a conjunction or is doubted as unfinished. The word then either stays as typed and is
-  in the doubts, or has a spelling that's in the word list or is a whole word of the body, a note or
-  a heading. All of the divided word has to have that spelling, as far as a separator such as `/`.
-  Mending drops nothing but those hyphens, and changes nothing but the first k of k-k. Once its
-  pieces are joined, a finished word that's known without its hyphens gets a known spelling. In all
-  of this, a soft hyphen that divides a word counts as if `-` had been typed.
+- **Hyphens,** before any answers are applied. Pieces are joined only at a hyphen that ends a line,
+  and at every such hyphen unless it's before a conjunction or is doubted as unfinished. The word
+  then either stays as typed and is in the doubts, or has a spelling that's in the word list or is a
+  whole word of the body, a note or a heading. All of the divided word has to have that spelling, as
+  far as a separator such as `/`. Mending drops nothing but those hyphens, and changes nothing but
+  the first k of k-k. Once its pieces are joined, a finished word that's known without its hyphens
+  gets a known spelling. In all of this, a soft hyphen that divides a word counts as if `-` had been
+  typed.
+- **Answers.** Each answer fits at most one place. It's used if it has the right number of answers
+  and no row for that place differs, and otherwise it's in the doubts as unused. A word changes only
+  by an answer that's used for it: it loses just the hyphens that are answered `join`, is parted just
+  at those answered `apart`, and keeps its letters. A doubt leaves doubts.txt only by an answer
+  that's used for it, and a possible missing page never does.
 - **Pages.** The body has each page's marker once, in order, and each of its words follows the
   marker of the page where it starts.
 - **The trace.** It has one row for each typed word, sorted by page and line, with the right file
@@ -99,9 +149,11 @@ They're about a run that finishes.
   and without lone punctuation. Any other catchword is in the doubts as a possible missing page. The
   book is cut at every page break from there to the next page with a body, or to the end if there's
   none, and nowhere else. No word, paragraph or note has text from both sides of a cut.
-- **Saving.** Only one function changes files. It's given just what `join` made of the pages and the
-  word list that were read, and only after OUT was found to be outside PAGES. If it succeeds, it has
-  saved all three texts.
+- **Saving.** Only one function changes files. It's given just what `join` made of the pages, the
+  word list and the answers that were read, and only after OUT was found to be outside PAGES and
+  each sheet of answers has been checked against the outputs. It replaces nothing until it has found
+  that there's no old sheet, or read that and found no answer. If it succeeds, it has saved all four
+  texts.
 
 ### Where the proofs stop
 The claims take these as given, so a slip in one would leave them true. They're only tested:
@@ -113,6 +165,10 @@ The claims take these as given, so a slip in one would leave them true. They're 
 - which of the hyphens at the end of a line divide nothing, and which words are conjunctions
 - passing over the soft hyphens inside a line
 - the wording of the markers and the doubts
+- reading a sheet's rows and answers, and that one answer stands for all of a word's hyphens
+- listing the doubts and words that can be answered, putting their `text` together, and that only
+  `ok` has to give the `doubt`
+- which files a sheet of answers is checked against, and that the old sheet is OUT's questions.csv
 
 The proofs also assume the claims of Stet's own libraries.
 
@@ -121,7 +177,8 @@ The proofs also assume the claims of Stet's own libraries.
   spelling wins and when that's a doubt; where paragraphs and notes end, and the blank lines between
   them; that a catchword that matches isn't reported; when a lone last word is a doubt; the markers
   of notes and gaps; that a soft hyphen inside a line changes no word or doubt; and the order of the
-  trace within a line.
+  trace within a line. So are the rows of questions.csv, that an answered doubt leaves both lists,
+  and the count of answers used.
 - By examples and on drawn words: that a known word is found if it keeps a hyphen, has k-k or ends
   like a conjunction, and that a word which ends its line in any stroke is mended or doubted.
 - By examples and on drawn or listed cases: the doubts about page order, lone hyphens and misspelled
@@ -130,11 +187,11 @@ The proofs also assume the claims of Stet's own libraries.
 - By examples: which last words are taken for catchwords, the other doubts, the order of the doubts,
   which files are pages and in what order, which text goes to which file, and the exit codes.
 - By simulated crashes, disk failures and two runs at once: that a reading.txt always has its own
-  doubts and trace beside it.
-- With the built program: links to the pages or the word list, and very large books. One of 5,000
-  pages took 4 seconds and 800 MB.
+  doubts, trace and sheet beside it, and that answers left in OUT are kept.
+- With the built program: links to the pages, the word list or the answers, and very large books.
+  One of 5,000 pages with 10,000 answers took about 2 seconds and 700 MB.
 
 ### Checked at run time
 It writes only inside the output folder, and refuses one that's the pages' folder or inside it, or
-where it would overwrite the word list. It refuses a page whose name has a line break, and checks
-that no word or marker has one, which the trace's lines and columns rely on.
+where it would overwrite the word list or any answers. It refuses a page whose name has a line
+break, and checks that no word or marker has one, which the trace's lines and columns rely on.
