@@ -14,7 +14,7 @@ data Options {
   pages: cli.File,          // a folder with a .txt file for each page
   out: cli.File,            // the folder to write to
   words: cli.File?,         // a list of spellings that settle hyphens, one on each line
-  answers: List<cli.File>,  // a copy of questions.csv that's filled in; may be repeated
+  answers: List<cli.File>,  // a copy of questions.csv that's filled in
 }
 
 Options is cli.Cli {
