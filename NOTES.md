@@ -1,11 +1,9 @@
 # Notes
 
 ## Open questions
-- An unused answer is reported "at its own file and line". That's taken to mean the sheet's, as in
-  "a.csv:3", and the message names the page and line that the row gives. Is that right?
-- Should "ok ok" or "join ok" be an unused answer? `ok` stands alone, so they're refused as unknown.
-- Should a row with the wrong number of answers still block another row for the same word? It does,
-  so both are unused.
+- May the unwrapped copy go anywhere at all? It's refused where it would replace a page, the word
+  list, a sheet given with `--answers` or one of OUT's four files, since rules 5 and 8 outrank that.
+  So is a new .txt file in PAGES, which the next run would take for a page. Is that right?
 
 ## Rules that must always hold
 1. A hyphen is removed only when the book, my word list or my answer for that place supports the
@@ -18,6 +16,9 @@
    across any place where the page that it points to could lie. No answer changes that.
 5. My transcriptions, my word list and my answers are never changed or overwritten.
 6. An answer affects only the one place that it fits, and every unused answer is in the doubts.
+7. The unwrapped copy has every word and marker of that run's reading.txt, once and in order, and
+   nothing else.
+8. A run that succeeds writes the same four files in OUT with `--unwrapped` as without it.
 
 ## Other rules
 Spellings:
@@ -77,6 +78,8 @@ Answers:
   and "und" is a word with one hyphen to answer.
 - `ok` on a divided word's doubt and `keep` on that word are different answers. "join" and "join join"
   agree, if the word has two hyphens.
+- `ok` stands alone, so "ok ok" and "join ok" are refused as unknown answers.
+- A row with the wrong number of answers still blocks another row for that word, so both are unused.
 - Rows that agree count as one answer used. Each unused row is a doubt, in the order given.
 - `file`, `text`, `doubt` and the columns' names have to match exactly, apart from the extra '.
 - A sheet is refused if it has one of the five columns twice, or a row with more or fewer cells than
@@ -99,3 +102,11 @@ Files:
   has more body or another catchword after its catchword. Each such page is named.
 - In trace.csv and questions.csv, a cell that a spreadsheet would run or change has an extra '.
 - A run that fails while saving may leave no reading.txt. Running it again mends that.
+
+The unwrapped copy:
+- It's saved last, whole or not at all. If it can't be, OUT has its four new files all the same, and
+  an older copy stays as it was.
+- A marker is copied as it is, even if its page's name has two spaces in a row.
+- If FILE is a link, the file that it leads to is saved.
+- A FILE that's refused exits 2, with nothing written. If the clash only shows once OUT has its
+  files, as for `out/../pages/1.txt` with a new OUT, it exits 3.
