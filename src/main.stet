@@ -1,13 +1,15 @@
-// pagejoin PAGES OUT [--words FILE] [--answers FILE]...
+// pagejoin PAGES OUT [--words FILE] [--answers FILE]... [--unwrapped FILE]
 //
 // Reads the pages, has the edition module join them, and saves what it makes.
 import cli
+import file_details
 import io
 import system
 import ./answers { Answer }
 import ./edition { Edition }
 import ./pages { Mistake, Page }
 import ./questions
+import ./unwrapped
 
 // Joins page-by-page transcriptions into a reading text, with a list of doubts.
 data Options {
@@ -15,10 +17,15 @@ data Options {
   out: cli.File,            // the folder to write to
   words: cli.File?,         // a list of spellings that settle hyphens, one on each line
   answers: List<cli.File>,  // a copy of questions.csv that's filled in
+  unwrapped: cli.File?,     // also save the reading text there, with each paragraph on one line
 }
 
 Options is cli.Cli {
-  pages as "PAGES", out as "OUT", words as "-w --words FILE", answers as "--answers FILE"
+  pages as "PAGES",
+  out as "OUT",
+  words as "-w --words FILE",
+  answers as "--answers FILE",
+  unwrapped as "--unwrapped FILE"
 }
 
 // The ways that a run can fail, with the messages for the user.
@@ -28,6 +35,7 @@ const doubts_file = "doubts.txt"
 const trace_file = "trace.csv"
 const questions_file = "questions.csv"
 const reading_file = "reading.txt"
+const output_files = [doubts_file, trace_file, questions_file, reading_file]
 
 fn say(message: Str) { Log.line("pagejoin: {system.unquoted_line(message)}") }
 
@@ -40,11 +48,51 @@ fn is_among(file: Path, others: [Path]) -> Bool {
 }
 
 fn check_not_output(input: Path, what: Str, out: Path) {
-  for name in [doubts_file, trace_file, questions_file, reading_file] {
+  for name in output_files {
     if io.is_same_file("{out}/{name}", input) {
       fail Failure.refused("{what} would be overwritten by {name}")
     }
   }
+}
+
+// Whether two paths lead to one file, or would once it's made.
+fn is_same_place(first: Path, second: Path) -> Bool {
+  io.is_same_file(first, second) or (io.is_within(first, second) and io.is_within(second, first))
+}
+
+// Says why the unwrapped copy mustn't be saved to `file`, if that would harm an input or an output.
+fn objection_to(file: Path, options: Options) -> Text? {
+  (folder, out) = (options.pages.path(), options.out.path())
+  target = file_details.resolve_link(file)
+  if options.words is some(words) and io.is_same_file(target, words.path()) {
+    return "the word list would be overwritten by {file}"
+  }
+
+  for sheet in options.answers {
+    if io.is_same_file(target, sheet.path()) {
+      return "the answers in {sheet.text()} would be overwritten by {file}"
+    }
+  }
+
+  for name in io.list_names(folder) {
+    if pages.is_page_file(name) and io.is_same_file(target, "{folder}/{name}") {
+      return "the page {name} would be overwritten by {file}"
+    }
+  }
+
+  if target.name() is some(name)
+      and pages.is_page_file("{name}")
+      and is_same_place(target, "{folder}/{name}") {
+    return "the next run would take {file} for a page"
+  }
+
+  for name in output_files {
+    if is_same_place(target, "{out}/{name}") {
+      return "OUT's {name} would be overwritten by {file}"
+    }
+  }
+
+  none
 }
 
 fn read_word_list(path: Path) -> List<Text> {
@@ -126,9 +174,15 @@ fn check_unanswered(sheet: Path) {
   }
 }
 
+// Its place is checked again, since a path may lead elsewhere now that OUT and its files are there.
+fn save_copy(file: Path, reading: Str, options: Options) {
+  if objection_to(file, options) is some(why) { fail Failure.not_saved(why) }
+  io.save(file, unwrapped.copy_of(reading))
+}
+
 // The reading text goes first and comes back last, so that whenever it's there, the other files
-// belong to it.
-fn save(out: Path, joined: Edition) {
+// belong to it. The unwrapped copy follows, before another run into OUT can have its turn.
+fn save(out: Path, joined: Edition, options: Options) {
   claim if succeeds {
     every text in [joined.reading, joined.trace, joined.questions, joined.doubts.join("")] {
       any io.save(_, saved, _) returned _ { saved == text }
@@ -147,6 +201,7 @@ fn save(out: Path, joined: Edition) {
   io.save("{out}/{trace_file}", joined.trace)
   io.save("{out}/{questions_file}", joined.questions)
   io.save("{out}/{reading_file}", joined.reading)
+  if options.unwrapped is some(file) { save_copy(file.path(), joined.reading, options) }
 }
 
 fn run(options: Options) {
@@ -163,11 +218,17 @@ fn run(options: Options) {
     check_not_output(sheet.path(), "the answers in {sheet.text()}", out)
   }
 
+  if options.unwrapped is some(file) {
+    // A path that can't be followed yet is left to `save_copy`, which reports it once OUT is made.
+    objection = objection_to(file.path(), options) catch io.Error(_) { none }
+    if objection is some(why) { fail Failure.refused(why) }
+  }
+
   words: List<Text> = if word_list is some(path) { read_word_list(path) } else { [] }
   given = read_answers(options.answers)
   book = read_book(folder, word_list, options.answers)
   joined = edition.join(book, words, given)
-  save(out, joined) catch io.Error(e) { fail Failure.not_saved(e.unquoted()) }
+  save(out, joined, options) catch io.Error(e) { fail Failure.not_saved(e.unquoted()) }
   var counts = joined.doubts.size.with_noun("doubt", "doubts")
   if not options.answers.is_empty() {
     counts.add(" and {joined.answers_used.with_noun("answer", "answers")} used")
@@ -180,7 +241,7 @@ fn run(options: Options) {
 // and only once its folder is known to be outside theirs.
 claim never uses files except [files.read, save]
 
-claim before save(out, joined) {
+claim before save(out, joined, _) {
   any read_book(folder, _) returned book {
     io.is_within(out, folder) returned false
       and any edition.join(parsed, _) returned made { parsed == book and made == joined }
@@ -192,7 +253,7 @@ claim before edition.join(_, _, given) {
   any read_answers(_) returned read { read == given }
 }
 
-claim before save(out, _) {
+claim before save(out, _, _) {
   every read_answers(sheets) returned _ {
     every sheet in sheets { check_not_output(input: sheet.path(), out: out) returned _ }
   }

@@ -324,3 +324,164 @@ test "whatever fails, a reading text has its own three files beside it, and the 
     expect outputs() == new_files
   })
 }
+
+test "the unwrapped copy has a line for each paragraph and note" with scenarios {
+  with_book(() => {
+    write_file(
+      "pages/1.txt",
+      """
+        [head] Chronik 1
+          Anno 1739 hat ein großer Wind im Stadt-
+        [note] Vom Wind-
+        [more] bruch.
+        wald viel Holz geworfen, und der Windbruch lag im
+        [catch] ganzen
+
+        """,
+    )
+    write_file("pages/2.txt", "ganzen Stadtwald.\n  Der Rat ließ es aufarbeiten.\n")
+    expect run_command("pages out --unwrapped book.txt")
+      == CommandResult { stderr: "pagejoin: joined 2 pages, with 0 doubts\n" }
+    expect read_file("book.txt")
+      == "[p. 1] Anno 1739 hat ein großer Wind im Stadtwald [note 1] viel Holz geworfen, "
+        + "und der Windbruch lag im [p. 2] ganzen Stadtwald.\n"
+        + "[note 1] Vom Windbruch.\nDer Rat ließ es aufarbeiten.\n"
+  })
+}
+
+test "the copy has the answers' words and the gaps, and can go in a new OUT" with scenarios {
+  with_book(() => {
+    write_file("pages/1.txt", "Der Wald-\nweg führt zum\n[catch] Lech\n")
+    write_file("pages/2.txt", "[head] Tafel\n")
+    write_file("pages/3.txt", "Eichen stehen dort.\n")
+    write_file("a.csv", header + "join,1.txt,1,Der Wald- | weg führt zum,\n")
+    expect run_command("pages out --answers a.csv --unwrapped out/book.txt")
+      == CommandResult { stderr: "pagejoin: joined 3 pages, with 1 doubt and 1 answer used\n" }
+    expect read_file("out/book.txt") == """
+      [p. 1] Der Waldweg führt zum
+      [possible missing page; catchword: Lech]
+      [p. 2]
+      [p. 3] Eichen stehen dort.
+
+      """
+  })
+}
+
+const one_page = "Der Wald-\nweg bleibt.\n"
+
+test "an older copy is replaced wherever it is, and the four files are the same" with scenarios {
+  with_book(() => {
+    write_file("pages/1.txt", one_page)
+    expect run_command("pages out").exit_code == 0
+    without_copy = outputs()
+    file =
+      each("print/book.text", "reading.txt", "out/1.txt", "pages/print/1.txt", "pages/book.text")
+    write_file(file, "A much longer text\nfrom the run before,\non three lines.\n")
+    result = run_command("pages out --unwrapped {file}")
+    expect result.exit_code == 0
+    expect result.stderr.lines().last() == "pagejoin: joined 1 page, with 1 doubt"
+    expect read_file(file) == "[p. 1] Der Wald-weg bleibt.\n"
+    expect outputs() == without_copy
+  })
+}
+
+test "a run that exits 1 or 2 leaves the copy as it was" with scenarios {
+  with_book(() => {
+    write_file("book.txt", "old\n")
+    write_file("pages/1.txt", "Der Wald\n[note]\nbleibt stehen.\n")
+    expect run_command("pages out --unwrapped book.txt")
+      == failed(1, ["1.txt:2: a mark needs its text on the same line"])
+    expect run_command("nowhere out --unwrapped book.txt")
+      == failed(2, ["nowhere: no such file or folder"])
+    write_file("out/questions.csv", header + "ok,9.txt,1,Der Wald,\n")
+    expect run_command("book out --unwrapped book.txt")
+      == failed(2, ["OUT's questions.csv has answers in it; move it out of the way"])
+    expect read_file("book.txt") == "old\n"
+  })
+}
+
+test "--unwrapped needs its FILE" with scenarios {
+  with_book(() => {
+    result = run_command("book out --unwrapped")
+    expect result.exit_code == 2 and result.stderr.contains("--unwrapped")
+  })
+}
+
+test "a copy that can't be saved is named, and OUT is made all the same" with scenarios {
+  with_book(() => {
+    write_file("pages/1.txt", one_page)
+    write_file("print/cover.txt", "Chronik\n")
+    (file, why) = each(
+      ("nowhere/book.txt", "no such file or folder"),
+      ("print", "it's a folder"),
+      ("out", "it's a folder"),
+      ("pages/1.txt/book.txt", "it isn't a folder"),
+    )
+
+    expect run_command("pages out --unwrapped {file}") == failed(3, ["{file}: {why}"])
+    expect read_file("out/reading.txt") == "[p. 1] Der Wald-weg bleibt.\n"
+    expect read_file("print/cover.txt") == "Chronik\n"
+  })
+}
+
+test "the copy never replaces a page, the word list or the answers" with scenarios {
+  with_book(() => {
+    write_file("words", "Lechfeld")
+    write_file("a.csv", header)
+    write_file("b.csv", header)
+    (input, what) = each(
+      ("book/10.txt", "the page 10.txt"),
+      ("words", "the word list"),
+      ("b.csv", "the answers in b.csv"),
+    )
+
+    before = read_file(input)
+    command = "book out -w words --answers a.csv --answers b.csv --unwrapped"
+    file = each("", "book/../") + input
+    expect run_command("{command} {file}") == failed(2, ["{what} would be overwritten by {file}"])
+    expect outputs() == [none, none, none, none]
+
+    // This path leads nowhere until OUT is made.
+    expect run_command("{command} out/../{input}")
+      == failed(3, ["{what} would be overwritten by out/../{input}"])
+    expect read_file(input) == before
+  })
+}
+
+test "the copy can't go where it would become a page" with scenarios {
+  with_book(() => {
+    file = each("book/all.txt", "book/../book/11.TXT")
+    expect run_command("book out --unwrapped {file}")
+      == failed(2, ["the next run would take {file} for a page"])
+    expect read_file(file) is none
+  })
+}
+
+test "the copy can't be one of the four files, whether or not they're there yet" with scenarios {
+  with_book(() => {
+    if each(false, true) { expect run_command("book out").exit_code == 0 }
+    before = outputs()
+    name = each("doubts.txt", "trace.csv", "questions.csv", "reading.txt")
+    expect run_command("book ./out/ --unwrapped out/{name}")
+      == failed(2, ["OUT's {name} would be overwritten by out/{name}"])
+    expect outputs() == before
+  })
+}
+
+test "two runs into one folder leave the copy of its reading text" with scenarios {
+  with_book(() => {
+    write_file("other/1.txt", "Forst-\nmeister")
+    check_concurrent("book out --unwrapped book.txt", "other out --unwrapped book.txt")
+  })
+}
+
+test "whatever fails, the copy is whole, and is the old one after exit 1 or 2" with scenarios {
+  with_book(() => {
+    write_file("book.txt", "old\n")
+    result = simulate(() => run_command("book out --unwrapped book.txt"))
+    is_new = read_file("book.txt") == "[p. 9] Der Wald [p. 10] am Lech.\n"
+    expect is_new or read_file("book.txt") == "old\n"
+    if result.exit_code == 0 { expect is_new }
+    if result.exit_code is 1 | 2 { expect not is_new }
+  })
+}

@@ -22,6 +22,13 @@ test "$(cut -d: -f1,3 out/doubts.txt)" = "1000.txt: possible missing page
 1000.txt: unfinished word
 2000.txt: unfinished word"
 
+# Its unwrapped copy has the same words, with a line for each note, gap and stretch between gaps.
+"$PROGRAM" book with-copy --unwrapped copy
+diff -r out with-copy
+tr -s ' \n' '\n' < out/reading.txt > tokens
+tr ' ' '\n' < copy | cmp - tokens
+test "$(wc -l < copy)" -eq $((2000 + 2 + 2))
+
 # Every one of those words is answered, from the last to the first, and the two can't be.
 awk 'BEGIN {
   print "answer,file,line,text,doubt"
@@ -41,11 +48,13 @@ awk 'BEGIN { for (i = 0; i < 200000; i++) printf "Wald "; print "" }' > odd/1.tx
 awk 'BEGIN { for (i = 0; i < 20000; i++) print "[note] Holz" }' > odd/2.txt
 awk 'BEGIN { for (i = 1; i < 500; i++) print "ab-"; print "ab" }' > odd/3.txt
 awk 'BEGIN { for (i = 0; i < 500; i++) printf "ab"; print "" }' > words
-"$PROGRAM" odd out --words words
+"$PROGRAM" odd out --words words --unwrapped copy
 test ! -s out/doubts.txt
 test "$(grep -o Wald out/reading.txt | wc -l)" -eq 200000
 test "$(grep -o Holz out/reading.txt | wc -l)" -eq 20000
 grep -qxFf words out/reading.txt
+test "$(head -n 1 copy | grep -o Wald | wc -l)" -eq 200000
+test "$(wc -l < copy)" -eq 20001
 
 # 5,000 plates with odd numbers, after a catchword that doesn't match. No note goes on, and the
 # catchword is compared across every jump.

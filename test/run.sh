@@ -80,3 +80,28 @@ diff "$example/questions.csv" out/questions.csv
 "$PROGRAM" book out --words "$example/words.txt" --answers sheet.csv
 sed s/Schwarz=graben/Schwarzgraben/ "$example/reading.txt" | diff - out/reading.txt
 head -n 1 "$example/doubts.txt" | diff - out/doubts.txt
+
+# The unwrapped copy goes where a link leads, even if that file isn't there yet.
+mkdir print
+ln -s print/book.txt pasted
+"$PROGRAM" book out --words "$example/words.txt" --unwrapped pasted
+diff "$example/unwrapped.txt" print/book.txt
+
+# But no link lets it replace a page or one of the four files, or become a page.
+for make in "ln book/1.txt" "ln -s book/1.txt" "ln -s book/5.txt" "ln -s out/reading.txt"; do
+  $make copy
+  code=0
+  "$PROGRAM" book out --unwrapped copy || code=$?
+  test "$code" = 2
+  rm copy
+done
+diff "$example/pages/1.txt" book/1.txt
+test ! -e book/5.txt
+diff "$example/reading.txt" out/reading.txt
+
+# A link into a new OUT can't be followed until that's made, and is refused then.
+ln -s new/reading.txt copy
+code=0
+"$PROGRAM" book new --words "$example/words.txt" --unwrapped copy || code=$?
+test "$code" = 3
+diff "$example/reading.txt" new/reading.txt
