@@ -176,6 +176,11 @@ fn check_unanswered(sheet: Path) {
 
 // Its place is checked again, since a path may lead elsewhere now that OUT and its files are there.
 fn save_copy(file: Path, reading: Str, options: Options) {
+  claim before io.save(path, _, _) { path == file and objection_to(file, options) returned none }
+  claim if succeeds {
+    any io.save(_, saved, _) returned _ { unwrapped.words_in(saved) == unwrapped.words_in(reading) }
+  }
+
   if objection_to(file, options) is some(why) { fail Failure.not_saved(why) }
   io.save(file, unwrapped.copy_of(reading))
 }
@@ -188,6 +193,11 @@ fn save(out: Path, joined: Edition, options: Options) {
       any io.save(_, saved, _) returned _ { saved == text }
     }
   }
+
+  // The copy is made from this run's reading text, and just when it's asked for.
+  claim before save_copy(_, reading, _) { reading == joined.reading }
+  claim if options.unwrapped is none { save_copy never called }
+  claim if succeeds and options.unwrapped is some(file) { save_copy(file: file.path()) returned _ }
 
   // Nothing is replaced until the old sheet is known to have no answers.
   claim before io.remove(_, _) { check_unanswered returned _ }
