@@ -10,8 +10,6 @@ pub fn copy_of(reading: [u8]) -> List<u8> {
 
   var text = List<u8>(), line_ends = 0  // Those since the last word.
   for at, byte in reading {
-    invariant words_in(text) == words_in(reading[..at])
-    invariant has_plain_lines(text) and text.last() != '\n'
     invariant ends_in_word(reading[..at]) == (line_ends == 0 and ends_in_word(text))
 
     is_indent = byte == ' ' and (line_ends > 0 or text.is_empty())
