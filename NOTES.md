@@ -107,6 +107,7 @@ The unwrapped copy:
 - It's saved last, whole or not at all. If it can't be, OUT has its four new files all the same, and
   an older copy stays as it was.
 - A marker is copied as it is, even if its page's name has two spaces in a row.
-- If FILE is a link, the file that it leads to is saved.
+- If FILE is a link, the file that it leads to is saved. One that leads from inside OUT to outside
+  it can't be.
 - A FILE that's refused exits 2, with nothing written. If the clash only shows once OUT has its
   files, as for `out/../pages/1.txt` with a new OUT, it exits 3.

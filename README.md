@@ -22,8 +22,24 @@ To settle a doubt, correct the page, add the right spelling to the word list or 
 sheet, and run it again.
 
 It exits with 0 when the files are written, even if there are doubts, 1 for a mistake in a page, the
-word list or a sheet of answers, 2 for a wrong command line, input that can't be read or input that
-it would overwrite, and 3 if it couldn't save.
+word list or a sheet of answers, 2 for a wrong command line, input that can't be read or a file that
+it mustn't overwrite, and 3 if it couldn't save.
+
+## A copy for a word processor
+Pasted into a word processor, each line of reading.txt becomes a paragraph. So `--unwrapped FILE`
+also saves a copy in which each paragraph, note and possible missing page is one line, as is a page's
+marker that stands alone:
+
+    tmp/main example/pages tmp/joined --words example/words.txt --unwrapped tmp/book.txt
+
+It has the same words and markers, with single spaces between them and no indents or empty lines. It's
+UTF-8 with no byte order mark, and each line ends in a line feed. See
+[the example's](example/unwrapped.txt).
+
+FILE may be in OUT or in any folder that's there, and is replaced without asking. But it can't be a
+page or a new .txt file among the pages, the word list, a sheet given with `--answers` or one of
+OUT's four files. If it can't be saved, the run names it and exits with 3. A run that exits with 1 or
+2 leaves it as it was.
 
 ## Answering the doubts
 After the run above, move the sheet out of the way. No run overwrites a questions.csv that has an
@@ -149,11 +165,14 @@ They're about a run that finishes.
   and without lone punctuation. Any other catchword is in the doubts as a possible missing page. The
   book is cut at every page break from there to the next page with a body, or to the end if there's
   none, and nowhere else. No word, paragraph or note has text from both sides of a cut.
-- **Saving.** Only one function changes files. It's given just what `join` made of the pages, the
+- **The unwrapped copy.** It has every word and marker of that run's reading text, once and in order,
+  and otherwise only spaces and line ends. No line is empty or indented, and the last one is ended.
+  It's saved only if it's asked for, and only once the check on FILE's place has found no objection.
+- **Saving.** Only one function changes files. Its texts are just what `join` made of the pages, the
   word list and the answers that were read, and only after OUT was found to be outside PAGES and
   each sheet of answers has been checked against the outputs. It replaces nothing until it has found
   that there's no old sheet, or read that and found no answer. If it succeeds, it has saved all four
-  texts.
+  texts, and the copy if that was asked for.
 
 ### Where the proofs stop
 The claims take these as given, so a slip in one would leave them true. They're only tested:
@@ -169,6 +188,7 @@ The claims take these as given, so a slip in one would leave them true. They're 
 - listing the doubts and words that can be answered, putting their `text` together, and that only
   `ok` has to give the `doubt`
 - which files a sheet of answers is checked against, and that the old sheet is OUT's questions.csv
+- which places the check on the unwrapped copy's FILE objects to
 
 The proofs also assume the claims of Stet's own libraries.
 
@@ -178,20 +198,23 @@ The proofs also assume the claims of Stet's own libraries.
   them; that a catchword that matches isn't reported; when a lone last word is a doubt; the markers
   of notes and gaps; that a soft hyphen inside a line changes no word or doubt; and the order of the
   trace within a line. So are the rows of questions.csv, that an answered doubt leaves both lists,
-  and the count of answers used.
+  and the count of answers used. So are where the unwrapped copy's lines end, and its single spaces.
 - By examples and on drawn words: that a known word is found if it keeps a hyphen, has k-k or ends
   like a conjunction, and that a word which ends its line in any stroke is mended or doubted.
 - By examples and on drawn or listed cases: the doubts about page order, lone hyphens and misspelled
   marks; which line ends are refused; which characters aren't spelling; and that a shared ending
   keeps its space.
 - By examples: which last words are taken for catchwords, the other doubts, the order of the doubts,
-  which files are pages and in what order, which text goes to which file, and the exit codes.
+  which files are pages and in what order, which text goes to which file, that `--unwrapped` changes
+  none of the four files, and the exit codes.
 - By simulated crashes, disk failures and two runs at once: that a reading.txt always has its own
-  doubts, trace and sheet beside it, and that answers left in OUT are kept.
+  doubts, trace and sheet beside it, that answers left in OUT are kept, and that the unwrapped copy
+  is never half written, or changed by a run that exits with 1 or 2.
 - With the built program: links to the pages, the word list or the answers, and very large books.
   One of 5,000 pages with 10,000 answers took about 2 seconds and 700 MB.
 
 ### Checked at run time
-It writes only inside the output folder, and refuses one that's the pages' folder or inside it, or
-where it would overwrite the word list or any answers. It refuses a page whose name has a line
-break, and checks that no word or marker has one, which the trace's lines and columns rely on.
+It writes only inside the output folder and to the unwrapped copy's FILE. It refuses an output folder
+that's the pages' folder or inside it, or where it would overwrite the word list or any answers. It
+refuses a page whose name has a line break, and checks that no word or marker has one, which the
+trace's lines and columns rely on.
