@@ -178,7 +178,10 @@ fn check_unanswered(sheet: Path) {
 fn save_copy(file: Path, reading: Str, options: Options) {
   claim before io.save(path, _, _) { path == file and objection_to(file, options) returned none }
   claim if succeeds {
-    any io.save(_, saved, _) returned _ { unwrapped.words_in(saved) == unwrapped.words_in(reading) }
+    any io.save(_, saved, _) returned _ {
+      unwrapped.words_in(saved) == unwrapped.words_in(reading)
+        and any unwrapped.copy_of(_) returned made { saved == made }
+    }
   }
 
   if objection_to(file, options) is some(why) { fail Failure.not_saved(why) }
