@@ -139,44 +139,51 @@ Most of these are claims on `join` in src/edition.stet, which makes the four tex
 They're about a run that finishes.
 
 - **Reading.** No line with words is passed over, and each gets its page, its line number and the
-  role of its mark. Only a lone word that ends the body of a page with no `[catch]` can then be
-  taken for its catchword, and that's a doubt until it's answered.
+  role of its mark. The only unmarked line that can be taken for a catchword is a lone word that ends
+  the body of a page with no marked one. That's a doubt until it's answered.
 - **Nothing is lost.** The reading text has every word of the body once and in order, and likewise
-  every word of the notes. Besides those it has only markers, spaces and line ends.
-- **Hyphens,** before any answers are applied. Pieces are joined only at a hyphen that ends a line,
-  and at every such hyphen unless it's before a conjunction or is doubted as unfinished. The word
-  then either stays as typed and is in the doubts, or has a spelling that's in the word list or is a
-  whole word of the body, a note or a heading. All of the divided word has to have that spelling, as
-  far as a separator such as `/`. Mending drops nothing but those hyphens, and changes nothing but
-  the first k of k-k. Once its pieces are joined, a finished word that's known without its hyphens
-  gets a known spelling. In all of this, a soft hyphen that divides a word counts as if `-` had been
-  typed.
-- **Answers.** Each answer fits at most one place. It's used if it has the right number of answers
-  and no row for that place differs, and otherwise it's in the doubts as unused. A word changes only
-  by an answer that's used for it: it loses just the hyphens that are answered `join`, is parted just
+  every word of the notes. Besides those it has only markers, spaces and line ends. Where a note's
+  marker goes, and which paragraph the note follows, is only tested.
+- **Hyphens,** before any answers are applied. A soft hyphen that divides a word counts as `-`.
+  - Pieces are joined only at a hyphen that ends a line. They're joined at every such hyphen, unless
+    the word is doubted as unfinished or a conjunction such as "und" follows, which needs no doubt.
+  - A joined word either stays as typed and is in the doubts, or gets a known spelling. That's one
+    from the word list, or a whole word of the body, a note or a heading. It has to fit all of the
+    divided word, as far as a separator such as `/`.
+  - If a joined word is finished, and is known without its hyphens, it gets a known spelling. Which
+    one wins, if there are several, is only tested.
+  - Mending drops nothing but those hyphens, and changes nothing but the first k of k-k.
+- **Answers.** Each row fits at most one place. It's used if it fits one, has the right number of
+  answers, and no other row for that place differs. Otherwise it's in the doubts as unused. An answer
+  changes only its own word, which loses just the hyphens that are answered `join`, is parted just
   at those answered `apart`, and keeps its letters. A doubt leaves doubts.txt only by an answer
   that's used for it, and a possible missing page never does.
 - **Pages.** The body has each page's marker once, in order, and each of its words follows the
   marker of the page where it starts.
 - **The trace.** It has one row for each typed word, sorted by page and line, with the right file
   and line. A word that's kept is in the reading text at the line and column that its row gives.
-- **Catchwords.** One matches if the next page with a body starts with its words, of which only the
-  last may be cut short, with a hyphen. That page's words are tried as they're typed, and then whole
-  and without lone punctuation. Any other catchword is in the doubts as a possible missing page. The
-  book is cut at every page break from there to the next page with a body, or to the end if there's
-  none, and nowhere else. No word, paragraph or note has text from both sides of a cut.
+- **Catchwords.** One that doesn't match is in the doubts as a possible missing page.
+  - To match, its words have to start the next page with a body. Its last word may be cut short with
+    a hyphen. They're tried as they're typed, and then with that page's divided words put together
+    and lone punctuation left out. Here only spaces and line ends part words, so "Holz/vnd" is one.
+  - After one that doesn't match, the book is cut at every page break up to the next page with a
+    body, or to the end if there's none. It's cut nowhere else, and no word, paragraph or note has
+    text from both sides of a cut.
 - **The unwrapped copy.** It has every word and marker of that run's reading text, once and in order,
   and otherwise only spaces and line ends. No line is empty or indented, and the last one is ended.
-  It's saved only if it's asked for, and only once the check on FILE's place has found no objection.
-- **Saving.** Only one function changes files. Its texts are just what `join` made of the pages, the
-  word list and the answers that were read, and only after OUT was found to be outside PAGES and
-  each sheet of answers has been checked against the outputs. It replaces nothing until it has found
-  that there's no old sheet, or read that and found no answer. If it succeeds, it has saved all four
-  texts, and the copy if that was asked for.
+  It's saved only if it's asked for.
+- **Saving.** A run that succeeds has saved all four texts that were made from the pages, the word
+  list and the answers that it read, and the copy if that was asked for. Nothing is saved until OUT
+  is known to be outside PAGES, and to have no old sheet with an answer in it. Each sheet of answers
+  is checked for a clash with the outputs first, and FILE is checked before the copy is saved.
 
 ### Where the proofs stop
-The claims take these as given, so a slip in one would leave them true. They're only tested:
-- reading each page's file, and splitting it into lines and a line into words
+It isn't proved that your pages, word list and answers are never overwritten. Which clashes the
+checks find, and which files are written, is only tested.
+
+The claims also take these as given, so a slip in one would leave them true. They're only tested:
+- reading each page's file and the word list, and splitting them into lines and a line into words
+- that a `[catch]` with nothing after it keeps the page's last word from being taken for a catchword
 - which characters belong to a word or part two, and finding the whole words that are evidence
 - when two words have the same spelling or the same letters
 - which punctuation a catchword is compared without, and putting the next page's words together
@@ -187,8 +194,7 @@ The claims take these as given, so a slip in one would leave them true. They're 
 - reading a sheet's rows and answers, and that one answer stands for all of a word's hyphens
 - listing the doubts and words that can be answered, putting their `text` together, and that only
   `ok` has to give the `doubt`
-- which files a sheet of answers is checked against, and that the old sheet is OUT's questions.csv
-- which places the check on the unwrapped copy's FILE objects to
+- that the old sheet which is looked at is OUT's questions.csv
 
 The proofs also assume the claims of Stet's own libraries.
 
@@ -196,17 +202,19 @@ The proofs also assume the claims of Stet's own libraries.
 - By examples, and on random books against rules that share no code with the program: which
   spelling wins and when that's a doubt; where paragraphs and notes end, and the blank lines between
   them; that a catchword that matches isn't reported; when a lone last word is a doubt; the markers
-  of notes and gaps; that a soft hyphen inside a line changes no word or doubt; and the order of the
-  trace within a line. So are the rows of questions.csv, that an answered doubt leaves both lists,
-  and the count of answers used. So are where the unwrapped copy's lines end, and its single spaces.
+  of gaps; that a note's marker has the right number and page; that a soft hyphen inside a line
+  changes no word or doubt; and the order of the trace within a line.
+- In the same way: the rows of questions.csv, that an answered doubt leaves both lists, the count of
+  answers used, where the unwrapped copy's lines end, and its single spaces.
 - By examples and on drawn words: that a known word is found if it keeps a hyphen, has k-k or ends
   like a conjunction, and that a word which ends its line in any stroke is mended or doubted.
 - By examples and on drawn or listed cases: the doubts about page order, lone hyphens and misspelled
   marks; which line ends are refused; which characters aren't spelling; and that a shared ending
   keeps its space.
-- By examples: which last words are taken for catchwords, the other doubts, the order of the doubts,
-  which files are pages and in what order, which text goes to which file, that `--unwrapped` changes
-  none of the four files, and the exit codes.
+- By examples: where on its page a note's marker goes and which paragraph the note follows, which
+  last words are taken for catchwords, the other doubts, the order of the doubts, which files are
+  pages and in what order, which text goes to which file, that `--unwrapped` changes none of the four
+  files, and the exit codes.
 - By simulated crashes, disk failures and two runs at once: that a reading.txt always has its own
   doubts, trace and sheet beside it, that answers left in OUT are kept, and that the unwrapped copy
   is never half written, or changed by a run that exits with 1 or 2.
