@@ -71,3 +71,53 @@ These follow the written rules, or no rule covers them. I saw each, and none giv
   known, and it takes no answer.
 - **Should an answer move to a twin?** A page has the same two lines at 1 and at 4, and the word at 4
   is answered. If three lines are then added at the top, the answer changes the other word.
+
+## 2027-01-08, a second review, of commit 1d3963a
+The code is the same as above, so bugs 1 to 4 are still open. I tried some 90 small books, mostly with
+numbers, illegible pieces and mistyped marks at the ends of lines and pages. I tried sheets with odd
+line ends, odd page names, and some 35 runs with links, folders or `..` in the way. None of those
+harmed an input. I divided 1,500 known texts into lines and pages, and each came back exactly, by a
+word list or by an answered sheet.
+
+Nothing panicked. A page of 100,000 lines, 20,000 pages, 200 sheets and a list of 2 million words
+each took a second or less. Only one word divided over 20,000 lines was costly, at 10 seconds and
+6 GB or more, and no real book has that.
+
+### Bugs, worst first
+**5. A range of numbers becomes another number, with no doubt, if its unit is typed without a space.**
+1.txt is `Das Klafter kostet 3-⏎4fl. und die Fuhre 34fl.` NOTES.md says that numbers aren't evidence,
+so this should keep "3-4fl.", with a doubt, as it does for `4 fl.` and `34 fl.` The program writes
+"Das Klafter kostet 34fl.", with 0 doubts. Likewise `2-⏎3jährige` becomes "23jährige", if the book has
+that anywhere. This is the harm of bug 2, with ordinary digits.
+
+**6. A divided word is left in two, with no doubt, if its first part is illegible or ends in ½ or %.**
+1.txt is `Es kam der […]-⏎meister zur Stadt.` By rule 1, a divided word that nothing settles is a
+doubt. So this should be "[…]-meister", with a doubt, as it is for `F[…]-` or `[unleserlich]-`. The
+program writes "[…]- meister", with 0 doubts, and a `keep` for it is listed as unused. It does the
+same after `[?]-`, `[...]=` and `17[39]-`, and for `4%-⏎ige`. `1½-⏎jährige` is written "1½- jährige"
+even if the book or the word list has "1½-jährige", though `2-⏎jährige` is mended.
+
+**7. A whole word isn't evidence if only a `/` or a comma parts it from a divided word.** 1.txt is
+`Der Wald-⏎weg ist ein Waldweg, kein Wald-Weg/Holz-⏎weg.` NOTES.md says that `/` parts two words, so
+the book has each spelling once. By README.md's table, the first word should be "Wald-weg", with a
+doubt, as it is with a space after the `/`. The program writes "Waldweg", with no doubt about it.
+The other way round, `Waldweg/Holz-⏎weg` doesn't mend a `Wald-⏎weg` elsewhere.
+
+### For the owner to decide
+I saw each of these, and none gives a warning.
+- **Should a year alone on a page's last line be a doubt?** With no `[catch]`, `im Jahr⏎1739` before a
+  page that starts `1739 in` has the year twice, and an indent on it cuts the paragraph too. Before
+  any other page, the missing page isn't reported. A test says that a number is never taken for a
+  catchword, but NOTES.md doesn't, and a chronicle's pages may often start with a year.
+- **Should a mark with a slip in its brackets be a doubt?** `[ catch] Holz`, `{catch} Holz` and
+  `catch] Holz` go into the text as typed, and a missing page after them isn't reported.
+- **Should a mark need a space after it?** A body line that starts `[Note]n sind`, where the brackets
+  are an editor's, becomes a note "n sind". With `[Head]` or the like, the line is left out.
+- **Should a chance word settle a range or a shared ending?** `Schläge A-⏎B` becomes "Schläge AB" if
+  the book has "ab". `Klein-⏎od. Großvieh` becomes "Kleinod. Großvieh" if it has "Kleinod".
+- **Should `[more]` skip a plate's own note?** If a plate with `[note] Tafel 1.` lies between
+  `[note] Vom großen` and `[more] Windbruch.`, the text has "Tafel 1. [p. 3] Windbruch."
+- **Should the encoding of an accent in a name matter?** If the ä of `Blätter 3.txt` is an a and an
+  accent, as a Mac may save it, that page comes before `Blätter 1.txt`. Only a catchword would show it.
+- **Should a plate's name hide a jump?** `1.txt`, `1_Tafel1.txt` and `5.txt` raise no doubt without a
+  catchword, and a word is mended from 1 to 5. Nor do double pages, as in `2-3.txt` and `9-10.txt`.
