@@ -273,3 +273,9 @@ test "a soft hyphen that divides nothing stays as typed" {
 test "a soft hyphen beside k-k doesn't hide it" {
   expect mended("Ak\u{ad}-\n\u{ad}ker", "", ["Ac\u{ad}ker\u{ad}"]) == ("Ac\u{ad}\u{ad}ker", "")
 }
+
+test "the book doesn't close up a range, but it can settle that the hyphen stays" {
+  expect mended("3-\n4fl.", "34fl.") == ("3-4fl.", "unsettled hyphen")
+  expect mended("I-\nV", each("IV", "[head] IV")) == ("I-V", "unsettled hyphen")
+  expect mended("I-\nV", "IV I-V IV") == ("I-V", "")
+}

@@ -485,3 +485,34 @@ test "whatever fails, the copy is whole, and is the old one after exit 1 or 2" w
     if result.exit_code is 1 | 2 { expect not is_new }
   })
 }
+
+fn succeeded(counts: Str) -> CommandResult {
+  CommandResult { stderr: "pagejoin: joined {counts}\n" }
+}
+
+test "ranges stay ranges, whatever numbers the book has" with scenarios {
+  with_book(() => {
+    page = "Das Klafter kostet 3-\n4fl. und die Fuhre 34fl. in den Abteilungen I-\n"
+      + "V, zuerst in IV, dann in I-\nX und IX, also in I-X zusammen.\n"
+    write_file("pages/1.txt", page)
+    expect run_command("pages out --unwrapped book.txt") == succeeded("1 page, with 2 doubts")
+    expect read_file("book.txt") == "[p. 1] " + page.replace("-\n", "-")
+  })
+}
+
+test "the word list or an answer can close up a range" with scenarios {
+  with_book(() => {
+    write_file(
+      "pages/1.txt",
+      "Anno MDCC-\nXXXIX standen dort 2-\n3jährige Fichten, 4-\n"
+        + "5jährige Tannen und 45jährige Eichen.\n",
+    )
+    write_file("words.txt", "MDCCXXXIX\n")
+    write_file("a.csv", header + `join,1.txt,2,"XXXIX standen dort 2- | 3jährige Fichten, 4-",`)
+    expect run_command("pages out --words words.txt --answers a.csv")
+      == succeeded("1 page, with 1 doubt and 1 answer used")
+    expect read_file("out/reading.txt")
+      == "[p. 1] Anno MDCCXXXIX standen dort 23jährige Fichten, 4-5jährige Tannen\n"
+        + "und 45jährige Eichen.\n"
+  })
+}
