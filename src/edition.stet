@@ -58,6 +58,7 @@ pub fn join(take book: List<Page>, word_list: [Text] = [], given: [Answer] = [])
     == reading.all_notes(draft.sections).flat_map(words => words)
 
   // Before the answers, a hyphen is removed only on evidence, and a word that has none is a doubt.
+  // For a range of numbers, that evidence has to be in the word list.
   claim every section in draft.mended {
     is_mended(section, draft.book, word_list) and has_its_doubts(section, draft.found)
   }
@@ -230,6 +231,10 @@ fn lexicon_of(book: [Page], word_list: [Text]) -> Lexicon {
     result.has_key(spelled) == has_evidence(spelled, book, word_list)
   }
 
+  claim every spelled: Text {
+    result.lists_key(spelled) == spelling.is_in_list(spelled, word_list)
+  }
+
   var lexicon = Lexicon(word_list)
   hyphens.learn(edit lexicon, passages.tokens_of(lines_as(book, [:body])))
   hyphens.learn(edit lexicon, passages.tokens_of(lines_as(book, margin)))
@@ -258,7 +263,8 @@ spec fn is_mended(section: Section, book: [Page], word_list: [Text]) -> Bool {
   every words in section.paragraphs + section.notes {
     hyphens.has_whole_words(words) and every word in words {
       hyphens.is_as_typed(word) or any spelled: Text {
-        hyphens.is_joined_as(word, spelled) and has_evidence(spelled, book, word_list)
+        hyphens.is_joined_as(word, spelled, spelling.is_in_list(spelled, word_list))
+          and has_evidence(spelled, book, word_list)
       }
     }
   }

@@ -30,6 +30,10 @@ pub fn learn(edit lexicon: Lexicon, passage: Passage) {
     lexicon.has_key(spelled) == ((old lexicon).has_key(spelled) or is_whole_in(spelled, passage))
   }
 
+  claim every spelled: Text {
+    lexicon.lists_key(spelled) == (old lexicon).lists_key(spelled)
+  }
+
   var follows_hyphen = false
   for at, token in passage {
     invariant follows_hyphen == (at > 0 and passage[at - 1].is_divided)
@@ -53,11 +57,16 @@ spec fn is_whole_at(spelled: Str, passage: [Token], at: Int) -> Bool {
 
 // The word is its parts, joined in a way that gives a spelling from the book or the word list.
 pub spec fn is_known(word: Word, lexicon: Lexicon) -> Bool {
-  any spelled: Text { is_joined_as(word, spelled) and lexicon.has_key(spelled) }
+  opaque
+
+  any spelled: Text {
+    is_joined_as(word, spelled, lexicon.lists_key(spelled)) and lexicon.has_key(spelled)
+  }
 }
 
 // The word is its parts, joined in some way, and without its punctuation it has the key `spelled`.
-pub spec fn is_joined_as(word: Word, spelled: Str) -> Bool {
+// A range has kept its hyphen, unless that spelling is in the word list.
+pub spec fn is_joined_as(word: Word, spelled: Str, is_listed: Bool) -> Bool {
   opaque
 
   typed = texts_of(word.tokens)
@@ -67,6 +76,7 @@ pub spec fn is_joined_as(word: Word, spelled: Str) -> Bool {
         and is_way_to_join(choice, parts)
         and word.text == joined(typed, choice.joints)
         and spelling.key(choice.word) == spelled
+        and (is_listed or keeps_ranges(choice.joints, parts))
     }
   }
 }
@@ -83,6 +93,12 @@ spec fn fits(joints: [Joint], parts: [Text]) -> Bool {
     joint is not :as_ck
       or meet_at("k", parts[at], parts[at + 1])
       or meet_at("K", parts[at], parts[at + 1])
+  }
+}
+
+spec fn keeps_ranges(joints: [Joint], parts: [Text]) -> Bool {
+  joints.size + 1 == parts.size and every at, joint in joints {
+    joint is :kept or not spelling.is_range(parts[at], parts[at + 1])
   }
 }
 
@@ -115,7 +131,8 @@ pub spec fn has_whole_words(words: [Word]) -> Bool {
   }
 }
 
-// A word that's known without its hyphens is always settled, if it's finished.
+// A word that's known without its hyphens is always settled, if it's finished. A range has to be
+// known so from the word list.
 pub spec fn are_settled(words: [Word], lexicon: Lexicon) -> Bool {
   opaque
 
@@ -129,13 +146,19 @@ pub spec fn are_settled(words: [Word], lexicon: Lexicon) -> Bool {
 }
 
 spec fn is_known_as_one(tokens: [Token], lexicon: Lexicon) -> Bool {
+  opaque
+
   tokens.size > 1 and is_word_in(without_punctuation(texts_of(tokens)), lexicon)
 }
 
 spec fn is_word_in(parts: [Text], lexicon: Lexicon) -> Bool {
   parts.size > 0
     and (every part in parts { not spelling.letters(part).is_empty() })
-    and lexicon.has(spell(parts, List.filled(parts.size - 1, Joint.removed)))
+    and if any at in 0..parts.size - 1 { spelling.is_range(parts[at], parts[at + 1]) } {
+      lexicon.is_listed(spell(parts, List.filled(parts.size - 1, Joint.removed)))
+    } else {
+      lexicon.has(spell(parts, List.filled(parts.size - 1, Joint.removed)))
+    }
 }
 
 pub spec fn tokens_in(mended: [List<Word>]) -> [Token] {
@@ -236,7 +259,7 @@ fn mend_word(tokens: [Token], lexicon: Lexicon) -> Word {
 
   question = question_about(parts, best, choices, lexicon)
   word = Word { text: spell(typed, best.joints), tokens, question }
-  prove is_joined_as(word, spelling.key(best.word))
+  prove is_joined_as(word, spelling.key(best.word), lexicon.is_listed(best.word))
   prove is_known(word, lexicon)
   word
 }
@@ -328,6 +351,10 @@ fn without_punctuation(typed: [Text]) -> List<Text> {
 // The ways to join the parts that give a known spelling. The word list overrules the book.
 fn known_choices(parts: [Text], lexicon: Lexicon) -> List<Choice> {
   claim every choice in result { is_way_to_join(choice, parts) and lexicon.has(choice.word) }
+  claim every choice in result {
+    lexicon.is_listed(choice.word) or keeps_ranges(choice.joints, parts)
+  }
+
   claim if result.is_empty() { not is_word_in(parts, lexicon) }
 
   // A dash isn't the rest of a word.

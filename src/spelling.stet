@@ -182,6 +182,30 @@ pub fn without_silent(word: Str) -> Text {
   Text.from_chars(word.char_list().filter(c => not is_silent(c)))
 }
 
+// Whether a hyphen between two parts makes a range of numbers, as in "3-4fl." or "I.-V.". Any
+// punctuation may be around either number.
+pub fn is_range(part: Str, next: Str) -> Bool {
+  (before, after) = (last_run(part), first_run(next))
+  last = before.char_list().last() else return false
+  first = after.char_list().first() else return false
+  (unicode.is_digit(last) and unicode.is_digit(first)) or (is_roman(before) and is_roman(after))
+}
+
+fn is_roman(number: Str) -> Bool {
+  number.char_list().all(c => c is 'I' | 'V' | 'X' | 'L' | 'C' | 'D' | 'M')
+}
+
+// A word's first letters and digits, as far as any punctuation that isn't silent.
+fn first_run(word: Str) -> Text {
+  spelled = without_silent(unicode.split_prefix_where(word, c => not is_alphanumeric(c)).1)
+  unicode.split_prefix_where(spelled, c => is_alphanumeric(c)).0
+}
+
+fn last_run(word: Str) -> Text {
+  spelled = without_silent(unicode.split_suffix_where(word, c => not is_alphanumeric(c)).0)
+  unicode.split_suffix_where(spelled, c => is_alphanumeric(c)).1
+}
+
 // Two words have the same key if they differ only in case, long s, silent signs, the kind of hyphen
 // or the way that an accent is encoded. A capital after a small letter does count, or "Oberbayern"
 // would be a reason to write "OberBayern".
@@ -227,6 +251,8 @@ pub spec fn Lexicon.has_key(self, spelled: Str) -> Bool {
   @listed.has(spelled) or @in_book.has(spelled)
 }
 
+pub spec fn Lexicon.lists_key(self, spelled: Str) -> Bool { @listed.has(spelled) }
+
 // Here and below, `spelled` is a word's key.
 pub spec fn is_in_list(spelled: Str, word_list: [Text]) -> Bool {
   any line in word_list { is_on_line(spelled, line) }
@@ -243,6 +269,7 @@ pub spec fn is_word_of(spelled: Str, typed: Str) -> Bool {
 // Starts from the lines of the user's word list, in which # begins a comment.
 pub fn Lexicon.new(word_list: [Text]) -> Lexicon {
   claim every spelled: Text { result.has_key(spelled) == is_in_list(spelled, word_list) }
+  claim every spelled: Text { result.lists_key(spelled) == result.has_key(spelled) }
 
   var lexicon = Lexicon {}
   for at, line in word_list {
@@ -261,6 +288,8 @@ fn Lexicon.add_from_list(edit self, words: [Str]) {
     @has_key(spelled) == ((old self).has_key(spelled) or any word in words { key(word) == spelled })
   }
 
+  claim identical(@in_book, old @in_book)
+
   for word in words {
     @listed.add(key(word))
     @index_form(word)
@@ -273,6 +302,8 @@ pub fn Lexicon.add_from_book(edit self, typed: Str) {
   claim every spelled: Text {
     @has_key(spelled) == ((old self).has_key(spelled) or is_word_of(spelled, typed))
   }
+
+  claim every spelled: Text { @lists_key(spelled) == (old self).lists_key(spelled) }
 
   for word in words_in(typed) {
     if not has_letter(word) { continue }
