@@ -19,6 +19,8 @@
 7. The unwrapped copy has every word and marker of that run's reading.txt, once and in order, and
    nothing else.
 8. A run that succeeds writes the same four files in OUT with `--unwrapped` as without it.
+9. Only my word list or my answer closes up a range: a hyphen between two digits, or between two
+   parts made only of the capitals IVXLCDM, whatever punctuation is around them.
 
 ## Other rules
 Spellings:
@@ -30,7 +32,10 @@ Spellings:
 - Only whole words in the body, notes and headings are evidence. Numbers, catchwords, lines at the
   foot and what's on either side of a line-end hyphen aren't. A word beside a lost piece, as in
   "[…]meister", is evidence, and so is the first word after a gap.
-- If the word list has both spellings, the book decides between them, with a doubt.
+- If the word list has both spellings, the book decides between them, with a doubt. A range then
+  keeps its hyphen.
+- A range's Roman numeral ends at any punctuation but a bracket, so "Abt.I-V" is a range and
+  "W[I]L-D" isn't. The book's "3-4fl." settles that range, but a bare "12-14" is only a number.
 - A hyphen that stays is written as it was typed, except that a soft one that divides a word is "-",
   in a doubt and in a gap's catchword too. A soft hyphen that divides nothing stays as typed.
 - A dash, or the stroke in "30.-", divides nothing.

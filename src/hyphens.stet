@@ -254,7 +254,8 @@ fn mend_word(tokens: [Token], lexicon: Lexicon) -> Word {
 
   // The commonest spelling wins, and a tie keeps the hyphen.
   best = choices.max_by(choice => {
-    (lexicon.count(choice.word), choice.joints.count(joint => joint is :kept))
+    evidence = if closes_range(choice, parts) { 0 } else { lexicon.count(choice.word) }
+    (evidence, choice.joints.count(joint => joint is :kept))
   }) else return Word { text: as_typed, tokens, question: :unsettled_hyphen(parts.join("")) }
 
   question = question_about(parts, best, choices, lexicon)
@@ -369,7 +370,15 @@ fn known_choices(parts: [Text], lexicon: Lexicon) -> List<Choice> {
   prove every joints in ways { fits(joints, parts) }
   choices = ways.map(joints => Choice { joints, word: spell(parts, joints) })
   listed = choices.filter(choice => lexicon.is_listed(choice.word))
-  if listed.is_empty() { choices.filter(choice => lexicon.has(choice.word)) } else { listed }
+  if not listed.is_empty() { return listed }
+  choices.filter(choice => lexicon.has(choice.word) and not closes_range(choice, parts))
+}
+
+// The book is no evidence for such a choice, since its "IV" says nothing about "I-V".
+fn closes_range(choice: Choice, parts: [Text]) -> Bool {
+  any at, joint in choice.joints {
+    joint is not :kept and spelling.is_range(parts[at], parts[at + 1])
+  }
 }
 
 fn divides_ck(part: Str, next: Str) -> Bool {
