@@ -516,3 +516,22 @@ test "the word list or an answer can close up a range" with scenarios {
         + "und 45jährige Eichen.\n"
   })
 }
+
+test "a note follows the paragraph that it stood beside, in the copy too" with scenarios {
+  with_book(() => {
+    write_file(
+      "pages/1.txt",
+      "Der Wind warf Holz im Stadt-\n[note] Vom Windbruch.\nwald.\n  Der Rat verkaufte den Stadt-\n",
+    )
+    write_file("pages/2.txt", "[note] Vom Verkauf.\nwald.\n  Der Stadtwald wuchs nach.\n")
+    expect run_command("pages out --unwrapped book.txt") == succeeded("2 pages, with 0 doubts")
+    expect read_file("book.txt") == """
+      [p. 1] Der Wind warf Holz im Stadtwald. [note 1]
+      [note 1] Vom Windbruch.
+      Der Rat verkaufte den Stadtwald. [p. 2] [note 2]
+      [note 2] Vom Verkauf.
+      Der Stadtwald wuchs nach.
+
+      """
+  })
+}

@@ -57,3 +57,25 @@ test "a note isn't continued across a gap or a page of text" {
   expect doubts_of(book)
     .has("3.txt:1: note without a start: there's no note for [more] to continue")
 }
+
+test "a note beside the rest of a paragraph's last word stays with that paragraph" {
+  rest = "[note] Vom Windbruch.\nwald.\n  Der Stadtwald"
+  after = "[note 1]\n\n    [note 1] Vom Windbruch.\n\nDer Stadtwald\n"
+  expect text_of(["im Stadt-\n{rest}"]) == "[p. 1] im Stadtwald. {after}"
+  expect text_of(["im Stadt-", rest]) == "[p. 1] im Stadtwald. [p. 2] {after}"
+}
+
+test "with no note beside the rest of that word, its page's marker starts the next paragraph" {
+  expect text_of(["im Stadt-", "wald.\n  Der Stadtwald"])
+    == "[p. 1] im Stadtwald.\n\n[p. 2] Der Stadtwald\n"
+  expect text_of(["im Stadt-\n[note] A", "wald.\n[note] B\n  Der Stadtwald"]) == """
+    [p. 1] im Stadtwald. [note 1]
+
+        [note 1] A
+
+    [p. 2] [note 2] Der Stadtwald
+
+        [note 2] B
+
+    """
+}
