@@ -392,6 +392,24 @@ test "a reader can tell the page of each word in a note from the markers" (seed:
   }
 }
 
+// A word on the line of the body that a note stands beside, or at the foot of a page, the last one.
+fn Run.beside(self, note: Row) -> Row? {
+  body = @rows_as("body").filter(row => row.page == note.page)
+  body.first_where(row => row.line > note.line) else body.last()
+}
+
+test "a note and its marker go with the paragraph that it stood beside" (seed: u32) {
+  for run in random_runs(seed, 32) {
+    blocks = run.output.reading.split_text("\n\n")
+    for at, rows in run.rows_as("note").chunks_by(row => run.block_of(row)) {
+      paragraph = run.block_of(run.beside(rows[0]) else continue)
+      expect blocks[paragraph].contains("[note {at + 1}]")
+      expect blocks[..run.block_of(rows[0])].find_last_where(block => not block.starts_with(" "))
+        == paragraph
+    }
+  }
+}
+
 // Something that can be answered. `parts` are the rows of a finished divided word, if it is one,
 // and `doubt` is empty if it raises none.
 data Spot { page: Int, line: Int, text: Text, doubt: Text, parts: List<Row> }
