@@ -21,6 +21,8 @@
 8. A run that succeeds writes the same four files in OUT with `--unwrapped` as without it.
 9. Only my word list or my answer closes up a range: a hyphen between two digits, or between two
    parts made only of the capitals IVXLCDM, whatever punctuation is around them.
+10. A note and its marker go with the paragraph that it stood beside, which is that of the body line
+    below it on its page.
 
 ## Other rules
 Spellings:
@@ -66,6 +68,8 @@ Paragraphs, notes and headings:
 - A paragraph runs on to the next page unless that starts with an indent. That's a doubt if the page
   ends a sentence and the next doesn't start with a small letter.
 - A blank line in the body ends the paragraph, even if it's beside a note.
+- A note with no body line below it on its page stays with the paragraph before it, if there is one
+  on its side of any gap.
 - A `[note]` that starts with a small letter continues a note that ends in a divided word. After any
   other unfinished note on the page before, it stays apart, with a doubt.
 - A `[more]` with no note to continue, on its page or the last with a body, starts one, with a doubt.
@@ -93,7 +97,8 @@ Answers:
 
 Files:
 - A word that's divided between pages comes whole before the second page's marker. If it ends a
-  note, that marker is only in the body.
+  note, that marker is only in the body. If it ends a paragraph and the next starts on that page,
+  the marker starts the next, unless a note stands beside the rest of the word.
 - Lines are filled to 72 characters, and notes are numbered through the whole book.
 - Hidden files, the word list and the answers aren't pages. Names that don't end in .txt are skipped
   with a message. A page that's a link out of its folder can't be read.

@@ -234,6 +234,8 @@ fn texts_of(tokens: [Token]) -> List<Text> {
 // Where the word starts.
 pub fn Word.place(self) -> Place { @tokens[0].place }
 
+pub fn Word.last_place(self) -> Place { @tokens[@tokens.size - 1].place }
+
 pub fn Word.later_parts(self) -> List<Place> { @tokens[1..].map(token => token.place) }
 
 pub fn Word.doubt(self) -> Doubt? {

@@ -92,14 +92,15 @@ pub fn lay_out(book: [Page], sections: [Section]) -> Reading {
 }
 
 // Puts a paragraph and then its notes. They include all those before `next_page`, where the next
-// paragraph starts, so that a note at the foot of a page stays with that page.
+// paragraph starts, so that a note at the foot of a page stays with that page. If the paragraph
+// ends on `next_page`, they include those above its last line too.
 fn Layout.put_paragraph(edit self, words: [Word], next_page: Size) {
   proved require @has_put_notes()
   proved require pages.are_in_order(starts_of(words), @pages_marked - 1, next_page + 1)
   claim @pages_marked == max(
     next_page,
     if words.last() is some(last) { start_of(last).page + 1 } else { old @pages_marked },
-  )
+  ) or (@pages_marked == next_page + 1 and (old self).has_note_to_mark_on(next_page))
   claim @book == old @book and @notes == old @notes and @notes_marked >= old @notes_marked
   claim @has_put_notes() and @has_marked_notes_before(next_page)
   claim words_as(@placed, :body) == words_as(old @placed, :body) + words
@@ -119,6 +120,15 @@ fn Layout.put_paragraph(edit self, words: [Word], next_page: Size) {
   }
 
   @put_markers_before(top_of(next_page))
+
+  // A note beside the rest of the last word needs its page's marker, which otherwise waits.
+  if words.last() is some(last)
+      and last.last_place().page == next_page
+      and @notes.get(@notes_marked) is some(note)
+      and note[0].place() < last.last_place() {
+    @put_markers_before(last.last_place())
+  }
+
   for index in first_note..@notes_marked {
     invariant words_as(@placed, :note) == @notes[..index].flat_map(note => note)
 
@@ -323,5 +333,14 @@ spec fn Layout.has_marked_notes_before(self, page: Int) -> Bool {
     note.first() is some(word) and word.tokens.first() is some(token) and token.place.page >= page
   } else {
     true
+  }
+}
+
+// Whether a note that's still to be marked starts on this page.
+spec fn Layout.has_note_to_mark_on(self, page: Int) -> Bool {
+  any at in @notes_marked..@notes.size {
+    @notes[at].first() is some(word)
+      and word.tokens.first() is some(token)
+      and token.place.page == page
   }
 }
