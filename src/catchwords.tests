@@ -34,6 +34,18 @@ test "a catchword matches a first word that's divided on its own page" {
   )
 }
 
+test "a catchword matches a word that only a separator parts from the next" {
+  expect is_accepted(each("Holz/", "Holz"), each("Holz/vnd", "Holz—und", "holz,das"))
+  expect is_accepted("Rinde/vnd", "Rinde/ vnd Reisig")
+  expect not is_accepted(each("Holz/", "Holz"), each("Holzweg", "Holz-Weg", "Holz.Weg", "Bau/Holz"))
+  expect not is_accepted(each("/", "—", ",,"), "Holz")
+}
+
+test "a separator that only one of them has is still passed over as punctuation" {
+  expect is_accepted("Holz/weg", "Holzweg") and is_accepted("Holzweg", "Holz/weg")
+  expect is_accepted("Holzw-", "Holz/weg")
+}
+
 test "a sign for what couldn't be read counts as a word" {
   expect not is_accepted("Holz", "{each("[?]", "?", "[...]", "...", "…")} Holz")
 }

@@ -535,3 +535,15 @@ test "a note follows the paragraph that it stood beside, in the copy too" with s
       """
   })
 }
+
+test "catchwords match across separators, but not across a hyphen" with scenarios {
+  with_book(() => {
+    write_file("pages/1.txt", "Sie fuhren das\n[catch] Holz/\n")
+    write_file("pages/2.txt", "Holz/vnd das Bau-\n[catch] holz\n")
+    write_file("pages/3.txt", "holz,das als Bauholz taugt, samt\n[catch] Rinde/vnd\n")
+    write_file("pages/4.txt", "Rinde/ vnd Reisig auf dem\n[catch] Holz\n")
+    write_file("pages/5.txt", "Holz-Weg in die Stadt.\n")
+    expect run_command("pages out") == succeeded("5 pages, with 1 doubt")
+    expect (read_file("out/doubts.txt") else "").starts_with("4.txt:2: possible missing page")
+  })
+}
