@@ -46,6 +46,27 @@ test "a separator that only one of them has is still passed over as punctuation"
   expect is_accepted("Holzw-", "Holz/weg")
 }
 
+// The | is where a word is divided on its page.
+const openers: List<Text> = ["Holz", "Holzweg", "Holz-Recht", "Bau|holz", "1739"]
+const partings: List<Text> = [" ", "/", ",", ";", ":", "–", "—", "/ ", " /", " — ", ",„", ".:"]
+
+fn opener(pick: u8) -> Text { openers[Int(pick) % openers.size] }
+
+// Each pick is a word, and what parts it from the next.
+fn phrase(picks: [(u8, u8)]) -> Text {
+  picks.map(((word, parting)) => opener(word) + partings[Int(parting) % partings.size]).join("")
+}
+
+test "a catchword matches just when its words start the page, whatever parts them" (
+  shared: List<(u8, u8, u8)>,
+  ends: [(u8, u8); 2],
+) {
+  catchword = shared.first_items(3).map(((word, parting, _)) => (word, parting)) + [ends[0]]
+  page = shared.first_items(3).map(((word, _, parting)) => (word, parting)) + [ends[1]]
+  expect is_accepted(phrase(catchword).replace("|", ""), phrase(page).replace("|", "-\n") + "kam")
+    == (opener(ends[0].0) == opener(ends[1].0))
+}
+
 test "a sign for what couldn't be read counts as a word" {
   expect not is_accepted("Holz", "{each("[?]", "?", "[...]", "...", "…")} Holz")
 }
