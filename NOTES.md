@@ -54,6 +54,9 @@ Catchwords:
 - They're compared without case or punctuation, with the body of the next page that has one. One may
   be several words, or end in a hyphen and be just the start of a word. A word that's divided on that
   page matches either whole or by its first part.
+- Each of `/ , ; : – —` parts two words as a space does, in the catchword and on the page. So "Holz"
+  matches "Holz/vnd", but not "Holzweg" or "Holz-Weg". They're also compared with only spaces parting
+  words, so "Holz/weg" matches "Holzweg". A last line such as "Holz/vnd" is one word, if it's unmarked.
 - Punctuation that's typed apart, as in "Holz /", isn't a word. §, ?, [?] and "..." are.
 - Another spelling, such as Holtz for Holz, doesn't match.
 - One on the last page is a possible missing page.

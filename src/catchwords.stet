@@ -83,16 +83,18 @@ spec fn next_lines(later_pages: [Page]) -> [Line] {
   page.lines.filter(line => line.role == :body)
 }
 
-// The body starts with the catchword as they're typed, or with its real words, if it has any.
+// The body starts with the catchword as they're typed, or with its real words, or does so once both
+// are parted at their separators.
 spec fn is_match(catchword: [Typed], body: [Line]) -> Bool {
-  words = real_words(catchword)
   is_start_of(catchword, body.flat_map(line => line.words))
-    or (not words.is_empty() and is_start_of(words, whole_words(body)))
+    or is_start_of(real_words(catchword), whole_words(body))
+    or is_start_of(parted(catchword), body.flat_map(line => parted(line.words)))
+    or is_start_of(parted(catchword), parted(whole_words(body)))
 }
 
-// Each word has the same letters, except that the last may be cut short with a hyphen.
+// There's a word, and each has the same letters, but the last may be cut short with a hyphen.
 spec fn is_start_of(catchword: [Typed], words: [Typed]) -> Bool {
-  catchword.size <= words.size and every at, word in catchword {
+  0 < catchword.size <= words.size and every at, word in catchword {
     bare(word) == bare(words[at])
       or (at == catchword.size - 1
         and spelling.looks_divided(word)
@@ -199,8 +201,15 @@ fn matches(catchword: [Typed], body: [Line]) -> Bool {
   claim result == is_match(catchword, body)
 
   if starts(catchword, body.flat_map(line => line.words)) { return true }
-  words = real_words(catchword)
-  not words.is_empty() and starts(words, whole_words(body))
+  whole = whole_words(body)
+  starts(real_words(catchword), whole)
+    or starts(parted(catchword), body.flat_map(line => parted(line.words)))
+    or starts(parted(catchword), parted(whole))
+}
+
+// The real words, where a separator such as / parts two as a space does.
+fn parted(typed: [Typed]) -> List<Typed> {
+  real_words(typed.flat_map(word => spelling.between_separators(word).map(part => copy part)))
 }
 
 fn real_words(typed: [Typed]) -> List<Typed> {
@@ -217,7 +226,7 @@ fn whole_words(lines: [Line]) -> List<Typed> {
 fn starts(catchword: [Typed], next: [Typed]) -> Bool {
   claim result == is_start_of(catchword, next)
 
-  if catchword.size > next.size { return false }
+  if catchword.is_empty() or catchword.size > next.size { return false }
   for at, word in catchword {
     expected = bare(word)
     is_start = at + 1 == catchword.size and spelling.looks_divided(word)

@@ -55,6 +55,10 @@ pub fn is_lone_stop(typed: Str) -> Bool {
   without_stops(typed).is_empty() and not typed.contains("..")
 }
 
+pub fn between_separators(text: Str) -> List<Str> {
+  unicode.split_where(text, c => is_separator(c)).filter(part => not part.is_empty())
+}
+
 // The words in a text, without the punctuation around them.
 pub fn words_in(text: Str) -> List<Str> {
   unicode
