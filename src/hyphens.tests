@@ -186,6 +186,20 @@ test "a doubt names the word to put in the list" {
   expect doubts_of(["Holz/Streu-\nrecht,"])[0].contains(`kept "Streu-recht"`)
 }
 
+test "a doubt quotes a word with the brackets that it has inside it" {
+  (page, kept) = each(
+    ("Wald-\nweg[sic],", "Wald-weg[sic]"),
+    ("([Forst]mei-\nster)", "[Forst]mei-ster"),
+    ("Wald-\nweg(sic!).", "Wald-weg(sic!)"),
+    ("Wald-\nweg[sic, recte]", "Wald-weg[sic"),
+    ("[Wald-\nweg]", "Wald-weg"),
+    ("Wald-\nweg[?]", "Wald-weg"),
+    ("Auf\u{200c}la-\nge", "Aufla-ge"),
+  )
+
+  expect doubts_of([page])[0].contains("kept \"{kept}\",")
+}
+
 test "a hyphen before und or oder stands for a shared ending" {
   expect mended("Forst-\nund Jagdrecht", "") == ("Forst- und Jagdrecht", "")
   expect mended("Holz=\nvnnd Streu=\nu. Weide", "") == ("Holz= vnnd Streu= u. Weide", "")

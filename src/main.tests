@@ -547,3 +547,13 @@ test "catchwords match across separators, but not across a hyphen" with scenario
     expect (read_file("out/doubts.txt") else "").starts_with("4.txt:2: possible missing page")
   })
 }
+
+test "ok accepts a doubt that quotes its word's brackets" with scenarios {
+  with_book(() => {
+    write_file("pages/1.txt", "Der Bauer[n]-\nhof liegt am Lech.\n")
+    expect answer_with([
+      `ok,1.txt,1,Der Bauer[n]- | hof liegt am Lech.,"unsettled hyphen: kept ""Bauer[n]-hof"", `
+        + `as no word in the book or the word list settles it"`,
+    ]) == succeeded("1 page, with 0 doubts and 1 answer used")
+  })
+}
