@@ -200,6 +200,21 @@ test "a doubt quotes a word with the brackets that it has inside it" {
   expect doubts_of([page])[0].contains("kept \"{kept}\",")
 }
 
+test "whatever is in brackets, a doubt quotes the word as the reading text has it" {
+  (opening, closing) = each(("[", "]"), ("(", ")"), ("<", ">"), ("⟨", "⟩"), ("[\u{200c}", "]"))
+  elsewhere = each("", "Hofakker Hofak-ker", "Hofakker Hofakker Hofak-ker", "Hofacker")
+  pieces: List<Text> = ["Ho", "fa", "k-\nk", "e", "r"]
+  for start in 0..pieces.size {
+    for end in start + 1..=pieces.size {
+      if end - start == pieces.size { continue }  // Those brackets are around the word.
+      page = (pieces[..start] + [opening] + pieces[start..end] + [closing] + pieces[end..]).join("")
+      word = mended(page, elsewhere).0
+      doubt = doubts_of(["„{page}“,", "  {elsewhere}"])[0]
+      expect ["kept", "chose", "the book's"].any(verb => doubt.contains("{verb} \"{word}\""))
+    }
+  }
+}
+
 test "a hyphen before und or oder stands for a shared ending" {
   expect mended("Forst-\nund Jagdrecht", "") == ("Forst- und Jagdrecht", "")
   expect mended("Holz=\nvnnd Streu=\nu. Weide", "") == ("Holz= vnnd Streu= u. Weide", "")
