@@ -40,6 +40,9 @@ Spellings:
   "W[I]L-D" isn't. The book's "3-4fl." settles that range, but a bare "12-14" is only a number.
 - A hyphen that stays is written as it was typed, except that a soft one that divides a word is "-",
   in a doubt and in a gap's catchword too. A soft hyphen that divides nothing stays as typed.
+- A doubt quotes a divided word without the punctuation around it, or any invisible signs. But one
+  with a bracket inside it is quoted just as the text has it, as far as that bracket's partner if no
+  space comes first, as in "Wald-weg[sic]". So are the other spellings that the doubt gives.
 - A dash, or the stroke in "30.-", divides nothing.
 - A line of the body or a note that ends in a word with a dash on it, or in "Forst[-]" or the like,
   is a doubt. A space before the dash settles that.

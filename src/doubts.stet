@@ -72,8 +72,10 @@ fn describe(fault: NameFault) -> Text {
   }
 }
 
-// A word as it would go in the word list.
-fn quoted(word: Str) -> Text { "\"{spelling.without_silent(word)}\"" }
+// A word with a bracket is quoted just as the text has it. Any other loses its invisible signs.
+fn quoted(word: Str) -> Text {
+  if spelling.has_bracket(word) { "\"{word}\"" } else { "\"{spelling.without_silent(word)}\"" }
+}
 
 // One of the lines has the doubt's file, line and message.
 pub spec fn is_listed(doubt: Doubt, lines: [Text], book: [Page]) -> Bool {

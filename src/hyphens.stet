@@ -258,23 +258,39 @@ fn mend_word(tokens: [Token], lexicon: Lexicon) -> Word {
   best = choices.max_by(choice => {
     evidence = if closes_range(choice, parts) { 0 } else { lexicon.count(choice.word) }
     (evidence, choice.joints.count(joint => joint is :kept))
-  }) else return Word { text: as_typed, tokens, question: :unsettled_hyphen(parts.join("")) }
+  }) else {
+    kept = quote(parts.join(""), typed)
+    return Word { text: as_typed, tokens, question: :unsettled_hyphen(kept) }
+  }
 
-  question = question_about(parts, best, choices, lexicon)
+  question = question_about(typed, best, choices, lexicon)
   word = Word { text: spell(typed, best.joints), tokens, question }
   prove is_joined_as(word, spelling.key(best.word), lexicon.is_listed(best.word))
   prove is_known(word, lexicon)
   word
 }
 
-fn question_about(parts: [Text], best: Choice, choices: [Choice], lexicon: Lexicon) -> Question? {
+fn question_about(typed: [Text], best: Choice, choices: [Choice], lexicon: Lexicon) -> Question? {
   if choices.size == 1 {
     changes_letter = best.joints.has(:as_ck) and not lexicon.is_listed(best.word)
-    return if changes_letter { :restored_ck(parts.join(""), best.word) } else { none }
+    if not changes_letter { return none }
+    return :restored_ck(quote(without_punctuation(typed).join(""), typed), quote(best.word, typed))
   }
 
-  found = choices.map(choice => Tally { word: choice.word, count: lexicon.count(choice.word) })
-  :disputed_hyphen(best.word, found)
+  found = choices.map(choice => {
+    Tally { word: quote(choice.word, typed), count: lexicon.count(choice.word) }
+  })
+
+  :disputed_hyphen(quote(best.word, typed), found)
+}
+
+// How a doubt gives a spelling of the typed parts. A bracket that was left out as punctuation comes
+// back, if the word has the other of its pair.
+fn quote(word: Str, typed: [Text]) -> Text {
+  parts = without_punctuation(typed)
+  last = typed.size - 1
+  (before, after) = (typed[0].trim_suffix(parts[0]), typed[last].trim_prefix(parts[last]))
+  spelling.with_paired_brackets(before, word, after)
 }
 
 // Writes a divided word as the user says, with a fate for each hyphen between its parts. That makes

@@ -68,7 +68,7 @@ test "all of a divided word is looked up, whatever brackets it has" {
   expect mended("[Forst]mei-\nster", "Meister") == ("[Forst]mei-ster", "unsettled hyphen")
   expect mended("Bau-\ner[…]hof", "Bauer Bauerhof") == ("Bau-er[…]hof", "unsettled hyphen")
   expect mended("Forst-\nmei[s]ter", "Forstmeister") == ("Forstmei[s]ter", "")
-  expect doubts_of(["(Forst-\nmei[s]te[r])"])[0].contains(`kept "Forst-meister"`)
+  expect doubts_of(["(Forst-\nmei[s]te[r])"])[0].contains(`kept "Forst-mei[s]te[r]"`)
 }
 
 const separators = "/,;:–—"

@@ -176,11 +176,35 @@ fn is_stroke(c: Char) -> Bool {
   is_hyphen(c) or c == '−' or unicode.category(c) is :dash_punctuation
 }
 
+fn is_opening(c: Char) -> Bool { c is '[' | '(' | '<' | '⟨' }
+
+fn is_closing(c: Char) -> Bool { c is ']' | ')' | '>' | '⟩' }
+
+fn is_bracket(c: Char) -> Bool { is_opening(c) or is_closing(c) }
+
+pub fn has_bracket(word: Str) -> Bool { word.char_list().any(c => is_bracket(c)) }
+
+// A word, with as much of the punctuation around it as it takes to pair up the brackets inside it.
+pub fn with_paired_brackets(before: Str, word: Str, after: Str) -> Text {
+  var unopened: Size = 0, unclosed: Size = 0
+  for c in word.chars {
+    if is_opening(c) {
+      unclosed += 1
+    } else if is_closing(c) {
+      if unclosed > 0 { unclosed -= 1 } else { unopened += 1 }
+    }
+  }
+
+  openings = unicode.char_indices(before).filter(((_, c)) => is_opening(c))
+  closings = unicode.char_indices(after).filter(((_, c)) => is_closing(c))
+  start = openings.last_items(unopened).first().map(((at, _)) => at) else before.size
+  end = closings.first_items(unclosed).last().map(((at, c)) => at + c.utf8_size()) else 0
+  before[start..] + word + after[..end]
+}
+
 // An editor's brackets and invisible signs, such as the one that breaks a ligature, aren't
 // spelling.
-fn is_silent(c: Char) -> Bool {
-  c is '[' | ']' | '(' | ')' | '<' | '>' | '⟨' | '⟩' or unicode.category(c) is :format
-}
+fn is_silent(c: Char) -> Bool { is_bracket(c) or unicode.category(c) is :format }
 
 pub fn without_silent(word: Str) -> Text {
   Text.from_chars(word.char_list().filter(c => not is_silent(c)))
