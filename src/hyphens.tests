@@ -369,3 +369,9 @@ test "only the word list closes up a range, and the book settles any other word"
       == (if is_range { as_kept } else { as_closed }, "disputed hyphen")
   }
 }
+
+test "a hyphen after a lost piece or an amount divides a word" {
+  expect mended("[…]-\nmeister", "meister") == ("[…]-meister", "unsettled hyphen")
+  expect mended("1½-\njährige", "1½-jährige") == ("1½-jährige", "")
+  expect mended("4%-\nige", "4%ige") == ("4%ige", "")
+}

@@ -557,3 +557,20 @@ test "ok accepts a doubt that quotes its word's brackets" with scenarios {
     ]) == succeeded("1 page, with 0 doubts and 1 answer used")
   })
 }
+
+test "words that are divided after a sign are settled, doubted or answered" with scenarios {
+  with_book(() => {
+    write_file(
+      "pages/1.txt",
+      "Der Meister und der […]-\nmeister zahlten dem [?]=\nknecht 30.-\n"
+        + "für 1½-jährige Fichten und 1½-\njährige Tannen, dazu 4%-\nige Zinsen.\n",
+    )
+    expect answer_with(["keep,1.txt,2,meister zahlten dem [?]= | knecht 30.-,"])
+      == succeeded("1 page, with 2 doubts and 1 answer used")
+    expect read_file("out/reading.txt") == """
+      [p. 1] Der Meister und der […]-meister zahlten dem [?]=knecht 30.- für
+      1½-jährige Fichten und 1½-jährige Tannen, dazu 4%-ige Zinsen.
+
+      """
+  })
+}
