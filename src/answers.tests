@@ -1,5 +1,5 @@
 import ./edition { Edition }
-import ./helpers { book_of }
+import ./helpers { amounts, book_of, lost_pieces }
 
 const header = "answer,file,line,text,doubt\n"
 
@@ -194,4 +194,18 @@ test "the wrong number of answers settles nothing" {
   joined = answered(["Nie-\nder-\nBayern"], ["join join keep,{nieder}"])
   expect joined.reading == "[p. 1] Nie-der-Bayern\n" and joined.doubts.size == 2
   expect joined.doubts[1].ends_with("has the wrong number of answers, as the word has 2 hyphens\n")
+}
+
+test "a divided word that nothing settles is a doubt that can be answered, whatever it starts with" {
+  start = each(lost_pieces + amounts + ["[]", "[-]", "[*]", "Forst"])
+  for hyphen in helpers.hyphens {
+    book: List<Str> = ["{start}{hyphen}\nmeister", "  Meister und -meister"]
+    kept = start + hyphen.replace("\u{ad}", "-")
+    expect answered(book, []).reading.starts_with("[p. 1] {kept}meister\n")
+    expect kinds(answered(book, [])) == ["1.txt:1 unsettled hyphen"]
+    for (answer, first) in [("join", start), ("keep", kept), ("apart", "{kept} ")] {
+      joined = answered(book, ["{answer},1.txt,1,{start}{hyphen} | meister,"])
+      expect joined.reading.starts_with("[p. 1] {first}meister\n") and joined.doubts == []
+    }
+  }
 }

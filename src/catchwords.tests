@@ -1,4 +1,4 @@
-import ./helpers { doubts_of, hyphens, text_of }
+import ./helpers { amounts, doubts_of, hyphens, lost_pieces, text_of }
 
 fn is_accepted(catchword: Str, next_page: Str) -> Bool {
   not doubts_of(["am Lech\n[catch] {catchword}", next_page])
@@ -88,6 +88,16 @@ test "every letter and digit of a catchword counts, on either side of punctuatio
 test "a catchword that ends in a hyphen has to be the start of the word" {
   expect not is_accepted(each("mei-", "meister-", "Forstmeisters-"), "Forstmeister Huber")
   expect not is_accepted(each("Forst--", "Forst—", "Forst\u{ad} /"), "Forstmeister Huber")
+}
+
+test "a catchword that's cut short after a sign starts just a word with that sign" {
+  start = each(lost_pieces + amounts)
+  expect is_accepted("{start}-", "{start}{each("", "-", "-\n")}ige Zinsen")
+  expect not is_accepted("{start}-", each("ige", "40", "1740", "20", "1¼ige"))
+}
+
+test "a catchword that's only brackets and a hyphen doesn't start every word" {
+  expect not is_accepted(each("[]-", "[-]-", "[*]-"), "Holz")
 }
 
 test "only the last word of a catchword may be just a start" {

@@ -3,6 +3,10 @@ import ./pages { Page }
 
 pub const hyphens: List<Text> = ["-", "=", "¬", "⸗", "\u{ad}", "\u{2010}", "\u{2011}"]
 
+// First parts of a word that have no letter.
+pub const lost_pieces: List<Text> = ["[…]", "[...]", "[?]", "…", "..."]
+pub const amounts: List<Text> = ["4%", "%", "1½", "½", "¾", "⅓", "2⅞", "¹\u{2044}₁₆", "17[39]", "3"]
+
 // Parses a book whose pages are 1.txt, 2.txt and so on.
 pub fn book_of(texts: [Str]) -> List<Page> {
   var book = List<Page>()

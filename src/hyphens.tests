@@ -1,5 +1,5 @@
 import unicode
-import ./helpers { doubts_of, hyphens, text_of }
+import ./helpers { amounts, doubts_of, hyphens, lost_pieces, text_of }
 
 // Mends a page of a book whose next page is `elsewhere`. Returns its text, and the kinds of doubt.
 fn mended(page: Str, elsewhere: Str, words: [Text] = []) -> (Text, Text) {
@@ -374,4 +374,30 @@ test "a hyphen after a lost piece or an amount divides a word" {
   expect mended("[…]-\nmeister", "meister") == ("[…]-meister", "unsettled hyphen")
   expect mended("1½-\njährige", "1½-jährige") == ("1½-jährige", "")
   expect mended("4%-\nige", "4%ige") == ("4%ige", "")
+}
+
+test "such a word is settled by its whole spelling, but the book can't know a lost piece" {
+  start = each(lost_pieces + amounts)
+  for (before, after) in [("", ""), ("„", "“,"), ("Holz/(", ")")] {
+    page = "{before}{start}-\nige{after}"
+    unsettled = (page.replace("\n", ""), "unsettled hyphen")
+    expect mended(page, "ige -ige ¼ige ¼-ige 1ige", ["ige", "-ige", "4ige"]) == unsettled
+    for word in ["{start}ige", "{start}-ige"] {
+      settled = ("{before}{word}{after}", "")
+      expect mended(page, "", [word]) == settled
+      expect mended(page, settled.0) == if amounts.has(start) { settled } else { unsettled }
+      expect mended("Ober-\n{start}-\nige", "Ober{word}") == ("Ober{word}", "")
+    }
+  }
+}
+
+test "a sign before a word's first letter is still punctuation" {
+  sign = each("½", "%", "[…]")
+  expect mended("{sign}Klaf-\nter", "Klafter") == ("{sign}Klafter", "")
+  expect mended("Klaf-\nter", "{sign}Klafter") == ("Klafter", "")
+}
+
+test "a dash or a sum divides nothing" {
+  end = each("30.-", "30,-", "30..-", "½.-", "[30].-", "4% -", "[…]--", "[…]–", "§-", "3²-", "(3)-")
+  expect mended("{end}\nige kam", "") == ("{end} ige kam", "")
 }
