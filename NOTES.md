@@ -7,8 +7,8 @@
 
 ## Rules that must always hold
 1. A hyphen is removed only when the book, my word list or my answer for that place supports the
-   joined spelling. Any divided word that they don't settle is in the list of doubts, until I accept
-   that doubt.
+   joined spelling. Any divided word that they don't settle is a doubt that I can answer, and is in
+   the list until I do.
 2. Nothing that the volunteers typed is lost, doubled or reordered. Only running headings, lines at
    the foot and catchwords are left out.
 3. I can trace every word to its page and line, and see where every page began.
@@ -43,7 +43,11 @@ Spellings:
 - A doubt quotes a divided word without the punctuation around it, or any invisible signs. But one
   with a bracket inside it is quoted just as the text has it, as far as that bracket's partner if no
   space comes first, as in "Wald-weg[sic]". So are the other spellings that the doubt gives.
-- A dash, or the stroke in "30.-", divides nothing.
+- A dash, or the stroke in "30.-" or "30,-", divides nothing. A hyphen straight after `]`, `…`, `...`,
+  `%` or a fraction does divide a word.
+- A first part that's only such a sign is looked up with it. The book's "½-jährige" settles "½-" and
+  "jährige". Only the word list or an answer settles "[…]-" and "meister", since the book's
+  "[…]meister" may have lost something else.
 - A line of the body or a note that ends in a word with a dash on it, or in "Forst[-]" or the like,
   is a doubt. A space before the dash settles that.
 - So is one that ends in a lone `=`, `¬` or `⸗`, if the word before that on its line has a letter.
@@ -60,6 +64,7 @@ Catchwords:
 - Each of `/ , ; : – —` parts two words as a space does, in the catchword and on the page. So "Holz"
   matches "Holz/vnd", but not "Holzweg" or "Holz-Weg". They're also compared with only spaces parting
   words, so "Holz/weg" matches "Holzweg". A last line such as "Holz/vnd" is one word, if it's unmarked.
+- One with no letter that's cut short after a sign, as "4%-" is, only starts a word with that sign.
 - Punctuation that's typed apart, as in "Holz /", isn't a word. §, ?, [?] and "..." are.
 - Another spelling, such as Holtz for Holz, doesn't match.
 - One on the last page is a possible missing page.

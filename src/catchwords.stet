@@ -86,6 +86,8 @@ spec fn next_lines(later_pages: [Page]) -> [Line] {
 // The body starts with the catchword as they're typed, or with its real words, or does so once both
 // are parted at their separators.
 spec fn is_match(catchword: [Typed], body: [Line]) -> Bool {
+  opaque
+
   is_start_of(catchword, body.flat_map(line => line.words))
     or is_start_of(real_words(catchword), whole_words(body))
     or is_start_of(parted(catchword), body.flat_map(line => parted(line.words)))
@@ -95,11 +97,19 @@ spec fn is_match(catchword: [Typed], body: [Line]) -> Bool {
 // There's a word, and each has the same letters, but the last may be cut short with a hyphen.
 spec fn is_start_of(catchword: [Typed], words: [Typed]) -> Bool {
   0 < catchword.size <= words.size and every at, word in catchword {
-    bare(word) == bare(words[at])
-      or (at == catchword.size - 1
-        and spelling.looks_divided(word)
-        and bare(word).is_prefix_of(bare(words[at])))
+    bare(word) == bare(words[at]) or (at == catchword.size - 1 and is_cut_from(word, words[at]))
   }
+}
+
+spec fn is_cut_from(start: Str, word: Str) -> Bool {
+  opaque
+
+  spelling.looks_divided(start)
+    and if spelling.ends_in_lone_sign(start) {
+      spelling.letters_and_signs(start).is_prefix_of(spelling.letters_and_signs(word))
+    } else {
+      bare(start).is_prefix_of(bare(word))
+    }
 }
 
 fn gap_after(book: [Page], at: Size) -> Gap? {
@@ -228,14 +238,24 @@ fn starts(catchword: [Typed], next: [Typed]) -> Bool {
 
   if catchword.is_empty() or catchword.size > next.size { return false }
   for at, word in catchword {
-    expected = bare(word)
-    is_start = at + 1 == catchword.size and spelling.looks_divided(word)
-    if not (bare(next[at]) == expected or (is_start and bare(next[at]).starts_with(expected))) {
-      return false
-    }
+    is_last = at + 1 == catchword.size
+    if not (bare(next[at]) == bare(word) or (is_last and begins(word, next[at]))) { return false }
   }
 
   true
+}
+
+// Whether `start` is the word, cut short with a hyphen. If it has no letter, its last sign counts,
+// or "4%-" would begin "40".
+fn begins(start: Str, word: Str) -> Bool {
+  claim result == is_cut_from(start, word)
+
+  if not spelling.looks_divided(start) { return false }
+  if spelling.ends_in_lone_sign(start) {
+    spelling.letters_and_signs(word).starts_with(spelling.letters_and_signs(start))
+  } else {
+    bare(word).starts_with(bare(start))
+  }
 }
 
 // A sign such as § has no letters, and is compared as it's typed, less any stops around it.

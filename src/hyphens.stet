@@ -81,11 +81,11 @@ pub spec fn is_joined_as(word: Word, spelled: Str, is_listed: Bool) -> Bool {
   }
 }
 
-// Every part has letters, and a k only turns into a c before another k.
+// Every part has some spelling, and a k only turns into a c before another k.
 spec fn is_way_to_join(choice: Choice, parts: [Text]) -> Bool {
   fits(choice.joints, parts)
     and choice.word == joined(parts, choice.joints)
-    and every part in parts { not spelling.letters(part).is_empty() }
+    and every part in parts { spelling.has_spelling(part) }
 }
 
 spec fn fits(joints: [Joint], parts: [Text]) -> Bool {
@@ -153,7 +153,7 @@ spec fn is_known_as_one(tokens: [Token], lexicon: Lexicon) -> Bool {
 
 spec fn is_word_in(parts: [Text], lexicon: Lexicon) -> Bool {
   parts.size > 0
-    and (every part in parts { not spelling.letters(part).is_empty() })
+    and (every part in parts { spelling.has_spelling(part) })
     and if any at in 0..parts.size - 1 { spelling.is_range(parts[at], parts[at + 1]) } {
       lexicon.is_listed(spell(parts, List.filled(parts.size - 1, Joint.removed)))
     } else {
@@ -362,8 +362,8 @@ fn without_punctuation(typed: [Text]) -> List<Text> {
   var parts = copy typed
   first = spelling.trailing_word(typed[0])
   last = spelling.leading_word(typed[typed.size - 1])
-  if not spelling.letters(first).is_empty() { parts[0] = first }
-  if not spelling.letters(last).is_empty() { parts[typed.size - 1] = last }
+  if spelling.has_spelling(first) { parts[0] = first }
+  if spelling.has_spelling(last) { parts[typed.size - 1] = last }
   parts
 }
 
@@ -376,8 +376,7 @@ fn known_choices(parts: [Text], lexicon: Lexicon) -> List<Choice> {
 
   claim if result.is_empty() { not is_word_in(parts, lexicon) }
 
-  // A dash isn't the rest of a word.
-  if parts.any(part => spelling.letters(part).is_empty()) { return [] }
+  if parts.any(part => not spelling.has_spelling(part)) { return [] }
   var ways: List<List<Joint>> = [List.filled(parts.size - 1, Joint.removed)]
   for form in lexicon.forms_of(parts.join("")) {
     invariant every joints in ways { fits(joints, parts) }
@@ -410,13 +409,13 @@ fn divides_ck(part: Str, next: Str) -> Bool {
 fn joints_like(form: Str, parts: [Text]) -> List<Joint> {
   claim fits(result, parts)
 
-  letters = spelling.letters(form)
+  spelled = spelling.unhyphenated(form)
   hyphens = Set.of(ends_of(form.split('-').map(part => copy part)))
   ends = ends_of(parts)
   List.filled_by(parts.size - 1, at => {
     if hyphens.has(ends[at]) {
       Joint.kept
-    } else if divides_ck(parts[at], parts[at + 1]) and letters.get(ends[at] - 1) == 'c' {
+    } else if divides_ck(parts[at], parts[at + 1]) and spelled.get(ends[at] - 1) == 'c' {
       Joint.as_ck
     } else {
       Joint.removed
@@ -424,13 +423,13 @@ fn joints_like(form: Str, parts: [Text]) -> List<Joint> {
   })
 }
 
-// Where each part ends, among the letters of them all.
+// Where each part ends, in the unhyphenated spelling of them all.
 fn ends_of(parts: [Text]) -> List<Int> {
   claim result.size == parts.size
 
   var ends = List<Int>()
   for part in parts {
-    ends.push((ends.last() else 0) + spelling.letters(part).size)
+    ends.push((ends.last() else 0) + spelling.unhyphenated(part).size)
   }
 
   ends

@@ -23,6 +23,13 @@ fn has_unknown_case(c: Char) -> Bool {
 
 fn is_in_word(c: Char) -> Bool { is_alphanumeric(c) or is_hyphen(c) }
 
+// A percent sign, a fraction, or a raised digit or the like, which a fraction may be built from.
+fn is_amount(c: Char) -> Bool { c == '%' or unicode.category(c) is :other_number }
+
+// An amount, or a sign for what couldn't be read. It's punctuation beside a word's letters, but a
+// part of a divided word may have nothing else, as in "½-" or "[…]-".
+fn is_sign(c: Char) -> Bool { is_amount(c) or c is '…' | '?' }
+
 // These part two words even without a space. Other punctuation may be inside one, as in "St.-Veit"
 // or "Bauer[n]hof".
 fn is_separator(c: Char) -> Bool { c.is_space() or c is '/' | ',' | ';' | ':' | '–' | '—' }
@@ -67,6 +74,17 @@ pub fn words_in(text: Str) -> List<Str> {
     .filter(word => not word.is_empty())
 }
 
+// The words in a text. One that starts with an amount, as "½-jährige" does, comes both with and
+// without it.
+fn spellings_in(text: Str) -> List<Str> {
+  if not text.chars.any(c => is_amount(c)) { return words_in(text) }
+  words_in(text)
+    + between_separators(text)
+      .map(part => unicode.split_prefix_where(part, c => not (is_in_word(c) or is_amount(c))).1)
+      .filter(part => part.char_list().first() is some(c) and is_amount(c))
+      .map(part => leading_word(part))
+}
+
 // A text as far as the end of its first word. It's empty if a separator comes before that word.
 pub fn leading_word(text: Str) -> Str {
   claim is_cut_after_word(result, text)
@@ -77,11 +95,14 @@ pub fn leading_word(text: Str) -> Str {
   word
 }
 
+// A text from the start of its last word. If that has no letter or digit, it starts at its sign.
 pub fn trailing_word(text: Str) -> Str {
   claim is_cut_before_word(result, text)
 
   last = unicode.split_suffix_where(text, c => not is_separator(c)).1
-  unicode.split_prefix_where(last, c => not is_in_word(c)).1
+  word = unicode.split_prefix_where(last, c => not is_in_word(c)).1
+  if word.char_list().any(c => is_alphanumeric(c)) { return word }
+  unicode.split_prefix_where(last, c => not (is_in_word(c) or is_sign(c) or c == '.')).1
 }
 
 // `part` is a start of `text`, and only punctuation lies between it and a separator or the end.
@@ -144,7 +165,23 @@ pub fn looks_divided(text: Str) -> Bool {
 
   stem = before_hyphen(text) else return false
   last = stem.char_list().last_where(c => not is_soft_hyphen(c)) else return false
-  is_alphanumeric(last) or (has_letter(stem) and not is_hyphen(last))
+  is_alphanumeric(last) or (has_letter(stem) and not is_hyphen(last)) or ends_like_part(stem)
+}
+
+// Whether a text ends as a part of a word may without any letter, as "17[39]", "..." and "4%" do.
+fn ends_like_part(stem: Str) -> Bool {
+  visible = without_soft_hyphens(stem)
+  last = visible.char_list().last_where(c => c is not '₀'..='₉') else return false
+  last is ']' | '…' | '%' or is_fraction(last) or visible.ends_with("...")
+}
+
+// The last of these is the slash in one that's built from raised and lowered digits.
+fn is_fraction(c: Char) -> Bool { c is '¼'..='¾' | '⅐'..='⅟' | '↉' | '\u{2044}' }
+
+// Whether a part of a divided word has anything to look up. A dash isn't the rest of a word, and
+// "meister" is no evidence about "[]-" and "meister".
+pub fn has_spelling(part: Str) -> Bool {
+  not letters(part).is_empty() or (looks_divided(part) and key(part).bytes.any(byte => byte != '-'))
 }
 
 // How the last word of a line is read and shown: if a soft hyphen divides it, with a plain one.
@@ -266,6 +303,19 @@ pub fn letters(word: Str) -> Text {
   unicode.fold_simple(Text.from_chars(key(word).char_list().filter(c => is_alphanumeric(c))))
 }
 
+// All of a word's spelling but its hyphens, in one case.
+pub fn unhyphenated(word: Str) -> Text { unicode.fold_simple(key(word).replace("-", "")) }
+
+pub fn letters_and_signs(word: Str) -> Text {
+  spelled = key(word).replace("...", "…")
+  Text.from_chars(spelled.char_list().filter(c => is_alphanumeric(c) or is_sign(c)))
+}
+
+// Whether a text has no letter and ends in a sign, apart from any punctuation, as "1½-" does.
+pub fn ends_in_lone_sign(text: Str) -> Bool {
+  not has_letter(text) and letters_and_signs(text).char_list().last() is some(c) and is_sign(c)
+}
+
 // What stays the same of a word however it's divided.
 fn outline(word: Str) -> Text { letters(word).replace("ck", "kk") }
 
@@ -291,7 +341,7 @@ spec fn is_on_line(spelled: Str, line: Str) -> Bool {
 }
 
 pub spec fn is_word_of(spelled: Str, typed: Str) -> Bool {
-  any word in words_in(typed) { has_letter(word) and key(word) == spelled }
+  any word in spellings_in(typed) { has_letter(word) and key(word) == spelled }
 }
 
 // Starts from the lines of the user's word list, in which # begins a comment.
@@ -333,7 +383,7 @@ pub fn Lexicon.add_from_book(edit self, typed: Str) {
 
   claim every spelled: Text { @lists_key(spelled) == (old self).lists_key(spelled) }
 
-  for word in words_in(typed) {
+  for word in spellings_in(typed) {
     if not has_letter(word) { continue }
     @in_book.increment(key(word))
     @index_form(word)
