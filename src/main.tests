@@ -574,3 +574,22 @@ test "words that are divided after a sign are settled, doubted or answered" with
       """
   })
 }
+
+test "--words or --unwrapped given twice is refused, and nothing is written" with scenarios {
+  with_book(() => {
+    write_file("pages/1.txt", "Der Wald-\nweg ist ein Waldweg.\n")
+    write_file("a.txt", "Wald-Weg\n")
+    write_file("b.txt", "Lechfeld\n")
+    (options, name) = each(
+      ("--words a.txt --words b.txt", "--words"),
+      ("--words a.txt --words b.txt --unwrapped a.txt", "--words"),
+      ("--words=a.txt -w a.txt", "--words"),
+      ("--unwrapped a.txt --unwrapped b.txt", "--unwrapped"),
+    )
+
+    result = run_command("pages out {options}")
+    expect result.exit_code == 2 and result.stderr.contains("{name} was given twice")
+    expect outputs() == [none, none, none, none]
+    expect read_file("a.txt") == "Wald-Weg\n" and read_file("b.txt") == "Lechfeld\n"
+  })
+}
