@@ -23,7 +23,8 @@ sheet, and run it again.
 
 It exits with 0 when the files are written, even if there are doubts, 1 for a mistake in a page, the
 word list or a sheet of answers, 2 for a wrong command line, input that can't be read or a file that
-it mustn't overwrite, and 3 if it couldn't save.
+it mustn't overwrite, and 3 if it couldn't save. Giving `--words` or `--unwrapped` twice is a wrong
+command line, so nothing is written.
 
 ## A copy for a word processor
 Pasted into a word processor, each line of reading.txt becomes a paragraph. So `--unwrapped FILE`

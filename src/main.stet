@@ -284,7 +284,7 @@ claim before edition.join(_, words) {
 }
 
 fn main() -> u8 {
-  options = cli.read<Options>("pagejoin") catch e { return cli.report(e) }
+  options = cli.read<Options>("pagejoin", reject_repeats: true) catch e { return cli.report(e) }
   run(options) catch e {
     (exit_code, messages): (u8, List<Text>) = match e {
       Failure(:mistakes(mistakes)) => (1, mistakes)
