@@ -593,3 +593,16 @@ test "--words or --unwrapped given twice is refused, and nothing is written" wit
     expect read_file("a.txt") == "Wald-Weg\n" and read_file("b.txt") == "Lechfeld\n"
   })
 }
+
+test "case doesn't count in the order of the pages, whatever the letter" with scenarios {
+  with_book(() => {
+    (capital, small, later) = each(("A", "a", "O"), ("Ä", "ä", "Ö"), ("Γ", "γ", "Δ"))
+    write_file("pages/{capital}1.txt", "Der Wald ist\n")
+    write_file("pages/{later}1.txt", "reich an Holz.\n")
+    write_file("pages/{small}1.txt", "alt und auch\n")
+    expect run_command("pages out") == succeeded("3 pages, with 1 doubt")
+    expect read_file("out/reading.txt")
+      == "[p. {capital}1] Der Wald ist [p. {small}1] alt und auch [p. {later}1] reich an Holz.\n"
+    expect (read_file("out/doubts.txt") else "").starts_with("{small}1.txt:1: page order")
+  })
+}
