@@ -85,11 +85,11 @@ with another answer changes nothing. It's listed at the end of doubts.txt, at it
     tmp/round1.csv:2: unused answer: "join" for 2.txt:6 fits no divided word that's finished and joined
 
 ## Typing the pages
-Each page is a UTF-8 file that ends in .txt. Pages go in the order of their names, with numbers
-compared as numbers: 9, 10, 12r, 12v. Keep the line ends, and use ordinary ones: a page with U+2028,
-U+2029, U+0085 or a vertical tab is refused. Start a paragraph with an indent or after a blank line,
-and at the top of a page with an indent. Anything but the body gets a mark at the start of its
-line:
+Each page is a UTF-8 file that ends in .txt. Pages go in the order of their names, whatever their
+case, with numbers compared as numbers: 9, 10, 12r, 12v. Keep the line ends, and use ordinary ones: a
+page with U+2028, U+2029, U+0085 or a vertical tab is refused. Start a paragraph with an indent or
+after a blank line, and at the top of a page with an indent. Anything but the body gets a mark at the
+start of its line:
 
 | Mark | The rest of the line is |
 |-|-|

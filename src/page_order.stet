@@ -32,7 +32,7 @@ fn faults_of(book: [Page], at: Size) -> List<NameFault> {
 }
 
 // What's left of a page's name without its case and its leading zeros.
-fn plain_name(page: Page) -> List<(Int, Text)> { pages.order_key(unicode.fold_simple(page.file)) }
+fn plain_name(page: Page) -> List<(Int, Text)> { pages.order_key(page.file) }
 
 fn jumps(previous: Page, page: Page) -> Bool {
   (earlier_start, earlier) = last_number(previous) else return false

@@ -104,7 +104,7 @@ pub fn Page.has_mark_on(self, line: Line) -> Bool {
 
 // Sorts file names as a person would, so that 9 comes before 10, 12 before 12a, and 12r before 12v.
 pub fn order_key(file: Str) -> List<(Int, Text)> {
-  file.cut_last('.').0.lower_ascii().char_list().chunks_by(c => c.is_digit()).map(run => {
+  unicode.fold_simple(file.cut_last('.').0).char_list().chunks_by(c => c.is_digit()).map(run => {
     text = Text.from_chars(run)
     digits = text.trim_start_chars("0")
     if run[0].is_digit() { (digits.size, copy digits) } else { (Int.max_value(), text) }
