@@ -287,6 +287,7 @@ fn question_about(typed: [Text], best: Choice, choices: [Choice], lexicon: Lexic
 // How a doubt gives a spelling of the typed parts. A bracket that was left out as punctuation comes
 // back, if the word has the other of its pair.
 fn quote(word: Str, typed: [Text]) -> Text {
+  if not spelling.has_bracket(word) { return word }
   parts = without_punctuation(typed)
   last = typed.size - 1
   (before, after) = (typed[0].trim_suffix(parts[0]), typed[last].trim_prefix(parts[last]))
