@@ -1,9 +1,8 @@
 # Notes
 
 ## Open questions
-- May the unwrapped copy go anywhere at all? It's refused where it would replace a page, the word
-  list, a sheet given with `--answers` or one of OUT's four files, since rules 5 and 8 outrank that.
-  So is a new .txt file in PAGES, which the next run would take for a page. Is that right?
+- Should the book's bare "12-14" settle "12-" and "14", as its "I-V" and "3-4fl." settle theirs? It
+  doesn't, since a number with no letter is no evidence. The hyphen stays, with a doubt.
 
 ## Rules that must always hold
 1. A hyphen is removed only when the book, my word list or my answer for that place supports the
@@ -125,6 +124,8 @@ Files:
 - A run that fails while saving may leave no reading.txt. Running it again mends that.
 
 The unwrapped copy:
+- FILE is refused if it's a page, a new .txt file in PAGES, the word list, a sheet given with
+  `--answers` or one of OUT's four files.
 - It's saved last, whole or not at all. If it can't be, OUT has its four new files all the same, and
   an older copy stays as it was.
 - A marker is copied as it is, even if its page's name has two spaces in a row.

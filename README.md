@@ -124,6 +124,13 @@ refused unless its line ends are ordinary ones.
 `Forst-` before `und` or `oder` keeps its hyphen and its space. `Ak-` and `ker` become `Acker` if
 that's known, with a doubt unless it's in the word list.
 
+The book never closes up a range, which is a hyphen between two digits or between two Roman numerals
+in capitals. `I-` and `V` stay `I-V`, with a doubt unless the book has `I-V`, however often it has
+`IV`. Your word list or an answer can remove that hyphen.
+
+A hyphen straight after `]`, `…`, `...`, `%` or a fraction divides a word like any other, so `[…]-`
+and `meister` become `[…]-meister`, with a doubt. A dash, `30.-` and `30,-` divide nothing.
+
 A soft hyphen (U+00AD) divides a word at the end of a line too. If it stays, it's written as `-`, and
 only the trace's typed word keeps it. Inside a line, or in the word list, it's no part of a spelling,
 and the text has it as typed.
@@ -133,6 +140,44 @@ A catchword that the next page starts with is removed. Any other is reported as 
 page and shown in the text after its page. Nothing is joined across any page break from there to the
 next page with a body, since the missing page may lie on either side of a plate. If you've checked
 that no page is missing, change its mark to `[foot]`.
+
+Each of `/ , ; : – —` parts two words as a space does, so `Holz/` matches a page that starts
+`Holz/vnd`. `Holz` doesn't match `Holzweg` or `Holz-Weg`.
+
+## Limits
+Here `⏎` is a line end. A catchword such as `Acker` is reported as a possible missing page if the next
+page starts `Ak-⏎ker`. The rest of these give no warning.
+
+You can lose work:
+- `--unwrapped` replaces a filled-in sheet or a word list that isn't given in that same run.
+- Remarks in a column of your own in OUT's questions.csv are overwritten, if it has no answer yet.
+
+A word can come out wrong:
+- Roman numerals in small letters aren't a range, so `i-⏎v` becomes `iv` if the book has `iv` or `IV`.
+- A chance word can close up other ranges or a shared ending: `ab` does for `A-⏎B`, and `Kleinod` for
+  `Klein-⏎od. Großvieh`.
+- A word isn't evidence if only a `/`, a comma or the like parts it from a divided word, as in
+  `Wald-Weg/Holz-⏎weg`. So a `Wald-⏎weg` elsewhere may lose a hyphen that should be disputed.
+- `ges-⏎und` stays `ges- und` unless `gesund` is known, and takes no answer.
+- A spelling in the word list has no effect with punctuation around it, as in `Wald-Weg;`.
+- If a page has the same lines twice, adding lines above them can move an answer to the other word.
+
+A catchword, a mark or a note can be misread:
+- An unmarked catchword stays in the text if it's a number, such as a year, or shares its line with
+  a signature. So does one with no indent that doesn't match and ends in a full stop or a hyphen. No
+  missing page is reported after it, and a word may be mended across the gap.
+- A mark with a slip in its brackets, such as `[ catch]`, `{catch}` or `catch]`, is text.
+- A mark needs no space after it, so a line that starts `[Note]n` is a note, and one that starts
+  `[Head]` is left out.
+- A `[more]` continues the latest note, even if that's on a plate in between.
+
+A page can be doubled, misplaced or missing, if no catchword shows it:
+- A copy such as `2 (1).txt` is a page of its own.
+- Names that are typed differently sort apart, so `Seite 3.txt` comes before `Seite_1.txt`. So do
+  names whose `ä` is encoded in two ways, as a Mac may save it.
+- No jump is seen from `12r` to `13r`, from `1_v2` to `5_v2`, from `2-3` to `9-10`, or from `1` past
+  `1_Tafel1` to `5`.
+- An empty file is a blank page, though it may not have been typed yet.
 
 ## What's proved, and what's tested
 ### Proved, for any book, word list and answers
@@ -151,8 +196,10 @@ They're about a run that finishes.
   - A joined word either stays as typed and is in the doubts, or gets a known spelling. That's one
     from the word list, or a whole word of the body, a note or a heading. It has to fit all of the
     divided word, as far as a separator such as `/`.
-  - If a joined word is finished, and is known without its hyphens, it gets a known spelling. Which
-    one wins, if there are several, is only tested.
+  - A range keeps its hyphen, unless the word list has the spelling without it.
+  - If a joined word is finished, and is known without its hyphens, it gets a known spelling. One
+    with a range has to be in the word list for that. Which one wins, if there are several, is only
+    tested.
   - Mending drops nothing but those hyphens, and changes nothing but the first k of k-k.
 - **Answers.** Each row fits at most one place. It's used if it fits one, has the right number of
   answers, and no other row for that place differs. Otherwise it's in the doubts as unused. An answer
@@ -166,7 +213,7 @@ They're about a run that finishes.
 - **Catchwords.** One that doesn't match is in the doubts as a possible missing page.
   - To match, its words have to start the next page with a body. Its last word may be cut short with
     a hyphen. They're tried as they're typed, and then with that page's divided words put together
-    and lone punctuation left out. Here only spaces and line ends part words, so "Holz/vnd" is one.
+    and lone punctuation left out. Both are tried again with the words parted at `/` and the like.
   - After one that doesn't match, the book is cut at every page break up to the next page with a
     body, or to the end if there's none. It's cut nowhere else, and no word, paragraph or note has
     text from both sides of a cut.
@@ -189,7 +236,9 @@ The claims also take these as given, so a slip in one would leave them true. The
 - when two words have the same spelling or the same letters
 - which punctuation a catchword is compared without, and putting the next page's words together
 - that all the punctuation around a divided word is ignored when it's looked up
-- which of the hyphens at the end of a line divide nothing, and which words are conjunctions
+- which of the hyphens at the end of a line divide nothing, which make a range, and which words are
+  conjunctions
+- which parts of a word have no spelling to look up, such as a dash
 - passing over the soft hyphens inside a line
 - the wording of the markers and the doubts
 - reading a sheet's rows and answers, and that one answer stands for all of a word's hyphens
@@ -203,8 +252,9 @@ The proofs also assume the claims of Stet's own libraries.
 - By examples, and on random books against rules that share no code with the program: which
   spelling wins and when that's a doubt; where paragraphs and notes end, and the blank lines between
   them; that a catchword that matches isn't reported; when a lone last word is a doubt; the markers
-  of gaps; that a note's marker has the right number and page; that a soft hyphen inside a line
-  changes no word or doubt; and the order of the trace within a line.
+  of gaps; that a note's marker has the right number and page; that a note and its marker go with the
+  paragraph that it stood beside; that a soft hyphen inside a line changes no word or doubt; and the
+  order of the trace within a line.
 - In the same way: the rows of questions.csv, that an answered doubt leaves both lists, the count of
   answers used, where the unwrapped copy's lines end, and its single spaces.
 - By examples and on drawn words: that a known word is found if it keeps a hyphen, has k-k or ends
@@ -212,10 +262,13 @@ The proofs also assume the claims of Stet's own libraries.
 - By examples and on drawn or listed cases: the doubts about page order, lone hyphens and misspelled
   marks; which line ends are refused; which characters aren't spelling; and that a shared ending
   keeps its space.
-- By examples: where on its page a note's marker goes and which paragraph the note follows, which
-  last words are taken for catchwords, the other doubts, the order of the doubts, which files are
-  pages and in what order, which text goes to which file, that `--unwrapped` changes none of the four
-  files, and the exit codes.
+- In the same way: which hyphens make a range, and that the book can settle that one stays; that a
+  word divided after a sign is settled or can be answered; that separators part a catchword's words;
+  and that a doubt quotes a word with its brackets.
+- By examples: where in its paragraph a note's marker goes, which last words are taken for
+  catchwords, the other doubts, the order of the doubts, which files are pages and in what order,
+  which text goes to which file, that `--unwrapped` changes none of the four files, that a repeated
+  option is refused, and the exit codes.
 - By simulated crashes, disk failures and two runs at once: that a reading.txt always has its own
   doubts, trace and sheet beside it, that answers left in OUT are kept, and that the unwrapped copy
   is never half written, or changed by a run that exits with 1 or 2.

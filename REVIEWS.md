@@ -1,4 +1,6 @@
 # Reviews
+Since these were written, bugs 1, 2, 3, 5 and 6 have been fixed, and a second `--words` is refused. The
+owner leaves the other findings as they are, and README.md gives them as limits.
 
 ## 2027-01-08, of commit 0f0049f
 I tried the built program on some 70 small books, at the edges of the rules for hyphens, catchwords,
