@@ -40,6 +40,8 @@ pub fn stretches(book: [Page]) -> List<Stretch> {
   var all = List<Stretch>(), start = 0, is_in_gap = false
   for at, page in book {
     invariant at < book.size or start == at
+
+    // No page could be missing inside the stretch so far.
     invariant every earlier in start..at { not may_precede_gap(book, earlier) }
     invariant is_in_gap == may_precede_gap(book, at - 1)
 
