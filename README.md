@@ -131,9 +131,9 @@ in capitals. `I-` and `V` stay `I-V`, with a doubt unless the book has `I-V`, ho
 A hyphen straight after `]`, `…`, `...`, `%` or a fraction divides a word like any other, so `[…]-`
 and `meister` become `[…]-meister`, with a doubt. A dash, `30.-` and `30,-` divide nothing.
 
-A soft hyphen (U+00AD) divides a word at the end of a line too. If it stays, it's written as `-`, and
-only the trace's typed word keeps it. Inside a line, or in the word list, it's no part of a spelling,
-and the text has it as typed.
+A hyphen that stays is written as it was typed. A soft hyphen (U+00AD) divides a word at the end of a
+line too, but if it stays, the reading text and the doubts have `-` for it. One that divides nothing,
+on a page or in the word list, is no part of a spelling, and the text has it as typed.
 
 ## Catchwords
 A catchword that the next page starts with is removed. Any other is reported as a possible missing
@@ -141,8 +141,8 @@ page and shown in the text after its page. Nothing is joined across any page bre
 next page with a body, since the missing page may lie on either side of a plate. If you've checked
 that no page is missing, change its mark to `[foot]`.
 
-Each of `/ , ; : – —` parts two words as a space does, so `Holz/` matches a page that starts
-`Holz/vnd`. `Holz` doesn't match `Holzweg` or `Holz-Weg`.
+Here, as when a spelling is looked up, only a space or one of `/ , ; : – —` parts two words. So `Holz`
+or `Holz/` matches a page that starts `Holz/vnd`, but not one that starts `Holzweg` or `Holz-Weg`.
 
 ## Limits
 Here `⏎` is a line end. A catchword such as `Acker` is reported as a possible missing page if the next
