@@ -1,17 +1,12 @@
 import ./edition { Edition }
-import ./helpers { amounts, book_of, lost_pieces }
-
-const header = "answer,file,line,text,doubt\n"
+import ./helpers { amounts, book_of, header, hyphen_kinds, lost_pieces, place_and_kind }
 
 // Joins a book with the rows of a sheet named a.csv.
 fn answered(texts: [Str], rows: [Str], words: [Text] = []) -> Edition {
   edition.join(book_of(texts), words, read("a.csv", header + rows.join("\n")))
 }
 
-// Each doubt's file, line and kind.
-fn kinds(joined: Edition) -> List<Text> {
-  joined.doubts.map(doubt => doubt.split_text(": ")[..2].join(" "))
-}
+fn kinds(joined: Edition) -> List<Text> { joined.doubts.map(doubt => place_and_kind(doubt)) }
 
 const bote = `[Bote] kam,"stray mark: took ""[Bote]"" for text"`
 
@@ -198,7 +193,7 @@ test "the wrong number of answers settles nothing" {
 
 test "a divided word that nothing settles is a doubt that can be answered, whatever it starts with" {
   start = each(lost_pieces + amounts + ["[]", "[-]", "[*]", "Forst"])
-  for hyphen in helpers.hyphens {
+  for hyphen in hyphen_kinds {
     book: List<Str> = ["{start}{hyphen}\nmeister", "  Meister und -meister"]
     kept = start + hyphen.replace("\u{ad}", "-")
     expect answered(book, []).reading.starts_with("[p. 1] {kept}meister\n")

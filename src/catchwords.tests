@@ -1,4 +1,4 @@
-import ./helpers { amounts, doubts_of, hyphens, lost_pieces, text_of }
+import ./helpers { amounts, choose, doubts_of, hyphen_kinds, lost_pieces, text_of }
 
 fn is_accepted(catchword: Str, next_page: Str) -> Bool {
   not doubts_of(["am Lech\n[catch] {catchword}", next_page])
@@ -21,7 +21,7 @@ test "punctuation doesn't count, even if it's typed apart from its word" {
   expect is_accepted("Holz", "„ Holz und")
   expect is_accepted("§. 3.", "§ 3. Von")
   expect is_accepted("—", "— Holz")
-  expect is_accepted("§{each(hyphens)}", "§ 3")
+  expect is_accepted("§{each(hyphen_kinds)}", "§ 3")
 }
 
 test "a catchword matches a first word that's divided on its own page" {
@@ -50,11 +50,11 @@ test "a separator that only one of them has is still passed over as punctuation"
 const openers: List<Text> = ["Holz", "Holzweg", "Holz-Recht", "Bau|holz", "1739"]
 const partings: List<Text> = [" ", "/", ",", ";", ":", "–", "—", "/ ", " /", " — ", ",„", ".:"]
 
-fn opener(pick: u8) -> Text { openers[Int(pick) % openers.size] }
+fn opener(pick: u8) -> Text { choose(openers, pick) }
 
 // Each pick is a word, and what parts it from the next.
 fn phrase(picks: [(u8, u8)]) -> Text {
-  picks.map(((word, parting)) => opener(word) + partings[Int(parting) % partings.size]).join("")
+  picks.map(((word, parting)) => opener(word) + choose(partings, parting)).join("")
 }
 
 test "a catchword matches just when its words start the page, whatever parts them" (

@@ -1,4 +1,4 @@
-import ./helpers { doubts_of }
+import ./helpers { doubts_of, place_and_kind }
 
 test "missing pages come first, and then the doubts in the order of pages and lines" {
   book: List<Str> = [
@@ -6,7 +6,7 @@ test "missing pages come first, and then the doubts in the order of pages and li
     "[more] Streu-\nder Wald-\nweg\n[catch] und",
   ]
 
-  expect doubts_of(book).map(doubt => doubt.split_text(": ")[..2].join(" ")) == [
+  expect doubts_of(book).map(doubt => place_and_kind(doubt)) == [
     "2.txt:4 possible missing page",
     "1.txt:2 note without a start",
     "1.txt:3 unsettled hyphen",

@@ -1,4 +1,4 @@
-import ./helpers { book_of, doubts_of, text_of }
+import ./helpers { book_of, choose, doubts_of, kind_of, text_of }
 
 test "a paragraph runs on to the next page, unless that starts with an indent" {
   expect text_of(["Der Wald\nliegt\n\n", "\nam Lech.\n\nEr ist alt.", "  Anno 1739"])
@@ -50,7 +50,7 @@ const scraps: List<Text> = [
 ]
 
 test "any pages are refused or joined, without a panic" (picks: List<List<u8>>, words: List<Text>) {
-  texts = picks.map(page => page.map(pick => scraps[Int(pick) % scraps.size][..]).join(""))
+  texts = picks.map(page => page.map(pick => choose(scraps, pick)).join(""))
   book = book_of(texts.map(text => text[..])) catch _ { return }
   expect join(book, words + texts).reading.count("[p. ") >= book.size
 }
@@ -78,15 +78,15 @@ const punctuation: List<Text> = ["", "/", ".", ",", ";", ":", "!", "„", "“",
 
 // Each _ stands for some punctuation, with `space` between it and its word.
 fn kinds_of_doubt(picks: [u8; 4], space: Str) -> List<Text> {
-  texts = [page_ends[Int(picks[0]) % page_ends.size], page_starts[Int(picks[1]) % page_starts.size]]
+  texts = [choose(page_ends, picks[0]), choose(page_starts, picks[1])]
   book = List.filled_by(2, at => {
-    sign = punctuation[Int(picks[2 + at]) % punctuation.size]
+    sign = choose(punctuation, picks[2 + at])
     if sign.is_empty() { return texts[at].replace("_", "") }
     texts[at].replace("_H", "{sign}{space}H").replace("_", "{space}{sign}")
   })
 
   // A space does say that a dash is no hyphen.
-  kinds = doubts_of(book.map(text => text[..])).map(doubt => copy doubt.split_text(": ")[1])
+  kinds = doubts_of(book.map(text => text[..])).map(doubt => kind_of(doubt))
   kinds.filter(kind => kind != "possible hyphen")
 }
 

@@ -1,11 +1,18 @@
+// What the tests of several modules share.
 import ./edition
 import ./pages { Page }
 
-pub const hyphens: List<Text> = ["-", "=", "¬", "⸗", "\u{ad}", "\u{2010}", "\u{2011}"]
+pub const hyphen_kinds: List<Text> = ["-", "=", "¬", "⸗", "\u{ad}", "\u{2010}", "\u{2011}"]
 
 // First parts of a word that have no letter.
 pub const lost_pieces: List<Text> = ["[…]", "[...]", "[?]", "…", "..."]
 pub const amounts: List<Text> = ["4%", "%", "1½", "½", "¾", "⅓", "2⅞", "¹\u{2044}₁₆", "17[39]", "3"]
+
+// The first line of a sheet of answers.
+pub const header = "answer,file,line,text,doubt\n"
+
+// Turns a generated number into one of the choices.
+pub fn choose<T: Copy>(choices: [T], pick: Int) -> T { choices[pick % choices.size] }
 
 // Parses a book whose pages are 1.txt, 2.txt and so on.
 pub fn book_of(texts: [Str]) -> List<Page> {
@@ -24,3 +31,9 @@ pub fn text_of(texts: [Str], words: [Text] = []) -> Text {
 pub fn doubts_of(texts: [Str], words: [Text] = []) -> List<Text> {
   edition.join(book_of(texts), words).doubts.map(line => copy line.trim_end())
 }
+
+// The kind of a line of doubts.txt, such as "stray mark".
+pub fn kind_of(doubt: Str) -> Text { doubt.split_text(": ")[1] }
+
+// That with its file and line, such as "1.txt:2 stray mark".
+pub fn place_and_kind(doubt: Str) -> Text { "{doubt.cut_text(": ").0} {kind_of(doubt)}" }

@@ -1,5 +1,5 @@
 import unicode
-import ./helpers { doubts_of, hyphens, text_of }
+import ./helpers { choose, doubts_of, hyphen_kinds, text_of }
 
 test "a page that ends with a sentence may end its paragraph" {
   book: List<Str> = ["am Lech.“", "[head] Chronik\nDie Isar"]
@@ -8,7 +8,7 @@ test "a page that ends with a sentence may end its paragraph" {
     == ["2.txt:2: paragraph run on: if a new one starts here, indent this line"]
   expect doubts_of(["am Lech.", each("  Die Isar", "die Isar")]) == []
   expect doubts_of(["am Lech,", "Die Isar"]) == []
-  expect doubts_of(["in St.{each(hyphens)}", "Veit am Lech"], ["St.-Veit"]) == []
+  expect doubts_of(["in St.{each(hyphen_kinds)}", "Veit am Lech"], ["St.-Veit"]) == []
   expect doubts_of(["am Lech. {each("—", "-", "“")}", "Die Isar"])
     == doubts_of(["am Lech.", "Die Isar"])
 }
@@ -83,8 +83,8 @@ test "every slip in a mark is a doubt at the start of a line, in any case" {
 
 test "two slips, or one further on in the line, are no doubt" (picks: List<(u16, u16)>) {
   for (first, second) in picks {
-    further = slips_of(misspelled_marks[Int(first) % misspelled_marks.size])
-    word = further[Int(second) % further.size]
+    further = slips_of(choose(misspelled_marks, first))
+    word = choose(further, second)
     has_whole_mark = mark_names.any(name => word.starts_with(name))
     expect count_stray_marks("[{word}] Jäger") == Int(has_whole_mark or misspelled_marks.has(word))
     for start in ["der", "[note]", "[catch]"] {
@@ -153,13 +153,13 @@ fn all_dashes() -> List<Text> {
   dashes
 }
 
-const strokes = hyphens + all_dashes() + ["−"]
+const strokes = hyphen_kinds + all_dashes() + ["−"]
 const wrappings: List<Text> = ["", "", "[", "]", "(", ")", "\u{200b}", "\u{200e}", "\u{feff}"]
 
 test "a word that ends its line in any stroke is mended or doubted" (picks: [u8; 4]) {
-  stroke = strokes[Int(picks[0]) % strokes.size]
-  before = wrappings[Int(picks[1]) % wrappings.size]
-  after = wrappings[Int(picks[2]) % wrappings.size]
+  stroke = choose(strokes, picks[0])
+  before = choose(wrappings, picks[1])
+  after = choose(wrappings, picks[2])
   (first, second) = if picks[3] % 2 == 0 { ("", "") } else { ("[note] ", "[more] ") }
   book: List<Str> = ["{first}der Forst{before}{stroke}{after}\n{second}meister kam"]
   is_mended = text_of(book, ["Forstmeister"]).contains("Forst{before}meister")
@@ -180,10 +180,10 @@ const line_marks: List<Text> = [
 
 test "of all lone strokes, just =, ¬ and ⸗ are doubted, after a word of the text" (picks: [u8; 4]) {
   words = words_with_letters + other_words
-  word = words[Int(picks[0]) % words.size]
-  mark = line_marks[Int(picks[1]) % line_marks.size]
-  space = [" ", "  ", "\t", "\u{a0}"][Int(picks[2]) % 4]
-  after = wrappings[Int(picks[3]) % wrappings.size]
+  word = choose(words, picks[0])
+  mark = choose(line_marks, picks[1])
+  space = choose([" ", "  ", "\t", "\u{a0}"], picks[2])
+  after = choose(wrappings, picks[3])
   may_divide = words_with_letters.has(word) and line_marks[..3].has(mark)
   for stroke in strokes {
     found = doubts_of(["{mark}{word}{space}{stroke}{after}{space}"])

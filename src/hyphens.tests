@@ -1,23 +1,23 @@
 import unicode
-import ./helpers { amounts, doubts_of, hyphens, lost_pieces, text_of }
+import ./helpers { amounts, choose, doubts_of, hyphen_kinds, kind_of, lost_pieces, text_of }
 
 // Mends a page of a book whose next page is `elsewhere`. Returns its text, and the kinds of doubt.
 fn mended(page: Str, elsewhere: Str, words: [Text] = []) -> (Text, Text) {
   book = [page, "  {elsewhere}"[..]]
   text = text_of(book, words)
-  kinds = doubts_of(book, words).map(doubt => copy doubt.split_text(": ")[1])
+  kinds = doubts_of(book, words).map(doubt => kind_of(doubt))
   (copy text.cut_text("[p. 2]").0.trim_prefix("[p. 1]").trim(), kinds.join(", "))
 }
 
 test "a hyphen goes if the book has the joined spelling" {
-  hyphen = each(hyphens)
+  hyphen = each(hyphen_kinds)
   expect mended("(Forſt{hyphen} \nmeister),", "FORSTMEISTER.") == ("(Forſtmeister),", "")
   expect mended("Holz/Streu-\nrecht/Weide", "Streurecht") == ("Holz/Streurecht/Weide", "")
 }
 
 test "a hyphen stays if the book has it" {
   expect mended("St.-\nVeit", "St.-Veit") == ("St.-Veit", "")
-  hyphen = each(hyphens)
+  hyphen = each(hyphen_kinds)
   expected = if hyphen == "\u{ad}" { "NiederBayern" } else { "Nieder=Bayern" }
   expect mended("Nieder=\nBayern", "Nieder{hyphen}Bayern") == (expected, "")
 }
@@ -156,7 +156,7 @@ test "any word that's divided in any way gets the spelling that's listed" (
 ) {
   var word = "", typed = ""
   for at, (pick, has_hyphen, starts_line, is_divided) in picks.first_items(5) {
-    stem = stems[Int(pick) % stems.size]
+    stem = choose(stems, pick)
     if at > 0 {
       word.add(if has_hyphen { "-" } else { "" })
       typed.add(if starts_line { "-\n" } else if has_hyphen { "-" } else { "" })
@@ -230,7 +230,7 @@ test "a shared ending keeps its space, even if it's typed without one elsewhere"
 test "a shared ending is closed up only by a known word with no hyphen there" {
   (start, whole) = each(("Forst", "Forst"), ("Bau-\nholz", "Bauholz"), ("Bau-\nholz", "Bau-holz"))
   conjunction = each("und", "oder", "sowie")
-  for joint in hyphens + [""] {
+  for joint in hyphen_kinds + [""] {
     known = "{whole}{joint}{conjunction}"
     page = "{start}-\n{conjunction} Jagd"
     gap = if joint == "" or joint == "\u{ad}" { "" } else { "- " }
@@ -348,14 +348,14 @@ test "only the word list closes up a range, and the book settles any other word"
   cases: List<(u8, u8, u8, u8)>,
 ) {
   for (pick, around, stroke, source) in cases.first_items(10) {
-    (left, right, is_range) = sides[Int(pick) % sides.size]
-    (before, after) = surroundings[Int(around) % surroundings.size].cut('|')
+    (left, right, is_range) = choose(sides, pick)
+    (before, after) = choose(surroundings, around).cut('|')
     (start, end) = (before.replace("_", left), (after else "").replace("_", right))
-    hyphen = hyphens[Int(stroke) % hyphens.size]
+    hyphen = choose(hyphen_kinds, stroke)
     if not spelling.looks_divided("{start}-") { continue }  // "3.-" is a sum.
     page = "{start}{hyphen}\n{end} kam"
     (kept, closed) = (start + hyphen.replace("\u{ad}", "-") + end, start + end)
-    mark = ["", "[note] ", "[head] "][Int(source) % 3]
+    mark = choose(["", "[note] ", "[head] "], source)
     (as_kept, as_closed) = ("{kept} kam", "{closed} kam")
 
     expect mended(page, "{mark}{closed}")

@@ -2,6 +2,7 @@
 import server/scenarios {
   CommandResult, check_concurrent, read_file, run_command, set_disk_fault, write_file,
 }
+import ./helpers { header }
 
 fn with_book(scene: fn()) {
   scenarios.run(main, autostart: false, scene: () => {
@@ -131,8 +132,6 @@ test "a word list that won't do is refused, and left as it is" with scenarios {
     expect read_file("out/{name}") == "Lechfeld"
   })
 }
-
-const header = "answer,file,line,text,doubt\n"
 
 test "a sheet that's moved and filled in settles its doubts, and isn't a page" with scenarios {
   with_book(() => {

@@ -1,4 +1,5 @@
 import ./edition
+import ./helpers { choose }
 
 // Each page is its file's name and its text. They're given in the book's order.
 fn doubts_of_files(files: [(Text, Text)]) -> List<Text> {
@@ -49,7 +50,7 @@ data Name { series: u8, number: u8?, has_zeros: Bool, is_verso: Bool, in_capital
 
 const series: List<Text> = ["", "blätter ", "b2-s"]
 
-fn Name.start(self) -> Text { series[Int(@series) % series.size] }
+fn Name.start(self) -> Text { choose(series, @series) }
 
 fn Name.value(self) -> Int? { @number.map(number => 8 + Int(number) % 4) }
 
@@ -89,7 +90,7 @@ test "a jump is doubted unless a catchword before it is compared with a body aft
   books: List<([u8; 4], u8)>,
 ) {
   for (picks, place) in books {
-    texts = picks.map(pick => page_kinds[Int(pick) % page_kinds.size])
+    texts = picks.map(pick => choose(page_kinds, pick))
     jump = 1 + Int(place) % 3
     files = List.filled_by(4, at => ("{at + Int(at >= jump)}.txt", texts[at]))
     is_compared = any at in 0..jump {

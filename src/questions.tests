@@ -1,5 +1,5 @@
 import ./edition
-import ./helpers { book_of }
+import ./helpers { book_of, choose, header }
 import ./random_books { random_runs }
 
 fn sheet_of(texts: [Str]) -> Text { edition.join(book_of(texts)).questions }
@@ -48,8 +48,6 @@ test "the rows are the lines of the list of doubts, in order" (seed: u32) {
   }
 }
 
-const header = "answer,file,line,text,doubt\n"
-
 test "a sheet may have a byte order mark, semicolons, and more columns in any order" {
   sheet = each(
     header + "join,1.txt,7,\"a; b, c- | d\",why\n",
@@ -97,7 +95,7 @@ test "a sheet that's written has no answer, and its cells read back as they were
   line: List<u8>,
 ) {
   [file, text] = [name, line].map(picks => {
-    picks.map(pick => signs[Int(pick) % signs.size][..]).join("").words().list().join(" ")
+    picks.map(pick => choose(signs, pick)).join("").words().list().join(" ")
   }) else panic("there are two")
 
   if text.is_empty() { return }

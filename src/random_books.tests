@@ -3,7 +3,7 @@ import csv
 import random { Rng }
 import ./answers { Answer }
 import ./edition { Edition }
-import ./helpers { book_of, hyphens }
+import ./helpers { book_of, hyphen_kinds }
 
 // With so few words, parts often join into a word that's elsewhere. The first three are the parts.
 const vocabulary: List<Text> = [
@@ -34,7 +34,7 @@ fn restyled(edit rng: Rng, word: Str) -> Text {
   }
 
   cased
-    .replace("-", pick(edit rng, hyphens))
+    .replace("-", pick(edit rng, hyphen_kinds))
     .replace("s", pick(edit rng, ["s", "ſ"]))
     .replace("ä", pick(edit rng, ["ä", "a\u{308}"]))
 }

@@ -3,13 +3,13 @@
 import csv
 import random { Rng }
 import ./answers
-import ./helpers { doubts_of, hyphens }
+import ./helpers { doubts_of, hyphen_kinds, place_and_kind }
 import ./random_books { Row, Run, number, random_runs, run_of }
 
 // Undoes the differences that aren't spelling, apart from case.
 fn plain(text: Str) -> Text {
   var result = text.replace("\u{ad}", "").replace("ſ", "s").replace("a\u{308}", "ä")
-  for hyphen in hyphens { result = result.replace(hyphen, "-") }
+  for hyphen in hyphen_kinds { result = result.replace(hyphen, "-") }
   result
 }
 
@@ -552,7 +552,7 @@ test "an answer changes just the place that it fits, or else is in the doubts" (
       if reply.target(spots) is some(spot) and reply.is_used(replies, spots) {
         used[spot] = reply.spelled_out(spot)
       } else {
-        unused.push("a.csv:{at + 2}: unused answer")
+        unused.push("a.csv:{at + 2} unused answer")
       }
     }
 
@@ -561,8 +561,7 @@ test "an answer changes just the place that it fits, or else is in the doubts" (
     expect other.output.answers_used == used.size
     expect other.output.doubts[..open.size]
       == open.map(spot => "{spot.page}.txt:{spot.line}: {spot.doubt}\n")
-    expect other.output.doubts[open.size..].map(doubt => doubt.split_text(": ")[..2].join(": "))
-      == unused
+    expect other.output.doubts[open.size..].map(doubt => place_and_kind(doubt)) == unused
     expect other.output.questions.lines().size == 1 + open.count(spot => spot.can_be_accepted())
 
     expected = run.words().flat_map(rows => {
