@@ -4,22 +4,45 @@ import server/scenarios {
 }
 import ./helpers { header }
 
+fn with_empty_disk(scene: fn()) { scenarios.run(main, autostart: false, scene: () => scene()) }
+
+// Starts with two pages in book/, which raise no doubt.
 fn with_book(scene: fn()) {
-  scenarios.run(main, autostart: false, scene: () => {
+  with_empty_disk(() => {
     write_file("book/9.txt", "Der Wald\n")
     write_file("book/10.txt", "am Lech.\n")
     scene()
   })
 }
 
+// Starts with these texts as pages/1.txt, pages/2.txt and so on.
+fn with_pages(texts: [Text], scene: fn()) {
+  with_empty_disk(() => {
+    for at, text in texts { write_file("pages/{at + 1}.txt", text) }
+    scene()
+  })
+}
+
+fn succeeded(counts: Str) -> CommandResult {
+  CommandResult { stderr: "pagejoin: joined {counts}\n" }
+}
+
 fn failed(exit_code: Int, messages: [Str]) -> CommandResult {
   CommandResult { exit_code, stderr: messages.map(message => "pagejoin: {message}\n").join("") }
 }
 
+fn answer_with(rows: [Str]) -> CommandResult {
+  write_file("a.csv", header + rows.join("\n"))
+  run_command("pages out --answers a.csv")
+}
+
+fn outputs() -> List<Text?> {
+  [reading_file, doubts_file, trace_file, questions_file].map(name => read_file("out/{name}"))
+}
+
 test "the pages are joined in the order of their numbers" with scenarios {
   with_book(() => {
-    expect run_command("book out")
-      == CommandResult { stderr: "pagejoin: joined 2 pages, with 0 doubts\n" }
+    expect run_command("book out") == succeeded("2 pages, with 0 doubts")
     expect read_file("out/reading.txt") == "[p. 9] Der Wald [p. 10] am Lech.\n"
     expect (read_file("out/trace.csv") else "").ends_with("10.txt,1,Lech.,body,Lech.,1,28\n")
   })
@@ -28,7 +51,7 @@ test "the pages are joined in the order of their numbers" with scenarios {
 test "doubts are listed, and go once they're settled" with scenarios {
   with_book(() => {
     write_file("book/11.txt", "  Forst-\nmeister")
-    expect run_command("book out").stderr == "pagejoin: joined 3 pages, with 1 doubt\n"
+    expect run_command("book out") == succeeded("3 pages, with 1 doubt")
     expect (read_file("out/doubts.txt") else "").starts_with("11.txt:1: unsettled hyphen")
     expect (read_file("out/questions.csv") else "").contains("\n,11.txt,1,Forst- | meister,")
     write_file("book/12.txt", "der Forstmeister")
@@ -136,22 +159,19 @@ test "a word list that won't do is refused, and left as it is" with scenarios {
 test "a sheet that's moved and filled in settles its doubts, and isn't a page" with scenarios {
   with_book(() => {
     write_file("book/11.txt", "  [Bote] kam")
-    expect run_command("book out").stderr == "pagejoin: joined 3 pages, with 1 doubt\n"
+    expect run_command("book out") == succeeded("3 pages, with 1 doubt")
     path = each("a.csv", "out/a.csv", "book/answers.txt")
     sheet = (read_file("out/questions.csv") else "").replace("\n\"\",", "\nok,")
     write_file(path, sheet)
     expect run_command("book out --answers {path}")
-      == CommandResult { stderr: "pagejoin: joined 3 pages, with 0 doubts and 1 answer used\n" }
+      == succeeded("3 pages, with 0 doubts and 1 answer used")
     expect read_file(path) == sheet
   })
 }
 
 test "two sheets that are saved in different ways agree about a note" with scenarios {
-  with_book(() => {
-    write_file(
-      "pages/1.txt",
-      "[note] Aus Nie-\n[more] der-\n[more] Bayern.\nEs kam ein\n[Bote] zur Stadt.\n",
-    )
+  page = "[note] Aus Nie-\n[more] der-\n[more] Bayern.\nEs kam ein\n[Bote] zur Stadt.\n"
+  with_pages([page], () => {
     write_file(
       "a.csv",
       "\u{feff}file;line;text;doubt;answer;by\r\n1.txt;1;Aus Nie- | der- | Bayern.;;JOIN keep;me\r\n",
@@ -165,51 +185,42 @@ test "two sheets that are saved in different ways agree about a note" with scena
     )
 
     expect run_command("pages out --answers a.csv --answers b.csv")
-      == CommandResult { stderr: "pagejoin: joined 1 page, with 0 doubts and 2 answers used\n" }
+      == succeeded("1 page, with 0 doubts and 2 answers used")
     expect (read_file("out/reading.txt") else "").ends_with("[note 1] Aus Nieder-Bayern.\n")
   })
 }
 
 const forest_path = "Der Wald-\nweg geht zum Forst-\nhaus am Lech.\n"
 
-fn answer_with(rows: [Str]) -> CommandResult {
-  write_file("a.csv", header + rows.join("\n"))
-  run_command("pages out --answers a.csv")
-}
-
 test "an answer outlasts a line that's added above it, but not a change to its own" with scenarios {
-  with_book(() => {
-    write_file("pages/1.txt", "[head] Chronik\n{forest_path}")
+  with_pages(["[head] Chronik\n{forest_path}"], () => {
     expect answer_with([
       "join,1.txt,1,Der Wald- | weg geht zum Forst-,",
       "join,1.txt,3,weg geht zum Forst- | amt am Lech.,",
-    ]) == CommandResult { stderr: "pagejoin: joined 1 page, with 2 doubts and 1 answer used\n" }
+    ]) == succeeded("1 page, with 2 doubts and 1 answer used")
     expect read_file("out/reading.txt") == "[p. 1] Der Waldweg geht zum Forst-haus am Lech.\n"
   })
 }
 
 test "no answer closes a gap" with scenarios {
-  with_book(() => {
-    write_file("pages/1.txt", "Der Wald-\n[catch] rand\n")
-    write_file("pages/2.txt", "weg ist lang.\n")
+  with_pages(["Der Wald-\n[catch] rand\n", "weg ist lang.\n"], () => {
     expect answer_with([
       "join,1.txt,1,Der Wald- | weg ist lang.,",
       `ok,1.txt,2,rand,"possible missing page: the catchword is ""rand"", `
         + `but the next page starts ""weg"""`,
-    ]) == CommandResult { stderr: "pagejoin: joined 2 pages, with 4 doubts and 0 answers used\n" }
+    ]) == succeeded("2 pages, with 4 doubts and 0 answers used")
   })
 }
 
 test "answers that clash or are too many are unused, and an unknown one is refused" with scenarios {
-  with_book(() => {
-    write_file("pages/1.txt", forest_path)
+  with_pages([forest_path], () => {
     first = "1.txt,1,Der Wald- | weg geht zum Forst-,"
     second = "1.txt,2,weg geht zum Forst- | haus am Lech.,"
     expect answer_with(["join,{first}", "jion,{second}"])
       == failed(1, [`a.csv:3: unknown answer "jion"; write join, keep, apart or ok`])
     expect outputs() == [none, none, none, none]
     expect answer_with(["join,{first}", "keep,{first}", "join keep,{second}"])
-      == CommandResult { stderr: "pagejoin: joined 1 page, with 5 doubts and 0 answers used\n" }
+      == succeeded("1 page, with 5 doubts and 0 answers used")
   })
 }
 
@@ -218,8 +229,8 @@ test "the unused answers of each sheet come last in the doubts" with scenarios {
     write_file("book/11.txt", "  [Bote] kam")
     write_file("a.csv", header + "ok,9.txt,1,Der Wald,\n")
     write_file("b.csv", header + "\nok,1.txt,4,am Lech.,\n")
-    expect run_command("book out --answers b.csv --answers a.csv").stderr
-      == "pagejoin: joined 3 pages, with 3 doubts and 0 answers used\n"
+    expect run_command("book out --answers b.csv --answers a.csv")
+      == succeeded("3 pages, with 3 doubts and 0 answers used")
     expect read_file("out/doubts.txt") == """
       11.txt:1: stray mark: took "[Bote]" for text
       b.csv:3: unused answer: "ok" for 1.txt:4 fits no doubt that can be accepted
@@ -300,10 +311,6 @@ test "two runs into one folder don't mix their files" with scenarios {
   })
 }
 
-fn outputs() -> List<Text?> {
-  [reading_file, doubts_file, trace_file, questions_file].map(name => read_file("out/{name}"))
-}
-
 test "whatever fails, a reading text has its own three files beside it, and the pages are safe"
     with scenarios {
   with_book(() => {
@@ -325,22 +332,21 @@ test "whatever fails, a reading text has its own three files beside it, and the 
 }
 
 test "the unwrapped copy has a line for each paragraph and note" with scenarios {
-  with_book(() => {
-    write_file(
-      "pages/1.txt",
-      """
-        [head] Chronik 1
-          Anno 1739 hat ein großer Wind im Stadt-
-        [note] Vom Wind-
-        [more] bruch.
-        wald viel Holz geworfen, und der Windbruch lag im
-        [catch] ganzen
+  texts: List<Text> = [
+    """
+      [head] Chronik 1
+        Anno 1739 hat ein großer Wind im Stadt-
+      [note] Vom Wind-
+      [more] bruch.
+      wald viel Holz geworfen, und der Windbruch lag im
+      [catch] ganzen
 
-        """,
-    )
-    write_file("pages/2.txt", "ganzen Stadtwald.\n  Der Rat ließ es aufarbeiten.\n")
-    expect run_command("pages out --unwrapped book.txt")
-      == CommandResult { stderr: "pagejoin: joined 2 pages, with 0 doubts\n" }
+      """,
+    "ganzen Stadtwald.\n  Der Rat ließ es aufarbeiten.\n",
+  ]
+
+  with_pages(texts, () => {
+    expect run_command("pages out --unwrapped book.txt") == succeeded("2 pages, with 0 doubts")
     expect read_file("book.txt")
       == "[p. 1] Anno 1739 hat ein großer Wind im Stadtwald [note 1] viel Holz geworfen, "
         + "und der Windbruch lag im [p. 2] ganzen Stadtwald.\n"
@@ -349,13 +355,16 @@ test "the unwrapped copy has a line for each paragraph and note" with scenarios 
 }
 
 test "the copy has the answers' words and the gaps, and can go in a new OUT" with scenarios {
-  with_book(() => {
-    write_file("pages/1.txt", "Der Wald-\nweg führt zum\n[catch] Lech\n")
-    write_file("pages/2.txt", "[head] Tafel\n")
-    write_file("pages/3.txt", "Eichen stehen dort.\n")
+  texts: List<Text> = [
+    "Der Wald-\nweg führt zum\n[catch] Lech\n",
+    "[head] Tafel\n",
+    "Eichen stehen dort.\n",
+  ]
+
+  with_pages(texts, () => {
     write_file("a.csv", header + "join,1.txt,1,Der Wald- | weg führt zum,\n")
     expect run_command("pages out --answers a.csv --unwrapped out/book.txt")
-      == CommandResult { stderr: "pagejoin: joined 3 pages, with 1 doubt and 1 answer used\n" }
+      == succeeded("3 pages, with 1 doubt and 1 answer used")
     expect read_file("out/book.txt") == """
       [p. 1] Der Waldweg führt zum
       [possible missing page; catchword: Lech]
@@ -369,8 +378,7 @@ test "the copy has the answers' words and the gaps, and can go in a new OUT" wit
 const one_page = "Der Wald-\nweg bleibt.\n"
 
 test "an older copy is replaced wherever it is, and the four files are the same" with scenarios {
-  with_book(() => {
-    write_file("pages/1.txt", one_page)
+  with_pages([one_page], () => {
     expect run_command("pages out").exit_code == 0
     without_copy = outputs()
     file =
@@ -407,8 +415,7 @@ test "--unwrapped needs its FILE" with scenarios {
 }
 
 test "a copy that can't be saved is named, and OUT is made all the same" with scenarios {
-  with_book(() => {
-    write_file("pages/1.txt", one_page)
+  with_pages([one_page], () => {
     write_file("print/cover.txt", "Chronik\n")
     (file, why) = each(
       ("nowhere/book.txt", "no such file or folder"),
@@ -485,27 +492,19 @@ test "whatever fails, the copy is whole, and is the old one after exit 1 or 2" w
   })
 }
 
-fn succeeded(counts: Str) -> CommandResult {
-  CommandResult { stderr: "pagejoin: joined {counts}\n" }
-}
-
 test "ranges stay ranges, whatever numbers the book has" with scenarios {
-  with_book(() => {
-    page = "Das Klafter kostet 3-\n4fl. und die Fuhre 34fl. in den Abteilungen I-\n"
-      + "V, zuerst in IV, dann in I-\nX und IX, also in I-X zusammen.\n"
-    write_file("pages/1.txt", page)
+  page = "Das Klafter kostet 3-\n4fl. und die Fuhre 34fl. in den Abteilungen I-\n"
+    + "V, zuerst in IV, dann in I-\nX und IX, also in I-X zusammen.\n"
+  with_pages([page], () => {
     expect run_command("pages out --unwrapped book.txt") == succeeded("1 page, with 2 doubts")
     expect read_file("book.txt") == "[p. 1] " + page.replace("-\n", "-")
   })
 }
 
 test "the word list or an answer can close up a range" with scenarios {
-  with_book(() => {
-    write_file(
-      "pages/1.txt",
-      "Anno MDCC-\nXXXIX standen dort 2-\n3jährige Fichten, 4-\n"
-        + "5jährige Tannen und 45jährige Eichen.\n",
-    )
+  page = "Anno MDCC-\nXXXIX standen dort 2-\n3jährige Fichten, 4-\n"
+    + "5jährige Tannen und 45jährige Eichen.\n"
+  with_pages([page], () => {
     write_file("words.txt", "MDCCXXXIX\n")
     write_file("a.csv", header + `join,1.txt,2,"XXXIX standen dort 2- | 3jährige Fichten, 4-",`)
     expect run_command("pages out --words words.txt --answers a.csv")
@@ -517,12 +516,12 @@ test "the word list or an answer can close up a range" with scenarios {
 }
 
 test "a note follows the paragraph that it stood beside, in the copy too" with scenarios {
-  with_book(() => {
-    write_file(
-      "pages/1.txt",
-      "Der Wind warf Holz im Stadt-\n[note] Vom Windbruch.\nwald.\n  Der Rat verkaufte den Stadt-\n",
-    )
-    write_file("pages/2.txt", "[note] Vom Verkauf.\nwald.\n  Der Stadtwald wuchs nach.\n")
+  texts: List<Text> = [
+    "Der Wind warf Holz im Stadt-\n[note] Vom Windbruch.\nwald.\n  Der Rat verkaufte den Stadt-\n",
+    "[note] Vom Verkauf.\nwald.\n  Der Stadtwald wuchs nach.\n",
+  ]
+
+  with_pages(texts, () => {
     expect run_command("pages out --unwrapped book.txt") == succeeded("2 pages, with 0 doubts")
     expect read_file("book.txt") == """
       [p. 1] Der Wind warf Holz im Stadtwald. [note 1]
@@ -536,20 +535,22 @@ test "a note follows the paragraph that it stood beside, in the copy too" with s
 }
 
 test "catchwords match across separators, but not across a hyphen" with scenarios {
-  with_book(() => {
-    write_file("pages/1.txt", "Sie fuhren das\n[catch] Holz/\n")
-    write_file("pages/2.txt", "Holz/vnd das Bau-\n[catch] holz\n")
-    write_file("pages/3.txt", "holz,das als Bauholz taugt, samt\n[catch] Rinde/vnd\n")
-    write_file("pages/4.txt", "Rinde/ vnd Reisig auf dem\n[catch] Holz\n")
-    write_file("pages/5.txt", "Holz-Weg in die Stadt.\n")
+  texts: List<Text> = [
+    "Sie fuhren das\n[catch] Holz/\n",
+    "Holz/vnd das Bau-\n[catch] holz\n",
+    "holz,das als Bauholz taugt, samt\n[catch] Rinde/vnd\n",
+    "Rinde/ vnd Reisig auf dem\n[catch] Holz\n",
+    "Holz-Weg in die Stadt.\n",
+  ]
+
+  with_pages(texts, () => {
     expect run_command("pages out") == succeeded("5 pages, with 1 doubt")
     expect (read_file("out/doubts.txt") else "").starts_with("4.txt:2: possible missing page")
   })
 }
 
 test "ok accepts a doubt that quotes its word's brackets" with scenarios {
-  with_book(() => {
-    write_file("pages/1.txt", "Der Bauer[n]-\nhof liegt am Lech.\n")
+  with_pages(["Der Bauer[n]-\nhof liegt am Lech.\n"], () => {
     expect answer_with([
       `ok,1.txt,1,Der Bauer[n]- | hof liegt am Lech.,"unsettled hyphen: kept ""Bauer[n]-hof"", `
         + `as no word in the book or the word list settles it"`,
@@ -558,12 +559,9 @@ test "ok accepts a doubt that quotes its word's brackets" with scenarios {
 }
 
 test "words that are divided after a sign are settled, doubted or answered" with scenarios {
-  with_book(() => {
-    write_file(
-      "pages/1.txt",
-      "Der Meister und der […]-\nmeister zahlten dem [?]=\nknecht 30.-\n"
-        + "für 1½-jährige Fichten und 1½-\njährige Tannen, dazu 4%-\nige Zinsen.\n",
-    )
+  page = "Der Meister und der […]-\nmeister zahlten dem [?]=\nknecht 30.-\n"
+    + "für 1½-jährige Fichten und 1½-\njährige Tannen, dazu 4%-\nige Zinsen.\n"
+  with_pages([page], () => {
     expect answer_with(["keep,1.txt,2,meister zahlten dem [?]= | knecht 30.-,"])
       == succeeded("1 page, with 2 doubts and 1 answer used")
     expect read_file("out/reading.txt") == """
@@ -575,8 +573,7 @@ test "words that are divided after a sign are settled, doubted or answered" with
 }
 
 test "--words or --unwrapped given twice is refused, and nothing is written" with scenarios {
-  with_book(() => {
-    write_file("pages/1.txt", "Der Wald-\nweg ist ein Waldweg.\n")
+  with_pages(["Der Wald-\nweg ist ein Waldweg.\n"], () => {
     write_file("a.txt", "Wald-Weg\n")
     write_file("b.txt", "Lechfeld\n")
     (options, name) = each(
@@ -594,7 +591,7 @@ test "--words or --unwrapped given twice is refused, and nothing is written" wit
 }
 
 test "case doesn't count in the order of the pages, whatever the letter" with scenarios {
-  with_book(() => {
+  with_empty_disk(() => {
     (capital, small, later) = each(("A", "a", "O"), ("Ä", "ä", "Ö"), ("Γ", "γ", "Δ"))
     write_file("pages/{capital}1.txt", "Der Wald ist\n")
     write_file("pages/{later}1.txt", "reich an Holz.\n")
