@@ -40,11 +40,26 @@ fn outputs() -> List<Text?> {
   [reading_file, doubts_file, trace_file, questions_file].map(name => read_file("out/{name}"))
 }
 
+// Joining the pages.
+
 test "the pages are joined in the order of their numbers" with scenarios {
   with_book(() => {
     expect run_command("book out") == succeeded("2 pages, with 0 doubts")
     expect read_file("out/reading.txt") == "[p. 9] Der Wald [p. 10] am Lech.\n"
     expect (read_file("out/trace.csv") else "").ends_with("10.txt,1,Lech.,body,Lech.,1,28\n")
+  })
+}
+
+test "case doesn't count in the order of the pages, whatever the letter" with scenarios {
+  with_empty_disk(() => {
+    (capital, small, later) = each(("A", "a", "O"), ("Ä", "ä", "Ö"), ("Γ", "γ", "Δ"))
+    write_file("pages/{capital}1.txt", "Der Wald ist\n")
+    write_file("pages/{later}1.txt", "reich an Holz.\n")
+    write_file("pages/{small}1.txt", "alt und auch\n")
+    expect run_command("pages out") == succeeded("3 pages, with 1 doubt")
+    expect read_file("out/reading.txt")
+      == "[p. {capital}1] Der Wald ist [p. {small}1] alt und auch [p. {later}1] reich an Holz.\n"
+    expect (read_file("out/doubts.txt") else "").starts_with("{small}1.txt:1: page order")
   })
 }
 
@@ -70,6 +85,32 @@ test "a file that isn't read is mentioned" with scenarios {
   })
 }
 
+test "catchwords match across separators, but not across a hyphen" with scenarios {
+  texts: List<Text> = [
+    "Sie fuhren das\n[catch] Holz/\n",
+    "Holz/vnd das Bau-\n[catch] holz\n",
+    "holz,das als Bauholz taugt, samt\n[catch] Rinde/vnd\n",
+    "Rinde/ vnd Reisig auf dem\n[catch] Holz\n",
+    "Holz-Weg in die Stadt.\n",
+  ]
+
+  with_pages(texts, () => {
+    expect run_command("pages out") == succeeded("5 pages, with 1 doubt")
+    expect (read_file("out/doubts.txt") else "").starts_with("4.txt:2: possible missing page")
+  })
+}
+
+test "ranges stay ranges, whatever numbers the book has" with scenarios {
+  page = "Das Klafter kostet 3-\n4fl. und die Fuhre 34fl. in den Abteilungen I-\n"
+    + "V, zuerst in IV, dann in I-\nX und IX, also in I-X zusammen.\n"
+  with_pages([page], () => {
+    expect run_command("pages out --unwrapped book.txt") == succeeded("1 page, with 2 doubts")
+    expect read_file("book.txt") == "[p. 1] " + page.replace("-\n", "-")
+  })
+}
+
+// Pages, folders and options that are refused.
+
 test "every page with a mistake is named, and nothing is written" with scenarios {
   with_book(() => {
     write_file("book/1.txt", [0xe4])
@@ -92,6 +133,15 @@ test "a page whose lines end in U+2028 is refused, and nothing is written" with 
   })
 }
 
+test "a name with a line break is refused, since the trace would be a line out" with scenarios {
+  with_book(() => {
+    (name, shown) = each(("1\na.txt", `1\x0aa.txt`), ("1\ra.txt", `1\x0da.txt`))
+    write_file("book/{name}", "Holz")
+    expect run_command("book out") == failed(2, ["a page's name can't have a line break: {shown}"])
+    expect read_file("out/reading.txt") is none
+  })
+}
+
 test "folders that won't do are refused" with scenarios {
   with_book(() => {
     write_file("empty/.keep", "")
@@ -103,30 +153,32 @@ test "folders that won't do are refused" with scenarios {
   })
 }
 
-test "OUT may be written in any way" with scenarios {
+test "--unwrapped needs its FILE" with scenarios {
   with_book(() => {
-    write_file("out/.keep", "")
-    out = each("out/", "./out", "out/.", "out/./", "out//", "book/../out")
-    expect run_command("book {out}").exit_code == 0
-    expect read_file("out/reading.txt") == "[p. 9] Der Wald [p. 10] am Lech.\n"
+    result = run_command("book out --unwrapped")
+    expect result.exit_code == 2 and result.stderr.contains("--unwrapped")
   })
 }
 
-test "a name with a line break is refused, since the trace would be a line out" with scenarios {
-  with_book(() => {
-    (name, shown) = each(("1\na.txt", `1\x0aa.txt`), ("1\ra.txt", `1\x0da.txt`))
-    write_file("book/{name}", "Holz")
-    expect run_command("book out") == failed(2, ["a page's name can't have a line break: {shown}"])
-    expect read_file("out/reading.txt") is none
+test "--words or --unwrapped given twice is refused, and nothing is written" with scenarios {
+  with_pages(["Der Wald-\nweg ist ein Waldweg.\n"], () => {
+    write_file("a.txt", "Wald-Weg\n")
+    write_file("b.txt", "Lechfeld\n")
+    (options, name) = each(
+      ("--words a.txt --words b.txt", "--words"),
+      ("--words a.txt --words b.txt --unwrapped a.txt", "--words"),
+      ("--words=a.txt -w a.txt", "--words"),
+      ("--unwrapped a.txt --unwrapped b.txt", "--unwrapped"),
+    )
+
+    result = run_command("pages out {options}")
+    expect result.exit_code == 2 and result.stderr.contains("{name} was given twice")
+    expect outputs() == [none, none, none, none]
+    expect read_file("a.txt") == "Wald-Weg\n" and read_file("b.txt") == "Lechfeld\n"
   })
 }
 
-test "a full disk is reported" with scenarios {
-  with_book(() => {
-    set_disk_fault(:full)
-    expect run_command("book out").exit_code == 3
-  })
-}
+// The word list.
 
 test "a word list is used, and isn't taken for a page" with scenarios {
   with_book(() => {
@@ -155,6 +207,22 @@ test "a word list that won't do is refused, and left as it is" with scenarios {
     expect read_file("out/{name}") == "Lechfeld"
   })
 }
+
+test "the word list or an answer can close up a range" with scenarios {
+  page = "Anno MDCC-\nXXXIX standen dort 2-\n3jährige Fichten, 4-\n"
+    + "5jährige Tannen und 45jährige Eichen.\n"
+  with_pages([page], () => {
+    write_file("words.txt", "MDCCXXXIX\n")
+    write_file("a.csv", header + `join,1.txt,2,"XXXIX standen dort 2- | 3jährige Fichten, 4-",`)
+    expect run_command("pages out --words words.txt --answers a.csv")
+      == succeeded("1 page, with 1 doubt and 1 answer used")
+    expect read_file("out/reading.txt")
+      == "[p. 1] Anno MDCCXXXIX standen dort 23jährige Fichten, 4-5jährige Tannen\n"
+        + "und 45jährige Eichen.\n"
+  })
+}
+
+// The answers.
 
 test "a sheet that's moved and filled in settles its doubts, and isn't a page" with scenarios {
   with_book(() => {
@@ -202,6 +270,18 @@ test "an answer outlasts a line that's added above it, but not a change to its o
   })
 }
 
+test "answers that clash or are too many are unused, and an unknown one is refused" with scenarios {
+  with_pages([forest_path], () => {
+    first = "1.txt,1,Der Wald- | weg geht zum Forst-,"
+    second = "1.txt,2,weg geht zum Forst- | haus am Lech.,"
+    expect answer_with(["join,{first}", "jion,{second}"])
+      == failed(1, [`a.csv:3: unknown answer "jion"; write join, keep, apart or ok`])
+    expect outputs() == [none, none, none, none]
+    expect answer_with(["join,{first}", "keep,{first}", "join keep,{second}"])
+      == succeeded("1 page, with 5 doubts and 0 answers used")
+  })
+}
+
 test "no answer closes a gap" with scenarios {
   with_pages(["Der Wald-\n[catch] rand\n", "weg ist lang.\n"], () => {
     expect answer_with([
@@ -212,15 +292,26 @@ test "no answer closes a gap" with scenarios {
   })
 }
 
-test "answers that clash or are too many are unused, and an unknown one is refused" with scenarios {
-  with_pages([forest_path], () => {
-    first = "1.txt,1,Der Wald- | weg geht zum Forst-,"
-    second = "1.txt,2,weg geht zum Forst- | haus am Lech.,"
-    expect answer_with(["join,{first}", "jion,{second}"])
-      == failed(1, [`a.csv:3: unknown answer "jion"; write join, keep, apart or ok`])
-    expect outputs() == [none, none, none, none]
-    expect answer_with(["join,{first}", "keep,{first}", "join keep,{second}"])
-      == succeeded("1 page, with 5 doubts and 0 answers used")
+test "ok accepts a doubt that quotes its word's brackets" with scenarios {
+  with_pages(["Der Bauer[n]-\nhof liegt am Lech.\n"], () => {
+    expect answer_with([
+      `ok,1.txt,1,Der Bauer[n]- | hof liegt am Lech.,"unsettled hyphen: kept ""Bauer[n]-hof"", `
+        + `as no word in the book or the word list settles it"`,
+    ]) == succeeded("1 page, with 0 doubts and 1 answer used")
+  })
+}
+
+test "words that are divided after a sign are settled, doubted or answered" with scenarios {
+  page = "Der Meister und der […]-\nmeister zahlten dem [?]=\nknecht 30.-\n"
+    + "für 1½-jährige Fichten und 1½-\njährige Tannen, dazu 4%-\nige Zinsen.\n"
+  with_pages([page], () => {
+    expect answer_with(["keep,1.txt,2,meister zahlten dem [?]= | knecht 30.-,"])
+      == succeeded("1 page, with 2 doubts and 1 answer used")
+    expect read_file("out/reading.txt") == """
+      [p. 1] Der Meister und der […]-meister zahlten dem [?]=knecht 30.- für
+      1½-jährige Fichten und 1½-jährige Tannen, dazu 4%-ige Zinsen.
+
+      """
   })
 }
 
@@ -267,6 +358,17 @@ test "answers that are one of the outputs are refused, and left as they are" wit
   })
 }
 
+// Saving OUT's four files.
+
+test "OUT may be written in any way" with scenarios {
+  with_book(() => {
+    write_file("out/.keep", "")
+    out = each("out/", "./out", "out/.", "out/./", "out//", "book/../out")
+    expect run_command("book {out}").exit_code == 0
+    expect read_file("out/reading.txt") == "[p. 9] Der Wald [p. 10] am Lech.\n"
+  })
+}
+
 test "a sheet in OUT that may have an answer in it is never overwritten" with scenarios {
   with_book(() => {
     expect run_command("book out").exit_code == 0
@@ -295,12 +397,10 @@ test "a sheet in OUT with no answer is replaced, however it was saved" with scen
   })
 }
 
-test "whatever fails, answers that were left in OUT are kept" with scenarios {
+test "a full disk is reported" with scenarios {
   with_book(() => {
-    write_file("out/questions.csv", header + "ok,9.txt,1,Der Wald,\n")
-    before = outputs()
-    expect simulate(() => run_command("book out")).exit_code != 0
-    expect outputs() == before
+    set_disk_fault(:full)
+    expect run_command("book out").exit_code == 3
   })
 }
 
@@ -308,6 +408,15 @@ test "two runs into one folder don't mix their files" with scenarios {
   with_book(() => {
     write_file("other/1.txt", "Forst-\nmeister")
     check_concurrent("book out", "other out")
+  })
+}
+
+test "whatever fails, answers that were left in OUT are kept" with scenarios {
+  with_book(() => {
+    write_file("out/questions.csv", header + "ok,9.txt,1,Der Wald,\n")
+    before = outputs()
+    expect simulate(() => run_command("book out")).exit_code != 0
+    expect outputs() == before
   })
 }
 
@@ -331,6 +440,8 @@ test "whatever fails, a reading text has its own three files beside it, and the 
   })
 }
 
+// The unwrapped copy.
+
 test "the unwrapped copy has a line for each paragraph and note" with scenarios {
   texts: List<Text> = [
     """
@@ -351,6 +462,25 @@ test "the unwrapped copy has a line for each paragraph and note" with scenarios 
       == "[p. 1] Anno 1739 hat ein großer Wind im Stadtwald [note 1] viel Holz geworfen, "
         + "und der Windbruch lag im [p. 2] ganzen Stadtwald.\n"
         + "[note 1] Vom Windbruch.\nDer Rat ließ es aufarbeiten.\n"
+  })
+}
+
+test "a note follows the paragraph that it stood beside, in the copy too" with scenarios {
+  texts: List<Text> = [
+    "Der Wind warf Holz im Stadt-\n[note] Vom Windbruch.\nwald.\n  Der Rat verkaufte den Stadt-\n",
+    "[note] Vom Verkauf.\nwald.\n  Der Stadtwald wuchs nach.\n",
+  ]
+
+  with_pages(texts, () => {
+    expect run_command("pages out --unwrapped book.txt") == succeeded("2 pages, with 0 doubts")
+    expect read_file("book.txt") == """
+      [p. 1] Der Wind warf Holz im Stadtwald. [note 1]
+      [note 1] Vom Windbruch.
+      Der Rat verkaufte den Stadtwald. [p. 2] [note 2]
+      [note 2] Vom Verkauf.
+      Der Stadtwald wuchs nach.
+
+      """
   })
 }
 
@@ -392,28 +522,6 @@ test "an older copy is replaced wherever it is, and the four files are the same"
   })
 }
 
-test "a run that exits 1 or 2 leaves the copy as it was" with scenarios {
-  with_book(() => {
-    write_file("book.txt", "old\n")
-    write_file("pages/1.txt", "Der Wald\n[note]\nbleibt stehen.\n")
-    expect run_command("pages out --unwrapped book.txt")
-      == failed(1, ["1.txt:2: a mark needs its text on the same line"])
-    expect run_command("nowhere out --unwrapped book.txt")
-      == failed(2, ["nowhere: no such file or folder"])
-    write_file("out/questions.csv", header + "ok,9.txt,1,Der Wald,\n")
-    expect run_command("book out --unwrapped book.txt")
-      == failed(2, ["OUT's questions.csv has answers in it; move it out of the way"])
-    expect read_file("book.txt") == "old\n"
-  })
-}
-
-test "--unwrapped needs its FILE" with scenarios {
-  with_book(() => {
-    result = run_command("book out --unwrapped")
-    expect result.exit_code == 2 and result.stderr.contains("--unwrapped")
-  })
-}
-
 test "a copy that can't be saved is named, and OUT is made all the same" with scenarios {
   with_pages([one_page], () => {
     write_file("print/cover.txt", "Chronik\n")
@@ -427,6 +535,21 @@ test "a copy that can't be saved is named, and OUT is made all the same" with sc
     expect run_command("pages out --unwrapped {file}") == failed(3, ["{file}: {why}"])
     expect read_file("out/reading.txt") == "[p. 1] Der Wald-weg bleibt.\n"
     expect read_file("print/cover.txt") == "Chronik\n"
+  })
+}
+
+test "a run that exits 1 or 2 leaves the copy as it was" with scenarios {
+  with_book(() => {
+    write_file("book.txt", "old\n")
+    write_file("pages/1.txt", "Der Wald\n[note]\nbleibt stehen.\n")
+    expect run_command("pages out --unwrapped book.txt")
+      == failed(1, ["1.txt:2: a mark needs its text on the same line"])
+    expect run_command("nowhere out --unwrapped book.txt")
+      == failed(2, ["nowhere: no such file or folder"])
+    write_file("out/questions.csv", header + "ok,9.txt,1,Der Wald,\n")
+    expect run_command("book out --unwrapped book.txt")
+      == failed(2, ["OUT's questions.csv has answers in it; move it out of the way"])
+    expect read_file("book.txt") == "old\n"
   })
 }
 
@@ -489,116 +612,5 @@ test "whatever fails, the copy is whole, and is the old one after exit 1 or 2" w
     expect is_new or read_file("book.txt") == "old\n"
     if result.exit_code == 0 { expect is_new }
     if result.exit_code is 1 | 2 { expect not is_new }
-  })
-}
-
-test "ranges stay ranges, whatever numbers the book has" with scenarios {
-  page = "Das Klafter kostet 3-\n4fl. und die Fuhre 34fl. in den Abteilungen I-\n"
-    + "V, zuerst in IV, dann in I-\nX und IX, also in I-X zusammen.\n"
-  with_pages([page], () => {
-    expect run_command("pages out --unwrapped book.txt") == succeeded("1 page, with 2 doubts")
-    expect read_file("book.txt") == "[p. 1] " + page.replace("-\n", "-")
-  })
-}
-
-test "the word list or an answer can close up a range" with scenarios {
-  page = "Anno MDCC-\nXXXIX standen dort 2-\n3jährige Fichten, 4-\n"
-    + "5jährige Tannen und 45jährige Eichen.\n"
-  with_pages([page], () => {
-    write_file("words.txt", "MDCCXXXIX\n")
-    write_file("a.csv", header + `join,1.txt,2,"XXXIX standen dort 2- | 3jährige Fichten, 4-",`)
-    expect run_command("pages out --words words.txt --answers a.csv")
-      == succeeded("1 page, with 1 doubt and 1 answer used")
-    expect read_file("out/reading.txt")
-      == "[p. 1] Anno MDCCXXXIX standen dort 23jährige Fichten, 4-5jährige Tannen\n"
-        + "und 45jährige Eichen.\n"
-  })
-}
-
-test "a note follows the paragraph that it stood beside, in the copy too" with scenarios {
-  texts: List<Text> = [
-    "Der Wind warf Holz im Stadt-\n[note] Vom Windbruch.\nwald.\n  Der Rat verkaufte den Stadt-\n",
-    "[note] Vom Verkauf.\nwald.\n  Der Stadtwald wuchs nach.\n",
-  ]
-
-  with_pages(texts, () => {
-    expect run_command("pages out --unwrapped book.txt") == succeeded("2 pages, with 0 doubts")
-    expect read_file("book.txt") == """
-      [p. 1] Der Wind warf Holz im Stadtwald. [note 1]
-      [note 1] Vom Windbruch.
-      Der Rat verkaufte den Stadtwald. [p. 2] [note 2]
-      [note 2] Vom Verkauf.
-      Der Stadtwald wuchs nach.
-
-      """
-  })
-}
-
-test "catchwords match across separators, but not across a hyphen" with scenarios {
-  texts: List<Text> = [
-    "Sie fuhren das\n[catch] Holz/\n",
-    "Holz/vnd das Bau-\n[catch] holz\n",
-    "holz,das als Bauholz taugt, samt\n[catch] Rinde/vnd\n",
-    "Rinde/ vnd Reisig auf dem\n[catch] Holz\n",
-    "Holz-Weg in die Stadt.\n",
-  ]
-
-  with_pages(texts, () => {
-    expect run_command("pages out") == succeeded("5 pages, with 1 doubt")
-    expect (read_file("out/doubts.txt") else "").starts_with("4.txt:2: possible missing page")
-  })
-}
-
-test "ok accepts a doubt that quotes its word's brackets" with scenarios {
-  with_pages(["Der Bauer[n]-\nhof liegt am Lech.\n"], () => {
-    expect answer_with([
-      `ok,1.txt,1,Der Bauer[n]- | hof liegt am Lech.,"unsettled hyphen: kept ""Bauer[n]-hof"", `
-        + `as no word in the book or the word list settles it"`,
-    ]) == succeeded("1 page, with 0 doubts and 1 answer used")
-  })
-}
-
-test "words that are divided after a sign are settled, doubted or answered" with scenarios {
-  page = "Der Meister und der […]-\nmeister zahlten dem [?]=\nknecht 30.-\n"
-    + "für 1½-jährige Fichten und 1½-\njährige Tannen, dazu 4%-\nige Zinsen.\n"
-  with_pages([page], () => {
-    expect answer_with(["keep,1.txt,2,meister zahlten dem [?]= | knecht 30.-,"])
-      == succeeded("1 page, with 2 doubts and 1 answer used")
-    expect read_file("out/reading.txt") == """
-      [p. 1] Der Meister und der […]-meister zahlten dem [?]=knecht 30.- für
-      1½-jährige Fichten und 1½-jährige Tannen, dazu 4%-ige Zinsen.
-
-      """
-  })
-}
-
-test "--words or --unwrapped given twice is refused, and nothing is written" with scenarios {
-  with_pages(["Der Wald-\nweg ist ein Waldweg.\n"], () => {
-    write_file("a.txt", "Wald-Weg\n")
-    write_file("b.txt", "Lechfeld\n")
-    (options, name) = each(
-      ("--words a.txt --words b.txt", "--words"),
-      ("--words a.txt --words b.txt --unwrapped a.txt", "--words"),
-      ("--words=a.txt -w a.txt", "--words"),
-      ("--unwrapped a.txt --unwrapped b.txt", "--unwrapped"),
-    )
-
-    result = run_command("pages out {options}")
-    expect result.exit_code == 2 and result.stderr.contains("{name} was given twice")
-    expect outputs() == [none, none, none, none]
-    expect read_file("a.txt") == "Wald-Weg\n" and read_file("b.txt") == "Lechfeld\n"
-  })
-}
-
-test "case doesn't count in the order of the pages, whatever the letter" with scenarios {
-  with_empty_disk(() => {
-    (capital, small, later) = each(("A", "a", "O"), ("Ä", "ä", "Ö"), ("Γ", "γ", "Δ"))
-    write_file("pages/{capital}1.txt", "Der Wald ist\n")
-    write_file("pages/{later}1.txt", "reich an Holz.\n")
-    write_file("pages/{small}1.txt", "alt und auch\n")
-    expect run_command("pages out") == succeeded("3 pages, with 1 doubt")
-    expect read_file("out/reading.txt")
-      == "[p. {capital}1] Der Wald ist [p. {small}1] alt und auch [p. {later}1] reich an Holz.\n"
-    expect (read_file("out/doubts.txt") else "").starts_with("{small}1.txt:1: page order")
   })
 }
