@@ -2,7 +2,7 @@
 import server/scenarios {
   CommandResult, check_concurrent, read_file, run_command, set_disk_fault, write_file,
 }
-import ./helpers { header }
+import ./helpers { header, place_and_kind }
 
 fn with_empty_disk(scene: fn()) { scenarios.run(main, autostart: false, scene: () => scene()) }
 
@@ -36,8 +36,14 @@ fn answer_with(rows: [Str]) -> CommandResult {
   run_command("pages out --answers a.csv")
 }
 
-fn outputs() -> List<Text?> {
-  [reading_file, doubts_file, trace_file, questions_file].map(name => read_file("out/{name}"))
+// The file, line and kind of each doubt in OUT.
+fn saved_doubts() -> List<Text> {
+  saved = read_file("out/doubts.txt") else panic("no doubts were saved")
+  saved.lines().map(doubt => place_and_kind(doubt))
+}
+
+fn outputs(out: Str = "out") -> List<Text?> {
+  [reading_file, doubts_file, trace_file, questions_file].map(name => read_file("{out}/{name}"))
 }
 
 // Joining the pages.
@@ -85,6 +91,31 @@ test "a file that isn't read is mentioned" with scenarios {
   })
 }
 
+test "a heading with no mark is kept, and doubted" with scenarios {
+  texts: List<Text> = [
+    "Chronik 1\nDer Wald ist alt.\n",
+    "Chronik 2\nEr liegt am\n",
+    "Chronik 3\nLech bei der Stadt.\n",
+  ]
+
+  with_pages(texts, () => {
+    expect run_command("pages out") == succeeded("3 pages, with 2 doubts")
+    expect read_file("out/reading.txt")
+      == "[p. 1] Chronik 1 Der Wald ist alt. [p. 2] Chronik 2 Er liegt am [p. 3]\n"
+        + "Chronik 3 Lech bei der Stadt.\n"
+    expect saved_doubts() == ["1.txt:1 unmarked heading", "2.txt:1 paragraph run on"]
+  })
+}
+
+test "a lone last word is doubted, and goes if the next page repeats it" with scenarios {
+  with_pages(["Sie fuhren das\nHolz\n", "Holz in die\nStadt\n", "am Lech.\n"], () => {
+    expect run_command("pages out") == succeeded("3 pages, with 2 doubts")
+    expect read_file("out/reading.txt")
+      == "[p. 1] Sie fuhren das [p. 2] Holz in die Stadt [p. 3] am Lech.\n"
+    expect saved_doubts() == ["1.txt:2 unmarked catchword", "2.txt:2 lone word"]
+  })
+}
+
 test "catchwords match across separators, but not across a hyphen" with scenarios {
   texts: List<Text> = [
     "Sie fuhren das\n[catch] Holz/\n",
@@ -100,12 +131,43 @@ test "catchwords match across separators, but not across a hyphen" with scenario
   })
 }
 
+test "k-k becomes ck, with a doubt unless the word list has that spelling" with scenarios {
+  with_pages(["Der Ak-\nker liegt am Acker des Müllers, die Brük-\nke am Lech.\n"], () => {
+    write_file("words.txt", "Brücke\n")
+    expect run_command("pages out --words words.txt") == succeeded("1 page, with 1 doubt")
+    expect read_file("out/reading.txt")
+      == "[p. 1] Der Acker liegt am Acker des Müllers, die Brücke am Lech.\n"
+    expect saved_doubts() == ["1.txt:1 changed letter"]
+  })
+}
+
+test "a word that the book spells both ways is disputed" with scenarios {
+  page = "Waldweg, Waldweg, Wald-Weg und Wald-\nweg; Holzhof, Holz-Hof und Holz-\nhof am Lech.\n"
+  with_pages([page], () => {
+    expect run_command("pages out") == succeeded("1 page, with 2 doubts")
+    expect read_file("out/reading.txt")
+      == "[p. 1] Waldweg, Waldweg, Wald-Weg und Waldweg; Holzhof, Holz-Hof und\nHolz-hof am Lech.\n"
+    expect saved_doubts() == ["1.txt:1 disputed hyphen", "1.txt:2 disputed hyphen"]
+  })
+}
+
 test "ranges stay ranges, whatever numbers the book has" with scenarios {
   page = "Das Klafter kostet 3-\n4fl. und die Fuhre 34fl. in den Abteilungen I-\n"
     + "V, zuerst in IV, dann in I-\nX und IX, also in I-X zusammen.\n"
   with_pages([page], () => {
     expect run_command("pages out --unwrapped book.txt") == succeeded("1 page, with 2 doubts")
     expect read_file("book.txt") == "[p. 1] " + page.replace("-\n", "-")
+  })
+}
+
+test "neither a bare number nor a word list with both spellings settles a range" with scenarios {
+  page = "Die Schläge I-\nV, vor allem IV, geben 12-\n14 Klafter, also 12-14 Fuhren.\n"
+  with_pages([page], () => {
+    write_file("words.txt", "IV\nI-V\n")
+    expect run_command("pages out --words words.txt") == succeeded("1 page, with 2 doubts")
+    expect read_file("out/reading.txt")
+      == "[p. 1] Die Schläge I-V, vor allem IV, geben 12-14 Klafter, also 12-14\nFuhren.\n"
+    expect saved_doubts() == ["1.txt:1 disputed hyphen", "1.txt:2 unsettled hyphen"]
   })
 }
 
@@ -150,6 +212,32 @@ test "folders that won't do are refused" with scenarios {
     for out in ["book", "./book/out"] {
       expect run_command("book {out}") == failed(2, ["OUT can't be PAGES, or be inside it"])
     }
+  })
+}
+
+test "a run that's refused writes nothing, and leaves the page as it was" with scenarios {
+  (page, command, refusal) = each(
+    (
+      "Der Wald liegt\n[catch] am\nam Lech.\n",
+      "pages out",
+      failed(1, ["1.txt:3: the body or another catchword can't come after the page's catchword"]),
+    ),
+    (
+      "Der Wald liegt am Lech.\n",
+      "pages pages/out",
+      failed(2, ["OUT can't be PAGES, or be inside it"]),
+    ),
+    (
+      "Der Wald liegt am Lech.\n",
+      "pages out --unwrapped pages/1.txt",
+      failed(2, ["the page 1.txt would be overwritten by pages/1.txt"]),
+    ),
+  )
+
+  with_pages([page], () => {
+    expect run_command(command) == refusal
+    expect outputs(each("out", "pages/out")) == [none, none, none, none]
+    expect read_file("pages/1.txt") == page
   })
 }
 
