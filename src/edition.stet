@@ -2,6 +2,7 @@
 import ./answers { Answer, Outcome, Subject }
 import ./catchwords { Stretch }
 import ./doubts { Doubt }
+import ./evidence { Lexicon }
 import ./hints
 import ./hyphens { Word }
 import ./page_order
@@ -9,7 +10,6 @@ import ./pages { Line, Page, Place, Role }
 import ./passages { Token }
 import ./questions
 import ./reading { Placed, Reading, Section }
-import ./spelling { Lexicon }
 import ./trace_table
 
 part proofs/edition
@@ -232,13 +232,13 @@ fn lexicon_of(book: [Page], word_list: [Text]) -> Lexicon {
   }
 
   claim every spelled: Text {
-    result.lists_key(spelled) == spelling.is_in_list(spelled, word_list)
+    result.lists_key(spelled) == evidence.is_in_list(spelled, word_list)
   }
 
   var lexicon = Lexicon(word_list)
-  hyphens.learn(edit lexicon, passages.tokens_of(lines_as(book, [:body])))
-  hyphens.learn(edit lexicon, passages.tokens_of(lines_as(book, margin)))
-  hyphens.learn(edit lexicon, passages.tokens_of(lines_as(book, [:heading])))
+  lexicon.learn(passages.tokens_of(lines_as(book, [:body])))
+  lexicon.learn(passages.tokens_of(lines_as(book, margin)))
+  lexicon.learn(passages.tokens_of(lines_as(book, [:heading])))
   lexicon
 }
 
@@ -263,7 +263,7 @@ spec fn is_mended(section: Section, book: [Page], word_list: [Text]) -> Bool {
   every words in section.paragraphs + section.notes {
     hyphens.has_whole_words(words) and every word in words {
       hyphens.is_as_typed(word) or any spelled: Text {
-        hyphens.is_joined_as(word, spelled, spelling.is_in_list(spelled, word_list))
+        hyphens.is_joined_as(word, spelled, evidence.is_in_list(spelled, word_list))
           and has_evidence(spelled, book, word_list)
       }
     }
@@ -364,10 +364,10 @@ spec fn headings_of(book: [Page]) -> [Line] {
 
 // A spelling is in the word list, or is a whole word of the body, a note or a heading.
 spec fn has_evidence(spelled: Str, book: [Page], word_list: [Text]) -> Bool {
-  spelling.is_in_list(spelled, word_list)
-    or hyphens.is_whole_in(spelled, passages.typed_tokens(body_of(book)))
-    or hyphens.is_whole_in(spelled, passages.typed_tokens(margin_of(book)))
-    or hyphens.is_whole_in(spelled, passages.typed_tokens(headings_of(book)))
+  evidence.is_in_list(spelled, word_list)
+    or evidence.is_whole_in(spelled, passages.typed_tokens(body_of(book)))
+    or evidence.is_whole_in(spelled, passages.typed_tokens(margin_of(book)))
+    or evidence.is_whole_in(spelled, passages.typed_tokens(headings_of(book)))
 }
 
 spec fn places_of(tokens: [Token]) -> [Place] { tokens.map(token => token.place) }

@@ -37,3 +37,11 @@ pub fn kind_of(doubt: Str) -> Text { doubt.split_text(": ")[1] }
 
 // That with its file and line, such as "1.txt:2 stray mark".
 pub fn place_and_kind(doubt: Str) -> Text { "{doubt.cut_text(": ").0} {kind_of(doubt)}" }
+
+// Mends a page of a book whose next page is `elsewhere`. Returns its text, and the kinds of doubt.
+pub fn mended(page: Str, elsewhere: Str, words: [Text] = []) -> (Text, Text) {
+  book = [page, "  {elsewhere}"[..]]
+  text = text_of(book, words)
+  kinds = doubts_of(book, words).map(doubt => kind_of(doubt))
+  (copy text.cut_text("[p. 2]").0.trim_prefix("[p. 1]").trim(), kinds.join(", "))
+}

@@ -1,9 +1,10 @@
 // Mends divided words, and decides whether each hyphen at the end of a line belongs.
 import ./doubts { Doubt, Question, Tally }
+import ./evidence { Lexicon }
 import ./pages { Place }
 import ./passages { Passage, Token }
 import ./runs
-import ./spelling { Lexicon }
+import ./spelling
 
 // A word of the reading text, with its punctuation, and what it was made from.
 pub data Word { text: Text, tokens: List<Token>, question: Question? = none }
@@ -23,37 +24,6 @@ const conjunctions: List<Text> = [
 
 // A way to join a word's parts, and the spelling that comes of it.
 data Choice { joints: List<Joint>, word: Text }
-
-// Learns the spellings of a passage. The parts of a divided word are no evidence of anything.
-pub fn learn(edit lexicon: Lexicon, passage: Passage) {
-  claim every spelled: Text {
-    lexicon.has_key(spelled) == ((old lexicon).has_key(spelled) or is_whole_in(spelled, passage))
-  }
-
-  claim every spelled: Text {
-    lexicon.lists_key(spelled) == (old lexicon).lists_key(spelled)
-  }
-
-  var follows_hyphen = false
-  for at, token in passage {
-    invariant follows_hyphen == (at > 0 and passage[at - 1].is_divided)
-
-    if not follows_hyphen and not token.is_divided { lexicon.add_from_book(token.text) }
-    follows_hyphen = token.is_divided
-  }
-}
-
-// Whether a passage has a word that's on neither side of a hyphen at the end of a line.
-pub spec fn is_whole_in(spelled: Str, passage: [Token]) -> Bool {
-  any at in 0..passage.size { is_whole_at(spelled, passage, at) }
-}
-
-spec fn is_whole_at(spelled: Str, passage: [Token], at: Int) -> Bool {
-  0 <= at < passage.size
-    and not passage[at].is_divided
-    and (at == 0 or not passage[at - 1].is_divided)
-    and spelling.is_word_of(spelled, passage[at].text)
-}
 
 // The word is its parts, joined in a way that gives a spelling from the book or the word list.
 pub spec fn is_known(word: Word, lexicon: Lexicon) -> Bool {
@@ -256,8 +226,8 @@ fn mend_word(tokens: [Token], lexicon: Lexicon) -> Word {
 
   // The commonest spelling wins, and a tie keeps the hyphen.
   best = choices.max_by(choice => {
-    evidence = if closes_range(choice, parts) { 0 } else { lexicon.count(choice.word) }
-    (evidence, choice.joints.count(joint => joint is :kept))
+    count = if closes_range(choice, parts) { 0 } else { lexicon.count(choice.word) }
+    (count, choice.joints.count(joint => joint is :kept))
   }) else {
     kept = quote(parts.join(""), typed)
     return Word { text: as_typed, tokens, question: :unsettled_hyphen(kept) }

@@ -1,13 +1,5 @@
 import unicode
-import ./helpers { amounts, choose, doubts_of, hyphen_kinds, kind_of, lost_pieces, text_of }
-
-// Mends a page of a book whose next page is `elsewhere`. Returns its text, and the kinds of doubt.
-fn mended(page: Str, elsewhere: Str, words: [Text] = []) -> (Text, Text) {
-  book = [page, "  {elsewhere}"[..]]
-  text = text_of(book, words)
-  kinds = doubts_of(book, words).map(doubt => kind_of(doubt))
-  (copy text.cut_text("[p. 2]").0.trim_prefix("[p. 1]").trim(), kinds.join(", "))
-}
+import ./helpers { amounts, choose, doubts_of, hyphen_kinds, lost_pieces, mended, text_of }
 
 test "a hyphen goes if the book has the joined spelling" {
   hyphen = each(hyphen_kinds)
@@ -29,38 +21,6 @@ test "with no evidence a hyphen stays, as a doubt" {
     `1.txt:2: unsettled hyphen: kept "Forst-meister", as no word in the book or the word list `
       + "settles it",
   ]
-}
-
-test "notes and headings are evidence, and catchwords and lines at the foot aren't" {
-  expect mended("Wald-\nweg", each("[note] Waldweg", "[note] Am\n[more] Waldweg", "[head] Waldweg"))
-    == ("Waldweg", "")
-  expect mended("Wald-\nweg", "[foot] Waldweg") == ("Wald-weg", "unsettled hyphen")
-  expect mended("Wald-\nweg", each("[catch] Waldweg", "am Lech\n      Waldweg")).0 == "Wald-weg"
-}
-
-test "divided words and their parts are no evidence" {
-  expect mended("Forst-\nmeister", "Forst-\nmeister").0 == "Forst-meister"
-  expect mended("mei-\nster", "Forst-\nmeister").0 == "mei-ster"
-  expect mended("Wald-\nweg", "Waldweg-\nbau").0 == "Wald-weg"
-  expect mended("mei-\nster", "Forst-\n[note] Holz\nmeister").0 == "mei-ster"
-  expect mended("mei-\nster", "[note] Forst-\nHolz\n[more] meister").0 == "mei-ster"
-}
-
-test "what only looks like the joined spelling is no evidence" {
-  expect mended("Ober-\nBayern", "Oberbayern") == ("Ober-Bayern", "unsettled hyphen")
-  expect mended("12-\n14", "1214") == ("12-14", "unsettled hyphen")
-  expect mended("St.-\nVeit", "Veit") == ("St.-Veit", "unsettled hyphen")
-  expect mended("Wald-\n„weg“", "Wald") == ("Wald-„weg“", "unsettled hyphen")
-}
-
-test "a piece of a word, as far as a bracket or the like, is no evidence" {
-  piece = each("Waldweg[e]bau", "(Ober)waldweg", "Waldweg'n", "Ober\u{200c}waldweg")
-  expect mended("Wald-\nweg", piece) == ("Wald-weg", "unsettled hyphen")
-}
-
-test "a word that was only half read is no evidence" {
-  page = "Der Wald{each("[?]", "?", "(?)", "[…]", "[...]", "*")}weg und der Wald-\nweg sind lang."
-  expect mended(page, "") == (page.replace("\n", ""), "unsettled hyphen")
 }
 
 test "all of a divided word is looked up, whatever brackets it has" {

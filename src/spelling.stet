@@ -1,4 +1,4 @@
-// What counts as a word, when two words are spelled alike, and which spellings are known.
+// What counts as a word, and when two words are spelled alike.
 import unicode
 
 // Transcribers write a hyphen in many ways, such as = or ⸗ for the double stroke of German script.
@@ -21,10 +21,10 @@ fn has_unknown_case(c: Char) -> Bool {
   unicode.category(c) is :nonspacing_mark | :spacing_mark | :private_use
 }
 
-fn is_in_word(c: Char) -> Bool { is_alphanumeric(c) or is_hyphen(c) }
+pub fn is_in_word(c: Char) -> Bool { is_alphanumeric(c) or is_hyphen(c) }
 
 // A percent sign, a fraction, or a raised digit or the like, which a fraction may be built from.
-fn is_amount(c: Char) -> Bool { c == '%' or unicode.category(c) is :other_number }
+pub fn is_amount(c: Char) -> Bool { c == '%' or unicode.category(c) is :other_number }
 
 // An amount, or a sign for what couldn't be read. It's punctuation beside a word's letters, but a
 // part of a divided word may have nothing else, as in "½-" or "[…]-".
@@ -72,17 +72,6 @@ pub fn words_in(text: Str) -> List<Str> {
     .split_where(text, c => is_separator(c))
     .map(word => unicode.trim_where(word, c => not is_in_word(c)))
     .filter(word => not word.is_empty())
-}
-
-// The words in a text. One that starts with an amount, as "½-jährige" does, comes both with and
-// without it.
-fn spellings_in(text: Str) -> List<Str> {
-  if not text.chars.any(c => is_amount(c)) { return words_in(text) }
-  words_in(text)
-    + between_separators(text)
-      .map(part => unicode.split_prefix_where(part, c => not (is_in_word(c) or is_amount(c))).1)
-      .filter(part => part.char_list().first() is some(c) and is_amount(c))
-      .map(part => leading_word(part))
 }
 
 // A text as far as the end of its first word. It's empty if a separator comes before that word.
@@ -317,100 +306,4 @@ pub fn ends_in_lone_sign(text: Str) -> Bool {
 }
 
 // What stays the same of a word however it's divided.
-fn outline(word: Str) -> Text { letters(word).replace("ck", "kk") }
-
-pub type Lexicon {
-  listed: Set<Text> = Set(),            // The keys of the user's word list.
-  in_book: Map<Text, Int> = Map(),      // How often the book has each key.
-  forms: Map<Text, Set<Text>> = Map(),  // The keys that have a hyphen or ck, by their outline.
-}
-
-pub spec fn Lexicon.has_key(self, spelled: Str) -> Bool {
-  @listed.has(spelled) or @in_book.has(spelled)
-}
-
-pub spec fn Lexicon.lists_key(self, spelled: Str) -> Bool { @listed.has(spelled) }
-
-// Here and below, `spelled` is a word's key.
-pub spec fn is_in_list(spelled: Str, word_list: [Text]) -> Bool {
-  any line in word_list { is_on_line(spelled, line) }
-}
-
-spec fn is_on_line(spelled: Str, line: Str) -> Bool {
-  any word in unicode.words(line.cut('#').0) { key(word) == spelled }
-}
-
-pub spec fn is_word_of(spelled: Str, typed: Str) -> Bool {
-  any word in spellings_in(typed) { has_letter(word) and key(word) == spelled }
-}
-
-// Starts from the lines of the user's word list, in which # begins a comment.
-pub fn Lexicon.new(word_list: [Text]) -> Lexicon {
-  claim every spelled: Text { result.has_key(spelled) == is_in_list(spelled, word_list) }
-  claim every spelled: Text { result.lists_key(spelled) == result.has_key(spelled) }
-
-  var lexicon = Lexicon {}
-  for at, line in word_list {
-    invariant every spelled: Text {
-      lexicon.has_key(spelled) == any done in 0..at { is_on_line(spelled, word_list[done]) }
-    }
-
-    lexicon.add_from_list(unicode.words(line.cut('#').0))
-  }
-
-  lexicon
-}
-
-fn Lexicon.add_from_list(edit self, words: [Str]) {
-  claim every spelled: Text {
-    @has_key(spelled) == ((old self).has_key(spelled) or any word in words { key(word) == spelled })
-  }
-
-  claim identical(@in_book, old @in_book)
-
-  for word in words {
-    @listed.add(key(word))
-    @index_form(word)
-  }
-}
-
-// Learns the words in something that was typed in the book. Numbers are passed over, since the
-// year 1214 says nothing about "12-14".
-pub fn Lexicon.add_from_book(edit self, typed: Str) {
-  claim every spelled: Text {
-    @has_key(spelled) == ((old self).has_key(spelled) or is_word_of(spelled, typed))
-  }
-
-  claim every spelled: Text { @lists_key(spelled) == (old self).lists_key(spelled) }
-
-  for word in spellings_in(typed) {
-    if not has_letter(word) { continue }
-    @in_book.increment(key(word))
-    @index_form(word)
-  }
-}
-
-fn Lexicon.index_form(edit self, word: Str) {
-  claim identical(self, Lexicon { ..old self, forms: @forms })
-
-  spelled = key(word)
-  if spelled.has('-') or spelled.contains("ck") {
-    @forms.get_or_insert(outline(word), Set()).add(spelled)
-  }
-}
-
-pub fn Lexicon.is_listed(self, word: Str) -> Bool { @listed.has(key(word)) }
-
-pub fn Lexicon.count(self, word: Str) -> Int { @in_book.get(key(word)) else 0 }
-
-pub fn Lexicon.has(self, word: Str) -> Bool {
-  claim result == @has_key(key(word))
-
-  @is_listed(word) or @in_book.has(key(word))
-}
-
-// The keys of the known words that have the same outline as this one, and a hyphen or ck somewhere.
-pub fn Lexicon.forms_of(self, word: Str) -> List<Text> {
-  forms = @forms.get(outline(word)) else return []
-  forms.keys()
-}
+pub fn outline(word: Str) -> Text { letters(word).replace("ck", "kk") }

@@ -54,17 +54,3 @@ test "a hyphen divides a word, and a dash doesn't" {
   expect looks_divided(each("Forst-", "Forst=", "Forst¬", "Forst⸗", "1739-", "St.-", "Fo[rst]-"))
   expect not looks_divided(each("Forst", "-", "=", "Forst--", "Forst—", "Forst–", "30.-", ""))
 }
-
-test "the lexicon counts words, but not numbers" {
-  var lexicon = Lexicon([])
-  for typed in ["Wald,", "(wald)", "1214", "Stadt=Wald"] { lexicon.add_from_book(typed) }
-  expect lexicon.count("WALD") == 2
-  expect not lexicon.has(each("1214", "Stadt", "Stadtwald"))
-  expect lexicon.forms_of("Stadtwald") == ["stadt-wald"]
-}
-
-test "a word list may have comments and blank lines" {
-  lexicon = Lexicon(["# Orte", "", " Lechfeld  # not Lech-Feld", "St.-Veit"])
-  expect lexicon.is_listed(each("lechfeld", "St.-Veit"))
-  expect not lexicon.has(each("Orte", "Lech-Feld", "Veit"))
-}
