@@ -1,4 +1,5 @@
 // Checks each catchword against the next page, to find where a page may be missing.
+import ./characters
 import ./doubts { Doubt }
 import ./pages { Line, Page, Typed }
 import ./passages
@@ -107,8 +108,8 @@ spec fn is_cut_from(start: Str, word: Str) -> Bool {
   opaque
 
   spelling.looks_divided(start)
-    and if spelling.ends_in_lone_sign(start) {
-      spelling.letters_and_signs(start).is_prefix_of(spelling.letters_and_signs(word))
+    and if spelling.ends_in_lone_stand_in(start) {
+      spelling.letters_and_stand_ins(start).is_prefix_of(spelling.letters_and_stand_ins(word))
     } else {
       bare(start).is_prefix_of(bare(word))
     }
@@ -179,7 +180,7 @@ fn lone_last_word(page: Page) -> Int? {
   last = try page.lines.find_last_where(line => line.role is :body)
   words = real_words(page.lines[last].words)
   is_below_text = page.lines[..last].any(line => line.role is :body)
-  if is_below_text and words.size == 1 and spelling.has_letter(words[0]) { last } else { none }
+  if is_below_text and words.size == 1 and characters.has_letter(words[0]) { last } else { none }
 }
 
 // Whether a page's last line is needed to end a divided word, as the next page starts afresh.
@@ -247,20 +248,20 @@ fn starts(catchword: [Typed], next: [Typed]) -> Bool {
   true
 }
 
-// Whether `start` is the word, cut short with a hyphen. If it has no letter, its last sign counts,
+// Whether `start` is the word, cut short with a hyphen. If it has no letter, its stand-in counts,
 // or "4%-" would begin "40".
 fn begins(start: Str, word: Str) -> Bool {
   claim result == is_cut_from(start, word)
 
   if not spelling.looks_divided(start) { return false }
-  if spelling.ends_in_lone_sign(start) {
-    spelling.letters_and_signs(word).starts_with(spelling.letters_and_signs(start))
+  if spelling.ends_in_lone_stand_in(start) {
+    spelling.letters_and_stand_ins(word).starts_with(spelling.letters_and_stand_ins(start))
   } else {
     bare(word).starts_with(bare(start))
   }
 }
 
-// A sign such as § has no letters, and is compared as it's typed, less any stops around it.
+// What has no letter or digit, such as §, is compared as it's typed, less any stops around it.
 fn bare(typed: Str) -> Text {
   letters = spelling.letters(typed)
   if not letters.is_empty() { return letters }

@@ -1,4 +1,5 @@
 // What a person should check, and how it's put to them.
+import ./characters
 import ./pages { Page, Place }
 import ./spelling
 
@@ -74,7 +75,7 @@ fn describe(fault: NameFault) -> Text {
 
 // A word with a bracket is quoted just as the text has it. Any other loses its invisible signs.
 fn quoted(word: Str) -> Text {
-  if spelling.has_bracket(word) { "\"{word}\"" } else { "\"{spelling.without_silent(word)}\"" }
+  if spelling.has_bracket(word) { "\"{word}\"" } else { "\"{characters.without_silent(word)}\"" }
 }
 
 // One of the lines has the doubt's file, line and message.

@@ -1,5 +1,6 @@
 // Which spellings are known, from the user's word list and from the book's whole words.
 import unicode
+import ./characters { has_letter, is_amount, is_in_word }
 import ./passages { Passage, Token }
 import ./spelling { key }
 
@@ -66,7 +67,7 @@ fn Lexicon.add_from_book(edit self, typed: Str) {
   claim every spelled: Text { @lists_key(spelled) == (old self).lists_key(spelled) }
 
   for word in spellings_in(typed) {
-    if not spelling.has_letter(word) { continue }
+    if not has_letter(word) { continue }
     @in_book.increment(key(word))
     @index_form(word)
   }
@@ -75,16 +76,11 @@ fn Lexicon.add_from_book(edit self, typed: Str) {
 // The words in a text. One that starts with an amount, as "½-jährige" does, comes both with and
 // without it.
 fn spellings_in(text: Str) -> List<Str> {
-  if not text.chars.any(c => spelling.is_amount(c)) { return spelling.words_in(text) }
+  if not text.chars.any(c => is_amount(c)) { return spelling.words_in(text) }
   spelling.words_in(text)
     + spelling.between_separators(text)
-      .map(
-        part => unicode.split_prefix_where(
-          part,
-          c => not (spelling.is_in_word(c) or spelling.is_amount(c)),
-        ).1
-      )
-      .filter(part => part.char_list().first() is some(c) and spelling.is_amount(c))
+      .map(part => unicode.split_prefix_where(part, c => not (is_in_word(c) or is_amount(c))).1)
+      .filter(part => part.char_list().first() is some(c) and is_amount(c))
       .map(part => spelling.leading_word(part))
 }
 
@@ -130,7 +126,7 @@ spec fn is_on_line(spelled: Str, line: Str) -> Bool {
 }
 
 spec fn is_word_of(spelled: Str, typed: Str) -> Bool {
-  any word in spellings_in(typed) { spelling.has_letter(word) and key(word) == spelled }
+  any word in spellings_in(typed) { has_letter(word) and key(word) == spelled }
 }
 
 // Whether a passage has a word that's on neither side of a hyphen at the end of a line.

@@ -1,5 +1,6 @@
 // Doubts about how the pages were typed. They leave the reading text as it is.
 import unicode
+import ./characters
 import ./doubts { Doubt }
 import ./pages { Line, Page, Role }
 import ./spelling
@@ -15,7 +16,7 @@ pub fn paragraph_ends(body: [Line]) -> List<Doubt> {
     before = body[at - 1]
     line = body[at]
     if before.place.page == line.place.page or line.starts_paragraph { continue }
-    if before.ends_sentence() and not spelling.starts_small(line.words[0]) {
+    if before.ends_sentence() and not characters.starts_small(line.words[0]) {
       found.push(Doubt { place: line.place, question: :paragraph_may_end })
     }
   }
@@ -31,7 +32,7 @@ pub fn unmarked_headings(book: [Page]) -> List<Doubt> {
     if page.lines.any(line => line.role is :heading) { continue }
     first = page.lines.first_where(line => line.role is :body) else continue
     text = first.text()
-    words = spelling.words_in(text).filter(word => spelling.has_letter(word))
+    words = spelling.words_in(text).filter(word => characters.has_letter(word))
     if not words.is_empty() {
       alike.get_or_insert(spelling.key(words.join(" ")), []).push(first)
     }
@@ -66,7 +67,7 @@ fn word_with_lone_hyphen(line: Line) -> Text? {
   at = try line.words[..line.words.size - 1].find_last_where(
     word => not spelling.is_lone_stop(word)
   )
-  if spelling.has_letter(line.words[at]) { line.words[at..].join(" ") } else { none }
+  if characters.has_letter(line.words[at]) { line.words[at..].join(" ") } else { none }
 }
 
 // Finds what was probably meant as a mark, but is misspelled, in the middle of a line or written

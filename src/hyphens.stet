@@ -1,4 +1,5 @@
 // Mends divided words, and decides whether each hyphen at the end of a line belongs.
+import ./characters
 import ./doubts { Doubt, Question, Tally }
 import ./evidence { Lexicon }
 import ./pages { Place }
@@ -75,8 +76,8 @@ spec fn keeps_ranges(joints: [Joint], parts: [Text]) -> Bool {
 // The letter is on both sides of the hyphen between two parts.
 spec fn meet_at(letter: Str, part: Str, next: Str) -> Bool {
   spelling.before_hyphen(part) is some(letters)
-    and spelling.without_soft_hyphens(letters).ends_with(letter)
-    and spelling.without_soft_hyphens(next).starts_with(letter)
+    and characters.without_soft_hyphens(letters).ends_with(letter)
+    and characters.without_soft_hyphens(next).starts_with(letter)
 }
 
 // The word has all its hyphens, and raises a doubt if it was divided.
@@ -370,8 +371,8 @@ fn closes_range(choice: Choice, parts: [Text]) -> Bool {
 }
 
 fn divides_ck(part: Str, next: Str) -> Bool {
-  before = spelling.without_soft_hyphens(stem(part))
-  after = spelling.without_soft_hyphens(next)
+  before = characters.without_soft_hyphens(stem(part))
+  after = characters.without_soft_hyphens(next)
   (before.ends_with("k") and after.starts_with("k"))
     or (before.ends_with("K") and after.starts_with("K"))
 }

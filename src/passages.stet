@@ -1,4 +1,5 @@
 // Reconnects the lines of a paragraph or a note, from one page to the next.
+import ./characters
 import ./doubts { Doubt }
 import ./pages { Line, Page, Place, Typed }
 import ./runs
@@ -36,7 +37,7 @@ fn passages_of(gathered: [List<Line>]) -> List<Passage> {
 // Someone who types one page may not know that its note goes on from the last, so the rest of a
 // divided word continues a note even without the mark.
 fn continues_note(book: [Page], before: Line, line: Line) -> Bool {
-  ends_word = spelling.looks_divided(before.last_word()) and spelling.starts_small(line.words[0])
+  ends_word = spelling.looks_divided(before.last_word()) and characters.starts_small(line.words[0])
   (line.role is :more or ends_word) and are_near(book, before, line)
 }
 
@@ -64,7 +65,7 @@ fn may_continue_note(book: [Page], before: Line, line: Line) -> Bool {
   before.place.page < line.place.page
     and are_near(book, before, line)
     and not before.ends_sentence()
-    and spelling.starts_small(line.words[0])
+    and characters.starts_small(line.words[0])
 }
 
 // Only the last word of a line can be divided.

@@ -1,43 +1,9 @@
 // What counts as a word, and when two words are spelled alike.
 import unicode
-
-// Transcribers write a hyphen in many ways, such as = or ⸗ for the double stroke of German script.
-pub fn is_hyphen(c: Char) -> Bool { c is '-' | '=' | '¬' | '⸗' | '\u{2010}' | '\u{2011}' }
-
-// This one can't be seen. It's a silent sign, unless `at_line_end` turns it into a plain hyphen.
-const soft_hyphen = "\u{ad}"
-
-fn is_soft_hyphen(c: Char) -> Bool { c == '\u{ad}' }
-
-pub fn without_soft_hyphens(text: Str) -> Text { text.replace(soft_hyphen, "") }
-
-fn is_alphanumeric(c: Char) -> Bool {
-  unicode.is_letter(c) or unicode.is_digit(c) or has_unknown_case(c)
-}
-
-// An accent, or a letter of a font for old scripts, which keeps those in the private area. It's
-// taken to have the case of the letter before it.
-fn has_unknown_case(c: Char) -> Bool {
-  unicode.category(c) is :nonspacing_mark | :spacing_mark | :private_use
-}
-
-pub fn is_in_word(c: Char) -> Bool { is_alphanumeric(c) or is_hyphen(c) }
-
-// A percent sign, a fraction, or a raised digit or the like, which a fraction may be built from.
-pub fn is_amount(c: Char) -> Bool { c == '%' or unicode.category(c) is :other_number }
-
-// An amount, or a sign for what couldn't be read. It's punctuation beside a word's letters, but a
-// part of a divided word may have nothing else, as in "½-" or "[…]-".
-fn is_sign(c: Char) -> Bool { is_amount(c) or c is '…' | '?' }
-
-// These part two words even without a space. Other punctuation may be inside one, as in "St.-Veit"
-// or "Bauer[n]hof".
-fn is_separator(c: Char) -> Bool { c.is_space() or c is '/' | ',' | ';' | ':' | '–' | '—' }
-
-pub fn has_letter(text: Str) -> Bool { text.char_list().any(c => unicode.is_letter(c)) }
-
-pub fn starts_small(text: Str) -> Bool {
-  text.char_list().first_where(c => not is_soft_hyphen(c)) is some(c) and unicode.is_lower(c)
+import ./characters {
+  can_end_part, has_letter, has_unknown_case, is_alphanumeric, is_bracket, is_closing, is_hyphen,
+  is_in_word, is_opening, is_separator, is_silent, is_soft_hyphen, is_stand_in, is_stop, is_stroke,
+  soft_hyphen, without_silent, without_soft_hyphens,
 }
 
 // Whether a text ends in a full stop or the like, perhaps inside brackets or quotes.
@@ -45,14 +11,6 @@ pub fn ends_sentence(text: Str) -> Bool {
   ending = unicode.split_suffix_where(text, c => not is_in_word(c)).1
   last = ending.char_list().last_where(c => c is '.' | '!' | '?' | ',' | ';' | ':')
   last is some('.' | '!' | '?')
-}
-
-// Ordinary punctuation, unlike § or the signs for what couldn't be read, such as [?] and "...".
-fn is_stop(c: Char) -> Bool {
-  c is '.' | ',' | ';' | ':' | '!' | '/' | '(' | ')' | '"' | '\'' | '„' | '‚'
-    or is_hyphen(c)
-    or is_soft_hyphen(c)
-    or unicode.category(c) is :dash_punctuation | :initial_punctuation | :final_punctuation
 }
 
 pub fn without_stops(typed: Str) -> Str { unicode.trim_where(typed, c => is_stop(c)) }
@@ -84,14 +42,15 @@ pub fn leading_word(text: Str) -> Str {
   word
 }
 
-// A text from the start of its last word. If that has no letter or digit, it starts at its sign.
+// A text from the start of its last word. If that has no letter or digit, it starts at its
+// stand-in.
 pub fn trailing_word(text: Str) -> Str {
   claim is_cut_before_word(result, text)
 
   last = unicode.split_suffix_where(text, c => not is_separator(c)).1
   word = unicode.split_prefix_where(last, c => not is_in_word(c)).1
   if word.char_list().any(c => is_alphanumeric(c)) { return word }
-  unicode.split_prefix_where(last, c => not (is_in_word(c) or is_sign(c) or c == '.')).1
+  unicode.split_prefix_where(last, c => not (is_in_word(c) or is_stand_in(c) or c == '.')).1
 }
 
 // `part` is a start of `text`, and only punctuation lies between it and a separator or the end.
@@ -161,11 +120,8 @@ pub fn looks_divided(text: Str) -> Bool {
 fn ends_like_part(stem: Str) -> Bool {
   visible = without_soft_hyphens(stem)
   last = visible.char_list().last_where(c => c is not '₀'..='₉') else return false
-  last is ']' | '…' | '%' or is_fraction(last) or visible.ends_with("...")
+  can_end_part(last) or visible.ends_with("...")
 }
-
-// The last of these is the slash in one that's built from raised and lowered digits.
-fn is_fraction(c: Char) -> Bool { c is '¼'..='¾' | '⅐'..='⅟' | '↉' | '\u{2044}' }
 
 // Whether a part of a divided word has anything to look up. A dash isn't the rest of a word, and
 // "meister" is no evidence about "[]-" and "meister".
@@ -198,16 +154,6 @@ pub fn may_be_divided(text: Str) -> Bool {
 // Whether something is just a hyphen, of a kind that isn't also used for a dash.
 pub fn is_lone_hyphen(typed: Str) -> Bool { without_silent(typed) is "=" | "¬" | "⸗" }
 
-fn is_stroke(c: Char) -> Bool {
-  is_hyphen(c) or c == '−' or unicode.category(c) is :dash_punctuation
-}
-
-fn is_opening(c: Char) -> Bool { c is '[' | '(' | '<' | '⟨' }
-
-fn is_closing(c: Char) -> Bool { c is ']' | ')' | '>' | '⟩' }
-
-fn is_bracket(c: Char) -> Bool { is_opening(c) or is_closing(c) }
-
 pub fn has_bracket(word: Str) -> Bool { word.char_list().any(c => is_bracket(c)) }
 
 // A word, with as much of the punctuation around it as it takes to pair up the brackets inside it.
@@ -226,14 +172,6 @@ pub fn with_paired_brackets(before: Str, word: Str, after: Str) -> Text {
   start = openings.last_items(unopened).first().map(((at, _)) => at) else before.size
   end = closings.first_items(unclosed).last().map(((at, c)) => at + c.utf8_size()) else 0
   before[start..] + word + after[..end]
-}
-
-// An editor's brackets and invisible signs, such as the one that breaks a ligature, aren't
-// spelling.
-fn is_silent(c: Char) -> Bool { is_bracket(c) or unicode.category(c) is :format }
-
-pub fn without_silent(word: Str) -> Text {
-  Text.from_chars(word.char_list().filter(c => not is_silent(c)))
 }
 
 // Whether a hyphen between two parts makes a range of numbers, as in "3-4fl." or "I.-V.". Any
@@ -260,9 +198,9 @@ fn last_run(word: Str) -> Text {
   unicode.split_suffix_where(spelled, c => is_alphanumeric(c)).1
 }
 
-// Two words have the same key if they differ only in case, long s, silent signs, the kind of hyphen
-// or the way that an accent is encoded. A capital after a small letter does count, or "Oberbayern"
-// would be a reason to write "OberBayern".
+// Two words have the same key if they differ only in case, long s, silent characters, the kind of
+// hyphen or the way that an accent is encoded. A capital after a small letter does count, or
+// "Oberbayern" would be a reason to write "OberBayern".
 pub fn key(word: Str) -> Text {
   var folded = "", follows_small = false
 
@@ -295,14 +233,16 @@ pub fn letters(word: Str) -> Text {
 // All of a word's spelling but its hyphens, in one case.
 pub fn unhyphenated(word: Str) -> Text { unicode.fold_simple(key(word).replace("-", "")) }
 
-pub fn letters_and_signs(word: Str) -> Text {
+pub fn letters_and_stand_ins(word: Str) -> Text {
   spelled = key(word).replace("...", "…")
-  Text.from_chars(spelled.char_list().filter(c => is_alphanumeric(c) or is_sign(c)))
+  Text.from_chars(spelled.char_list().filter(c => is_alphanumeric(c) or is_stand_in(c)))
 }
 
-// Whether a text has no letter and ends in a sign, apart from any punctuation, as "1½-" does.
-pub fn ends_in_lone_sign(text: Str) -> Bool {
-  not has_letter(text) and letters_and_signs(text).char_list().last() is some(c) and is_sign(c)
+// Whether a text has no letter and ends in a stand-in, apart from any punctuation, as "1½-" does.
+pub fn ends_in_lone_stand_in(text: Str) -> Bool {
+  not has_letter(text)
+    and letters_and_stand_ins(text).char_list().last() is some(c)
+    and is_stand_in(c)
 }
 
 // What stays the same of a word however it's divided.
