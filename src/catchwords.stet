@@ -1,6 +1,7 @@
 // Checks each catchword against the next page, to find where a page may be missing.
 import ./characters
 import ./doubts { Doubt }
+import ./line_ends
 import ./pages { Line, Page, Typed }
 import ./passages
 import ./runs
@@ -107,7 +108,7 @@ spec fn is_start_of(catchword: [Typed], words: [Typed]) -> Bool {
 spec fn is_cut_from(start: Str, word: Str) -> Bool {
   opaque
 
-  spelling.looks_divided(start)
+  line_ends.looks_divided(start)
     and if spelling.ends_in_lone_stand_in(start) {
       spelling.letters_and_stand_ins(start).is_prefix_of(spelling.letters_and_stand_ins(word))
     } else {
@@ -186,7 +187,7 @@ fn lone_last_word(page: Page) -> Int? {
 // Whether a page's last line is needed to end a divided word, as the next page starts afresh.
 fn must_end_word(page: Page, next: [Line]) -> Bool {
   body = page.lines_as(:body)
-  spelling.looks_divided(body[body.size - 2].last_word())
+  line_ends.looks_divided(body[body.size - 2].last_word())
     and next.first() is some(line)
     and line.starts_paragraph
 }
@@ -194,7 +195,7 @@ fn must_end_word(page: Page, next: [Line]) -> Bool {
 // Whether the last word has a reason to be alone, as the end of a sentence or part of a word.
 fn explains_last_word(body: [Line]) -> Bool {
   body[body.size - 1].ends_sentence()
-    or body.last_items(2).any(line => spelling.looks_divided(line.last_word()))
+    or body.last_items(2).any(line => line_ends.looks_divided(line.last_word()))
 }
 
 // The body of the first page that has one. A blank page or a plate may come before it.
@@ -253,7 +254,7 @@ fn starts(catchword: [Typed], next: [Typed]) -> Bool {
 fn begins(start: Str, word: Str) -> Bool {
   claim result == is_cut_from(start, word)
 
-  if not spelling.looks_divided(start) { return false }
+  if not line_ends.looks_divided(start) { return false }
   if spelling.ends_in_lone_stand_in(start) {
     spelling.letters_and_stand_ins(word).starts_with(spelling.letters_and_stand_ins(start))
   } else {

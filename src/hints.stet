@@ -2,6 +2,7 @@
 import unicode
 import ./characters
 import ./doubts { Doubt }
+import ./line_ends
 import ./pages { Line, Page, Role }
 import ./spelling
 
@@ -50,7 +51,7 @@ pub fn possible_hyphens(book: [Page]) -> List<Doubt> {
   for page in book {
     for line in page.lines {
       if line.role.is_left_out { continue }
-      if spelling.may_be_divided(line.last_word()) {
+      if line_ends.may_be_divided(line.last_word()) {
         found.push(Doubt { place: line.place, question: :possible_hyphen(line.last_word()) })
       } else if word_with_lone_hyphen(line) is some(typed) {
         found.push(Doubt { place: line.place, question: :lone_hyphen(typed) })
@@ -63,7 +64,7 @@ pub fn possible_hyphens(book: [Page]) -> List<Doubt> {
 
 // The end of a line, such as "Forst =", if it's a word with a hyphen that's typed apart.
 fn word_with_lone_hyphen(line: Line) -> Text? {
-  if not spelling.is_lone_hyphen(line.last_word()) { return none }
+  if not line_ends.is_lone_hyphen(line.last_word()) { return none }
   at = try line.words[..line.words.size - 1].find_last_where(
     word => not spelling.is_lone_stop(word)
   )

@@ -2,8 +2,10 @@
 import ./characters
 import ./doubts { Doubt, Question, Tally }
 import ./evidence { Lexicon }
+import ./line_ends
 import ./pages { Place }
 import ./passages { Passage, Token }
+import ./ranges
 import ./runs
 import ./spelling
 
@@ -69,13 +71,13 @@ spec fn fits(joints: [Joint], parts: [Text]) -> Bool {
 
 spec fn keeps_ranges(joints: [Joint], parts: [Text]) -> Bool {
   joints.size + 1 == parts.size and every at, joint in joints {
-    joint is :kept or not spelling.is_range(parts[at], parts[at + 1])
+    joint is :kept or not ranges.is_range(parts[at], parts[at + 1])
   }
 }
 
 // The letter is on both sides of the hyphen between two parts.
 spec fn meet_at(letter: Str, part: Str, next: Str) -> Bool {
-  spelling.before_hyphen(part) is some(letters)
+  line_ends.before_hyphen(part) is some(letters)
     and characters.without_soft_hyphens(letters).ends_with(letter)
     and characters.without_soft_hyphens(next).starts_with(letter)
 }
@@ -125,7 +127,7 @@ spec fn is_known_as_one(tokens: [Token], lexicon: Lexicon) -> Bool {
 spec fn is_word_in(parts: [Text], lexicon: Lexicon) -> Bool {
   parts.size > 0
     and (every part in parts { spelling.has_spelling(part) })
-    and if any at in 0..parts.size - 1 { spelling.is_range(parts[at], parts[at + 1]) } {
+    and if any at in 0..parts.size - 1 { ranges.is_range(parts[at], parts[at + 1]) } {
       lexicon.is_listed(spell(parts, List.filled(parts.size - 1, Joint.removed)))
     } else {
       lexicon.has(spell(parts, List.filled(parts.size - 1, Joint.removed)))
@@ -366,7 +368,7 @@ fn known_choices(parts: [Text], lexicon: Lexicon) -> List<Choice> {
 // The book is no evidence for such a choice, since its "IV" says nothing about "I-V".
 fn closes_range(choice: Choice, parts: [Text]) -> Bool {
   any at, joint in choice.joints {
-    joint is not :kept and spelling.is_range(parts[at], parts[at + 1])
+    joint is not :kept and ranges.is_range(parts[at], parts[at + 1])
   }
 }
 
@@ -414,7 +416,7 @@ spec fn joined(parts: [Text], joints: [Joint]) -> [u8] {
 
 // Nothing is left out of a part but its final hyphen, and nothing is changed but the k before that.
 spec fn written(part: [u8], joint: Joint) -> [u8] {
-  letters = part[..part.size - spelling.hyphen_size(part)]
+  letters = part[..part.size - line_ends.hyphen_size(part)]
   match joint {
     :kept => part
     :removed => letters
@@ -450,5 +452,5 @@ fn with_final_c(letters: Str) -> Text {
 }
 
 fn stem(part: Str) -> Str {
-  spelling.before_hyphen(part) else panic("a divided part has a hyphen")
+  line_ends.before_hyphen(part) else panic("a divided part has a hyphen")
 }

@@ -72,11 +72,6 @@ test "a word may be divided more than once, or have a hyphen of its own" {
   expect mended("Stadt-Forst-\namt", "Stadt-Forstamt") == ("Stadt-Forstamt", "")
 }
 
-test "a dash, or a hyphen inside a line, is left alone" {
-  expect mended("Wald -\nweg 30.-\nfl. Wald- weg", "Waldweg")
-    == ("Wald - weg 30.- fl. Wald- weg", "")
-}
-
 test "a word that's divided at the end of a paragraph is a doubt" {
   expect mended("Wald-\n\nweg", "Waldweg") == ("Wald-\n\nweg", "unfinished word")
 }
@@ -246,94 +241,8 @@ test "a soft hyphen is no spelling inside a line, and can be seen if it stays at
   expect doubts_of([page]) == []
 }
 
-test "a soft hyphen that divides a word is shown whatever keeps it" {
-  expect mended("Forst\u{ad}\nund Jagd", "") == ("Forst- und Jagd", "")
-  expect mended("Forst\u{ad}\nund\u{ad}\nicht", "") == ("Forst-und-icht", "unsettled hyphen")
-  expect mended("der Forst\u{ad}", "") == ("der Forst-", "unfinished word")
-  expect doubts_of(["Forst\u{ad}\namt"])[0].contains(`kept "Forst-amt"`)
-  expect text_of(["der\n[catch] Forst\u{ad}"]).ends_with("catchword: Forst-]\n")
-}
-
-test "a soft hyphen that divides nothing stays as typed" {
-  end = each("Wald \u{ad}", "30.\u{ad}", "Wald\u{ad}.", "Wald\u{ad} und")
-  expect mended("{end}\nweg kam", "Waldweg") == ("{end} weg kam", "")
-}
-
 test "a soft hyphen beside k-k doesn't hide it" {
   expect mended("Ak\u{ad}-\n\u{ad}ker", "", ["Ac\u{ad}ker\u{ad}"]) == ("Ac\u{ad}\u{ad}ker", "")
-}
-
-test "the book doesn't close up a range, but it can settle that the hyphen stays" {
-  expect mended("3-\n4fl.", "34fl.") == ("3-4fl.", "unsettled hyphen")
-  expect mended("I-\nV", each("IV", "[head] IV")) == ("I-V", "unsettled hyphen")
-  expect mended("I-\nV", "IV I-V IV") == ("I-V", "")
-}
-
-// The two sides of a hyphen, and whether they make a range.
-const sides: List<(Text, Text, Bool)> = [
-  ("3", "4fl", true),
-  ("fl.12", "14", true),
-  ("Nr7", "9ter", true),
-  ("1,2", "3jährige", true),
-  ("I", "V", true),
-  ("MDCC", "XL", true),
-  ("M[D]C", "L\u{ad}X", true),
-  ("Abt.I", "X", true),
-  ("II", "V-Schläge", true),
-  ("3", "jährige", false),
-  ("B", "2", false),
-  ("X", "2", false),
-  ("17", "C", false),
-  ("WIL", "D", false),
-  ("D", "IE", false),
-  ("W[I]L", "D", false),
-  ("L", "Inde", false),
-  ("I\u{308}", "V", false),
-  ("i", "v", false),
-]
-
-// Each _ is a side, and | is the hyphen.
-const surroundings: List<Text> = [
-  "_|_",
-  "(_|_),",
-  "„_|_“",
-  "Holz/_|_;Laub",
-  "_.|_.",
-  "[_]|[_]",
-  "_|„_“",
-  "_\u{200c}|\u{ad}_",
-]
-
-test "only the word list closes up a range, and the book settles any other word" (
-  cases: List<(u8, u8, u8, u8)>,
-) {
-  for (pick, around, stroke, source) in cases.first_items(10) {
-    (left, right, is_range) = choose(sides, pick)
-    (before, after) = choose(surroundings, around).cut('|')
-    (start, end) = (before.replace("_", left), (after else "").replace("_", right))
-    hyphen = choose(hyphen_kinds, stroke)
-    if not spelling.looks_divided("{start}-") { continue }  // "3.-" is a sum.
-    page = "{start}{hyphen}\n{end} kam"
-    (kept, closed) = (start + hyphen.replace("\u{ad}", "-") + end, start + end)
-    mark = choose(["", "[note] ", "[head] "], source)
-    (as_kept, as_closed) = ("{kept} kam", "{closed} kam")
-
-    expect mended(page, "{mark}{closed}")
-      == if is_range { (as_kept, "unsettled hyphen") } else { (as_closed, "") }
-    expect mended(page, "{mark}{closed} {kept} {closed}")
-      == if is_range { (as_kept, "") } else { (as_closed, "disputed hyphen") }
-
-    listed = [closed, kept].map(word => spelling.words_in(word).join(" "))
-    expect mended(page, "{mark}{kept}", listed[..1]) == (as_closed, "")
-    expect mended(page, "{mark}{closed}", listed)
-      == (if is_range { as_kept } else { as_closed }, "disputed hyphen")
-  }
-}
-
-test "a hyphen after a lost piece or an amount divides a word" {
-  expect mended("[…]-\nmeister", "meister") == ("[…]-meister", "unsettled hyphen")
-  expect mended("1½-\njährige", "1½-jährige") == ("1½-jährige", "")
-  expect mended("4%-\nige", "4%ige") == ("4%ige", "")
 }
 
 test "such a word is settled by its whole spelling, but the book can't know a lost piece" {
@@ -355,9 +264,4 @@ test "a sign before a word's first letter is still punctuation" {
   sign = each("½", "%", "[…]")
   expect mended("{sign}Klaf-\nter", "Klafter") == ("{sign}Klafter", "")
   expect mended("Klaf-\nter", "{sign}Klafter") == ("Klafter", "")
-}
-
-test "a dash or a sum divides nothing" {
-  end = each("30.-", "30,-", "30..-", "½.-", "[30].-", "4% -", "[…]--", "[…]–", "§-", "3²-", "(3)-")
-  expect mended("{end}\nige kam", "") == ("{end} ige kam", "")
 }

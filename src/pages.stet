@@ -1,5 +1,6 @@
 // One page as a volunteer typed it: its lines, and what each of them is.
 import unicode
+import ./line_ends
 import ./spelling
 
 // `page` is a position in the book, from 0. `line` is a line of that page's file, from 1.
@@ -38,7 +39,7 @@ pub fn Line.shown_words(self) -> List<Typed> {
   shown
 }
 
-pub fn Line.last_word(self) -> Text { spelling.at_line_end(@words[@words.size - 1]) }
+pub fn Line.last_word(self) -> Text { line_ends.at_line_end(@words[@words.size - 1]) }
 
 // The full stop may be typed apart, or be followed by a dash or the like.
 pub fn Line.ends_sentence(self) -> Bool {

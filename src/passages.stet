@@ -1,16 +1,16 @@
 // Reconnects the lines of a paragraph or a note, from one page to the next.
 import ./characters
 import ./doubts { Doubt }
+import ./line_ends
 import ./pages { Line, Page, Place, Typed }
 import ./runs
-import ./spelling
 
 // Something typed, and where. One that `is_divided` ends its line with a hyphen.
 pub data Token { text: Typed, place: Place, is_divided: Bool }
 
 // The text, with a plain hyphen for a soft one that divides it.
 pub fn Token.shown(self) -> Text {
-  if @is_divided { spelling.at_line_end(@text) } else { @text }
+  if @is_divided { line_ends.at_line_end(@text) } else { @text }
 }
 
 pub type Passage = List<Token>
@@ -37,7 +37,7 @@ fn passages_of(gathered: [List<Line>]) -> List<Passage> {
 // Someone who types one page may not know that its note goes on from the last, so the rest of a
 // divided word continues a note even without the mark.
 fn continues_note(book: [Page], before: Line, line: Line) -> Bool {
-  ends_word = spelling.looks_divided(before.last_word()) and characters.starts_small(line.words[0])
+  ends_word = line_ends.looks_divided(before.last_word()) and characters.starts_small(line.words[0])
   (line.role is :more or ends_word) and are_near(book, before, line)
 }
 
@@ -76,7 +76,7 @@ pub spec fn line_tokens(line: Line) -> [Token] {
     text: line.words[at],
     place: line.place,
     is_divided: at == line.words.size - 1
-      and spelling.looks_divided(spelling.at_line_end(line.words[at])),
+      and line_ends.looks_divided(line_ends.at_line_end(line.words[at])),
   })
 }
 
@@ -100,7 +100,7 @@ fn tokens_in(line: Line) -> List<Token> {
 
   var tokens = line.words.map(text => Token { text, place: line.place, is_divided: false })
   if not tokens.is_empty() {
-    tokens[tokens.size - 1].is_divided = spelling.looks_divided(line.last_word())
+    tokens[tokens.size - 1].is_divided = line_ends.looks_divided(line.last_word())
   }
 
   tokens

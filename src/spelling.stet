@@ -1,10 +1,10 @@
 // What counts as a word, and when two words are spelled alike.
 import unicode
 import ./characters {
-  can_end_part, has_letter, has_unknown_case, is_alphanumeric, is_bracket, is_closing, is_hyphen,
-  is_in_word, is_opening, is_separator, is_silent, is_soft_hyphen, is_stand_in, is_stop, is_stroke,
-  soft_hyphen, without_silent, without_soft_hyphens,
+  has_letter, has_unknown_case, is_alphanumeric, is_bracket, is_closing, is_hyphen, is_in_word,
+  is_opening, is_separator, is_silent, is_stand_in, is_stop, soft_hyphen, without_soft_hyphens,
 }
+import ./line_ends
 
 // Whether a text ends in a full stop or the like, perhaps inside brackets or quotes.
 pub fn ends_sentence(text: Str) -> Bool {
@@ -85,74 +85,12 @@ spec fn is_char_at(c: Char, text: Str, at: Int) -> Bool {
   0 <= at < text.size and utf8_whole(text, at) and Int(c) == utf8_point(text, at)
 }
 
-// How many bytes a text's final hyphen takes, which is 0 if it has none.
-pub spec fn hyphen_size(text: [u8]) -> Int {
-  if text.ends_with("-") or text.ends_with("=") { return 1 }
-  if text.ends_with("¬") { return 2 }
-  if text.ends_with("⸗") or text.ends_with("\u{2010}") or text.ends_with("\u{2011}") {
-    3
-  } else {
-    0
-  }
-}
-
-// Returns what's before a final hyphen, or none if the text doesn't end in one.
-pub fn before_hyphen(text: Str) -> Str? {
-  claim (result is not none) == (hyphen_size(text) > 0)
-  claim if result is some(stem) { stem.bytes == text.bytes[..text.size - hyphen_size(text)] }
-
-  var rest = text
-  last = try rest.next_back()
-  if is_hyphen(last) { rest } else { none }
-}
-
-// Whether a word would be divided, if this were at the end of a line. A dash isn't a hyphen, and
-// nor is the stroke in a sum such as "30.-".
-pub fn looks_divided(text: Str) -> Bool {
-  claim if result { hyphen_size(text) > 0 }
-
-  stem = before_hyphen(text) else return false
-  last = stem.char_list().last_where(c => not is_soft_hyphen(c)) else return false
-  is_alphanumeric(last) or (has_letter(stem) and not is_hyphen(last)) or ends_like_part(stem)
-}
-
-// Whether a text ends as a part of a word may without any letter, as "17[39]", "..." and "4%" do.
-fn ends_like_part(stem: Str) -> Bool {
-  visible = without_soft_hyphens(stem)
-  last = visible.char_list().last_where(c => c is not '₀'..='₉') else return false
-  can_end_part(last) or visible.ends_with("...")
-}
-
 // Whether a part of a divided word has anything to look up. A dash isn't the rest of a word, and
 // "meister" is no evidence about "[]-" and "meister".
 pub fn has_spelling(part: Str) -> Bool {
-  not letters(part).is_empty() or (looks_divided(part) and key(part).bytes.any(byte => byte != '-'))
+  not letters(part).is_empty()
+    or (line_ends.looks_divided(part) and key(part).bytes.any(byte => byte != '-'))
 }
-
-// How the last word of a line is read and shown: if a soft hyphen divides it, with a plain one.
-pub fn at_line_end(typed: Str) -> Text {
-  claim result == typed
-    or (typed.ends_with(soft_hyphen)
-      and result.bytes == typed.bytes[..typed.size - soft_hyphen.size] + "-")
-
-  stem = typed.strip_suffix(soft_hyphen) else return typed
-  shown = stem + "-"
-  if looks_divided(shown) { shown } else { typed }
-}
-
-// Whether a word ends in a stroke that divides nothing, but may have been meant to. A comma shows
-// that it wasn't, as in "Forst-, Jagd- und Weiderecht".
-pub fn may_be_divided(text: Str) -> Bool {
-  (word, rest) = unicode.split_suffix_where(text, c => not is_alphanumeric(c))
-  has_letter(word)
-    and not looks_divided(text)
-    and not rest.has(',')
-    and (without_silent(rest).char_list().first().map(c => is_stroke(c))
-      else rest.contains(soft_hyphen))
-}
-
-// Whether something is just a hyphen, of a kind that isn't also used for a dash.
-pub fn is_lone_hyphen(typed: Str) -> Bool { without_silent(typed) is "=" | "¬" | "⸗" }
 
 pub fn has_bracket(word: Str) -> Bool { word.char_list().any(c => is_bracket(c)) }
 
@@ -172,30 +110,6 @@ pub fn with_paired_brackets(before: Str, word: Str, after: Str) -> Text {
   start = openings.last_items(unopened).first().map(((at, _)) => at) else before.size
   end = closings.first_items(unclosed).last().map(((at, c)) => at + c.utf8_size()) else 0
   before[start..] + word + after[..end]
-}
-
-// Whether a hyphen between two parts makes a range of numbers, as in "3-4fl." or "I.-V.". Any
-// punctuation may be around either number.
-pub fn is_range(part: Str, next: Str) -> Bool {
-  (before, after) = (last_run(part), first_run(next))
-  last = before.char_list().last() else return false
-  first = after.char_list().first() else return false
-  (unicode.is_digit(last) and unicode.is_digit(first)) or (is_roman(before) and is_roman(after))
-}
-
-fn is_roman(number: Str) -> Bool {
-  number.char_list().all(c => c is 'I' | 'V' | 'X' | 'L' | 'C' | 'D' | 'M')
-}
-
-// A word's first letters and digits, as far as any punctuation that isn't silent.
-fn first_run(word: Str) -> Text {
-  spelled = without_silent(unicode.split_prefix_where(word, c => not is_alphanumeric(c)).1)
-  unicode.split_prefix_where(spelled, c => is_alphanumeric(c)).0
-}
-
-fn last_run(word: Str) -> Text {
-  spelled = without_silent(unicode.split_suffix_where(word, c => not is_alphanumeric(c)).0)
-  unicode.split_suffix_where(spelled, c => is_alphanumeric(c)).1
 }
 
 // Two words have the same key if they differ only in case, long s, silent characters, the kind of

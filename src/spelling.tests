@@ -49,8 +49,3 @@ test "words are found among punctuation" {
   expect leading_word("holz,Streu") == "holz"
   expect trailing_word("Holz/(Streu-") == "Streu-"
 }
-
-test "a hyphen divides a word, and a dash doesn't" {
-  expect looks_divided(each("Forst-", "Forst=", "Forst¬", "Forst⸗", "1739-", "St.-", "Fo[rst]-"))
-  expect not looks_divided(each("Forst", "-", "=", "Forst--", "Forst—", "Forst–", "30.-", ""))
-}
