@@ -1,9 +1,10 @@
 // Checks each catchword against the next page, to find where a page may be missing.
-import ./characters
+import ./characters { has_letter, is_alphanumeric, is_stand_in }
 import ./doubts { Doubt }
 import ./line_ends
 import ./pages { Line, Page, Typed }
 import ./passages
+import ./punctuation
 import ./runs
 import ./spelling
 
@@ -109,8 +110,8 @@ spec fn is_cut_from(start: Str, word: Str) -> Bool {
   opaque
 
   line_ends.looks_divided(start)
-    and if spelling.ends_in_lone_stand_in(start) {
-      spelling.letters_and_stand_ins(start).is_prefix_of(spelling.letters_and_stand_ins(word))
+    and if ends_in_lone_stand_in(start) {
+      letters_and_stand_ins(start).is_prefix_of(letters_and_stand_ins(word))
     } else {
       bare(start).is_prefix_of(bare(word))
     }
@@ -223,11 +224,11 @@ fn matches(catchword: [Typed], body: [Line]) -> Bool {
 
 // The real words, where a separator such as / parts two as a space does.
 fn parted(typed: [Typed]) -> List<Typed> {
-  real_words(typed.flat_map(word => spelling.between_separators(word).map(part => copy part)))
+  real_words(typed.flat_map(word => punctuation.between_separators(word).map(part => copy part)))
 }
 
 fn real_words(typed: [Typed]) -> List<Typed> {
-  typed.filter(word => not spelling.is_lone_stop(word))
+  typed.filter(word => not punctuation.is_lone_stop(word))
 }
 
 // The real words of some lines, with the parts of each divided one put together.
@@ -255,8 +256,8 @@ fn begins(start: Str, word: Str) -> Bool {
   claim result == is_cut_from(start, word)
 
   if not line_ends.looks_divided(start) { return false }
-  if spelling.ends_in_lone_stand_in(start) {
-    spelling.letters_and_stand_ins(word).starts_with(spelling.letters_and_stand_ins(start))
+  if ends_in_lone_stand_in(start) {
+    letters_and_stand_ins(word).starts_with(letters_and_stand_ins(start))
   } else {
     bare(word).starts_with(bare(start))
   }
@@ -266,6 +267,18 @@ fn begins(start: Str, word: Str) -> Bool {
 fn bare(typed: Str) -> Text {
   letters = spelling.letters(typed)
   if not letters.is_empty() { return letters }
-  sign = spelling.without_stops(typed)
+  sign = punctuation.without_stops(typed)
   if sign.is_empty() { typed } else { sign }
+}
+
+// Whether a text has no letter and ends in a stand-in, apart from any punctuation, as "1½-" does.
+fn ends_in_lone_stand_in(text: Str) -> Bool {
+  not has_letter(text)
+    and letters_and_stand_ins(text).char_list().last() is some(c)
+    and is_stand_in(c)
+}
+
+fn letters_and_stand_ins(word: Str) -> Text {
+  spelled = spelling.key(word).replace("...", "…")
+  Text.from_chars(spelled.char_list().filter(c => is_alphanumeric(c) or is_stand_in(c)))
 }

@@ -2,6 +2,7 @@
 import unicode
 import ./characters { has_letter, is_amount, is_in_word }
 import ./passages { Passage, Token }
+import ./punctuation
 import ./spelling { key }
 
 pub type Lexicon {
@@ -76,12 +77,12 @@ fn Lexicon.add_from_book(edit self, typed: Str) {
 // The words in a text. One that starts with an amount, as "½-jährige" does, comes both with and
 // without it.
 fn spellings_in(text: Str) -> List<Str> {
-  if not text.chars.any(c => is_amount(c)) { return spelling.words_in(text) }
-  spelling.words_in(text)
-    + spelling.between_separators(text)
+  if not text.chars.any(c => is_amount(c)) { return punctuation.words_in(text) }
+  punctuation.words_in(text)
+    + punctuation.between_separators(text)
       .map(part => unicode.split_prefix_where(part, c => not (is_in_word(c) or is_amount(c))).1)
       .filter(part => part.char_list().first() is some(c) and is_amount(c))
-      .map(part => spelling.leading_word(part))
+      .map(part => punctuation.leading_word(part))
 }
 
 fn Lexicon.index_form(edit self, word: Str) {
@@ -89,9 +90,12 @@ fn Lexicon.index_form(edit self, word: Str) {
 
   spelled = key(word)
   if spelled.has('-') or spelled.contains("ck") {
-    @forms.get_or_insert(spelling.outline(word), Set()).add(spelled)
+    @forms.get_or_insert(outline(word), Set()).add(spelled)
   }
 }
+
+// What stays the same of a word however it's divided.
+fn outline(word: Str) -> Text { spelling.letters(word).replace("ck", "kk") }
 
 pub fn Lexicon.is_listed(self, word: Str) -> Bool { @listed.has(key(word)) }
 
@@ -105,7 +109,7 @@ pub fn Lexicon.has(self, word: Str) -> Bool {
 
 // The keys of the known words that have the same outline as this one, and a hyphen or ck somewhere.
 pub fn Lexicon.forms_of(self, word: Str) -> List<Text> {
-  forms = @forms.get(spelling.outline(word)) else return []
+  forms = @forms.get(outline(word)) else return []
   forms.keys()
 }
 

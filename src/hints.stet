@@ -4,6 +4,7 @@ import ./characters
 import ./doubts { Doubt }
 import ./line_ends
 import ./pages { Line, Page, Role }
+import ./punctuation
 import ./spelling
 
 // A first line has to be on this many pages to look like a running heading.
@@ -33,7 +34,7 @@ pub fn unmarked_headings(book: [Page]) -> List<Doubt> {
     if page.lines.any(line => line.role is :heading) { continue }
     first = page.lines.first_where(line => line.role is :body) else continue
     text = first.text()
-    words = spelling.words_in(text).filter(word => characters.has_letter(word))
+    words = punctuation.words_in(text).filter(word => characters.has_letter(word))
     if not words.is_empty() {
       alike.get_or_insert(spelling.key(words.join(" ")), []).push(first)
     }
@@ -66,7 +67,7 @@ pub fn possible_hyphens(book: [Page]) -> List<Doubt> {
 fn word_with_lone_hyphen(line: Line) -> Text? {
   if not line_ends.is_lone_hyphen(line.last_word()) { return none }
   at = try line.words[..line.words.size - 1].find_last_where(
-    word => not spelling.is_lone_stop(word)
+    word => not punctuation.is_lone_stop(word)
   )
   if characters.has_letter(line.words[at]) { line.words[at..].join(" ") } else { none }
 }

@@ -5,6 +5,7 @@ import ./evidence { Lexicon }
 import ./line_ends
 import ./pages { Place }
 import ./passages { Passage, Token }
+import ./punctuation
 import ./ranges
 import ./runs
 import ./spelling
@@ -323,8 +324,8 @@ spec fn is_inner(parts: [Text], typed: [Text]) -> Bool {
   last = typed.size - 1
   parts.size == typed.size
     and (last < 1
-      or (spelling.is_cut_before_word(parts[0], typed[0])
-        and spelling.is_cut_after_word(parts[last], typed[last])
+      or (punctuation.is_cut_before_word(parts[0], typed[0])
+        and punctuation.is_cut_after_word(parts[last], typed[last])
         and every at in 1..last { parts[at] == typed[at] }))
 }
 
@@ -334,8 +335,8 @@ fn without_punctuation(typed: [Text]) -> List<Text> {
   claim is_inner(result, typed)
 
   var parts = copy typed
-  first = spelling.trailing_word(typed[0])
-  last = spelling.leading_word(typed[typed.size - 1])
+  first = punctuation.trailing_word(typed[0])
+  last = punctuation.leading_word(typed[typed.size - 1])
   if spelling.has_spelling(first) { parts[0] = first }
   if spelling.has_spelling(last) { parts[typed.size - 1] = last }
   parts

@@ -1,7 +1,7 @@
 // One page as a volunteer typed it: its lines, and what each of them is.
 import unicode
 import ./line_ends
-import ./spelling
+import ./punctuation
 
 // `page` is a position in the book, from 0. `line` is a line of that page's file, from 1.
 pub data Place { page: Size, line: Int }
@@ -44,9 +44,9 @@ pub fn Line.last_word(self) -> Text { line_ends.at_line_end(@words[@words.size -
 // The full stop may be typed apart, or be followed by a dash or the like.
 pub fn Line.ends_sentence(self) -> Bool {
   words = @shown_words()
-  last = words.find_last_where(word => not spelling.is_lone_stop(word)) else 0
-  stops = words[last + 1..].filter(stop => spelling.words_in(stop).is_empty())
-  spelling.ends_sentence(words[last] + stops.join(""))
+  last = words.find_last_where(word => not punctuation.is_lone_stop(word)) else 0
+  stops = words[last + 1..].filter(stop => punctuation.words_in(stop).is_empty())
+  punctuation.ends_sentence(words[last] + stops.join(""))
 }
 
 // `has_catch_mark` is also true after a [catch] with no word, which says that the page has none.

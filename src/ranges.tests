@@ -1,6 +1,6 @@
 import ./helpers { choose, hyphen_kinds, mended }
 import ./line_ends
-import ./spelling
+import ./punctuation
 
 test "the book doesn't close up a range, but it can settle that the hyphen stays" {
   expect mended("3-\n4fl.", "34fl.") == ("3-4fl.", "unsettled hyphen")
@@ -62,7 +62,7 @@ test "only the word list closes up a range, and the book settles any other word"
     expect mended(page, "{mark}{closed} {kept} {closed}")
       == if is_range { (as_kept, "") } else { (as_closed, "disputed hyphen") }
 
-    listed = [closed, kept].map(word => spelling.words_in(word).join(" "))
+    listed = [closed, kept].map(word => punctuation.words_in(word).join(" "))
     expect mended(page, "{mark}{kept}", listed[..1]) == (as_closed, "")
     expect mended(page, "{mark}{closed}", listed)
       == (if is_range { as_kept } else { as_closed }, "disputed hyphen")
