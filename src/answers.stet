@@ -2,11 +2,16 @@
 import printf
 import unicode
 import ./doubts { Doubt, Question }
-import ./hyphens { Fate, Word }
+import ./hyphens { Word }
+import ./joining { Joint }
 import ./pages { Page, Place }
+import ./passages { Token }
 import ./questions { Mistake, Row }
 
 part proofs/answers
+
+// What the user says is to become of a hyphen at the end of a line.
+pub type Fate = join | keep | apart
 
 pub type Reply = ok | hyphens(List<Fate>)
 
@@ -213,11 +218,34 @@ pub fn Outcome.apply(self, words: [Word]) -> List<Word> {
 
   words.flat_map(word => {
     if word.tokens.size > 1 and @settled.get(Subject.of_word(word)) is some(:hyphens(fates)) {
-      hyphens.as_answered(word.tokens, fates)
+      as_answered(word.tokens, fates)
     } else {
       [word]
     }
   })
+}
+
+// Writes a divided word as the user says, with a fate for each hyphen between its parts. That makes
+// several words if any is `apart`.
+fn as_answered(tokens: [Token], fates: [Fate]) -> List<Word> {
+  require tokens.size == fates.size + 1
+  claim result.flat_map(word => word.tokens) == tokens
+  claim every word in result { word.tokens.size > 0 and is_as_answered(word, tokens, fates) }
+
+  var words = List<Word>(), start = 0
+  for last in 0..tokens.size {
+    invariant words.flat_map(word => word.tokens) == tokens[..start]
+    invariant start == 0 or start == tokens.size or fates[start - 1] is :apart
+    invariant every at in start..last { at < fates.size and fates[at] is not :apart }
+
+    if fates.get(last) is some(:join | :keep) { continue }
+    parts = tokens[start..last + 1]
+    joints = fates[start..last].map(fate => if fate is :join { Joint.removed } else { Joint.kept })
+    words.push(Word { text: joining.spell(passages.texts_of(parts), joints), tokens: parts })
+    start = last + 1
+  }
+
+  words
 }
 
 // The rest of this file defines the terms that the claims use.
@@ -306,8 +334,36 @@ pub spec fn is_applied(words: [Word], before: [Word], settled: Map<Subject, Repl
 
 spec fn comes_from(word: Word, source: Word, settled: Map<Subject, Reply>) -> Bool {
   if source.tokens.size > 1 and settled.get(Subject.of_word(source)) is some(:hyphens(fates)) {
-    word.tokens.size > 0 and hyphens.is_as_answered(word, source.tokens, fates)
+    word.tokens.size > 0 and is_as_answered(word, source.tokens, fates)
   } else {
     word == source
+  }
+}
+
+// The word is all the parts from one `apart` to the next, or to either end.
+spec fn is_as_answered(word: Word, tokens: [Token], fates: [Fate]) -> Bool {
+  opaque
+
+  any start in 0..tokens.size { is_answered_from(word, tokens, fates, start) }
+}
+
+spec fn is_answered_from(word: Word, tokens: [Token], fates: [Fate], start: Int) -> Bool {
+  last = start + word.tokens.size - 1
+  0 <= start <= last <= fates.size
+    and tokens.size == fates.size + 1
+    and word.tokens == tokens[start..last + 1]
+    and (start == 0 or fates[start - 1] is :apart)
+    and (last == fates.size or fates[last] is :apart)
+    and is_written_with(word, fates[start..last])
+}
+
+// Its parts have lost the hyphens that are answered with `join`, and are otherwise as typed.
+spec fn is_written_with(word: Word, fates: [Fate]) -> Bool {
+  any joints: List<Joint> {
+    word.text == joining.joined(passages.texts_of(word.tokens), joints)
+      and joints.size == fates.size
+      and every at, fate in fates {
+        (fate is :join and joints[at] is :removed) or (fate is :keep and joints[at] is :kept)
+      }
   }
 }

@@ -1,8 +1,7 @@
 // Mends divided words, and decides whether each hyphen at the end of a line belongs.
-import ./characters
 import ./doubts { Doubt, Question, Tally }
 import ./evidence { Lexicon }
-import ./line_ends
+import ./joining { Choice, Joint }
 import ./pages { Place }
 import ./passages { Passage, Token }
 import ./punctuation
@@ -13,21 +12,11 @@ import ./spelling
 // A word of the reading text, with its punctuation, and what it was made from.
 pub data Word { text: Text, tokens: List<Token>, question: Question? = none }
 
-// What becomes of the hyphen between two parts of a word. German used to divide ck as k-k, so
-// `as_ck` removes the hyphen and turns the k before it back into a c.
-type Joint = removed | kept | as_ck
-
-// What the user says is to become of a hyphen at the end of a line.
-pub type Fate = join | keep | apart
-
 // The words that follow a hyphen which stands for a shared ending, as in "Forst- und Jagdrecht".
 const conjunctions: List<Text> = [
   "und", "undt", "unnd", "unndt", "vnd", "vndt", "vnnd", "vnndt", "u.", "&",
   "oder", "od.", "sowie", "bzw.",
 ]
-
-// A way to join a word's parts, and the spelling that comes of it.
-data Choice { joints: List<Joint>, word: Text }
 
 // The word is its parts, joined in a way that gives a spelling from the book or the word list.
 pub spec fn is_known(word: Word, lexicon: Lexicon) -> Bool {
@@ -43,12 +32,12 @@ pub spec fn is_known(word: Word, lexicon: Lexicon) -> Bool {
 pub spec fn is_joined_as(word: Word, spelled: Str, is_listed: Bool) -> Bool {
   opaque
 
-  typed = texts_of(word.tokens)
+  typed = passages.texts_of(word.tokens)
   any parts: List<Text> {
     any choice: Choice {
       is_inner(parts, typed)
         and is_way_to_join(choice, parts)
-        and word.text == joined(typed, choice.joints)
+        and word.text == joining.joined(typed, choice.joints)
         and spelling.key(choice.word) == spelled
         and (is_listed or keeps_ranges(choice.joints, parts))
     }
@@ -57,30 +46,15 @@ pub spec fn is_joined_as(word: Word, spelled: Str, is_listed: Bool) -> Bool {
 
 // Every part has some spelling, and a k only turns into a c before another k.
 spec fn is_way_to_join(choice: Choice, parts: [Text]) -> Bool {
-  fits(choice.joints, parts)
-    and choice.word == joined(parts, choice.joints)
+  joining.fits(choice.joints, parts)
+    and choice.word == joining.joined(parts, choice.joints)
     and every part in parts { spelling.has_spelling(part) }
-}
-
-spec fn fits(joints: [Joint], parts: [Text]) -> Bool {
-  joints.size + 1 == parts.size and every at, joint in joints {
-    joint is not :as_ck
-      or meet_at("k", parts[at], parts[at + 1])
-      or meet_at("K", parts[at], parts[at + 1])
-  }
 }
 
 spec fn keeps_ranges(joints: [Joint], parts: [Text]) -> Bool {
   joints.size + 1 == parts.size and every at, joint in joints {
     joint is :kept or not ranges.is_range(parts[at], parts[at + 1])
   }
-}
-
-// The letter is on both sides of the hyphen between two parts.
-spec fn meet_at(letter: Str, part: Str, next: Str) -> Bool {
-  line_ends.before_hyphen(part) is some(letters)
-    and characters.without_soft_hyphens(letters).ends_with(letter)
-    and characters.without_soft_hyphens(next).starts_with(letter)
 }
 
 // The word has all its hyphens, and raises a doubt if it was divided.
@@ -122,16 +96,16 @@ pub spec fn are_settled(words: [Word], lexicon: Lexicon) -> Bool {
 spec fn is_known_as_one(tokens: [Token], lexicon: Lexicon) -> Bool {
   opaque
 
-  tokens.size > 1 and is_word_in(without_punctuation(texts_of(tokens)), lexicon)
+  tokens.size > 1 and is_word_in(without_punctuation(passages.texts_of(tokens)), lexicon)
 }
 
 spec fn is_word_in(parts: [Text], lexicon: Lexicon) -> Bool {
   parts.size > 0
     and (every part in parts { spelling.has_spelling(part) })
     and if any at in 0..parts.size - 1 { ranges.is_range(parts[at], parts[at + 1]) } {
-      lexicon.is_listed(spell(parts, List.filled(parts.size - 1, Joint.removed)))
+      lexicon.is_listed(joining.spell(parts, List.filled(parts.size - 1, Joint.removed)))
     } else {
-      lexicon.has(spell(parts, List.filled(parts.size - 1, Joint.removed)))
+      lexicon.has(joining.spell(parts, List.filled(parts.size - 1, Joint.removed)))
     }
 }
 
@@ -190,19 +164,13 @@ fn is_suspended(passage: Passage, next: Token, lexicon: Lexicon) -> Bool {
   // `next` is the first token of its line.
   at = passage.partition_point(token => token.place < next.place)
   start = (passage[..at].find_last_where(token => not token.is_divided) else -1) + 1
-  choices = known_choices(without_punctuation(texts_of(passage[start..at + 1])), lexicon)
+  choices = known_choices(without_punctuation(passages.texts_of(passage[start..at + 1])), lexicon)
   not choices.any(choice => choice.joints.last() is some(:removed))
 }
 
 fn unfinished(tokens: [Token]) -> Word {
-  text = texts_of(tokens).join("")
+  text = passages.texts_of(tokens).join("")
   Word { text, tokens, question: :unfinished_word(text) }
-}
-
-fn texts_of(tokens: [Token]) -> List<Text> {
-  claim result == tokens.map(token => token.shown())
-
-  tokens.map(token => token.shown())
 }
 
 // Where the word starts.
@@ -223,7 +191,7 @@ fn mend_word(tokens: [Token], lexicon: Lexicon) -> Word {
   claim if is_known_as_one(tokens, lexicon) { is_known(result, lexicon) }
 
   if tokens.size == 1 { return Word { text: tokens[0].shown(), tokens } }
-  typed = texts_of(tokens)
+  typed = passages.texts_of(tokens)
   as_typed = typed.join("")
   parts = without_punctuation(typed)
   choices = known_choices(parts, lexicon)
@@ -238,7 +206,7 @@ fn mend_word(tokens: [Token], lexicon: Lexicon) -> Word {
   }
 
   question = question_about(typed, best, choices, lexicon)
-  word = Word { text: spell(typed, best.joints), tokens, question }
+  word = Word { text: joining.spell(typed, best.joints), tokens, question }
   prove is_joined_as(word, spelling.key(best.word), lexicon.is_listed(best.word))
   prove is_known(word, lexicon)
   word
@@ -266,57 +234,6 @@ fn quote(word: Str, typed: [Text]) -> Text {
   last = typed.size - 1
   (before, after) = (typed[0].trim_suffix(parts[0]), typed[last].trim_prefix(parts[last]))
   spelling.with_paired_brackets(before, word, after)
-}
-
-// Writes a divided word as the user says, with a fate for each hyphen between its parts. That makes
-// several words if any is `apart`.
-pub fn as_answered(tokens: [Token], fates: [Fate]) -> List<Word> {
-  require tokens.size == fates.size + 1
-  claim result.flat_map(word => word.tokens) == tokens
-  claim every word in result { word.tokens.size > 0 and is_as_answered(word, tokens, fates) }
-
-  var words = List<Word>(), start = 0
-  for last in 0..tokens.size {
-    invariant words.flat_map(word => word.tokens) == tokens[..start]
-    invariant start == 0 or start == tokens.size or fates[start - 1] is :apart
-    invariant every at in start..last { at < fates.size and fates[at] is not :apart }
-
-    if fates.get(last) is some(:join | :keep) { continue }
-    parts = tokens[start..last + 1]
-    joints = fates[start..last].map(fate => if fate is :join { Joint.removed } else { Joint.kept })
-    words.push(Word { text: spell(texts_of(parts), joints), tokens: parts })
-    start = last + 1
-  }
-
-  words
-}
-
-// The word is all the parts from one `apart` to the next, or to either end.
-pub spec fn is_as_answered(word: Word, tokens: [Token], fates: [Fate]) -> Bool {
-  opaque
-
-  any start in 0..tokens.size { is_stretch_of(word, tokens, fates, start) }
-}
-
-spec fn is_stretch_of(word: Word, tokens: [Token], fates: [Fate], start: Int) -> Bool {
-  last = start + word.tokens.size - 1
-  0 <= start <= last <= fates.size
-    and tokens.size == fates.size + 1
-    and word.tokens == tokens[start..last + 1]
-    and (start == 0 or fates[start - 1] is :apart)
-    and (last == fates.size or fates[last] is :apart)
-    and is_written_with(word, fates[start..last])
-}
-
-// Its parts have lost the hyphens that are answered with `join`, and are otherwise as typed.
-spec fn is_written_with(word: Word, fates: [Fate]) -> Bool {
-  any joints: List<Joint> {
-    word.text == joined(texts_of(word.tokens), joints)
-      and joints.size == fates.size
-      and every at, fate in fates {
-        (fate is :join and joints[at] is :removed) or (fate is :keep and joints[at] is :kept)
-      }
-  }
 }
 
 // The parts are what was typed, less anything that punctuation sets apart at either end.
@@ -354,13 +271,13 @@ fn known_choices(parts: [Text], lexicon: Lexicon) -> List<Choice> {
   if parts.any(part => not spelling.has_spelling(part)) { return [] }
   var ways: List<List<Joint>> = [List.filled(parts.size - 1, Joint.removed)]
   for form in lexicon.forms_of(parts.join("")) {
-    invariant every joints in ways { fits(joints, parts) }
+    invariant every joints in ways { joining.fits(joints, parts) }
 
-    ways.push_unique(joints_like(form, parts))
+    ways.push_unique(joining.joints_like(form, parts))
   }
 
-  prove every joints in ways { fits(joints, parts) }
-  choices = ways.map(joints => Choice { joints, word: spell(parts, joints) })
+  prove every joints in ways { joining.fits(joints, parts) }
+  choices = ways.map(joints => Choice { joints, word: joining.spell(parts, joints) })
   listed = choices.filter(choice => lexicon.is_listed(choice.word))
   if not listed.is_empty() { return listed }
   choices.filter(choice => lexicon.has(choice.word) and not closes_range(choice, parts))
@@ -371,87 +288,4 @@ fn closes_range(choice: Choice, parts: [Text]) -> Bool {
   any at, joint in choice.joints {
     joint is not :kept and ranges.is_range(parts[at], parts[at + 1])
   }
-}
-
-fn divides_ck(part: Str, next: Str) -> Bool {
-  before = characters.without_soft_hyphens(stem(part))
-  after = characters.without_soft_hyphens(next)
-  (before.ends_with("k") and after.starts_with("k"))
-    or (before.ends_with("K") and after.starts_with("K"))
-}
-
-// Joins the parts as `form` does, which is a key with the same outline.
-fn joints_like(form: Str, parts: [Text]) -> List<Joint> {
-  claim fits(result, parts)
-
-  spelled = spelling.unhyphenated(form)
-  hyphens = Set.of(ends_of(form.split('-').map(part => copy part)))
-  ends = ends_of(parts)
-  List.filled_by(parts.size - 1, at => {
-    if hyphens.has(ends[at]) {
-      Joint.kept
-    } else if divides_ck(parts[at], parts[at + 1]) and spelled.get(ends[at] - 1) == 'c' {
-      Joint.as_ck
-    } else {
-      Joint.removed
-    }
-  })
-}
-
-// Where each part ends, in the unhyphenated spelling of them all.
-fn ends_of(parts: [Text]) -> List<Int> {
-  claim result.size == parts.size
-
-  var ends = List<Int>()
-  for part in parts {
-    ends.push((ends.last() else 0) + spelling.unhyphenated(part).size)
-  }
-
-  ends
-}
-
-spec fn joined(parts: [Text], joints: [Joint]) -> [u8] {
-  if parts.size <= joints.size { return [] }
-  range_list(0, joints.size).flat_map(at => written(parts[at], joints[at])) + parts[joints.size]
-}
-
-// Nothing is left out of a part but its final hyphen, and nothing is changed but the k before that.
-spec fn written(part: [u8], joint: Joint) -> [u8] {
-  letters = part[..part.size - line_ends.hyphen_size(part)]
-  match joint {
-    :kept => part
-    :removed => letters
-    :as_ck => {
-      at = letters.find_last_where(byte => byte is 'k' | 'K') else return letters
-      letters[..at] + (if letters[at] == 'k' { "c" } else { "C" }) + letters[at + 1..]
-    }
-  }
-}
-
-// Writes the parts as one word. There's a joint after each but the last.
-fn spell(parts: [Text], joints: [Joint]) -> Text {
-  claim result == joined(parts, joints)
-
-  var word = ""
-  for at, joint in joints {
-    invariant word == range_list(0, at).flat_map(done => written(parts[done], joints[done]))
-
-    match joint {
-      :kept => word.add(parts[at])
-      :removed => word.add(stem(parts[at]))
-      :as_ck => word.add(with_final_c(stem(parts[at])))
-    }
-  }
-
-  word + parts[joints.size]
-}
-
-// Soft hyphens may follow the k, and they stay.
-fn with_final_c(letters: Str) -> Text {
-  at = letters.bytes.find_last_where(byte => byte is 'k' | 'K') else return letters
-  letters[..at] + (if letters[at] == 'k' { "c" } else { "C" }) + letters[at + 1..]
-}
-
-fn stem(part: Str) -> Str {
-  line_ends.before_hyphen(part) else panic("a divided part has a hyphen")
 }

@@ -13,6 +13,12 @@ pub fn Token.shown(self) -> Text {
   if @is_divided { line_ends.at_line_end(@text) } else { @text }
 }
 
+pub fn texts_of(tokens: [Token]) -> List<Text> {
+  claim result == tokens.map(token => token.shown())
+
+  tokens.map(token => token.shown())
+}
+
 pub type Passage = List<Token>
 
 pub fn paragraphs(lines: [Line]) -> List<Passage> {
