@@ -1,7 +1,5 @@
 // What a person should check, and how it's put to them.
-import ./characters
 import ./pages { Page, Place }
-import ./spelling
 
 // If it's about a divided word, `later_parts` has the places of all its parts but the first.
 pub data Doubt { place: Place, question: Question, later_parts: List<Place> = [] }
@@ -43,13 +41,12 @@ pub fn message(question: Question) -> Text {
       "lone word: kept \"{word}\"; if it's a catchword, a page may be missing {gap}"
     }
     :unsettled_hyphen(word) =>
-      "unsettled hyphen: kept {quoted(word)}, as no word in the book or the word list settles it"
+      "unsettled hyphen: kept \"{word}\", as no word in the book or the word list settles it"
     :disputed_hyphen(chosen, found) => {
-      counts = found.map(tally => "{quoted(tally.word)} {tally.count.with_noun("time", "times")}")
-      "disputed hyphen: chose {quoted(chosen)}; the book has {counts.join(" and ")}"
+      counts = found.map(tally => "\"{tally.word}\" {tally.count.with_noun("time", "times")}")
+      "disputed hyphen: chose \"{chosen}\"; the book has {counts.join(" and ")}"
     }
-    :restored_ck(typed, chosen) =>
-      "changed letter: read {quoted(typed)} as the book's {quoted(chosen)}"
+    :restored_ck(typed, chosen) => "changed letter: read \"{typed}\" as the book's \"{chosen}\""
     :unfinished_word(typed) => "unfinished word: nothing continues \"{typed}\""
     :possible_hyphen(typed) =>
       "possible hyphen: took \"{typed}\" for a whole word; if it's divided, end the line with -"
@@ -71,11 +68,6 @@ fn describe(fault: NameFault) -> Text {
     :repeats(previous) => "its name differs from \"{previous}\" only in case or leading zeros"
     :no_digit => "its name has no digit, so it may be out of place"
   }
-}
-
-// A word with a bracket is quoted just as the text has it. Any other loses its invisible signs.
-fn quoted(word: Str) -> Text {
-  if spelling.has_bracket(word) { "\"{word}\"" } else { "\"{characters.without_silent(word)}\"" }
 }
 
 // One of the lines has the doubt's file, line and message.

@@ -1,6 +1,7 @@
 // Mends divided words, and decides whether each hyphen at the end of a line belongs.
-import ./doubts { Doubt, Question, Tally }
+import ./doubts { Doubt, Question }
 import ./evidence { Lexicon }
+import ./hyphen_doubts
 import ./joining { Choice, Joint }
 import ./pages { Place }
 import ./passages { Passage, Token }
@@ -200,40 +201,14 @@ fn mend_word(tokens: [Token], lexicon: Lexicon) -> Word {
   best = choices.max_by(choice => {
     count = if closes_range(choice, parts) { 0 } else { lexicon.count(choice.word) }
     (count, choice.joints.count(joint => joint is :kept))
-  }) else {
-    kept = quote(parts.join(""), typed)
-    return Word { text: as_typed, tokens, question: :unsettled_hyphen(kept) }
-  }
+  })
+    else return Word { text: as_typed, tokens, question: hyphen_doubts.about_unknown(typed, parts) }
 
-  question = question_about(typed, best, choices, lexicon)
+  question = hyphen_doubts.about_choice(typed, parts, best, choices, lexicon)
   word = Word { text: joining.spell(typed, best.joints), tokens, question }
   prove is_joined_as(word, spelling.key(best.word), lexicon.is_listed(best.word))
   prove is_known(word, lexicon)
   word
-}
-
-fn question_about(typed: [Text], best: Choice, choices: [Choice], lexicon: Lexicon) -> Question? {
-  if choices.size == 1 {
-    changes_letter = best.joints.has(:as_ck) and not lexicon.is_listed(best.word)
-    if not changes_letter { return none }
-    return :restored_ck(quote(without_punctuation(typed).join(""), typed), quote(best.word, typed))
-  }
-
-  found = choices.map(choice => {
-    Tally { word: quote(choice.word, typed), count: lexicon.count(choice.word) }
-  })
-
-  :disputed_hyphen(quote(best.word, typed), found)
-}
-
-// How a doubt gives a spelling of the typed parts. A bracket that was left out as punctuation comes
-// back, if the word has the other of its pair.
-fn quote(word: Str, typed: [Text]) -> Text {
-  if not spelling.has_bracket(word) { return word }
-  parts = without_punctuation(typed)
-  last = typed.size - 1
-  (before, after) = (typed[0].trim_suffix(parts[0]), typed[last].trim_prefix(parts[last]))
-  spelling.with_paired_brackets(before, word, after)
 }
 
 // The parts are what was typed, less anything that punctuation sets apart at either end.

@@ -1,30 +1,9 @@
 // When two words are spelled alike.
 import unicode
 import ./characters {
-  has_unknown_case, is_alphanumeric, is_bracket, is_closing, is_hyphen, is_opening, is_silent,
-  soft_hyphen, without_soft_hyphens,
+  has_unknown_case, is_alphanumeric, is_hyphen, is_silent, soft_hyphen, without_soft_hyphens,
 }
 import ./line_ends
-
-pub fn has_bracket(word: Str) -> Bool { word.char_list().any(c => is_bracket(c)) }
-
-// A word, with as much of the punctuation around it as it takes to pair up the brackets inside it.
-pub fn with_paired_brackets(before: Str, word: Str, after: Str) -> Text {
-  var unopened: Size = 0, unclosed: Size = 0
-  for c in word.chars {
-    if is_opening(c) {
-      unclosed += 1
-    } else if is_closing(c) {
-      if unclosed > 0 { unclosed -= 1 } else { unopened += 1 }
-    }
-  }
-
-  openings = unicode.char_indices(before).filter(((_, c)) => is_opening(c))
-  closings = unicode.char_indices(after).filter(((_, c)) => is_closing(c))
-  start = openings.last_items(unopened).first().map(((at, _)) => at) else before.size
-  end = closings.first_items(unclosed).last().map(((at, c)) => at + c.utf8_size()) else 0
-  before[start..] + word + after[..end]
-}
 
 // Two words have the same key if they differ only in case, long s, silent characters, the kind of
 // hyphen or the way that an accent is encoded. A capital after a small letter does count, or
