@@ -13,106 +13,22 @@ import ./spelling
 // A word of the reading text, with its punctuation, and what it was made from.
 pub data Word { text: Text, tokens: List<Token>, question: Question? = none }
 
+// Where the word starts.
+pub fn Word.place(self) -> Place { @tokens[0].place }
+
+pub fn Word.last_place(self) -> Place { @tokens[@tokens.size - 1].place }
+
+pub fn Word.later_parts(self) -> List<Place> { @tokens[1..].map(token => token.place) }
+
+pub fn Word.doubt(self) -> Doubt? {
+  Doubt { place: @place(), question: try @question, later_parts: @later_parts() }
+}
+
 // The words that follow a hyphen which stands for a shared ending, as in "Forst- und Jagdrecht".
 const conjunctions: List<Text> = [
   "und", "undt", "unnd", "unndt", "vnd", "vndt", "vnnd", "vnndt", "u.", "&",
   "oder", "od.", "sowie", "bzw.",
 ]
-
-// The word is its parts, joined in a way that gives a spelling from the book or the word list.
-pub spec fn is_known(word: Word, lexicon: Lexicon) -> Bool {
-  opaque
-
-  any spelled: Text {
-    is_joined_as(word, spelled, lexicon.lists_key(spelled)) and lexicon.has_key(spelled)
-  }
-}
-
-// The word is its parts, joined in some way, and without its punctuation it has the key `spelled`.
-// A range has kept its hyphen, unless that spelling is in the word list.
-pub spec fn is_joined_as(word: Word, spelled: Str, is_listed: Bool) -> Bool {
-  opaque
-
-  typed = passages.texts_of(word.tokens)
-  any parts: List<Text> {
-    any choice: Choice {
-      is_inner(parts, typed)
-        and is_way_to_join(choice, parts)
-        and word.text == joining.joined(typed, choice.joints)
-        and spelling.key(choice.word) == spelled
-        and (is_listed or keeps_ranges(choice.joints, parts))
-    }
-  }
-}
-
-// Every part has some spelling, and a k only turns into a c before another k.
-spec fn is_way_to_join(choice: Choice, parts: [Text]) -> Bool {
-  joining.fits(choice.joints, parts)
-    and choice.word == joining.joined(parts, choice.joints)
-    and every part in parts { spelling.has_spelling(part) }
-}
-
-spec fn keeps_ranges(joints: [Joint], parts: [Text]) -> Bool {
-  joints.size + 1 == parts.size and every at, joint in joints {
-    joint is :kept or not ranges.is_range(parts[at], parts[at + 1])
-  }
-}
-
-// The word has all its hyphens, and raises a doubt if it was divided.
-pub spec fn is_as_typed(word: Word) -> Bool {
-  word.text == word.tokens.map(token => token.shown()).join("")
-    and (word.tokens.size == 1 or word.question is not none)
-}
-
-// Pieces are joined only at a hyphen that ends a line. They're joined at every such hyphen, unless
-// it's before a conjunction, or the word is doubted as unfinished.
-pub spec fn has_whole_words(words: [Word]) -> Bool {
-  every at, word in words {
-    last = word.tokens.size - 1
-    last >= 0
-      and (every part in 0..last { word.tokens[part].is_divided })
-      and (not word.tokens[last].is_divided
-        or if words.get(at + 1) is some(next) {
-          next.tokens.first() is some(token) and conjunctions.has(spelling.key(token.shown()))
-        } else {
-          word.question is some(:unfinished_word(_))
-        })
-  }
-}
-
-// A word that's known without its hyphens is always settled, if it's finished. A range has to be
-// known so from the word list.
-pub spec fn are_settled(words: [Word], lexicon: Lexicon) -> Bool {
-  opaque
-
-  every word in words {
-    if word.tokens.last() is some(last)
-        and not last.is_divided
-        and is_known_as_one(word.tokens, lexicon) {
-      is_known(word, lexicon)
-    }
-  }
-}
-
-spec fn is_known_as_one(tokens: [Token], lexicon: Lexicon) -> Bool {
-  opaque
-
-  tokens.size > 1 and is_word_in(without_punctuation(passages.texts_of(tokens)), lexicon)
-}
-
-spec fn is_word_in(parts: [Text], lexicon: Lexicon) -> Bool {
-  parts.size > 0
-    and (every part in parts { spelling.has_spelling(part) })
-    and if any at in 0..parts.size - 1 { ranges.is_range(parts[at], parts[at + 1]) } {
-      lexicon.is_listed(joining.spell(parts, List.filled(parts.size - 1, Joint.removed)))
-    } else {
-      lexicon.has(joining.spell(parts, List.filled(parts.size - 1, Joint.removed)))
-    }
-}
-
-pub spec fn tokens_in(mended: [List<Word>]) -> [Token] {
-  mended.flat_map(words => words).flat_map(word => word.tokens)
-}
 
 pub fn mend_all(all: [Passage], lexicon: Lexicon) -> List<List<Word>> {
   claim tokens_in(result) == all.flat_map(passage => passage)
@@ -174,17 +90,6 @@ fn unfinished(tokens: [Token]) -> Word {
   Word { text, tokens, question: :unfinished_word(text) }
 }
 
-// Where the word starts.
-pub fn Word.place(self) -> Place { @tokens[0].place }
-
-pub fn Word.last_place(self) -> Place { @tokens[@tokens.size - 1].place }
-
-pub fn Word.later_parts(self) -> List<Place> { @tokens[1..].map(token => token.place) }
-
-pub fn Word.doubt(self) -> Doubt? {
-  Doubt { place: @place(), question: try @question, later_parts: @later_parts() }
-}
-
 // In a narrow margin, a word can be divided more than once.
 fn mend_word(tokens: [Token], lexicon: Lexicon) -> Word {
   claim result.tokens == tokens
@@ -209,16 +114,6 @@ fn mend_word(tokens: [Token], lexicon: Lexicon) -> Word {
   prove is_joined_as(word, spelling.key(best.word), lexicon.is_listed(best.word))
   prove is_known(word, lexicon)
   word
-}
-
-// The parts are what was typed, less anything that punctuation sets apart at either end.
-spec fn is_inner(parts: [Text], typed: [Text]) -> Bool {
-  last = typed.size - 1
-  parts.size == typed.size
-    and (last < 1
-      or (punctuation.is_cut_before_word(parts[0], typed[0])
-        and punctuation.is_cut_after_word(parts[last], typed[last])
-        and every at in 1..last { parts[at] == typed[at] }))
 }
 
 // Leaves out whatever is before the divided word in its first part, and after it in its last.
@@ -263,4 +158,111 @@ fn closes_range(choice: Choice, parts: [Text]) -> Bool {
   any at, joint in choice.joints {
     joint is not :kept and ranges.is_range(parts[at], parts[at + 1])
   }
+}
+
+// The rest of this file defines the terms that the claims use.
+
+pub spec fn tokens_in(mended: [List<Word>]) -> [Token] {
+  mended.flat_map(words => words).flat_map(word => word.tokens)
+}
+
+// Pieces are joined only at a hyphen that ends a line. They're joined at every such hyphen, unless
+// it's before a conjunction, or the word is doubted as unfinished.
+pub spec fn has_whole_words(words: [Word]) -> Bool {
+  every at, word in words {
+    last = word.tokens.size - 1
+    last >= 0
+      and (every part in 0..last { word.tokens[part].is_divided })
+      and (not word.tokens[last].is_divided
+        or if words.get(at + 1) is some(next) {
+          next.tokens.first() is some(token) and conjunctions.has(spelling.key(token.shown()))
+        } else {
+          word.question is some(:unfinished_word(_))
+        })
+  }
+}
+
+// The word has all its hyphens, and raises a doubt if it was divided.
+pub spec fn is_as_typed(word: Word) -> Bool {
+  word.text == word.tokens.map(token => token.shown()).join("")
+    and (word.tokens.size == 1 or word.question is not none)
+}
+
+// The word is its parts, joined in a way that gives a spelling from the book or the word list.
+pub spec fn is_known(word: Word, lexicon: Lexicon) -> Bool {
+  opaque
+
+  any spelled: Text {
+    is_joined_as(word, spelled, lexicon.lists_key(spelled)) and lexicon.has_key(spelled)
+  }
+}
+
+// The word is its parts, joined in some way, and without its punctuation it has the key `spelled`.
+// A range has kept its hyphen, unless that spelling is in the word list.
+pub spec fn is_joined_as(word: Word, spelled: Str, is_listed: Bool) -> Bool {
+  opaque
+
+  typed = passages.texts_of(word.tokens)
+  any parts: List<Text> {
+    any choice: Choice {
+      is_inner(parts, typed)
+        and is_way_to_join(choice, parts)
+        and word.text == joining.joined(typed, choice.joints)
+        and spelling.key(choice.word) == spelled
+        and (is_listed or keeps_ranges(choice.joints, parts))
+    }
+  }
+}
+
+// The parts are what was typed, less anything that punctuation sets apart at either end.
+spec fn is_inner(parts: [Text], typed: [Text]) -> Bool {
+  last = typed.size - 1
+  parts.size == typed.size
+    and (last < 1
+      or (punctuation.is_cut_before_word(parts[0], typed[0])
+        and punctuation.is_cut_after_word(parts[last], typed[last])
+        and every at in 1..last { parts[at] == typed[at] }))
+}
+
+// Every part has some spelling, and a k only turns into a c before another k.
+spec fn is_way_to_join(choice: Choice, parts: [Text]) -> Bool {
+  joining.fits(choice.joints, parts)
+    and choice.word == joining.joined(parts, choice.joints)
+    and every part in parts { spelling.has_spelling(part) }
+}
+
+spec fn keeps_ranges(joints: [Joint], parts: [Text]) -> Bool {
+  joints.size + 1 == parts.size and every at, joint in joints {
+    joint is :kept or not ranges.is_range(parts[at], parts[at + 1])
+  }
+}
+
+// A word that's known without its hyphens is always settled, if it's finished. A range has to be
+// known so from the word list.
+pub spec fn are_settled(words: [Word], lexicon: Lexicon) -> Bool {
+  opaque
+
+  every word in words {
+    if word.tokens.last() is some(last)
+        and not last.is_divided
+        and is_known_as_one(word.tokens, lexicon) {
+      is_known(word, lexicon)
+    }
+  }
+}
+
+spec fn is_known_as_one(tokens: [Token], lexicon: Lexicon) -> Bool {
+  opaque
+
+  tokens.size > 1 and is_word_in(without_punctuation(passages.texts_of(tokens)), lexicon)
+}
+
+spec fn is_word_in(parts: [Text], lexicon: Lexicon) -> Bool {
+  parts.size > 0
+    and (every part in parts { spelling.has_spelling(part) })
+    and if any at in 0..parts.size - 1 { ranges.is_range(parts[at], parts[at + 1]) } {
+      lexicon.is_listed(joining.spell(parts, List.filled(parts.size - 1, Joint.removed)))
+    } else {
+      lexicon.has(joining.spell(parts, List.filled(parts.size - 1, Joint.removed)))
+    }
 }

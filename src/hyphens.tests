@@ -1,6 +1,8 @@
 import unicode
 import ./helpers { amounts, choose, doubts_of, hyphen_kinds, lost_pieces, mended, text_of }
 
+// Which spelling a word gets.
+
 test "a hyphen goes if the book has the joined spelling" {
   hyphen = each(hyphen_kinds)
   expect mended("(Forſt{hyphen} \nmeister),", "FORSTMEISTER.") == ("(Forſtmeister),", "")
@@ -22,6 +24,33 @@ test "with no evidence a hyphen stays, as a doubt" {
       + "settles it",
   ]
 }
+
+test "where the book has both, the commoner wins and a tie keeps the hyphen" {
+  expect mended("Wald-\nweg", "Waldweg Wald-Weg Waldweg") == ("Waldweg", "disputed hyphen")
+  expect mended("Wald-\nweg", "Waldweg Wald-Weg") == ("Wald-weg", "disputed hyphen")
+  expect doubts_of(["Wald-\nweg Wald-weg Waldweg Wald-weg"]) == [
+    `1.txt:1: disputed hyphen: chose "Wald-weg"; the book has "Waldweg" 1 time and "Wald-weg" 2 times`,
+  ]
+}
+
+test "a word may be divided more than once, or have a hyphen of its own" {
+  expect mended("Ober-\nforst-\namt", "Oberforstamt") == ("Oberforstamt", "")
+  expect mended("Ober-\nför-\nster", "Ober-Förster") == ("Ober-förster", "")
+  expect mended("Ober-\nforst-\namt", "Oberforst Forstamt")
+    == ("Ober-forst-amt", "unsettled hyphen")
+  expect mended("Stadt-Forst-\namt", "Stadt-Forstamt") == ("Stadt-Forstamt", "")
+}
+
+test "a word is mended across pages" {
+  expect text_of(["der Forst-", "meister, ein Forstmeister"])
+    == "[p. 1] der Forstmeister, [p. 2] ein Forstmeister\n"
+}
+
+test "a word that's divided at the end of a paragraph is a doubt" {
+  expect mended("Wald-\n\nweg", "Waldweg") == ("Wald-\n\nweg", "unfinished word")
+}
+
+// What is looked up.
 
 test "all of a divided word is looked up, whatever brackets it has" {
   expect mended("Bau-\ner[n]hof", "Bauer") == ("Bau-er[n]hof", "unsettled hyphen")
@@ -56,30 +85,28 @@ test "a capital after a small letter with an accent makes another spelling" {
   expect mended("Stam\u{304}-\nHolz", "Stam\u{304}holz") == ("Stam\u{304}-Holz", "unsettled hyphen")
 }
 
-test "where the book has both, the commoner wins and a tie keeps the hyphen" {
-  expect mended("Wald-\nweg", "Waldweg Wald-Weg Waldweg") == ("Waldweg", "disputed hyphen")
-  expect mended("Wald-\nweg", "Waldweg Wald-Weg") == ("Wald-weg", "disputed hyphen")
-  expect doubts_of(["Wald-\nweg Wald-weg Waldweg Wald-weg"]) == [
-    `1.txt:1: disputed hyphen: chose "Wald-weg"; the book has "Waldweg" 1 time and "Wald-weg" 2 times`,
-  ]
+test "a part with no letter counts in the spelling, but the book can't know a lost piece" {
+  start = each(lost_pieces + amounts)
+  for (before, after) in [("", ""), ("„", "“,"), ("Holz/(", ")")] {
+    page = "{before}{start}-\nige{after}"
+    unsettled = (page.replace("\n", ""), "unsettled hyphen")
+    expect mended(page, "ige -ige ¼ige ¼-ige 1ige", ["ige", "-ige", "4ige"]) == unsettled
+    for word in ["{start}ige", "{start}-ige"] {
+      settled = ("{before}{word}{after}", "")
+      expect mended(page, "", [word]) == settled
+      expect mended(page, settled.0) == if amounts.has(start) { settled } else { unsettled }
+      expect mended("Ober-\n{start}-\nige", "Ober{word}") == ("Ober{word}", "")
+    }
+  }
 }
 
-test "a word may be divided more than once, or have a hyphen of its own" {
-  expect mended("Ober-\nforst-\namt", "Oberforstamt") == ("Oberforstamt", "")
-  expect mended("Ober-\nför-\nster", "Ober-Förster") == ("Ober-förster", "")
-  expect mended("Ober-\nforst-\namt", "Oberforst Forstamt")
-    == ("Ober-forst-amt", "unsettled hyphen")
-  expect mended("Stadt-Forst-\namt", "Stadt-Forstamt") == ("Stadt-Forstamt", "")
+test "a stand-in before a word's first letter is still punctuation" {
+  sign = each("½", "%", "[…]")
+  expect mended("{sign}Klaf-\nter", "Klafter") == ("{sign}Klafter", "")
+  expect mended("Klaf-\nter", "{sign}Klafter") == ("Klafter", "")
 }
 
-test "a word that's divided at the end of a paragraph is a doubt" {
-  expect mended("Wald-\n\nweg", "Waldweg") == ("Wald-\n\nweg", "unfinished word")
-}
-
-test "a word is mended across pages" {
-  expect text_of(["der Forst-", "meister, ein Forstmeister"])
-    == "[p. 1] der Forstmeister, [p. 2] ein Forstmeister\n"
-}
+// The word list.
 
 test "the word list settles a hyphen, whatever the book has" {
   elsewhere = each("", "Waldweg", "Wald-Weg", "Waldweg Wald-Weg")
@@ -88,17 +115,15 @@ test "the word list settles a hyphen, whatever the book has" {
   expect mended("St.-\nVeit, 12-\n14", "", ["St.-Veit", "12-14"]) == ("St.-Veit, 12-14", "")
 }
 
+test "a word list with both spellings leaves the doubt" {
+  expect mended("Wald-\nweg", "", ["Waldweg", "Wald-Weg"]) == ("Wald-weg", "disputed hyphen")
+}
+
 test "the word list settles a word with ck or a last part like a conjunction" {
   expect mended("Ak-\nker-\nBau", "", ["Acker-Bau"]) == ("Acker-Bau", "")
   expect mended("Rück-\nkauf-\nak-\nker", "", ["Rückkaufacker"]) == ("Rückkaufacker", "")
   expect mended("AK-\nKER", "", ["Acker"]) == ("ACKER", "")
   expect mended("Reisig-\ngeb-\nund", "", ["Reisiggebund"]) == ("Reisiggebund", "")
-}
-
-test "k-k stays, as a doubt, if the letters before it can't be lined up with a known word's" {
-  // A j and this accent make one character, but a J and it don't.
-  start = "J\u{30c}".repeat(3)
-  expect mended("{start}k-\nk", "", ["{start}ck"]).1 == "unsettled hyphen"
 }
 
 // Each has a place to divide it at its |, where ck may be written k-k.
@@ -133,9 +158,7 @@ test "any word that's divided in any way gets the spelling that's listed" (
   expect mended("{page} kam", "", [word]) == ("{expected} kam", "")
 }
 
-test "a word list with both spellings leaves the doubt" {
-  expect mended("Wald-\nweg", "", ["Waldweg", "Wald-Weg"]) == ("Wald-weg", "disputed hyphen")
-}
+// Shared endings.
 
 test "a hyphen before und or oder stands for a shared ending" {
   expect mended("Forst-\nund Jagdrecht", "") == ("Forst- und Jagdrecht", "")
@@ -192,6 +215,8 @@ test "what only looks like a conjunction is the rest of the word" {
   expect mended("Forst-\n{rest} Jagd", "") == ("Forst-{rest} Jagd", "unsettled hyphen")
 }
 
+// The old k-k for ck.
+
 test "k-k is read as ck only if that spelling is known" {
   expect mended("Ak-\nker", "Acker") == ("Acker", "changed letter")
   expect mended("Ak-\nker", "", ["Acker"]) == ("Acker", "")
@@ -200,35 +225,12 @@ test "k-k is read as ck only if that spelling is known" {
   expect mended("Ak-\nker", "Acker Akker Acker") == ("Acker", "disputed hyphen")
 }
 
-test "a soft hyphen is no spelling inside a line, and can be seen if it stays at a line's end" {
-  page =
-    "In Ober-Bayern sind der Wald\u{ad}weg, der Waldweg und der Wald-\nweg in Ober\u{ad}\nBayern.\n"
-  expect text_of([page])
-    == "[p. 1] In Ober-Bayern sind der Wald\u{ad}weg, der Waldweg und der Waldweg in\nOber-Bayern.\n"
-  expect doubts_of([page]) == []
+test "k-k stays, as a doubt, if the letters before it can't be lined up with a known word's" {
+  // A j and this accent make one character, but a J and it don't.
+  start = "J\u{30c}".repeat(3)
+  expect mended("{start}k-\nk", "", ["{start}ck"]).1 == "unsettled hyphen"
 }
 
 test "a soft hyphen beside k-k doesn't hide it" {
   expect mended("Ak\u{ad}-\n\u{ad}ker", "", ["Ac\u{ad}ker\u{ad}"]) == ("Ac\u{ad}\u{ad}ker", "")
-}
-
-test "such a word is settled by its whole spelling, but the book can't know a lost piece" {
-  start = each(lost_pieces + amounts)
-  for (before, after) in [("", ""), ("„", "“,"), ("Holz/(", ")")] {
-    page = "{before}{start}-\nige{after}"
-    unsettled = (page.replace("\n", ""), "unsettled hyphen")
-    expect mended(page, "ige -ige ¼ige ¼-ige 1ige", ["ige", "-ige", "4ige"]) == unsettled
-    for word in ["{start}ige", "{start}-ige"] {
-      settled = ("{before}{word}{after}", "")
-      expect mended(page, "", [word]) == settled
-      expect mended(page, settled.0) == if amounts.has(start) { settled } else { unsettled }
-      expect mended("Ober-\n{start}-\nige", "Ober{word}") == ("Ober{word}", "")
-    }
-  }
-}
-
-test "a sign before a word's first letter is still punctuation" {
-  sign = each("½", "%", "[…]")
-  expect mended("{sign}Klaf-\nter", "Klafter") == ("{sign}Klafter", "")
-  expect mended("Klaf-\nter", "{sign}Klafter") == ("Klafter", "")
 }

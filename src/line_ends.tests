@@ -33,3 +33,11 @@ test "a soft hyphen that divides nothing stays as typed" {
   end = each("Wald \u{ad}", "30.\u{ad}", "Wald\u{ad}.", "Wald\u{ad} und")
   expect mended("{end}\nweg kam", "Waldweg") == ("{end} weg kam", "")
 }
+
+test "a soft hyphen is no spelling inside a line, and can be seen if it stays at a line's end" {
+  page =
+    "In Ober-Bayern sind der Wald\u{ad}weg, der Waldweg und der Wald-\nweg in Ober\u{ad}\nBayern.\n"
+  expect text_of([page])
+    == "[p. 1] In Ober-Bayern sind der Wald\u{ad}weg, der Waldweg und der Waldweg in\nOber-Bayern.\n"
+  expect doubts_of([page]) == []
+}
