@@ -90,7 +90,7 @@ test "a catchword that ends in a hyphen has to be the start of the word" {
   expect not is_accepted(each("Forst--", "Forst—", "Forst\u{ad} /"), "Forstmeister Huber")
 }
 
-test "a catchword that's cut short after a sign starts just a word with that sign" {
+test "a catchword that's cut short after a stand-in starts just a word that has it" {
   start = each(lost_pieces + amounts)
   expect is_accepted("{start}-", "{start}{each("", "-", "-\n")}ige Zinsen")
   expect not is_accepted("{start}-", each("ige", "40", "1740", "20", "1¼ige"))
@@ -113,133 +113,4 @@ test "only the body of the next page can match" {
 
 test "blank pages are passed over" {
   expect doubts_of(["am Lech\n[catch] und", "", "[head] Tafel I", "und Isar"]) == []
-}
-
-test "nothing is joined across a gap, and the catchword is kept there" {
-  book: List<Str> = ["Waldweg und Wald-\n[catch] meister", "weg ist er"]
-  expect text_of(book) == """
-    [p. 1] Waldweg und Wald-
-
-    [possible missing page; catchword: meister]
-
-    [p. 2] weg ist er
-
-    """
-  expect doubts_of(book) == [
-    `1.txt:2: possible missing page: the catchword is "meister", but the next page starts "weg"`,
-    `1.txt:1: unfinished word: nothing continues "Wald-"`,
-  ]
-}
-
-test "a plate's note isn't continued where the missing page may lie" {
-  book: List<Str> = [
-    "Der Waldweg ist\n[catch] lang\n",
-    "[note] Tafel Wald-\n",
-    "[more] weg im Holz.\nund so fort.\n",
-  ]
-
-  expect text_of(book) == """
-    [p. 1] Der Waldweg ist
-
-    [possible missing page; catchword: lang]
-
-    [p. 2] [note 1]
-
-        [note 1] Tafel Wald-
-
-    [p. 3] [note 2] und so fort.
-
-        [note 2] weg im Holz.
-
-    """
-  expect doubts_of(book) == [
-    `1.txt:2: possible missing page: the catchword is "lang", but the next page starts "und"`,
-    `2.txt:1: unfinished word: nothing continues "Wald-"`,
-    "3.txt:1: note without a start: there's no note for [more] to continue",
-  ]
-}
-
-test "a gap reaches to the next page with a body, or else to the end of the book" {
-  (start, plate, is_joined) = each(
-    ("am Lech\n[catch] und", "", false),
-    ("am Lech\n[catch] und", "die Isar\n", true),
-    ("am Lech", "", true),
-  )
-
-  book: List<Str> = [start, "", "{plate}[note] Wald-", "", "[more] weg"]
-  expect text_of(book, ["Waldweg"]).contains("Waldweg") == is_joined
-}
-
-test "a plate's own catchword doesn't close a gap, even if it matches" {
-  (catchword, is_joined) = each(("die", true), ("und", false))
-  book: List<Str> = [
-    "am Lech\n[catch] {catchword}",
-    "[note] Wald-\n[catch] die",
-    "[more] weg\ndie Isar",
-  ]
-  expect text_of(book, ["Waldweg"]).contains("Waldweg") == is_joined
-}
-
-test "a catchword on the last page is reported" {
-  expect doubts_of(["am Lech\n[catch] und", ""])
-    == [`1.txt:2: possible missing page: the catchword is "und", but no text follows`]
-}
-
-test "a lone last word that the next page repeats is a catchword, and a doubt" {
-  book: List<Str> = ["am Lech\nund\n[foot] 2", "und Isar"]
-  expect text_of(book) == "[p. 1] am Lech [p. 2] und Isar\n"
-  expect doubts_of(book) == [`1.txt:2: unmarked catchword: took "und" for one`]
-}
-
-test "a lone last word that's set to the right is a catchword, even if it doesn't match" {
-  book: List<Str> = ["am Lech\n        und", "die Isar"]
-  expect text_of(book).contains("am Lech\n\n[possible missing page; catchword: und]\n")
-  expect doubts_of(book)[0].starts_with("1.txt:2: possible missing page")
-}
-
-test "any other lone last word is kept, and doubted if it's in mid-sentence" {
-  book: List<Str> = ["am Lech\nund", "die Isar"]
-  expect text_of(book) == "[p. 1] am Lech und [p. 2] die Isar\n"
-  expect doubts_of(book)
-    == [`1.txt:2: lone word: kept "und"; if it's a catchword, a page may be missing before "die"`]
-  expect doubts_of(["am\nLech.", "  Die Isar"]) == []
-  expect doubts_of(["am Lech-\nfeld", "und Isar"], ["Lechfeld"]) == []
-}
-
-test "a lone last word in mid-sentence is doubted at the end of the book too" {
-  expect doubts_of(["am Lech\nund"])
-    == [`1.txt:2: lone word: kept "und"; if it's a catchword, a page may be missing after it`]
-  expect doubts_of(["am\nLech."]) == []
-}
-
-test "a stop with a comma after it ends no sentence" {
-  expect doubts_of(["am Lech\n{each("Hrn.,", "Hrn. ,", "Hrn.“;")}", "die Isar"]).size == 1
-  expect doubts_of(["am Lech usw.,", "Die Isar"]) == []
-}
-
-test "a repeated word isn't a catchword if it shares its line, or the page says it has none" {
-  page = each("Bäume, die", "Bäume,\ndie\n[catch]")
-  expect text_of([page, "die Stadt"]) == "[p. 1] Bäume, die [p. 2] die Stadt\n"
-  expect doubts_of([page, "die Stadt"]) == []
-}
-
-test "the end of a divided word is a catchword only if the next page can end that word" {
-  expect text_of(["der Forst-\nmeister", "meister kam"], ["Forstmeister"])
-    == "[p. 1] der Forstmeister [p. 2] kam\n"
-  expect text_of(["der Forst-\nmeister", "  Meister Huber"], ["Forstmeister"])
-    == "[p. 1] der Forstmeister\n\n[p. 2] Meister Huber\n"
-}
-
-test "a repeated word is a catchword before a new paragraph, if it ends no divided word" {
-  expect text_of(["am Lech.\nAnno", "  Anno 1739"]) == "[p. 1] am Lech.\n\n[p. 2] Anno 1739\n"
-}
-
-test "a lone number, or a page's only line, is never taken for a catchword" {
-  expect text_of(["im Jahr\n      1739", "1739 kam"]) == "[p. 1] im Jahr\n\n1739 [p. 2] 1739 kam\n"
-  expect text_of(["  Holz", "Holz kam"]) == "[p. 1] Holz [p. 2] Holz kam\n"
-}
-
-test "a last word is alone even if its punctuation is typed apart" {
-  expect text_of(["am Lech\n      Holz /", "Holz / und"]) == "[p. 1] am Lech [p. 2] Holz / und\n"
-  expect doubts_of(["am Lech\n      Holz /", "Laub und"])[0].contains("possible missing page")
 }

@@ -1,8 +1,8 @@
 // Makes all that the command writes from the parsed pages. Nothing here touches a file.
 import ./answers { Answer, Outcome, Subject }
-import ./catchwords { Stretch }
 import ./doubts { Doubt }
 import ./evidence { Lexicon }
+import ./gaps { Stretch }
 import ./hints
 import ./hyphens { Word }
 import ./page_order
@@ -11,6 +11,7 @@ import ./passages { Token }
 import ./questions
 import ./reading { Placed, Reading, Section }
 import ./trace_table
+import ./unmarked_catchwords
 
 part proofs/edition
 
@@ -43,7 +44,7 @@ pub fn join(take book: List<Page>, word_list: [Text] = [], given: [Answer] = [])
   spec draft = result.draft
 
   // The reading text has the words of the body and of the notes, and otherwise only markers.
-  claim catchwords.differs_in_catchwords(draft.book, old book, draft.found)
+  claim unmarked_catchwords.differs_in_catchwords(draft.book, old book, draft.found)
   claim result.reading == draft.laid_out.text and reading.has_just(draft.laid_out, draft.book)
   claim tokens_as(draft.laid_out.words, :body) == passages.typed_tokens(body_of(draft.book))
   claim tokens_as(draft.laid_out.words, :note) == passages.typed_tokens(margin_of(draft.book))
@@ -88,10 +89,10 @@ pub fn join(take book: List<Page>, word_list: [Text] = [], given: [Answer] = [])
 
   // The book is cut nowhere else.
   claim every section in draft.sections {
-    section.end == draft.book.size or catchwords.may_precede_gap(draft.book, section.end - 1)
+    section.end == draft.book.size or gaps.may_precede_gap(draft.book, section.end - 1)
   }
 
-  var found = catchwords.find_unmarked(edit book)
+  var found = unmarked_catchwords.guess(edit book)
   found.append(page_order.name_doubts(book))
   found.append(hints.unmarked_headings(book))
   found.append(hints.possible_hyphens(book))
@@ -99,7 +100,7 @@ pub fn join(take book: List<Page>, word_list: [Text] = [], given: [Answer] = [])
   lexicon = lexicon_of(book, word_list)
   var sections = List<Section>()
   spec guessed = found
-  stretches = catchwords.stretches(book)
+  stretches = gaps.stretches(book)
   for done, stretch in stretches {
     invariant guessed.is_prefix_of(found)
     invariant every at in 0..reading.end_of(sections) { is_reported(at, book, found) }
@@ -311,7 +312,7 @@ spec fn has_its_doubts(section: Section, found: [Doubt]) -> Bool {
 
 // If the catchword of the page at `at` doesn't match, there's a doubt about a missing page.
 spec fn is_reported(at: Int, book: [Page], found: [Doubt]) -> Bool {
-  catchword = catchwords.unmatched_catchword(book, at) else return true
+  catchword = gaps.unmatched_catchword(book, at) else return true
   reports(catchword, found)
 }
 
@@ -325,7 +326,7 @@ spec fn reports(catchword: Line, found: [Doubt]) -> Bool {
 spec fn crosses_no_gap(section: Section, book: [Page]) -> Bool {
   every first in all_tokens(section) {
     every last in all_tokens(section) {
-      every at in first.place.page..last.place.page { not catchwords.may_precede_gap(book, at) }
+      every at in first.place.page..last.place.page { not gaps.may_precede_gap(book, at) }
     }
   }
 }

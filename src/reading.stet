@@ -1,5 +1,5 @@
 // Lays out the reading text, with a marker where each page began and where each note stood.
-import ./catchwords { Gap }
+import ./gaps { Gap }
 import ./hyphens { Word }
 import ./pages { Page, Place, Role }
 import ./sheet { Piece, Position, Sheet }
