@@ -15,21 +15,33 @@ pub fn next_body(later_pages: [Page]) -> List<Line> {
   page.lines_as(:body)
 }
 
+// The first `count` words of a body, for a doubt to quote.
 pub fn opening(body: [Line], count: Size) -> Text? {
   if body.is_empty() { return none }
   body.flat_map(line => line.shown_words()).first_items(count).join(" ")
 }
 
+// A catchword's words aren't always parted as the page's are, so it's compared in four ways. Each
+// comment has a case that only its way accepts, with ⏎ for a line end.
 pub fn matches(catchword: [Typed], body: [Line]) -> Bool {
   claim result == is_match(catchword, body)
 
-  if starts(catchword, body.flat_map(line => line.words)) { return true }
+  // As typed, for a catchword that's only punctuation: "—" before "— Holz".
+  if are_first_words(catchword, body.flat_map(line => line.words)) { return true }
+
+  // With divided words whole, and a separator passed over: "Bauholzweg" before "Bau-⏎holz/weg".
   whole = whole_words(body)
-  starts(real_words(catchword), whole)
-    or starts(parted(catchword), body.flat_map(line => parted(line.words)))
-    or starts(parted(catchword), parted(whole))
+  if are_first_words(real_words(catchword), whole) { return true }
+
+  // Parted at separators, with a divided word's first part: "Holz/Bau" before "Holz Bau-⏎holz".
+  parts = parted(catchword)
+  if are_first_words(parts, body.flat_map(line => parted(line.words))) { return true }
+
+  // Parted at separators, with divided words whole: "Bauholz" before "Bau-⏎holz/vnd".
+  are_first_words(parts, parted(whole))
 }
 
+// Leaves out any punctuation that's typed apart from its word.
 pub fn real_words(typed: [Typed]) -> List<Typed> {
   typed.filter(word => not punctuation.is_lone_stop(word))
 }
@@ -45,14 +57,17 @@ fn parted(typed: [Typed]) -> List<Typed> {
   real_words(typed.flat_map(word => punctuation.between_separators(word).map(part => copy part)))
 }
 
-// Case and punctuation may differ. A catchword that ends in a hyphen need only start the word.
-fn starts(catchword: [Typed], next: [Typed]) -> Bool {
+// Whether the catchword's words are the first of `next`, apart from case and punctuation. The last
+// may be cut short.
+fn are_first_words(catchword: [Typed], next: [Typed]) -> Bool {
   claim result == is_start_of(catchword, next)
 
   if catchword.is_empty() or catchword.size > next.size { return false }
   for at, word in catchword {
     is_last = at + 1 == catchword.size
-    if not (bare(next[at]) == bare(word) or (is_last and begins(word, next[at]))) { return false }
+    if not (bare(next[at]) == bare(word) or (is_last and is_cut_short(word, next[at]))) {
+      return false
+    }
   }
 
   true
@@ -60,7 +75,7 @@ fn starts(catchword: [Typed], next: [Typed]) -> Bool {
 
 // Whether `start` is the word, cut short with a hyphen. If it has no letter, its stand-in counts,
 // or "4%-" would begin "40".
-fn begins(start: Str, word: Str) -> Bool {
+fn is_cut_short(start: Str, word: Str) -> Bool {
   claim result == is_cut_from(start, word)
 
   if not line_ends.looks_divided(start) { return false }
@@ -71,7 +86,8 @@ fn begins(start: Str, word: Str) -> Bool {
   }
 }
 
-// What has no letter or digit, such as §, is compared as it's typed, less any stops around it.
+// What a word is compared by, which is its letters and digits. One with none, such as §, is
+// compared as it's typed, less any stops around it.
 fn bare(typed: Str) -> Text {
   letters = spelling.letters(typed)
   if not letters.is_empty() { return letters }

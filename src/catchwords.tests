@@ -46,6 +46,13 @@ test "a separator that only one of them has is still passed over as punctuation"
   expect is_accepted("Holzw-", "Holz/weg")
 }
 
+test "each of the four comparisons has a catchword that needs it" {
+  expect is_accepted("—", "— Holz")
+  expect is_accepted("Bauholzweg", "Bau-\nholz/weg")
+  expect is_accepted("Holz/Bau", "Holz Bau-\nholz")
+  expect is_accepted("Bauholz", "Bau-\nholz/vnd")
+}
+
 // The | is where a word is divided on its page.
 const openers: List<Text> = ["Holz", "Holzweg", "Holz-Recht", "Bau|holz", "1739"]
 const partings: List<Text> = [" ", "/", ",", ";", ":", "–", "—", "/ ", " /", " — ", ",„", ".:"]
