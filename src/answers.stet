@@ -4,9 +4,10 @@ import unicode
 import ./doubts { Doubt, Question }
 import ./hyphens { Word }
 import ./joining { Joint }
+import ./mistakes { Mistake }
 import ./pages { Page, Place }
 import ./passages { Token }
-import ./questions { Mistake, Row }
+import ./questions { Row }
 
 part proofs/answers
 
@@ -44,13 +45,10 @@ pub data Outcome { settled: Map<Subject, Reply> = Map(), unused: List<Text> = []
 
 pub fn read(sheet: Str, bytes: [u8]) -> List<Answer> {
   questions.answered_rows(bytes).map(row => {
-    reply = reply_in(row.answer) else fail Mistake {
-      line: row.at,
-      message: "unknown answer \"{row.answer}\"; write join, keep, apart or ok",
-    }
-
+    reply = reply_in(row.answer)
+      else fail Mistake { line: row.at, problem: :unknown_answer(row.answer) }
     line = unicode.trim(row.line).to_int()
-      else fail Mistake { line: row.at, message: "the line \"{row.line}\" isn't a number" }
+      else fail Mistake { line: row.at, problem: :line_not_number(row.line) }
     Answer { sheet, row, reply, line }
   })
 }

@@ -7,7 +7,7 @@ import io
 import system
 import ./answers { Answer }
 import ./edition { Edition }
-import ./pages { Mistake, Page }
+import ./pages { Page }
 import ./questions
 import ./unwrapped
 
@@ -38,10 +38,6 @@ const reading_file = "reading.txt"
 const output_files = [doubts_file, trace_file, questions_file, reading_file]
 
 fn say(message: Str) { Log.line("pagejoin: {system.unquoted_line(message)}") }
-
-fn describe(file: Str, mistake: Mistake) -> Text {
-  "{file}:{mistake.line}: {mistake.problem.message}"
-}
 
 fn is_among(file: Path, others: [Path]) -> Bool {
   others.any(other => io.is_same_file(file, other))
@@ -97,9 +93,7 @@ fn objection_to(file: Path, options: Options) -> Text? {
 
 fn read_word_list(path: Path) -> List<Text> {
   bytes = io.reader(path).read_all()
-  pages.word_list_of(bytes) catch mistake {
-    fail Failure.mistakes([describe("word list", mistake)])
-  }
+  pages.word_list_of(bytes) catch mistake { fail Failure.mistakes([mistake.describe("word list")]) }
 }
 
 fn read_answers(sheets: [cli.File]) -> List<Answer> {
@@ -107,7 +101,7 @@ fn read_answers(sheets: [cli.File]) -> List<Answer> {
   for sheet in sheets {
     bytes = io.reader(sheet.path()).read_all()
     all.append(answers.read(sheet.text(), bytes)) catch mistake {
-      mistakes.push("{sheet.text()}:{mistake.line}: {mistake.message}")
+      mistakes.push(mistake.describe(sheet.text()))
     }
   }
 
@@ -148,7 +142,7 @@ fn read_book(folder: Path, word_list: Path?, sheets: [cli.File]) -> List<Page> {
 
     bytes = io.read("{folder}/{file}")
     book.push(pages.parse(position, file, pages.lines_of(bytes))) catch mistake {
-      mistakes.push(describe(file, mistake))
+      mistakes.push(mistake.describe(file))
     }
   }
 

@@ -1,6 +1,7 @@
 // One page as a volunteer typed it: its lines, and what each of them is.
 import unicode
 import ./line_ends
+import ./mistakes { Mistake }
 import ./punctuation
 
 // `page` is a position in the book, from 0. `line` is a line of that page's file, from 1.
@@ -66,16 +67,6 @@ pub spec fn are_in_order(places: [Place], start: Int, end: Int) -> Bool {
       every earlier in 0..later { places[earlier].page <= places[later].page }
     }
 }
-
-pub table Problem | message: Str {
-  not_text        | "this isn't plain text in UTF-8"
-  odd_line_end    | "use ordinary line ends, not U+2028, U+2029, U+0085 or a vertical tab"
-  empty_mark      | "a mark needs its text on the same line"
-  after_catchword | "the body or another catchword can't come after the page's catchword"
-}
-
-// Something that has to be put right in a file before the pages can be joined.
-pub data Mistake { line: Int, problem: Problem }
 
 const extension = ".txt"
 

@@ -2,6 +2,7 @@
 import csv
 import unicode
 import ./doubts { Doubt }
+import ./mistakes { Mistake }
 import ./pages { Page, Place }
 import ./trace_table
 
@@ -9,9 +10,6 @@ const columns: List<Text> = ["answer", "file", "line", "text", "doubt"]
 
 // A row that has an answer in it. `at` is its own line in the sheet, and the rest are its cells.
 pub data Row { at: Int, answer: Text, file: Text, line: Text, text: Text, doubt: Text }
-
-// Something that has to be put right in a sheet.
-pub data Mistake { line: Int, message: Text }
 
 // Returns CSV with a row for each doubt that can be answered, in the order of the list of doubts.
 pub fn write(book: [Page], found: [Doubt]) -> Text {
@@ -43,12 +41,12 @@ pub fn answered_rows(bytes: [u8]) -> List<Row> {
   text = bytes.utf8() else {
     index = bytes.split('\n').list().find_where(line => line.utf8() is none)
       else panic("a line break is never inside a character")
-    fail Mistake { line: index + 1, message: "this isn't CSV in UTF-8" }
+    fail Mistake { line: index + 1, problem: :sheet_not_utf8 }
   }
 
   separator: csv.Separator = if known_names(text, ';') > known_names(text, ',') { ';' } else { ',' }
   read_rows(text, separator) catch csv.ParseError(e) {
-    fail Mistake { line: e.line, message: "this isn't CSV: {e.kind.message()}" }
+    fail Mistake { line: e.line, problem: :not_csv("{e.kind.message()}") }
   }
 }
 
@@ -82,9 +80,8 @@ fn read_rows(text: Str, separator: csv.Separator) -> List<Row> {
 
 fn position_in(header: [Text], name: Str, line: Int) -> Int {
   if header.count(each => each == name) > 1 {
-    fail Mistake { line, message: "there's more than one \"{name}\" column" }
+    fail Mistake { line, problem: :repeated_column(name) }
   }
 
-  header.find_where(each => each == name)
-    else fail Mistake { line, message: "the \"{name}\" column is missing" }
+  header.find_where(each => each == name) else fail Mistake { line, problem: :missing_column(name) }
 }

@@ -66,7 +66,7 @@ test "rows with no answer are skipped, and the others know their lines" {
 }
 
 fn mistake_in(sheet: [u8]) -> Text {
-  _ = answered_rows(sheet) catch mistake { return "{mistake.line}: {mistake.message}" }
+  _ = answered_rows(sheet) catch mistake { return "{mistake.line}: {mistake.problem.message()}" }
   ""
 }
 
