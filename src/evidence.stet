@@ -1,14 +1,27 @@
 // Which spellings are known, from the user's word list and from the book's whole words.
 import unicode
 import ./characters { has_letter, is_amount, is_in_word }
+import ./mistakes { Mistake }
 import ./passages { Passage, Token }
 import ./punctuation
 import ./spelling { key }
+import ./text_files
 
 pub type Lexicon {
   listed: Set<Text> = Set(),            // The keys of the user's word list.
   in_book: Map<Text, Int> = Map(),      // How often the book has each key.
   forms: Map<Text, Set<Text>> = Map(),  // The keys that have a hyphen or ck, by their outline.
+}
+
+// Splits the word list's file into lines. An odd line end is refused, since it wouldn't end a
+// comment, and so could hide a spelling.
+pub fn word_list_of(bytes: [u8]) -> List<Text> {
+  lines = text_files.lines_of(bytes)
+  if lines.find_where(text => text_files.has_odd_line_end(text)) is some(index) {
+    fail Mistake { line: index + 1, problem: :odd_line_end }
+  }
+
+  lines
 }
 
 // Starts from the lines of the user's word list, in which # begins a comment.

@@ -1,4 +1,4 @@
-import ./helpers { mended }
+import ./helpers { all_spaces, mended, odd_line_ends }
 
 test "the lexicon counts words, but not numbers" {
   var lexicon = Lexicon([])
@@ -12,6 +12,19 @@ test "a word list may have comments and blank lines" {
   lexicon = Lexicon(["# Orte", "", " Lechfeld  # not Lech-Feld", "St.-Veit"])
   expect lexicon.is_listed(each("lechfeld", "St.-Veit"))
   expect not lexicon.has(each("Orte", "Lech-Feld", "Veit"))
+}
+
+test "a word list is refused for the same spaces as a page, even in a comment" {
+  for space in all_spaces() {
+    for line in ["_", "Waldweg_Holzweg", "# Wege_Waldweg"] {
+      text = "Lechfeld\r\n\n{line.replace("_", space)}"
+      if odd_line_ends.has(space) {
+        expect word_list_of(text) fails Mistake { line: 3, problem: :odd_line_end }
+      } else {
+        expect word_list_of(text) succeeds
+      }
+    }
+  }
 }
 
 test "notes and headings are evidence, and catchwords and lines at the foot aren't" {

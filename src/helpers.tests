@@ -1,6 +1,7 @@
 // What the tests of several modules share.
 import ./edition
 import ./pages { Page }
+import ./text_files
 
 pub const hyphen_kinds: List<Text> = ["-", "=", "¬", "⸗", "\u{ad}", "\u{2010}", "\u{2011}"]
 
@@ -18,7 +19,7 @@ pub fn choose<T: Copy>(choices: [T], pick: Int) -> T { choices[pick % choices.si
 pub fn book_of(texts: [Str]) -> List<Page> {
   var book = List<Page>()
   for at, text in texts {
-    book.push(pages.parse(at, "{at + 1}.txt", pages.lines_of(text)))
+    book.push(pages.parse(at, "{at + 1}.txt", text_files.lines_of(text)))
   }
 
   book
@@ -44,4 +45,15 @@ pub fn mended(page: Str, elsewhere: Str, words: [Text] = []) -> (Text, Text) {
   text = text_of(book, words)
   kinds = doubts_of(book, words).map(doubt => kind_of(doubt))
   (copy text.cut_text("[p. 2]").0.trim_prefix("[p. 1]").trim(), kinds.join(", "))
+}
+
+pub const odd_line_ends: List<Text> = ["\u{2028}", "\u{2029}", "\u{85}", "\u{b}"]
+
+pub fn all_spaces() -> List<Text> {
+  var spaces = List<Text>()
+  for point in 0..0x10000 {
+    if Char.of(u32(point)) is some(c) and c.is_space() { spaces.push(Text.from_chars([c])) }
+  }
+
+  spaces
 }

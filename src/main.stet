@@ -7,8 +7,10 @@ import io
 import system
 import ./answers { Answer }
 import ./edition { Edition }
+import ./evidence
 import ./pages { Page }
 import ./questions
+import ./text_files
 import ./unwrapped
 
 // Joins page-by-page transcriptions into a reading text, with a list of doubts.
@@ -93,7 +95,9 @@ fn objection_to(file: Path, options: Options) -> Text? {
 
 fn read_word_list(path: Path) -> List<Text> {
   bytes = io.reader(path).read_all()
-  pages.word_list_of(bytes) catch mistake { fail Failure.mistakes([mistake.describe("word list")]) }
+  evidence.word_list_of(bytes) catch mistake {
+    fail Failure.mistakes([mistake.describe("word list")])
+  }
 }
 
 fn read_answers(sheets: [cli.File]) -> List<Answer> {
@@ -141,7 +145,7 @@ fn read_book(folder: Path, word_list: Path?, sheets: [cli.File]) -> List<Page> {
     invariant if mistakes.is_empty() { book.size == position and pages.is_book(book) }
 
     bytes = io.read("{folder}/{file}")
-    book.push(pages.parse(position, file, pages.lines_of(bytes))) catch mistake {
+    book.push(pages.parse(position, file, text_files.lines_of(bytes))) catch mistake {
       mistakes.push(mistake.describe(file))
     }
   }

@@ -1,10 +1,11 @@
 import ./edition
 import ./helpers { choose }
+import ./text_files
 
 // Each page is its file's name and its text. They're given in the book's order.
 fn doubts_of_files(files: [(Text, Text)]) -> List<Text> {
   var book = List<Page>()
-  for at, (file, text) in files { book.push(pages.parse(at, file, pages.lines_of(text))) }
+  for at, (file, text) in files { book.push(pages.parse(at, file, text_files.lines_of(text))) }
   edition.join(book).doubts.map(line => copy line.trim_end())
 }
 

@@ -3,6 +3,7 @@ import unicode
 import ./line_ends
 import ./mistakes { Mistake }
 import ./punctuation
+import ./text_files
 
 // `page` is a position in the book, from 0. `line` is a line of that page's file, from 1.
 pub data Place { page: Size, line: Int }
@@ -103,31 +104,6 @@ pub fn order_key(file: Str) -> List<(Int, Text)> {
   })
 }
 
-// Splits a file into lines, whichever system's line ends it has.
-pub fn lines_of(bytes: [u8]) -> List<Text> {
-  var lines = List<Text>()
-  for raw in bytes.replace("\r\n", "\n").replace("\r", "\n").split('\n') {
-    mistake = Mistake { line: lines.size + 1, problem: :not_text }
-    text = raw.utf8() else fail mistake
-
-    // UTF-16 can pass for UTF-8, but is full of zero bytes.
-    if text.has_controls() and unicode.words(text).any(word => word.has_controls()) { fail mistake }
-    lines.push(text.trim_prefix("\u{feff}"))
-  }
-
-  lines
-}
-
-// An odd line end wouldn't end a comment, and so could hide a spelling.
-pub fn word_list_of(bytes: [u8]) -> List<Text> {
-  lines = lines_of(bytes)
-  if lines.find_where(text => has_odd_line_end(text)) is some(index) {
-    fail Mistake { line: index + 1, problem: :odd_line_end }
-  }
-
-  lines
-}
-
 // Reads the page that's at `position` in the book.
 pub fn parse(position: Size, file: Str, source: [Text]) -> Page {
   // Each line has the words and the mark of the line that its place names, and they're in the order
@@ -154,7 +130,7 @@ pub fn parse(position: Size, file: Str, source: [Text]) -> Page {
   // A page is refused only for an odd line end, a mark with no text, or what follows a catchword.
   claim if fails {
     any text in source {
-      has_odd_line_end(text)
+      text_files.has_odd_line_end(text)
         or has_role(unicode.trim(text), :catchword)
         or (words_of(text).is_empty() and not unicode.trim(text).is_empty())
     }
@@ -170,7 +146,10 @@ pub fn parse(position: Size, file: Str, source: [Text]) -> Page {
       any earlier in source { has_role(unicode.trim(earlier), :catchword) }
     }
 
-    if has_odd_line_end(text) { fail Mistake { line: index + 1, problem: :odd_line_end } }
+    if text_files.has_odd_line_end(text) {
+      fail Mistake { line: index + 1, problem: :odd_line_end }
+    }
+
     if unicode.trim(text).is_empty() {
       // Blank lines at the top of a page say nothing about the paragraph.
       follows_blank = has_body
@@ -243,11 +222,6 @@ fn split_mark(text: Str) -> (Role, Str) {
   }
 
   (:body, text)
-}
-
-// Some editors end a line at these and others don't, so no line number would be right in them all.
-fn has_odd_line_end(text: Str) -> Bool {
-  text.char_list().any(c => c is '\u{2028}' | '\u{2029}' | '\u{85}' | '\u{b}')
 }
 
 fn starts_with_space(text: Str) -> Bool {

@@ -1,4 +1,7 @@
-fn parsed(text: Str) -> List<Line> { parse(0, "1.txt", lines_of(text)).lines }
+import ./helpers { all_spaces, odd_line_ends }
+import ./text_files
+
+fn parsed(text: Str) -> List<Line> { parse(0, "1.txt", text_files.lines_of(text)).lines }
 
 test "pages are sorted by their numbers" {
   files = ["9.txt", "010.txt", "12.txt", "12a.txt", "12r.txt", "12V.TXT", "100.txt", "Anhang.txt"]
@@ -21,17 +24,6 @@ test "a line keeps its number, whatever ends it" {
     == [(1, "Der|Wald"), (3, "am|Lech")]
 }
 
-const odd_line_ends: List<Text> = ["\u{2028}", "\u{2029}", "\u{85}", "\u{b}"]
-
-fn all_spaces() -> List<Text> {
-  var spaces = List<Text>()
-  for point in 0..0x10000 {
-    if Char.of(u32(point)) is some(c) and c.is_space() { spaces.push(Text.from_chars([c])) }
-  }
-
-  spaces
-}
-
 test "of all spaces, just the odd line ends are refused, wherever they are" {
   for space in all_spaces() {
     for line in ["_", "_Wald", "Wald_", "Wald-_weg", "[head] Vom_Wald", "[catch]_"] {
@@ -40,19 +32,6 @@ test "of all spaces, just the odd line ends are refused, wherever they are" {
         expect parsed(text) fails Mistake { line: 3, problem: :odd_line_end }
       } else {
         expect parsed(text) succeeds
-      }
-    }
-  }
-}
-
-test "a word list is refused for the same spaces as a page, even in a comment" {
-  for space in all_spaces() {
-    for line in ["_", "Waldweg_Holzweg", "# Wege_Waldweg"] {
-      text = "Lechfeld\r\n\n{line.replace("_", space)}"
-      if odd_line_ends.has(space) {
-        expect word_list_of(text) fails Mistake { line: 3, problem: :odd_line_end }
-      } else {
-        expect word_list_of(text) succeeds
       }
     }
   }
@@ -81,12 +60,6 @@ test "any kind of space is an indent" {
 test "an indent or a blank line starts a paragraph, but not a blank line at the top" {
   expect parsed("\na\n  b\nc\n \nd\n\te").map(line => line.starts_paragraph)
     == [false, true, false, true, true]
-}
-
-test "Latin-1 and UTF-16 are refused" {
-  expect lines_of(['a', '\n', 0xe4]) fails Mistake { line: 2, problem: :not_text }
-  expect lines_of(['a', 0, 'b', 0]) fails Mistake { line: 1, problem: :not_text }
-  expect lines_of("a\u{1b}b") fails Mistake { line: 1, problem: :not_text }
 }
 
 test "a mark at the start of a line gives it a role, and other brackets are text" {

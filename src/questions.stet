@@ -4,7 +4,7 @@ import unicode
 import ./doubts { Doubt }
 import ./mistakes { Mistake }
 import ./pages { Page, Place }
-import ./trace_table
+import ./text_files { byte_order_mark }
 
 const columns: List<Text> = ["answer", "file", "line", "text", "doubt"]
 
@@ -26,7 +26,7 @@ pub fn write(book: [Page], found: [Doubt]) -> Text {
     ])
   }
 
-  trace_table.byte_order_mark + writer.take_text()
+  byte_order_mark + writer.take_text()
 }
 
 // What a row's `text` is, for a line or for the lines of a divided word.

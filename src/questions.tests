@@ -1,6 +1,7 @@
 import ./edition
 import ./helpers { book_of, choose, header }
 import ./random_books { random_runs }
+import ./text_files
 
 fn sheet_of(texts: [Str]) -> Text { edition.join(book_of(texts)).questions }
 
@@ -31,7 +32,7 @@ test "a divided word's text is every line with a piece of it, as typed" {
 }
 
 test "a doubt at a line with no words has no text" {
-  source = pages.lines_of(each("", "\nDer Wald", "[catch]"))
+  source = text_files.lines_of(each("", "\nDer Wald", "[catch]"))
   book = [pages.parse(0, "1.txt", ["Anno"]), pages.parse(1, "ix.txt", source)]
   expect texts_in(edition.join(book).questions) == [""]
 }

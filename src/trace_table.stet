@@ -3,6 +3,7 @@ import csv
 import ./pages { Line, Page, Place, Role }
 import ./reading { Placed }
 import ./sheet { Position }
+import ./text_files { byte_order_mark }
 
 // Something that was typed, and the word that it's now part of, unless it was left out.
 data Row { place: Place, typed: Str, role: Role, word: Str = "", position: Position? = none }
@@ -10,9 +11,6 @@ data Row { place: Place, typed: Str, role: Role, word: Str = "", position: Posit
 const columns: List<Text> = [
   "file", "line", "typed", "role", "word", "reading_line", "reading_column",
 ]
-
-// Without this, Excel garbles umlauts.
-pub const byte_order_mark = "\u{feff}"
 
 // Returns CSV with a row for everything that was typed, in the order that it was typed.
 pub fn write(book: [Page], words: [Placed]) -> Text {
