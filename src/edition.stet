@@ -5,7 +5,7 @@ import ./evidence { Lexicon }
 import ./gaps { Stretch }
 import ./hints
 import ./hyphens { Word }
-import ./page_order
+import ./page_names
 import ./pages { Line, Page, Place, Role }
 import ./passages { Token }
 import ./questions
@@ -93,7 +93,7 @@ pub fn join(take book: List<Page>, word_list: [Text] = [], given: [Answer] = [])
   }
 
   var found = unmarked_catchwords.guess(edit book)
-  found.append(page_order.name_doubts(book))
+  found.append(page_names.order_doubts(book))
   found.append(hints.unmarked_headings(book))
   found.append(hints.possible_hyphens(book))
   found.append(hints.stray_marks(book))

@@ -8,6 +8,7 @@ import system
 import ./answers { Answer }
 import ./edition { Edition }
 import ./evidence
+import ./page_names
 import ./pages { Page }
 import ./questions
 import ./text_files
@@ -73,13 +74,13 @@ fn objection_to(file: Path, options: Options) -> Text? {
   }
 
   for name in io.list_names(folder) {
-    if pages.is_page_file(name) and io.is_same_file(target, "{folder}/{name}") {
+    if page_names.is_page_file(name) and io.is_same_file(target, "{folder}/{name}") {
       return "the page {name} would be overwritten by {file}"
     }
   }
 
   if target.name() is some(name)
-      and pages.is_page_file("{name}")
+      and page_names.is_page_file("{name}")
       and is_same_place(target, "{folder}/{name}") {
     return "the next run would take {file} for a page"
   }
@@ -117,14 +118,14 @@ fn read_answers(sheets: [cli.File]) -> List<Answer> {
 // kept among them.
 fn list_pages(folder: Path, not_pages: [Path]) -> List<Text> {
   names = io.list_names(folder).filter(name => not name.starts_with("."))
-  others = names.filter(name => not pages.is_page_file(name))
+  others = names.filter(name => not page_names.is_page_file(name))
   if others.first() is some(first) {
     say("skipped what doesn't end in .txt, such as {first} ({others.size} in all)")
   }
 
   names
-    .filter(name => pages.is_page_file(name) and not is_among("{folder}/{name}", not_pages))
-    .sorted_by(name => pages.order_key(name))
+    .filter(name => page_names.is_page_file(name) and not is_among("{folder}/{name}", not_pages))
+    .sorted_by(name => page_names.order_key(name))
 }
 
 fn read_book(folder: Path, word_list: Path?, sheets: [cli.File]) -> List<Page> {

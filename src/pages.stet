@@ -69,12 +69,6 @@ pub spec fn are_in_order(places: [Place], start: Int, end: Int) -> Bool {
     }
 }
 
-const extension = ".txt"
-
-pub fn is_page_file(name: Str) -> Bool {
-  name.lower_ascii().ends_with(extension) and not name.starts_with(".")
-}
-
 // The page's name in the reading text, such as "12r" for 12r.txt.
 pub fn Page.name(self) -> Str { @file.cut_last('.').0 }
 
@@ -93,15 +87,6 @@ pub fn Page.typed_on(self, number: Int) -> Text {
 // Whether a line of this page was typed with a mark, which a guessed catchword wasn't.
 pub fn Page.has_mark_on(self, line: Line) -> Bool {
   if line.role is :catchword { @has_catch_mark } else { line.role is not :body }
-}
-
-// Sorts file names as a person would, so that 9 comes before 10, 12 before 12a, and 12r before 12v.
-pub fn order_key(file: Str) -> List<(Int, Text)> {
-  unicode.fold_simple(file.cut_last('.').0).char_list().chunks_by(c => c.is_digit()).map(run => {
-    text = Text.from_chars(run)
-    digits = text.trim_start_chars("0")
-    if run[0].is_digit() { (digits.size, copy digits) } else { (Int.max_value(), text) }
-  })
 }
 
 // Reads the page that's at `position` in the book.

@@ -3,19 +3,8 @@ import ./text_files
 
 fn parsed(text: Str) -> List<Line> { parse(0, "1.txt", text_files.lines_of(text)).lines }
 
-test "pages are sorted by their numbers" {
-  files = ["9.txt", "010.txt", "12.txt", "12a.txt", "12r.txt", "12V.TXT", "100.txt", "Anhang.txt"]
-  expect files.reversed().sorted_by(file => order_key(file)) == files
-  expect order_key("b2-s99999999999999999999.txt") < order_key("b10-s1.txt")
-}
-
 test "a page's name is all of its file's but the extension" {
   expect parse(0, "Band 1.12r.TXT", []).name() == "Band 1.12r"
-}
-
-test "only .txt files that aren't hidden are pages" {
-  expect is_page_file(each("1.txt", "1.TXT"))
-  expect not is_page_file(each("1.jpg", "._1.txt", "1.txt~"))
 }
 
 test "a line keeps its number, whatever ends it" {

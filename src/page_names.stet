@@ -1,10 +1,27 @@
-// Doubts about the pages' names, which may show that a page is missing, doubled or out of place.
+// What the files' names say: which are pages, their order, and where that order is in doubt.
 import big { Nat }
 import unicode
 import ./doubts { Doubt, NameFault }
 import ./pages { Page, Place }
 
-pub fn name_doubts(book: [Page]) -> List<Doubt> {
+const extension = ".txt"
+
+pub fn is_page_file(name: Str) -> Bool {
+  name.lower_ascii().ends_with(extension) and not name.starts_with(".")
+}
+
+// Sorts file names as a person would, so that 9 comes before 10, 12 before 12a, and 12r before 12v.
+// Names that differ only in case or leading zeros have the same key.
+pub fn order_key(file: Str) -> List<(Int, Text)> {
+  unicode.fold_simple(file.cut_last('.').0).char_list().chunks_by(c => c.is_digit()).map(run => {
+    text = Text.from_chars(run)
+    digits = text.trim_start_chars("0")
+    if run[0].is_digit() { (digits.size, copy digits) } else { (Int.max_value(), text) }
+  })
+}
+
+// Finds the names which suggest that a page is missing, doubled or out of place.
+pub fn order_doubts(book: [Page]) -> List<Doubt> {
   var found = List<Doubt>()
   for at in 0..book.size {
     faults = faults_of(book, at)
@@ -24,15 +41,12 @@ fn faults_of(book: [Page], at: Size) -> List<NameFault> {
       faults.push(:jumps(previous.file))
     }
 
-    if plain_name(previous) == plain_name(page) { faults.push(:repeats(previous.file)) }
+    if order_key(previous.file) == order_key(page.file) { faults.push(:repeats(previous.file)) }
   }
 
   if book.size > 1 and last_number(page) is none { faults.push(:no_digit) }
   faults
 }
-
-// What's left of a page's name without its case and its leading zeros.
-fn plain_name(page: Page) -> List<(Int, Text)> { pages.order_key(page.file) }
 
 fn jumps(previous: Page, page: Page) -> Bool {
   (earlier_start, earlier) = last_number(previous) else return false

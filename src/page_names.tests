@@ -2,6 +2,17 @@ import ./edition
 import ./helpers { choose }
 import ./text_files
 
+test "only .txt files that aren't hidden are pages" {
+  expect is_page_file(each("1.txt", "1.TXT"))
+  expect not is_page_file(each("1.jpg", "._1.txt", "1.txt~"))
+}
+
+test "pages are sorted by their numbers" {
+  files = ["9.txt", "010.txt", "12.txt", "12a.txt", "12r.txt", "12V.TXT", "100.txt", "Anhang.txt"]
+  expect files.reversed().sorted_by(file => order_key(file)) == files
+  expect order_key("b2-s99999999999999999999.txt") < order_key("b10-s1.txt")
+}
+
 // Each page is its file's name and its text. They're given in the book's order.
 fn doubts_of_files(files: [(Text, Text)]) -> List<Text> {
   var book = List<Page>()
