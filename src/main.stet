@@ -14,6 +14,8 @@ import ./questions
 import ./text_files
 import ./unwrapped
 
+part clashes
+
 // Joins page-by-page transcriptions into a reading text, with a list of doubts.
 data Options {
   pages: cli.File,          // a folder with a .txt file for each page
@@ -31,7 +33,16 @@ Options is cli.Cli {
   unwrapped as "--unwrapped FILE"
 }
 
-// The ways that a run can fail, with the messages for the user.
+// One of the user's own files, and what a message calls it.
+data Input { path: Path, what: Text }
+
+fn Options.word_list_and_sheets(self) -> List<Input> {
+  sheets = @answers.map(file => Input { path: file.path(), what: "the answers in {file.text()}" })
+  word_list = @words else return sheets
+  [Input { path: word_list.path(), what: "the word list" }] + sheets
+}
+
+// The ways that a run can fail, besides a Clash, with the messages for the user.
 type Failure = mistakes(List<Text>) | refused(Text) | not_saved(Text)
 
 const doubts_file = "doubts.txt"
@@ -41,58 +52,6 @@ const reading_file = "reading.txt"
 const output_files = [doubts_file, trace_file, questions_file, reading_file]
 
 fn say(message: Str) { Log.line("pagejoin: {system.unquoted_line(message)}") }
-
-fn is_among(file: Path, others: [Path]) -> Bool {
-  others.any(other => io.is_same_file(file, other))
-}
-
-fn check_not_output(input: Path, what: Str, out: Path) {
-  for name in output_files {
-    if io.is_same_file("{out}/{name}", input) {
-      fail Failure.refused("{what} would be overwritten by {name}")
-    }
-  }
-}
-
-// Whether two paths lead to one file, or would once it's made.
-fn is_same_place(first: Path, second: Path) -> Bool {
-  io.is_same_file(first, second) or (io.is_within(first, second) and io.is_within(second, first))
-}
-
-// Says why the unwrapped copy mustn't be saved to `file`, if that would harm an input or an output.
-fn objection_to(file: Path, options: Options) -> Text? {
-  (folder, out) = (options.pages.path(), options.out.path())
-  target = file_details.resolve_link(file)
-  if options.words is some(words) and io.is_same_file(target, words.path()) {
-    return "the word list would be overwritten by {file}"
-  }
-
-  for sheet in options.answers {
-    if io.is_same_file(target, sheet.path()) {
-      return "the answers in {sheet.text()} would be overwritten by {file}"
-    }
-  }
-
-  for name in io.list_names(folder) {
-    if page_names.is_page_file(name) and io.is_same_file(target, "{folder}/{name}") {
-      return "the page {name} would be overwritten by {file}"
-    }
-  }
-
-  if target.name() is some(name)
-      and page_names.is_page_file("{name}")
-      and is_same_place(target, "{folder}/{name}") {
-    return "the next run would take {file} for a page"
-  }
-
-  for name in output_files {
-    if is_same_place(target, "{out}/{name}") {
-      return "OUT's {name} would be overwritten by {file}"
-    }
-  }
-
-  none
-}
 
 fn read_word_list(path: Path) -> List<Text> {
   bytes = io.reader(path).read_all()
@@ -116,7 +75,7 @@ fn read_answers(sheets: [cli.File]) -> List<Answer> {
 
 // Returns the names of the pages' files, in the book's order. The word list and the answers may be
 // kept among them.
-fn list_pages(folder: Path, not_pages: [Path]) -> List<Text> {
+fn list_pages(folder: Path, other_inputs: [Input]) -> List<Text> {
   names = io.list_names(folder).filter(name => not name.starts_with("."))
   others = names.filter(name => not page_names.is_page_file(name))
   if others.first() is some(first) {
@@ -124,16 +83,16 @@ fn list_pages(folder: Path, not_pages: [Path]) -> List<Text> {
   }
 
   names
-    .filter(name => page_names.is_page_file(name) and not is_among("{folder}/{name}", not_pages))
+    .filter(name => page_names.is_page_file(name))
+    .filter(name => not other_inputs.any(input => io.is_same_file("{folder}/{name}", input.path)))
     .sorted_by(name => page_names.order_key(name))
 }
 
-fn read_book(folder: Path, word_list: Path?, sheets: [cli.File]) -> List<Page> {
+fn read_book(options: Options) -> List<Page> {
   claim if succeeds { pages.is_book(result) }
 
-  var not_pages = sheets.map(sheet => sheet.path())
-  if word_list is some(path) { not_pages.push(path) }
-  files = list_pages(folder, not_pages)
+  folder = options.pages.path()
+  files = list_pages(folder, options.word_list_and_sheets())
   if files.is_empty() { fail Failure.refused("PAGES has no .txt files") }
 
   // A page's name goes into its marker, where a line break would move every word after it.
@@ -175,7 +134,7 @@ fn check_unanswered(sheet: Path) {
 
 // Its place is checked again, since a path may lead elsewhere now that OUT and its files are there.
 fn save_copy(file: Path, reading: Str, options: Options) {
-  claim before io.save(path, _, _) { path == file and objection_to(file, options) returned none }
+  claim before io.save(path, _, _) { path == file and check_copy(file, options) returned _ }
   claim if succeeds {
     any io.save(_, saved, _) returned _ {
       unwrapped.words_in(saved) == unwrapped.words_in(reading)
@@ -183,7 +142,7 @@ fn save_copy(file: Path, reading: Str, options: Options) {
     }
   }
 
-  if objection_to(file, options) is some(why) { fail Failure.not_saved(why) }
+  check_copy(file, options) catch Clash(clash) { fail Failure.not_saved(clash.message) }
   io.save(file, unwrapped.copy_of(reading))
 }
 
@@ -217,30 +176,15 @@ fn save(out: Path, joined: Edition, options: Options) {
 }
 
 fn run(options: Options) {
-  folder = options.pages.path()
-  out = options.out.path()
-  if io.is_within(out, folder) { fail Failure.refused("OUT can't be PAGES, or be inside it") }
-  word_list = options.words?.path()
-  if word_list is some(path) { check_not_output(path, "the word list", out) }
-  for done, sheet in options.answers {
-    invariant every earlier in options.answers[..done] {
-      check_not_output(input: earlier.path(), out: out) returned _
-    }
-
-    check_not_output(sheet.path(), "the answers in {sheet.text()}", out)
-  }
-
-  if options.unwrapped is some(file) {
-    // A path that can't be followed yet is left to `save_copy`, which reports it once OUT is made.
-    objection = objection_to(file.path(), options) catch io.Error(_) { none }
-    if objection is some(why) { fail Failure.refused(why) }
-  }
-
-  words: List<Text> = if word_list is some(path) { read_word_list(path) } else { [] }
+  check_for_clashes(options)
+  words: List<Text> = if options.words is some(file) { read_word_list(file.path()) } else { [] }
   given = read_answers(options.answers)
-  book = read_book(folder, word_list, options.answers)
+  book = read_book(options)
   joined = edition.join(book, words, given)
-  save(out, joined, options) catch io.Error(e) { fail Failure.not_saved(e.unquoted()) }
+  save(options.out.path(), joined, options) catch io.Error(e) {
+    fail Failure.not_saved(e.unquoted())
+  }
+
   var counts = joined.doubts.size.with_noun("doubt", "doubts")
   if not options.answers.is_empty() {
     counts.add(" and {joined.answers_used.with_noun("answer", "answers")} used")
@@ -254,8 +198,8 @@ fn run(options: Options) {
 claim never uses files except [files.read, save]
 
 claim before save(out, joined, _) {
-  any read_book(folder, _) returned book {
-    io.is_within(out, folder) returned false
+  any read_book(options) returned book {
+    io.is_within(out, options.pages.path()) returned false
       and any edition.join(parsed, _) returned made { parsed == book and made == joined }
   }
 }
@@ -267,14 +211,18 @@ claim before edition.join(_, _, given) {
 
 claim before save(out, _, _) {
   every read_answers(sheets) returned _ {
-    every sheet in sheets { check_not_output(input: sheet.path(), out: out) returned _ }
+    every sheet in sheets {
+      any check_not_output(input, folder) returned _ {
+        input.path == sheet.path() and folder == out
+      }
+    }
   }
 }
 
 // The word list that settles the hyphens is the user's, if there is one.
 claim before edition.join(_, words) {
-  any read_book(_, word_list) returned _ {
-    if word_list is none {
+  any read_book(options) returned _ {
+    if options.words is none {
       words.is_empty()
     } else {
       any read_word_list(_) returned listed { listed == words }
@@ -288,6 +236,7 @@ fn main() -> u8 {
     (exit_code, messages): (u8, List<Text>) = match e {
       Failure(:mistakes(mistakes)) => (1, mistakes)
       Failure(:refused(message)) => (2, [message])
+      Clash(clash) => (2, [clash.message])
       io.Error(error) => (2, [error.unquoted()])
       Failure(:not_saved(message)) => (3, [message])
     }
