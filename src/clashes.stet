@@ -11,7 +11,13 @@ fn check_for_clashes(options: Options) {
     fail Clash { message: "OUT can't be PAGES, or be inside it" }
   }
 
-  for input in options.word_list_and_sheets() { check_not_output(input, out) }
+  inputs = options.word_list_and_sheets()
+  for done, input in inputs {
+    invariant every earlier in inputs[..done] { check_not_output(earlier, out) returned _ }
+
+    check_not_output(input, out)
+  }
+
   if options.unwrapped is some(file) {
     // A path that can't be followed yet is left to `save_copy`, which reports it once OUT is made.
     check_copy(file.path(), options) catch io.Error(_) {}

@@ -37,6 +37,8 @@ Options is cli.Cli {
 data Input { path: Path, what: Text }
 
 fn Options.word_list_and_sheets(self) -> List<Input> {
+  claim every sheet in @answers { result.any(input => input.path == sheet.path()) }
+
   sheets = @answers.map(file => Input { path: file.path(), what: "the answers in {file.text()}" })
   word_list = @words else return sheets
   [Input { path: word_list.path(), what: "the word list" }] + sheets
