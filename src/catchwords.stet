@@ -91,8 +91,8 @@ fn is_cut_short(start: Str, word: Str) -> Bool {
 fn bare(typed: Str) -> Text {
   letters = spelling.letters(typed)
   if not letters.is_empty() { return letters }
-  sign = punctuation.without_stops(typed)
-  if sign.is_empty() { typed } else { sign }
+  symbol = punctuation.without_stops(typed)
+  if symbol.is_empty() { typed } else { symbol }
 }
 
 // Whether a text has no letter and ends in a stand-in, apart from any punctuation, as "1½-" does.

@@ -74,7 +74,7 @@ test "a catchword matches just when its words start the page, whatever parts the
     == (opener(ends[0].0) == opener(ends[1].0))
 }
 
-test "a sign for what couldn't be read counts as a word" {
+test "a lost piece counts as a word" {
   expect not is_accepted("Holz", "{each("[?]", "?", "[...]", "...", "…")} Holz")
 }
 

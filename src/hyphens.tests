@@ -101,9 +101,9 @@ test "a part with no letter counts in the spelling, but the book can't know a lo
 }
 
 test "a stand-in before a word's first letter is still punctuation" {
-  sign = each("½", "%", "[…]")
-  expect mended("{sign}Klaf-\nter", "Klafter") == ("{sign}Klafter", "")
-  expect mended("Klaf-\nter", "{sign}Klafter") == ("Klafter", "")
+  stand_in = each("½", "%", "[…]")
+  expect mended("{stand_in}Klaf-\nter", "Klafter") == ("{stand_in}Klafter", "")
+  expect mended("Klaf-\nter", "{stand_in}Klafter") == ("Klafter", "")
 }
 
 // The word list.

@@ -389,7 +389,7 @@ test "ok accepts a doubt that quotes its word's brackets" with scenarios {
   })
 }
 
-test "words that are divided after a sign are settled, doubted or answered" with scenarios {
+test "words that are divided after a stand-in are settled, doubted or answered" with scenarios {
   page = "Der Meister und der […]-\nmeister zahlten dem [?]=\nknecht 30.-\n"
     + "für 1½-jährige Fichten und 1½-\njährige Tannen, dazu 4%-\nige Zinsen.\n"
   with_pages([page], () => {

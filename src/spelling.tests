@@ -9,7 +9,7 @@ test "other differences do" {
   expect letters("OberBayern") == letters("Ober=Bayern")
 }
 
-test "any character in a word is spelling, except a bracket or an invisible sign" {
+test "any character in a word is spelling, except a bracket or an invisible one" {
   for point in 0..0x10000 {
     c = Char.of(u32(point)) else continue
     is_left_out = "[]()<>⟨⟩".char_list().has(c) or unicode.category(c) is :format
