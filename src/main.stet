@@ -84,10 +84,10 @@ fn list_pages(folder: Path, other_inputs: [Input]) -> List<Text> {
     say("skipped what doesn't end in .txt, such as {first} ({others.size} in all)")
   }
 
-  names
+  files = names
     .filter(name => page_names.is_page_file(name))
     .filter(name => not other_inputs.any(input => io.is_same_file("{folder}/{name}", input.path)))
-    .sorted_by(name => page_names.order_key(name))
+  page_names.in_order(files)
 }
 
 fn read_book(options: Options) -> List<Page> {

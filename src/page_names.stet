@@ -11,8 +11,10 @@ pub fn is_page_file(name: Str) -> Bool {
 }
 
 // Sorts file names as a person would, so that 9 comes before 10, 12 before 12a, and 12r before 12v.
+pub fn in_order(files: [Text]) -> List<Text> { files.sorted_by(file => order_key(file)) }
+
 // Names that differ only in case or leading zeros have the same key.
-pub fn order_key(file: Str) -> List<(Int, Text)> {
+fn order_key(file: Str) -> List<(Int, Text)> {
   unicode.fold_simple(file.cut_last('.').0).char_list().chunks_by(c => c.is_digit()).map(run => {
     text = Text.from_chars(run)
     digits = text.trim_start_chars("0")

@@ -8,8 +8,10 @@ test "only .txt files that aren't hidden are pages" {
 }
 
 test "pages are sorted by their numbers" {
-  files = ["9.txt", "010.txt", "12.txt", "12a.txt", "12r.txt", "12V.TXT", "100.txt", "Anhang.txt"]
-  expect files.reversed().sorted_by(file => order_key(file)) == files
+  files: List<Text> = [
+    "9.txt", "010.txt", "12.txt", "12a.txt", "12r.txt", "12V.TXT", "100.txt", "Anhang.txt",
+  ]
+  expect in_order(files.reversed()) == files
   expect order_key("b2-s99999999999999999999.txt") < order_key("b10-s1.txt")
 }
 
