@@ -54,21 +54,6 @@ pub fn Line.ends_sentence(self) -> Bool {
 // `has_catch_mark` is also true after a [catch] with no word, which says that the page has none.
 pub data Page { file: Text, lines: List<Line>, has_catch_mark: Bool }
 
-// Every line knows which page it's on.
-pub spec fn is_book(book: [Page]) -> Bool {
-  every at, page in book {
-    every line in page.lines { line.place.page == at and line.place.line >= 1 }
-  }
-}
-
-// The places are on the pages from `start` up to `end`, and never go back to an earlier page.
-pub spec fn are_in_order(places: [Place], start: Int, end: Int) -> Bool {
-  (every place in places { start <= place.page < end and place.line >= 1 })
-    and every later in 0..places.size {
-      every earlier in 0..later { places[earlier].page <= places[later].page }
-    }
-}
-
 // The page's name in the reading text, such as "12r" for 12r.txt.
 pub fn Page.name(self) -> Str { @file.cut_last('.').0 }
 
@@ -168,6 +153,44 @@ pub fn parse(position: Size, file: Str, source: [Text]) -> Page {
   Page { file, lines, has_catch_mark }
 }
 
+fn words_of(text: Str) -> List<Typed> {
+  unicode.words(split_mark(unicode.trim(text)).1).map(word => copy word)
+}
+
+fn split_mark(text: Str) -> (Role, Str) {
+  claim has_role(text, result.0) and result.1.bytes == text.bytes[result.0.mark.size..]
+
+  for role in Role.all {
+    start = text.first_bytes(role.mark.size)
+    if role is not :body and start.equals_no_case_ascii(role.mark) {
+      return (role, text[start.size..])
+    }
+  }
+
+  (:body, text)
+}
+
+fn starts_with_space(text: Str) -> Bool {
+  not unicode.split_prefix_where(text, c => c.is_space()).0.is_empty()
+}
+
+// The rest of this file defines the terms that the claims use.
+
+// Every line knows which page it's on.
+pub spec fn is_book(book: [Page]) -> Bool {
+  every at, page in book {
+    every line in page.lines { line.place.page == at and line.place.line >= 1 }
+  }
+}
+
+// The places are on the pages from `start` up to `end`, and never go back to an earlier page.
+pub spec fn are_in_order(places: [Place], start: Int, end: Int) -> Bool {
+  (every place in places { start <= place.page < end and place.line >= 1 })
+    and every later in 0..places.size {
+      every earlier in 0..later { places[earlier].page <= places[later].page }
+    }
+}
+
 spec fn is_from(line: Line, source: [Text]) -> Bool {
   1 <= line.place.line <= source.size
     and line.words == words_of(source[line.place.line - 1])
@@ -190,25 +213,4 @@ spec fn is_accounted_for(index: Int, source: [Text], lines: [Line]) -> Bool {
     and (unicode.trim(source[index]).is_empty()
       or words_of(source[index]).is_empty()
       or lines.any(line => line.place.line == index + 1))
-}
-
-fn words_of(text: Str) -> List<Typed> {
-  unicode.words(split_mark(unicode.trim(text)).1).map(word => copy word)
-}
-
-fn split_mark(text: Str) -> (Role, Str) {
-  claim has_role(text, result.0) and result.1.bytes == text.bytes[result.0.mark.size..]
-
-  for role in Role.all {
-    start = text.first_bytes(role.mark.size)
-    if role is not :body and start.equals_no_case_ascii(role.mark) {
-      return (role, text[start.size..])
-    }
-  }
-
-  (:body, text)
-}
-
-fn starts_with_space(text: Str) -> Bool {
-  not unicode.split_prefix_where(text, c => c.is_space()).0.is_empty()
 }

@@ -74,18 +74,6 @@ fn may_continue_note(book: [Page], before: Line, line: Line) -> Bool {
     and characters.starts_small(line.words[0])
 }
 
-// Only the last word of a line can be divided.
-pub spec fn typed_tokens(lines: [Line]) -> [Token] { lines.flat_map(line => line_tokens(line)) }
-
-pub spec fn line_tokens(line: Line) -> [Token] {
-  range_list(0, line.words.size).map(at => Token {
-    text: line.words[at],
-    place: line.place,
-    is_divided: at == line.words.size - 1
-      and line_ends.looks_divided(line_ends.at_line_end(line.words[at])),
-  })
-}
-
 pub fn tokens_of(lines: [Line]) -> List<Token> {
   claim result == typed_tokens(lines)
 
@@ -110,4 +98,18 @@ fn tokens_in(line: Line) -> List<Token> {
   }
 
   tokens
+}
+
+// The rest of this file defines the terms that the claims use.
+
+// Only the last word of a line can be divided.
+pub spec fn typed_tokens(lines: [Line]) -> [Token] { lines.flat_map(line => line_tokens(line)) }
+
+pub spec fn line_tokens(line: Line) -> [Token] {
+  range_list(0, line.words.size).map(at => Token {
+    text: line.words[at],
+    place: line.place,
+    is_divided: at == line.words.size - 1
+      and line_ends.looks_divided(line_ends.at_line_end(line.words[at])),
+  })
 }
